@@ -1,0 +1,32 @@
+// Reads requests. Each is one line of JSON, with an `id` that every line of its answer repeats.
+import format
+import json { Json }
+import ./names { Name }
+import ./plan { Height }
+import ./refusal { Refusal }
+
+pub type Request = set_floor(SetFloor) | remove_floor(RemoveFloor) | remove_plan(RemovePlan)
+
+pub Request is Json { tag = :member("op") }
+
+pub data SetFloor { plan: Name, floor: Name, height: Height }
+pub data RemoveFloor { plan: Name, floor: Name }
+pub data RemovePlan { plan: Name }
+
+data Envelope is Json { id: Int }
+data Message is Json { id: Int, request: format.Flat<Request> }
+
+pub type Parsed =
+  | request(id: Int, request: Request)
+  | refused(id: Int, refusal: Refusal)
+  | foreign  // It isn't a JSON object with an id, so the client may be speaking another protocol.
+
+pub fn parse(line: [u8]) -> Parsed {
+  // Unknown names are refused, since a misspelled one would quietly change the quantities.
+  message = json.decode_strict<Message>(line) catch problem {
+    envelope = json.decode<Envelope>(line) catch _ { return :foreign }
+    return :refused(envelope.id, Refusal(:bad_request, "{problem}"))
+  }
+
+  :request(message.id, message.request.value)
+}

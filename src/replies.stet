@@ -1,0 +1,26 @@
+// Writes the lines that the server sends. An answer's last line has the type "done" or "error".
+import json
+import ./refusal { Refusal }
+
+pub fn begin(id: Int, type_name: Str) -> json.Writer {
+  json.object().put("id", id).text("type", type_name)
+}
+
+pub fn line(take writer: json.Writer) -> Text { writer.finish() + "\n" }
+
+pub fn done(id: Int) -> Text { line(begin(id, "done")) }
+
+pub fn edited(id: Int, revision: Int) -> Text { line(begin(id, "done").put("revision", revision)) }
+
+pub fn refused(id: Int, refusal: Refusal) -> Text {
+  line(with_refusal(begin(id, "error"), refusal))
+}
+
+// The last line of a connection that the server closes, which answers no request.
+pub fn goodbye(refusal: Refusal) -> Text {
+  line(with_refusal(json.object().text("type", "error"), refusal))
+}
+
+fn with_refusal(take writer: json.Writer, refusal: Refusal) -> json.Writer {
+  writer.text("code", refusal.code.name).text("message", refusal.message)
+}
