@@ -1,0 +1,60 @@
+// Points and straight runs on a floor, in whole millimeters. East is +x, and north is +y.
+
+pub type Coordinate = Int where -10_000_000 <= it <= 10_000_000
+pub type Length = Int where 1 <= it <= 20_000_000
+
+pub data Point { x: Coordinate, y: Coordinate }
+
+pub Point is Ordered
+
+// A point is written as [x, y].
+pub Point is StandIn {
+  fn stand_in(self) -> (Coordinate, Coordinate) { (@x, @y) }
+
+  fn from_stand_in(take pair: (Coordinate, Coordinate)) -> Point? { Point { x: pair.0, y: pair.1 } }
+}
+
+pub fn Point.distance_squared(self, other: Point) -> Int {
+  (@x - other.x) * (@x - other.x) + (@y - other.y) * (@y - other.y)
+}
+
+// A stretch along one axis.
+pub data Span { start: Coordinate, end: Coordinate } where start < end
+
+pub fn Span.length(self) -> Length { @end - @start }
+
+pub fn Span.touches(self, at: Int) -> Bool { @start <= at <= @end }
+
+// Returns the length that the two have in common.
+pub fn Span.overlap(self, other: Span) -> Int {
+  max(min(@end, other.end) - max(@start, other.start), 0)
+}
+
+// A straight piece of wall. `line` is its x if it's vertical, and otherwise its y.
+pub data Run { is_vertical: Bool, line: Coordinate, span: Span }
+
+// Returns none unless the points differ in exactly one coordinate.
+pub fn Run.between(a: Point, b: Point) -> Run? {
+  if a.x == b.x and a.y != b.y {
+    Run { is_vertical: true, line: a.x, span: Span { start: min(a.y, b.y), end: max(a.y, b.y) } }
+  } else if a.y == b.y and a.x != b.x {
+    Run { is_vertical: false, line: a.y, span: Span { start: min(a.x, b.x), end: max(a.x, b.x) } }
+  } else {
+    none
+  }
+}
+
+fn Run.point_at(self, along: Coordinate) -> Point {
+  if @is_vertical { Point { x: @line, y: along } } else { Point { x: along, y: @line } }
+}
+
+pub fn Run.start(self) -> Point { @point_at(@span.start) }
+
+pub fn Run.end(self) -> Point { @point_at(@span.end) }
+
+// Sorting by this puts the horizontal runs first, and the runs on each line in a row.
+pub fn Run.order(self) -> (Bool, Int, Int) { (@is_vertical, @line, @span.start) }
+
+pub fn Run.overlaps(self, other: Run) -> Bool {
+  @is_vertical == other.is_vertical and @line == other.line and @span.overlap(other.span) > 0
+}

@@ -1,0 +1,95 @@
+import ./geometry { Span }
+import ./grid_model { Shape, Square, Stroke, grid_size }
+import ./refusal { Refusal }
+
+// Each square is 2 mm wide, so that it has a middle, and the origin is inside the grid.
+fn to_mm(line: Int) -> Int { 2 * line - 4 }
+
+fn runs_of(walls: [Stroke]) -> List<Run> {
+  walls
+    .map(wall => Run {
+      is_vertical: wall.is_vertical,
+      line: to_mm(wall.line),
+      span: Span { start: to_mm(min(wall.from, wall.to)), end: to_mm(max(wall.from, wall.to)) },
+    })
+    .sorted_by(run => run.order())
+}
+
+fn is_on(run: Run, point: Point) -> Bool {
+  run.start().x <= point.x <= run.end().x and run.start().y <= point.y <= run.end().y
+}
+
+// The space of the square that a point is in, or on the south or west edge of.
+fn space_at(rooms: [Set<Square>], point: Point) -> Space {
+  square = ((point.x + 4).floor_div(2), (point.y + 4).floor_div(2))
+  :room(rooms.find_where(room => room.has(square)) else return :outside)
+}
+
+fn check_against_flooding(shapes: [Shape]) -> Layout {
+  walls = grid_model.walls_of(shapes)
+  runs = runs_of(walls)
+  rooms = grid_model.rooms_of(walls)
+  layout = Layout(runs)
+  expect layout.rooms.map(room => room.area) == rooms.map(room => 4 * room.size)
+
+  beside_walls = walls.flat_map(wall => wall.edges()).flat_map(edge => copy edge.squares()[..])
+  for at, room in layout.rooms {
+    expect room.sides.sum(side => layout.segments[side.segment].run.span.length())
+      == 2 * beside_walls.count(square => rooms[at].has(square))
+  }
+
+  var loose_ends = List<LooseEnd>()
+  for x in to_mm(-1)..=to_mm(grid_size + 1) {
+    for y in to_mm(-1)..=to_mm(grid_size + 1) {
+      point = Point { x, y }
+      wall = runs.find_where(run => is_on(run, point)) else {
+        expect layout.locate(point) == :within(space_at(rooms, point))
+        continue
+      }
+
+      expect layout.locate(point) is :on_wall(found) and is_on(runs[found], point)
+      is_end = point == runs[wall].start() or point == runs[wall].end()
+      if is_end and runs.count(run => is_on(run, point)) == 1 {
+        loose_ends.push(LooseEnd { wall, at: point, space: space_at(rooms, point) })
+      }
+    }
+  }
+
+  expect layout.loose_ends == loose_ends
+  layout
+}
+
+test "rooms, points and loose ends are those that flooding finds" (shapes: List<Shape>) {
+  _ = check_against_flooding(shapes)
+}
+
+fn areas(shapes: [Shape]) -> List<Int> {
+  check_against_flooding(shapes).rooms.map(room => room.area / 4)
+}
+
+test "a room that stands inside another isn't part of its floor" {
+  expect areas([:box(0, 0, 6, 6), :box(1, 1, 5, 5), :box(2, 2, 3, 3)]) == [20, 15, 1]
+  expect areas([:box(0, 0, 6, 6), :box(1, 1, 2, 2), :box(3, 1, 4, 2)]) == [34, 1, 1]
+
+  bridge = Stroke { is_vertical: false, line: 3, from: 0, to: 2 }
+  expect areas([:box(0, 0, 6, 6), :box(2, 2, 4, 4), :stroke(bridge)]) == [32, 4]
+}
+
+test "rooms that touch at a corner stay apart" {
+  expect areas([:box(0, 0, 2, 2), :box(2, 2, 5, 5)]) == [4, 9]
+}
+
+test "walls that cross enclose a room, and a gap doesn't" {
+  across: List<Shape> =
+    [1, 4].map(line => :stroke(Stroke { is_vertical: false, line, from: 0, to: 5 }))
+  left = Shape.stroke(Stroke { is_vertical: true, line: 1, from: 0, to: 5 })
+  right = Stroke { is_vertical: true, line: 4, from: 0, to: 5 }
+  expect areas(across + [left, :stroke(right)]) == [9]
+  expect areas(across + [left, :stroke(Stroke { ..right, to: 3 })]) == []
+}
+
+test "walls that cross too often are refused" {
+  span = Span { start: 0, end: 300 }
+  runs = List.filled_by(600, i => Run { is_vertical: i >= 300, line: i % 300, span })
+  expect Layout(runs) fails Refusal { code: :over_limit, .. }
+}
