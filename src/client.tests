@@ -17,6 +17,49 @@ pub fn ask(op: Str, members: Str) -> Text { send("tool", request(1, op, members)
 
 pub fn edited(revision: Int) -> Text { "\{\"id\":1,\"type\":\"done\",\"revision\":{revision}}" }
 
-pub fn refused(code: Str, message: Str) -> Text {
-  "\{\"id\":1,\"type\":\"error\",\"code\":\"{code}\",\"message\":{json.quote(message)}}"
+pub fn refused(code: Str, message: Str, items: [Str] = []) -> Text {
+  listed: Text = if items.is_empty() {
+    ""
+  } else {
+    ",\"items\":{json.encode(items.map(id => copy id))}"
+  }
+
+  "\{\"id\":1,\"type\":\"error\",\"code\":\"{code}\",\"message\":{json.quote(message)}{listed}}"
 }
+
+// Returns one member of a line, as JSON.
+pub fn member(line: Str, name: Str) -> Text {
+  doc = json.parse(line) catch _ { panic("the server sent something other than JSON") }
+  doc.at(name).json()
+}
+
+// ## Drawing on the ground floor of a house
+
+pub const ground = `"plan":"house","floor":"ground"`
+
+pub fn add_ground_floor() {
+  expect ask("set_floor", ground + `,"height":2500`).contains("done")
+}
+
+pub fn wall(id: Str, x1: Int, y1: Int, x2: Int, y2: Int) -> Text {
+  "\{\"type\":\"wall\",\"id\":\"{id}\",\"from\":[{x1},{y1}],\"to\":[{x2},{y2}]}"
+}
+
+// A room of 4 m by 3 m, and east of it one of 2 m by 3 m.
+pub fn two_rooms() -> List<Text> {
+  [
+    wall("south", 0, 0, 6000, 0),
+    wall("east", 6000, 0, 6000, 3000),
+    wall("north", 6000, 3000, 0, 3000),
+    wall("west", 0, 3000, 0, 0),
+    wall("shared", 4000, 0, 4000, 3000),
+  ]
+}
+
+pub fn putting(items: [Text]) -> Text { "{ground},\"put\":[{items.join(",")}]" }
+
+pub fn put(items: [Text]) -> Text { ask("draw", putting(items)) }
+
+pub fn remove(id: Str) -> Text { ask("draw", "{ground},\"remove\":[\"{id}\"]") }
+
+pub fn point_at(x: Int, y: Int) -> Text { ask("room", "{ground},\"at\":[{x},{y}]") }

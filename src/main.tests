@@ -2,15 +2,16 @@
 // race can be repeated.
 import tasks
 import server/scenarios { checkpoint, send_sigterm, write_bytes }
-import ./client { ask, edited, refused, request, send }
+import ./client {
+  add_ground_floor, ask, edited, ground, member, point_at, put, putting, refused, remove, request,
+  send, two_rooms, wall,
+}
 
 with scenarios
 
 fn with_server(scenario: fn()) {
   scenarios.run(main, settings: ["--listen", "127.0.0.1:8090"], scenario)
 }
-
-const ground = `"plan":"house","floor":"ground"`
 
 // ## Connections
 
@@ -67,5 +68,60 @@ test "clients that edit at once each get a revision of their own" {
     }))
 
     expect replies.sorted() == [edited(1), edited(2), edited(3)]
+  })
+}
+
+// ## Walls and rooms
+
+fn with_two_rooms(scenario: fn()) {
+  with_server(() => {
+    add_ground_floor()
+    expect put(two_rooms()) == edited(2)
+    scenario()
+  })
+}
+
+fn area_at(x: Int, y: Int) -> Text { member(point_at(x, y), "floor_area") }
+
+test "pointing finds a room, a wall or the outside, as the plan changes" {
+  with_two_rooms(() => {
+    expect area_at(1, 1) == "12.000000"
+    expect area_at(5000, 2999) == "6.000000"
+    expect point_at(4000, 10)
+      == `{"id":1,"type":"done","revision":2,"found":"wall","wall":"shared"}`
+    expect member(point_at(-1, 10), "found") == `"unclosed"`
+
+    expect put([wall("shared", 1000, 0, 1000, 3000)]) == edited(3)
+    expect area_at(1, 1) == "3.000000"
+    expect remove("shared") == edited(4)
+    expect area_at(1, 1) == "18.000000"
+    expect ask("draw", ground + `,"clear":true`) == edited(5)
+    expect member(point_at(1, 1), "found") == `"unclosed"`
+  })
+}
+
+test "an edit with one bad item changes nothing" {
+  with_two_rooms(() => {
+    good = wall("good", 1000, 0, 1000, 3000)
+    expect put([good, wall("again", 4000, 2999, 4000, 5000)])
+      == refused("bad_drawing", "walls shared and again overlap", ["shared", "again"])
+    expect put([good, each(wall("bad", 7, 7, 7, 7), wall("bad", 0, 0, 5, 5))])
+      == refused("bad_drawing", "wall bad has to have a length, and run along x or y", ["bad"])
+    expect put([good, good]) == refused("bad_request", "two items have the id good", ["good"])
+    expect member(put([good, wall("far", 0, 0, -10_000_001, 0)]), "code") == `"bad_request"`
+    expect remove("good") == refused("not_found", "there is no item good", ["good"])
+    expect area_at(1, 1) == "12.000000"
+    expect put([good]) == edited(3)
+  })
+}
+
+test "when clients draw on one floor at once, every wall is kept" {
+  with_two_rooms(() => {
+    _ = simulate(only: [], () => tasks.map_index(3, i => {
+      x = 1000 * (i + 1)
+      send("client-{i}", request(1, "draw", putting([wall("{i}", x, 0, x, 3000)])))
+    }))
+
+    for x in [500, 1500, 2500, 3500] { expect area_at(x, 1) == "3.000000" }
   })
 }

@@ -1,37 +1,58 @@
-// One building's floors, at one revision.
+// One building's floors, at one revision. Revisions share the floors that didn't change.
+import ./drawing { Drawing, Edit, Settings }
 import ./names { Name }
 import ./refusal { Refusal }
+import ./survey { Survey }
 
 const max_floors = 200
 
-pub type Height = Int where 1 <= it <= 50_000  // in millimeters
+pub type Floor { pub readonly name: Name, drawing: Drawing, pub readonly survey: Survey }
 
-pub data Floor { name: Name, height: Height }
+fn Floor.new(name: Name, take drawing: Drawing) -> Frozen<Floor> {
+  Frozen.of(Floor { name, survey: Survey(drawing), drawing })
+}
+
+pub type Change = set_floor(Name, Settings) | draw(Name, Edit) | remove_floor(Name)
 
 pub type Plan {
+  pub readonly name: Name,
   pub readonly revision: Int = 0,
-  pub readonly floors: List<Floor> = [],  // in the order that they were added
+  pub readonly floors: List<Frozen<Floor>> = [],  // in the order that they were added
 }
 
-pub fn Plan.new() -> Plan { Plan {} }
+pub fn Plan.new(name: Name) -> Plan { Plan { name } }
 
-pub fn Plan.set_floor(edit self, name: Name, height: Height) {
-  if @floors.find_where(floor => floor.name == name) is some(at) {
-    @floors[at].height = height
-  } else {
-    if @floors.size >= max_floors {
-      fail Refusal(:over_limit, "a plan may have {max_floors} floors")
-    }
+pub fn Plan.find_floor(self, name: Str) -> Size {
+  @floors.find_where(floor => floor.name == name)
+    else fail Refusal(:not_found, "there is no floor {name}")
+}
 
-    @floors.push(Floor { name, height })
+// Returns the next revision.
+pub fn Plan.after(self, change: Change) -> Plan {
+  var next = Plan { ..self, revision: @revision + 1 }
+  match change {
+    :set_floor(name, settings) => next.set_floor(name, settings)
+    :draw(name, items) => next.redraw(@find_floor(name), drawing => drawing.apply(items))
+    :remove_floor(name) => _ = next.floors.remove(@find_floor(name))
   }
 
-  @revision += 1
+  next
 }
 
-pub fn Plan.remove_floor(edit self, name: Name) {
-  at = @floors.find_where(floor => floor.name == name)
-    else fail Refusal(:not_found, "there is no floor {name}")
-  _ = @floors.remove(at)
-  @revision += 1
+fn Plan.set_floor(edit self, name: Name, settings: Settings) {
+  if @floors.find_where(floor => floor.name == name) is some(at) {
+    return @redraw(at, drawing => drawing.settings = settings)
+  }
+
+  if @floors.size >= max_floors {
+    fail Refusal(:over_limit, "a plan may have {max_floors} floors")
+  }
+
+  @floors.push(Floor(name, Drawing(settings)))
+}
+
+fn Plan.redraw(edit self, at: Size, change: fn(edit Drawing) fails Refusal) {
+  var drawing = copy @floors[at].drawing
+  change(edit drawing)
+  @floors[at] = Floor(@floors[at].name, drawing)
 }

@@ -1,17 +1,25 @@
 // Reads requests. Each is one line of JSON, with an `id` that every line of its answer repeats.
 import format
 import json { Json }
+import ./drawing { Edit, Settings }
+import ./geometry { Point }
 import ./names { Name }
-import ./plan { Height }
 import ./refusal { Refusal }
 
-pub type Request = set_floor(SetFloor) | remove_floor(RemoveFloor) | remove_plan(RemovePlan)
+pub type Request =
+  | set_floor(SetFloor)
+  | draw(Draw)
+  | remove_floor(RemoveFloor)
+  | remove_plan(RemovePlan)
+  | room(RoomAt)
 
 pub Request is Json { tag = :member("op") }
 
-pub data SetFloor { plan: Name, floor: Name, height: Height }
+pub data SetFloor { plan: Name, floor: Name, settings: format.Flat<Settings> }
+pub data Draw { plan: Name, floor: Name, change: format.Flat<Edit> }
 pub data RemoveFloor { plan: Name, floor: Name }
 pub data RemovePlan { plan: Name }
+pub data RoomAt { plan: Name, floor: Name, at: Point }
 
 data Envelope is Json { id: Int }
 data Message is Json { id: Int, request: format.Flat<Request> }

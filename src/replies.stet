@@ -22,5 +22,6 @@ pub fn goodbye(refusal: Refusal) -> Text {
 }
 
 fn with_refusal(take writer: json.Writer, refusal: Refusal) -> json.Writer {
-  writer.text("code", refusal.code.name).text("message", refusal.message)
+  told = writer.text("code", refusal.code.name).text("message", refusal.message)
+  if refusal.items.is_empty() { told } else { told.put("items", refusal.items) }
 }

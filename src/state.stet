@@ -1,35 +1,65 @@
-// The plans, which all connections share.
+// The plans, which all connections share. A revision never changes, so a question takes the latest
+// one and needs no lock.
+import cores
 import shared_state { SharedState, Table, Visitor }
+import server/config
+import server/slots
 import ./names { Name }
-import ./plan { Plan }
+import ./plan { Change, Plan }
 import ./refusal { Refusal }
 
 const max_plans = 10_000
+const max_wait_to_edit = 60s
 
 pub shared port Plans = SharedState<State>
 
-pub type State { plans: Table<Name, Plan> = Table() }
+pub type State { plans: Table<Name, Frozen<Plan>> = Table() }
 
 fn State.visit_tables(edit self, edit visitor: Visitor) { @plans.visit(edit visitor) }
 
 pub fn new() -> SharedState<State> { shared_state.new(State {}, State.visit_tables) }
 
-// Changes a plan, which starts empty if it's new, and returns its revision.
-pub fn edit_plan(name: Name, change: pure fn(edit Plan) fails Refusal uses nothing) -> Int {
-  shared_state.change(Plans, (state, _) => {
-    if state.plans.size() >= max_plans and not state.plans.has(name) {
-      fail Refusal(:over_limit, "the server may have {max_plans} plans")
+fn no_such_plan(name: Str) -> Refusal { Refusal(:not_found, "there is no plan {name}") }
+
+fn find(name: Name) -> Frozen<Plan>? {
+  shared_state.read(Plans, state => copy state.plans.get(name))
+}
+
+pub fn latest(name: Name) -> Frozen<Plan> { find(name) else fail no_such_plan(name) }
+
+// Changes a plan, which starts empty if it's new, and returns its revision. Finding a floor's rooms
+// can take a while, so that's done on another thread.
+pub fn change_plan(name: Name, change: Change) -> Int {
+  in_turn(name, () => {
+    if change is not :remove_floor(_) and not config.has_memory_for_growth() {
+      fail Refusal(:over_limit, "the server is short of memory")
     }
 
-    edit plan = state.plans.get_or_insert(name, Plan())
-    change(edit plan)
-    plan.revision
+    before = find(name) else Frozen.of(Plan(name))
+    after = cores.compute(() => Frozen.of(before.after(change))) else fail busy()
+    shared_state.change(Plans, (state, _) => state.put(after))
+    after.revision
   })
+}
+
+fn State.put(edit self, plan: Frozen<Plan>) {
+  if @plans.size() >= max_plans and not @plans.has(plan.name) {
+    fail Refusal(:over_limit, "the server may have {max_plans} plans")
+  }
+
+  @plans.put(plan.name, plan)
 }
 
 pub fn remove_plan(name: Name) {
-  shared_state.change(Plans, (state, _) => {
-    if not state.plans.has(name) { fail Refusal(:not_found, "there is no plan {name}") }
+  in_turn(name, () => shared_state.change(Plans, (state, _) => {
+    if not state.plans.has(name) { fail no_such_plan(name) }
     state.plans.remove(name)
-  })
+  }))
 }
+
+// Edits of one plan take turns, or two could start from the same revision and one would be lost.
+fn in_turn<T: Owned>(name: Name, make_edit: fn() -> T fails Refusal) -> T {
+  slots.run_when_free("plan {name}", () => 1, max_wait_to_edit, () => make_edit()) else fail busy()
+}
+
+fn busy() -> Refusal { Refusal(:busy, "the edit wasn't made, so send it again") }

@@ -2,6 +2,9 @@
 import net
 import tasks
 import server/listener
+import ./names { Name }
+import ./plan { Change }
+import ./pointing
 import ./protocol { Request }
 import ./refusal { Refusal }
 import ./replies
@@ -36,17 +39,19 @@ pub fn handle_connection(edit connection: listener.Connection) {
 
 fn answer(id: Int, request: Request) -> Text {
   match request {
-    :set_floor(set) => {
-      replies.edited(id, state.edit_plan(set.plan, plan => plan.set_floor(set.floor, set.height)))
-    }
-    :remove_floor(remove) => {
-      replies.edited(id, state.edit_plan(remove.plan, plan => plan.remove_floor(remove.floor)))
-    }
+    :set_floor(set) => change_plan(id, set.plan, :set_floor(set.floor, set.settings.value))
+    :draw(draw) => change_plan(id, draw.plan, :draw(draw.floor, draw.change.value))
+    :remove_floor(remove) => change_plan(id, remove.plan, :remove_floor(remove.floor))
     :remove_plan(remove) => {
       state.remove_plan(remove.plan)
       replies.done(id)
     }
+    :room(ask) => pointing.answer(id, state.latest(ask.plan), ask.floor, ask.at)
   }
+}
+
+fn change_plan(id: Int, plan: Name, change: Change) -> Text {
+  replies.edited(id, state.change_plan(plan, change))
 }
 
 pub fn send_goodbye(socket: net.Conn, reason: listener.EndReason) {
