@@ -45,6 +45,14 @@ pub fn wall(id: Str, x1: Int, y1: Int, x2: Int, y2: Int) -> Text {
   "\{\"type\":\"wall\",\"id\":\"{id}\",\"from\":[{x1},{y1}],\"to\":[{x2},{y2}]}"
 }
 
+pub fn door(id: Str, wall_id: Str, offset: Int) -> Text {
+  begun = json.object().text("type", "door").text("id", id).text("wall", wall_id)
+  begun.put("offset", offset).put("width", 900).put("height", 2000).finish()
+}
+
+pub const window =
+  `{"type":"window","id":"view","wall":"north","offset":1500,"width":2000,"height":1000,"sill":900}`
+
 // A room of 4 m by 3 m, and east of it one of 2 m by 3 m.
 pub fn two_rooms() -> List<Text> {
   [

@@ -1,24 +1,42 @@
 // One floor as its drawing tool describes it. Nothing here checks that the items fit together.
 import json { Json }
-import ./geometry { Point }
+import ./geometry { Distance, Length, Point }
 import ./names { Name }
 import ./refusal { Refusal }
 
-const max_items_of_a_type = 10_000
+const max_items = 30_000
+const max_walls = 10_000
 
 pub type Height = Int where 1 <= it <= 50_000  // in millimeters
 
 pub data Settings { height: Height }
 
-pub type Item = wall(DrawnWall)
+pub type Item = wall(DrawnWall) | door(Door) | window(Window)
 
 pub Item is Json { tag = :member("type") }
 
 pub data DrawnWall { id: Name, from: Point, to: Point }
 
+// `offset` is the distance from the wall's `from` to the nearer edge of the opening.
+pub data Door { id: Name, wall: Name, offset: Distance, width: Length, height: Height }
+
+pub data Window {
+  id: Name,
+  wall: Name,
+  offset: Distance,
+  width: Length,
+  height: Height,
+  sill: Distance,  // above the floor
+}
+
+// A door is measured as a window whose sill is on the floor.
+pub type DrawnOpening = Window
+
 fn Item.id(self) -> Name {
   match self {
     :wall(wall) => wall.id
+    :door(door) => door.id
+    :window(window) => window.id
   }
 }
 
@@ -46,13 +64,27 @@ pub fn Drawing.apply(edit self, change: Edit) {
     @items[id] = item
   }
 
-  if @items.size > max_items_of_a_type {
-    fail Refusal(:over_limit, "a floor may have {max_items_of_a_type} walls")
+  if @items.size > max_items {
+    fail Refusal(:over_limit, "a floor may have {max_items} items")
+  }
+
+  if @items.count((_, item) => item is :wall(_)) > max_walls {
+    fail Refusal(:over_limit, "a floor may have {max_walls} walls")
   }
 }
 
+pub fn Drawing.has_wall(self, id: Name) -> Bool { @items.get(id) is some(:wall(_)) }
+
 pub fn Drawing.walls(self) -> List<DrawnWall> {
+  @items.filter_map((_, item) => if item is :wall(wall) { some(wall) } else { none })
+}
+
+pub fn Drawing.openings(self) -> List<DrawnOpening> {
   @items.filter_map((_, item) => match item {
-    :wall(wall) => some(wall)
+    :door(Door { id, wall, offset, width, height }) => {
+      some(DrawnOpening { id, wall, offset, width, height, sill: 0 })
+    }
+    :window(window) => some(window)
+    :wall(_) => none
   })
 }

@@ -1,6 +1,7 @@
 // Points and straight runs on a floor, in whole millimeters. East is +x, and north is +y.
 
 pub type Coordinate = Int where -10_000_000 <= it <= 10_000_000
+pub type Distance = Int where 0 <= it <= 20_000_000
 pub type Length = Int where 1 <= it <= 20_000_000
 
 pub data Point { x: Coordinate, y: Coordinate }

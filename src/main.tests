@@ -3,8 +3,8 @@
 import tasks
 import server/scenarios { checkpoint, send_sigterm, write_bytes }
 import ./client {
-  add_ground_floor, ask, edited, ground, member, point_at, put, putting, refused, remove, request,
-  send, two_rooms, wall,
+  add_ground_floor, ask, door, window, edited, ground, member, point_at, put, putting, refused,
+  remove, request, send, two_rooms, wall,
 }
 
 with scenarios
@@ -123,5 +123,36 @@ test "when clients draw on one floor at once, every wall is kept" {
     }))
 
     for x in [500, 1500, 2500, 3500] { expect area_at(x, 1) == "3.000000" }
+  })
+}
+
+// ## Doors and windows
+
+fn finishes_at(x: Int, y: Int) -> Text {
+  line = point_at(x, y)
+  "{member(line, "finish_area")} {member(line, "baseboard")}"
+}
+
+test "a door comes off both rooms, and a window across a junction is split between them" {
+  with_two_rooms(() => {
+    expect (finishes_at(1, 1), finishes_at(5000, 1)) == ("35.000000 14.000", "25.000000 10.000")
+    expect put([door("between", "shared", 100)]) == edited(3)
+    expect (finishes_at(1, 1), finishes_at(5000, 1)) == ("33.200000 13.100", "23.200000 9.100")
+    expect put([window]) == edited(4)
+    expect (finishes_at(1, 1), finishes_at(5000, 1)) == ("31.700000 13.100", "22.700000 9.100")
+  })
+}
+
+test "no edit leaves an opening without a wall around it" {
+  with_two_rooms(() => {
+    expect put([door("way", "shared", 2100)]) == edited(3)
+    misfit = refused("bad_drawing", "way doesn't fit in wall shared", ["way", "shared"])
+    expect put([wall("shared", 4000, 0, 4000, 2999)]) == misfit
+    expect ask("set_floor", ground + `,"height":1999`) == misfit
+    expect remove("shared")
+      == refused("bad_drawing", "way is in wall shared, which isn't there", ["way"])
+    expect put([door("other", "shared", 1201)])
+      == refused("bad_drawing", "openings way and other overlap", ["way", "other"])
+    expect put([door("other", "shared", 1200)]) == edited(4)
   })
 }

@@ -10,8 +10,6 @@ pub fn answer(id: Int, plan: Plan, floor_name: Name, at: Point) -> Text {
   replies.line(match survey.layout.locate(at) {
     :on_wall(wall) => reply.text("found", "wall").put("wall", survey.walls[wall].id)
     :within(:outside) => reply.text("found", "unclosed")
-    :within(:room(room)) => {
-      reply.text("found", "room").decimal("floor_area", survey.layout.rooms[room].area, 6)
-    }
+    :within(:room(room)) => replies.with_finishes(reply.text("found", "room"), survey.rooms[room])
   })
 }

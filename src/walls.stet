@@ -1,33 +1,124 @@
-// Checks that a drawing's walls could be built, and sorts them.
-import ./drawing { Drawing, DrawnWall }
-import ./geometry { Run }
+// Walls with their doors and windows. A Wall exists only if it could be built.
+import ./drawing { Drawing, DrawnOpening, DrawnWall, Height }
+import ./geometry { Run, Span }
+import ./measures { Measures }
 import ./names { Name }
 import ./refusal { Refusal }
 
-pub type Wall { pub readonly id: Name, pub readonly run: Run }
+const max_openings_in_a_wall = 1_000
 
-fn Wall.new(drawn: DrawnWall) -> Wall {
-  run = Run.between(drawn.from, drawn.to)
-    else fail Refusal(:bad_drawing, "wall {drawn.id} has to have a length, and run along x or y", [
-      drawn.id,
-    ])
-  Wall { id: drawn.id, run }
+// `span` is along the wall, in the floor's coordinates, and `rise` is up from the floor.
+pub data Opening { id: Name, span: Span, rise: Span }
+
+pub type Wall {
+  pub readonly id: Name,
+  pub readonly run: Run,
+  pub readonly height: Height,
+  pub readonly openings: List<Opening> = [],
 }
+
+// ## Measuring
+
+pub fn Wall.framing(self) -> Measures {
+  Measures { framing_length: @run.span.length(), framing_area: @solid_area(@run.span) }
+}
+
+// Measures one side of a stretch of the wall. An opening may lie only partly in that stretch.
+pub fn Wall.finishes(self, span: Span) -> Measures {
+  gaps = @openings.sum(each => if each.rise.start == 0 { each.span.overlap(span) } else { 0 })
+  Measures { finish_area: @solid_area(span), baseboard: span.length() - gaps }
+}
+
+fn Wall.solid_area(self, span: Span) -> Int {
+  span.length() * @height - @openings.sum(each => each.span.overlap(span) * each.rise.length())
+}
+
+// ## Checking a drawing
 
 // Returns the drawing's walls, sorted by `Run.order`.
 pub fn of(drawing: Drawing) -> List<Wall> {
-  var walls = drawing.walls().map(drawn => Wall(drawn))
+  openings = openings_by_wall(drawing)
+  var walls = drawing.walls().map(drawn => {
+    var wall = Wall(drawn, drawing.settings.height)
+    if openings.get(drawn.id) is some(own) {
+      for opening in own { wall.add_opening(place(opening, drawn, wall)) }
+    }
+
+    wall
+  })
+
   walls.sort_by(wall => wall.run.order())
   refuse_overlaps(walls)
   walls
 }
 
+fn openings_by_wall(drawing: Drawing) -> Map<Name, List<DrawnOpening>> {
+  var by_wall = Map<Name, List<DrawnOpening>>()
+  for opening in drawing.openings() {
+    if not drawing.has_wall(opening.wall) {
+      fail bad_drawing("{opening.id} is in wall {opening.wall}, which isn't there", [opening.id])
+    }
+
+    by_wall.get_or_insert(opening.wall, []).push(opening)
+  }
+
+  by_wall
+}
+
+fn Wall.new(drawn: DrawnWall, height: Height) -> Wall {
+  run = Run.between(drawn.from, drawn.to)
+    else fail bad_drawing("wall {drawn.id} has to have a length, and run along x or y", [drawn.id])
+  Wall { id: drawn.id, run, height }
+}
+
+// An opening's offset is from the point that its wall was drawn from, which may be either end.
+fn place(opening: DrawnOpening, drawn: DrawnWall, wall: Wall) -> Opening {
+  whole = wall.run.span
+  top = opening.sill + opening.height
+  if opening.offset + opening.width > whole.length() or top > wall.height {
+    fail bad_drawing("{opening.id} doesn't fit in wall {wall.id}", [opening.id, wall.id])
+  }
+
+  start = if drawn.from == wall.run.start() {
+    whole.start + opening.offset
+  } else {
+    whole.end - opening.offset - opening.width
+  }
+
+  Opening {
+    id: opening.id,
+    span: Span { start, end: start + opening.width },
+    rise: Span { start: opening.sill, end: top },
+  }
+}
+
+fn Opening.overlaps(self, other: Opening) -> Bool {
+  @span.overlap(other.span) > 0 and @rise.overlap(other.rise) > 0
+}
+
+fn Wall.add_opening(edit self, take opening: Opening) {
+  if @openings.size >= max_openings_in_a_wall {
+    fail Refusal(:over_limit, "a wall may have {max_openings_in_a_wall} openings", [@id])
+  }
+
+  if @openings.first_where(other => other.overlaps(opening)) is some(other) {
+    fail bad_drawing("openings {other.id} and {opening.id} overlap", [other.id, opening.id])
+  }
+
+  @openings.push(opening)
+}
+
 // A stretch of wall that was drawn twice would be framed twice.
 fn refuse_overlaps(walls: [Wall]) {
   for at in 1..walls.size {
-    if walls[at - 1].run.overlaps(walls[at].run) {
-      ids: List<Name> = [walls[at - 1].id, walls[at].id]
-      fail Refusal(:bad_drawing, "walls {ids[0]} and {ids[1]} overlap", ids)
+    first = walls[at - 1]
+    second = walls[at]
+    if first.run.overlaps(second.run) {
+      fail bad_drawing("walls {first.id} and {second.id} overlap", [first.id, second.id])
     }
   }
+}
+
+fn bad_drawing(take message: Text, take items: List<Name>) -> Refusal {
+  Refusal(:bad_drawing, message, items)
 }

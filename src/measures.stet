@@ -1,0 +1,40 @@
+// The lengths and areas that materials are bought by. They're whole millimeters and square
+// millimeters, so adding them loses nothing.
+import decimal
+
+// `places` is the number of digits that go after the point to give meters or square meters.
+pub table Basis  | places: decimal.Places | is_framing: Bool {
+  floor_area     | 6                      | false
+  finish_area    | 6                      | false
+  baseboard      | 3                      | false
+  framing_length | 3                      | true
+  framing_area   | 6                      | true
+}
+
+pub type Measure = Int where 0 <= it
+
+pub data Measures {
+  floor_area: Measure = 0,
+  finish_area: Measure = 0,     // the sides of walls that face rooms, less the openings
+  baseboard: Measure = 0,       // the length of those sides, less the openings that reach the floor
+  framing_length: Measure = 0,  // the whole length of walls
+  framing_area: Measure = 0,    // the area of walls, less the openings
+}
+
+pub fn Measures.of(self, basis: Basis) -> Measure {
+  match basis {
+    :floor_area => @floor_area
+    :finish_area => @finish_area
+    :baseboard => @baseboard
+    :framing_length => @framing_length
+    :framing_area => @framing_area
+  }
+}
+
+pub fn Measures.add(edit self, other: Measures) {
+  @floor_area += other.floor_area
+  @finish_area += other.finish_area
+  @baseboard += other.baseboard
+  @framing_length += other.framing_length
+  @framing_area += other.framing_area
+}
