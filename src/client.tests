@@ -50,6 +50,10 @@ pub fn door(id: Str, wall_id: Str, offset: Int) -> Text {
   begun.put("offset", offset).put("width", 900).put("height", 2000).finish()
 }
 
+pub fn label(id: Str, x: Int, y: Int) -> Text {
+  "\{\"type\":\"label\",\"id\":\"{id}\",\"at\":[{x},{y}]}"
+}
+
 pub const window =
   `{"type":"window","id":"view","wall":"north","offset":1500,"width":2000,"height":1000,"sill":900}`
 

@@ -11,7 +11,7 @@ pub type Height = Int where 1 <= it <= 50_000  // in millimeters
 
 pub data Settings { height: Height }
 
-pub type Item = wall(DrawnWall) | door(Door) | window(Window)
+pub type Item = wall(DrawnWall) | door(Door) | window(Window) | label(Label)
 
 pub Item is Json { tag = :member("type") }
 
@@ -29,6 +29,9 @@ pub data Window {
   sill: Distance,  // above the floor
 }
 
+// A label names the room that it's in, and says that a room is meant to be there.
+pub data Label { id: Name, at: Point }
+
 // A door is measured as a window whose sill is on the floor.
 pub type DrawnOpening = Window
 
@@ -37,6 +40,7 @@ fn Item.id(self) -> Name {
     :wall(wall) => wall.id
     :door(door) => door.id
     :window(window) => window.id
+    :label(label) => label.id
   }
 }
 
@@ -85,6 +89,11 @@ pub fn Drawing.openings(self) -> List<DrawnOpening> {
       some(DrawnOpening { id, wall, offset, width, height, sill: 0 })
     }
     :window(window) => some(window)
-    :wall(_) => none
+    :wall(_) | :label(_) => none
   })
+}
+
+pub fn Drawing.labels(self) -> List<Label> {
+  labels = @items.filter_map((_, item) => if item is :label(label) { some(label) } else { none })
+  labels.sorted_by(label => label.id[..])
 }

@@ -3,8 +3,8 @@
 import tasks
 import server/scenarios { checkpoint, send_sigterm, write_bytes }
 import ./client {
-  add_ground_floor, ask, door, window, edited, ground, member, point_at, put, putting, refused,
-  remove, request, send, two_rooms, wall,
+  add_ground_floor, ask, door, label, window, edited, ground, member, point_at, put, putting,
+  refused, remove, request, send, two_rooms, wall,
 }
 
 with scenarios
@@ -154,5 +154,37 @@ test "no edit leaves an opening without a wall around it" {
     expect put([door("other", "shared", 1201)])
       == refused("bad_drawing", "openings way and other overlap", ["way", "other"])
     expect put([door("other", "shared", 1200)]) == edited(4)
+  })
+}
+
+// ## Labels and unclosed rooms
+
+test "a gap of a millimeter to the outside leaves a room unmeasured, and shows where it is" {
+  with_two_rooms(() => {
+    expect put([wall("west", 0, 3000, 0, 1)]) == edited(3)
+    expect point_at(10, 10)
+      == `{"id":1,"type":"done","revision":3,"found":"unclosed","reason":"open_to_outside",`
+        + `"loose_ends":[{"wall":"west","at":[0,1]},{"wall":"south","at":[0,0]}]}`
+    expect area_at(5000, 10) == "6.000000"
+  })
+}
+
+test "two labeled rooms with a gap between them are both unmeasured" {
+  with_two_rooms(() => {
+    expect put([label("hall", 5000, 10), label("den", 10, 10)]) == edited(3)
+    expect member(point_at(3000, 2000), "label") == `"den"`
+
+    expect put([wall("shared", 4000, 0, 4000, 2990)]) == edited(4)
+    expect point_at(each(10, 5000), 10)
+      == `{"id":1,"type":"done","revision":4,"found":"unclosed","reason":"open_to_another_room",`
+        + `"labels":["den","hall"],"loose_ends":[{"wall":"shared","at":[4000,2990]}]}`
+  })
+}
+
+test "a wall that stops partway across one room is finished on both sides" {
+  with_two_rooms(() => {
+    expect put([wall("shared", 4000, 0, 4000, 2000)]) == edited(3)
+    expect finishes_at(1, 1) == "55.000000 22.000"
+    expect member(point_at(1, 1), "loose_ends") == `[{"wall":"shared","at":[4000,2000]}]`
   })
 }

@@ -1,7 +1,12 @@
 // Writes the lines that the server sends. An answer's last line has the type "done" or "error".
 import json
+import ./geometry { Point }
+import ./layout { Space }
 import ./measures { Basis, Measures }
 import ./refusal { Refusal }
+import ./survey { Survey }
+
+const max_hints = 8  // A line lists at most this many of a space's labels or loose ends.
 
 pub fn begin(id: Int, type_name: Str) -> json.Writer {
   json.object().put("id", id).text("type", type_name)
@@ -25,6 +30,48 @@ pub fn goodbye(refusal: Refusal) -> Text {
 fn with_refusal(take writer: json.Writer, refusal: Refusal) -> json.Writer {
   told = writer.text("code", refusal.code.name).text("message", refusal.message)
   if refusal.items.is_empty() { told } else { told.put("items", refusal.items) }
+}
+
+// ## Rooms
+
+pub fn with_room(take writer: json.Writer, survey: Survey, room: Size) -> json.Writer {
+  measured = survey.rooms[room] else panic("only a closed room is measured")
+  corner = survey.layout.rooms[room].corner
+  named = writer.put("room", room + 1).put("label", measured.label).put("corner", corner)
+  with_loose_ends(with_finishes(named, measured.measures), survey, :room(room), corner)
+}
+
+// Says why the space around a point isn't measured, and where to look for the gap.
+pub fn with_unclosed(
+  take writer: json.Writer,
+  survey: Survey,
+  space: Space,
+  at: Point,
+) -> json.Writer {
+  explained = match space {
+    :outside => writer.text("reason", "open_to_outside")
+    :room(_) => {
+      labels = survey.labels_in(space).first_items(max_hints).map(label => copy label.id)
+      writer.text("reason", "open_to_another_room").put("labels", labels)
+    }
+  }
+
+  with_loose_ends(explained, survey, space, at)
+}
+
+data NamedEnd is json.Json { wall: Text, at: Point }
+
+fn with_loose_ends(
+  take writer: json.Writer,
+  survey: Survey,
+  space: Space,
+  near: Point,
+) -> json.Writer {
+  ends = survey.loose_ends_near(space, near, max_hints)
+  writer.put("loose_ends", ends.map(end => NamedEnd {
+    wall: survey.walls[end.wall].id,
+    at: end.at,
+  }))
 }
 
 // ## Quantities

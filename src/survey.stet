@@ -1,29 +1,85 @@
 // All that's worked out from one floor's drawing. It's made anew at each edit of the floor, so a
 // question only has to look things up.
-import ./drawing { Drawing }
-import ./layout { Layout, Room }
+import sorted
+import ./drawing { Drawing, Label }
+import ./geometry { Point }
+import ./layout { Layout, LooseEnd, Space }
 import ./measures { Measures }
+import ./names { Name }
 import ./walls { Wall }
+
+// What lies in a space, other than its walls.
+pub data Contents { labels: List<Label> = [], loose_ends: List<LooseEnd> = [] }
+
+pub data MeasuredRoom { label: Name?, measures: Measures }
+
+// A reason to think that the floor's totals lack a room.
+pub type Problem =
+  | unclosed(Label, Space)  // The label is outside, or shares its space with another.
+  | label_on_wall(Label, wall: Size)
+  | loose_end(LooseEnd)  // It's outside, so it may belong to an unclosed room that has no label.
 
 pub type Survey {
   pub readonly walls: List<Wall>,
   pub readonly layout: Layout,
-  pub readonly rooms: List<Measures>,  // one for each of the layout's rooms
+  // one for each of the layout's, or none if unclosed
+  pub readonly rooms: List<MeasuredRoom?> = [],
+  pub readonly problems: List<Problem> = [],
+  contents: Map<Space, Contents> = Map(),
 }
 
 pub fn Survey.new(drawing: Drawing) -> Survey {
   sorted_walls = walls.of(drawing)
-  layout = Layout(sorted_walls.map(wall => wall.run))
-  rooms = layout.rooms.map(room => measure(room, layout, sorted_walls))
-  Survey { walls: sorted_walls, layout, rooms }
+  var survey = Survey { layout: Layout(sorted_walls.map(wall => wall.run)), walls: sorted_walls }
+  survey.fill_spaces(drawing.labels())
+  survey.rooms = List.filled_by(survey.layout.rooms.size, room => survey.measure(room))
+  survey
 }
 
-fn measure(room: Room, layout: Layout, sorted_walls: [Wall]) -> Measures {
-  var total = Measures { floor_area: room.area }
-  for side in room.sides {
-    segment = layout.segments[side.segment]
-    total.add(sorted_walls[segment.wall].finishes(segment.run.span))
+// Finds what each space contains, and the problems that this shows.
+fn Survey.fill_spaces(edit self, labels: [Label]) {
+  for label in labels {
+    match @layout.locate(label.at) {
+      :within(space) => @contents.get_or_insert(space, Contents {}).labels.push(label)
+      :on_wall(wall) => @problems.push(:label_on_wall(label, wall))
+    }
   }
 
-  total
+  for space, contents in @contents {
+    if is_closed(space, contents.labels.size) { continue }
+    for label in contents.labels { @problems.push(:unclosed(label, space)) }
+  }
+
+  for end in @layout.loose_ends {
+    @contents.get_or_insert(end.space, Contents {}).loose_ends.push(end)
+    if end.space is :outside { @problems.push(:loose_end(end)) }
+  }
+}
+
+// Two labels in one space mean that the wall between two rooms has a gap.
+fn is_closed(space: Space, label_count: Size) -> Bool { space is :room(_) and label_count <= 1 }
+
+fn Survey.measure(self, room: Size) -> MeasuredRoom? {
+  labels = @labels_in(:room(room))
+  if not is_closed(:room(room), labels.size) { return none }
+
+  var measures = Measures { floor_area: @layout.rooms[room].area }
+  for side in @layout.rooms[room].sides {
+    segment = @layout.segments[side.segment]
+    measures.add(@walls[segment.wall].finishes(segment.run.span))
+  }
+
+  MeasuredRoom { label: labels.first()?.id, measures }
+}
+
+pub fn Survey.labels_in(self, space: Space) -> [Label] {
+  if @contents.get(space) is some(contents) { contents.labels } else { [] }
+}
+
+// Returns up to `count` of a space's loose ends, nearest first. A gap is likely to be at one.
+pub fn Survey.loose_ends_near(self, space: Space, point: Point, count: Size) -> List<LooseEnd> {
+  contents = @contents.get(space) else return []
+  sorted.smallest(contents.loose_ends, count, (a, b) => {
+    (a.at.distance_squared(point), a.at) < (b.at.distance_squared(point), b.at)
+  })
 }
