@@ -75,3 +75,31 @@ pub fn put(items: [Text]) -> Text { ask("draw", putting(items)) }
 pub fn remove(id: Str) -> Text { ask("draw", "{ground},\"remove\":[\"{id}\"]") }
 
 pub fn point_at(x: Int, y: Int) -> Text { ask("room", "{ground},\"at\":[{x},{y}]") }
+
+// ## Recipes
+
+pub const catalog = `"plan":"house","materials":[{"id":"paint","unit":"L","pack":5},`
+  + `{"id":"tile","unit":"m2","pack":1.44},{"id":"stud","unit":"piece","pack":10}],"recipes":[`
+  + `{"id":"painted","uses":[{"material":"paint","amount":2,"per":12,"of":"finish_area"}]},`
+  + `{"id":"tiled","uses":[{"material":"tile","amount":1.1,"of":"floor_area"}]},`
+  + `{"id":"studs","uses":[{"material":"stud","amount":1,"per":0.6,"of":"framing_length"}]}]`
+
+pub const default_recipes = `,"height":2500,"room_recipe":"painted","wall_recipe":"studs"`
+
+pub fn with_recipe(item: Str, recipe: Str) -> Text {
+  "{item.trim_suffix("}")},\"recipe\":\"{recipe}\"}"
+}
+
+// Returns a line's materials, each as its id, its quantity and its packs.
+pub fn materials(line: Str) -> List<Text> {
+  listed = json.decode<List<json.RawJson>>(member(line, "materials")) catch _ {
+    panic("no materials")
+  }
+
+  listed.map(
+    each => ["material", "quantity", "packs"]
+      .map(name => member(each.json(), name))
+      .join(" ")
+      .replace("\"", "")
+  )
+}

@@ -2,6 +2,7 @@
 import json { Json }
 import ./geometry { Distance, Length, Point }
 import ./names { Name }
+import ./recipes { Target }
 import ./refusal { Refusal }
 
 const max_items = 30_000
@@ -9,13 +10,17 @@ const max_walls = 10_000
 
 pub type Height = Int where 1 <= it <= 50_000  // in millimeters
 
-pub data Settings { height: Height }
+pub data Settings {
+  height: Height,
+  room_recipe: Name? = none,  // for a room whose label gives none, or that has no label
+  wall_recipe: Name? = none,  // for a wall that gives none
+}
 
 pub type Item = wall(DrawnWall) | door(Door) | window(Window) | label(Label)
 
 pub Item is Json { tag = :member("type") }
 
-pub data DrawnWall { id: Name, from: Point, to: Point }
+pub data DrawnWall { id: Name, from: Point, to: Point, recipe: Name? = none }
 
 // `offset` is the distance from the wall's `from` to the nearer edge of the opening.
 pub data Door { id: Name, wall: Name, offset: Distance, width: Length, height: Height }
@@ -30,7 +35,7 @@ pub data Window {
 }
 
 // A label names the room that it's in, and says that a room is meant to be there.
-pub data Label { id: Name, at: Point }
+pub data Label { id: Name, at: Point, recipe: Name? = none }
 
 // A door is measured as a window whose sill is on the floor.
 pub type DrawnOpening = Window
@@ -96,4 +101,20 @@ pub fn Drawing.openings(self) -> List<DrawnOpening> {
 pub fn Drawing.labels(self) -> List<Label> {
   labels = @items.filter_map((_, item) => if item is :label(label) { some(label) } else { none })
   labels.sorted_by(label => label.id[..])
+}
+
+// Returns every recipe that the drawing names, and what it's given to.
+pub fn Drawing.recipes(self) -> Set<(Name, Target)> {
+  var named = Set<(Name, Target)>()
+  if @settings.room_recipe is some(id) { named.add((id, :room)) }
+  if @settings.wall_recipe is some(id) { named.add((id, :wall)) }
+  for _, item in @items {
+    match item {
+      :wall(wall) => if wall.recipe is some(id) { named.add((id, :wall)) }
+      :label(label) => if label.recipe is some(id) { named.add((id, :room)) }
+      :door(_) | :window(_) => {}
+    }
+  }
+
+  named
 }

@@ -3,8 +3,8 @@
 import tasks
 import server/scenarios { checkpoint, send_sigterm, write_bytes }
 import ./client {
-  add_ground_floor, ask, door, label, window, edited, ground, member, point_at, put, putting,
-  refused, remove, request, send, two_rooms, wall,
+  add_ground_floor, ask, catalog, default_recipes, materials, with_recipe, door, label, window,
+  edited, ground, member, point_at, put, putting, refused, remove, request, send, two_rooms, wall,
 }
 
 with scenarios
@@ -186,5 +186,46 @@ test "a wall that stops partway across one room is finished on both sides" {
     expect put([wall("shared", 4000, 0, 4000, 2000)]) == edited(3)
     expect finishes_at(1, 1) == "55.000000 22.000"
     expect member(point_at(1, 1), "loose_ends") == `[{"wall":"shared","at":[4000,2000]}]`
+  })
+}
+
+// ## Recipes
+
+fn with_recipes(scenario: fn()) {
+  with_two_rooms(() => {
+    expect ask("set_recipes", catalog) == edited(3)
+    expect ask("set_floor", ground + default_recipes) == edited(4)
+    scenario()
+  })
+}
+
+test "a room takes its label's recipe, or else its floor's" {
+  with_recipes(() => {
+    expect put([label("den", 1, 1), with_recipe(label("bath", 5000, 1), "tiled")]) == edited(5)
+    expect materials(point_at(1, 1)) == ["paint 5.833334 2"]
+    expect materials(point_at(5000, 1)) == ["tile 6.600000 5"]
+
+    expect ask("set_recipes", catalog.replace("1.1", "0.01")) == edited(6)
+    expect materials(point_at(5000, 1)) == ["tile 0.060000 1"]
+    expect ask("set_floor", ground + `,"height":2500`) == edited(7)
+    expect materials(point_at(1, 1)) == []
+  })
+}
+
+test "no edit leaves a room or a wall with a recipe that can't be applied" {
+  with_recipes(() => {
+    expect put([with_recipe(label("shed", -5, -5), "gilded")])
+      == refused("bad_recipe", "floor ground needs recipe gilded, which isn't there")
+    expect put([with_recipe(label("den", 1, 1), "studs")]) == refused(
+      "bad_recipe",
+      "floor ground gives recipe studs to a room, which has no framing_length",
+    )
+    expect put([with_recipe(two_rooms()[0], "tiled")])
+      == refused("bad_recipe", "floor ground gives recipe tiled to a wall, which has no floor_area")
+    expect ask("set_recipes", catalog.replace("painted", "papered"))
+      == refused("bad_recipe", "floor ground needs recipe painted, which isn't there")
+    expect member(ask("set_recipes", catalog.replace("1.1", each("0", "-1", "1.0000001"))), "code")
+      == `"bad_request"`
+    expect materials(point_at(1, 1)) == ["paint 5.833334 2"]
   })
 }

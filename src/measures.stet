@@ -1,6 +1,7 @@
 // The lengths and areas that materials are bought by. They're whole millimeters and square
 // millimeters, so adding them loses nothing.
 import decimal
+import ./names { Name }
 
 // `places` is the number of digits that go after the point to give meters or square meters.
 pub table Basis  | places: decimal.Places | is_framing: Bool {
@@ -37,4 +38,24 @@ pub fn Measures.add(edit self, other: Measures) {
   @baseboard += other.baseboard
   @framing_length += other.framing_length
   @framing_area += other.framing_area
+}
+
+// The measures of some rooms and walls. Materials are worked out from these, and never by adding
+// quantities that have been rounded.
+pub type Takeoff {
+  pub readonly total: Measures = Measures {},
+  pub readonly by_recipe: Map<Name, Measures> = Map(),  // leaves out whatever has no recipe
+}
+
+pub fn Takeoff.new() -> Takeoff { Takeoff {} }
+
+pub fn Takeoff.of(recipe: Name?, measures: Measures) -> Takeoff {
+  var takeoff = Takeoff()
+  takeoff.add(recipe, measures)
+  takeoff
+}
+
+pub fn Takeoff.add(edit self, recipe: Name?, measures: Measures) {
+  @total.add(measures)
+  if recipe is some(id) { @by_recipe.get_or_insert(id, Measures {}).add(measures) }
 }

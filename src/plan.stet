@@ -1,26 +1,37 @@
 // One building's floors, at one revision. Revisions share the floors that didn't change.
 import ./drawing { Drawing, Edit, Settings }
 import ./names { Name }
+import ./recipes { Catalog, Material, Recipe, Target }
 import ./refusal { Refusal }
 import ./survey { Survey }
 
 const max_floors = 200
 
-pub type Floor { pub readonly name: Name, drawing: Drawing, pub readonly survey: Survey }
-
-fn Floor.new(name: Name, take drawing: Drawing) -> Frozen<Floor> {
-  Frozen.of(Floor { name, survey: Survey(drawing), drawing })
+pub type Floor {
+  pub readonly name: Name,
+  pub readonly survey: Survey,
+  drawing: Drawing,
+  recipes: Set<(Name, Target)>,
 }
 
-pub type Change = set_floor(Name, Settings) | draw(Name, Edit) | remove_floor(Name)
+fn Floor.new(name: Name, take drawing: Drawing) -> Frozen<Floor> {
+  Frozen.of(Floor { name, survey: Survey(drawing), recipes: drawing.recipes(), drawing })
+}
+
+pub type Change =
+  | set_floor(Name, Settings)
+  | draw(Name, Edit)
+  | remove_floor(Name)
+  | set_recipes(List<Material>, List<Recipe>)
 
 pub type Plan {
   pub readonly name: Name,
   pub readonly revision: Int = 0,
   pub readonly floors: List<Frozen<Floor>> = [],  // in the order that they were added
+  pub readonly catalog: Frozen<Catalog>,
 }
 
-pub fn Plan.new(name: Name) -> Plan { Plan { name } }
+pub fn Plan.new(name: Name) -> Plan { Plan { name, catalog: Frozen.of(Catalog.empty()) } }
 
 pub fn Plan.find_floor(self, name: Str) -> Size {
   @floors.find_where(floor => floor.name == name)
@@ -34,6 +45,11 @@ pub fn Plan.after(self, change: Change) -> Plan {
     :set_floor(name, settings) => next.set_floor(name, settings)
     :draw(name, items) => next.redraw(@find_floor(name), drawing => drawing.apply(items))
     :remove_floor(name) => _ = next.floors.remove(@find_floor(name))
+    :set_recipes(materials, recipes) => next.catalog = Frozen.of(Catalog(materials, recipes))
+  }
+
+  for floor in next.floors {
+    for (recipe, target) in floor.recipes { next.catalog.check_recipe(recipe, target, floor.name) }
   }
 
   next

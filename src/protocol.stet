@@ -4,6 +4,7 @@ import json { Json }
 import ./drawing { Edit, Settings }
 import ./geometry { Point }
 import ./names { Name }
+import ./recipes { Material, Recipe }
 import ./refusal { Refusal }
 
 pub type Request =
@@ -11,6 +12,7 @@ pub type Request =
   | draw(Draw)
   | remove_floor(RemoveFloor)
   | remove_plan(RemovePlan)
+  | set_recipes(SetRecipes)
   | room(RoomAt)
 
 pub Request is Json { tag = :member("op") }
@@ -19,6 +21,7 @@ pub data SetFloor { plan: Name, floor: Name, settings: format.Flat<Settings> }
 pub data Draw { plan: Name, floor: Name, change: format.Flat<Edit> }
 pub data RemoveFloor { plan: Name, floor: Name }
 pub data RemovePlan { plan: Name }
+pub data SetRecipes { plan: Name, materials: List<Material>, recipes: List<Recipe> }
 pub data RoomAt { plan: Name, floor: Name, at: Point }
 
 data Envelope is Json { id: Int }

@@ -4,6 +4,7 @@ import ./names { Name }
 pub type Code =
   | bad_request  // It's malformed, or a value is out of range.
   | bad_drawing  // It would leave a floor that couldn't be built.
+  | bad_recipe   // It would leave a recipe that can't be applied.
   | not_found    // It names something that doesn't exist.
   | over_limit   // The plan, or the server, has no room for it.
   | busy         // It may work if it's sent again.

@@ -1,8 +1,11 @@
 // Writes the lines that the server sends. An answer's last line has the type "done" or "error".
+import big { Nat }
 import json
 import ./geometry { Point }
 import ./layout { Space }
-import ./measures { Basis, Measures }
+import ./measures { Basis, Measures, Takeoff }
+import ./plan { Plan }
+import ./recipes { Quantity }
 import ./refusal { Refusal }
 import ./survey { Survey }
 
@@ -34,11 +37,14 @@ fn with_refusal(take writer: json.Writer, refusal: Refusal) -> json.Writer {
 
 // ## Rooms
 
-pub fn with_room(take writer: json.Writer, survey: Survey, room: Size) -> json.Writer {
+pub fn with_room(take writer: json.Writer, plan: Plan, floor: Size, room: Size) -> json.Writer {
+  survey = plan.floors[floor].survey
   measured = survey.rooms[room] else panic("only a closed room is measured")
   corner = survey.layout.rooms[room].corner
-  named = writer.put("room", room + 1).put("label", measured.label).put("corner", corner)
-  with_loose_ends(with_finishes(named, measured.measures), survey, :room(room), corner)
+  var out = writer.put("room", room + 1).put("label", measured.label).put("corner", corner)
+  out = with_finishes(out.put("recipe", measured.recipe), measured.measures)
+  out = with_materials(out, plan.catalog.quantities(Takeoff.of(measured.recipe, measured.measures)))
+  with_loose_ends(out, survey, :room(room), corner)
 }
 
 // Says why the space around a point isn't measured, and where to look for the gap.
@@ -87,4 +93,20 @@ pub fn with_measures(take writer: json.Writer, measures: Measures, bases: [Basis
   }
 
   out
+}
+
+pub fn with_materials(take writer: json.Writer, quantities: [Quantity]) -> json.Writer {
+  writer.put("materials", quantities.map(quantity => {
+    named = json.object().put("material", quantity.material).put("unit", quantity.unit)
+    named
+      .raw("quantity", with_point(quantity.millionths))
+      .raw("packs", quantity.packs.decimal())
+      .finish_raw()
+  }))
+}
+
+fn with_point(millionths: Nat) -> Text {
+  var digits = millionths.decimal().pad_start(recipes.places + 1, '0')
+  digits.insert(digits.size - recipes.places, ".")
+  digits
 }

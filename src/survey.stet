@@ -11,7 +11,7 @@ import ./walls { Wall }
 // What lies in a space, other than its walls.
 pub data Contents { labels: List<Label> = [], loose_ends: List<LooseEnd> = [] }
 
-pub data MeasuredRoom { label: Name?, measures: Measures }
+pub data MeasuredRoom { label: Name?, recipe: Name?, measures: Measures }
 
 // A reason to think that the floor's totals lack a room.
 pub type Problem =
@@ -32,7 +32,10 @@ pub fn Survey.new(drawing: Drawing) -> Survey {
   sorted_walls = walls.of(drawing)
   var survey = Survey { layout: Layout(sorted_walls.map(wall => wall.run)), walls: sorted_walls }
   survey.fill_spaces(drawing.labels())
-  survey.rooms = List.filled_by(survey.layout.rooms.size, room => survey.measure(room))
+  survey.rooms = List.filled_by(
+    survey.layout.rooms.size,
+    room => survey.measure(room, drawing.settings.room_recipe),
+  )
   survey
 }
 
@@ -59,7 +62,7 @@ fn Survey.fill_spaces(edit self, labels: [Label]) {
 // Two labels in one space mean that the wall between two rooms has a gap.
 fn is_closed(space: Space, label_count: Size) -> Bool { space is :room(_) and label_count <= 1 }
 
-fn Survey.measure(self, room: Size) -> MeasuredRoom? {
+fn Survey.measure(self, room: Size, default_recipe: Name?) -> MeasuredRoom? {
   labels = @labels_in(:room(room))
   if not is_closed(:room(room), labels.size) { return none }
 
@@ -69,7 +72,8 @@ fn Survey.measure(self, room: Size) -> MeasuredRoom? {
     measures.add(@walls[segment.wall].finishes(segment.run.span))
   }
 
-  MeasuredRoom { label: labels.first()?.id, measures }
+  label = labels.first()
+  MeasuredRoom { label: label?.id, recipe: label?.recipe else default_recipe, measures }
 }
 
 pub fn Survey.labels_in(self, space: Space) -> [Label] {

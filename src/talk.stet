@@ -41,6 +41,7 @@ fn answer(id: Int, request: Request) -> Text {
   match request {
     :set_floor(set) => change_plan(id, set.plan, :set_floor(set.floor, set.settings.value))
     :draw(draw) => change_plan(id, draw.plan, :draw(draw.floor, draw.change.value))
+    :set_recipes(set) => change_plan(id, set.plan, :set_recipes(set.materials, set.recipes))
     :remove_floor(remove) => change_plan(id, remove.plan, :remove_floor(remove.floor))
     :remove_plan(remove) => {
       state.remove_plan(remove.plan)

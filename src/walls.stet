@@ -1,5 +1,5 @@
 // Walls with their doors and windows. A Wall exists only if it could be built.
-import ./drawing { Drawing, DrawnOpening, DrawnWall, Height }
+import ./drawing { Drawing, DrawnOpening, DrawnWall, Height, Settings }
 import ./geometry { Run, Span }
 import ./measures { Measures }
 import ./names { Name }
@@ -14,6 +14,7 @@ pub type Wall {
   pub readonly id: Name,
   pub readonly run: Run,
   pub readonly height: Height,
+  pub readonly recipe: Name?,
   pub readonly openings: List<Opening> = [],
 }
 
@@ -39,7 +40,7 @@ fn Wall.solid_area(self, span: Span) -> Int {
 pub fn of(drawing: Drawing) -> List<Wall> {
   openings = openings_by_wall(drawing)
   var walls = drawing.walls().map(drawn => {
-    var wall = Wall(drawn, drawing.settings.height)
+    var wall = Wall(drawn, drawing.settings)
     if openings.get(drawn.id) is some(own) {
       for opening in own { wall.add_opening(place(opening, drawn, wall)) }
     }
@@ -65,10 +66,15 @@ fn openings_by_wall(drawing: Drawing) -> Map<Name, List<DrawnOpening>> {
   by_wall
 }
 
-fn Wall.new(drawn: DrawnWall, height: Height) -> Wall {
+fn Wall.new(drawn: DrawnWall, settings: Settings) -> Wall {
   run = Run.between(drawn.from, drawn.to)
     else fail bad_drawing("wall {drawn.id} has to have a length, and run along x or y", [drawn.id])
-  Wall { id: drawn.id, run, height }
+  Wall {
+    id: drawn.id,
+    run,
+    height: settings.height,
+    recipe: drawn.recipe else settings.wall_recipe,
+  }
 }
 
 // An opening's offset is from the point that its wall was drawn from, which may be either end.

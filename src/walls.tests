@@ -1,4 +1,4 @@
-import ./drawing { Door, Edit, Item, Settings, Window }
+import ./drawing { Door, Edit, Item, Window }
 import ./geometry { Point }
 
 // These are small, so that openings often touch, overlap or stick out.
