@@ -68,6 +68,12 @@ pub fn two_rooms() -> List<Text> {
   ]
 }
 
+// The walls of `size` by `size` rooms, each 1 m square.
+pub fn grid(size: Int) -> List<Text> {
+  List.filled_by(size + 1, i => wall("x{i}", 1000 * i, 0, 1000 * i, 1000 * size))
+    + List.filled_by(size + 1, i => wall("y{i}", 0, 1000 * i, 1000 * size, 1000 * i))
+}
+
 pub fn putting(items: [Text]) -> Text { "{ground},\"put\":[{items.join(",")}]" }
 
 pub fn put(items: [Text]) -> Text { ask("draw", putting(items)) }

@@ -1,10 +1,11 @@
 // These tests run the real main on a simulated network and clock, so a wait takes no time and a
 // race can be repeated.
 import tasks
-import server/scenarios { checkpoint, send_sigterm, write_bytes }
+import server/scenarios { checkpoint, send_sigterm, wait, write_bytes, write_bytes_until }
 import ./client {
-  add_ground_floor, ask, catalog, default_recipes, materials, with_recipe, door, label, window,
-  edited, ground, member, point_at, put, putting, refused, remove, request, send, two_rooms, wall,
+  add_ground_floor, ask, catalog, default_recipes, door, edited, grid, ground, label, materials,
+  member, point_at, put, putting, refused, remove, request, send, two_rooms, wall, window,
+  with_recipe,
 }
 
 with scenarios
@@ -227,5 +228,136 @@ test "no edit leaves a room or a wall with a recipe that can't be applied" {
     expect member(ask("set_recipes", catalog.replace("1.1", each("0", "-1", "1.0000001"))), "code")
       == `"bad_request"`
     expect materials(point_at(1, 1)) == ["paint 5.833334 2"]
+  })
+}
+
+// ## Totals
+
+const house = `"plan":"house"`
+
+fn totals() -> List<Text> { send("tool", request(1, "totals", house)) }
+
+fn members(line: Str, names: Str) -> Text {
+  names.words().map(name => member(line, name).replace("\"", "")).join(" ")
+}
+
+const measures = "floor_area finish_area baseboard framing_length framing_area"
+
+test "a shared wall is framed once and finished twice, and each total is rounded by itself" {
+  with_recipes(() => {
+    expect ask("set_floor", ground.replace("ground", "upper") + default_recipes) == edited(5)
+    expect ask("draw", putting(two_rooms()).replace("ground", "upper")) == edited(6)
+    expect put([door("between", "shared", 100)]) == edited(7)
+
+    lines = totals()
+    expect lines.map(line => members(line, "type")).join(" ")
+      == "start room room floor room room floor done"
+    expect members(lines[3], "floor complete {measures}")
+      == "ground true 18.000000 56.400000 22.200 21.000 50.700000"
+    expect (materials(lines[1]), materials(lines[2]))
+      == (["paint 5.533334 2"], ["paint 3.866667 1"])
+    expect materials(lines[3]) == ["paint 9.400000 2", "stud 35.000000 4"]
+    expect materials(lines[6]) == ["paint 10.000000 2", "stud 35.000000 4"]
+    expect members(lines[7], "revision complete {measures}")
+      == "7 true 36.000000 116.400000 46.200 42.000 103.200000"
+    expect materials(lines[7]) == ["paint 19.400000 4", "stud 70.000000 7"]
+  })
+}
+
+test "totals report an unclosed room, leave it out, and say that they're incomplete" {
+  with_recipes(() => {
+    expect remove("west") == edited(5)
+    unlabeled = totals()
+    expect unlabeled[1]
+      == `{"id":1,"type":"unclosed","floor":"ground","at":[0,0],"reason":"loose_end","wall":"south"}`
+    expect members(unlabeled[5], "type complete {measures}")
+      == "done false 6.000000 25.000000 10.000 18.000 45.000000"
+
+    expect put([
+      label("den", 9, 9),
+      label("bath", 5000, 9),
+      label("hall", 5001, 9),
+      label("lost", 9, 0),
+    ]) == edited(6)
+    labeled = totals()
+    expect labeled[1..5].map(line => members(line, "type label reason")) == [
+      "unclosed lost label_on_wall",
+      "unclosed bath open_to_another_room",
+      "unclosed hall open_to_another_room",
+      "unclosed den open_to_outside",
+    ]
+    expect members(labeled[7], "type complete {measures}")
+      == "floor false 0.000000 0.000000 0.000 18.000 45.000000"
+  })
+}
+
+test "a plan with no floors has totals of nothing" {
+  with_server(() => {
+    expect totals() == [refused("not_found", "there is no plan house")]
+    expect ask("set_recipes", catalog) == edited(1)
+    expect members(totals()[1], "type complete floor_area materials") == "done true 0.000000 []"
+  })
+}
+
+// ## Many questions at once
+
+// Its totals are several times what a connection's buffers hold.
+fn with_many_rooms(scenario: fn()) {
+  with_server(() => {
+    add_ground_floor()
+    expect put(grid(40)) == edited(2)
+    scenario()
+  })
+}
+
+const pointing = ground + `,"at":[1,1]`
+
+fn with_id(lines: [Text], id: Int) -> List<Text> {
+  lines.filter(line => line.starts_with("\{\"id\":{id},"))
+}
+
+test "edits and questions overtake totals, which keep to their own revision" {
+  with_many_rooms(() => {
+    lines = send(
+      "tool",
+      request(1, "totals", house)
+        + request(2, "draw", ground + `,"remove":["x0"]`)
+        + request(3, "room", pointing)
+        + request(4, "totals", house),
+    )
+    expect members(lines[1], "id revision found") == "3 3 unclosed"
+    (before, after) = (with_id(lines, 1), with_id(lines, 4))
+    expect members(before[1602], "type revision floor_area") == "done 2 1600.000000"
+    expect members(after[after.size - 1], "type revision floor_area") == "done 3 1560.000000"
+
+    // The two totals take turns.
+    expect lines.find(after[0]) is some(at) and at < 200
+  })
+}
+
+test "a question that comes while totals are being sent is answered before they end" {
+  with_many_rooms(() => {
+    first = write_bytes_until("tool", request(1, "totals", house), 0s, _ => true)
+    wait(1s)  // The server sends what fits, and then has to wait for this client to read.
+    expect members(send("other", request(1, "room", pointing))[0], "found") == "room"
+
+    rest = write_bytes("tool", request(2, "room", pointing), 1s)
+    lines = concat([first.bytes(), rest.bytes()]).utf8_lossy().lines().map(line => copy line)
+    expect lines.size == 1604
+    expect lines.find(with_id(lines, 2)[0]) is some(at) and at < 1200
+  })
+}
+
+test "canceled totals end with an error, and a connection has only so many" {
+  with_many_rooms(() => {
+    starts = List.filled_by(257, id => request(id, "totals", house))
+    cancels = List.filled_by(257, id => request(1000, "cancel", "\"request\":{id}"))
+    lines = send("tool", (starts + cancels).join(""))
+    for id in 0..257 {
+      last = with_id(lines, id).last() else panic("every request is answered")
+      expect members(last, "code") == if id < 256 { "canceled" } else { "busy" }
+    }
+
+    expect with_id(lines, 1000).size == 257
   })
 }

@@ -59,3 +59,8 @@ pub fn Takeoff.add(edit self, recipe: Name?, measures: Measures) {
   @total.add(measures)
   if recipe is some(id) { @by_recipe.get_or_insert(id, Measures {}).add(measures) }
 }
+
+pub fn Takeoff.add_all(edit self, other: Takeoff) {
+  @total.add(other.total)
+  for id, measures in other.by_recipe { @by_recipe.get_or_insert(id, Measures {}).add(measures) }
+}

@@ -1,5 +1,6 @@
 // One building's floors, at one revision. Revisions share the floors that didn't change.
 import ./drawing { Drawing, Edit, Settings }
+import ./measures { Takeoff }
 import ./names { Name }
 import ./recipes { Catalog, Material, Recipe, Target }
 import ./refusal { Refusal }
@@ -29,6 +30,7 @@ pub type Plan {
   pub readonly revision: Int = 0,
   pub readonly floors: List<Frozen<Floor>> = [],  // in the order that they were added
   pub readonly catalog: Frozen<Catalog>,
+  pub readonly takeoff: Takeoff = Takeoff(),  // of all the floors
 }
 
 pub fn Plan.new(name: Name) -> Plan { Plan { name, catalog: Frozen.of(Catalog.empty()) } }
@@ -38,9 +40,11 @@ pub fn Plan.find_floor(self, name: Str) -> Size {
     else fail Refusal(:not_found, "there is no floor {name}")
 }
 
+pub fn Plan.is_complete(self) -> Bool { @floors.all(floor => floor.survey.problems.is_empty()) }
+
 // Returns the next revision.
 pub fn Plan.after(self, change: Change) -> Plan {
-  var next = Plan { ..self, revision: @revision + 1 }
+  var next = Plan { ..self, revision: @revision + 1, takeoff: Takeoff() }
   match change {
     :set_floor(name, settings) => next.set_floor(name, settings)
     :draw(name, items) => next.redraw(@find_floor(name), drawing => drawing.apply(items))
@@ -50,6 +54,7 @@ pub fn Plan.after(self, change: Change) -> Plan {
 
   for floor in next.floors {
     for (recipe, target) in floor.recipes { next.catalog.check_recipe(recipe, target, floor.name) }
+    next.takeoff.add_all(floor.survey.takeoff)
   }
 
   next

@@ -14,6 +14,8 @@ pub type Request =
   | remove_plan(RemovePlan)
   | set_recipes(SetRecipes)
   | room(RoomAt)
+  | totals(TotalsOf)
+  | cancel(Cancel)
 
 pub Request is Json { tag = :member("op") }
 
@@ -23,9 +25,11 @@ pub data RemoveFloor { plan: Name, floor: Name }
 pub data RemovePlan { plan: Name }
 pub data SetRecipes { plan: Name, materials: List<Material>, recipes: List<Recipe> }
 pub data RoomAt { plan: Name, floor: Name, at: Point }
+pub data TotalsOf { plan: Name }
+pub data Cancel { request: Int }
 
 data Envelope is Json { id: Int }
-data Message is Json { id: Int, request: format.Flat<Request> }
+data Message is Json { id: Int, body: format.Flat<Request> }
 
 pub type Parsed =
   | request(id: Int, request: Request)
@@ -39,5 +43,5 @@ pub fn parse(line: [u8]) -> Parsed {
     return :refused(envelope.id, Refusal(:bad_request, "{problem}"))
   }
 
-  :request(message.id, message.request.value)
+  :request(message.id, message.body.value)
 }

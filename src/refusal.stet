@@ -7,6 +7,7 @@ pub type Code =
   | bad_recipe   // It would leave a recipe that can't be applied.
   | not_found    // It names something that doesn't exist.
   | over_limit   // The plan, or the server, has no room for it.
+  | canceled     // The client canceled it.
   | busy         // It may work if it's sent again.
 
 // `items` has the ids of the drawn items that are at fault, for the drawing tool to highlight.

@@ -4,7 +4,7 @@ import sorted
 import ./drawing { Drawing, Label }
 import ./geometry { Point }
 import ./layout { Layout, LooseEnd, Space }
-import ./measures { Measures }
+import ./measures { Measures, Takeoff }
 import ./names { Name }
 import ./walls { Wall }
 
@@ -25,6 +25,7 @@ pub type Survey {
   // one for each of the layout's, or none if unclosed
   pub readonly rooms: List<MeasuredRoom?> = [],
   pub readonly problems: List<Problem> = [],
+  pub readonly takeoff: Takeoff = Takeoff(),  // the closed rooms, and every wall's framing
   contents: Map<Space, Contents> = Map(),
 }
 
@@ -36,6 +37,11 @@ pub fn Survey.new(drawing: Drawing) -> Survey {
     survey.layout.rooms.size,
     room => survey.measure(room, drawing.settings.room_recipe),
   )
+  for room in survey.rooms {
+    if room is some(measured) { survey.takeoff.add(measured.recipe, measured.measures) }
+  }
+
+  for wall in survey.walls { survey.takeoff.add(wall.recipe, wall.framing()) }
   survey
 }
 

@@ -1,5 +1,6 @@
 // Handles one connection: it reads each line, parses it, and sends the answer.
 import net
+import sockets { Sockets }
 import tasks
 import server/listener
 import ./names { Name }
@@ -9,8 +10,14 @@ import ./protocol { Request }
 import ./refusal { Refusal }
 import ./replies
 import ./state
+import ./streams { Streams }
+import ./totals { Totals }
 
 const max_line_size = 4 << 20
+const max_read_ahead = 4 * max_line_size
+const max_unsent_size = 16 << 10
+const max_requests_between_batches = 64  // so that a flood of questions can't starve the totals
+const never_woken = tasks.Notify.new()
 
 pub const options: listener.Options = listener.Options {
   idle_timeout: 1h,
@@ -22,22 +29,70 @@ pub const options: listener.Options = listener.Options {
 }
 
 pub fn handle_connection(edit connection: listener.Connection) {
+  limit_unsent_output(connection)
+  var streams = Streams()
   loop {
-    connection.mark_idle()  // A shutdown doesn't wait for a connection that is between requests.
-    reply = match protocol.parse(connection.read_line(max_line_size)) {
-      :request(id, request) => answer(id, request) catch refusal { replies.refused(id, refusal) }
-      :refused(id, refusal) => replies.refused(id, refusal)
-      :foreign => {
-        refusal = Refusal(:bad_request, "a request is a JSON object with an integer id")
-        return connection.send(replies.goodbye(refusal))
+    for _ in 0..max_requests_between_batches {
+      line = next_line(edit connection, streams) catch :closed {
+        return finish_streams(edit connection, edit streams)
       }
+
+      reply = respond(line else break, edit streams) else {
+        refusal = Refusal(:bad_request, "a request is a JSON object with an integer id")
+        return send(edit connection, replies.goodbye(refusal))
+      }
+
+      send(edit connection, reply)
     }
 
-    connection.send(reply)
+    send_batch(edit connection, edit streams)
   }
 }
 
-fn answer(id: Int, request: Request) -> Text {
+// The system would otherwise hold megabytes of totals for a slow reader, ahead of any later answer.
+// If it doesn't have the option, answers are just slower.
+fn limit_unsent_output(connection: listener.Connection) {
+  _ = Sockets.set_option(connection.socket, :unsent_limit, :number(max_unsent_size))
+}
+
+// Waits for a line only if there's nothing else to do.
+fn next_line(edit connection: listener.Connection, streams: Streams) -> List<u8>? {
+  if not streams.is_empty() {
+    return connection.read_line_or(max_line_size, never_woken, () => true)
+  }
+
+  connection.mark_idle()  // A shutdown doesn't wait for a connection that is between requests.
+  connection.read_line(max_line_size)
+}
+
+// A client that has closed its sending side may still be reading.
+fn finish_streams(edit connection: listener.Connection, edit streams: Streams) {
+  while not streams.is_empty() { send_batch(edit connection, edit streams) }
+}
+
+fn send_batch(edit connection: listener.Connection, edit streams: Streams) {
+  send(edit connection, streams.next_batch())
+  if not tasks.yield_now() { fail listener.EndReason.aborted }
+}
+
+// A client may send a whole plan before it reads anything, so this mustn't stop reading.
+fn send(edit connection: listener.Connection, text: Str) {
+  if not text.is_empty() { connection.send_while_reading(text, max_read_ahead) }
+}
+
+// Returns none if the line isn't a request at all.
+fn respond(line: [u8], edit streams: Streams) -> Text? {
+  match protocol.parse(line) {
+    :request(id, request) => answer(id, request, edit streams) catch refusal {
+      replies.refused(id, refusal)
+    }
+    :refused(id, refusal) => replies.refused(id, refusal)
+    :foreign => none
+  }
+}
+
+// Returns what to send at once, which is nothing if the answer is streamed.
+fn answer(id: Int, request: Request, edit streams: Streams) -> Text {
   match request {
     :set_floor(set) => change_plan(id, set.plan, :set_floor(set.floor, set.settings.value))
     :draw(draw) => change_plan(id, draw.plan, :draw(draw.floor, draw.change.value))
@@ -48,6 +103,14 @@ fn answer(id: Int, request: Request) -> Text {
       replies.done(id)
     }
     :room(ask) => pointing.answer(id, state.latest(ask.plan), ask.floor, ask.at)
+    :totals(ask) => {
+      streams.start(id, Totals(id, state.latest(ask.plan)))
+      ""
+    }
+    :cancel(cancel) => {
+      if not streams.cancel(cancel.request) { return replies.done(id) }
+      replies.refused(cancel.request, Refusal(:canceled, "it was canceled")) + replies.done(id)
+    }
   }
 }
 

@@ -1,0 +1,42 @@
+// The long answers that one connection has under way. They take turns to send a small batch each,
+// so no answer holds up another, and none is ever built whole.
+import ./refusal { Refusal }
+import ./replies
+import ./totals { Totals }
+
+const max_streams = 256
+const batch_size = 16 << 10  // in bytes. A batch ends with the line that reaches this.
+
+data Stream { id: Int, source: Totals }
+
+pub type Streams { running: Deque<Stream> = Deque() }
+
+pub fn Streams.new() -> Streams { Streams {} }
+
+pub fn Streams.is_empty(self) -> Bool { @running.is_empty() }
+
+pub fn Streams.start(edit self, id: Int, take source: Totals) {
+  if @running.size >= max_streams {
+    fail Refusal(:busy, "a connection may have {max_streams} answers under way")
+  }
+
+  @running.push_back(Stream { id, source })
+}
+
+// Returns false if that request's answer isn't under way.
+pub fn Streams.cancel(edit self, id: Int) -> Bool {
+  size_before = @running.size
+  @running.retain(stream => stream.id != id)
+  @running.size < size_before
+}
+
+pub fn Streams.next_batch(edit self) -> Text {
+  var stream = @running.pop_front() else return ""
+  var batch = ""
+  while batch.size < batch_size and not stream.source.has_ended() {
+    if stream.source.advance() is some(line) { batch.add(replies.line(line)) }
+  }
+
+  if not stream.source.has_ended() { @running.push_back(stream) }
+  batch
+}

@@ -1,0 +1,84 @@
+// A building's totals, a line at a time. Each floor gives its problems, its rooms and then its own
+// total, and the building's comes last.
+import json
+import ./measures { Basis, Takeoff }
+import ./plan { Plan }
+import ./replies
+import ./survey { Problem, Survey }
+
+type Step = start | problem(floor: Size, at: Size) | room(floor: Size, at: Size) | building | ended
+
+pub type Totals { id: Int, plan: Frozen<Plan>, step: Step = :start }
+
+pub fn Totals.new(id: Int, plan: Frozen<Plan>) -> Totals { Totals { id, plan } }
+
+pub fn Totals.has_ended(self) -> Bool { @step is :ended }
+
+// Does a small amount of work, and returns the line that it makes, if any.
+pub fn Totals.advance(edit self) -> json.Writer? {
+  match @step {
+    :start => {
+      @step = @first_step_of(0)
+      replies.begin(@id, "start").put("revision", @plan.revision)
+    }
+    :problem(floor, at) => {
+      survey = @plan.floors[floor].survey
+      @step = if at < survey.problems.size { :problem(floor, at + 1) } else { :room(floor, 0) }
+      with_problem(@begin("unclosed", floor), survey, try survey.problems.get(at))
+    }
+    :room(floor, at) if at < @plan.floors[floor].survey.rooms.size => {
+      @step = :room(floor, at + 1)
+      if @plan.floors[floor].survey.rooms[at] is none { return none }
+      replies.with_room(@begin("room", floor), @plan, floor, at)
+    }
+    :room(floor, _) => {
+      @step = @first_step_of(floor + 1)
+      survey = @plan.floors[floor].survey
+      @with_total(@begin("floor", floor), survey.takeoff, survey.problems.is_empty())
+    }
+    :building => {
+      @step = :ended
+      reply = replies.begin(@id, "done").put("revision", @plan.revision)
+      @with_total(reply, @plan.takeoff, @plan.is_complete())
+    }
+    :ended => none
+  }
+}
+
+fn Totals.first_step_of(self, floor: Size) -> Step {
+  if floor < @plan.floors.size { :problem(floor, 0) } else { :building }
+}
+
+fn Totals.begin(self, type_name: Str, floor: Size) -> json.Writer {
+  replies.begin(@id, type_name).put("floor", @plan.floors[floor].name)
+}
+
+fn Totals.with_total(
+  self,
+  take writer: json.Writer,
+  takeoff: Takeoff,
+  is_complete: Bool,
+) -> json.Writer {
+  measured = replies.with_measures(writer.put("complete", is_complete), takeoff.total, Basis.all)
+  replies.with_materials(measured, @plan.catalog.quantities(takeoff))
+}
+
+fn with_problem(take writer: json.Writer, survey: Survey, problem: Problem) -> json.Writer {
+  match problem {
+    :unclosed(label, space) => {
+      replies.with_unclosed(
+        writer.put("label", label.id).put("at", label.at),
+        survey,
+        space,
+        label.at,
+      )
+    }
+    :label_on_wall(label, wall) => {
+      placed = writer.put("label", label.id).put("at", label.at)
+      placed.text("reason", "label_on_wall").put("wall", survey.walls[wall].id)
+    }
+    :loose_end(end) => {
+      writer.put("at", end.at).text("reason", "loose_end").put("wall", survey.walls[end.wall].id)
+    }
+  }
+}
