@@ -47,13 +47,16 @@ pub fn Layout.end_of(self, side: Side) -> Point {
 // These go counterclockwise, so adding 1 to a heading's position turns left.
 pub type Heading = east | north | west | south
 
-pub fn Layout.heading_of(self, side: Side) -> Heading {
+fn Layout.heading_of(self, side: Side) -> Heading {
   if @segments[side.segment].run.is_vertical {
     if side.is_backward { :south } else { :north }
   } else {
     if side.is_backward { :west } else { :east }
   }
 }
+
+// The direction from a side into its space.
+pub fn Layout.facing(self, side: Side) -> Heading { Heading.all[(Int(@heading_of(side)) + 1) % 4] }
 
 // The sides that start at one point, by their headings.
 type Exits = [Side?; 4]

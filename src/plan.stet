@@ -27,13 +27,16 @@ pub type Change =
 
 pub type Plan {
   pub readonly name: Name,
+  pub readonly series: Text,  // tells it from any earlier plan of that name, even before a restart
   pub readonly revision: Int = 0,
   pub readonly floors: List<Frozen<Floor>> = [],  // in the order that they were added
   pub readonly catalog: Frozen<Catalog>,
   pub readonly takeoff: Takeoff = Takeoff(),  // of all the floors
 }
 
-pub fn Plan.new(name: Name) -> Plan { Plan { name, catalog: Frozen.of(Catalog.empty()) } }
+pub fn Plan.new(name: Name, series: Str) -> Plan {
+  Plan { name, series, catalog: Frozen.of(Catalog.empty()) }
+}
 
 pub fn Plan.find_floor(self, name: Str) -> Size {
   @floors.find_where(floor => floor.name == name)

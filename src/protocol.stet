@@ -3,6 +3,7 @@ import format
 import json { Json }
 import ./drawing { Edit, Settings }
 import ./geometry { Point }
+import ./handles { Handle }
 import ./names { Name }
 import ./recipes { Material, Recipe }
 import ./refusal { Refusal }
@@ -15,6 +16,7 @@ pub type Request =
   | set_recipes(SetRecipes)
   | room(RoomAt)
   | totals(TotalsOf)
+  | trace(TraceOf)
   | cancel(Cancel)
 
 pub Request is Json { tag = :member("op") }
@@ -26,6 +28,7 @@ pub data RemovePlan { plan: Name }
 pub data SetRecipes { plan: Name, materials: List<Material>, recipes: List<Recipe> }
 pub data RoomAt { plan: Name, floor: Name, at: Point }
 pub data TotalsOf { plan: Name }
+pub data TraceOf { handle: Handle, material: Name? }
 pub data Cancel { request: Int }
 
 data Envelope is Json { id: Int }

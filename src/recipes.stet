@@ -66,6 +66,11 @@ fn Catalog.add_recipe(edit self, recipe: Recipe) {
 
 pub fn Catalog.has_material(self, id: Name) -> Bool { @materials.has(id) }
 
+pub fn Catalog.recipes_using(self, material: Name) -> Set<Name> {
+  using = @recipes.values().filter(recipe => recipe.uses.any(use => use.material == material))
+  Set.of(using.map(recipe => copy recipe.id))
+}
+
 // Refuses a recipe that's missing, or that goes by a measure which its target doesn't have. Either
 // would quietly leave materials out.
 pub fn Catalog.check_recipe(self, id: Name, target: Target, floor: Name) {

@@ -6,6 +6,7 @@ pub type Code =
   | bad_drawing  // It would leave a floor that couldn't be built.
   | bad_recipe   // It would leave a recipe that can't be applied.
   | not_found    // It names something that doesn't exist.
+  | expired      // The handle's revision is no longer kept.
   | over_limit   // The plan, or the server, has no room for it.
   | canceled     // The client canceled it.
   | busy         // It may work if it's sent again.

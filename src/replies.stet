@@ -2,6 +2,7 @@
 import big { Nat }
 import json
 import ./geometry { Point }
+import ./handles { Handle }
 import ./layout { Space }
 import ./measures { Basis, Measures, Takeoff }
 import ./plan { Plan }
@@ -13,6 +14,10 @@ const max_hints = 8  // A line lists at most this many of a space's labels or lo
 
 pub fn begin(id: Int, type_name: Str) -> json.Writer {
   json.object().put("id", id).text("type", type_name)
+}
+
+pub fn on_floor(id: Int, type_name: Str, plan: Plan, floor: Size) -> json.Writer {
+  begin(id, type_name).put("floor", plan.floors[floor].name)
 }
 
 pub fn line(take writer: json.Writer) -> Text { writer.finish() + "\n" }
@@ -45,6 +50,7 @@ pub fn with_room(take writer: json.Writer, plan: Plan, floor: Size, room: Size) 
   out = with_finishes(out.put("recipe", measured.recipe), measured.measures)
   out = with_materials(out, plan.catalog.quantities(Takeoff.of(measured.recipe, measured.measures)))
   with_loose_ends(out, survey, :room(room), corner)
+    .put("handle", Handle.to(plan, :room(floor, room)))
 }
 
 // Says why the space around a point isn't measured, and where to look for the gap.

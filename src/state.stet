@@ -1,9 +1,12 @@
 // The plans, which all connections share. A revision never changes, so a question takes the latest
 // one and needs no lock.
+import codec
 import cores
 import shared_state { SharedState, Table, Visitor }
 import server/config
 import server/slots
+import ./handles { Handle }
+import ./history { History, Question }
 import ./names { Name }
 import ./plan { Change, Plan }
 import ./refusal { Refusal }
@@ -13,7 +16,7 @@ const max_wait_to_edit = 60s
 
 pub shared port Plans = SharedState<State>
 
-pub type State { plans: Table<Name, Frozen<Plan>> = Table() }
+pub type State { plans: Table<Name, History> = Table() }
 
 fn State.visit_tables(edit self, edit visitor: Visitor) { @plans.visit(edit visitor) }
 
@@ -21,11 +24,22 @@ pub fn new() -> SharedState<State> { shared_state.new(State {}, State.visit_tabl
 
 fn no_such_plan(name: Str) -> Refusal { Refusal(:not_found, "there is no plan {name}") }
 
-fn find(name: Name) -> Frozen<Plan>? {
-  shared_state.read(Plans, state => copy state.plans.get(name))
+// Returns the latest revision, for an answer that gives out handles to it.
+pub fn latest(name: Name, question: Question) -> Frozen<Plan> {
+  shared_state.change(Plans, (state, _) => {
+    edit history = state.plans.get_to_edit(name) else fail no_such_plan(name)
+    history.keep_latest(question)
+    copy history.latest
+  })
 }
 
-pub fn latest(name: Name) -> Frozen<Plan> { find(name) else fail no_such_plan(name) }
+pub fn revision_of(handle: Handle) -> Frozen<Plan> {
+  found = shared_state.read(Plans, state => {
+    (try state.plans.get(handle.plan)).find(handle.series, handle.revision)
+  })
+
+  found else fail Refusal(:expired, "that revision is no longer kept, so ask for new totals")
+}
 
 // Changes a plan, which starts empty if it's new, and returns its revision. Finding a floor's rooms
 // can take a while, so that's done on another thread.
@@ -35,7 +49,8 @@ pub fn change_plan(name: Name, change: Change) -> Int {
       fail Refusal(:over_limit, "the server is short of memory")
     }
 
-    before = find(name) else Frozen.of(Plan(name))
+    before = shared_state.read(Plans, state => copy state.plans.get(name)?.latest)
+      else Frozen.of(Plan(name, codec.hex(Random.bytes(8))))
     after = cores.compute(() => Frozen.of(before.after(change))) else fail busy()
     shared_state.change(Plans, (state, _) => state.put(after))
     after.revision
@@ -47,7 +62,7 @@ fn State.put(edit self, plan: Frozen<Plan>) {
     fail Refusal(:over_limit, "the server may have {max_plans} plans")
   }
 
-  @plans.put(plan.name, plan)
+  @plans.get_or_insert(plan.name, History(plan)).latest = plan
 }
 
 pub fn remove_plan(name: Name) {

@@ -1,13 +1,32 @@
 // The long answers that one connection has under way. They take turns to send a small batch each,
 // so no answer holds up another, and none is ever built whole.
+import json
 import ./refusal { Refusal }
 import ./replies
 import ./totals { Totals }
+import ./tracing { Trace }
 
 const max_streams = 256
 const batch_size = 16 << 10  // in bytes. A batch ends with the line that reaches this.
+const batch_time = 1ms  // A trace of one material may pass over a great deal and write nothing.
 
-data Stream { id: Int, source: Totals }
+pub type Source = totals(Totals) | trace(Trace)
+
+fn Source.has_ended(self) -> Bool {
+  match self {
+    :totals(totals) => totals.has_ended()
+    :trace(trace) => trace.has_ended()
+  }
+}
+
+fn Source.advance(edit self) -> json.Writer? {
+  match edit self {
+    :totals(totals) => totals.advance()
+    :trace(trace) => trace.advance()
+  }
+}
+
+data Stream { id: Int, source: Source }
 
 pub type Streams { running: Deque<Stream> = Deque() }
 
@@ -15,7 +34,7 @@ pub fn Streams.new() -> Streams { Streams {} }
 
 pub fn Streams.is_empty(self) -> Bool { @running.is_empty() }
 
-pub fn Streams.start(edit self, id: Int, take source: Totals) {
+pub fn Streams.start(edit self, id: Int, take source: Source) {
   if @running.size >= max_streams {
     fail Refusal(:busy, "a connection may have {max_streams} answers under way")
   }
@@ -33,8 +52,10 @@ pub fn Streams.cancel(edit self, id: Int) -> Bool {
 pub fn Streams.next_batch(edit self) -> Text {
   var stream = @running.pop_front() else return ""
   var batch = ""
-  while batch.size < batch_size and not stream.source.has_ended() {
+  deadline = Clock.monotonic() + batch_time
+  while not stream.source.has_ended() {
     if stream.source.advance() is some(line) { batch.add(replies.line(line)) }
+    if batch.size >= batch_size or Clock.monotonic() >= deadline { break }
   }
 
   if not stream.source.has_ended() { @running.push_back(stream) }

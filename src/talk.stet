@@ -12,6 +12,7 @@ import ./replies
 import ./state
 import ./streams { Streams }
 import ./totals { Totals }
+import ./tracing { Trace }
 
 const max_line_size = 4 << 20
 const max_read_ahead = 4 * max_line_size
@@ -102,9 +103,14 @@ fn answer(id: Int, request: Request, edit streams: Streams) -> Text {
       state.remove_plan(remove.plan)
       replies.done(id)
     }
-    :room(ask) => pointing.answer(id, state.latest(ask.plan), ask.floor, ask.at)
+    :room(ask) => pointing.answer(id, state.latest(ask.plan, :pointing), ask.floor, ask.at)
     :totals(ask) => {
-      streams.start(id, Totals(id, state.latest(ask.plan)))
+      streams.start(id, :totals(Totals(id, state.latest(ask.plan, :totals))))
+      ""
+    }
+    :trace(ask) => {
+      plan = state.revision_of(ask.handle)
+      streams.start(id, :trace(Trace(id, plan, ask.handle.scope, ask.material)))
       ""
     }
     :cancel(cancel) => {

@@ -1,6 +1,7 @@
 // A building's totals, a line at a time. Each floor gives its problems, its rooms and then its own
 // total, and the building's comes last.
 import json
+import ./handles { Handle, Scope }
 import ./measures { Basis, Takeoff }
 import ./plan { Plan }
 import ./replies
@@ -34,12 +35,13 @@ pub fn Totals.advance(edit self) -> json.Writer? {
     :room(floor, _) => {
       @step = @first_step_of(floor + 1)
       survey = @plan.floors[floor].survey
-      @with_total(@begin("floor", floor), survey.takeoff, survey.problems.is_empty())
+      reply = @begin("floor", floor).put("complete", survey.problems.is_empty())
+      @with_total(reply, survey.takeoff, :floor(floor))
     }
     :building => {
       @step = :ended
       reply = replies.begin(@id, "done").put("revision", @plan.revision)
-      @with_total(reply, @plan.takeoff, @plan.is_complete())
+      @with_total(reply.put("complete", @plan.is_complete()), @plan.takeoff, :building)
     }
     :ended => none
   }
@@ -50,17 +52,18 @@ fn Totals.first_step_of(self, floor: Size) -> Step {
 }
 
 fn Totals.begin(self, type_name: Str, floor: Size) -> json.Writer {
-  replies.begin(@id, type_name).put("floor", @plan.floors[floor].name)
+  replies.on_floor(@id, type_name, @plan, floor)
 }
 
 fn Totals.with_total(
   self,
   take writer: json.Writer,
   takeoff: Takeoff,
-  is_complete: Bool,
+  scope: Scope,
 ) -> json.Writer {
-  measured = replies.with_measures(writer.put("complete", is_complete), takeoff.total, Basis.all)
+  measured = replies.with_measures(writer, takeoff.total, Basis.all)
   replies.with_materials(measured, @plan.catalog.quantities(takeoff))
+    .put("handle", Handle.to(@plan, scope))
 }
 
 fn with_problem(take writer: json.Writer, survey: Survey, problem: Problem) -> json.Writer {
