@@ -1,11 +1,19 @@
 #!/usr/bin/env python3
-"""Checks the built server on real sockets. The test runner sets PROGRAM and PORT."""
+"""Checks the built server on real sockets, at the largest sizes that it allows.
+
+The test runner sets PROGRAM and PORT. Set FLOORS=200 for the tallest tower, which is slower.
+"""
 import json
 import os
 import socket
 import subprocess
+import time
+from fractions import Fraction
+from math import ceil
 
 PORT = int(os.environ["PORT"])
+FLOORS = int(os.environ.get("FLOORS", 10))
+MAX_LINE = 4 << 20
 
 
 class Client:
@@ -21,7 +29,42 @@ class Client:
         return self.last_id
 
     def read(self):
-        return json.loads(self.lines.readline())
+        return json.loads(self.lines.readline(), parse_float=Fraction)
+
+    def read_answer(self):
+        lines = [self.read()]
+        while lines[-1]["type"] not in ("done", "error"):
+            lines.append(self.read())
+        return lines
+
+    def ask(self, op, **members):
+        self.send(op, **members)
+        lines = self.read_answer()
+        assert lines[-1]["type"] == "done", lines[-1]
+        return lines
+
+    def refusal(self, op, **members):
+        self.send(op, **members)
+        return self.read()["code"]
+
+
+def wall(name, start, end, **more):
+    return {"type": "wall", "id": name, "from": start, "to": end, **more}
+
+
+def door(name, wall_id, offset, width=900):
+    return {"type": "door", "id": name, "wall": wall_id, "offset": offset, "width": width, "height": 2000}
+
+
+def label(name, at, **more):
+    return {"type": "label", "id": name, "at": at, **more}
+
+
+def grid(size, step, origin=0):
+    """Returns the long walls of size by size rooms."""
+    low, high = origin, origin + size * step
+    lines = range(low, high + 1, step)
+    return [wall(f"x{x}", [x, low], [x, high]) for x in lines] + [wall(f"y{y}", [low, y], [high, y]) for y in lines]
 
 
 def many_clients_edit_one_plan():
@@ -31,16 +74,148 @@ def many_clients_edit_one_plan():
     assert sorted(client.read()["revision"] for client in clients) == list(range(1, 101))
 
 
+def build_a_tower():
+    """Each floor has 70 by 70 labeled rooms of 3 m by 3 m, and 9,940 walls that each have a door."""
+    items = [label(f"{a},{b}", [3000 * a + 1, 3000 * b + 1]) for a in range(70) for b in range(70)]
+    for a in range(71):
+        for b in range(70):
+            items += [wall(f"x{a},{b}", [3000 * a, 3000 * b], [3000 * a, 3000 * b + 3000]),
+                      wall(f"y{a},{b}", [3000 * b, 3000 * a], [3000 * b + 3000, 3000 * a]),
+                      door(f"dx{a},{b}", f"x{a},{b}", 100), door(f"dy{a},{b}", f"y{a},{b}", 100)]
+
+    client = Client()
+    paint = {"material": "paint", "amount": 2, "per": 11, "of": "finish_area"}
+    client.ask("set_recipes", plan="tower", materials=[{"id": "paint", "unit": "L", "pack": 5}],
+               recipes=[{"id": "painted", "uses": [paint]}])
+    for floor in range(FLOORS):
+        client.ask("set_floor", plan="tower", floor=str(floor), height=2500, room_recipe="painted")
+        client.ask("draw", plan="tower", floor=str(floor), put=items)
+
+
+def point_at_tower(client):
+    return client.send("room", plan="tower", floor="0", at=[100_000, 100_000])
+
+
+def check_tower_total(line):
+    finish_area = 4900 * FLOORS * 4 * (Fraction("7.5") - Fraction("1.8"))
+    assert line["finish_area"] == finish_area and line["framing_length"] == 9940 * 3 * FLOORS, line
+    assert line["materials"][0]["packs"] == ceil(finish_area * 2 / 11 / 5), line
+
+
+def pointing_overtakes_totals():
+    """However slowly they're read, few lines of the totals come between a question and its answer."""
+    client = Client()
+    client.socket.setsockopt(socket.SOL_SOCKET, socket.SO_RCVBUF, 64 << 10)
+    totals = client.send("totals", plan="tower")
+    time.sleep(0.3)
+    for _ in range(10):
+        question, lines_ahead = point_at_tower(client), 0
+        while (line := client.read())["id"] != question:
+            lines_ahead += 1
+        assert line["floor_area"] == 9 and lines_ahead < 2000, (line, lines_ahead)
+    last = client.read_answer()[-1]
+    assert last["id"] == totals
+    check_tower_total(last)
+
+
+def a_client_may_send_everything_before_it_reads():
+    client = Client()
+    totals = client.send("totals", plan="tower")
+    for _ in range(50_000):
+        point_at_tower(client)
+    client.send("draw", plan="tower", floor="0", put=[label("x" * 100, [-1, -1])] * 20_000)
+    client.socket.shutdown(socket.SHUT_WR)
+    last_lines = {line["id"]: line for line in (json.loads(text, parse_float=Fraction) for text in client.lines)}
+    assert len(last_lines) == 50_002
+    check_tower_total(last_lines[totals])
+
+
+def the_most_rooms_over_the_widest_site():
+    client = Client()
+    site = {"plan": "site", "floor": "0"}
+    client.ask("set_floor", **site, height=50_000)
+    assert client.refusal("draw", **site, put=grid(4999, 4000, -10_000_000)) == "over_limit"
+    client.ask("draw", **site, put=grid(223, 89_686, -10_000_000))
+    total = client.ask("totals", plan="site")[-1]
+    assert total["floor_area"] == Fraction(223 * 89_686, 1000) ** 2
+    lines = client.ask("trace", handle=total["handle"])
+    assert sum(line["finish_area"] for line in lines if line["type"] == "side") == total["finish_area"]
+
+
+def the_most_problems():
+    """No wall touches another, and each label has to look past all of them."""
+    client = Client()
+    ruin = {"plan": "ruin", "floor": "0"}
+    client.ask("set_floor", **ruin, height=2500)
+    client.ask("draw", **ruin, put=[wall(f"w{i}", [i, 2 * i], [i, 2 * i + 1]) for i in range(10_000)])
+    assert client.refusal("draw", **ruin, put=[wall("more", [-1, 0], [-2, 0])]) == "over_limit"
+    client.ask("draw", **ruin, put=[label(f"l{i}", [20_000 + i, -1]) for i in range(20_000)])
+    assert client.refusal("draw", **ruin, put=[label("more", [-1, -1])]) == "over_limit"
+    assert sum(line["type"] == "unclosed" for line in client.ask("totals", plan="ruin")) == 40_000
+
+
+def the_most_openings():
+    client = Client()
+    arcade = {"plan": "arcade", "floor": "0"}
+    walls = [wall(f"y{y}", [0, y], [10_000, y]) for y in range(20)]
+    walls += [wall(f"x{x}", [x, 0], [x, 19]) for x in range(0, 10_001, 4)]
+    doors = [door(f"d{y},{i}", f"y{y}", 10 * i, 9) for y in range(20) for i in range(1000)]
+    client.ask("set_floor", **arcade, height=2500)
+    client.ask("draw", **arcade, put=walls + doors)
+    assert client.refusal("draw", **arcade, put=[door("more", "y0", 9, 1)]) == "over_limit"
+    assert client.ask("totals", plan="arcade")[-1]["baseboard"] == 38 * 1 + Fraction(2 * 2500 * 19, 1000)
+
+
+def the_most_recipes():
+    """One material has 4,000 different rates, whose exact sum has tens of thousands of digits."""
+    client = Client()
+    pers = [[Fraction(10**12 - 20 * r - u, 10**6) for u in range(20)] for r in range(200)]
+    recipes = [{"id": str(r), "uses": [{"material": "0", "amount": 10**6, "per": float(per), "of": "framing_length"}
+                                       for per in pers[r]]} for r in range(200)]
+    materials = [{"id": str(m), "unit": "kg", "pack": 0.000001} for m in range(1000)]
+    client.ask("set_recipes", plan="rates", materials=materials, recipes=recipes)
+    for floor in range(FLOORS):
+        client.ask("set_floor", plan="rates", floor=str(floor), height=2500)
+        client.ask("draw", plan="rates", floor=str(floor),
+                   put=[wall(str(r), [-10**7, r], [10**7, r], recipe=str(r)) for r in range(200)])
+    exact = sum(FLOORS * 20_000 * 10**6 / per for row in pers for per in row)
+    assert client.ask("totals", plan="rates")[-1]["materials"][0]["packs"] == ceil(exact * 10**6)
+
+
+def the_longest_line():
+    client = Client()
+    request = b'{"id":1,"op":"cancel","request":0}'
+    client.socket.sendall(request.ljust(MAX_LINE) + b"\n" + request.ljust(MAX_LINE + 1) + b"\n")
+    assert client.read() == {"id": 1, "type": "done"}
+    assert client.read()["code"] == "over_limit" and client.lines.read() == b""
+
+
+CHECKS = [
+    many_clients_edit_one_plan, build_a_tower, pointing_overtakes_totals,
+    a_client_may_send_everything_before_it_reads, the_most_rooms_over_the_widest_site,
+    the_most_problems, the_most_openings, the_most_recipes, the_longest_line,
+]
+
+
 def main():
     command = [os.environ["PROGRAM"], "--listen", f"127.0.0.1:{PORT}"]
     server = subprocess.Popen(command, stdout=subprocess.PIPE)
     try:
         assert server.stdout.readline().startswith(b"listening")
-        many_clients_edit_one_plan()
+        for check in CHECKS:
+            began = time.monotonic()
+            check()
+            print(f"{check.__name__}: {time.monotonic() - began:.2f} s", flush=True)
+
+        # A client that has stopped reading doesn't keep the server from stopping.
+        stalled = Client()
+        stalled.send("totals", plan="tower")
+        stalled.read()
         server.terminate()
-        assert server.wait(10) == 0
+        assert server.wait(20) == 0
     finally:
         server.kill()
 
 
-main()
+if __name__ == "__main__":
+    main()
