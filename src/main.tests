@@ -46,6 +46,13 @@ test "a shutdown doesn't wait for an idle client" {
   })
 }
 
+test "a long line is answered in its turn, like a short one" {
+  with_server(() => {
+    long = request(1, "set_floor", ground + `,"height":2500` + " ".repeat(70_000))
+    expect send("tool", long + request(1, "remove_floor", ground)) == [edited(1), edited(2)]
+  })
+}
+
 // ## Plans and floors
 
 test "each edit makes a revision, and a refused one doesn't" {

@@ -1,4 +1,5 @@
 // Handles one connection: it reads each line, parses it, and sends the answer.
+import cores
 import net
 import sockets { Sockets }
 import tasks
@@ -6,7 +7,7 @@ import server/listener
 import ./names { Name }
 import ./plan { Change }
 import ./pointing
-import ./protocol { Request }
+import ./protocol { Parsed, Request }
 import ./refusal { Refusal }
 import ./replies
 import ./state
@@ -15,6 +16,7 @@ import ./totals { Totals }
 import ./tracing { Trace }
 
 const max_line_size = 4 << 20
+const max_size_to_parse_inline = 64 << 10
 const max_read_ahead = 4 * max_line_size
 const max_unsent_size = 16 << 10
 const max_requests_between_batches = 64  // so that a flood of questions can't starve the totals
@@ -83,13 +85,19 @@ fn send(edit connection: listener.Connection, text: Str) {
 
 // Returns none if the line isn't a request at all.
 fn respond(line: [u8], edit streams: Streams) -> Text? {
-  match protocol.parse(line) {
+  match parse(line) {
     :request(id, request) => answer(id, request, edit streams) catch refusal {
       replies.refused(id, refusal)
     }
     :refused(id, refusal) => replies.refused(id, refusal)
     :foreign => none
   }
+}
+
+// A whole floor takes tens of milliseconds to parse, which other clients shouldn't wait for.
+fn parse(line: [u8]) -> Parsed {
+  if line.size <= max_size_to_parse_inline { return protocol.parse(line) }
+  cores.compute(() => protocol.parse(line)) else fail listener.EndReason.aborted
 }
 
 // Returns what to send at once, which is nothing if the answer is streamed.
