@@ -9,12 +9,33 @@ pub data Term { measure: Nat, amount: Positive, per: Positive }
 
 // It isn't reduced, since a sum has at most one term for each line of the recipes.
 pub type Fraction { pub readonly numerator: Nat, pub readonly denominator: Nat }
+  claim @denominator.value() > 0
 
 fn nat(n: Positive) -> Nat { Nat.from_u64(u64(n)) }
 
+// The sum as it's taught in school, counted in parts of a common denominator.
+spec fn parts(terms: [Term], common: Int) -> Int {
+  terms.sum(term => term.measure.value() * term.amount * (common / term.per))
+}
+
+spec fn Fraction.is_sum_of(self, terms: [Term]) -> Bool {
+  every common: Int {
+    if terms.all(term => common % term.per == 0) {
+      @numerator.value() * common == parts(terms, common) * @denominator.value()
+    }
+  }
+}
+
 pub fn sum(terms: [Term]) -> Fraction {
+  claim result.is_sum_of(terms)
+
   var total = Fraction { numerator: Nat.zero(), denominator: nat(1) }
-  for term in terms { total = total.plus(term) }
+  for at, term in terms {
+    invariant total.is_sum_of(terms[..at])
+
+    total = total.plus(term)
+  }
+
   total
 }
 
@@ -29,6 +50,11 @@ fn Fraction.plus(self, term: Term) -> Fraction {
 
 // Returns the fewest packs of this size that hold the number.
 pub fn Fraction.packs_of(self, size: Positive) -> Nat {
+  spec pack = size * @denominator.value()
+
+  claim result.value() * pack >= @numerator.value()       // They're enough,
+  claim (result.value() - 1) * pack < @numerator.value()  // and one fewer wouldn't be.
+
   division = @numerator.div_rem(@denominator.mul(nat(size))) else panic("the divisor is positive")
   if division.remainder.is_zero() { division.quotient } else { division.quotient.add(nat(1)) }
 }

@@ -31,6 +31,14 @@ pub fn Span.overlap(self, other: Span) -> Int {
   max(min(@end, other.end) - max(@start, other.start), 0)
 }
 
+// The pieces follow one another from its start to its end, with no gap and no overlap.
+pub spec fn Span.is_tiled_by(self, pieces: [Span]) -> Bool {
+  pieces.size > 0
+    and pieces[0].start == @start
+    and pieces[pieces.size - 1].end == @end
+    and every i in 1..pieces.size { pieces[i - 1].end == pieces[i].start }
+}
+
 // A straight piece of wall. `line` is its x if it's vertical, and otherwise its y.
 pub data Run { is_vertical: Bool, line: Coordinate, span: Span }
 

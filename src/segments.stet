@@ -24,6 +24,8 @@ pub fn cut(walls: [Run]) -> List<Segment> {
 
 // `across` has the walls of the other direction, sorted by their lines.
 fn cut_one(run: Run, across: [Run]) -> List<Span> {
+  claim run.span.is_tiled_by(result)
+
   var spans = List<Span>(), rest = run.span
   for other in across[across.partition_point(other => other.line <= run.span.start)..] {
     if other.line >= rest.end { break }

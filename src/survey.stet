@@ -69,6 +69,9 @@ fn Survey.fill_spaces(edit self, labels: [Label]) {
 fn is_closed(space: Space, label_count: Size) -> Bool { space is :room(_) and label_count <= 1 }
 
 fn Survey.measure(self, room: Size, default_recipe: Name?) -> MeasuredRoom? {
+  // Rooms that are open to each other are never measured as one, and any other room is measured.
+  claim (result is none) == (@labels_in(:room(room)).size >= 2)
+
   labels = @labels_in(:room(room))
   if not is_closed(:room(room), labels.size) { return none }
 

@@ -17,6 +17,25 @@ pub type Wall {
   pub readonly recipe: Name?,
   pub readonly openings: List<Opening> = [],
 }
+  claim every each in @openings { each.fits(@run.span, @height) }
+  claim are_apart(@openings)
+
+spec fn Opening.fits(self, span: Span, height: Int) -> Bool {
+  span.start <= @span.start and @span.end <= span.end and 0 <= @rise.start and @rise.end <= height
+}
+
+spec fn Opening.is_apart_from(self, other: Opening) -> Bool {
+  @span.end <= other.span.start
+    or other.span.end <= @span.start
+    or @rise.end <= other.rise.start
+    or other.rise.end <= @rise.start
+}
+
+spec fn are_apart(openings: [Opening]) -> Bool {
+  every j in 0..openings.size {
+    every i in 0..j { openings[i].is_apart_from(openings[j]) }
+  }
+}
 
 // ## Measuring
 
@@ -38,6 +57,13 @@ fn Wall.solid_area(self, span: Span) -> Int {
 
 // Returns the drawing's walls, sorted by `Run.order`.
 pub fn of(drawing: Drawing) -> List<Wall> {
+  // No stretch of wall is there twice.
+  claim if succeeds {
+    every j in 0..result.size {
+      every i in 0..j { not result[i].run.overlaps(result[j].run) }
+    }
+  }
+
   openings = openings_by_wall(drawing)
   var walls = drawing.walls().map(drawn => {
     var wall = Wall(drawn, drawing.settings)
@@ -103,6 +129,8 @@ fn Opening.overlaps(self, other: Opening) -> Bool {
 }
 
 fn Wall.add_opening(edit self, take opening: Opening) {
+  proved require opening.fits(@run.span, @height)
+
   if @openings.size >= max_openings_in_a_wall {
     fail Refusal(:over_limit, "a wall may have {max_openings_in_a_wall} openings", [@id])
   }
