@@ -33,6 +33,8 @@ pub fn Measures.of(self, basis: Basis) -> Measure {
 }
 
 pub fn Measures.add(edit self, other: Measures) {
+  claim every basis: Basis { @of(basis) == (old self).of(basis) + other.of(basis) }
+
   @floor_area += other.floor_area
   @finish_area += other.finish_area
   @baseboard += other.baseboard

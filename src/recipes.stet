@@ -114,6 +114,10 @@ pub fn Catalog.quantities(self, takeoff: Takeoff) -> List<Quantity> {
 
 // Returns how many millionths of its unit the material is needed for these measures.
 fn Use.term(self, measures: Measures) -> Term {
+  claim result.amount == @amount.units and result.per == @per.units
+  claim result.measure.value()
+    == measures.of(@of) * if @of is :baseboard | :framing_length { 1000 } else { 1 }
+
   scale = Nat.from_u64(u64(Int(10).pow(places - @of.places)))
   measure = Nat.from_u64(u64(measures.of(@of))).mul(scale)
   Term { measure, amount: @amount.units, per: @per.units }

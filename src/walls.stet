@@ -1,4 +1,6 @@
 // Walls with their doors and windows. A Wall exists only if it could be built.
+part wall_sums
+
 import ./drawing { Drawing, DrawnOpening, DrawnWall, Height, Settings }
 import ./geometry { Run, Span }
 import ./measures { Measures }
@@ -40,11 +42,19 @@ spec fn are_apart(openings: [Opening]) -> Bool {
 // ## Measuring
 
 pub fn Wall.framing(self) -> Measures {
+  // The wall counts once, and each opening comes off it once.
+  claim result.framing_length == @run.span.length()
+  claim result.framing_area == @run.span.length() * @height - @openings.sum(each => each.area())
+  claim result.floor_area == 0 and result.finish_area == 0 and result.baseboard == 0
+
   Measures { framing_length: @run.span.length(), framing_area: @solid_area(@run.span) }
 }
 
 // Measures one side of a stretch of the wall. An opening may lie only partly in that stretch.
 pub fn Wall.finishes(self, span: Span) -> Measures {
+  claim result.finish_area == @area_in(span) and result.baseboard == @baseboard_in(span)
+  claim result.floor_area == 0 and result.framing_length == 0 and result.framing_area == 0
+
   gaps = @openings.sum(each => if each.rise.start == 0 { each.span.overlap(span) } else { 0 })
   Measures { finish_area: @solid_area(span), baseboard: span.length() - gaps }
 }
