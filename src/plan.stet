@@ -1,6 +1,6 @@
 // One building's floors, at one revision. Revisions share the floors that didn't change.
 import ./drawing { Drawing, Edit, Settings }
-import ./measures { Takeoff }
+import ./measures { Basis, Takeoff }
 import ./names { Name }
 import ./recipes { Catalog, Material, Recipe, Target }
 import ./refusal { Refusal }
@@ -47,7 +47,7 @@ pub fn Plan.is_complete(self) -> Bool { @floors.all(floor => floor.survey.proble
 
 // Returns the next revision.
 pub fn Plan.after(self, change: Change) -> Plan {
-  var next = Plan { ..self, revision: @revision + 1, takeoff: Takeoff() }
+  var next = Plan { ..self, revision: @revision + 1 }
   match change {
     :set_floor(name, settings) => next.set_floor(name, settings)
     :draw(name, items) => next.redraw(@find_floor(name), drawing => drawing.apply(items))
@@ -57,10 +57,20 @@ pub fn Plan.after(self, change: Change) -> Plan {
 
   for floor in next.floors {
     for (recipe, target) in floor.recipes { next.catalog.check_recipe(recipe, target, floor.name) }
-    next.takeoff.add_all(floor.survey.takeoff)
   }
 
+  next.takeoff = add_up(next.floors)
   next
+}
+
+fn add_up(floors: [Frozen<Floor>]) -> Takeoff {
+  claim every basis: Basis {
+    result.total.of(basis) == floors.sum(floor => floor.survey.takeoff.total.of(basis))
+  }
+
+  var takeoff = Takeoff()
+  for floor in floors { takeoff.add_all(floor.survey.takeoff) }
+  takeoff
 }
 
 fn Plan.set_floor(edit self, name: Name, settings: Settings) {

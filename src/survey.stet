@@ -4,7 +4,7 @@ import sorted
 import ./drawing { Drawing, Label }
 import ./geometry { Point }
 import ./layout { Layout, LooseEnd, Space }
-import ./measures { Measures, Takeoff }
+import ./measures { Basis, Measures, Takeoff }
 import ./names { Name }
 import ./walls { Wall }
 
@@ -37,12 +37,25 @@ pub fn Survey.new(drawing: Drawing) -> Survey {
     survey.layout.rooms.size,
     room => survey.measure(room, drawing.settings.room_recipe),
   )
-  for room in survey.rooms {
-    if room is some(measured) { survey.takeoff.add(measured.recipe, measured.measures) }
+  survey.takeoff = add_up(survey.rooms, survey.walls)
+  survey
+}
+
+fn add_up(rooms: [MeasuredRoom?], all_walls: [Wall]) -> Takeoff {
+  // Each closed room and each wall counts exactly once.
+  claim every basis: Basis {
+    result.total.of(basis)
+      == rooms.sum(room => if room is some(measured) { measured.measures.of(basis) } else { 0 })
+        + all_walls.sum(wall => wall.framing_of(basis))
   }
 
-  for wall in survey.walls { survey.takeoff.add(wall.recipe, wall.framing()) }
-  survey
+  var takeoff = Takeoff()
+  for room in rooms {
+    if room is some(measured) { takeoff.add(measured.recipe, measured.measures) }
+  }
+
+  for wall in all_walls { takeoff.add(wall.recipe, wall.framing()) }
+  takeoff
 }
 
 // Finds what each space contains, and the problems that this shows.
@@ -71,6 +84,15 @@ fn is_closed(space: Space, label_count: Size) -> Bool { space is :room(_) and la
 fn Survey.measure(self, room: Size, default_recipe: Name?) -> MeasuredRoom? {
   // Rooms that are open to each other are never measured as one, and any other room is measured.
   claim (result is none) == (@labels_in(:room(room)).size >= 2)
+
+  // A room has the finishes of each side that it faces, and no framing.
+  claim if result is some(MeasuredRoom { measures: total, .. }) {
+    faced = @layout.rooms[room].sides.map(side => @layout.segments[side.segment])
+    total.finish_area == faced.sum(each => @walls[each.wall].area_in(each.run.span))
+      and total.baseboard == faced.sum(each => @walls[each.wall].baseboard_in(each.run.span))
+      and total.framing_length == 0
+      and total.framing_area == 0
+  }
 
   labels = @labels_in(:room(room))
   if not is_closed(:room(room), labels.size) { return none }

@@ -3,6 +3,15 @@ part of walls
 
 spec fn Opening.area(self) -> Int { @span.length() * @rise.length() }
 
+// The wall counts once, and each opening comes off it once.
+pub spec fn Wall.framing_of(self, basis: Basis) -> Int {
+  match basis {
+    :framing_length => @run.span.length()
+    :framing_area => @run.span.length() * @height - @openings.sum(each => each.area())
+    :floor_area | :finish_area | :baseboard => 0
+  }
+}
+
 // The length of a stretch that the opening takes up.
 spec fn Opening.width_in(self, start: Int, end: Int) -> Int {
   max(min(@span.end, end) - max(@span.start, start), 0)
@@ -15,12 +24,12 @@ spec fn cut_out(openings: [Opening], start: Int, end: Int, top: Int) -> Int {
 
 spec fn Opening.height_below(self, top: Int) -> Int { max(min(@rise.end, top) - @rise.start, 0) }
 
-spec fn Wall.area_in(self, span: Span) -> Int {
+pub spec fn Wall.area_in(self, span: Span) -> Int {
   span.length() * @height - cut_out(@openings, span.start, span.end, @height)
 }
 
 // A baseboard runs wherever the lowest millimeter of the wall is solid.
-spec fn Wall.baseboard_in(self, span: Span) -> Int {
+pub spec fn Wall.baseboard_in(self, span: Span) -> Int {
   span.length() - cut_out(@openings, span.start, span.end, 1)
 }
 

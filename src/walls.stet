@@ -3,7 +3,7 @@ part wall_sums
 
 import ./drawing { Drawing, DrawnOpening, DrawnWall, Height, Settings }
 import ./geometry { Run, Span }
-import ./measures { Measures }
+import ./measures { Basis, Measures }
 import ./names { Name }
 import ./refusal { Refusal }
 
@@ -42,10 +42,7 @@ spec fn are_apart(openings: [Opening]) -> Bool {
 // ## Measuring
 
 pub fn Wall.framing(self) -> Measures {
-  // The wall counts once, and each opening comes off it once.
-  claim result.framing_length == @run.span.length()
-  claim result.framing_area == @run.span.length() * @height - @openings.sum(each => each.area())
-  claim result.floor_area == 0 and result.finish_area == 0 and result.baseboard == 0
+  claim every basis: Basis { result.of(basis) == @framing_of(basis) }
 
   Measures { framing_length: @run.span.length(), framing_area: @solid_area(@run.span) }
 }
