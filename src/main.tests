@@ -117,6 +117,8 @@ test "an edit with one bad item changes nothing" {
       == refused("bad_drawing", "wall bad has to have a length, and run along x or y", ["bad"])
     expect put([good, good]) == refused("bad_request", "two items have the id good", ["good"])
     expect member(put([good, wall("far", 0, 0, -10_000_001, 0)]), "code") == `"bad_request"`
+    misspelled = with_recipe(good, "studs").replace("recipe", "recipie")
+    expect member(put([misspelled]), "code") == `"bad_request"`
     expect remove("good") == refused("not_found", "there is no item good", ["good"])
     expect area_at(1, 1) == "12.000000"
     expect put([good]) == edited(3)
@@ -452,5 +454,39 @@ test "canceled totals end with an error, and a connection has only so many" {
     }
 
     expect with_id(lines, 1000).size == 257
+  })
+}
+
+test "a shutdown lets totals that are under way finish" {
+  with_many_rooms(() => {
+    first = write_bytes_until("tool", request(1, "totals", house), 0s, _ => true)
+    wait(1s)
+    (_, rest) = tasks.all(
+      () => send_sigterm(),
+      () => {
+        wait(500ms)
+        write_bytes("tool", "", 1s)
+      },
+    )
+    lines = concat([first.bytes(), rest.bytes()]).utf8_lossy().lines().map(line => copy line)
+    expect members(lines[1602], "type floor_area") == "done 1600.000000"
+  })
+}
+
+test "totals that are asked for during others' edits each describe one revision" {
+  with_two_rooms(() => {
+    answers = simulate(only: [], () => tasks.map_index(3, i => {
+      x = 1000 * (i + 1)
+      drawn = request(2, "draw", putting([wall("{i}", x, 0, x, 3000)]))
+      with_id(send("client-{i}", drawn + request(1, "totals", house)), 1)
+    }))
+
+    for lines in answers {
+      // Each revision has as many rooms as its number, and adds 3 m of wall.
+      rooms = of_type(lines, "room").size
+      total = lines[lines.size - 1]
+      expect members(total, "revision framing_length") == "{rooms} {15 + 3 * rooms}.000"
+      expect of_type(trace_of(total), "wall").size == 3 + rooms
+    }
   })
 }

@@ -22,8 +22,7 @@ pub type Problem =
 pub type Survey {
   pub readonly walls: List<Wall>,
   pub readonly layout: Layout,
-  // one for each of the layout's, or none if unclosed
-  pub readonly rooms: List<MeasuredRoom?> = [],
+  pub readonly rooms: List<MeasuredRoom?> = [],  // in the layout's order, and none if unclosed
   pub readonly problems: List<Problem> = [],
   pub readonly takeoff: Takeoff = Takeoff(),  // the closed rooms, and every wall's framing
   contents: Map<Space, Contents> = Map(),

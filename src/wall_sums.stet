@@ -73,7 +73,7 @@ pub proof fn nothing_is_negative(wall: Wall, span: Span) {
   claim wall.area_in(span) >= 0 and wall.baseboard_in(span) >= 0
 
   stretch_has_room(wall.openings, span.start, span.end, wall.height)
-  stretch_has_room(wall.openings, span.start, span.end, 1)
+  stretch_has_room(wall.openings, span.start, span.end, 1)  // the strip that a baseboard covers
 }
 
 // This goes a column of 1 mm at a time, and `column_has_room` goes up each column.
