@@ -20,3 +20,27 @@
 6. **A total describes one revision of my plan, and its handle leads to the walls of that
    revision,** however the plan changes meanwhile.
 7. **Pointing at a room doesn't wait for a building's totals.**
+
+## Other rules
+- A room is closed only if its walls touch. A gap of 1 mm is a gap, and a door isn't one.
+- Two rooms with a gap between them are measured as one unless both have labels, since that looks
+  just like a partition that stops short. The room's line lists its `loose_ends`.
+- An unclosed room that has no label and leaves no loose end looks like a recess in the outer wall,
+  so totals don't report it. Pointing at it does.
+- Any enclosed space is a room, even a shaft or a courtyard. To buy nothing for one, label it with a
+  recipe that has no uses.
+- The sides of walls that face outside get no finishes. An unclosed room's walls are still framed.
+- Framing belongs to floors and buildings, and never to a room.
+- Every wall is as high as its floor.
+- Whatever has no recipe is measured, and takes no materials.
+- An edit is refused if it would leave an opening without its wall, or a recipe that's missing or
+  that goes by a measure which its room or wall doesn't have.
+- A request with an unknown member is refused, and so is removing an id that isn't there.
+- Floors come in the order that they were added. Rooms are numbered from west to east and then from
+  south to north, afresh in each revision, so follow a room by its label.
+- A line lists at most eight labels and eight loose ends.
+- When memory is short, edits are refused, apart from removing a floor or a plan. A removed floor's
+  memory is freed only once no handle leads to it.
+- A client that closes its sending side still gets its answers. One that's idle for an hour is
+  disconnected.
+- A shutdown gives streamed answers a few seconds to finish. One with no `done` line is incomplete.

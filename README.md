@@ -1,3 +1,134 @@
 # Quantities from floor plans
 
-A TCP server that finds the rooms in a drawing of walls, and measures the materials for them.
+A TCP server for cost estimators. A drawing tool sends it right-angled walls, doors and windows, and
+it finds the rooms, measures them and turns the measures into packs of material. It says what's at a
+point at once, while totals stream behind that, and every total has a handle that leads back to its
+walls.
+
+    stet build
+    tmp/main --listen 127.0.0.1:7000
+
+Then, in another bash, draw two rooms and ask about them:
+
+    exec 3<>/dev/tcp/127.0.0.1/7000; cat examples/house.jsonl >&3; head -n 11 <&3
+
+Plans are kept only in memory. There's no sign-in, so anyone who can connect can read or change any
+plan.
+
+## The protocol
+Each request is one line of JSON, with an integer `id` and an `op`. Every line of its answer has that
+`id`, and the last has the `type` `done` or `error`. Send as many requests as you like without
+waiting. They take effect in order, but the lines of `totals` and `trace` are mixed in with later
+answers, and keep to the revision that they began with.
+
+Requests give lengths in whole millimeters, and a point as `[x, y]`, with x east and y north. Answers
+give points the same way, and measures in meters and square meters. A `?` below marks what's optional.
+
+### Edits
+An edit is made whole or not at all. All but `remove_plan` answer with the plan's new `revision`.
+
+| `op` | Members | What it does |
+|-|-|-|
+| `set_floor` | `plan`, `floor`, `height`, `room_recipe`?, `wall_recipe`? | Adds a floor, or replaces its settings. The recipes are its defaults. It creates the plan if that's new. |
+| `draw` | `plan`, `floor`, `clear`?, `remove`?, `put`? | Empties the floor if `clear` is true, removes a list of ids, and then adds or replaces a list of items. |
+| `set_recipes` | `plan`, `materials`, `recipes` | Replaces all of them. It creates the plan if that's new. |
+| `remove_floor` | `plan`, `floor` | |
+| `remove_plan` | `plan` | |
+
+An item has an `id`, which no other item on its floor has, and a `type`:
+
+| `type` | Members | |
+|-|-|-|
+| `wall` | `from`, `to`, `recipe`? | Walls may meet and cross anywhere, but not overlap. Draw a shared wall once. |
+| `door` | `wall`, `offset`, `width`, `height` | `offset` is from the wall's `from` to the nearer edge. |
+| `window` | `wall`, `offset`, `width`, `height`, `sill` | An opening has to fit in its wall, and not overlap another. |
+| `label` | `at`, `recipe`? | Names the room around it. Rooms are found with or without one. |
+
+Each `draw` works out its whole floor again, so send a batch of items together.
+
+A material is `{"id":"paint","unit":"L","pack":5}`. This recipe takes 2 L for every 12 m², and `per`
+is 1 if it's left out:
+
+    {"id":"painted","uses":[{"material":"paint","amount":2,"per":12,"of":"finish_area"}]}
+
+| `of` | In a recipe for | The measure |
+|-|-|-|
+| `floor_area` | rooms | Less any rooms that stand inside this one |
+| `finish_area` | rooms | Each side of a wall that faces the room, less openings |
+| `baseboard` | rooms | The length of those sides, less openings that reach the floor |
+| `framing_length` | walls | The wall's whole length |
+| `framing_area` | walls | The wall's area, less openings |
+
+### Questions
+| `op` | Members | The answer |
+|-|-|-|
+| `room` | `plan`, `floor`, `at` | One line, whose `found` is `room`, `unclosed` or `wall`. |
+| `totals` | `plan` | `start`. Then for each floor, its `unclosed` lines, its `room` lines and a `floor` line. The `done` line is the building's total. |
+| `trace` | `handle`, `material`? | `start`. Then each `room` behind that total with a `side` line for each piece of wall that it faces, and a `wall` line for each wall's framing. With `material`, just those whose recipe uses it. |
+| `cancel` | `request` | Ends the `totals` or `trace` that has that id with the error `canceled`, if it's still going. |
+
+A room, a floor and a building each have their measures, a `handle`, and `materials` such as
+`{"material":"paint","unit":"L","quantity":3.866667,"packs":1}`. Both numbers are rounded up from
+that line's own exact total, so **order by the building's packs**, and don't add up the rooms'.
+
+A floor or a building has `"complete":false` if it has any `unclosed` line. The `reason` is:
+- `open_to_outside`: no walls enclose the point or the label.
+- `open_to_another_room`: its space has several `labels`, so none of that space is measured.
+- `loose_end`: a wall ends outside without meeting another, as those of an unclosed room do.
+- `label_on_wall`: the label is in no room.
+
+The first two list the nearest `loose_ends`, where the gap is likely to be.
+
+A handle leads to the revision that it was given for, whatever has changed since. It lasts until 32
+later revisions have been asked the same question (`totals` or `room`), or the plan is removed.
+
+### Errors and limits
+An error has a `code`, a `message`, and the ids of any drawn `items` that are at fault. The codes are
+`bad_request`, `bad_drawing`, `bad_recipe`, `not_found`, `expired`, `over_limit`, `canceled` and
+`busy`. A line that's too long, or isn't a JSON object with an `id`, closes the connection.
+
+| | At most |
+|-|-|
+| A connection | 4 MiB in a line, and 256 streamed answers at once |
+| The server | 10,000 plans, while memory lasts |
+| A plan | 200 floors, 1,000 materials, and 200 recipes of 20 uses |
+| A floor | 30,000 items, of which 10,000 walls, which junctions cut into 100,000 pieces |
+| A wall | 1,000 openings, 50 m high, and 10 km from the origin along each axis |
+| A name | 100 bytes |
+| `amount`, `per`, `pack` | 1,000,000, with six decimal places |
+
+## What's proved
+- A material's terms are added exactly, and its packs are the fewest that hold the sum. Gathering
+  those terms from the recipes is only tested.
+- In a drawing that's accepted, no stretch of wall is there twice, and each opening lies inside its
+  wall and clear of that wall's others.
+- However a wall is cut at junctions, the pieces of one side add up to the wall less each opening
+  once, and none has a negative area or baseboard.
+- A room's finishes are the sum of the sides that were found to face it. A floor's measures count
+  each measured room and each wall's framing once, and a building's count each floor once.
+- An enclosed space goes unmeasured exactly when two or more labels were found in it.
+- Looking up a handle's revision gives that revision or nothing.
+
+## What's only tested
+- Finding the rooms, the sides that face them, the loose ends, and the space that a point or a label
+  is in. Random drawings are compared with a flood fill.
+- The lines that are sent. Random buildings' totals, traces and reports of unclosed labels are
+  compared with a model that counts squares.
+- That pointing overtakes totals, that edits from several clients are all kept, how long handles
+  last, and shutting down. These run on a simulated network, and test/run.py tries large plans on a
+  real one.
+
+With 200 floors of 4,900 rooms each, the server used 1.8 GB and streamed the totals in 2 s, and
+pointing took about 1 ms meanwhile. An edit of one such floor took 15 ms. The slowest case that we
+found is one material at 4,000 different rates, where each floor's total holds up other answers for
+about 30 ms.
+
+## The code
+| In src/ | |
+|-|-|
+| geometry, segments, layout | From walls to rooms |
+| drawing, walls, survey, measures | From a floor's items to its measures. wall_sums has proofs. |
+| recipes, exact | From measures to packs |
+| plan, history, state, handles | Revisions, which never change once they're made |
+| pointing, totals, tracing, replies | The answers |
+| protocol, streams, talk, main | Connections |
