@@ -38,7 +38,10 @@
 - A request with an unknown member is refused, and so is removing an id that isn't there.
 - Floors come in the order that they were added. Rooms are numbered from west to east and then from
   south to north, afresh in each revision, so follow a room by its label.
-- A line lists at most eight labels and eight loose ends.
+- A line lists at most eight labels, in the order of their ids, and the eight nearest loose ends.
+  For a measured room, those are the nearest to its corner.
+- A point where walls meet is said to be on one that runs along x, if any does, and of two in a row,
+  on the one to the east or the north.
 - When memory is short, edits are refused, apart from removing a floor or a plan. A removed floor's
   memory is freed only once no handle leads to it.
 - A client that closes its sending side still gets its answers. One that's idle for an hour is

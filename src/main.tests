@@ -1,12 +1,17 @@
 // These tests run the real main on a simulated network and clock, so a wait takes no time and a
 // race can be repeated.
+import random { Rng }
 import tasks
 import server/scenarios { checkpoint, send_sigterm, wait, write_bytes, write_bytes_until }
+import ./building_model { Building }
 import ./client {
   add_ground_floor, ask, catalog, default_recipes, door, edited, grid, ground, label, materials,
   member, point_at, put, putting, refused, remove, request, send, two_rooms, wall, window,
   with_recipe,
 }
+import ./model_answers { expect_same }
+import ./model_edits { Edit }
+import ./random_edits
 
 with scenarios
 
@@ -488,5 +493,27 @@ test "totals that are asked for during others' edits each describe one revision"
       expect members(total, "revision framing_length") == "{rooms} {15 + 3 * rooms}.000"
       expect of_type(trace_of(total), "wall").size == 3 + rooms
     }
+  })
+}
+
+// ## Random buildings, against a model
+
+fn edit_both(edit building: Building, change: Edit) {
+  answer = model_edits.send(building, change)
+  building = model_edits.after(building, change)
+  expect answer == [edited(building.revision)]
+}
+
+fn draw_building(edit rng: Rng) -> Building {
+  var building = Building {}
+  for change in random_edits.new_building(edit rng) { edit_both(edit building, change) }
+  building
+}
+
+test "every line of a random building's totals is the model's" (seed: u64) {
+  with_server(() => {
+    var rng = random.new(seed)
+    building = draw_building(edit rng)
+    expect_same(totals(), model_answers.totals(building))
   })
 }
