@@ -4,13 +4,15 @@ import ./grid_model { Edge, Square, Stroke }
 
 pub type Spot = (Int, Int)  // a point, in millimeters
 
-pub data Wall { id: Text, stroke: Stroke }
+pub data Wall { id: Text, stroke: Stroke, recipe: Text? }
 pub data Opening { id: Text, wall: Text, offset: Int, width: Int, sill: Int, height: Int }
-pub data Label { id: Text, at: Spot }
+pub data Label { id: Text, at: Spot, recipe: Text? }
 
 pub data Floor {
   name: Text,
   height: Int,
+  room_recipe: Text?,
+  wall_recipe: Text?,
   xs: List<Int>,  // where the grid's lines are
   ys: List<Int>,
   walls: List<Wall> = [],
@@ -18,7 +20,16 @@ pub data Floor {
   labels: List<Label> = [],
 }
 
-pub data Building { revision: Int = 0, floors: List<Floor> = [] }
+// `pack`, `amount` and `per` are in millionths.
+pub data Material { id: Text, unit: Text, pack: Int }
+pub data Use { material: Text, amount: Int, per: Int, of: Text }
+pub data Recipe { id: Text, uses: List<Use> }
+pub data Catalog { materials: List<Material> = [], recipes: List<Recipe> = [] }
+
+pub data Building { revision: Int = 0, floors: List<Floor> = [], catalog: Catalog = Catalog {} }
+
+pub const room_measures: List<Text> = ["floor_area", "finish_area", "baseboard"]
+pub const wall_measures: List<Text> = ["framing_length", "framing_area"]
 
 // ## Places
 
@@ -92,7 +103,7 @@ pub fn Floor.spaces(self) -> List<Space> {
 // ## Measures
 
 // What one square or edge adds to one measure, in millionths of a meter or of a square meter.
-pub data Share { of: Text, size: Int }
+pub data Share { of: Text, size: Int, recipe: Text? = none }
 
 pub fn Floor.width_in(self, wall: Wall, edge: Edge, opening: Opening) -> Int {
   if opening.wall != wall.id { return 0 }
@@ -118,6 +129,12 @@ pub fn Floor.finishes(self, wall: Wall, edge: Edge) -> List<Share> {
   ]
 }
 
+pub fn Floor.recipe_of_room(self, room: Space) -> Text? {
+  room.labels.first()?.recipe else @room_recipe
+}
+
+pub fn Floor.recipe_of_wall(self, wall: Wall) -> Text? { wall.recipe else @wall_recipe }
+
 pub fn Floor.room_shares(self, room: Space) -> List<Share> {
   var shares = room.squares.keys().map(((x, y)) => Share {
     of: "floor_area",
@@ -132,17 +149,39 @@ pub fn Floor.room_shares(self, room: Space) -> List<Share> {
     }
   }
 
-  shares
+  shares.map(share => Share { ..share, recipe: @recipe_of_room(room) })
 }
 
 pub fn Floor.wall_shares(self, wall: Wall) -> List<Share> {
+  recipe = @recipe_of_wall(wall)
   wall.stroke.edges().flat_map(edge => [
-    Share { of: "framing_length", size: 1000 * @length_of(wall, edge) },
-    Share { of: "framing_area", size: @solid_area(wall, edge) },
+    Share { of: "framing_length", size: 1000 * @length_of(wall, edge), recipe },
+    Share { of: "framing_area", size: @solid_area(wall, edge), recipe },
   ])
 }
 
 pub fn Floor.shares(self, spaces: [Space]) -> List<Share> {
   spaces.filter(space => space.is_measured()).flat_map(room => @room_shares(room))
     + @walls.flat_map(wall => @wall_shares(wall))
+}
+
+// ## Materials
+
+pub const parts_in_a_millionth = 84_000_000  // Every `per` that's tried divides this.
+
+// Returns exactly how much of a material the shares take, in those parts.
+pub fn Catalog.parts_of(self, material: Material, shares: [Share]) -> i128 {
+  var parts: i128 = 0
+  for recipe in @recipes {
+    for use in recipe.uses.filter(use => use.material == material.id) {
+      expect parts_in_a_millionth % use.per == 0
+      for share in shares {
+        if share.recipe == recipe.id and share.of == use.of {
+          parts += i128(share.size) * use.amount * (parts_in_a_millionth / use.per)
+        }
+      }
+    }
+  }
+
+  parts
 }

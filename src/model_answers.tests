@@ -1,9 +1,8 @@
 // The lines that the server should send about a building of the model, apart from their handles.
 import json
-import ./building_model { Building, Floor, Share, Space, Spot }
-
-const finishes: List<Text> = ["floor_area", "finish_area", "baseboard"]
-const framing: List<Text> = ["framing_length", "framing_area"]
+import ./building_model {
+  Building, Catalog, Floor, Share, Space, Spot, parts_in_a_millionth, room_measures, wall_measures,
+}
 
 fn begin(type_name: Str) -> json.Writer { json.object().put("id", 1).text("type", type_name) }
 
@@ -25,15 +24,30 @@ fn with_measures(take line: json.Writer, shares: [Share], names: [Text]) -> json
   out
 }
 
+fn with_materials(take line: json.Writer, catalog: Catalog, shares: [Share]) -> json.Writer {
+  var listed = List<Text>()
+  for material in catalog.materials.sorted_by(material => material.id[..]) {
+    parts = catalog.parts_of(material, shares)
+    if parts == 0 { continue }
+    millionths = Int((parts - 1) / parts_in_a_millionth + 1)
+    packs = Int((parts - 1) / (i128(material.pack) * parts_in_a_millionth) + 1)
+    named = json.object().text("material", material.id).text("unit", material.unit)
+    listed.push(named.decimal("quantity", millionths, 6).put("packs", packs).finish())
+  }
+
+  line.raw_list("materials", listed)
+}
+
 // ## Spaces
 
-fn with_room(take line: json.Writer, floor: Floor, room: Space) -> json.Writer {
+fn with_room(take line: json.Writer, catalog: Catalog, floor: Floor, room: Space) -> json.Writer {
   (x, y) = room.squares.keys().sorted()[0]
   corner = (floor.xs[x], floor.ys[y])
   named =
     line.put("room", room.number).put("label", copy room.labels.first()?.id).put("corner", corner)
-  measured = with_measures(named.raw("recipe", "null"), floor.room_shares(room), finishes)
-  with_loose_ends(measured.raw("materials", "[]"), room, corner)
+  shares = floor.room_shares(room)
+  measured = with_measures(named.put("recipe", floor.recipe_of_room(room)), shares, room_measures)
+  with_loose_ends(with_materials(measured, catalog, shares), room, corner)
 }
 
 fn with_unclosed(take line: json.Writer, space: Space, at: Spot) -> json.Writer {
@@ -84,9 +98,9 @@ fn unclosed_lines(floor: Floor, spaces: [Space]) -> List<Text> {
   lines
 }
 
-fn total_line(take line: json.Writer, is_complete: Bool, shares: [Share]) -> Text {
-  measured = with_measures(line.put("complete", is_complete), shares, finishes + framing)
-  measured.raw("materials", "[]").finish()
+fn total_line(take line: json.Writer, catalog: Catalog, shares: [Share]) -> Text {
+  measured = with_measures(line, shares, room_measures + wall_measures)
+  with_materials(measured, catalog, shares).finish()
 }
 
 pub fn totals(building: Building) -> List<Text> {
@@ -97,16 +111,18 @@ pub fn totals(building: Building) -> List<Text> {
     unclosed = unclosed_lines(floor, spaces)
     lines.extend(unclosed)
     for room in spaces.filter(space => space.is_measured()) {
-      lines.push(with_room(on_floor("room", floor), floor, room).finish())
+      lines.push(with_room(on_floor("room", floor), building.catalog, floor, room).finish())
     }
 
     shares = floor.shares(spaces)
-    lines.push(total_line(on_floor("floor", floor), unclosed.is_empty(), shares))
+    total = on_floor("floor", floor).put("complete", unclosed.is_empty())
+    lines.push(total_line(total, building.catalog, shares))
     all_shares.extend(shares)
     is_complete = is_complete and unclosed.is_empty()
   }
 
-  lines + [total_line(begin("done").put("revision", building.revision), is_complete, all_shares)]
+  done = begin("done").put("revision", building.revision).put("complete", is_complete)
+  lines + [total_line(done, building.catalog, all_shares)]
 }
 
 // ## Comparing

@@ -1,12 +1,12 @@
 // Edits of a building, as the model makes them and as they're sent to the server.
 import json
-import ./building_model { Building, Floor, Label, Opening, Wall }
+import ./building_model { Building, Catalog, Floor, Label, Material, Opening, Recipe, Wall }
 import ./client
 
 pub type Item = wall(Wall) | opening(Opening) | label(Label)
 
 // A floor is given by its position.
-pub type Edit = add_floor(Floor) | draw(floor: Size, put: List<Item>)
+pub type Edit = add_floor(Floor) | draw(floor: Size, put: List<Item>) | set_recipes(Catalog)
 
 // ## In the model
 
@@ -41,6 +41,7 @@ pub fn after(building: Building, change: Edit) -> Building {
   match change {
     :add_floor(floor) => next.floors.push(floor)
     :draw(at, items) => for item in items { put(edit next.floors[at], item) }
+    :set_recipes(catalog) => next.catalog = catalog
   }
 
   next
@@ -55,6 +56,7 @@ fn item_json(floor: Floor, item: Item) -> Text {
       .text("id", wall.id)
       .put("from", floor.spot_on(wall, wall.stroke.from))
       .put("to", floor.spot_on(wall, wall.stroke.to))
+      .put("recipe", wall.recipe)
       .finish()
     :opening(Opening { id, wall, offset, width, sill, height }) => {
       placed = json.object().text("id", id).text("wall", wall).put("offset", offset)
@@ -68,9 +70,29 @@ fn item_json(floor: Floor, item: Item) -> Text {
         sized.text("type", "window").put("sill", sill).finish()
       }
     }
-    :label(label) =>
-      json.object().text("type", "label").text("id", label.id).put("at", label.at).finish()
+    :label(Label { id, at, recipe }) => {
+      json.object()
+        .text("type", "label")
+        .text("id", id)
+        .put("at", at)
+        .put("recipe", recipe)
+        .finish()
+    }
   }
+}
+
+fn material_json(material: Material) -> Text {
+  named = json.object().text("id", material.id).text("unit", material.unit)
+  named.decimal("pack", material.pack, 6).finish()
+}
+
+fn recipe_json(recipe: Recipe) -> Text {
+  uses = recipe.uses.map(use => {
+    named = json.object().text("material", use.material).text("of", use.of)
+    named.decimal("amount", use.amount, 6).decimal("per", use.per, 6).finish()
+  })
+
+  json.object().text("id", recipe.id).raw_list("uses", uses).finish()
 }
 
 // Sends a request about the house, and returns the lines of its answer.
@@ -82,7 +104,15 @@ pub fn about(floor: Floor) -> json.Writer { json.object().text("floor", floor.na
 
 pub fn send(building: Building, change: Edit) -> List<Text> {
   match change {
-    :add_floor(floor) => ask("set_floor", about(floor).put("height", floor.height))
+    :add_floor(floor) => {
+      recipes =
+        about(floor).put("room_recipe", floor.room_recipe).put("wall_recipe", floor.wall_recipe)
+      ask("set_floor", recipes.put("height", floor.height))
+    }
+    :set_recipes(Catalog { materials, recipes }) => {
+      listed = json.object().raw_list("materials", materials.map(material_json))
+      ask("set_recipes", listed.raw_list("recipes", recipes.map(recipe_json)))
+    }
     :draw(at, items) => {
       floor = building.floors[at]
       ask("draw", about(floor).raw_list("put", items.map(item => item_json(floor, item))))

@@ -1,7 +1,9 @@
 // Draws random buildings. Generated values would seldom make an opening fit or a label land on a
 // wall, so these are chosen from what's already drawn.
 import random { Rng }
-import ./building_model { Floor, Label, Opening, Spot, Wall }
+import ./building_model {
+  Catalog, Floor, Label, Material, Opening, Recipe, Spot, Use, Wall, room_measures, wall_measures,
+}
 import ./grid_model { Shape, Stroke, grid_size }
 import ./model_edits { Edit, Item }
 
@@ -11,6 +13,42 @@ fn one_of<T: Copy>(edit rng: Rng, choices: [T]) -> T { choices[rng.below(choices
 fn between(edit rng: Rng, low: Int, high: Int) -> Int {
   if rng.chance(0.3) { one_of(edit rng, [low, high]) } else { rng.between(low, high) }
 }
+
+// ## Recipes
+
+const material_ids: List<Text> = ["tile", "glue", "stud", "paint"]
+const room_recipes: List<Text> = ["plain", "wet", "grand"]
+const wall_recipes: List<Text> = ["timber", "steel", "block"]
+
+fn recipe(edit rng: Rng, id: Str, measures: [Text]) -> Recipe {
+  uses = List.filled_by(rng.below(5), _ => Use {
+    material: one_of(edit rng, material_ids),
+    amount: if rng.chance(0.5) { 1_000_000 } else { between(edit rng, 1, 9_000_000) },
+    per: one_of(edit rng, [350_000, 600_000, 1_000_000, 7_000_000, 12_000_000]),
+    of: one_of(edit rng, measures),
+  })
+
+  Recipe { id, uses }
+}
+
+fn catalog(edit rng: Rng) -> Catalog {
+  packs = [1, 1_000_000, 1_440_000, 5_000_000]
+  Catalog {
+    materials: material_ids.map(id => Material {
+      id,
+      unit: "{id}s",
+      pack: one_of(edit rng, packs),
+    }),
+    recipes: room_recipes.map(id => recipe(edit rng, id, room_measures))
+      + wall_recipes.map(id => recipe(edit rng, id, wall_measures)),
+  }
+}
+
+fn maybe_one_of(edit rng: Rng, ids: [Text]) -> Text? {
+  if rng.chance(0.4) { none } else { one_of(edit rng, ids) }
+}
+
+// ## Floors
 
 fn grid_lines(edit rng: Rng) -> List<Int> {
   var lines: List<Int> = [one_of(edit rng, [0, -4321, -9_999_700, 9_969_700])]
@@ -25,6 +63,8 @@ fn empty_floor(edit rng: Rng, name: Str) -> Floor {
   Floor {
     name,
     height: between(edit rng, 2000, 4000),
+    room_recipe: maybe_one_of(edit rng, room_recipes),
+    wall_recipe: maybe_one_of(edit rng, wall_recipes),
     xs: grid_lines(edit rng),
     ys: grid_lines(edit rng),
   }
@@ -72,11 +112,16 @@ fn opening(edit rng: Rng, floor: Floor, id: Str) -> Item {
   })
 }
 
+fn label(edit rng: Rng, floor: Floor, id: Str) -> Item {
+  :label(Label { id, at: spot(edit rng, floor), recipe: maybe_one_of(edit rng, room_recipes) })
+}
+
 // Returns items that can all be drawn on an empty floor.
 fn drawing(edit rng: Rng, empty: Floor) -> List<Item> {
   var floor = copy empty, items = List<Item>()
   for at, each in grid_model.walls_of(List.filled_by(rng.between(1, 7), _ => shape(edit rng))) {
-    add_if_it_fits(edit floor, edit items, :wall(Wall { id: "wall {at}", stroke: each }))
+    wall = Wall { id: "wall {at}", stroke: each, recipe: maybe_one_of(edit rng, wall_recipes) }
+    add_if_it_fits(edit floor, edit items, :wall(wall))
   }
 
   for at in 0..min(floor.walls.size, 10) {
@@ -85,7 +130,7 @@ fn drawing(edit rng: Rng, empty: Floor) -> List<Item> {
   }
 
   for at in 0..one_of(edit rng, [0, 1, 2, 4, 6, 20]) {
-    items.push(:label(Label { id: "label {at}", at: spot(edit rng, floor) }))
+    items.push(label(edit rng, floor, "label {at}"))
   }
 
   rng.shuffle(edit items)
@@ -103,7 +148,7 @@ fn add_if_it_fits(edit floor: Floor, edit items: List<Item>, item: Item) {
 
 // Returns the edits that draw a new building.
 pub fn new_building(edit rng: Rng) -> List<Edit> {
-  var edits = List<Edit>()
+  var edits: List<Edit> = [:set_recipes(catalog(edit rng))]
   for at in 0..rng.between(1, 3) {
     floor = empty_floor(edit rng, "floor {at}")
     edits.extend([:add_floor(floor), :draw(at, drawing(edit rng, floor))])
