@@ -42,6 +42,8 @@
   For a measured room, those are the nearest to its corner.
 - A point where walls meet is said to be on one that runs along x, if any does, and of two in a row,
   on the one to the east or the north.
+- A trace's `side` runs `from` and `to` with its room on the left. Its `wall` runs east or north,
+  whichever way it was drawn.
 - When memory is short, edits are refused, apart from removing a floor or a plan. A removed floor's
   memory is freed only once no handle leads to it.
 - A client that closes its sending side still gets its answers. One that's idle for an hour is

@@ -60,6 +60,17 @@ pub fn Floor.square_at(self, spot: Spot) -> Square {
   (@xs.count(x => x <= spot.0) - 1, @ys.count(y => y <= spot.1) - 1)
 }
 
+// Returns the wall's edges, in the pieces that other walls cut it into.
+pub fn Floor.pieces_of(self, wall: Wall) -> List<List<Edge>> {
+  var pieces = List<List<Edge>>()
+  for at, edge in wall.stroke.edges() {
+    if at == 0 or @walls_at(@spot_on(wall, edge.along)).size > 1 { pieces.push([]) }
+    pieces[pieces.size - 1].push(edge)
+  }
+
+  pieces
+}
+
 // ## Spaces
 
 pub data LooseEnd { wall: Text, at: Spot }

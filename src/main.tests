@@ -1,5 +1,6 @@
 // These tests run the real main on a simulated network and clock, so a wait takes no time and a
 // race can be repeated.
+import json
 import random { Rng }
 import tasks
 import server/scenarios { checkpoint, send_sigterm, wait, write_bytes, write_bytes_until }
@@ -9,7 +10,7 @@ import ./client {
   member, point_at, put, putting, refused, remove, request, send, two_rooms, wall, window,
   with_recipe,
 }
-import ./model_answers { expect_same }
+import ./model_answers { Total, expect_same }
 import ./model_edits { Edit }
 import ./random_edits
 
@@ -510,10 +511,43 @@ fn draw_building(edit rng: Rng) -> Building {
   building
 }
 
-test "every line of a random building's totals is the model's" (seed: u64) {
+// A handle that the server gave, and the building as it was then.
+data Given { handle: Text, total: Total, building: Frozen<Building> }
+
+// Asks for the totals and points at a few places. Returns the handles in the answers.
+fn check_answers(edit rng: Rng, building: Building) -> List<Given> {
+  then = Frozen.of(building)
+  lines = totals()
+  expect_same(lines, model_answers.totals(building))
+  var given = lines.filter(line => line.contains(`"handle"`)).map(line => {
+    Given { handle: member(line, "handle"), total: json.decode<Total>(line), building: then }
+  })
+
+  for floor in building.floors {
+    for _ in 0..3 {
+      at = random_edits.spot(edit rng, floor)
+      answer = model_edits.ask("room", model_edits.about(floor).put("at", at))
+      expect_same(answer, [model_answers.pointing(building, floor, at)])
+      room = json.decode<Total>(answer[0]).room else continue
+      total = Total { floor: floor.name, room }
+      given.push(Given { handle: member(answer[0], "handle"), total, building: then })
+    }
+  }
+
+  given
+}
+
+fn check_trace(given: Given, material: Text?) {
+  asked = request(1, "trace", "\"handle\":{given.handle},\"material\":{json.encode(material)}")
+  expect_same(send("auditor", asked), model_answers.behind(given.building, given.total, material))
+}
+
+test "every line about a random building is the model's" (seed: u64) {
   with_server(() => {
     var rng = random.new(seed)
     building = draw_building(edit rng)
-    expect_same(totals(), model_answers.totals(building))
+    for given in check_answers(edit rng, building) {
+      check_trace(given, random_edits.material_to_trace(edit rng))
+    }
   })
 }

@@ -1,8 +1,10 @@
 // The lines that the server should send about a building of the model, apart from their handles.
 import json
 import ./building_model {
-  Building, Catalog, Floor, Share, Space, Spot, parts_in_a_millionth, room_measures, wall_measures,
+  Building, Catalog, Floor, Share, Space, Spot, Wall, parts_in_a_millionth, room_measures,
+  wall_measures,
 }
+import ./grid_model { Edge }
 
 fn begin(type_name: Str) -> json.Writer { json.object().put("id", 1).text("type", type_name) }
 
@@ -74,6 +76,21 @@ fn wall_at(floor: Floor, spot: Spot) -> Text? {
   copy walls.max_by(wall => (not wall.stroke.is_vertical, floor.ends_of(wall)[0]))?.id
 }
 
+pub fn pointing(building: Building, floor: Floor, at: Spot) -> Text {
+  line = begin("done").put("revision", building.revision)
+  if wall_at(floor, at) is some(wall) {
+    return line.text("found", "wall").text("wall", wall).finish()
+  }
+
+  spaces = floor.spaces()
+  space = spaces[building_model.space_of(spaces, floor.square_at(at))]
+  if space.is_measured() {
+    with_room(line.text("found", "room"), building.catalog, floor, space).finish()
+  } else {
+    with_unclosed(line.text("found", "unclosed"), space, at).finish()
+  }
+}
+
 // ## Totals
 
 fn unclosed_lines(floor: Floor, spaces: [Space]) -> List<Text> {
@@ -125,9 +142,85 @@ pub fn totals(building: Building) -> List<Text> {
   lines + [total_line(done, building.catalog, all_shares)]
 }
 
+// ## Traces
+
+// A building's total has neither a floor nor a room.
+pub data Total is json.Json { floor: Text?, room: Int? }
+
+fn openings_in(floor: Floor, wall: Wall, edges: [Edge]) -> List<Text> {
+  within = floor.openings.filter(each => edges.any(edge => floor.width_in(wall, edge, each) > 0))
+  within.map(each => copy each.id).sorted()
+}
+
+// `side` is a position in `Edge.squares`.
+fn side_line(floor: Floor, room: Space, wall: Wall, piece: [Edge], side: Size) -> Text {
+  facing = if wall.stroke.is_vertical { ["west", "east"][side] } else { ["south", "north"][side] }
+  low = floor.spot_on(wall, piece[0].along)
+  high = floor.spot_on(wall, piece[0].along + piece.size)
+  (from, to) = if facing is "west" | "north" { (low, high) } else { (high, low) }
+  named =
+    on_floor("side", floor).put("room", room.number).text("wall", wall.id).text("facing", facing)
+  placed = named.put("from", from).put("to", to).put("openings", openings_in(floor, wall, piece))
+  shares = piece.flat_map(edge => floor.finishes(wall, edge))
+  with_measures(placed, shares, ["finish_area", "baseboard"]).finish()
+}
+
+fn side_lines(floor: Floor, room: Space) -> List<Text> {
+  var lines = List<Text>()
+  for wall in floor.walls {
+    for piece in floor.pieces_of(wall) {
+      for side, square in piece[0].squares() {
+        if room.squares.has(square) { lines.push(side_line(floor, room, wall, piece, side)) }
+      }
+    }
+  }
+
+  lines
+}
+
+fn wall_line(catalog: Catalog, floor: Floor, wall: Wall) -> Text {
+  ends = floor.ends_of(wall)
+  shares = floor.wall_shares(wall)
+  placed = on_floor("wall", floor)
+    .text("wall", wall.id)
+    .put("from", ends[0])
+    .put("to", ends[1])
+    .put("openings", openings_in(floor, wall, wall.stroke.edges()))
+    .put("recipe", floor.recipe_of_wall(wall))
+  with_materials(with_measures(placed, shares, wall_measures), catalog, shares).finish()
+}
+
+fn is_traced(catalog: Catalog, recipe: Text?, material: Text?) -> Bool {
+  material is none
+    or catalog.recipes.any(
+      each => each.id == recipe and each.uses.any(use => use.material == material)
+    )
+}
+
+pub fn behind(building: Building, total: Total, material: Text?) -> List<Text> {
+  catalog = building.catalog
+  var lines: List<Text> = [begin("start").put("revision", building.revision).finish()]
+  for floor in building.floors.filter(floor => total.floor is none or total.floor == floor.name) {
+    for room in floor.spaces().filter(room => total.room is none or total.room == room.number) {
+      if room.is_measured() and is_traced(catalog, floor.recipe_of_room(room), material) {
+        lines.push(with_room(on_floor("room", floor), catalog, floor, room).finish())
+        lines.append(side_lines(floor, room))
+      }
+    }
+
+    for wall in floor.walls {
+      if total.room is none and is_traced(catalog, floor.recipe_of_wall(wall), material) {
+        lines.push(wall_line(catalog, floor, wall))
+      }
+    }
+  }
+
+  lines + [begin("done").put("revision", building.revision).finish()]
+}
+
 // ## Comparing
 
-// README.md gives no order among a floor's `unclosed` lines.
+// README.md gives no order among a floor's `unclosed` lines or its walls, or a room's sides.
 fn in_plain_order(lines: [Text]) -> List<Text> {
   lines.chunks_by(line => copy line.split(',').get(1)).flat_map(run => {
     if run[0].contains(`"type":"room"`) { copy run } else { run.sorted() }

@@ -7,7 +7,7 @@ import ./building_model {
 import ./grid_model { Shape, Stroke, grid_size }
 import ./model_edits { Edit, Item }
 
-fn one_of<T: Copy>(edit rng: Rng, choices: [T]) -> T { choices[rng.below(choices.size)] }
+pub fn one_of<T: Copy>(edit rng: Rng, choices: [T]) -> T { choices[rng.below(choices.size)] }
 
 // It's often at an end of the range, where a slip of one would show.
 fn between(edit rng: Rng, low: Int, high: Int) -> Int {
@@ -47,6 +47,8 @@ fn catalog(edit rng: Rng) -> Catalog {
 fn maybe_one_of(edit rng: Rng, ids: [Text]) -> Text? {
   if rng.chance(0.4) { none } else { one_of(edit rng, ids) }
 }
+
+pub fn material_to_trace(edit rng: Rng) -> Text? { maybe_one_of(edit rng, material_ids) }
 
 // ## Floors
 
