@@ -501,7 +501,11 @@ test "totals that are asked for during others' edits each describe one revision"
 
 fn edit_both(edit building: Building, change: Edit) {
   answer = model_edits.send(building, change)
-  building = model_edits.after(building, change)
+  building = model_edits.after(building, change) catch refusal {
+    expect answer.map(line => members(line, "code")) == [refusal.name]
+    return
+  }
+
   expect answer == [edited(building.revision)]
 }
 
@@ -549,5 +553,19 @@ test "every line about a random building is the model's" (seed: u64) {
     for given in check_answers(edit rng, building) {
       check_trace(given, random_edits.material_to_trace(edit rng))
     }
+  })
+}
+
+test "answers follow each edit, while handles still lead to the walls as they were" (seed: u64) {
+  with_server(() => {
+    var rng = random.new(seed), given = List<Given>()
+    var building = draw_building(edit rng)
+    for _ in 0..10 {
+      given.append(check_answers(edit rng, building))
+      edit_both(edit building, random_edits.next(edit rng, building))
+      check_trace(random_edits.one_of(edit rng, given), random_edits.material_to_trace(edit rng))
+    }
+
+    _ = check_answers(edit rng, building)
   })
 }

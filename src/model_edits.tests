@@ -1,16 +1,44 @@
 // Edits of a building, as the model makes them and as they're sent to the server.
 import json
-import ./building_model { Building, Catalog, Floor, Label, Material, Opening, Recipe, Wall }
+import ./building_model {
+  Building, Catalog, Floor, Label, Material, Opening, Recipe, Wall, room_measures, wall_measures,
+}
 import ./client
 
 pub type Item = wall(Wall) | opening(Opening) | label(Label)
 
-// A floor is given by its position.
-pub type Edit = add_floor(Floor) | draw(floor: Size, put: List<Item>) | set_recipes(Catalog)
+pub type Edit =
+  | set_floor(Floor)  // It has the items of any floor that it replaces.
+  | draw(floor: Size, Redrawing)
+  | remove_floor(Size)
+  | set_recipes(Catalog)
+
+pub data Redrawing { clear: Bool = false, remove: List<Text> = [], put: List<Item> = [] }
 
 // ## In the model
 
+pub fn ids_on(floor: Floor) -> List<Text> {
+  floor.walls.map(each => copy each.id)
+    + floor.openings.map(each => copy each.id)
+    + floor.labels.map(each => copy each.id)
+}
+
+fn remove(edit floor: Floor, id: Str) {
+  floor.walls.retain(each => each.id != id)
+  floor.openings.retain(each => each.id != id)
+  floor.labels.retain(each => each.id != id)
+}
+
+fn Item.id(self) -> Str {
+  match self {
+    :wall(wall) => wall.id
+    :opening(opening) => opening.id
+    :label(label) => label.id
+  }
+}
+
 pub fn put(edit floor: Floor, item: Item) {
+  remove(edit floor, item.id())
   match item {
     :wall(wall) => floor.walls.push(wall)
     :opening(opening) => floor.openings.push(opening)
@@ -36,14 +64,42 @@ fn collide(a: Opening, b: Opening) -> Bool {
     and max(a.sill, b.sill) < min(a.sill + a.height, b.sill + b.height)
 }
 
+fn can_apply(catalog: Catalog, recipe: Text?, measures: [Text]) -> Bool {
+  recipe is none
+    or catalog.recipes.any(each => each.id == recipe and each.uses.all(use => measures.has(use.of)))
+}
+
+fn has_its_recipes(floor: Floor, catalog: Catalog) -> Bool {
+  can_apply(catalog, floor.room_recipe, room_measures)
+    and can_apply(catalog, floor.wall_recipe, wall_measures)
+    and floor.labels.all(label => can_apply(catalog, label.recipe, room_measures))
+    and floor.walls.all(wall => can_apply(catalog, wall.recipe, wall_measures))
+}
+
+pub type Refused = bad_drawing | bad_recipe
+
 pub fn after(building: Building, change: Edit) -> Building {
   var next = Building { ..building, revision: building.revision + 1 }
   match change {
-    :add_floor(floor) => next.floors.push(floor)
-    :draw(at, items) => for item in items { put(edit next.floors[at], item) }
+    :set_floor(floor) => match next.floors.find_where(each => each.name == floor.name) {
+      some(at) => next.floors[at] = floor
+      none => next.floors.push(floor)
+    }
+    :draw(at, redrawing) => {
+      edit floor = next.floors[at]
+      if redrawing.clear {
+        floor = Floor { ..floor, walls: [], openings: [], labels: [] }
+      }
+
+      for id in redrawing.remove { remove(edit floor, id) }
+      for item in redrawing.put { put(edit floor, item) }
+    }
+    :remove_floor(at) => _ = next.floors.remove(at)
     :set_recipes(catalog) => next.catalog = catalog
   }
 
+  if not next.floors.all(can_be_built) { fail Refused.bad_drawing }
+  if not next.floors.all(floor => has_its_recipes(floor, next.catalog)) { fail Refused.bad_recipe }
   next
 }
 
@@ -104,7 +160,7 @@ pub fn about(floor: Floor) -> json.Writer { json.object().text("floor", floor.na
 
 pub fn send(building: Building, change: Edit) -> List<Text> {
   match change {
-    :add_floor(floor) => {
+    :set_floor(floor) => {
       recipes =
         about(floor).put("room_recipe", floor.room_recipe).put("wall_recipe", floor.wall_recipe)
       ask("set_floor", recipes.put("height", floor.height))
@@ -113,9 +169,11 @@ pub fn send(building: Building, change: Edit) -> List<Text> {
       listed = json.object().raw_list("materials", materials.map(material_json))
       ask("set_recipes", listed.raw_list("recipes", recipes.map(recipe_json)))
     }
-    :draw(at, items) => {
+    :draw(at, redrawing) => {
       floor = building.floors[at]
-      ask("draw", about(floor).raw_list("put", items.map(item => item_json(floor, item))))
+      removal = about(floor).put("clear", redrawing.clear).put("remove", redrawing.remove)
+      ask("draw", removal.raw_list("put", redrawing.put.map(item => item_json(floor, item))))
     }
+    :remove_floor(at) => ask("remove_floor", about(building.floors[at]))
   }
 }

@@ -1,11 +1,12 @@
-// Draws random buildings. Generated values would seldom make an opening fit or a label land on a
-// wall, so these are chosen from what's already drawn.
+// Draws and edits random buildings. Generated values would seldom make an opening fit or a label
+// land on a wall, so these are chosen from what's already drawn.
 import random { Rng }
 import ./building_model {
-  Catalog, Floor, Label, Material, Opening, Recipe, Spot, Use, Wall, room_measures, wall_measures,
+  Building, Catalog, Floor, Label, Material, Opening, Recipe, Spot, Use, Wall, room_measures,
+  wall_measures,
 }
 import ./grid_model { Shape, Stroke, grid_size }
-import ./model_edits { Edit, Item }
+import ./model_edits { Edit, Item, Redrawing }
 
 pub fn one_of<T: Copy>(edit rng: Rng, choices: [T]) -> T { choices[rng.below(choices.size)] }
 
@@ -148,13 +149,132 @@ fn add_if_it_fits(edit floor: Floor, edit items: List<Item>, item: Item) {
   }
 }
 
+// ## Edits
+
 // Returns the edits that draw a new building.
 pub fn new_building(edit rng: Rng) -> List<Edit> {
   var edits: List<Edit> = [:set_recipes(catalog(edit rng))]
   for at in 0..rng.between(1, 3) {
     floor = empty_floor(edit rng, "floor {at}")
-    edits.extend([:add_floor(floor), :draw(at, drawing(edit rng, floor))])
+    edits.extend([:set_floor(floor), :draw(at, Redrawing { put: drawing(edit rng, floor) })])
   }
 
   edits
+}
+
+// It may take the id of an item of any type, and needn't fit.
+fn any_item(edit rng: Rng, floor: Floor) -> Item {
+  id = maybe_one_of(edit rng, model_edits.ids_on(floor) + ["new"]) else "new {rng.below(100)}"
+  drawn = stroke(edit rng)
+  match rng.below(3) {
+    0 if drawn.from != drawn.to => {
+      :wall(Wall { id, stroke: drawn, recipe: maybe_one_of(edit rng, wall_recipes + ["wet"]) })
+    }
+    1 if not floor.walls.is_empty() => opening(edit rng, floor, id)
+    else => label(edit rng, floor, id)
+  }
+}
+
+// Its openings go with it.
+fn dragged(edit rng: Rng, wall: Wall) -> Item {
+  was = wall.stroke
+  now = match rng.below(3) {
+    0 => Stroke { ..was, line: grid_line(edit rng) }
+    1 => Stroke { ..was, to: (was.from + rng.between(1, grid_size)) % (grid_size + 1) }
+    else => Stroke { ..was, from: was.to, to: was.from }
+  }
+
+  :wall(Wall { ..wall, stroke: now })
+}
+
+fn redrawing(edit rng: Rng, floor: Floor) -> Redrawing {
+  ids = model_edits.ids_on(floor)
+  remove = rng.sample(ids, min(ids.size, one_of(edit rng, [0, 0, 1, 2])))
+  match rng.below(8) {
+    0 => Redrawing {
+      clear: true,
+      put: drawing(edit rng, Floor { ..floor, walls: [], openings: [], labels: [] }),
+    }
+    1 => Redrawing { remove }
+    2..=4 if not floor.walls.is_empty() => Redrawing {
+      put: [dragged(edit rng, one_of(edit rng, floor.walls))],
+    }
+    else => Redrawing { remove, put: [any_item(edit rng, floor)] }
+  }
+}
+
+// Returns an edit that may have to be refused.
+pub fn next(edit rng: Rng, building: Building) -> Edit {
+  if building.floors.is_empty() or rng.chance(0.05) {
+    return :set_floor(empty_floor(edit rng, "added {building.revision}"))
+  }
+
+  at = rng.below(building.floors.size)
+  floor = building.floors[at]
+  match rng.below(12) {
+    0 => :remove_floor(at)
+    1 | 2 => {
+      Floor { height, room_recipe, wall_recipe, .. } = empty_floor(edit rng, floor.name)
+      :set_floor(Floor { ..floor, height, room_recipe, wall_recipe })
+    }
+    3 | 4 => {
+      var other = catalog(edit rng)
+      if rng.chance(0.3) { _ = other.recipes.remove(rng.below(other.recipes.size)) }
+      :set_recipes(other)
+    }
+    else => :draw(at, redrawing(edit rng, floor))
+  }
+}
+
+// ## What gets tried
+
+fn hard_cases_in(floor: Floor) -> List<(Text, Bool)> {
+  spaces = floor.spaces()
+  rooms = spaces[1..]
+  is_split = floor.walls.any(wall => floor.openings.any(door => {
+    pieces = floor.pieces_of(wall)
+    door.sill == 0
+      and pieces.count(piece => piece.any(edge => floor.width_in(wall, edge, door) > 0)) > 1
+  }))
+
+  faults = [
+    floor.labels.any(each => not floor.walls_at(each.at).is_empty()),
+    rooms.any(room => not room.is_measured()),
+    not spaces[0].labels.is_empty(),
+    not spaces[0].loose_ends.is_empty(),
+  ]
+
+  [
+    ("a window", floor.openings.any(each => each.sill > 0)),
+    ("a door across a junction", is_split),
+    (
+      "a wall's own recipe",
+      floor.walls.any(wall => floor.recipe_of_wall(wall) != floor.wall_recipe),
+    ),
+    (
+      "a room's own recipe",
+      rooms.any(room => room.is_measured() and floor.recipe_of_room(room) != floor.room_recipe),
+    ),
+    (
+      "a complete floor with a loose end",
+      not faults.has(true) and rooms.any(room => not room.loose_ends.is_empty()),
+    ),
+    ("only a label on a wall", faults == [true, false, false, false]),
+    ("only rooms that are open to each other", faults == [false, true, false, false]),
+    ("only a label outside", faults == [false, false, true, false]),
+    ("only a loose end outside", faults == [false, false, false, true]),
+  ]
+}
+
+test "the random buildings have each of the hard cases" {
+  var times = Map<Text, Int>()
+  for seed in 0..100 {
+    var rng = random.new(seed), building = Building {}
+    for change in new_building(edit rng) { building = model_edits.after(building, change) }
+    for (name, is_there) in building.floors.flat_map(hard_cases_in) {
+      times.get_or_insert(name, 0) += Int(is_there)
+    }
+  }
+
+  expect times.keys().filter(name => times[name] < 3) == []
 }
