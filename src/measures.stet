@@ -49,20 +49,55 @@ pub type Takeoff {
   pub readonly by_recipe: Map<Name, Measures> = Map(),  // leaves out whatever has no recipe
 }
 
+// How much of a measure has this recipe.
+pub spec fn Takeoff.under(self, recipe: Name, basis: Basis) -> Int {
+  if @by_recipe.get(recipe) is some(measures) { measures.of(basis) } else { 0 }
+}
+
 pub fn Takeoff.new() -> Takeoff { Takeoff {} }
 
 pub fn Takeoff.of(recipe: Name?, measures: Measures) -> Takeoff {
+  claim result.total == measures
+  claim every id: Name, basis: Basis {
+    result.under(id, basis) == if recipe == id { measures.of(basis) } else { 0 }
+  }
+
   var takeoff = Takeoff()
   takeoff.add(recipe, measures)
   takeoff
 }
 
 pub fn Takeoff.add(edit self, recipe: Name?, measures: Measures) {
+  claim every basis: Basis {
+    @total.of(basis) == (old @total).of(basis) + measures.of(basis)
+  }
+
+  claim every id: Name, basis: Basis {
+    @under(id, basis)
+      == (old self).under(id, basis) + if recipe == id { measures.of(basis) } else { 0 }
+  }
+
   @total.add(measures)
   if recipe is some(id) { @by_recipe.get_or_insert(id, Measures {}).add(measures) }
 }
 
 pub fn Takeoff.add_all(edit self, other: Takeoff) {
+  claim every basis: Basis {
+    @total.of(basis) == (old @total).of(basis) + other.total.of(basis)
+  }
+
+  claim every id: Name, basis: Basis {
+    @under(id, basis) == (old self).under(id, basis) + other.under(id, basis)
+  }
+
   @total.add(other.total)
-  for id, measures in other.by_recipe { @by_recipe.get_or_insert(id, Measures {}).add(measures) }
+  for id, measures in other.by_recipe {
+    invariant every each: Name, basis: Basis {
+      @under(each, basis)
+        == (old self).under(each, basis)
+          + if _rest.has(each) { 0 } else { other.under(each, basis) }
+    }
+
+    @by_recipe.get_or_insert(id, Measures {}).add(measures)
+  }
 }

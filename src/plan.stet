@@ -14,6 +14,8 @@ pub type Floor {
   drawing: Drawing,
   recipes: Set<(Name, Target)>,
 }
+  // No edit leaves a floor with the survey of an earlier drawing.
+  claim identical(@survey, Survey(@drawing))
 
 fn Floor.new(name: Name, take drawing: Drawing) -> Frozen<Floor> {
   Frozen.of(Floor { name, survey: Survey(drawing), recipes: drawing.recipes(), drawing })
@@ -33,6 +35,17 @@ pub type Plan {
   pub readonly catalog: Frozen<Catalog>,
   pub readonly takeoff: Takeoff = Takeoff(),  // of all the floors
 }
+  claim counts_each_once(@takeoff, @floors)
+
+// Each floor counts once in the measures that are shown, and once in those that are bought by.
+spec fn counts_each_once(takeoff: Takeoff, floors: [Frozen<Floor>]) -> Bool {
+  every basis: Basis {
+    takeoff.total.of(basis) == floors.sum(floor => floor.survey.takeoff.total.of(basis))
+      and every id: Name {
+        takeoff.under(id, basis) == floors.sum(floor => floor.survey.takeoff.under(id, basis))
+      }
+  }
+}
 
 pub fn Plan.new(name: Name, series: Str) -> Plan {
   Plan { name, series, catalog: Frozen.of(Catalog.empty()) }
@@ -47,46 +60,54 @@ pub fn Plan.is_complete(self) -> Bool { @floors.all(floor => floor.survey.proble
 
 // Returns the next revision.
 pub fn Plan.after(self, change: Change) -> Plan {
-  var next = Plan { ..self, revision: @revision + 1 }
+  claim if succeeds {
+    result.name == @name and result.series == @series and result.revision == @revision + 1
+  }
+
+  var floors = copy @floors, catalog = copy @catalog
   match change {
-    :set_floor(name, settings) => next.set_floor(name, settings)
-    :draw(name, items) => next.redraw(@find_floor(name), drawing => drawing.apply(items))
-    :remove_floor(name) => _ = next.floors.remove(@find_floor(name))
-    :set_recipes(materials, recipes) => next.catalog = Frozen.of(Catalog(materials, recipes))
+    :set_floor(name, settings) => set_floor(edit floors, name, settings)
+    :draw(name, items) => redraw(edit floors[@find_floor(name)], drawing => drawing.apply(items))
+    :remove_floor(name) => _ = floors.remove(@find_floor(name))
+    :set_recipes(materials, recipes) => catalog = Frozen.of(Catalog(materials, recipes))
   }
 
-  for floor in next.floors {
-    for (recipe, target) in floor.recipes { next.catalog.check_recipe(recipe, target, floor.name) }
+  for floor in floors {
+    for (recipe, target) in floor.recipes { catalog.check_recipe(recipe, target, floor.name) }
   }
 
-  next.takeoff = add_up(next.floors)
-  next
+  Plan {
+    name: @name,
+    series: @series,
+    revision: @revision + 1,
+    takeoff: add_up(floors),
+    floors,
+    catalog,
+  }
 }
 
 fn add_up(floors: [Frozen<Floor>]) -> Takeoff {
-  claim every basis: Basis {
-    result.total.of(basis) == floors.sum(floor => floor.survey.takeoff.total.of(basis))
-  }
+  claim counts_each_once(result, floors)
 
   var takeoff = Takeoff()
   for floor in floors { takeoff.add_all(floor.survey.takeoff) }
   takeoff
 }
 
-fn Plan.set_floor(edit self, name: Name, settings: Settings) {
-  if @floors.find_where(floor => floor.name == name) is some(at) {
-    return @redraw(at, drawing => drawing.settings = settings)
+fn set_floor(edit floors: List<Frozen<Floor>>, name: Name, settings: Settings) {
+  if floors.find_where(floor => floor.name == name) is some(at) {
+    return redraw(edit floors[at], drawing => drawing.settings = settings)
   }
 
-  if @floors.size >= max_floors {
+  if floors.size >= max_floors {
     fail Refusal(:over_limit, "a plan may have {max_floors} floors")
   }
 
-  @floors.push(Floor(name, Drawing(settings)))
+  floors.push(Floor(name, Drawing(settings)))
 }
 
-fn Plan.redraw(edit self, at: Size, change: fn(edit Drawing) fails Refusal) {
-  var drawing = copy @floors[at].drawing
+fn redraw(edit floor: Frozen<Floor>, change: fn(edit Drawing) fails Refusal) {
+  var drawing = copy floor.drawing
   change(edit drawing)
-  @floors[at] = Floor(@floors[at].name, drawing)
+  floor = Floor(floor.name, drawing)
 }

@@ -48,6 +48,16 @@ fn add_up(rooms: [MeasuredRoom?], all_walls: [Wall]) -> Takeoff {
         + all_walls.sum(wall => wall.framing_of(basis))
   }
 
+  // It counts under its own recipe, and under no other.
+  claim every id: Name, basis: Basis {
+    result.under(id, basis)
+      == rooms.sum(room => if room is some(measured) and measured.recipe == id {
+        measured.measures.of(basis)
+      } else {
+        0
+      }) + all_walls.sum(wall => if wall.recipe == id { wall.framing_of(basis) } else { 0 })
+  }
+
   var takeoff = Takeoff()
   for room in rooms {
     if room is some(measured) { takeoff.add(measured.recipe, measured.measures) }
