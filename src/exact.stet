@@ -13,15 +13,23 @@ pub type Fraction { pub readonly numerator: Nat, pub readonly denominator: Nat }
 
 fn nat(n: Positive) -> Nat { Nat.from_u64(u64(n)) }
 
+// Its value has no limit. A few awkward rates have no common denominator that fits in an Int, and
+// a claim about every Int would say nothing of those.
+pub spec data Denominator { value: Int }
+
+pub spec fn is_common_to(terms: [Term], common: Int) -> Bool {
+  every term in terms { common % term.per == 0 }
+}
+
 // The sum as it's taught in school, counted in parts of a common denominator.
-spec fn parts(terms: [Term], common: Int) -> Int {
+pub spec fn parts(terms: [Term], common: Int) -> Int {
   terms.sum(term => term.measure.value() * term.amount * (common / term.per))
 }
 
 spec fn Fraction.is_sum_of(self, terms: [Term]) -> Bool {
-  every common: Int {
-    if terms.all(term => common % term.per == 0) {
-      @numerator.value() * common == parts(terms, common) * @denominator.value()
+  every common: Denominator {
+    if is_common_to(terms, common.value) {
+      @numerator.value() * common.value == parts(terms, common.value) * @denominator.value()
     }
   }
 }
