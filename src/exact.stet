@@ -26,7 +26,7 @@ pub spec fn parts(terms: [Term], common: Int) -> Int {
   terms.sum(term => term.measure.value() * term.amount * (common / term.per))
 }
 
-spec fn Fraction.is_sum_of(self, terms: [Term]) -> Bool {
+pub spec fn Fraction.is_sum_of(self, terms: [Term]) -> Bool {
   every common: Denominator {
     if is_common_to(terms, common.value) {
       @numerator.value() * common.value == parts(terms, common.value) * @denominator.value()
@@ -65,4 +65,25 @@ pub fn Fraction.packs_of(self, size: Positive) -> Nat {
 
   division = @numerator.div_rem(@denominator.mul(nat(size))) else panic("the divisor is positive")
   if division.remainder.is_zero() { division.quotient } else { division.quotient.add(nat(1)) }
+}
+
+// That many packs are enough, and one fewer wouldn't be.
+pub spec fn are_fewest(packs: Int, size: Int, needed: Int) -> Bool {
+  (packs - 1) * size < needed <= packs * size
+}
+
+// They're the fewest that hold the terms' sum, over any common denominator.
+pub spec fn hold_sum(packs: Nat, size: Int, terms: [Term]) -> Bool {
+  every common: Denominator {
+    if common.value > 0 and is_common_to(terms, common.value) {
+      are_fewest(packs.value(), size * common.value, parts(terms, common.value))
+    }
+  }
+}
+
+pub proof fn packs_hold_sum(packs: Nat, size: Int, terms: [Term], total: Fraction) {
+  require total.is_sum_of(terms)
+  require are_fewest(packs.value(), size * total.denominator.value(), total.numerator.value())
+
+  claim hold_sum(packs, size, terms)
 }

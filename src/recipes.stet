@@ -1,6 +1,8 @@
 // Turns measures into quantities of materials.
+part recipe_sums
+
 import big { Nat }
-import ./exact { Term }
+import ./exact { Denominator, Term, are_fewest, hold_sum }
 import ./measures { Basis, Measure, Measures, Takeoff }
 import ./names { Name }
 import ./refusal { Refusal }
@@ -29,6 +31,12 @@ pub type Target = room | wall
 pub type Catalog { materials: Map<Name, Material> = Map(), recipes: Map<Name, Recipe> = Map() }
 
 pub fn Catalog.new(materials: [Material], recipes: [Recipe]) -> Catalog {
+  // It has the materials and recipes just as they were sent.
+  claim if succeeds {
+    materials.all(material => result.materials.get(material.id) == material)
+      and recipes.all(recipe => result.recipes.get(recipe.id) == recipe)
+  }
+
   if materials.size > max_materials or recipes.size > max_recipes {
     fail Refusal(:over_limit, "a plan may have {max_materials} materials and {max_recipes} recipes")
   }
@@ -86,30 +94,61 @@ pub fn Catalog.check_recipe(self, id: Name, target: Target, floor: Name) {
 
 // ## Quantities
 
+type Terms = Map<Name, List<Term>>  // by material
+
 // Both numbers are rounded up from the exact quantity.
 pub data Quantity { material: Name, unit: Name, millionths: Nat, packs: Nat }
 
 // Returns the materials that are needed, in the order of their ids.
 pub fn Catalog.quantities(self, takeoff: Takeoff) -> List<Quantity> {
-  var terms = Map<Name, List<Term>>()
-  for id, measures in takeoff.by_recipe {
-    for use in @recipes[id].uses {
-      if measures.of(use.of) > 0 {
-        terms.get_or_insert(use.material, []).push(use.term(measures))
-      }
-    }
+  // Each material that's needed is listed once, and no other is.
+  claim every id: Name {
+    result.any(each => each.material == id) == @needs(id, takeoff.by_recipe.entry_list())
   }
 
-  terms.keys().sorted().map(id => {
-    material = @materials[id]
-    total = exact.sum(terms[id])
-    Quantity {
-      material: id,
-      unit: material.unit,
-      millionths: total.packs_of(1),
-      packs: total.packs_of(material.pack.units),
+  claim every j in 0..result.size {
+    every i in 0..j { result[i].material != result[j].material }
+  }
+
+  // I'm never short, and never buy a pack that I don't need.
+  claim every quantity in result { @is_just_enough(quantity, takeoff) }
+
+  terms = @terms_by_material(takeoff)
+  terms.keys().sorted().map(id => @round_up(id, terms[id]))
+}
+
+fn Catalog.round_up(self, id: Name, terms: [Term]) -> Quantity {
+  claim result.material == id and hold_sum(result.millionths, 1, terms)
+  claim @materials.get(id) is some(sold)
+    and result.unit == sold.unit
+    and hold_sum(result.packs, sold.pack.units, terms)
+
+  material = @materials[id]
+  total = exact.sum(terms)
+  (millionths, packs) = (total.packs_of(1), total.packs_of(material.pack.units))
+  proof exact.packs_hold_sum(millionths, 1, terms, total)
+  proof exact.packs_hold_sum(packs, material.pack.units, terms, total)
+  Quantity { material: id, unit: material.unit, millionths, packs }
+}
+
+fn Catalog.terms_by_material(self, takeoff: Takeoff) -> Terms {
+  claim @are_terms_for(result, takeoff.by_recipe.entry_list())
+
+  var terms = Terms()
+  for id, measures in takeoff.by_recipe { add_terms(edit terms, @recipes[id].uses, measures) }
+  terms
+}
+
+fn add_terms(edit terms: Terms, uses: [Use], measures: Measures) {
+  claim gained(old terms, terms, uses, measures)
+
+  for at, use in uses {
+    invariant gained(old terms, terms, uses[..at], measures)
+
+    if measures.of(use.of) > 0 {
+      terms.get_or_insert(use.material, []).push(use.term(measures))
     }
-  })
+  }
 }
 
 // Returns how many millionths of its unit the material is needed for these measures.
