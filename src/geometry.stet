@@ -67,3 +67,16 @@ pub fn Run.order(self) -> (Bool, Int, Int) { (@is_vertical, @line, @span.start) 
 pub fn Run.overlaps(self, other: Run) -> Bool {
   @is_vertical == other.is_vertical and @line == other.line and @span.overlap(other.span) > 0
 }
+
+pub spec fn none_overlap(runs: [Run]) -> Bool {
+  every j in 0..runs.size {
+    every i in 0..j { not runs[i].overlaps(runs[j]) }
+  }
+}
+
+pub spec fn Run.is_part_of(self, whole: Run) -> Bool {
+  @is_vertical == whole.is_vertical
+    and @line == whole.line
+    and whole.span.start <= @span.start
+    and @span.end <= whole.span.end
+}
