@@ -4,7 +4,9 @@
 // as far left as you can at each junction, brings you back to where you began. A walk that goes
 // counterclockwise is a room's outline. Any other goes around the outside of a group of walls,
 // which stands either in a room or in the open.
-import ./geometry { Point, Run }
+part layout_walks
+
+import ./geometry { Point, Run, none_overlap }
 import ./segments { Segment }
 
 pub type Space = outside | room(Size)
@@ -28,92 +30,186 @@ pub type Layout {
   pub readonly loose_ends: List<LooseEnd> = [],
   spaces: List<Space?>,  // what each side faces, by `Side.index`, or none until it's been walked
 }
+  claim @spaces.size == 2 * @segments.size
+  claim every space in @spaces {
+    if space is some(:room(room)) { room < @rooms.size }
+  }
+  // A room lists each side that faces it once, and no other side.
+  claim every at, room in @rooms {
+    every side: Side {
+      room.sides.count_of(side) == Int(faced(@spaces, side) == :room(at))
+    }
+  }
+
+pub spec fn Layout.faced_by(self, side: Side) -> Space? { faced(@spaces, side) }
+
+// With Layout's own claims, this says that each side of each segment goes to exactly one space.
+pub spec fn Layout.has_every_side(self) -> Bool {
+  every side: Side {
+    if side.segment < @segments.size { @faced_by(side) is not none }
+  }
+}
 
 fn Side.index(self) -> Size {
   2 * @segment + if @is_backward { 1 } else { 0 }
 }
 
-pub fn Layout.start_of(self, side: Side) -> Point {
-  run = @segments[side.segment].run
-  if side.is_backward { run.end() } else { run.start() }
+// `run` is that of the side's segment.
+fn Side.start(self, run: Run) -> Point {
+  if @is_backward { run.end() } else { run.start() }
 }
 
-pub fn Layout.end_of(self, side: Side) -> Point {
-  @start_of(Side { ..side, is_backward: not side.is_backward })
+fn Side.end(self, run: Run) -> Point {
+  if @is_backward { run.start() } else { run.end() }
 }
+
+pub fn Layout.start_of(self, side: Side) -> Point { side.start(@segments[side.segment].run) }
+
+pub fn Layout.end_of(self, side: Side) -> Point { side.end(@segments[side.segment].run) }
 
 // ## Finding the rooms
 
 // These go counterclockwise, so adding 1 to a heading's position turns left.
 pub type Heading = east | north | west | south
 
-fn Layout.heading_of(self, side: Side) -> Heading {
-  if @segments[side.segment].run.is_vertical {
-    if side.is_backward { :south } else { :north }
+fn Side.heading(self, run: Run) -> Heading {
+  if run.is_vertical {
+    if @is_backward { :south } else { :north }
   } else {
-    if side.is_backward { :west } else { :east }
+    if @is_backward { :west } else { :east }
   }
 }
 
 // The direction from a side into its space.
-pub fn Layout.facing(self, side: Side) -> Heading { Heading.all[(Int(@heading_of(side)) + 1) % 4] }
+pub fn Layout.facing(self, side: Side) -> Heading {
+  Heading.all[(Int(side.heading(@segments[side.segment].run)) + 1) % 4]
+}
 
 // The sides that start at one point, by their headings.
 type Exits = [Side?; 4]
+type Junctions = Map<Point, Exits>
 
 // `walls` are sorted by `Run.order`, and don't overlap.
 pub fn Layout.new(walls: [Run]) -> Layout {
+  proved require none_overlap(walls)
+
+  claim if succeeds {
+    segments.make_up(result.segments, walls) and result.has_every_side()
+  }
+
   pieces = segments.cut(walls)
+  junctions = junctions_of(pieces)
+  spec cut = pieces
   var layout = Layout { spaces: List.filled(2 * pieces.size, none), segments: pieces }
-  junctions = layout.junctions()
 
   // Going from west to east meets each walk at its corner, and after all that lie west of that.
-  for point in junctions.keys().sorted() {
-    exits = junctions[point].filter_map(exit => exit)
-    for side in exits {
-      if layout.spaces[side.index()] is none {
-        layout.add_walk(point, layout.walk(side, junctions))
+  points = junctions.keys().sorted()
+  for at, point in points {
+    invariant layout.segments == cut and has_whole_walks(layout.spaces, cut, junctions)
+    invariant every side: Side {
+      if side.segment < cut.size and points[..at].has(side.start(cut[side.segment].run)) {
+        layout.faced_by(side) is not none
       }
     }
 
-    if exits is [only] {
-      wall = layout.segments[only.segment].wall
-      layout.loose_ends.push(LooseEnd { wall, at: point, space: layout.space_of(only) })
-    }
+    layout.walk_from(point, junctions)
   }
 
   layout
 }
 
-fn Layout.junctions(self) -> Map<Point, Exits> {
-  var junctions = Map<Point, Exits>()
-  for segment in 0..@segments.size {
-    for is_backward in [false, true] {
-      side = Side { segment, is_backward }
-      edit exits = junctions.get_or_insert(@start_of(side), [none; 4])
-      exits[Int(@heading_of(side))] = side
-    }
+fn junctions_of(pieces: [Segment]) -> Junctions {
+  proved require segments.are_apart(pieces)
+
+  claim are_junctions_of(result, pieces)
+
+  var junctions = Junctions()
+  for segment, piece in pieces {
+    invariant are_junctions_of(junctions, pieces[..segment])
+
+    add_exit(edit junctions, Side { segment, is_backward: false }, piece.run)
+    add_exit(edit junctions, Side { segment, is_backward: true }, piece.run)
   }
 
   junctions
 }
 
-fn Layout.walk(self, first: Side, junctions: Map<Point, Exits>) -> List<Side> {
-  var sides = List<Side>(), side = first
-  loop {
-    sides.push(side)
-    exits = junctions[@end_of(side)]
-    ahead = Int(@heading_of(side))
-    side = exits[(ahead + 1) % 4]
-      else exits[ahead]
-      else exits[(ahead + 3) % 4]
-      else exits[(ahead + 2) % 4]
-      else panic("a walk can always turn back along the other side of its wall")
-    if side == first { return sides }
+fn add_exit(edit junctions: Junctions, side: Side, run: Run) {
+  claim every point: Point, heading: Heading {
+    exit_at(junctions, point, heading)
+      == if point == side.start(run) and heading == side.heading(run) {
+        some(side)
+      } else {
+        exit_at(old junctions, point, heading)
+      }
+  }
+
+  edit exits = junctions.get_or_insert(side.start(run), [none; 4])
+  exits[Int(side.heading(run))] = side
+}
+
+// Makes each walk through the point that hasn't been made yet.
+fn Layout.walk_from(edit self, point: Point, junctions: Junctions) {
+  proved require has_whole_walks(@spaces, @segments, junctions)
+
+  claim @segments == old @segments and has_whole_walks(@spaces, @segments, junctions)
+  claim every side: Side {
+    if junctions[point].has(side) or (old self).faced_by(side) is not none {
+      @faced_by(side) is not none
+    }
+  }
+
+  exits = junctions[point].filter_map(exit => exit)
+  for at, first in exits {
+    invariant @segments == old @segments and has_whole_walks(@spaces, @segments, junctions)
+    invariant every side: Side {
+      if exits[..at].has(side) or (old self).faced_by(side) is not none {
+        @faced_by(side) is not none
+      }
+    }
+
+    if @spaces[first.index()] is none {
+      sides = walk(first, @segments, junctions)
+      spec before = @spaces
+      proof walk_is_new(sides, @spaces, @segments, junctions)
+      @add_walk(point, sides)
+      proof walk_is_whole(sides, before, @spaces, @segments, junctions)
+    }
+  }
+
+  if exits is [only] {
+    wall = @segments[only.segment].wall
+    @loose_ends.push(LooseEnd { wall, at: point, space: @space_of(only) })
   }
 }
 
+fn walk(first: Side, pieces: [Segment], junctions: Junctions) -> List<Side> {
+  claim is_walk(result, pieces, junctions) and result[0] == first
+
+  var sides: List<Side> = [first], side = first
+  loop {
+    invariant is_path(sides, pieces, junctions) and sides[0] == first and sides.last() == side
+
+    side = side.next(pieces, junctions)
+      else panic("a walk can always turn back along the other side of its wall")
+    if side == first { return sides }
+    sides.push(side)
+  }
+}
+
+// Turns as far left as it can at the side's end.
+fn Side.next(self, pieces: [Segment], junctions: Junctions) -> Side? {
+  run = (try pieces.get(@segment)).run
+  exits = try junctions.get(@end(run))
+  ahead = Int(@heading(run))
+  exits[(ahead + 1) % 4] else exits[ahead] else exits[(ahead + 3) % 4] else exits[(ahead + 2) % 4]
+}
+
 fn Layout.add_walk(edit self, corner: Point, sides: [Side]) {
+  proved require sides.size > 0 and are_new(sides, @spaces)
+
+  claim @segments == old @segments and is_given_a_space(sides, old @spaces, @spaces)
+
   // This is the shoelace formula, so it's negative for a walk that goes clockwise.
   area = sides.sum(side => @start_of(side).x * (@end_of(side).y - @start_of(side).y))
   if area > 0 { @rooms.push(Room { corner, area: 0, sides: [] }) }
