@@ -34,6 +34,7 @@ pub type Layout {
   claim every space in @spaces {
     if space is some(:room(room)) { room < @rooms.size }
   }
+  claim every room in @rooms { room.sides.size > 0 }
   // A room lists each side that faces it once, and no other side.
   claim every at, room in @rooms {
     every side: Side {
@@ -47,6 +48,15 @@ pub spec fn Layout.faced_by(self, side: Side) -> Space? { faced(@spaces, side) }
 pub spec fn Layout.has_every_side(self) -> Bool {
   every side: Side {
     if side.segment < @segments.size { @faced_by(side) is not none }
+  }
+}
+
+// There's no gap around a room: where one of its sides ends, another begins.
+pub spec fn Layout.has_closed_rooms(self) -> Bool {
+  every room in @rooms {
+    every side in room.sides {
+      any next in room.sides { leads_to(side, next, @segments) }
+    }
   }
 }
 
@@ -94,7 +104,9 @@ pub fn Layout.new(walls: [Run]) -> Layout {
   proved require none_overlap(walls)
 
   claim if succeeds {
-    segments.make_up(result.segments, walls) and result.has_every_side()
+    segments.make_up(result.segments, walls)
+      and result.has_every_side()
+      and result.has_closed_rooms()
   }
 
   pieces = segments.cut(walls)
@@ -115,6 +127,7 @@ pub fn Layout.new(walls: [Run]) -> Layout {
     layout.walk_from(point, junctions)
   }
 
+  proof rooms_are_closed(layout, junctions)
   layout
 }
 
@@ -150,6 +163,7 @@ fn add_exit(edit junctions: Junctions, side: Side, run: Run) {
 
 // Makes each walk through the point that hasn't been made yet.
 fn Layout.walk_from(edit self, point: Point, junctions: Junctions) {
+  proved require are_junctions_of(junctions, @segments)
   proved require has_whole_walks(@spaces, @segments, junctions)
 
   claim @segments == old @segments and has_whole_walks(@spaces, @segments, junctions)
@@ -184,12 +198,17 @@ fn Layout.walk_from(edit self, point: Point, junctions: Junctions) {
 }
 
 fn walk(first: Side, pieces: [Segment], junctions: Junctions) -> List<Side> {
+  proved require are_junctions_of(junctions, pieces)
+
+  claim terminates
   claim is_walk(result, pieces, junctions) and result[0] == first
 
   var sides: List<Side> = [first], side = first
   loop {
     invariant is_path(sides, pieces, junctions) and sides[0] == first and sides.last() == side
+    decreases 2 * pieces.size + 1 - sides.size
 
+    proof path_is_short(sides, pieces, junctions)
     side = side.next(pieces, junctions)
       else panic("a walk can always turn back along the other side of its wall")
     if side == first { return sides }

@@ -117,3 +117,110 @@ proof fn walk_is_whole(
     sides[at].next(pieces, junctions) == sides[if at + 1 < sides.size { at + 1 } else { 0 }]
   }
 }
+
+// ## Closing the loop
+
+spec fn leads_to(side: Side, next: Side, pieces: [Segment]) -> Bool {
+  side.segment < pieces.size
+    and next.segment < pieces.size
+    and side.end(pieces[side.segment].run) == next.start(pieces[next.segment].run)
+}
+
+proof fn next_is_joined(side: Side, pieces: [Segment], junctions: Junctions) {
+  require are_junctions_of(junctions, pieces)
+
+  claim if side.next(pieces, junctions) is some(next) { leads_to(side, next, pieces) }
+
+  if side.next(pieces, junctions) is some(next) {
+    end = side.end(pieces[side.segment].run)
+    prove exit_at(junctions, end, :east) == next
+      or exit_at(junctions, end, :north) == next
+      or exit_at(junctions, end, :west) == next
+      or exit_at(junctions, end, :south) == next
+  }
+}
+
+proof fn rooms_are_closed(layout: Layout, junctions: Junctions) {
+  require are_junctions_of(junctions, layout.segments)
+  require has_whole_walks(layout.spaces, layout.segments, junctions)
+
+  claim layout.has_closed_rooms()
+
+  prove every at, room in layout.rooms {
+    every side in room.sides {
+      side.next(layout.segments, junctions) is some(next)
+        and layout.faced_by(next) == :room(at)
+        and room.sides.has(next)
+        and leads_to(side, next, layout.segments)
+    }
+  } by {
+    next_is_joined(side, layout.segments, junctions)
+  }
+}
+
+// Two sides that arrive at a junction never leave it by the same exit, since one of them would
+// first come to the other's wall.
+proof fn walks_never_merge(a: Side, b: Side, pieces: [Segment], junctions: Junctions) {
+  require are_junctions_of(junctions, pieces)
+  require a.next(pieces, junctions) is some(next) and b.next(pieces, junctions) == next
+
+  claim a == b
+
+  next_is_joined(a, pieces, junctions)
+  next_is_joined(b, pieces, junctions)
+  can_turn_back(a, pieces, junctions)
+  can_turn_back(b, pieces, junctions)
+}
+
+proof fn can_turn_back(side: Side, pieces: [Segment], junctions: Junctions) {
+  require are_junctions_of(junctions, pieces), side.segment < pieces.size
+
+  spec run = pieces[side.segment].run
+  spec back = Side { ..side, is_backward: not side.is_backward }
+
+  claim exit_at(junctions, side.end(run), back.heading(run)) == back
+
+  prove leaves(back, pieces, side.end(run), back.heading(run))
+}
+
+proof fn path_is_short(sides: [Side], pieces: [Segment], junctions: Junctions) {
+  require are_junctions_of(junctions, pieces), is_path(sides, pieces, junctions)
+
+  claim sides.size <= 2 * pieces.size + 1
+
+  prove every j in 0..sides.size {
+    every i in 0..j { sides[i] != sides[j] }
+  } by {
+    path_never_repeats(sides, i, j, pieces, junctions)
+  }
+
+  pigeonhole_in_range(
+    sides[..sides.size - 1],
+    side => 2 * side.segment + Int(side.is_backward),
+    0,
+    2 * pieces.size,
+  )
+}
+
+// If a side came twice, so would those before it, all the way back to the first.
+proof fn path_never_repeats(
+  sides: [Side],
+  i: Int,
+  j: Int,
+  pieces: [Segment],
+  junctions: Junctions,
+) {
+  require are_junctions_of(junctions, pieces),
+    is_path(sides, pieces, junctions),
+    0 <= i < j < sides.size
+  decreases i
+
+  claim sides[i] != sides[j]
+
+  if i > 0 {
+    path_never_repeats(sides, i - 1, j - 1, pieces, junctions)
+    if sides[i] == sides[j] {
+      walks_never_merge(sides[i - 1], sides[j - 1], pieces, junctions)
+    }
+  }
+}
