@@ -244,6 +244,8 @@ fn Layout.add_walk(edit self, corner: Point, sides: [Side]) {
 // ## Finding a point
 
 pub fn Layout.locate(self, point: Point) -> Location {
+  claim if result is :within(:room(room)) { room < @rooms.size }
+
   segment = @segment_at(false, point.y, point.x) else @segment_at(true, point.x, point.y)
   if segment is some(found) { :on_wall(found.wall) } else { :within(@space_west_of(point)) }
 }

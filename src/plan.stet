@@ -16,6 +16,7 @@ pub type Floor {
 }
   // No edit leaves a floor with the survey of an earlier drawing.
   claim identical(@survey, Survey(@drawing))
+  claim @survey.is_complete() == @survey.lacks_nothing(@drawing.labels())
 
 fn Floor.new(name: Name, take drawing: Drawing) -> Frozen<Floor> {
   Frozen.of(Floor { name, survey: Survey(drawing), recipes: drawing.recipes(), drawing })
@@ -56,7 +57,11 @@ pub fn Plan.find_floor(self, name: Str) -> Size {
     else fail Refusal(:not_found, "there is no floor {name}")
 }
 
-pub fn Plan.is_complete(self) -> Bool { @floors.all(floor => floor.survey.problems.is_empty()) }
+pub fn Plan.is_complete(self) -> Bool {
+  claim result == every floor in @floors { floor.survey.lacks_nothing(floor.drawing.labels()) }
+
+  @floors.all(floor => floor.survey.is_complete())
+}
 
 // Returns the next revision.
 pub fn Plan.after(self, change: Change) -> Plan {

@@ -63,7 +63,7 @@ pub fn with_unclosed(
   explained = match space {
     :outside => writer.text("reason", "open_to_outside")
     :room(_) => {
-      labels = survey.labels_in(space).first_items(max_hints).map(label => copy label.id)
+      labels = survey.findings.labels_in(space).first_items(max_hints).map(label => copy label.id)
       writer.text("reason", "open_to_another_room").put("labels", labels)
     }
   }
@@ -79,7 +79,7 @@ fn with_loose_ends(
   space: Space,
   near: Point,
 ) -> json.Writer {
-  ends = survey.loose_ends_near(space, near, max_hints)
+  ends = survey.findings.loose_ends_near(space, near, max_hints)
   writer.put("loose_ends", ends.map(end => NamedEnd {
     wall: survey.walls[end.wall].id,
     at: end.at,

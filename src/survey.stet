@@ -1,43 +1,102 @@
 // All that's worked out from one floor's drawing. It's made anew at each edit of the floor, so a
 // question only has to look things up.
-import sorted
 import ./drawing { Drawing, Label }
-import ./geometry { Point }
-import ./layout { Layout, LooseEnd, Space }
+import ./findings { Findings, Problem, labels_within }
+import ./layout { Layout }
 import ./measures { Basis, Measures, Takeoff }
 import ./names { Name }
 import ./walls { Wall }
 
-// What lies in a space, other than its walls.
-pub data Contents { labels: List<Label> = [], loose_ends: List<LooseEnd> = [] }
-
 pub data MeasuredRoom { label: Name?, recipe: Name?, measures: Measures }
-
-// A reason to think that the floor's totals lack a room.
-pub type Problem =
-  | unclosed(Label, Space)  // The label is outside, or shares its space with another.
-  | label_on_wall(Label, wall: Size)
-  | loose_end(LooseEnd)  // It's outside, so it may belong to an unclosed room that has no label.
 
 pub type Survey {
   pub readonly walls: List<Wall>,
   pub readonly layout: Layout,
+  pub readonly findings: Findings,
   pub readonly rooms: List<MeasuredRoom?> = [],  // in the layout's order, and none if unclosed
-  pub readonly problems: List<Problem> = [],
-  pub readonly takeoff: Takeoff = Takeoff(),  // the closed rooms, and every wall's framing
-  contents: Map<Space, Contents> = Map(),
+  pub readonly takeoff: Takeoff = Takeoff(),     // the closed rooms, and every wall's framing
 }
 
+// No room goes unmeasured, every label is in a room, and no wall ends loose outside.
+pub spec fn Survey.lacks_nothing(self, labels: [Label]) -> Bool {
+  @rooms.all(room => room is not none)
+    and labels.all(label => @layout.locate(label.at) is :within(:room(_)))
+    and @layout.loose_ends.all(end => end.space is not :outside)
+}
+
+// Rooms that are open to each other are reported instead of being measured. Any other is measured,
+// and takes its label's recipe or else the default.
+spec fn Survey.follows_labels(self, at: Size, labels: [Label], default_recipe: Name?) -> Bool {
+  within = labels_within(:room(at), @layout, labels)
+  if @rooms.get(at) is some(some(room)) {
+    within.size <= 1
+      and room.label == within.first()?.id
+      and room.recipe == (within.first()?.recipe else default_recipe)
+  } else {
+    within.size >= 2 and within.all(label => @findings.problems.has(:unclosed(label, :room(at))))
+  }
+}
+
+pub fn Survey.is_complete(self) -> Bool { @findings.problems.is_empty() }
+
 pub fn Survey.new(drawing: Drawing) -> Survey {
+  claim if succeeds {
+    every at in 0..result.layout.rooms.size {
+      result.follows_labels(at, drawing.labels(), drawing.settings.room_recipe)
+    }
+  }
+
+  claim if succeeds {
+    result.is_complete() == result.lacks_nothing(drawing.labels())
+  }
+
   sorted_walls = walls.of(drawing)
-  var survey = Survey { layout: Layout(sorted_walls.map(wall => wall.run)), walls: sorted_walls }
-  survey.fill_spaces(drawing.labels())
+  layout = Layout(sorted_walls.map(wall => wall.run))
+  labels = drawing.labels()
+  var survey = Survey { findings: Findings(layout, labels), layout, walls: sorted_walls }
   survey.rooms = List.filled_by(
     survey.layout.rooms.size,
     room => survey.measure(room, drawing.settings.room_recipe),
   )
   survey.takeoff = add_up(survey.rooms, survey.walls)
+  prove every at in 0..survey.rooms.size {
+    survey.follows_labels(at, labels, drawing.settings.room_recipe)
+  }
+
+  proof problems_show_lack(survey, labels, drawing.settings.room_recipe)
   survey
+}
+
+proof fn problems_show_lack(survey: Survey, labels: [Label], default_recipe: Name?) {
+  require every label in labels { survey.layout.locate(label.at) returns _ }
+  require survey.rooms.size == survey.layout.rooms.size
+  require every at in 0..survey.rooms.size { survey.follows_labels(at, labels, default_recipe) }
+  require every problem: Problem {
+    survey.findings.problems.has(problem) == problem.is_real(survey.layout, labels)
+  }
+
+  claim survey.is_complete() == survey.lacks_nothing(labels)
+
+  layout = survey.layout
+  if survey.findings.problems.first() is some(problem) {
+    prove problem.is_real(layout, labels)
+    if problem is :unclosed(label, space) {
+      prove labels.has(label) and layout.locate(label.at) == :within(space)
+      if space is :room(at) {
+        prove at < survey.rooms.size
+        prove survey.follows_labels(at, labels, default_recipe)
+        prove survey.rooms[at] is none
+      }
+    }
+  } else {
+    prove every end in layout.loose_ends { not Problem.loose_end(end).is_real(layout, labels) }
+    prove every label in labels {
+      match layout.locate(label.at) {
+        :on_wall(wall) => not Problem.label_on_wall(label, wall).is_real(layout, labels)
+        :within(space) => not Problem.unclosed(label, space).is_real(layout, labels)
+      }
+    }
+  }
 }
 
 fn add_up(rooms: [MeasuredRoom?], all_walls: [Wall]) -> Takeoff {
@@ -67,32 +126,14 @@ fn add_up(rooms: [MeasuredRoom?], all_walls: [Wall]) -> Takeoff {
   takeoff
 }
 
-// Finds what each space contains, and the problems that this shows.
-fn Survey.fill_spaces(edit self, labels: [Label]) {
-  for label in labels {
-    match @layout.locate(label.at) {
-      :within(space) => @contents.get_or_insert(space, Contents {}).labels.push(label)
-      :on_wall(wall) => @problems.push(:label_on_wall(label, wall))
-    }
-  }
-
-  for space, contents in @contents {
-    if is_closed(space, contents.labels.size) { continue }
-    for label in contents.labels { @problems.push(:unclosed(label, space)) }
-  }
-
-  for end in @layout.loose_ends {
-    @contents.get_or_insert(end.space, Contents {}).loose_ends.push(end)
-    if end.space is :outside { @problems.push(:loose_end(end)) }
-  }
-}
-
-// Two labels in one space mean that the wall between two rooms has a gap.
-fn is_closed(space: Space, label_count: Size) -> Bool { space is :room(_) and label_count <= 1 }
-
 fn Survey.measure(self, room: Size, default_recipe: Name?) -> MeasuredRoom? {
   // Rooms that are open to each other are never measured as one, and any other room is measured.
-  claim (result is none) == (@labels_in(:room(room)).size >= 2)
+  claim (result is none) == (@findings.labels_in(:room(room)).size >= 2)
+
+  claim if result is some(measured) {
+    own = @findings.labels_in(:room(room)).first()
+    measured.label == own?.id and measured.recipe == (own?.recipe else default_recipe)
+  }
 
   // A room has the finishes of each side that it faces, and no framing.
   claim if result is some(MeasuredRoom { measures: total, .. }) {
@@ -103,8 +144,8 @@ fn Survey.measure(self, room: Size, default_recipe: Name?) -> MeasuredRoom? {
       and total.framing_area == 0
   }
 
-  labels = @labels_in(:room(room))
-  if not is_closed(:room(room), labels.size) { return none }
+  labels = @findings.labels_in(:room(room))
+  if not findings.is_closed(:room(room), labels.size) { return none }
 
   var measures = Measures { floor_area: @layout.rooms[room].area }
   for side in @layout.rooms[room].sides {
@@ -114,16 +155,4 @@ fn Survey.measure(self, room: Size, default_recipe: Name?) -> MeasuredRoom? {
 
   label = labels.first()
   MeasuredRoom { label: label?.id, recipe: label?.recipe else default_recipe, measures }
-}
-
-pub fn Survey.labels_in(self, space: Space) -> [Label] {
-  if @contents.get(space) is some(contents) { contents.labels } else { [] }
-}
-
-// Returns up to `count` of a space's loose ends, nearest first. A gap is likely to be at one.
-pub fn Survey.loose_ends_near(self, space: Space, point: Point, count: Size) -> List<LooseEnd> {
-  contents = @contents.get(space) else return []
-  sorted.smallest(contents.loose_ends, count, (a, b) => {
-    (a.at.distance_squared(point), a.at) < (b.at.distance_squared(point), b.at)
-  })
 }

@@ -1,11 +1,12 @@
 // A building's totals, a line at a time. Each floor gives its problems, its rooms and then its own
 // total, and the building's comes last.
 import json
+import ./findings { Problem }
 import ./handles { Handle, Scope }
 import ./measures { Basis, Takeoff }
 import ./plan { Plan }
 import ./replies
-import ./survey { Problem, Survey }
+import ./survey { Survey }
 
 type Step = start | problem(floor: Size, at: Size) | room(floor: Size, at: Size) | building | ended
 
@@ -24,8 +25,13 @@ pub fn Totals.advance(edit self) -> json.Writer? {
     }
     :problem(floor, at) => {
       survey = @plan.floors[floor].survey
-      @step = if at < survey.problems.size { :problem(floor, at + 1) } else { :room(floor, 0) }
-      with_problem(@begin("unclosed", floor), survey, try survey.problems.get(at))
+      @step = if at < survey.findings.problems.size {
+        :problem(floor, at + 1)
+      } else {
+        :room(floor, 0)
+      }
+
+      with_problem(@begin("unclosed", floor), survey, try survey.findings.problems.get(at))
     }
     :room(floor, at) if at < @plan.floors[floor].survey.rooms.size => {
       @step = :room(floor, at + 1)
@@ -35,7 +41,7 @@ pub fn Totals.advance(edit self) -> json.Writer? {
     :room(floor, _) => {
       @step = @first_step_of(floor + 1)
       survey = @plan.floors[floor].survey
-      reply = @begin("floor", floor).put("complete", survey.problems.is_empty())
+      reply = @begin("floor", floor).put("complete", survey.is_complete())
       @with_total(reply, survey.takeoff, :floor(floor))
     }
     :building => {
