@@ -1,10 +1,13 @@
 // All that's worked out from one floor's drawing. It's made anew at each edit of the floor, so a
 // question only has to look things up.
+part shared_walls
+
 import ./drawing { Drawing, Label }
 import ./findings { Findings, Problem, labels_within }
-import ./layout { Layout }
+import ./layout { Layout, Room, Side }
 import ./measures { Basis, Measures, Takeoff }
 import ./names { Name }
+import ./segments { Segment }
 import ./walls { Wall }
 
 pub data MeasuredRoom { label: Name?, recipe: Name?, measures: Measures }
@@ -13,8 +16,63 @@ pub type Survey {
   pub readonly walls: List<Wall>,
   pub readonly layout: Layout,
   pub readonly findings: Findings,
-  pub readonly rooms: List<MeasuredRoom?> = [],  // in the layout's order, and none if unclosed
-  pub readonly takeoff: Takeoff = Takeoff(),     // the closed rooms, and every wall's framing
+  pub readonly rooms: List<MeasuredRoom?>,  // in the layout's order, and none if unclosed
+  pub readonly takeoff: Takeoff,            // the closed rooms, and every wall's framing
+}
+  claim segments.make_up(@layout.segments, @walls.map(wall => wall.run))
+  claim @layout.has_every_side() and @rooms.size == @layout.rooms.size
+  claim every at, room in @rooms {
+    if room is some(measured) {
+      are_measures_of(measured.measures, @walls, @layout, @layout.rooms[at])
+    }
+  }
+  claim counts_each_once(@takeoff, @rooms, @walls)
+
+// A room has its own floor, the finishes of each side that it faces, and no framing.
+spec fn are_measures_of(measures: Measures, all_walls: [Wall], layout: Layout, room: Room) -> Bool {
+  measures.floor_area == room.area
+    and measures.finish_area
+      == room.sides.sum(side => side_measure(all_walls, layout, side.segment, :finish_area))
+    and measures.baseboard
+      == room.sides.sum(side => side_measure(all_walls, layout, side.segment, :baseboard))
+    and measures.framing_length == 0
+    and measures.framing_area == 0
+}
+
+spec fn side_measure(all_walls: [Wall], layout: Layout, at: Int, basis: Basis) -> Int {
+  if 0 <= at < layout.segments.size {
+    piece_measure(all_walls, layout.segments[at], basis)
+  } else {
+    0
+  }
+}
+
+spec fn piece_measure(all_walls: [Wall], piece: Segment, basis: Basis) -> Int {
+  if piece.wall >= all_walls.size { return 0 }
+  match basis {
+    :finish_area => all_walls[piece.wall].area_in(piece.run.span)
+    :baseboard => all_walls[piece.wall].baseboard_in(piece.run.span)
+    :floor_area | :framing_length | :framing_area => 0
+  }
+}
+
+// Each closed room and each wall counts once in the total, once under its own recipe, and under no
+// other recipe.
+spec fn counts_each_once(takeoff: Takeoff, rooms: [MeasuredRoom?], all_walls: [Wall]) -> Bool {
+  every basis: Basis {
+    takeoff.total.of(basis)
+        == rooms.sum(room => measure_of(room, basis))
+          + all_walls.sum(wall => wall.framing_of(basis))
+      and every id: Name {
+        takeoff.under(id, basis)
+          == rooms.sum(room => if room?.recipe == id { measure_of(room, basis) } else { 0 })
+            + all_walls.sum(wall => if wall.recipe == id { wall.framing_of(basis) } else { 0 })
+      }
+  }
+}
+
+spec fn measure_of(room: MeasuredRoom?, basis: Basis) -> Int {
+  if room is some(measured) { measured.measures.of(basis) } else { 0 }
 }
 
 // No room goes unmeasured, every label is in a room, and no wall ends loose outside.
@@ -53,12 +111,13 @@ pub fn Survey.new(drawing: Drawing) -> Survey {
   sorted_walls = walls.of(drawing)
   layout = Layout(sorted_walls.map(wall => wall.run))
   labels = drawing.labels()
-  var survey = Survey { findings: Findings(layout, labels), layout, walls: sorted_walls }
-  survey.rooms = List.filled_by(
-    survey.layout.rooms.size,
-    room => survey.measure(room, drawing.settings.room_recipe),
-  )
-  survey.takeoff = add_up(survey.rooms, survey.walls)
+  found = Findings(layout, labels)
+  rooms = List.filled_by(layout.rooms.size, room => {
+    measure(sorted_walls, layout, room, found.labels_in(:room(room)), drawing.settings.room_recipe)
+  })
+
+  takeoff = add_up(rooms, sorted_walls)
+  survey = Survey { walls: sorted_walls, layout, findings: found, rooms, takeoff }
   prove every at in 0..survey.rooms.size {
     survey.follows_labels(at, labels, drawing.settings.room_recipe)
   }
@@ -100,22 +159,7 @@ proof fn problems_show_lack(survey: Survey, labels: [Label], default_recipe: Nam
 }
 
 fn add_up(rooms: [MeasuredRoom?], all_walls: [Wall]) -> Takeoff {
-  // Each closed room and each wall counts exactly once.
-  claim every basis: Basis {
-    result.total.of(basis)
-      == rooms.sum(room => if room is some(measured) { measured.measures.of(basis) } else { 0 })
-        + all_walls.sum(wall => wall.framing_of(basis))
-  }
-
-  // It counts under its own recipe, and under no other.
-  claim every id: Name, basis: Basis {
-    result.under(id, basis)
-      == rooms.sum(room => if room is some(measured) and measured.recipe == id {
-        measured.measures.of(basis)
-      } else {
-        0
-      }) + all_walls.sum(wall => if wall.recipe == id { wall.framing_of(basis) } else { 0 })
-  }
+  claim counts_each_once(result, rooms, all_walls)
 
   var takeoff = Takeoff()
   for room in rooms {
@@ -126,31 +170,27 @@ fn add_up(rooms: [MeasuredRoom?], all_walls: [Wall]) -> Takeoff {
   takeoff
 }
 
-fn Survey.measure(self, room: Size, default_recipe: Name?) -> MeasuredRoom? {
+fn measure(
+  all_walls: [Wall],
+  layout: Layout,
+  room: Size,
+  labels: [Label],
+  default_recipe: Name?,
+) -> MeasuredRoom? {
   // Rooms that are open to each other are never measured as one, and any other room is measured.
-  claim (result is none) == (@findings.labels_in(:room(room)).size >= 2)
-
+  claim (result is none) == (labels.size >= 2)
   claim if result is some(measured) {
-    own = @findings.labels_in(:room(room)).first()
-    measured.label == own?.id and measured.recipe == (own?.recipe else default_recipe)
+    are_measures_of(measured.measures, all_walls, layout, layout.rooms[room])
+      and measured.label == labels.first()?.id
+      and measured.recipe == (labels.first()?.recipe else default_recipe)
   }
 
-  // A room has the finishes of each side that it faces, and no framing.
-  claim if result is some(MeasuredRoom { measures: total, .. }) {
-    faced = @layout.rooms[room].sides.map(side => @layout.segments[side.segment])
-    total.finish_area == faced.sum(each => @walls[each.wall].area_in(each.run.span))
-      and total.baseboard == faced.sum(each => @walls[each.wall].baseboard_in(each.run.span))
-      and total.framing_length == 0
-      and total.framing_area == 0
-  }
-
-  labels = @findings.labels_in(:room(room))
   if not findings.is_closed(:room(room), labels.size) { return none }
 
-  var measures = Measures { floor_area: @layout.rooms[room].area }
-  for side in @layout.rooms[room].sides {
-    segment = @layout.segments[side.segment]
-    measures.add(@walls[segment.wall].finishes(segment.run.span))
+  var measures = Measures { floor_area: layout.rooms[room].area }
+  for side in layout.rooms[room].sides {
+    segment = layout.segments[side.segment]
+    measures.add(all_walls[segment.wall].finishes(segment.run.span))
   }
 
   label = labels.first()
