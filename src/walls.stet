@@ -62,6 +62,34 @@ fn Wall.solid_area(self, span: Span) -> Int {
 
 // ## Checking a drawing
 
+// It has each opening that was drawn in it, once, and no other.
+spec fn Wall.is_as_drawn(
+  self,
+  drawn: DrawnWall,
+  openings: [DrawnOpening],
+  settings: Settings,
+) -> Bool {
+  own = openings.filter(each => each.wall == drawn.id)
+  @id == drawn.id
+    and Run.between(drawn.from, drawn.to) == @run
+    and @height == settings.height
+    and @recipe == (drawn.recipe else settings.wall_recipe)
+    and are_as_drawn(@openings, own, drawn)
+}
+
+spec fn are_as_drawn(openings: [Opening], drawn: [DrawnOpening], wall: DrawnWall) -> Bool {
+  openings.size == drawn.size and every at, each in openings { each.is_as_drawn(drawn[at], wall) }
+}
+
+spec fn Opening.is_as_drawn(self, drawn: DrawnOpening, wall: DrawnWall) -> Bool {
+  from = if wall.from.x == wall.to.x { wall.from.y } else { wall.from.x }
+  @id == drawn.id
+    and min((@span.start - from).abs(), (@span.end - from).abs()) == drawn.offset
+    and @span.length() == drawn.width
+    and @rise.start == drawn.sill
+    and @rise.length() == drawn.height
+}
+
 // Returns the drawing's walls, sorted by `Run.order`.
 pub fn of(drawing: Drawing) -> List<Wall> {
   // No stretch of wall is there twice.
@@ -71,13 +99,20 @@ pub fn of(drawing: Drawing) -> List<Wall> {
     }
   }
 
+  // No wall or opening is lost, added or moved.
+  claim if succeeds {
+    result.size == drawing.walls().size and every drawn in drawing.walls() {
+      any wall in result {
+        wall.is_as_drawn(drawn, drawing.openings(), drawing.settings)
+      }
+    }
+  }
+
   openings = openings_by_wall(drawing)
   var walls = drawing.walls().map(drawn => {
     var wall = Wall(drawn, drawing.settings)
-    if openings.get(drawn.id) is some(own) {
-      for opening in own { wall.add_opening(place(opening, drawn, wall)) }
-    }
-
+    if openings.get(drawn.id) is some(own) { wall.add_openings(own, drawn) }
+    prove wall.is_as_drawn(drawn, drawing.openings(), drawing.settings)
     wall
   })
 
@@ -86,9 +121,21 @@ pub fn of(drawing: Drawing) -> List<Wall> {
   walls
 }
 
+spec fn are_grouped(by_wall: Map<Name, List<DrawnOpening>>, openings: [DrawnOpening]) -> Bool {
+  every id: Name {
+    (by_wall.get(id) else []) == openings.filter(each => each.wall == id)
+  }
+}
+
 fn openings_by_wall(drawing: Drawing) -> Map<Name, List<DrawnOpening>> {
+  claim if succeeds { are_grouped(result, drawing.openings()) }
+  claim succeeds == drawing.openings().all(each => drawing.has_wall(each.wall))
+
   var by_wall = Map<Name, List<DrawnOpening>>()
-  for opening in drawing.openings() {
+  openings = drawing.openings()
+  for at, opening in openings {
+    invariant are_grouped(by_wall, openings[..at])
+
     if not drawing.has_wall(opening.wall) {
       fail bad_drawing("{opening.id} is in wall {opening.wall}, which isn't there", [opening.id])
     }
@@ -107,6 +154,18 @@ fn Wall.new(drawn: DrawnWall, settings: Settings) -> Wall {
     run,
     height: settings.height,
     recipe: drawn.recipe else settings.wall_recipe,
+  }
+}
+
+fn Wall.add_openings(edit self, openings: [DrawnOpening], drawn: DrawnWall) {
+  proved require @openings.is_empty() and Run.between(drawn.from, drawn.to) == @run
+
+  claim if succeeds { are_as_drawn(@openings, openings, drawn) }
+
+  for at, opening in openings {
+    invariant are_as_drawn(@openings, openings[..at], drawn)
+
+    @add_opening(place(opening, drawn, self))
   }
 }
 
