@@ -72,6 +72,17 @@ test "each edit makes a revision, and a refused one doesn't" {
   })
 }
 
+test "a plan has only so many floors, and a full one can still be edited" {
+  with_server(() => {
+    adds = List.filled_by(201, at => {
+      request(1, "set_floor", ground.replace("ground", "{at}") + `,"height":2500`)
+    })
+
+    expect send("tool", adds.join("") + adds[0])[199..]
+      == [edited(200), refused("over_limit", "a plan may have 200 floors"), edited(201)]
+  })
+}
+
 test "clients that edit at once each get a revision of their own" {
   with_server(() => {
     replies = simulate(only: [], () => tasks.map_index(3, i => {
@@ -400,6 +411,21 @@ test "a handle lasts through 31 more revisions that are asked the same question"
   })
 }
 
+test "a total's handle lasts through 31 more revisions' totals, however often they're asked for" {
+  with_two_rooms(() => {
+    room = point_at(1, 1)
+    expect ask("draw", ground) == edited(3)
+    later = totals()[4]
+    edit_and_total = request(1, "draw", ground) + request(1, "totals", house).repeat(2)
+    _ = send("tool", edit_and_total.repeat(31))
+    expect members(trace_of(later)[0], "type revision") == "start 3"
+
+    _ = send("tool", edit_and_total)
+    expect trace_of(later) == [refused("expired", expired)]
+    expect members(trace_of(room)[0], "type revision") == "start 2"
+  })
+}
+
 // ## Many questions at once
 
 // Its totals are several times what a connection's buffers hold.
@@ -446,6 +472,24 @@ test "a question that comes while totals are being sent is answered before they 
     lines = concat([first.bytes(), rest.bytes()]).utf8_lossy().lines().map(line => copy line)
     expect lines.size == 1604
     expect lines.find(with_id(lines, 2)[0]) is some(at) and at < 1200
+  })
+}
+
+test "edits and questions overtake a trace, which keeps to its own revision" {
+  with_many_rooms(() => {
+    total = totals()[1602]
+    lines = send(
+      "tool",
+      request(1, "trace", "\"handle\":{member(total, "handle")}")
+        + request(2, "room", pointing)
+        + request(3, "remove_plan", house),
+    )
+    expect lines[..2].map(line => members(line, "id type")) == ["2 done", "3 done"]
+    traced = with_id(lines, 1)
+
+    // Each room has four sides, and there are 82 walls.
+    expect traced.size == 1 + 5 * 1600 + 82 + 1
+    expect members(traced[traced.size - 1], "type revision") == "done 2"
   })
 }
 

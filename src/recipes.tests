@@ -43,3 +43,13 @@ test "a catalog that's ambiguous or incomplete is refused" {
   expect Catalog([stud], [recipe, recipe]) fails Refusal { code: :bad_recipe, .. }
   expect Catalog([paint], [recipe]) fails Refusal { code: :bad_recipe, .. }
 }
+
+test "a catalog that's one over a limit is refused" {
+  recipe = studs_every(0.6)
+  materials = List.filled_by(1001, at => Material { ..stud, id: "{at}" })
+  recipes = List.filled_by(201, at => Recipe { ..recipe, id: "{at}" })
+  long = Recipe { ..recipe, uses: List.filled(21, recipe.uses[0]) }
+  expect Catalog(materials, []) fails Refusal { code: :over_limit, .. }
+  expect Catalog([stud], recipes) fails Refusal { code: :over_limit, .. }
+  expect Catalog([stud], [long]) fails Refusal { code: :over_limit, .. }
+}

@@ -11,13 +11,15 @@ import ./survey { Survey }
 type Step = start | problem(floor: Size, at: Size) | room(floor: Size, at: Size) | building | ended
 
 pub type Totals { id: Int, plan: Frozen<Plan>, step: Step = :start }
+  // It keeps to the revision that it began with.
+  claim every method { identical(@plan, old @plan) }
 
 pub fn Totals.new(id: Int, plan: Frozen<Plan>) -> Totals { Totals { id, plan } }
 
 pub fn Totals.has_ended(self) -> Bool { @step is :ended }
 
 // Does a small amount of work, and returns the line that it makes, if any.
-pub fn Totals.advance(edit self) -> json.Writer? {
+pub fn Totals.advance(edit self) -> json.Writer? uses nothing {
   match @step {
     :start => {
       @step = @first_step_of(0)

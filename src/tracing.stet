@@ -26,6 +26,8 @@ pub type Trace {
   only_recipes: Set<Name>?,  // those that use the material, if just one is traced
   step: Step = :start,
 }
+  // It keeps to the revision that it began with.
+  claim every method { identical(@plan, old @plan) }
 
 pub fn Trace.new(id: Int, plan: Frozen<Plan>, scope: Scope, material: Name?) -> Trace {
   if not scope.is_in(plan) { fail Refusal(:not_found, "that revision has no such total") }
@@ -39,7 +41,7 @@ pub fn Trace.new(id: Int, plan: Frozen<Plan>, scope: Scope, material: Name?) -> 
 pub fn Trace.has_ended(self) -> Bool { @step is :ended }
 
 // Does a small amount of work, and returns the line that it makes, if any.
-pub fn Trace.advance(edit self) -> json.Writer? {
+pub fn Trace.advance(edit self) -> json.Writer? uses nothing {
   step = @step
   @step = @step_after(step)
   match step {
