@@ -117,6 +117,7 @@ pub fn Layout.new(walls: [Run]) -> Layout {
   // Going from west to east meets each walk at its corner, and after all that lie west of that.
   points = junctions.keys().sorted()
   for at, point in points {
+    // No walk is left half made, and each side that starts at an earlier point has been walked.
     invariant layout.segments == cut and has_whole_walks(layout.spaces, cut, junctions)
     invariant every side: Side {
       if side.segment < cut.size and points[..at].has(side.start(cut[side.segment].run)) {

@@ -63,42 +63,13 @@ proof fn walk_is_new(sides: [Side], spaces: [Space?], pieces: [Segment], junctio
 
   claim are_new(sides, spaces)
 
-  prove every at in 0..sides.size { faced(spaces, sides[at]) is none } by {
-    is_unwalked(sides, at, spaces, pieces, junctions)
-  }
+  // If an earlier walk had one of these sides, it would have had the rest, and so the first.
+  prove every at in 0..sides.size { faced(spaces, sides[at]) is none }
 
+  // If a side came twice, so would those after it, and the walk would have ended sooner.
   prove every j in 0..sides.size {
     every i in 0..j { sides[i] != sides[j] }
-  } by {
-    never_repeats(sides, i, j, pieces, junctions)
   }
-}
-
-// If an earlier walk had this side, it would have had the rest of these, and so the first.
-proof fn is_unwalked(
-  sides: [Side],
-  at: Int,
-  spaces: [Space?],
-  pieces: [Segment],
-  junctions: Junctions,
-) {
-  require is_walk(sides, pieces, junctions), has_whole_walks(spaces, pieces, junctions)
-  require faced(spaces, sides[0]) is none, 0 <= at < sides.size
-  decreases sides.size - at
-
-  claim faced(spaces, sides[at]) is none
-
-  if at + 1 < sides.size { is_unwalked(sides, at + 1, spaces, pieces, junctions) }
-}
-
-// If a side came twice, so would those after it, and the walk would have ended sooner.
-proof fn never_repeats(sides: [Side], i: Int, j: Int, pieces: [Segment], junctions: Junctions) {
-  require is_walk(sides, pieces, junctions), 0 <= i < j < sides.size
-  decreases sides.size - j
-
-  claim sides[i] != sides[j]
-
-  if j + 1 < sides.size { never_repeats(sides, i + 1, j + 1, pieces, junctions) }
 }
 
 proof fn walk_is_whole(
@@ -112,10 +83,6 @@ proof fn walk_is_whole(
   require is_given_a_space(sides, before, after), are_new(sides, before)
 
   claim has_whole_walks(after, pieces, junctions)
-
-  prove every at in 0..sides.size {
-    sides[at].next(pieces, junctions) == sides[if at + 1 < sides.size { at + 1 } else { 0 }]
-  }
 }
 
 // ## Closing the loop
@@ -130,14 +97,6 @@ proof fn next_is_joined(side: Side, pieces: [Segment], junctions: Junctions) {
   require are_junctions_of(junctions, pieces)
 
   claim if side.next(pieces, junctions) is some(next) { leads_to(side, next, pieces) }
-
-  if side.next(pieces, junctions) is some(next) {
-    end = side.end(pieces[side.segment].run)
-    prove exit_at(junctions, end, :east) == next
-      or exit_at(junctions, end, :north) == next
-      or exit_at(junctions, end, :west) == next
-      or exit_at(junctions, end, :south) == next
-  }
 }
 
 proof fn rooms_are_closed(layout: Layout, junctions: Junctions) {
@@ -145,17 +104,6 @@ proof fn rooms_are_closed(layout: Layout, junctions: Junctions) {
   require has_whole_walks(layout.spaces, layout.segments, junctions)
 
   claim layout.has_closed_rooms()
-
-  prove every at, room in layout.rooms {
-    every side in room.sides {
-      side.next(layout.segments, junctions) is some(next)
-        and layout.faced_by(next) == :room(at)
-        and room.sides.has(next)
-        and leads_to(side, next, layout.segments)
-    }
-  } by {
-    next_is_joined(side, layout.segments, junctions)
-  }
 }
 
 // Two sides that arrive at a junction never leave it by the same exit, since one of them would

@@ -126,6 +126,8 @@ fn Catalog.round_up(self, id: Name, terms: [Term]) -> Quantity {
   material = @materials[id]
   total = exact.sum(terms)
   (millionths, packs) = (total.packs_of(1), total.packs_of(material.pack.units))
+
+  // The quantity that's shown is rounded as if it were sold in packs of a millionth.
   proof exact.packs_hold_sum(millionths, 1, terms, total)
   proof exact.packs_hold_sum(packs, material.pack.units, terms, total)
   Quantity { material: id, unit: material.unit, millionths, packs }

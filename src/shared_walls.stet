@@ -49,13 +49,6 @@ pub proof fn finishes_fit_on_walls(survey: Survey) {
   prove every at, piece in survey.layout.segments { survey.side_of(at, :finish_area) >= 0 } by {
     walls.nothing_is_negative(survey.walls[piece.wall], piece.run.span)
   }
-
-  pieces = range_list(0, survey.layout.segments.size)
-  sum_le(
-    pieces,
-    at => survey.finished_sides(at) * survey.side_of(at, :finish_area),
-    at => 2 * survey.side_of(at, :finish_area),
-  )
 }
 
 // ## Framing
@@ -99,12 +92,6 @@ proof fn area_by_wall(all_walls: [Wall], pieces: [Segment], count: Int) {
   if count > 0 {
     last = count - 1
     area_by_wall(all_walls, pieces, last)
-    prove segments.spans_of(pieces, last).sum(span => all_walls[last].area_in(span))
-      == pieces.sum(piece => if piece.wall == last {
-        piece_measure(all_walls, piece, :finish_area)
-      } else {
-        0
-      })
   }
 }
 

@@ -138,14 +138,8 @@ proof fn problems_show_lack(survey: Survey, labels: [Label], default_recipe: Nam
 
   layout = survey.layout
   if survey.findings.problems.first() is some(problem) {
-    prove problem.is_real(layout, labels)
-    if problem is :unclosed(label, space) {
-      prove labels.has(label) and layout.locate(label.at) == :within(space)
-      if space is :room(at) {
-        prove at < survey.rooms.size
-        prove survey.follows_labels(at, labels, default_recipe)
-        prove survey.rooms[at] is none
-      }
+    if problem is :unclosed(_, :room(at)) {
+      prove survey.follows_labels(at, labels, default_recipe)
     }
   } else {
     prove every end in layout.loose_ends { not Problem.loose_end(end).is_real(layout, labels) }

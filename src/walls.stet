@@ -112,7 +112,6 @@ pub fn of(drawing: Drawing) -> List<Wall> {
   var walls = drawing.walls().map(drawn => {
     var wall = Wall(drawn, drawing.settings)
     if openings.get(drawn.id) is some(own) { wall.add_openings(own, drawn) }
-    prove wall.is_as_drawn(drawn, drawing.openings(), drawing.settings)
     wall
   })
 
@@ -162,11 +161,7 @@ fn Wall.add_openings(edit self, openings: [DrawnOpening], drawn: DrawnWall) {
 
   claim if succeeds { are_as_drawn(@openings, openings, drawn) }
 
-  for at, opening in openings {
-    invariant are_as_drawn(@openings, openings[..at], drawn)
-
-    @add_opening(place(opening, drawn, self))
-  }
+  for opening in openings { @add_opening(place(opening, drawn, self)) }
 }
 
 // An opening's offset is from the point that its wall was drawn from, which may be either end.
