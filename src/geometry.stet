@@ -44,6 +44,11 @@ pub data Run { is_vertical: Bool, line: Coordinate, span: Span }
 
 // Returns none unless the points differ in exactly one coordinate.
 pub fn Run.between(a: Point, b: Point) -> Run? {
+  claim (result is none) == ((a.x == b.x) == (a.y == b.y))
+  claim if result is some(run) {
+    (run.start(), run.end()) == if a < b { (a, b) } else { (b, a) }
+  }
+
   if a.x == b.x and a.y != b.y {
     Run { is_vertical: true, line: a.x, span: Span { start: min(a.y, b.y), end: max(a.y, b.y) } }
   } else if a.y == b.y and a.x != b.x {
@@ -64,7 +69,21 @@ pub fn Run.end(self) -> Point { @point_at(@span.end) }
 // Sorting by this puts the horizontal runs first, and the runs on each line in a row.
 pub fn Run.order(self) -> (Bool, Int, Int) { (@is_vertical, @line, @span.start) }
 
+// It has the millimeter of wall that runs east or north from the point.
+spec fn Run.covers(self, point: Point, is_vertical: Bool) -> Bool {
+  (line, along) = if is_vertical { (point.x, point.y) } else { (point.y, point.x) }
+  @is_vertical == is_vertical and @line == line and @span.start <= along < @span.end
+}
+
 pub fn Run.overlaps(self, other: Run) -> Bool {
+  claim result == any point: Point {
+    @covers(point, @is_vertical) and other.covers(point, @is_vertical)
+  }
+
+  // If they share any of their length, that begins at the later start.
+  spec first = @point_at(max(@span.start, other.span.start))
+  prove if @span.overlap(other.span) > 0 { @covers(first, @is_vertical) }
+
   @is_vertical == other.is_vertical and @line == other.line and @span.overlap(other.span) > 0
 }
 

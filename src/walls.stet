@@ -112,6 +112,7 @@ pub fn of(drawing: Drawing) -> List<Wall> {
   var walls = drawing.walls().map(drawn => {
     var wall = Wall(drawn, drawing.settings)
     if openings.get(drawn.id) is some(own) { wall.add_openings(own, drawn) }
+    prove wall.is_as_drawn(drawn, drawing.openings(), drawing.settings)  // Sorting keeps this true.
     wall
   })
 
