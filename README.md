@@ -98,25 +98,48 @@ An error has a `code`, a `message`, and the ids of any drawn `items` that are at
 | `amount`, `per`, `pack` | 1,000,000, with six decimal places |
 
 ## What's proved
-- A material's terms are added exactly, and its packs are the fewest that hold the sum. Gathering
-  those terms from the recipes is only tested.
-- In a drawing that's accepted, no stretch of wall is there twice, and each opening lies inside its
-  wall and clear of that wall's others.
-- However a wall is cut at junctions, the pieces of one side add up to the wall less each opening
-  once, and none has a negative area or baseboard.
-- A room's finishes are the sum of the sides that were found to face it. A floor's measures count
-  each measured room and each wall's framing once, and a building's count each floor once.
-- An enclosed space goes unmeasured exactly when two or more labels were found in it.
-- Looking up a handle's revision gives that revision or nothing.
+These are numbered as the rules in NOTES.md are. They hold for any edit that's accepted, and stop at
+the values that the server works out, before those are written as lines.
 
-## What's only tested
-- Finding the rooms, the sides that face them, the loose ends, and the space that a point or a label
-  is in. Random drawings are compared with a flood fill.
-- The lines that are sent. Random buildings' totals, traces and reports of unclosed labels are
-  compared with a model that counts squares.
-- That pointing overtakes totals, that edits from several clients are all kept, how long handles
-  last, and shutting down. These run on a simulated network, and test/run.py tries large plans on a
-  real one.
+1. **Rooms.** Junctions cut each wall into pieces that cover it exactly. Each side of each piece goes
+   to just one room, which lists it once, or to the outside. Where one of a room's sides ends, another
+   begins, and the walk around them always ends. *Only tested:* that the cuts are in the right places,
+   that a side goes to the right space, and so that every room is found; and each room's floor area.
+2. **Shared walls.** No stretch of wall is there twice. A floor's framing counts each wall once, and
+   its finishes and baseboards count each piece once for each side that faces a measured room. Each
+   measured room and each wall counts once in its floor's measures, and once under its own recipe, or
+   else the floor's default. Each floor counts once in the building, in both ways, after any edit.
+3. **Openings.** The walls and openings that are measured are those in the drawing, at the same places
+   and sizes. Each opening lies inside its wall and clear of that wall's others. However a wall is
+   cut, the pieces of one side add up to the wall less each opening once, and none has a negative area
+   or baseboard. *Only tested:* applying a `draw` to the drawing, and listing the drawing's items.
+4. **Unclosed rooms.** An enclosed space goes unmeasured exactly when two or more labels were found in
+   it, and then each of them is reported. So is a label that was found outside or on a wall, and a
+   loose end that was found outside, and nothing else is. A floor or a building is `complete` exactly
+   when it has none of these. *Only tested:* finding the loose ends, and the space that a point is in.
+5. **Packs.** Given the measures under each recipe, each material that's needed is listed once, and no
+   other is. Its quantity and its packs are the least that hold the exact sum of what the recipes ask
+   for. *Only tested:* that each line asks about its own measures, and that an edit is refused if it
+   leaves a recipe that can't be applied.
+6. **Revisions.** An edit makes the next revision, in which no floor's measures are out of date.
+   Looking up a handle's revision gives that revision or nothing, and a streamed answer keeps to the
+   revision that it began with. *Only tested:* that edits take turns, which handle a line has, how long
+   it lasts, and which walls its trace names.
+
+Nothing is proved of rule 7, that pointing doesn't wait. Nor is the server proved never to panic:
+indexes, overflow, and that a room's floor area isn't negative are checked at run time.
+
+## How the rest is tested
+- Random drawings' rooms, sides and loose ends, and the space of every point, are compared with a
+  flood fill.
+- Random buildings are drawn and then edited through the server. They have uneven sizes in
+  millimeters, windows, doors across junctions, several materials, and rooms and walls with their own
+  recipes. A model that shares none of the code says which edits are accepted, and what each line of
+  `totals`, `room` and `trace` is, even for a handle from before an edit. A floor there is at most six
+  squares by six.
+- That pointing overtakes totals and traces, that edits from several clients are all kept, how long
+  handles last, and shutting down are tried on a simulated network. test/run.py tries large plans on a
+  real one. No test runs the server short of memory, or reaches its limit of plans.
 
 With 200 floors of 4,900 rooms each, the server used 1.8 GB and streamed the totals in 2 s, and
 pointing took about 1 ms meanwhile. An edit of one such floor took 15 ms. The slowest case that we
@@ -126,9 +149,10 @@ about 30 ms.
 ## The code
 | In src/ | |
 |-|-|
-| geometry, segments, layout | From walls to rooms |
-| drawing, walls, survey, measures | From a floor's items to its measures. wall_sums has proofs. |
-| recipes, exact | From measures to packs |
+| geometry, segments, layout | From walls to rooms. layout_walks has proofs. |
+| drawing, walls, findings, survey, measures | From a floor's items to its measures. wall_sums and shared_walls have proofs. |
+| recipes, exact | From measures to packs. recipe_sums has proofs. |
 | plan, history, state, handles | Revisions, which never change once they're made |
 | pointing, totals, tracing, replies | The answers |
 | protocol, streams, talk, main | Connections |
+| grid_model, building_model, model_edits, model_answers, random_edits | The tests' model, and its random buildings |
