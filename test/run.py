@@ -8,6 +8,7 @@ import os
 import socket
 import subprocess
 import time
+from contextlib import contextmanager
 from fractions import Fraction
 from math import ceil
 
@@ -190,22 +191,47 @@ def the_longest_line():
     assert client.read()["code"] == "over_limit" and client.lines.read() == b""
 
 
+def an_edit_that_does_not_fit_is_refused():
+    client = Client()
+    for floor in range(200):
+        client.ask("set_floor", plan="full", floor=str(floor), height=2500)
+    for floor in range(200):
+        client.send("draw", plan="full", floor=str(floor), put=grid(223, 1000))
+        if (line := client.read())["type"] == "error":
+            break
+    assert floor > 0 and line["message"] == "the server is short of memory", line
+    client.ask("remove_plan", plan="full")
+
+
 CHECKS = [
     many_clients_edit_one_plan, build_a_tower, pointing_overtakes_totals,
     a_client_may_send_everything_before_it_reads, the_most_rooms_over_the_widest_site,
     the_most_problems, the_most_openings, the_most_recipes, the_longest_line,
 ]
+CHECKS_IN_LITTLE_MEMORY = [an_edit_that_does_not_fit_is_refused]
+
+
+@contextmanager
+def running_server(**settings):
+    command = [os.environ["PROGRAM"], "--listen", f"127.0.0.1:{PORT}"]
+    with subprocess.Popen(command, stdout=subprocess.PIPE, env=os.environ | settings) as server:
+        try:
+            assert server.stdout.readline().startswith(b"listening")
+            yield server
+        finally:
+            server.kill()
+
+
+def run(checks):
+    for check in checks:
+        began = time.monotonic()
+        check()
+        print(f"{check.__name__}: {time.monotonic() - began:.2f} s", flush=True)
 
 
 def main():
-    command = [os.environ["PROGRAM"], "--listen", f"127.0.0.1:{PORT}"]
-    server = subprocess.Popen(command, stdout=subprocess.PIPE)
-    try:
-        assert server.stdout.readline().startswith(b"listening")
-        for check in CHECKS:
-            began = time.monotonic()
-            check()
-            print(f"{check.__name__}: {time.monotonic() - began:.2f} s", flush=True)
+    with running_server() as server:
+        run(CHECKS)
 
         # A client that has stopped reading doesn't keep the server from stopping.
         stalled = Client()
@@ -213,8 +239,9 @@ def main():
         stalled.read()
         server.terminate()
         assert server.wait(20) == 0
-    finally:
-        server.kill()
+
+    with running_server(STET_MEMORY="256M"):
+        run(CHECKS_IN_LITTLE_MEMORY)
 
 
 if __name__ == "__main__":
