@@ -8,6 +8,7 @@ import os
 import socket
 import subprocess
 import time
+from concurrent.futures import ThreadPoolExecutor
 from contextlib import contextmanager
 from fractions import Fraction
 from math import ceil
@@ -15,6 +16,7 @@ from math import ceil
 PORT = int(os.environ["PORT"])
 FLOORS = int(os.environ.get("FLOORS", 10))
 MAX_LINE = 4 << 20
+SHORT_OF_MEMORY = {"type": "error", "code": "over_limit", "message": "the server is short of memory"}
 
 
 class Client:
@@ -47,6 +49,13 @@ class Client:
     def refusal(self, op, **members):
         self.send(op, **members)
         return self.read()["code"]
+
+    def try_edit(self, op, **members):
+        """Returns whether the edit was made. It may only be refused for want of memory."""
+        request = self.send(op, **members)
+        line = self.read()
+        assert line["type"] == "done" or line == {"id": request, **SHORT_OF_MEMORY}, line
+        return line["type"] == "done"
 
 
 def wall(name, start, end, **more):
@@ -195,12 +204,44 @@ def an_edit_that_does_not_fit_is_refused():
     client = Client()
     for floor in range(200):
         client.ask("set_floor", plan="full", floor=str(floor), height=2500)
-    for floor in range(200):
-        client.send("draw", plan="full", floor=str(floor), put=grid(223, 1000))
-        if (line := client.read())["type"] == "error":
-            break
-    assert floor > 0 and line["message"] == "the server is short of memory", line
+    drawn = (client.try_edit("draw", plan="full", floor=str(floor), put=grid(223, 1000)) for floor in range(200))
+    assert next(drawn) and not all(drawn)
     client.ask("remove_plan", plan="full")
+
+
+def fill_memory(client, name, items):
+    """Draws the items in one plan after another until that's refused, and returns the plans."""
+    plans = []
+    while client.try_edit("set_floor", plan=(plan := f"{name}/{len(plans)}"), floor="0", height=2500):
+        plans.append(plan)
+        is_drawn = client.try_edit("draw", plan=plan, floor="0", put=items)
+        assert client.ask("room", plan=plan, floor="0", at=[1, 1])[0]["revision"] == 1 + is_drawn
+        if not is_drawn:
+            break
+    return plans
+
+
+def every_request_is_answered_however_memory_fills():
+    """By small edits, by ones that take much more than their lines, by long lines, or by many at once."""
+    small, large = grid(10, 1000), grid(223, 1000)
+    long = [label(f"{i:090}", [i, 0]) for i in range(30_000)]
+    for drawings in [small], [large], [long], [small, large] * 6:
+        clients = [Client() for _ in drawings]
+        with ThreadPoolExecutor(len(clients)) as pool:
+            plans = sum(pool.map(fill_memory, clients, range(len(clients)), drawings), [])
+
+        client = Client()
+        plans += fill_memory(client, "the rest", small)
+        for change in {"put": large}, {"put": long}, {"remove": ["x"] * 800_000}:
+            assert not client.try_edit("draw", plan=plans[-1], floor="0", clear=True, **change)
+        client.ask("trace", handle=client.ask("totals", plan=plans[-1])[-1]["handle"])
+        client.ask("remove_floor", plan=plans[-1], floor="0")
+        for plan in plans:
+            client.ask("remove_plan", plan=plan)
+
+        client.ask("set_floor", plan="after", floor="0", height=2500)
+        for items in large, long, small:
+            client.ask("draw", plan="after", floor="0", clear=True, put=items)
 
 
 CHECKS = [
@@ -208,7 +249,7 @@ CHECKS = [
     a_client_may_send_everything_before_it_reads, the_most_rooms_over_the_widest_site,
     the_most_problems, the_most_openings, the_most_recipes, the_longest_line,
 ]
-CHECKS_IN_LITTLE_MEMORY = [an_edit_that_does_not_fit_is_refused]
+CHECKS_IN_LITTLE_MEMORY = [an_edit_that_does_not_fit_is_refused, every_request_is_answered_however_memory_fills]
 
 
 @contextmanager
