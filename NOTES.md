@@ -44,8 +44,9 @@
   on the one to the east or the north.
 - A trace's `side` runs `from` and `to` with its room on the left. Its `wall` runs east or north,
   whichever way it was drawn.
-- When memory is short, edits are refused, apart from removing a floor or a plan. A removed floor's
-  memory is freed only once no handle leads to it.
+- An edit is refused if it would leave memory short, apart from removing a floor or a plan. A removed
+  floor's memory is freed only once no handle leads to it. If there isn't even room to receive a long
+  line, as when many reach a full server at once, its connection is reset and it changes nothing.
 - A client that closes its sending side still gets its answers. One that's idle for an hour is
   disconnected.
 - A shutdown gives streamed answers a few seconds to finish. One with no `done` line is incomplete.

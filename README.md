@@ -139,7 +139,7 @@ indexes, overflow, and that a room's floor area isn't negative are checked at ru
   squares by six.
 - That pointing overtakes totals and traces, that edits from several clients are all kept, how long
   handles last, and shutting down are tried on a simulated network. test/run.py tries large plans on a
-  real one. No test runs the server short of memory, or reaches its limit of plans.
+  real one, and fills a server's memory in several ways. No test reaches the limit of plans.
 
 With 200 floors of 4,900 rooms each, the server used 1.8 GB and streamed the totals in 2 s, and
 pointing took about 1 ms meanwhile. An edit of one such floor took 15 ms. The slowest case that we
@@ -154,5 +154,5 @@ about 30 ms.
 | recipes, exact | From measures to packs. recipe_sums has proofs. |
 | plan, history, state, handles | Revisions, which never change once they're made |
 | pointing, totals, tracing, replies | The answers |
-| protocol, streams, talk, main | Connections |
+| protocol, streams, memory, talk, main | Connections |
 | grid_model, building_model, model_edits, model_answers, random_edits | The tests' model, and its random buildings |

@@ -42,9 +42,14 @@ pub type Parsed =
 pub fn parse(line: [u8]) -> Parsed {
   // Unknown names are refused, since a misspelled one would quietly change the quantities.
   message = json.decode_strict<Message>(line) catch problem {
-    envelope = json.decode<Envelope>(line) catch _ { return :foreign }
-    return :refused(envelope.id, Refusal(:bad_request, "{problem}"))
+    return refuse(line, Refusal(:bad_request, "{problem}"))
   }
 
   :request(message.id, message.body.value)
+}
+
+// Reads only the line's id, which takes little memory.
+pub fn refuse(line: [u8], take refusal: Refusal) -> Parsed {
+  envelope = json.decode<Envelope>(line) catch _ { return :foreign }
+  :refused(envelope.id, refusal)
 }

@@ -1,12 +1,11 @@
 // The plans, which all connections share. A revision never changes, so a question takes the latest
 // one and needs no lock.
 import codec
-import cores
 import shared_state { SharedState, Table, Visitor }
-import server/config
 import server/slots
 import ./handles { Handle }
 import ./history { History, Question }
+import ./memory
 import ./names { Name }
 import ./plan { Change, Plan }
 import ./refusal { Refusal }
@@ -45,13 +44,10 @@ pub fn revision_of(handle: Handle) -> Frozen<Plan> {
 // can take a while, so that's done on another thread.
 pub fn change_plan(name: Name, change: Change) -> Int {
   in_turn(name, () => {
-    if change is not :remove_floor(_) and not config.has_memory_for_growth() {
-      fail Refusal(:over_limit, "the server is short of memory")
-    }
-
     before = shared_state.read(Plans, state => copy state.plans.get(name)?.latest)
       else Frozen.of(Plan(name, codec.hex(Random.bytes(8))))
-    after = cores.compute(() => Frozen.of(before.after(change))) else fail busy()
+    after = memory.compute(() => Frozen.of(before.after(change))) else fail busy()
+    if change is not :remove_floor(_) { memory.refuse_if_short() }  // `after` counts by now.
     shared_state.change(Plans, (state, _) => state.put(after))
     after.revision
   })

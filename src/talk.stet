@@ -1,9 +1,9 @@
 // Handles one connection: it reads each line, parses it, and sends the answer.
-import cores
 import net
 import sockets { Sockets }
 import tasks
 import server/listener
+import ./memory
 import ./names { Name }
 import ./plan { Change }
 import ./pointing
@@ -97,7 +97,11 @@ fn respond(line: [u8], edit streams: Streams) -> Text? {
 // A whole floor takes tens of milliseconds to parse, which other clients shouldn't wait for.
 fn parse(line: [u8]) -> Parsed {
   if line.size <= max_size_to_parse_inline { return protocol.parse(line) }
-  cores.compute(() => protocol.parse(line)) else fail listener.EndReason.aborted
+  parsed = memory.compute(() => protocol.parse(line)) catch refusal {
+    return protocol.refuse(line, refusal)
+  }
+
+  parsed else fail listener.EndReason.aborted
 }
 
 // Returns what to send at once, which is nothing if the answer is streamed.
