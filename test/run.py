@@ -9,13 +9,15 @@ import socket
 import subprocess
 import time
 from concurrent.futures import ThreadPoolExecutor
-from contextlib import contextmanager
+from contextlib import contextmanager, suppress
 from fractions import Fraction
 from math import ceil
 
 PORT = int(os.environ["PORT"])
 FLOORS = int(os.environ.get("FLOORS", 10))
 MAX_LINE = 4 << 20
+OTHER_CLIENTS = 20
+MAX_POINTING_TIME = OTHER_CLIENTS * 0.008  # Each of them may have a few turns of 1 ms first.
 SHORT_OF_MEMORY = {"type": "error", "code": "over_limit", "message": "the server is short of memory"}
 
 
@@ -192,6 +194,43 @@ def the_most_recipes():
     assert client.ask("totals", plan="rates")[-1]["materials"][0]["packs"] == ceil(exact * 10**6)
 
 
+def discard_input(connection):
+    with connection, suppress(ConnectionResetError):
+        while connection.recv(1 << 20):
+            pass
+
+
+def pointing_times_during(op, **members):
+    """Times a few new clients, which each point at a room, just after others have asked this."""
+    others, times = [Client() for _ in range(OTHER_CLIENTS)], []
+    with ThreadPoolExecutor(len(others)) as pool:
+        for other in others:
+            for _ in range(20):
+                other.send(op, **members)
+            pool.submit(discard_input, other.socket)
+        for _ in range(9):
+            time.sleep(0.025)
+            began = time.monotonic()
+            point_at_tower(client := Client())
+            assert client.read()["floor_area"] == 9
+            times.append(time.monotonic() - began)
+        for other in others:
+            other.socket.shutdown(socket.SHUT_RDWR)
+    return times
+
+
+def expect_faster(limit, measure):
+    """A busy machine can hold up any one try, so this goes by the best of three."""
+    times = []
+    while (took := measure()) >= limit:
+        times.append(round(took, 3))
+        assert len(times) < 3, f"it took {times} s, and may take {limit:.3f} s"
+
+
+def a_new_client_does_not_wait_for_totals():
+    expect_faster(MAX_POINTING_TIME, lambda: max(pointing_times_during("totals", plan="tower")))
+
+
 def the_longest_line():
     client = Client()
     request = b'{"id":1,"op":"cancel","request":0}'
@@ -248,6 +287,7 @@ CHECKS = [
     many_clients_edit_one_plan, build_a_tower, pointing_overtakes_totals,
     a_client_may_send_everything_before_it_reads, the_most_rooms_over_the_widest_site,
     the_most_problems, the_most_openings, the_most_recipes, the_longest_line,
+    a_new_client_does_not_wait_for_totals,
 ]
 CHECKS_IN_LITTLE_MEMORY = [an_edit_that_does_not_fit_is_refused, every_request_is_answered_however_memory_fills]
 
