@@ -231,6 +231,15 @@ def a_new_client_does_not_wait_for_totals():
     expect_faster(MAX_POINTING_TIME, lambda: max(pointing_times_during("totals", plan="tower")))
 
 
+def no_streamed_answer_holds_up_pointing():
+    """Tries each kind of answer about the plans with the most floors, problems, openings and rates."""
+    for plan, material in ("tower", "paint"), ("ruin", None), ("arcade", None), ("rates", "999"):
+        handle = Client().ask("totals", plan=plan)[-1]["handle"]
+        questions = [{"op": "trace", "handle": handle, "material": each} for each in {None, material}]
+        for question in [{"op": "totals", "plan": plan}, *questions]:
+            expect_faster(MAX_POINTING_TIME, lambda: max(pointing_times_during(**question)))
+
+
 def the_longest_line():
     client = Client()
     request = b'{"id":1,"op":"cancel","request":0}'
@@ -288,6 +297,7 @@ CHECKS = [
     a_client_may_send_everything_before_it_reads, the_most_rooms_over_the_widest_site,
     the_most_problems, the_most_openings, the_most_recipes, the_longest_line,
     a_new_client_does_not_wait_for_totals,
+    no_streamed_answer_holds_up_pointing,
 ]
 CHECKS_IN_LITTLE_MEMORY = [an_edit_that_does_not_fit_is_refused, every_request_is_answered_however_memory_fills]
 
