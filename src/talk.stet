@@ -26,6 +26,7 @@ pub const options: listener.Options = listener.Options {
   idle_timeout: 1h,
   read_timeout: 30s,
   shutdown_timeout: 4s,
+  queues_new_callers: false,  // A new client may only want to point, so it mustn't wait for totals.
   files_per_connection: 0,
   memory_per_connection: 256 << 10,
   limits: tasks.Limits { cpu: :per_slice(10s), memory: 256 << 20 },
