@@ -12,6 +12,7 @@ from concurrent.futures import ThreadPoolExecutor
 from contextlib import contextmanager, suppress
 from fractions import Fraction
 from math import ceil
+from statistics import median
 
 PORT = int(os.environ["PORT"])
 FLOORS = int(os.environ.get("FLOORS", 10))
@@ -231,6 +232,13 @@ def a_new_client_does_not_wait_for_totals():
     expect_faster(MAX_POINTING_TIME, lambda: max(pointing_times_during("totals", plan="tower")))
 
 
+def pointing_does_not_wait_for_even_one_long_sum():
+    began = time.monotonic()
+    Client().ask("totals", plan="rates")
+    one_sum = (time.monotonic() - began) / (FLOORS + 1)
+    expect_faster(one_sum / 2, lambda: median(pointing_times_during("totals", plan="rates")))
+
+
 def no_streamed_answer_holds_up_pointing():
     """Tries each kind of answer about the plans with the most floors, problems, openings and rates."""
     for plan, material in ("tower", "paint"), ("ruin", None), ("arcade", None), ("rates", "999"):
@@ -296,7 +304,7 @@ CHECKS = [
     many_clients_edit_one_plan, build_a_tower, pointing_overtakes_totals,
     a_client_may_send_everything_before_it_reads, the_most_rooms_over_the_widest_site,
     the_most_problems, the_most_openings, the_most_recipes, the_longest_line,
-    a_new_client_does_not_wait_for_totals,
+    a_new_client_does_not_wait_for_totals, pointing_does_not_wait_for_even_one_long_sum,
     no_streamed_answer_holds_up_pointing,
 ]
 CHECKS_IN_LITTLE_MEMORY = [an_edit_that_does_not_fit_is_refused, every_request_is_answered_however_memory_fills]
