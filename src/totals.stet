@@ -1,12 +1,17 @@
 // A building's totals, a line at a time. Each floor gives its problems, its rooms and then its own
 // total, and the building's comes last.
+import cores
 import json
+import tasks
 import ./findings { Problem }
 import ./handles { Handle, Scope }
 import ./measures { Basis, Takeoff }
 import ./plan { Plan }
+import ./recipes { Catalog, Quantity }
 import ./replies
 import ./survey { Survey }
+
+const max_recipes_to_sum_inline = 20
 
 type Step = start | problem(floor: Size, at: Size) | room(floor: Size, at: Size) | building | ended
 
@@ -19,7 +24,7 @@ pub fn Totals.new(id: Int, plan: Frozen<Plan>) -> Totals { Totals { id, plan } }
 pub fn Totals.has_ended(self) -> Bool { @step is :ended }
 
 // Does a small amount of work, and returns the line that it makes, if any.
-pub fn Totals.advance(edit self) -> json.Writer? uses nothing {
+pub fn Totals.advance(edit self) -> json.Writer? uses tasks {
   match @step {
     :start => {
       @step = @first_step_of(0)
@@ -70,8 +75,19 @@ fn Totals.with_total(
   scope: Scope,
 ) -> json.Writer {
   measured = replies.with_measures(writer, takeoff.total, Basis.all)
-  replies.with_materials(measured, @plan.catalog.quantities(takeoff))
+  replies.with_materials(measured, quantities(@plan.catalog, takeoff))
     .put("handle", Handle.to(@plan, scope))
+}
+
+// Thousands of rates take tens of milliseconds to add exactly, which other clients shouldn't wait
+// for.
+fn quantities(catalog: Catalog, takeoff: Takeoff) -> List<Quantity> {
+  if takeoff.by_recipe.size > max_recipes_to_sum_inline
+      and cores.compute(() => catalog.quantities(takeoff)) is some(computed) {
+    return computed
+  }
+
+  catalog.quantities(takeoff)  // It's short, or the connection is ending after this line.
 }
 
 fn with_problem(take writer: json.Writer, survey: Survey, problem: Problem) -> json.Writer {
