@@ -11,6 +11,7 @@ import time
 from concurrent.futures import ThreadPoolExecutor
 from contextlib import contextmanager, suppress
 from fractions import Fraction
+from functools import cache
 from math import ceil
 from statistics import median
 
@@ -20,6 +21,8 @@ MAX_LINE = 4 << 20
 OTHER_CLIENTS = 20
 MAX_POINTING_TIME = OTHER_CLIENTS * 0.008  # Each of them may have a few turns of 1 ms first.
 SHORT_OF_MEMORY = {"type": "error", "code": "over_limit", "message": "the server is short of memory"}
+
+parse_exactly = cache(Fraction)  # It's slow, and the same few numbers come in most lines.
 
 
 class Client:
@@ -35,7 +38,7 @@ class Client:
         return self.last_id
 
     def read(self):
-        return json.loads(self.lines.readline(), parse_float=Fraction)
+        return json.loads(self.lines.readline(), parse_float=parse_exactly)
 
     def read_answer(self):
         lines = [self.read()]
@@ -138,7 +141,7 @@ def a_client_may_send_everything_before_it_reads():
         point_at_tower(client)
     client.send("draw", plan="tower", floor="0", put=[label("x" * 100, [-1, -1])] * 20_000)
     client.socket.shutdown(socket.SHUT_WR)
-    last_lines = {line["id"]: line for line in (json.loads(text, parse_float=Fraction) for text in client.lines)}
+    last_lines = {line["id"]: line for line in (json.loads(text, parse_float=parse_exactly) for text in client.lines)}
     assert len(last_lines) == 50_002
     check_tower_total(last_lines[totals])
 
