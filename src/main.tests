@@ -507,6 +507,21 @@ test "canceled totals end with an error, and a connection has only so many" {
   })
 }
 
+test "totals that were asked for before a blank line are sent before the connection closes" {
+  with_two_rooms(() => {
+    lines = send("tool", request(1, "totals", house) + "\n")
+    expect lines.map(line => members(line, "type")).join(" ") == "start room room floor done error"
+  })
+}
+
+test "canceling an id that two totals share ends each with an error" {
+  with_many_rooms(() => {
+    lines =
+      send("tool", request(1, "totals", house).repeat(2) + request(2, "cancel", `"request":1`))
+    expect of_type(lines, "error") == List.filled(2, refused("canceled", "it was canceled"))
+  })
+}
+
 test "a shutdown lets totals that are under way finish" {
   with_many_rooms(() => {
     first = write_bytes_until("tool", request(1, "totals", house), 0s, _ => true)
