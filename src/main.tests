@@ -522,6 +522,32 @@ test "canceling an id that two totals share ends each with an error" {
   })
 }
 
+type SmallId = Int where 1 <= it <= 3
+type Asked = totals | trace | room | draw | unknown | cancel(SmallId)
+
+test "each request gets one last line, whatever is sent around it" (
+  requests: List<(SmallId, Asked)>,
+  ends_with_nonsense: Bool,
+) {
+  with_two_rooms(() => {
+    handle = member(totals()[4], "handle")
+    sent = requests.map(((id, asked)) => match asked {
+      :totals => request(id, "totals", house)
+      :trace => request(id, "trace", "\"handle\":{handle}")
+      :room => request(id, "room", pointing)
+      :draw => request(id, "draw", ground)
+      :unknown => request(id, "demolish", ground)
+      :cancel(other) => request(id, "cancel", "\"request\":{other}")
+    })
+
+    lines = send("tool", sent.join("") + if ends_with_nonsense { "hello\n" } else { "" })
+    last_lines = of_type(lines, "done") + of_type(lines, "error")
+    for id in 1..=3 {
+      expect with_id(last_lines, id).size == requests.count(each => each.0 == id)
+    }
+  })
+}
+
 test "a shutdown lets totals that are under way finish" {
   with_many_rooms(() => {
     first = write_bytes_until("tool", request(1, "totals", house), 0s, _ => true)

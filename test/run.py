@@ -259,6 +259,21 @@ def the_longest_line():
     assert client.read()["code"] == "over_limit" and client.lines.read() == b""
 
 
+def nothing_is_dropped_in_silence_however_the_input_ends():
+    unended = b'{"id":2,"op":"remove_plan","plan":"tower"}'
+    for ending, codes in [(b"", []), (b"\n", ["bad_request"]), (b"\xff\n" * 100_000, ["bad_request"]),
+                          (unended, ["bad_request"]), (unended[:9], ["bad_request"]),
+                          (unended.ljust(MAX_LINE + 1) + b"\n", ["over_limit"])]:
+        client = Client()
+        client.send("totals", plan="tower")
+        client.socket.sendall(ending)
+        client.socket.shutdown(socket.SHUT_WR)
+        total = client.read_answer()[-1]
+        assert total["type"] == "done", total
+        check_tower_total(total)
+        assert [json.loads(line)["code"] for line in client.lines] == codes, ending[:50]
+
+
 def an_edit_that_does_not_fit_is_refused():
     client = Client()
     for floor in range(200):
@@ -308,7 +323,7 @@ CHECKS = [
     a_client_may_send_everything_before_it_reads, the_most_rooms_over_the_widest_site,
     the_most_problems, the_most_openings, the_most_recipes, the_longest_line,
     a_new_client_does_not_wait_for_totals, pointing_does_not_wait_for_even_one_long_sum,
-    no_streamed_answer_holds_up_pointing,
+    no_streamed_answer_holds_up_pointing, nothing_is_dropped_in_silence_however_the_input_ends,
 ]
 CHECKS_IN_LITTLE_MEMORY = [an_edit_that_does_not_fit_is_refused, every_request_is_answered_however_memory_fills]
 
