@@ -48,5 +48,6 @@
   floor's memory is freed only once no handle leads to it. If there isn't even room to receive a long
   line, as when many reach a full server at once, its connection is reset and it changes nothing.
 - A client that closes its sending side still gets its answers. One that's idle for an hour is
-  disconnected.
+  disconnected, and so is one that stops for 30 s partway through a line, or reads nothing for 60 s
+  while answers wait. The server reads at most 16 MiB of requests ahead of those answers.
 - A shutdown gives streamed answers a few seconds to finish. One with no `done` line is incomplete.

@@ -65,7 +65,7 @@ is 1 if it's left out:
 | `room` | `plan`, `floor`, `at` | One line, whose `found` is `room`, `unclosed` or `wall`. |
 | `totals` | `plan` | `start`. Then for each floor, its `unclosed` lines, its `room` lines and a `floor` line. The `done` line is the building's total. |
 | `trace` | `handle`, `material`? | `start`. Then each `room` behind that total with a `side` line for each piece of wall that it faces, and a `wall` line for each wall's framing. With `material`, just those whose recipe uses it. |
-| `cancel` | `request` | Ends the `totals` or `trace` that has that id with the error `canceled`, if it's still going. |
+| `cancel` | `request` | Ends each `totals` or `trace` that has that id with the error `canceled`, if it's still going. |
 
 A room, a floor and a building each have their measures, a `handle`, and `materials` such as
 `{"material":"paint","unit":"L","quantity":3.866667,"packs":1}`. Both numbers are rounded up from
@@ -85,7 +85,8 @@ later revisions have been asked the same question (`totals` or `room`), or the p
 ### Errors and limits
 An error has a `code`, a `message`, and the ids of any drawn `items` that are at fault. The codes are
 `bad_request`, `bad_drawing`, `bad_recipe`, `not_found`, `expired`, `over_limit`, `canceled` and
-`busy`. A line that's too long, or isn't a JSON object with an `id`, closes the connection.
+`busy`. A line that's too long, lacks its newline or isn't a JSON object with an `id` closes the
+connection, with an error that has no `id`, once the requests before it have been answered.
 
 | | At most |
 |-|-|

@@ -42,11 +42,11 @@ pub fn Streams.start(edit self, id: Int, take source: Source) {
   @running.push_back(Stream { id, source })
 }
 
-// Returns false if that request's answer isn't under way.
-pub fn Streams.cancel(edit self, id: Int) -> Bool {
+// Returns how many answers it ended, since a client may give several requests one id.
+pub fn Streams.cancel(edit self, id: Int) -> Size {
   size_before = @running.size
   @running.retain(stream => stream.id != id)
-  @running.size < size_before
+  size_before - @running.size
 }
 
 pub fn Streams.next_batch(edit self) -> Text {

@@ -35,17 +35,26 @@ pub const options: listener.Options = listener.Options {
 pub fn handle_connection(edit connection: listener.Connection) {
   limit_unsent_output(connection)
   var streams = Streams()
+  complaint = answer_requests(edit connection, edit streams)
+  finish_streams(edit connection, edit streams)
+  if complaint is some(refusal) { send(edit connection, replies.goodbye(refusal)) }
+}
+
+// Goes on until there are no more requests, and returns what was wrong with the rest of the input.
+fn answer_requests(edit connection: listener.Connection, edit streams: Streams) -> Refusal? {
   loop {
     for _ in 0..max_requests_between_batches {
-      line = next_line(edit connection, streams) catch :closed {
-        return finish_streams(edit connection, edit streams)
+      line = next_line(edit connection, streams) catch reason {
+        return match reason {
+          :closed if connection.buffered().trim().is_empty() => none
+          :closed => Refusal(:bad_request, "a request ends with a newline")
+          :too_long => Refusal(:over_limit, "a line may have {max_line_size} bytes")
+          :full | :idle | :draining | :stopped(_) | :aborted => fail reason
+        }
       }
 
-      reply = respond(line else break, edit streams) else {
-        refusal = Refusal(:bad_request, "a request is a JSON object with an integer id")
-        return send(edit connection, replies.goodbye(refusal))
-      }
-
+      reply = respond(line else break, edit streams)
+        else return Refusal(:bad_request, "a request is a JSON object with an integer id")
       send(edit connection, reply)
     }
 
@@ -69,7 +78,7 @@ fn next_line(edit connection: listener.Connection, streams: Streams) -> List<u8>
   connection.read_line(max_line_size)
 }
 
-// A client that has closed its sending side may still be reading.
+// However its input ended, a client may still be reading what it asked for before.
 fn finish_streams(edit connection: listener.Connection, edit streams: Streams) {
   while not streams.is_empty() { send_batch(edit connection, edit streams) }
 }
@@ -127,8 +136,8 @@ fn answer(id: Int, request: Request, edit streams: Streams) -> Text {
       ""
     }
     :cancel(cancel) => {
-      if not streams.cancel(cancel.request) { return replies.done(id) }
-      replies.refused(cancel.request, Refusal(:canceled, "it was canceled")) + replies.done(id)
+      last_line = replies.refused(cancel.request, Refusal(:canceled, "it was canceled"))
+      last_line.repeat(streams.cancel(cancel.request)) + replies.done(id)
     }
   }
 }
@@ -138,11 +147,7 @@ fn change_plan(id: Int, plan: Name, change: Change) -> Text {
 }
 
 pub fn send_goodbye(socket: net.Conn, reason: listener.EndReason) {
-  message: Text = match reason {
-    :full => "the server is full"
-    :too_long => "a line may have {max_line_size} bytes"
-    :draining | :idle | :stopped(_) | :closed | :aborted => return
+  if reason is :full {
+    _ = Net.write(socket, replies.goodbye(Refusal(:over_limit, "the server is full")))
   }
-
-  _ = Net.write(socket, replies.goodbye(Refusal(:over_limit, message)))
 }
