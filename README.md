@@ -100,7 +100,8 @@ connection, with an error that has no `id`, once the requests before it have bee
 
 ## What's proved
 These are numbered as the rules in NOTES.md are. They hold for any edit that's accepted, and stop at
-the values that the server works out, before those are written as lines.
+the values that the server works out, before those are written as lines. That a good edit is accepted
+is only tested.
 
 1. **Rooms.** Junctions cut each wall into pieces that cover it exactly. Each side of each piece goes
    to just one room, which lists it once, or to the outside. Where one of a room's sides ends, another
@@ -122,10 +123,11 @@ the values that the server works out, before those are written as lines.
    other is. Its quantity and its packs are the least that hold the exact sum of what the recipes ask
    for. *Only tested:* that each line asks about its own measures, and that an edit is refused if it
    leaves a recipe that can't be applied.
-6. **Revisions.** An edit makes the next revision, in which no floor's measures are out of date.
+6. **Revisions.** An edit makes the next revision, in which no floor's measures are out of date. It
+   keeps every floor that it doesn't name as it was, and only `set_recipes` changes the recipes.
    Looking up a handle's revision gives that revision or nothing, and a streamed answer keeps to the
-   revision that it began with. *Only tested:* that edits take turns, which handle a line has, how long
-   it lasts, and which walls its trace names.
+   revision that it began with. *Only tested:* that an edit does what it asks, that edits take turns,
+   which handle a line has, how long it lasts, and which walls its trace names.
 
 Nothing is proved of rule 7, that pointing doesn't wait. Nor is the server proved never to panic:
 indexes, overflow, and that a room's floor area isn't negative are checked at run time.

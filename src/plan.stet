@@ -28,6 +28,13 @@ pub type Change =
   | remove_floor(Name)
   | set_recipes(List<Material>, List<Recipe>)
 
+spec fn Change.floor(self) -> Name? {
+  match self {
+    :set_floor(name, _) | :draw(name, _) | :remove_floor(name) => name
+    :set_recipes(_, _) => none
+  }
+}
+
 pub type Plan {
   pub readonly name: Name,
   pub readonly series: Text,  // tells it from any earlier plan of that name, even before a restart
@@ -68,6 +75,15 @@ pub fn Plan.after(self, change: Change) -> Plan {
   claim if succeeds {
     result.name == @name and result.series == @series and result.revision == @revision + 1
   }
+
+  // An edit of one floor never loses or changes another, and new recipes change no floor.
+  claim if succeeds {
+    every floor in @floors {
+      change.floor() == floor.name or any kept in result.floors { identical(kept, floor) }
+    }
+  }
+
+  claim if succeeds and change is not :set_recipes(_, _) { identical(result.catalog, @catalog) }
 
   var floors = copy @floors, catalog = copy @catalog
   match change {

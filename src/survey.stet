@@ -98,6 +98,8 @@ spec fn Survey.follows_labels(self, at: Size, labels: [Label], default_recipe: N
 pub fn Survey.is_complete(self) -> Bool { @findings.problems.is_empty() }
 
 pub fn Survey.new(drawing: Drawing) -> Survey {
+  // The walls and openings that are measured are those that were drawn.
+  claim if succeeds { walls.are_walls_of(result.walls, drawing) }
   claim if succeeds {
     every at in 0..result.layout.rooms.size {
       result.follows_labels(at, drawing.labels(), drawing.settings.room_recipe)

@@ -90,6 +90,15 @@ spec fn Opening.is_as_drawn(self, drawn: DrawnOpening, wall: DrawnWall) -> Bool 
     and @rise.length() == drawn.height
 }
 
+// No wall or opening is lost, added or moved.
+pub spec fn are_walls_of(walls: [Wall], drawing: Drawing) -> Bool {
+  walls.size == drawing.walls().size and every drawn in drawing.walls() {
+    any wall in walls {
+      wall.is_as_drawn(drawn, drawing.openings(), drawing.settings)
+    }
+  }
+}
+
 // Returns the drawing's walls, sorted by `Run.order`.
 pub fn of(drawing: Drawing) -> List<Wall> {
   // No stretch of wall is there twice.
@@ -99,14 +108,7 @@ pub fn of(drawing: Drawing) -> List<Wall> {
     }
   }
 
-  // No wall or opening is lost, added or moved.
-  claim if succeeds {
-    result.size == drawing.walls().size and every drawn in drawing.walls() {
-      any wall in result {
-        wall.is_as_drawn(drawn, drawing.openings(), drawing.settings)
-      }
-    }
-  }
+  claim if succeeds { are_walls_of(result, drawing) }
 
   openings = openings_by_wall(drawing)
   var walls = drawing.walls().map(drawn => {
