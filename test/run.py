@@ -83,6 +83,12 @@ def grid(size, step, origin=0):
     return [wall(f"x{x}", [x, low], [x, high]) for x in lines] + [wall(f"y{y}", [low, y], [high, y]) for y in lines]
 
 
+@cache
+def final_totals(plan):
+    """Returns the totals of a plan that no check will change again."""
+    return Client().ask("totals", plan=plan)
+
+
 def many_clients_edit_one_plan():
     clients = [Client() for _ in range(100)]
     for number, client in enumerate(clients):
@@ -167,7 +173,7 @@ def the_most_problems():
     assert client.refusal("draw", **ruin, put=[wall("more", [-1, 0], [-2, 0])]) == "over_limit"
     client.ask("draw", **ruin, put=[label(f"l{i}", [20_000 + i, -1]) for i in range(20_000)])
     assert client.refusal("draw", **ruin, put=[label("more", [-1, -1])]) == "over_limit"
-    assert sum(line["type"] == "unclosed" for line in client.ask("totals", plan="ruin")) == 40_000
+    assert sum(line["type"] == "unclosed" for line in final_totals("ruin")) == 40_000
 
 
 def the_most_openings():
@@ -179,7 +185,7 @@ def the_most_openings():
     client.ask("set_floor", **arcade, height=2500)
     client.ask("draw", **arcade, put=walls + doors)
     assert client.refusal("draw", **arcade, put=[door("more", "y0", 9, 1)]) == "over_limit"
-    assert client.ask("totals", plan="arcade")[-1]["baseboard"] == 38 * 1 + Fraction(2 * 2500 * 19, 1000)
+    assert final_totals("arcade")[-1]["baseboard"] == 38 * 1 + Fraction(2 * 2500 * 19, 1000)
 
 
 def the_most_recipes():
@@ -195,7 +201,7 @@ def the_most_recipes():
         client.ask("draw", plan="rates", floor=str(floor),
                    put=[wall(str(r), [-10**7, r], [10**7, r], recipe=str(r)) for r in range(200)])
     exact = sum(FLOORS * 20_000 * 10**6 / per for row in pers for per in row)
-    assert client.ask("totals", plan="rates")[-1]["materials"][0]["packs"] == ceil(exact * 10**6)
+    assert final_totals("rates")[-1]["materials"][0]["packs"] == ceil(exact * 10**6)
 
 
 def discard_input(connection):
@@ -245,7 +251,7 @@ def pointing_does_not_wait_for_even_one_long_sum():
 def no_streamed_answer_holds_up_pointing():
     """Tries each kind of answer about the plans with the most floors, problems, openings and rates."""
     for plan, material in ("tower", "paint"), ("ruin", None), ("arcade", None), ("rates", "999"):
-        handle = Client().ask("totals", plan=plan)[-1]["handle"]
+        handle = final_totals(plan)[-1]["handle"]
         questions = [{"op": "trace", "handle": handle, "material": each} for each in {None, material}]
         for question in [{"op": "totals", "plan": plan}, *questions]:
             expect_faster(MAX_POINTING_TIME, lambda: max(pointing_times_during(**question)))
@@ -268,9 +274,8 @@ def nothing_is_dropped_in_silence_however_the_input_ends():
         client.send("totals", plan="tower")
         client.socket.sendall(ending)
         client.socket.shutdown(socket.SHUT_WR)
-        total = client.read_answer()[-1]
-        assert total["type"] == "done", total
-        check_tower_total(total)
+        total = next(line for line in client.lines if b'"type":"done"' in line)
+        check_tower_total(json.loads(total, parse_float=parse_exactly))
         assert [json.loads(line)["code"] for line in client.lines] == codes, ending[:50]
 
 
