@@ -143,7 +143,6 @@ indexes, overflow, and that a room's floor area isn't negative are checked at ru
 - That pointing overtakes totals and traces, that edits from several clients are all kept, how long
   handles last, and shutting down are tried on a simulated network. test/run.py tries large plans on a
   real one, times pointing while 20 other clients stream, and fills a server's memory in several ways.
-  No test reaches the limit of plans.
 
 With 200 floors of 4,900 rooms each, the server used 1.8 GB and streamed the totals in 2 s, and
 pointing took about 1 ms meanwhile. An edit of one such floor took 15 ms. With 200 clients' totals

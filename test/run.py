@@ -279,6 +279,17 @@ def nothing_is_dropped_in_silence_however_the_input_ends():
         assert [json.loads(line)["code"] for line in client.lines] == codes, ending[:50]
 
 
+def the_most_plans():
+    client = Client()
+    for plan in range(10_000):
+        client.ask("set_floor", plan=str(plan), floor="0", height=2500)
+    assert client.refusal("set_floor", plan="more", floor="0", height=2500) == "over_limit"
+    assert client.refusal("set_recipes", plan="more", materials=[], recipes=[]) == "over_limit"
+    client.ask("draw", plan="0", floor="0", put=grid(1, 1000))
+    for plan in range(10_000):
+        client.ask("remove_plan", plan=str(plan))
+
+
 def an_edit_that_does_not_fit_is_refused():
     client = Client()
     for floor in range(200):
@@ -330,7 +341,9 @@ CHECKS = [
     a_new_client_does_not_wait_for_totals, pointing_does_not_wait_for_even_one_long_sum,
     no_streamed_answer_holds_up_pointing, nothing_is_dropped_in_silence_however_the_input_ends,
 ]
-CHECKS_IN_LITTLE_MEMORY = [an_edit_that_does_not_fit_is_refused, every_request_is_answered_however_memory_fills]
+CHECKS_IN_LITTLE_MEMORY = [
+    the_most_plans, an_edit_that_does_not_fit_is_refused, every_request_is_answered_however_memory_fills,
+]
 
 
 @contextmanager
