@@ -6,6 +6,10 @@
 - **What is an unclosed room?** A room that isn't closed is just more of the outside, or of the room
   next door. So we report what shows that one was meant: a wall's end that hangs loose outside, a
   label that's outside, and two labels in one space. A garden wall is reported too.
+- **Should a loose end inside a room make it unclosed?** Today it doesn't, since a partition may stop
+  short on purpose. So a labeled 6 m² bath with a 1 mm gap to an unlabeled 12 m² hall is measured as
+  an 18 m² bath, and the total says that it's complete. Only the room's `loose_ends` show the gap. We
+  could report each such room, or just those whose gap is under a width that the owner chooses.
 - **Should plans survive a restart?** We take the drawing tool to own the plans, so the server keeps
   them only in memory, and the tool sends them again.
 
@@ -14,7 +18,8 @@
 2. **A shared wall counts once for framing, and once per side for finishes.**
 3. **A door or a window is subtracted once from each side of its wall,** and never makes a quantity
    negative.
-4. **An unclosed room is reported and never measured,** and a total that lacks it says so.
+4. **An unclosed room is reported and never measured,** and a total that lacks it says so. The other
+   rules name two kinds that can't be told from a sound drawing.
 5. **Quantities are added exactly and only then rounded up,** so I'm never short and never buy a
    pack that I don't need.
 6. **A total describes one revision of my plan, and its handle leads to the walls of that

@@ -77,7 +77,8 @@ A floor or a building has `"complete":false` if it has any `unclosed` line. The 
 - `loose_end`: a wall ends outside without meeting another, as those of an unclosed room do.
 - `label_on_wall`: the label is in no room.
 
-The first two list the nearest `loose_ends`, where the gap is likely to be.
+The first two list the nearest `loose_ends`, where the gap is likely to be. **Label every room** to be
+sure of hearing about a gap: two rooms that are open to each other are otherwise measured as one.
 
 A handle leads to the revision that it was given for, whatever has changed since. It lasts until 32
 later revisions have been asked the same question (`totals` or `room`), or the plan is removed.
