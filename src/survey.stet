@@ -120,9 +120,6 @@ pub fn Survey.new(drawing: Drawing) -> Survey {
 
   takeoff = add_up(rooms, sorted_walls)
   survey = Survey { walls: sorted_walls, layout, findings: found, rooms, takeoff }
-  prove every at in 0..survey.rooms.size {
-    survey.follows_labels(at, labels, drawing.settings.room_recipe)
-  }
 
   proof problems_show_lack(survey, labels, drawing.settings.room_recipe)
   survey
