@@ -114,10 +114,11 @@ pub fn of(drawing: Drawing) -> List<Wall> {
   var walls = drawing.walls().map(drawn => {
     var wall = Wall(drawn, drawing.settings)
     if openings.get(drawn.id) is some(own) { wall.add_openings(own, drawn) }
-    prove wall.is_as_drawn(drawn, drawing.openings(), drawing.settings)  // Sorting keeps this true.
+    prove wall.is_as_drawn(drawn, drawing.openings(), drawing.settings)
     wall
   })
 
+  prove are_walls_of(walls, drawing)  // Sorting keeps this true.
   walls.sort_by(wall => wall.run.order())
   refuse_overlaps(walls)
   walls
