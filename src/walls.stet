@@ -114,6 +114,8 @@ pub fn of(drawing: Drawing) -> List<Wall> {
   var walls = drawing.walls().map(drawn => {
     var wall = Wall(drawn, drawing.settings)
     if openings.get(drawn.id) is some(own) { wall.add_openings(own, drawn) }
+
+    // This spares a long search.
     prove wall.is_as_drawn(drawn, drawing.openings(), drawing.settings)
     wall
   })
