@@ -1,18 +1,5 @@
 # Notes
 
-## Open questions
-- **Do walls have a thickness?** The spec gives none, so a wall is a line, and rooms are measured to
-  that line. If the tool sends centre lines, areas come out a little above the clear areas.
-- **What is an unclosed room?** A room that isn't closed is just more of the outside, or of the room
-  next door. So we report what shows that one was meant: a wall's end that hangs loose outside, a
-  label that's outside, and two labels in one space. A garden wall is reported too.
-- **Should a loose end inside a room make it unclosed?** Today it doesn't, since a partition may stop
-  short on purpose. So a labeled 6 m² bath with a 1 mm gap to an unlabeled 12 m² hall is measured as
-  an 18 m² bath, and the total says that it's complete. Only the room's `loose_ends` show the gap. We
-  could report each such room, or just those whose gap is under a width that the owner chooses.
-- **Should plans survive a restart?** We take the drawing tool to own the plans, so the server keeps
-  them only in memory, and the tool sends them again.
-
 ## Rules that must always hold
 1. **Every room that my walls enclose is found,** and no floor is counted in two rooms.
 2. **A shared wall counts once for framing, and once per side for finishes.**
@@ -27,6 +14,8 @@
 7. **Pointing at a room doesn't wait for a building's totals.**
 
 ## Other rules
+- A wall is a line with no thickness, and rooms are measured to that line.
+- Any wall that ends loose outside is reported, even a garden wall.
 - A room is closed only if its walls touch. A gap of 1 mm is a gap, and a door isn't one.
 - Two rooms with a gap between them are measured as one unless both have labels, since that looks
   just like a partition that stops short. The room's line lists its `loose_ends`.
