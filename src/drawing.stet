@@ -9,11 +9,13 @@ const max_items = 30_000
 const max_walls = 10_000
 
 pub type Height = Int where 1 <= it <= 50_000  // in millimeters
+pub type Passage = Int where 0 <= it <= 2_000
 
 pub data Settings {
   height: Height,
-  room_recipe: Name? = none,  // for a room whose label gives none, or that has no label
-  wall_recipe: Name? = none,  // for a wall that gives none
+  room_recipe: Name? = none,   // for a room whose label gives none, or that has no label
+  wall_recipe: Name? = none,   // for a wall that gives none
+  min_passage: Passage = 300,  // the narrowest way through that would be drawn on purpose
 }
 
 pub type Item = wall(DrawnWall) | door(Door) | window(Window) | label(Label)

@@ -72,6 +72,18 @@ test "each edit makes a revision, and a refused one doesn't" {
   })
 }
 
+test "a floor's narrowest passage is whole millimeters from 0 to 2,000" {
+  with_server(() => {
+    settings = ground + `,"height":2500,"min_passage":`
+    for wrong in ["2001", "-1", "299.5", `"300"`, "null", "true"] {
+      expect member(ask("set_floor", settings + wrong), "code") == `"bad_request"`
+    }
+
+    expect ask("set_floor", settings + "0") == edited(1)
+    expect ask("set_floor", settings + "2000") == edited(2)
+  })
+}
+
 test "a plan has only so many floors, and a full one can still be edited" {
   with_server(() => {
     adds = List.filled_by(201, at => {
