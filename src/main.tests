@@ -438,6 +438,43 @@ test "a total's handle lasts through 31 more revisions' totals, however often th
   })
 }
 
+// ## Gaps
+
+// A tiled box of 6 m by 3 m.
+fn with_box(scenario: fn()) {
+  with_server(() => {
+    expect ask("set_recipes", catalog.replace("1.1", "1")) == edited(1)
+    set_tiled_floor()
+    draw(two_rooms()[..4])
+    scenario()
+  })
+}
+
+fn set_tiled_floor(more: Str = "") {
+  answer = ask("set_floor", ground + `,"height":2500,"room_recipe":"tiled"` + more)
+  expect members(answer, "type") == "done"
+}
+
+fn draw(items: [Text]) { expect members(put(items), "type") == "done" }
+
+fn partition_to(y: Int) -> Text { wall("p", 2000, 0, 2000, y) }
+
+fn building_total() -> Text { of_type(totals(), "done")[0] }
+
+test "a bath with a slit to an unlabeled hall is reported, and neither is measured" {
+  with_box(() => {
+    draw([partition_to(2999), label("bath", 1000, 1000)])
+    expect of_type(totals(), "room") == []
+    expect of_type(totals(), "unclosed")
+      == [`{"id":1,"type":"unclosed","floor":"ground","at":[2000,2999],"reason":"gap","wall":"p"}`]
+    expect members(building_total(), "complete floor_area framing_length materials")
+      == "false 0.000000 20.999 []"
+    expect point_at(4000, 1000)
+      == `{"id":1,"type":"done","revision":4,"found":"unclosed","reason":"gap",`
+        + `"labels":["bath"],"loose_ends":[{"wall":"p","at":[2000,2999]}]}`
+  })
+}
+
 // ## Many questions at once
 
 // Its totals are several times what a connection's buffers hold.
