@@ -13,6 +13,7 @@ pub data Floor {
   height: Int,
   room_recipe: Text?,
   wall_recipe: Text?,
+  min_passage: Int?,
   xs: List<Int>,  // where the grid's lines are
   ys: List<Int>,
   walls: List<Wall> = [],
@@ -73,7 +74,24 @@ pub fn Floor.pieces_of(self, wall: Wall) -> List<List<Edge>> {
 
 // ## Spaces
 
-pub data LooseEnd { wall: Text, at: Spot }
+pub data LooseEnd { wall: Text, at: Spot, is_gap: Bool }
+
+// Turns the floor about the end so that it points along the first axis, and looks at each other
+// wall's nearest point that isn't behind it.
+fn Floor.has_wall_just_ahead(self, wall: Wall, end: Spot) -> Bool {
+  base = @ends_of(wall).filter(each => each != end)[0]
+  (dx, dy) = ((end.0 - base.0).sign(), (end.1 - base.1).sign())
+  @walls.any(other => {
+    turned = @ends_of(other)
+      .map(((x, y)) => (x - end.0, y - end.1))
+      .map(((x, y)) => (x * dx + y * dy, y * dx - x * dy))
+      .sorted()
+    (low, high) = (turned[0], turned[1])
+    beyond = Int(0).clamp(low.0, high.0)
+    aside = Int(0).clamp(low.1, high.1)
+    other.id != wall.id and beyond >= 0 and max(beyond, aside.abs()) < (@min_passage else 300)
+  })
+}
 
 // The outside has the number 0, and no squares.
 pub data Space {
@@ -83,7 +101,9 @@ pub data Space {
   loose_ends: List<LooseEnd> = [],
 }
 
-pub fn Space.is_measured(self) -> Bool { @number > 0 and @labels.size < 2 }
+pub fn Space.gaps(self) -> List<LooseEnd> { @loose_ends.filter(end => end.is_gap) }
+
+pub fn Space.is_measured(self) -> Bool { @number > 0 and @labels.size < 2 and @gaps().is_empty() }
 
 pub fn space_of(spaces: [Space], square: Square) -> Size {
   spaces.find_where(space => space.squares.has(square)) else 0
@@ -104,7 +124,8 @@ pub fn Floor.spaces(self) -> List<Space> {
   for wall in @walls {
     for end in @ends_of(wall).filter(end => @walls_at(end).size == 1) {
       at = space_of(spaces, @square_at(end))
-      spaces[at].loose_ends.push(LooseEnd { wall: wall.id, at: end })
+      is_gap = at > 0 and @has_wall_just_ahead(wall, end)
+      spaces[at].loose_ends.push(LooseEnd { wall: wall.id, at: end, is_gap })
     }
   }
 

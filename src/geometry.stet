@@ -66,6 +66,11 @@ pub fn Run.start(self) -> Point { @point_at(@span.start) }
 
 pub fn Run.end(self) -> Point { @point_at(@span.end) }
 
+pub spec fn Run.has(self, point: Point) -> Bool {
+  (line, along) = if @is_vertical { (point.x, point.y) } else { (point.y, point.x) }
+  @line == line and @span.start <= along <= @span.end
+}
+
 // Sorting by this puts the horizontal runs first, and the runs on each line in a row.
 pub fn Run.order(self) -> (Bool, Int, Int) { (@is_vertical, @line, @span.start) }
 

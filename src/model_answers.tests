@@ -1,7 +1,7 @@
 // The lines that the server should send about a building of the model, apart from their handles.
 import json
 import ./building_model {
-  Building, Catalog, Floor, Share, Space, Spot, Wall, parts_in_a_millionth, room_measures,
+  Building, Catalog, Floor, LooseEnd, Share, Space, Spot, Wall, parts_in_a_millionth, room_measures,
   wall_measures,
 }
 import ./grid_model { Edge }
@@ -49,22 +49,25 @@ fn with_room(take line: json.Writer, catalog: Catalog, floor: Floor, room: Space
     line.put("room", room.number).put("label", copy room.labels.first()?.id).put("corner", corner)
   shares = floor.room_shares(room)
   measured = with_measures(named.put("recipe", floor.recipe_of_room(room)), shares, room_measures)
-  with_loose_ends(with_materials(measured, catalog, shares), room, corner)
+  with_loose_ends(with_materials(measured, catalog, shares), room.loose_ends, corner)
 }
 
 fn with_unclosed(take line: json.Writer, space: Space, at: Spot) -> json.Writer {
   if space.number == 0 {
-    return with_loose_ends(line.text("reason", "open_to_outside"), space, at)
+    return with_loose_ends(line.text("reason", "open_to_outside"), space.loose_ends, at)
   }
 
   labels = space.labels.first_items(8).map(label => copy label.id)
-  with_loose_ends(line.text("reason", "open_to_another_room").put("labels", labels), space, at)
+  if labels.size < 2 {
+    return with_loose_ends(line.text("reason", "gap").put("labels", labels), space.gaps(), at)
+  }
+
+  named = line.text("reason", "open_to_another_room").put("labels", labels)
+  with_loose_ends(named, space.loose_ends, at)
 }
 
-fn with_loose_ends(take line: json.Writer, space: Space, near: Spot) -> json.Writer {
-  nearest = space.loose_ends.sorted_by(
-    end => ((end.at.0 - near.0).pow(2) + (end.at.1 - near.1).pow(2), end.at)
-  )
+fn with_loose_ends(take line: json.Writer, ends: [LooseEnd], near: Spot) -> json.Writer {
+  nearest = ends.sorted_by(end => ((end.at.0 - near.0).pow(2) + (end.at.1 - near.1).pow(2), end.at))
   line.raw_list("loose_ends", nearest.first_items(8).map(end => {
     json.object().text("wall", end.wall).put("at", end.at).finish()
   }))
@@ -94,10 +97,10 @@ pub fn pointing(building: Building, floor: Floor, at: Spot) -> Text {
 // ## Totals
 
 fn unclosed_lines(floor: Floor, spaces: [Space]) -> List<Text> {
-  var lines = spaces[0].loose_ends.map(end => {
+  var lines = (spaces[0].loose_ends + spaces.flat_map(space => space.gaps())).map(end => {
     on_floor("unclosed", floor)
       .put("at", end.at)
-      .text("reason", "loose_end")
+      .text("reason", if end.is_gap { "gap" } else { "loose_end" })
       .text("wall", end.wall)
       .finish()
   })
@@ -107,7 +110,7 @@ fn unclosed_lines(floor: Floor, spaces: [Space]) -> List<Text> {
     space = spaces[building_model.space_of(spaces, floor.square_at(label.at))]
     if wall_at(floor, label.at) is some(wall) {
       lines.push(line.text("reason", "label_on_wall").text("wall", wall).finish())
-    } else if not space.is_measured() {
+    } else if space.number == 0 or space.labels.size >= 2 {
       lines.push(with_unclosed(line, space, label.at).finish())
     }
   }

@@ -163,7 +163,9 @@ pub fn send(building: Building, change: Edit) -> List<Text> {
     :set_floor(floor) => {
       recipes =
         about(floor).put("room_recipe", floor.room_recipe).put("wall_recipe", floor.wall_recipe)
-      ask("set_floor", recipes.put("height", floor.height))
+      var settings = recipes.put("height", floor.height)
+      if floor.min_passage is some(width) { settings = settings.put("min_passage", width) }
+      ask("set_floor", settings)
     }
     :set_recipes(Catalog { materials, recipes }) => {
       listed = json.object().raw_list("materials", materials.map(material_json))

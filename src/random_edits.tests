@@ -62,12 +62,19 @@ fn grid_lines(edit rng: Rng) -> List<Int> {
   lines
 }
 
+// Lines of the grid are often 1 mm or 1,200 mm apart, so it's often just that or just more.
+fn passage(edit rng: Rng) -> Int? {
+  if rng.chance(0.2) { return none }
+  if rng.chance(0.6) { one_of(edit rng, [1, 2, 1200, 1201]) } else { between(edit rng, 0, 2000) }
+}
+
 fn empty_floor(edit rng: Rng, name: Str) -> Floor {
   Floor {
     name,
     height: between(edit rng, 2000, 4000),
     room_recipe: maybe_one_of(edit rng, room_recipes),
     wall_recipe: maybe_one_of(edit rng, wall_recipes),
+    min_passage: passage(edit rng),
     xs: grid_lines(edit rng),
     ys: grid_lines(edit rng),
   }
@@ -214,8 +221,9 @@ pub fn next(edit rng: Rng, building: Building) -> Edit {
   match rng.below(12) {
     0 => :remove_floor(at)
     1 | 2 => {
-      Floor { height, room_recipe, wall_recipe, .. } = empty_floor(edit rng, floor.name)
-      :set_floor(Floor { ..floor, height, room_recipe, wall_recipe })
+      Floor { height, room_recipe, wall_recipe, min_passage, .. } =
+        empty_floor(edit rng, floor.name)
+      :set_floor(Floor { ..floor, height, room_recipe, wall_recipe, min_passage })
     }
     3 | 4 => {
       var other = catalog(edit rng)
@@ -231,6 +239,7 @@ pub fn next(edit rng: Rng, building: Building) -> Edit {
 fn hard_cases_in(floor: Floor) -> List<(Text, Bool)> {
   spaces = floor.spaces()
   rooms = spaces[1..]
+  with_gaps = rooms.filter(room => not room.gaps().is_empty())
   is_split = floor.walls.any(wall => floor.openings.any(door => {
     pieces = floor.pieces_of(wall)
     door.sill == 0
@@ -239,9 +248,10 @@ fn hard_cases_in(floor: Floor) -> List<(Text, Bool)> {
 
   faults = [
     floor.labels.any(each => not floor.walls_at(each.at).is_empty()),
-    rooms.any(room => not room.is_measured()),
+    rooms.any(room => room.labels.size >= 2),
     not spaces[0].labels.is_empty(),
     not spaces[0].loose_ends.is_empty(),
+    not with_gaps.is_empty(),
   ]
 
   [
@@ -259,10 +269,14 @@ fn hard_cases_in(floor: Floor) -> List<(Text, Bool)> {
       "a complete floor with a loose end",
       not faults.has(true) and rooms.any(room => not room.loose_ends.is_empty()),
     ),
-    ("only a label on a wall", faults == [true, false, false, false]),
-    ("only rooms that are open to each other", faults == [false, true, false, false]),
-    ("only a label outside", faults == [false, false, true, false]),
-    ("only a loose end outside", faults == [false, false, false, true]),
+    ("only a label on a wall", faults == [true, false, false, false, false]),
+    ("only rooms that are open to each other", faults == [false, true, false, false, false]),
+    ("only a label outside", faults == [false, false, true, false, false]),
+    ("only a loose end outside", faults == [false, false, false, true, false]),
+    ("only a gap", faults == [false, false, false, false, true]),
+    ("a gap and one label", with_gaps.any(room => room.labels.size == 1)),
+    ("a gap and several labels", with_gaps.any(room => room.labels.size >= 2)),
+    ("a gap and another loose end", with_gaps.any(room => room.gaps() != room.loose_ends)),
   ]
 }
 

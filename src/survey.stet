@@ -2,9 +2,10 @@
 // question only has to look things up.
 part shared_walls
 
-import ./drawing { Drawing, Label }
+import ./drawing { Drawing, Label, Settings }
 import ./findings { Findings, Problem, labels_within }
-import ./layout { Layout, Room, Side }
+import ./gaps
+import ./layout { Layout, LooseEnd, Room, Side }
 import ./measures { Basis, Measures, Takeoff }
 import ./names { Name }
 import ./segments { Segment }
@@ -82,16 +83,24 @@ pub spec fn Survey.lacks_nothing(self, labels: [Label]) -> Bool {
     and @layout.loose_ends.all(end => end.space is not :outside)
 }
 
-// Rooms that are open to each other are reported instead of being measured. Any other is measured,
-// and takes its label's recipe or else the default.
-spec fn Survey.follows_labels(self, at: Size, labels: [Label], default_recipe: Name?) -> Bool {
+spec fn Survey.is_gap(self, end: LooseEnd, settings: Settings) -> Bool {
+  gaps.is_gap(end, @walls.map(wall => wall.run), settings.min_passage)
+}
+
+// A space with several labels or a gap isn't measured, and several labels are each reported. Any
+// other is measured, and takes its label's recipe or else the default.
+spec fn Survey.measures_if_closed(self, at: Size, labels: [Label], settings: Settings) -> Bool {
   within = labels_within(:room(at), @layout, labels)
+  has_gap = any end in @layout.loose_ends { end.space == :room(at) and @is_gap(end, settings) }
   if @rooms.get(at) is some(some(room)) {
     within.size <= 1
+      and not has_gap
       and room.label == within.first()?.id
-      and room.recipe == (within.first()?.recipe else default_recipe)
+      and room.recipe == (within.first()?.recipe else settings.room_recipe)
+  } else if within.size >= 2 {
+    within.all(label => @findings.problems.has(:unclosed(label, :room(at))))
   } else {
-    within.size >= 2 and within.all(label => @findings.problems.has(:unclosed(label, :room(at))))
+    has_gap
   }
 }
 
@@ -102,7 +111,7 @@ pub fn Survey.new(drawing: Drawing) -> Survey {
   claim if succeeds { walls.are_walls_of(result.walls, drawing) }
   claim if succeeds {
     every at in 0..result.layout.rooms.size {
-      result.follows_labels(at, drawing.labels(), drawing.settings.room_recipe)
+      result.measures_if_closed(at, drawing.labels(), drawing.settings)
     }
   }
 
@@ -121,14 +130,14 @@ pub fn Survey.new(drawing: Drawing) -> Survey {
   takeoff = add_up(rooms, sorted_walls)
   survey = Survey { walls: sorted_walls, layout, findings: found, rooms, takeoff }
 
-  proof problems_show_lack(survey, labels, drawing.settings.room_recipe)
+  proof problems_show_lack(survey, labels, drawing.settings)
   survey
 }
 
-proof fn problems_show_lack(survey: Survey, labels: [Label], default_recipe: Name?) {
+proof fn problems_show_lack(survey: Survey, labels: [Label], settings: Settings) {
   require every label in labels { survey.layout.locate(label.at) returns _ }
   require survey.rooms.size == survey.layout.rooms.size
-  require every at in 0..survey.rooms.size { survey.follows_labels(at, labels, default_recipe) }
+  require every at in 0..survey.rooms.size { survey.measures_if_closed(at, labels, settings) }
   require every problem: Problem {
     survey.findings.problems.has(problem) == problem.is_real(survey.layout, labels)
   }
@@ -137,9 +146,7 @@ proof fn problems_show_lack(survey: Survey, labels: [Label], default_recipe: Nam
 
   layout = survey.layout
   if survey.findings.problems.first() is some(problem) {
-    if problem is :unclosed(_, :room(at)) {
-      prove survey.follows_labels(at, labels, default_recipe)
-    }
+    if problem is :unclosed(_, :room(at)) { prove survey.measures_if_closed(at, labels, settings) }
   } else {
     prove every end in layout.loose_ends { not Problem.loose_end(end).is_real(layout, labels) }
     prove every label in labels {
