@@ -104,3 +104,28 @@ pub spec fn Run.is_part_of(self, whole: Run) -> Bool {
     and whole.span.start <= @span.start
     and @span.end <= whole.span.end
 }
+
+// It includes its edges, which may lie beyond the last coordinate.
+pub data Rectangle { west: Int, south: Int, east: Int, north: Int }
+
+pub fn Run.bounds(self) -> Rectangle {
+  Rectangle { west: @start().x, south: @start().y, east: @end().x, north: @end().y }
+}
+
+pub spec fn Rectangle.is_within(self, other: Rectangle) -> Bool {
+  other.west <= @west and @east <= other.east and other.south <= @south and @north <= other.north
+}
+
+pub fn Rectangle.meets(self, other: Rectangle) -> Bool {
+  max(@west, other.west) <= min(@east, other.east)
+    and max(@south, other.south) <= min(@north, other.north)
+}
+
+pub fn Rectangle.joined_with(self, other: Rectangle) -> Rectangle {
+  Rectangle {
+    west: min(@west, other.west),
+    south: min(@south, other.south),
+    east: max(@east, other.east),
+    north: max(@north, other.north),
+  }
+}
