@@ -5,8 +5,10 @@
 2. **A shared wall counts once for framing, and once per side for finishes.**
 3. **A door or a window is subtracted once from each side of its wall,** and never makes a quantity
    negative.
-4. **An unclosed room is reported and never measured,** and a total that lacks it says so. The other
-   rules name two kinds that can't be told from a sound drawing.
+4. **An unclosed room is reported and never measured,** and a total that lacks it says so. A space
+   with a gap is unclosed whatever labels it has, and every gap is reported. An enclosed space with
+   no gap and at most one label is measured. The other rules name two kinds of unclosed room that
+   can't be told from a sound drawing.
 5. **Quantities are added exactly and only then rounded up,** so I'm never short and never buy a
    pack that I don't need.
 6. **A total describes one revision of my plan, and its handle leads to the walls of that
@@ -16,9 +18,10 @@
 ## Other rules
 - A wall is a line with no thickness, and rooms are measured to that line.
 - Any wall that ends loose outside is reported, even a garden wall.
-- A room is closed only if its walls touch. A gap of 1 mm is a gap, and a door isn't one.
-- Two rooms with a gap between them are measured as one unless both have labels, since that looks
-  just like a partition that stops short. The room's line lists its `loose_ends`.
+- A room is closed only if its walls touch. Stopping 1 mm short leaves it open, and a door doesn't.
+- Two rooms with a way between them that's `min_passage` or wider, or has no loose end, are measured
+  as one unless both have labels. The room's line lists its `loose_ends`.
+- Any wall can make a loose end a gap, even one that's behind a third wall or has a door just there.
 - An unclosed room that has no label and leaves no loose end looks like a recess in the outer wall,
   so totals don't report it. Pointing at it does.
 - Any enclosed space is a room, even a shaft or a courtyard. To buy nothing for one, label it with a

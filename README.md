@@ -29,7 +29,7 @@ An edit is made whole or not at all. All but `remove_plan` answer with the plan'
 
 | `op` | Members | What it does |
 |-|-|-|
-| `set_floor` | `plan`, `floor`, `height`, `room_recipe`?, `wall_recipe`? | Adds a floor, or replaces its settings. The recipes are its defaults. It creates the plan if that's new. |
+| `set_floor` | `plan`, `floor`, `height`, `room_recipe`?, `wall_recipe`?, `min_passage`? | Adds a floor, or replaces its settings. The recipes are its defaults. It creates the plan if that's new. |
 | `draw` | `plan`, `floor`, `clear`?, `remove`?, `put`? | Empties the floor if `clear` is true, removes a list of ids, and then adds or replaces a list of items. |
 | `set_recipes` | `plan`, `materials`, `recipes` | Replaces all of them. It creates the plan if that's new. |
 | `remove_floor` | `plan`, `floor` | |
@@ -75,13 +75,31 @@ A floor or a building has `"complete":false` if it has any `unclosed` line. The 
 - `open_to_outside`: no walls enclose the point or the label.
 - `open_to_another_room`: its space has several `labels`, so none of that space is measured.
 - `loose_end`: a wall ends outside without meeting another, as those of an unclosed room do.
+- `gap`: a wall ends inside a space, too close to another wall, so none of that space is measured.
 - `label_on_wall`: the label is in no room.
 
-The first two list the nearest `loose_ends`, where the gap is likely to be. **Label every room** to be
-sure of hearing about a gap: two rooms that are open to each other are otherwise measured as one.
+The first two list the nearest `loose_ends`, where the way through is likely to be.
 
 A handle leads to the revision that it was given for, whatever has changed since. It lasts until 32
 later revisions have been asked the same question (`totals` or `room`), or the plan is removed.
+
+### Gaps
+A floor's `min_passage` is the narrowest way through that you'd draw on purpose, from 0 to 2,000 mm.
+It's 300 whenever `set_floor` leaves it out, and with 0 nothing is a gap. A loose end inside an
+enclosed space is a gap if any other wall has a point that's both:
+- level with the end or beyond it, by less than `min_passage`, in the direction that the end points
+- less than `min_passage` to either side of the line of the end's own wall
+
+What lies behind the end doesn't count, so the wall that a short nib stands on doesn't make it a gap,
+though a wall close beside it does.
+
+A space with a gap is unclosed, whatever labels it has. It keeps its number, and its walls are still
+framed. `totals` has a line for each gap, with its `at` and its `wall`, as well as any
+`open_to_another_room` lines. Pointing into the space gives the reason `gap`, its `labels`, and its
+eight nearest gaps as `loose_ends`. With several labels, pointing gives `open_to_another_room`.
+
+Rooms with a wider way between them, or one with no loose end, are still measured as one unless both
+have labels. So **label every room** to be sure of hearing about those.
 
 ### Errors and limits
 An error has a `code`, a `message`, and the ids of any drawn `items` that are at fault. The codes are
@@ -116,10 +134,12 @@ is only tested.
    and sizes. Each opening lies inside its wall and clear of that wall's others. However a wall is
    cut, the pieces of one side add up to the wall less each opening once, and none has a negative area
    or baseboard. *Only tested:* applying a `draw` to the drawing, and listing the drawing's items.
-4. **Unclosed rooms.** An enclosed space goes unmeasured exactly when two or more labels were found in
-   it, and then each of them is reported. So is a label that was found outside or on a wall, and a
-   loose end that was found outside, and nothing else is. A floor or a building is `complete` exactly
-   when it has none of these. *Only tested:* finding the loose ends, and the space that a point is in.
+4. **Unclosed rooms.** An enclosed space goes unmeasured exactly when a gap, or two or more labels,
+   were found in it. Of the loose ends that were found, the gaps are exactly those that the rule above
+   gives. Each of those gaps and labels is reported. So is a label that was found outside or on a
+   wall, and a loose end that was found outside, and nothing else is. A floor or a building is
+   `complete` exactly when it has none of these. *Only tested:* finding the loose ends, the space that
+   one or a point is in, that nothing is reported twice, and what pointing says.
 5. **Packs.** Given the measures under each recipe, each material that's needed is listed once, and no
    other is. Its quantity and its packs are the least that hold the exact sum of what the recipes ask
    for. *Only tested:* that each line asks about its own measures, and that an edit is refused if it
@@ -156,6 +176,7 @@ plan wait for too. Removing a plan of 3 GB holds up every connection for 0.2 s.
 | In src/ | |
 |-|-|
 | geometry, segments, layout | From walls to rooms. layout_walks has proofs. |
+| gaps, run_tree | Which loose ends are gaps |
 | drawing, walls, findings, survey, measures | From a floor's items to its measures. wall_sums and shared_walls have proofs. |
 | recipes, exact | From measures to packs. recipe_sums has proofs. |
 | plan, history, state, handles | Revisions, which never change once they're made |

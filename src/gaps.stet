@@ -1,6 +1,8 @@
 // Tells a slip of the pen from a partition that stops short on purpose.
-import ./geometry { Point, Run }
+import ./drawing { Passage }
+import ./geometry { Point, Rectangle, Run }
 import ./layout { LooseEnd }
+import ./run_tree { RunTree }
 
 // A loose end in an enclosed space is a gap if another wall has a point just ahead of it.
 pub spec fn is_gap(end: LooseEnd, walls: [Run], min_passage: Int) -> Bool {
@@ -17,4 +19,54 @@ spec fn is_just_ahead(point: Point, end: Point, wall: Run, min_passage: Int) -> 
   (along, aside) = if wall.is_vertical { (north, east) } else { (east, north) }
   beyond = if end == wall.end() { along } else { -along }
   0 <= beyond < min_passage and aside.abs() < min_passage
+}
+
+pub fn among(ends: [LooseEnd], walls: [Run], min_passage: Passage) -> List<LooseEnd> {
+  claim every end: LooseEnd {
+    result.has(end) == (ends.has(end) and is_gap(end, walls, min_passage))
+  }
+
+  inside = ends.filter(end => end.space is :room(_))
+  if inside.is_empty() { return [] }  // Most floors don't need the tree.
+
+  tree = RunTree(walls)
+  inside.filter(end => has_wall_just_ahead(end, walls, tree, min_passage))
+}
+
+fn has_wall_just_ahead(end: LooseEnd, walls: [Run], tree: RunTree, min_passage: Passage) -> Bool {
+  proved require every run: Run { tree.has(run) == walls.has(run) }
+
+  claim if end.space is :room(_) { result == is_gap(end, walls, min_passage) }
+
+  own = walls[end.wall]
+  area = area_just_ahead(end.at, own, min_passage)
+  prove every other in walls {
+    other.bounds().meets(area) == any point: Point { other.has(point) and area.has(point) }
+  } by {
+    geometry.meets_at_a_point(other, area)
+  }
+
+  tree.reaches(area, ignored: own)
+}
+
+// It has no points if `min_passage` is 0.
+fn area_just_ahead(end: Point, wall: Run, min_passage: Passage) -> Rectangle {
+  claim every point: Point {
+    result.has(point) == is_just_ahead(point, end, wall, min_passage)
+  }
+
+  reach = min_passage - 1
+  around = Rectangle {
+    west: end.x - reach,
+    south: end.y - reach,
+    east: end.x + reach,
+    north: end.y + reach,
+  }
+
+  match (wall.is_vertical, end == wall.end()) {
+    (true, true) => Rectangle { ..around, south: end.y }
+    (true, false) => Rectangle { ..around, north: end.y }
+    (false, true) => Rectangle { ..around, west: end.x }
+    (false, false) => Rectangle { ..around, east: end.x }
+  }
 }

@@ -112,6 +112,10 @@ pub fn Run.bounds(self) -> Rectangle {
   Rectangle { west: @start().x, south: @start().y, east: @end().x, north: @end().y }
 }
 
+pub spec fn Rectangle.has(self, point: Point) -> Bool {
+  @west <= point.x <= @east and @south <= point.y <= @north
+}
+
 pub spec fn Rectangle.is_within(self, other: Rectangle) -> Bool {
   other.west <= @west and @east <= other.east and other.south <= @south and @north <= other.north
 }
@@ -127,5 +131,14 @@ pub fn Rectangle.joined_with(self, other: Rectangle) -> Rectangle {
     south: min(@south, other.south),
     east: max(@east, other.east),
     north: max(@north, other.north),
+  }
+}
+
+pub proof fn meets_at_a_point(run: Run, area: Rectangle) {
+  claim run.bounds().meets(area) == any point: Point { run.has(point) and area.has(point) }
+
+  if run.bounds().meets(area) {
+    first = Point { x: max(run.start().x, area.west), y: max(run.start().y, area.south) }
+    prove run.has(first) and area.has(first)
   }
 }

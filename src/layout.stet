@@ -34,6 +34,9 @@ pub type Layout {
   claim every space in @spaces {
     if space is some(:room(room)) { room < @rooms.size }
   }
+  claim every end in @loose_ends {
+    if end.space is :room(room) { room < @rooms.size }
+  }
   claim every room in @rooms { room.sides.size > 0 }
   // A room lists each side that faces it once, and no other side.
   claim every at, room in @rooms {

@@ -1,9 +1,10 @@
 // Writes the lines that the server sends. An answer's last line has the type "done" or "error".
 import big { Nat }
 import json
+import sorted
 import ./geometry { Point }
 import ./handles { Handle }
-import ./layout { Space }
+import ./layout { LooseEnd, Space }
 import ./measures { Basis, Measures, Takeoff }
 import ./plan { Plan }
 import ./recipes { Quantity }
@@ -49,7 +50,7 @@ pub fn with_room(take writer: json.Writer, plan: Plan, floor: Size, room: Size) 
   var out = writer.put("room", room + 1).put("label", measured.label).put("corner", corner)
   out = with_finishes(out.put("recipe", measured.recipe), measured.measures)
   out = with_materials(out, plan.catalog.quantities(Takeoff.of(measured.recipe, measured.measures)))
-  with_loose_ends(out, survey, :room(room), corner)
+  with_loose_ends(out, survey, survey.findings.loose_ends_in(:room(room)), corner)
     .put("handle", Handle.to(plan, :room(floor, room)))
 }
 
@@ -60,27 +61,36 @@ pub fn with_unclosed(
   space: Space,
   at: Point,
 ) -> json.Writer {
-  explained = match space {
-    :outside => writer.text("reason", "open_to_outside")
-    :room(_) => {
-      labels = survey.findings.labels_in(space).first_items(max_hints).map(label => copy label.id)
-      writer.text("reason", "open_to_another_room").put("labels", labels)
+  found = survey.findings
+  labels = found.labels_in(space).first_items(max_hints).map(label => copy label.id)
+  (explained, ends) = match space {
+    :outside => (writer.text("reason", "open_to_outside"), found.loose_ends_in(space))
+    :room(_) if labels.size >= 2 => {
+      (
+        writer.text("reason", "open_to_another_room").put("labels", labels),
+        found.loose_ends_in(space),
+      )
     }
+    :room(_) => (writer.text("reason", "gap").put("labels", labels), found.gaps_in(space))
   }
 
-  with_loose_ends(explained, survey, space, at)
+  with_loose_ends(explained, survey, ends, at)
 }
 
 data NamedEnd is json.Json { wall: Text, at: Point }
 
+// Lists the nearest few, nearest first.
 fn with_loose_ends(
   take writer: json.Writer,
   survey: Survey,
-  space: Space,
+  ends: [LooseEnd],
   near: Point,
 ) -> json.Writer {
-  ends = survey.findings.loose_ends_near(space, near, max_hints)
-  writer.put("loose_ends", ends.map(end => NamedEnd {
+  nearest = sorted.smallest(ends, max_hints, (a, b) => {
+    (a.at.distance_squared(near), a.at) < (b.at.distance_squared(near), b.at)
+  })
+
+  writer.put("loose_ends", nearest.map(end => NamedEnd {
     wall: survey.walls[end.wall].id,
     at: end.at,
   }))

@@ -31,6 +31,9 @@ pub fn RunTree.new(take runs: List<Run>) -> RunTree {
 }
 
 fn build(edit runs: [Run], depth: Size) -> RunTree {
+  require not runs.is_empty()
+
+  claim terminates
   claim every run: Run { result.has(run) == (old runs).has(run) }
 
   if runs is [only] {
@@ -39,6 +42,8 @@ fn build(edit runs: [Run], depth: Size) -> RunTree {
 
   half = runs.size / 2
   sorted.select_nth(edit runs, half, (a, b) => edge(a, depth) < edge(b, depth))
+
+  // allow(deep-input): Each level halves the runs.
   low = build(edit runs[..half], depth + 1)
   high = build(edit runs[half..], depth + 1)
   RunTree { bounds: low.bounds.joined_with(high.bounds), contents: :halves(low, high) }

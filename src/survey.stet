@@ -115,44 +115,77 @@ pub fn Survey.new(drawing: Drawing) -> Survey {
     }
   }
 
+  // Every gap is reported, and nothing else is called one.
+  claim if succeeds {
+    every end: LooseEnd {
+      result.findings.problems.has(:gap(end))
+        == (result.layout.loose_ends.has(end) and result.is_gap(end, drawing.settings))
+    }
+  }
+
   claim if succeeds {
     result.is_complete() == result.lacks_nothing(drawing.labels())
   }
 
   sorted_walls = walls.of(drawing)
-  layout = Layout(sorted_walls.map(wall => wall.run))
+  runs = sorted_walls.map(wall => wall.run)
+  layout = Layout(runs)
   labels = drawing.labels()
-  found = Findings(layout, labels)
+  gap_ends = gaps.among(layout.loose_ends, runs, drawing.settings.min_passage)
+  found = Findings(layout, labels, gap_ends)
   rooms = List.filled_by(layout.rooms.size, room => {
-    measure(sorted_walls, layout, room, found.labels_in(:room(room)), drawing.settings.room_recipe)
+    measure(sorted_walls, layout, room, found, drawing.settings.room_recipe)
   })
 
   takeoff = add_up(rooms, sorted_walls)
   survey = Survey { walls: sorted_walls, layout, findings: found, rooms, takeoff }
 
-  proof problems_show_lack(survey, labels, drawing.settings)
+  prove every at in 0..survey.rooms.size {
+    survey.measures_if_closed(at, labels, drawing.settings)
+  } by {
+    if survey.findings.gaps_in(:room(at)).first() is some(end) {
+      prove gap_ends.has(end) and end.space == :room(at)
+    }
+  }
+
+  proof problems_show_lack(survey, labels, gap_ends, drawing.settings)
   survey
 }
 
-proof fn problems_show_lack(survey: Survey, labels: [Label], settings: Settings) {
+proof fn problems_show_lack(
+  survey: Survey,
+  labels: [Label],
+  gap_ends: [LooseEnd],
+  settings: Settings,
+) {
+  require every end: LooseEnd {
+    gap_ends.has(end) == (survey.layout.loose_ends.has(end) and survey.is_gap(end, settings))
+  }
+
   require every label in labels { survey.layout.locate(label.at) returns _ }
   require survey.rooms.size == survey.layout.rooms.size
   require every at in 0..survey.rooms.size { survey.measures_if_closed(at, labels, settings) }
   require every problem: Problem {
-    survey.findings.problems.has(problem) == problem.is_real(survey.layout, labels)
+    survey.findings.problems.has(problem) == problem.is_real(survey.layout, labels, gap_ends)
   }
 
   claim survey.is_complete() == survey.lacks_nothing(labels)
 
   layout = survey.layout
   if survey.findings.problems.first() is some(problem) {
-    if problem is :unclosed(_, :room(at)) { prove survey.measures_if_closed(at, labels, settings) }
+    if problem is :unclosed(_, :room(at)) | :gap(LooseEnd { space: :room(at), .. }) {
+      prove survey.measures_if_closed(at, labels, settings)
+    }
   } else {
-    prove every end in layout.loose_ends { not Problem.loose_end(end).is_real(layout, labels) }
+    prove every end in layout.loose_ends {
+      not Problem.loose_end(end).is_real(layout, labels, gap_ends)
+    }
+
+    prove every end in gap_ends { not Problem.gap(end).is_real(layout, labels, gap_ends) }
     prove every label in labels {
       match layout.locate(label.at) {
-        :on_wall(wall) => not Problem.label_on_wall(label, wall).is_real(layout, labels)
-        :within(space) => not Problem.unclosed(label, space).is_real(layout, labels)
+        :on_wall(wall) => not Problem.label_on_wall(label, wall).is_real(layout, labels, gap_ends)
+        :within(space) => not Problem.unclosed(label, space).is_real(layout, labels, gap_ends)
       }
     }
   }
@@ -174,18 +207,20 @@ fn measure(
   all_walls: [Wall],
   layout: Layout,
   room: Size,
-  labels: [Label],
+  found: Findings,
   default_recipe: Name?,
 ) -> MeasuredRoom? {
+  spec labels = found.labels_in(:room(room))
+
   // Rooms that are open to each other are never measured as one, and any other room is measured.
-  claim (result is none) == (labels.size >= 2)
+  claim (result is none) == (labels.size >= 2 or found.gaps_in(:room(room)).size > 0)
   claim if result is some(measured) {
     are_measures_of(measured.measures, all_walls, layout, layout.rooms[room])
       and measured.label == labels.first()?.id
       and measured.recipe == (labels.first()?.recipe else default_recipe)
   }
 
-  if not findings.is_closed(:room(room), labels.size) { return none }
+  if not found.is_closed(:room(room)) { return none }
 
   var measures = Measures { floor_area: layout.rooms[room].area }
   for side in layout.rooms[room].sides {
@@ -193,6 +228,6 @@ fn measure(
     measures.add(all_walls[segment.wall].finishes(segment.run.span))
   }
 
-  label = labels.first()
+  label = found.labels_in(:room(room)).first()
   MeasuredRoom { label: label?.id, recipe: label?.recipe else default_recipe, measures }
 }

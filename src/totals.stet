@@ -107,5 +107,7 @@ fn with_problem(take writer: json.Writer, survey: Survey, problem: Problem) -> j
     :loose_end(end) => {
       writer.put("at", end.at).text("reason", "loose_end").put("wall", survey.walls[end.wall].id)
     }
+    :gap(end) =>
+      writer.put("at", end.at).text("reason", "gap").put("wall", survey.walls[end.wall].id)
   }
 }
