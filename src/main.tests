@@ -475,6 +475,100 @@ test "a bath with a slit to an unlabeled hall is reported, and neither is measur
   })
 }
 
+fn unclosed(names: Str = "reason wall at") -> List<Text> {
+  of_type(totals(), "unclosed").map(line => members(line, names)).sorted()
+}
+
+fn measured_rooms(names: Str) -> List<Text> {
+  of_type(totals(), "room").map(line => members(line, names))
+}
+
+test "a gap is reported with two labels or with none" {
+  with_box(() => {
+    draw([partition_to(2999), label("bath", 1000, 1000), label("hall", 4000, 1000)])
+    expect unclosed("reason at")
+      == ["gap [2000,2999]", "open_to_another_room [1000,1000]", "open_to_another_room [4000,1000]"]
+    expect members(point_at(4000, 1000), "reason") == "open_to_another_room"
+
+    expect (remove("bath"), remove("hall")) == (edited(5), edited(6))
+    expect unclosed() == ["gap p [2000,2999]"]
+    expect members(point_at(4000, 1000), "reason labels") == "gap []"
+  })
+}
+
+test "a way through of 299 mm is a gap, and one of 300 mm isn't" {
+  with_box(() => {
+    draw([partition_to(2701)])
+    expect unclosed() == ["gap p [2000,2701]"]
+
+    draw([partition_to(2700)])
+    expect members(building_total(), "complete") == "true"
+    expect materials(building_total()) == ["tile 18.000000 13"]
+    expect measured_rooms("floor_area finish_area baseboard loose_ends")
+      == [`18.000000 58.500000 23.400 [{wall:p,at:[2000,2700]}]`]
+  })
+}
+
+test "gaps follow the floor's narrowest passage, while a handle keeps to its revision" {
+  with_box(() => {
+    draw([partition_to(2700)])
+    before = building_total()
+    set_tiled_floor(`,"min_passage":301`)
+    expect unclosed() == ["gap p [2000,2700]"]
+    expect members(trace_of(before)[1], "type floor_area") == "room 18.000000"
+    expect trace_of(building_total()).map(line => members(line, "type")).join(" ")
+      == "start wall wall wall wall wall done"
+
+    set_tiled_floor(`,"min_passage":0`)
+    draw([partition_to(2999)])
+    expect members(building_total(), "complete floor_area finish_area")
+      == "true 18.000000 59.995000"
+
+    set_tiled_floor()
+    expect unclosed() == ["gap p [2000,2999]"]
+  })
+}
+
+test "two walls that just miss each other sideways both end in gaps" {
+  with_box(() => {
+    draw([partition_to(1500)])
+    for x in [2001, 2299, 1701] {
+      draw([wall("q", x, 1500, x, 3000)])
+      expect unclosed() == ["gap p [2000,1500]", "gap q [{x},1500]"]
+      expect measured_rooms("room") == []
+    }
+
+    draw([wall("q", 2300, 1500, 2300, 3000)])
+    expect members(building_total(), "complete") == "true"
+    expect measured_rooms("floor_area baseboard") == ["18.000000 24.000"]
+  })
+}
+
+test "an overshoot or a nib isn't a gap, and a gap leaves out only its own space" {
+  with_box(() => {
+    draw([partition_to(3000), wall("r", 0, 1500, 2005, 1500), wall("nib", 4000, 0, 4000, 100)])
+    expect members(building_total(), "complete baseboard") == "true 28.210"
+    expect measured_rooms("floor_area") == ["3.000000", "3.000000", "12.000000"]
+
+    draw([wall("r", 0, 1500, 1999, 1500)])
+    expect unclosed() == ["gap r [1999,1500]"]
+    expect measured_rooms("room") == ["2"]
+    expect members(building_total(), "complete floor_area finish_area baseboard framing_length")
+      == "false 12.000000 35.500000 14.200 23.099"
+    expect materials(building_total()) == ["tile 12.000000 9"]
+  })
+}
+
+test "totals have every gap, and pointing has the eight nearest and no other loose end" {
+  with_box(() => {
+    draw(List.filled_by(10, i => wall("{i}", 500 * (i + 1), 0, 500 * (i + 1), 2999)))
+    draw([wall("nib", 5500, 3000, 5500, 2900)])
+    expect unclosed("reason wall") == List.filled_by(10, i => "gap {i}")
+    nearest = List.filled_by(8, i => "\{wall:{9 - i},at:[{5000 - 500 * i},2999]}")
+    expect members(point_at(5600, 2900), "loose_ends") == "[{nearest.join(",")}]"
+  })
+}
+
 // ## Many questions at once
 
 // Its totals are several times what a connection's buffers hold.
