@@ -155,12 +155,13 @@ indexes, overflow, and that a room's floor area isn't negative are checked at ru
 
 ## How the rest is tested
 - Random drawings' rooms, sides and loose ends, and the space of every point, are compared with a
-  flood fill.
+  flood fill. Stopping any one of their walls a little short must never merge two rooms, or lose one
+  from a complete total.
 - Random buildings are drawn and then edited through the server. They have uneven sizes in
-  millimeters, windows, doors across junctions, several materials, and rooms and walls with their own
-  recipes. A model that shares none of the code says which edits are accepted, and what each line of
-  `totals`, `room` and `trace` is, even for a handle from before an edit. A floor there is at most six
-  squares by six.
+  millimeters, gaps, windows, doors across junctions, several materials, and rooms and walls with
+  their own recipes. A model that shares none of the code says which edits are accepted, and what each
+  line of `totals`, `room` and `trace` is, even for a handle from before an edit. A floor there is at
+  most six squares by six.
 - That pointing overtakes totals and traces, that edits from several clients are all kept, how long
   handles last, and shutting down are tried on a simulated network. test/run.py tries large plans on a
   real one, times pointing while 20 other clients stream, and fills a server's memory in several ways.

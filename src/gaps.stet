@@ -21,6 +21,23 @@ spec fn is_just_ahead(point: Point, end: Point, wall: Run, min_passage: Int) -> 
   0 <= beyond < min_passage and aside.abs() < min_passage
 }
 
+// A partition that lacks only a short piece to reach another wall never passes for one that was
+// meant.
+pub proof fn stopping_short_is_a_gap(end: LooseEnd, walls: [Run], meant: Point, min_passage: Int) {
+  require end.space is :room(_) and end.wall < walls.size
+
+  spec own = walls[end.wall]
+
+  require end.at == own.start() or end.at == own.end()
+  require any other in walls { other.has(meant) }
+  require Run.between(end.at, meant) is some(missing)
+    and missing.is_vertical == own.is_vertical
+    and missing.span.overlap(own.span) == 0
+    and missing.span.length() < min_passage
+
+  claim is_gap(end, walls, min_passage)
+}
+
 pub fn among(ends: [LooseEnd], walls: [Run], min_passage: Passage) -> List<LooseEnd> {
   claim every end: LooseEnd {
     result.has(end) == (ends.has(end) and is_gap(end, walls, min_passage))
