@@ -164,7 +164,8 @@ indexes, overflow, and that a room's floor area isn't negative are checked at ru
   most six squares by six.
 - That pointing overtakes totals and traces, that edits from several clients are all kept, how long
   handles last, and shutting down are tried on a simulated network. test/run.py tries large plans on a
-  real one, times pointing while 20 other clients stream, and fills a server's memory in several ways.
+  real one, times finding gaps, times pointing while 20 other clients stream, and fills a server's
+  memory in several ways.
 
 With 200 floors of 4,900 rooms each, the server used 1.8 GB and streamed the totals in 2 s, and
 pointing took about 1 ms meanwhile. An edit of one such floor took 15 ms. With 200 clients' totals
@@ -172,6 +173,9 @@ under way, pointing took 50 ms. The slowest cases that we found hold up only the
 answers: a floor's total of one material at 4,000 different rates takes about 30 ms, and any edit of a
 floor with 100,000 pieces of wall and 29,000 labels outside them takes 2 s, which other edits of that
 plan wait for too. Removing a plan of 3 GB holds up every connection for 0.2 s.
+
+An edit of a floor with 10,000 free-standing walls in one room takes 10 to 20 ms, and took 50 ms for the
+layout that we found slowest to search for gaps.
 
 ## The code
 | In src/ | |

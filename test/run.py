@@ -257,6 +257,33 @@ def no_streamed_answer_holds_up_pointing():
             expect_faster(MAX_POINTING_TIME, lambda: max(pointing_times_during(**question)))
 
 
+def finding_gaps_keeps_edits_quick():
+    """Compares each floor of 10,000 walls with the same floor left open, which can have no gaps."""
+    client = Client()
+    hall = {"plan": "hall", "floor": "0"}
+    last_wall, *outline = grid(1, 20_000_000, -10_000_000)
+
+    def time_edit(item):
+        began = time.monotonic()
+        client.ask("draw", **hall, put=[item])
+        return time.monotonic() - began
+
+    scattered = [(i % 100 * 5000, i // 100 * 5000, 1000) for i in range(9996)]
+    crowded = [(i % 100 * 2, i // 100, 1) for i in range(9996)]
+    in_a_row = [(2001 * i - 9_997_000, i % 2000, 1) for i in range(9990)]
+    lanes = [(3000 * i - 9_000_000, 0, 1) for i in range(5000)]
+    lanes += [(3000 * i - 9_000_000, (2000 + i // 2) * (-1) ** i, 18_000_000 - 3000 * i) for i in range(4996)]
+    for runs, gaps in (scattered, 0), (crowded, 19_992), (in_a_row, 0), (lanes, 9990):
+        walls = [wall(str(i), [x, y], [x + length, y]) for i, (x, y, length) in enumerate(runs)]
+        client.ask("set_floor", **hall, height=2500, min_passage=2000)
+        client.ask("draw", **hall, put=outline + walls)
+        expect_faster(10 * time_edit(walls[0]), lambda: time_edit(last_wall))
+        lines = client.ask("totals", plan="hall")
+        assert sum(line.get("reason") == "gap" for line in lines) == gaps
+        assert lines[-1]["complete"] == (gaps == 0)
+        client.ask("remove_plan", plan="hall")
+
+
 def the_longest_line():
     client = Client()
     request = b'{"id":1,"op":"cancel","request":0}'
@@ -337,7 +364,7 @@ def every_request_is_answered_however_memory_fills():
 CHECKS = [
     many_clients_edit_one_plan, build_a_tower, pointing_overtakes_totals,
     a_client_may_send_everything_before_it_reads, the_most_rooms_over_the_widest_site,
-    the_most_problems, the_most_openings, the_most_recipes, the_longest_line,
+    the_most_problems, the_most_openings, the_most_recipes, finding_gaps_keeps_edits_quick, the_longest_line,
     a_new_client_does_not_wait_for_totals, pointing_does_not_wait_for_even_one_long_sum,
     no_streamed_answer_holds_up_pointing, nothing_is_dropped_in_silence_however_the_input_ends,
 ]
