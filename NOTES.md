@@ -1,10 +1,13 @@
 # Notes
 
 ## Rules that must always hold
-1. **Every room that my walls enclose is found,** and no floor is counted in two rooms.
-2. **A shared wall counts once for framing, and once per side for finishes.**
-3. **A door or a window is subtracted once from each side of its wall,** and never makes a quantity
-   negative.
+1. **Every room that my walls enclose is found,** and no floor is counted in two rooms. No floor
+   under a wall is ever measured, and all the clear floor that walls enclose is in exactly one room,
+   or in a space that's reported as unclosed.
+2. **A shared wall counts once for framing, and once per side for finishes.** Each stretch of face
+   that bounds a measured room counts exactly once, and no hidden stretch counts.
+3. **A door or a window is subtracted once from each side of its wall,** as far as that side is
+   exposed there, and never makes a quantity negative.
 4. **An unclosed room is reported and never measured,** and a total that lacks it says so. A space
    with a gap is unclosed whatever labels it has, and every gap is reported. An enclosed space with
    no gap and at most one label is measured. The other rules name two kinds of unclosed room that
@@ -14,11 +17,21 @@
 6. **A total describes one revision of my plan, and its handle leads to the walls of that
    revision,** however the plan changes meanwhile.
 7. **Pointing at a room doesn't wait for a building's totals.**
+8. **Changing only a thickness never changes framing,** or what an earlier handle leads to.
 
 ## Other rules
-- A wall is a line with no thickness, and rooms are measured to that line.
+- Rooms are measured to the faces of walls' bodies. The body of a wall with no thickness is a line,
+  which runs on at its ends as any other does.
+- A face that several bodies share, and that no wall was drawn along, goes to a wall that runs on
+  along it, before one that ends there. Of several that run on, it goes to the nearest that was drawn
+  west or south of it, or else to the nearest. Of several ends, it goes to the wall whose line is
+  furthest west or south, and of two in a row, to the western or southern one.
+- A face is cut into `side` lines only where it passes to another wall, or another exposed face meets
+  it. So a junction on a wall's far side cuts it only if that wall has no thickness.
+- An end that another body touches at just one corner isn't loose.
 - Any wall that ends loose outside is reported, even a garden wall.
-- A room is closed only if its walls touch. Stopping 1 mm short leaves it open, and a door doesn't.
+- A room is closed only if its walls' bodies touch. Stopping 1 mm short leaves it open, and a door
+  doesn't.
 - Two rooms with a way between them that's `min_passage` or wider, or has no loose end, are measured
   as one unless both have labels. The room's line lists its `loose_ends`.
 - Any wall can make a loose end a gap, even one that's behind a third wall or has a door just there.
@@ -37,8 +50,9 @@
   south to north, afresh in each revision, so follow a room by its label.
 - A line lists at most eight labels, in the order of their ids, and the eight nearest loose ends.
   For a measured room, those are the nearest to its corner.
-- A point where walls meet is said to be on one that runs along x, if any does, and of two in a row,
-  on the one to the east or the north.
+- A point in several bodies is said to be on a wall that runs along x, if any does. Of parallel walls,
+  it's on the one whose line is furthest east or north, and of two in a row, on the one to the east
+  or the north.
 - A trace's `side` runs `from` and `to` with its room on the left. Its `wall` runs east or north,
   whichever way it was drawn.
 - An edit is refused if it would leave memory short, apart from removing a floor or a plan. A removed
