@@ -45,6 +45,10 @@ pub fn wall(id: Str, x1: Int, y1: Int, x2: Int, y2: Int) -> Text {
   "\{\"type\":\"wall\",\"id\":\"{id}\",\"from\":[{x1},{y1}],\"to\":[{x2},{y2}]}"
 }
 
+pub fn thick(item: Str, thickness: Int) -> Text {
+  "{item.trim_suffix("}")},\"thickness\":{thickness}}"
+}
+
 pub fn door(id: Str, wall_id: Str, offset: Int) -> Text {
   begun = json.object().text("type", "door").text("id", id).text("wall", wall_id)
   begun.put("offset", offset).put("width", 900).put("height", 2000).finish()

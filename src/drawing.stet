@@ -10,19 +10,27 @@ const max_walls = 10_000
 
 pub type Height = Int where 1 <= it <= 50_000  // in millimeters
 pub type Passage = Int where 0 <= it <= 2_000
+pub type Thickness = Int where 0 <= it <= 2_000
 
 pub data Settings {
   height: Height,
-  room_recipe: Name? = none,   // for a room whose label gives none, or that has no label
-  wall_recipe: Name? = none,   // for a wall that gives none
-  min_passage: Passage = 300,  // the narrowest way through that would be drawn on purpose
+  room_recipe: Name? = none,      // for a room whose label gives none, or that has no label
+  wall_recipe: Name? = none,      // for a wall that gives none
+  min_passage: Passage = 300,     // the narrowest way through that would be drawn on purpose
+  wall_thickness: Thickness = 0,  // for a wall that gives none
 }
 
 pub type Item = wall(DrawnWall) | door(Door) | window(Window) | label(Label)
 
 pub Item is Json { tag = :member("type") }
 
-pub data DrawnWall { id: Name, from: Point, to: Point, recipe: Name? = none }
+pub data DrawnWall {
+  id: Name,
+  from: Point,
+  to: Point,
+  recipe: Name? = none,
+  thickness: Thickness?? = none,  // A null is read as `some(none)`, so that it can be refused.
+} where thickness is not some(none), "a thickness can't be null"
 
 // `offset` is the distance from the wall's `from` to the nearer edge of the opening.
 pub data Door { id: Name, wall: Name, offset: Distance, width: Length, height: Height }

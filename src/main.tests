@@ -7,7 +7,7 @@ import server/scenarios { checkpoint, send_sigterm, wait, write_bytes, write_byt
 import ./building_model { Building }
 import ./client {
   add_ground_floor, ask, catalog, default_recipes, door, edited, grid, ground, label, materials,
-  member, point_at, put, putting, refused, remove, request, send, two_rooms, wall, window,
+  member, point_at, put, putting, refused, remove, request, send, thick, two_rooms, wall, window,
   with_recipe,
 }
 import ./model_answers { Total, expect_same }
@@ -566,6 +566,47 @@ test "totals have every gap, and pointing has the eight nearest and no other loo
     expect unclosed("reason wall") == List.filled_by(10, i => "gap {i}")
     nearest = List.filled_by(8, i => "\{wall:{9 - i},at:[{5000 - 500 * i},2999]}")
     expect members(point_at(5600, 2900), "loose_ends") == "[{nearest.join(",")}]"
+  })
+}
+
+// ## Thick walls
+
+// The tiled box, with walls of 300 mm.
+fn with_thick_box(scenario: fn()) {
+  with_box(() => {
+    set_tiled_floor(`,"wall_thickness":300`)
+    scenario()
+  })
+}
+
+fn traced(total: Str, type_name: Str, names: Str) -> List<Text> {
+  of_type(trace_of(total), type_name).map(line => members(line, names))
+}
+
+test "a thickness is whole millimeters from 0 to 2,000" {
+  with_box(() => {
+    for wrong in ["2001", "-1", "null", "99.5", `"100"`, "true", "[100]"] {
+      own = thick(partition_to(3000), 7).replace(":7", ":{wrong}")
+      expect members(put([own]), "code") == "bad_request"
+      settings = ground + `,"height":2500,"wall_thickness":` + wrong
+      expect members(ask("set_floor", settings), "code") == "bad_request"
+    }
+
+    for right in [0, 2000] {
+      draw([thick(wall("p", 3000, 0, 3000, 3000), right)])
+      set_tiled_floor(",\"wall_thickness\":{right}")
+    }
+  })
+}
+
+test "a wall has its own thickness, even 0, or else its floor's" {
+  with_thick_box(() => {
+    draw([thick(partition_to(3000), 115), thick(two_rooms()[4], 0)])
+    expect traced(building_total(), "wall", "wall thickness")
+      == ["south 300", "north 300", "west 300", "p 115", "shared 0", "east 300"]
+
+    set_tiled_floor()
+    expect traced(building_total(), "wall", "thickness") == ["0", "0", "0", "115", "0", "0"]
   })
 }
 

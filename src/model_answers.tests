@@ -188,6 +188,7 @@ fn wall_line(catalog: Catalog, floor: Floor, wall: Wall) -> Text {
     .text("wall", wall.id)
     .put("from", ends[0])
     .put("to", ends[1])
+    .put("thickness", 0)
     .put("openings", openings_in(floor, wall, wall.stroke.edges()))
     .put("recipe", floor.recipe_of_wall(wall))
   with_materials(with_measures(placed, shares, wall_measures), catalog, shares).finish()

@@ -124,6 +124,7 @@ fn Trace.wall_line(self, floor: Size, at: Size) -> json.Writer? {
     .put("wall", wall.id)
     .put("from", wall.run.start())
     .put("to", wall.run.end())
+    .put("thickness", wall.thickness)
     .put("openings", openings_in(wall, wall.run.span))
     .put("recipe", wall.recipe)
   framing = wall.framing()

@@ -1,7 +1,7 @@
 // Walls with their doors and windows. A Wall exists only if it could be built.
 part wall_sums
 
-import ./drawing { Drawing, DrawnOpening, DrawnWall, Height, Settings }
+import ./drawing { Drawing, DrawnOpening, DrawnWall, Height, Settings, Thickness }
 import ./geometry { Run, Span }
 import ./measures { Basis, Measures }
 import ./names { Name }
@@ -16,6 +16,7 @@ pub type Wall {
   pub readonly id: Name,
   pub readonly run: Run,
   pub readonly height: Height,
+  pub readonly thickness: Thickness,
   pub readonly recipe: Name?,
   pub readonly openings: List<Opening> = [],
 }
@@ -73,6 +74,8 @@ spec fn Wall.is_as_drawn(
   @id == drawn.id
     and Run.between(drawn.from, drawn.to) == @run
     and @height == settings.height
+    and @thickness
+      == (if drawn.thickness is some(some(given)) { given } else { settings.wall_thickness })
     and @recipe == (drawn.recipe else settings.wall_recipe)
     and are_as_drawn(@openings, own, drawn)
 }
@@ -158,6 +161,7 @@ fn Wall.new(drawn: DrawnWall, settings: Settings) -> Wall {
     id: drawn.id,
     run,
     height: settings.height,
+    thickness: (drawn.thickness else none) else settings.wall_thickness,
     recipe: drawn.recipe else settings.wall_recipe,
   }
 }
