@@ -1,6 +1,8 @@
 // Points and straight runs on a floor, in whole millimeters. East is +x, and north is +y.
 
-pub type Coordinate = Int where -10_000_000 <= it <= 10_000_000
+// Walls are drawn on the site, and their bodies may reach a meter beyond it.
+type SiteCoordinate = Int where -10_000_000 <= it <= 10_000_000
+pub type Coordinate = Int where -10_001_000 <= it <= 10_001_000
 pub type Distance = Int where 0 <= it <= 20_000_000
 pub type Length = Int where 1 <= it <= 20_000_000
 
@@ -8,11 +10,14 @@ pub data Point { x: Coordinate, y: Coordinate }
 
 pub Point is Ordered
 
-// A point is written as [x, y].
+// A point is written as [x, y]. No answer has one that's off the site, since no room can reach
+// there.
 pub Point is StandIn {
-  fn stand_in(self) -> (Coordinate, Coordinate) { (@x, @y) }
+  fn stand_in(self) -> (SiteCoordinate, SiteCoordinate) { (@x, @y) }
 
-  fn from_stand_in(take pair: (Coordinate, Coordinate)) -> Point? { Point { x: pair.0, y: pair.1 } }
+  fn from_stand_in(take pair: (SiteCoordinate, SiteCoordinate)) -> Point? {
+    Point { x: pair.0, y: pair.1 }
+  }
 }
 
 pub fn Point.distance_squared(self, other: Point) -> Int {
@@ -22,7 +27,7 @@ pub fn Point.distance_squared(self, other: Point) -> Int {
 // A stretch along one axis.
 pub data Span { start: Coordinate, end: Coordinate } where start < end
 
-pub fn Span.length(self) -> Length { @end - @start }
+pub fn Span.length(self) -> Int { @end - @start }
 
 pub fn Span.touches(self, at: Int) -> Bool { @start <= at <= @end }
 
@@ -38,6 +43,11 @@ pub spec fn Span.is_tiled_by(self, pieces: [Span]) -> Bool {
     and pieces[pieces.size - 1].end == @end
     and every i in 1..pieces.size { pieces[i - 1].end == pieces[i].start }
 }
+
+// Like a Span, but it may be a single point.
+pub data Band { low: Coordinate, high: Coordinate }
+
+pub fn Span.band(self) -> Band { Band { low: @start, high: @end } }
 
 // A straight piece of wall. `line` is its x if it's vertical, and otherwise its y.
 pub data Run { is_vertical: Bool, line: Coordinate, span: Span }
@@ -108,10 +118,6 @@ pub spec fn Run.is_part_of(self, whole: Run) -> Bool {
 // It includes its edges, which may lie beyond the last coordinate.
 pub data Rectangle { west: Int, south: Int, east: Int, north: Int }
 
-pub fn Run.bounds(self) -> Rectangle {
-  Rectangle { west: @start().x, south: @start().y, east: @end().x, north: @end().y }
-}
-
 pub spec fn Rectangle.has(self, point: Point) -> Bool {
   @west <= point.x <= @east and @south <= point.y <= @north
 }
@@ -131,14 +137,5 @@ pub fn Rectangle.joined_with(self, other: Rectangle) -> Rectangle {
     south: min(@south, other.south),
     east: max(@east, other.east),
     north: max(@north, other.north),
-  }
-}
-
-pub proof fn meets_at_a_point(run: Run, area: Rectangle) {
-  claim run.bounds().meets(area) == any point: Point { run.has(point) and area.has(point) }
-
-  if run.bounds().meets(area) {
-    first = Point { x: max(run.start().x, area.west), y: max(run.start().y, area.south) }
-    prove run.has(first) and area.has(first)
   }
 }

@@ -610,6 +610,21 @@ test "a wall has its own thickness, even 0, or else its floor's" {
   })
 }
 
+test "a gap is measured ahead to another wall's face, and sideways from the end's own faces" {
+  with_thick_box(() => {
+    draw([thick(partition_to(2551), 100)])
+    expect unclosed() == ["gap p [2000,2551]"]
+    draw([thick(partition_to(2550), 100)])
+    expect unclosed() == []
+
+    // This nib's west face is at 449, and then at 450.
+    draw([thick(wall("p", 499, 0, 499, 400), 100)])
+    expect unclosed() == ["gap p [499,400]"]
+    draw([thick(wall("p", 500, 0, 500, 400), 100)])
+    expect unclosed() == []
+  })
+}
+
 // ## Many questions at once
 
 // Its totals are several times what a connection's buffers hold.

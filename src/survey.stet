@@ -2,6 +2,7 @@
 // question only has to look things up.
 part shared_walls
 
+import ./bodies { Body }
 import ./drawing { Drawing, Label, Settings }
 import ./findings { Findings, Problem, labels_within }
 import ./gaps
@@ -15,12 +16,14 @@ pub data MeasuredRoom { label: Name?, recipe: Name?, measures: Measures }
 
 pub type Survey {
   pub readonly walls: List<Wall>,
+  bodies: ProofOnly<List<Body>>,
   pub readonly layout: Layout,
   pub readonly findings: Findings,
   pub readonly rooms: List<MeasuredRoom?>,  // in the layout's order, and none if unclosed
   pub readonly takeoff: Takeoff,            // the closed rooms, and every wall's framing
 }
   claim segments.make_up(@layout.segments, @walls.map(wall => wall.run))
+  claim bodies.are_bodies_of(@bodies, @walls)
   claim @layout.has_every_side() and @rooms.size == @layout.rooms.size
   claim every at, room in @rooms {
     if room is some(measured) {
@@ -84,7 +87,7 @@ pub spec fn Survey.lacks_nothing(self, labels: [Label]) -> Bool {
 }
 
 spec fn Survey.is_gap(self, end: LooseEnd, settings: Settings) -> Bool {
-  gaps.is_gap(end, @walls.map(wall => wall.run), settings.min_passage)
+  gaps.is_gap(end, @bodies, settings.min_passage)
 }
 
 // A space with several labels or a gap isn't measured, and several labels are each reported. Any
@@ -130,15 +133,23 @@ pub fn Survey.new(drawing: Drawing) -> Survey {
   sorted_walls = walls.of(drawing)
   runs = sorted_walls.map(wall => wall.run)
   layout = Layout(runs)
+  all_bodies = bodies.of(sorted_walls)
   labels = drawing.labels()
-  gap_ends = gaps.among(layout.loose_ends, runs, drawing.settings.min_passage)
+  gap_ends = gaps.among(layout.loose_ends, all_bodies, drawing.settings.min_passage)
   found = Findings(layout, labels, gap_ends)
   rooms = List.filled_by(layout.rooms.size, room => {
     measure(sorted_walls, layout, room, found, drawing.settings.room_recipe)
   })
 
   takeoff = add_up(rooms, sorted_walls)
-  survey = Survey { walls: sorted_walls, layout, findings: found, rooms, takeoff }
+  survey = Survey {
+    walls: sorted_walls,
+    bodies: proof_only(all_bodies),
+    layout,
+    findings: found,
+    rooms,
+    takeoff,
+  }
 
   prove every at in 0..survey.rooms.size {
     survey.measures_if_closed(at, labels, drawing.settings)

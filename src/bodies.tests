@@ -1,0 +1,40 @@
+import ./drawing { Drawing, DrawnWall, Edit, Item, Settings }
+import ./geometry { Point }
+
+fn wall(id: Str, x1: Int, y1: Int, x2: Int, y2: Int, thickness: Thickness) -> Item {
+  (from, to) = (Point { x: x1, y: y1 }, Point { x: x2, y: y2 })
+  :wall(DrawnWall { id, from, to, thickness: some(some(thickness)) })
+}
+
+// Returns each wall's id, and then the west, south, east and north edges of its body.
+fn bodies_of(put: [Item]) -> List<Text> {
+  var floor = Drawing(Settings { height: 2500 })
+  floor.apply(Edit { put })
+  all_walls = walls.of(floor)
+  of(all_walls).map(body => {
+    Rectangle { west, south, east, north } = body.bounds()
+    "{all_walls[body.wall].id} {west} {south} {east} {north}"
+  })
+}
+
+test "an odd millimeter goes on the east or north side, whichever way a wall is drawn" {
+  expect bodies_of([wall("a", -10, -50, -90, -50, 5), wall("b", 50, 0, 50, 90, 1)])
+    == ["a -90 -52 -10 -47", "b 50 0 51 90"]
+}
+
+test "an end on other walls' lines runs on to the far face of the thickest" {
+  expect bodies_of([
+    wall("a", 0, 0, 100, 0, 0),
+    wall("b", 0, 0, 0, 50, 7),
+    wall("c", 100, -50, 100, 0, 31),
+    wall("d", 100, 0, 100, 50, 10),
+  ]) == ["a -3 0 116 0", "b -3 0 4 50", "c 85 -50 116 0", "d 95 0 105 50"]
+}
+
+test "an end that's only in another's body, or meets the next in a row, stops where it's drawn" {
+  expect bodies_of([
+    wall("a", 0, 0, 99, 0, 10),
+    wall("b", -50, 0, 0, 0, 20),
+    wall("c", 100, -50, 100, 50, 30),
+  ]) == ["b -50 -10 0 10", "a 0 -5 99 5", "c 85 -50 115 50"]
+}
