@@ -2,6 +2,7 @@
 import ./body_tree { BodyTree }
 import ./drawing { Thickness }
 import ./geometry { Band, Point, Rectangle, Run }
+import ./refusal { Refusal }
 import ./walls { Wall }
 
 // It includes its edges. `wall` is a position among the floor's walls, and `run` is as it was
@@ -73,12 +74,30 @@ pub spec fn are_bodies_of(all: [Body], all_walls: [Wall]) -> Bool {
     and every at, body in all { body.wall == at and body.is_of(all_walls[at], all_walls) }
 }
 
+// They're parallel, and their bodies overlap or touch along a stretch that both were drawn on.
+spec fn are_one_wall(a: Wall, b: Wall) -> Bool {
+  a.run.is_vertical == b.run.is_vertical
+    and a.run.span.start < b.run.span.end
+    and b.run.span.start < a.run.span.end
+    and low_face(a) <= high_face(b)
+    and low_face(b) <= high_face(a)
+}
+
+pub spec fn none_is_drawn_twice(all_walls: [Wall]) -> Bool {
+  every i in 0..all_walls.size {
+    every j in 0..all_walls.size { i == j or not are_one_wall(all_walls[i], all_walls[j]) }
+  }
+}
+
 // ## Working them out
 
 pub fn are_lines(all_walls: [Wall]) -> Bool { all_walls.all(wall => wall.thickness == 0) }
 
 pub fn of(all_walls: [Wall]) -> List<Body> {
-  claim are_bodies_of(result, all_walls)
+  proved require geometry.none_overlap(all_walls.map(wall => wall.run))
+
+  claim succeeds == none_is_drawn_twice(all_walls)
+  claim if succeeds { are_bodies_of(result, all_walls) }
 
   drawn = List.filled_by(all_walls.size, at => {
     Body.as_drawn(at, all_walls[at].run, all_walls[at].thickness)
@@ -87,7 +106,25 @@ pub fn of(all_walls: [Wall]) -> List<Body> {
   if are_lines(all_walls) { return drawn }
 
   tree = BodyTree(drawn)
-  drawn.map(body => body.with_corners(tree.meeting(body.bounds())))
+  drawn.map(body => {
+    neighbors = tree.meeting(body.bounds())
+    if neighbors.first_where(other => body.is_beside(other)) is some(other) {
+      fail drawn_twice(all_walls[body.wall], all_walls[other.wall])
+    }
+
+    body.with_corners(neighbors)
+  })
+}
+
+fn Body.is_beside(self, other: Body) -> Bool {
+  other.wall != @wall
+    and other.run.is_vertical == @run.is_vertical
+    and other.run.span.overlap(@run.span) > 0
+}
+
+fn drawn_twice(a: Wall, b: Wall) -> Refusal {
+  ids = [copy a.id, copy b.id].sorted()
+  Refusal(:bad_drawing, "walls {ids[0]} and {ids[1]} overlap or touch side by side", ids)
 }
 
 fn Body.with_corners(self, neighbors: [Body]) -> Body {

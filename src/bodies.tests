@@ -31,6 +31,20 @@ test "an end on other walls' lines runs on to the far face of the thickest" {
   ]) == ["a -3 0 116 0", "b -3 0 4 50", "c 85 -50 116 0", "d 95 0 105 50"]
 }
 
+test "parallel walls may touch end to end, but not along even a millimeter that both were drawn on" {
+  first = wall("a", 0, 0, 100, 0, 11)
+  (y, thickness) = each((6, 0), (-5, 0), (8, 5), (-8, 5))
+  expect bodies_of([first, wall("b", 99, y, 200, y, thickness)]) fails Refusal {
+    code: :bad_drawing,
+    ..,
+  }
+
+  expect bodies_of([first, wall("b", 100, y, 200, y, thickness)]).size == 2
+
+  further = y + y.sign()
+  expect bodies_of([first, wall("b", 0, further, 100, further, thickness)]).size == 2
+}
+
 test "an end that's only in another's body, or meets the next in a row, stops where it's drawn" {
   expect bodies_of([
     wall("a", 0, 0, 99, 0, 10),

@@ -625,6 +625,19 @@ test "a gap is measured ahead to another wall's face, and sideways from the end'
   })
 }
 
+test "no edit leaves a wall along the face of another" {
+  with_thick_box(() => {
+    twice =
+      refused("bad_drawing", "walls q and south overlap or touch side by side", ["q", "south"])
+    expect put([thick(wall("q", 1000, 200, 3000, 200), 100)]) == twice
+
+    draw([thick(wall("q", 1000, 700, 3000, 700), 100)])
+    before = totals()
+    expect ask("set_floor", ground + `,"height":2500,"wall_thickness":1300`) == twice
+    expect totals() == before
+  })
+}
+
 // ## Many questions at once
 
 // Its totals are several times what a connection's buffers hold.
