@@ -8,7 +8,9 @@ import ./walls { Wall }
 // It includes its edges. `wall` is a position among the floor's walls, and `run` is as it was
 // drawn.
 pub data Body { wall: Size, run: Run, along: Band, across: Band }
-  where along.low < along.high and across.low <= across.high
+  where along.low <= run.span.start
+    and run.span.end <= along.high
+    and across.low <= run.line <= across.high
 
 pub fn Body.xs(self) -> Band {
   if @run.is_vertical { @across } else { @along }

@@ -1,16 +1,9 @@
-import ./drawing { Drawing, DrawnWall, Edit, Item, Settings }
-import ./geometry { Point }
-
-fn wall(id: Str, x1: Int, y1: Int, x2: Int, y2: Int, thickness: Thickness) -> Item {
-  (from, to) = (Point { x: x1, y: y1 }, Point { x: x2, y: y2 })
-  :wall(DrawnWall { id, from, to, thickness: some(some(thickness)) })
-}
+import ./drawing { Item }
+import ./sketches { wall }
 
 // Returns each wall's id, and then the west, south, east and north edges of its body.
 fn bodies_of(put: [Item]) -> List<Text> {
-  var floor = Drawing(Settings { height: 2500 })
-  floor.apply(Edit { put })
-  all_walls = walls.of(floor)
+  all_walls = sketches.walls_of(put)
   of(all_walls).map(body => {
     Rectangle { west, south, east, north } = body.bounds()
     "{all_walls[body.wall].id} {west} {south} {east} {north}"

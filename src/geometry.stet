@@ -45,9 +45,25 @@ pub spec fn Span.is_tiled_by(self, pieces: [Span]) -> Bool {
 }
 
 // Like a Span, but it may be a single point.
-pub data Band { low: Coordinate, high: Coordinate }
+pub data Band { low: Coordinate, high: Coordinate } where low <= high
 
 pub fn Span.band(self) -> Band { Band { low: @start, high: @end } }
+
+pub fn Band.span(self) -> Span { Span { start: @low, end: @high } }
+
+// Returns what's left between the holes. A hole that's a single point just makes a cut.
+pub fn Span.without(self, take holes: List<Band>) -> List<Span> {
+  holes.sort_by(hole => hole.low)
+  var left = List<Span>(), start = @start
+  for hole in holes {
+    end = min(hole.low, @end)
+    if start < end { left.push(Span { start, end }) }
+    start = max(start, hole.high)
+  }
+
+  if start < @end { left.push(Span { start, end: @end }) }
+  left
+}
 
 // A straight piece of wall. `line` is its x if it's vertical, and otherwise its y.
 pub data Run { is_vertical: Bool, line: Coordinate, span: Span }
@@ -117,6 +133,10 @@ pub spec fn Run.is_part_of(self, whole: Run) -> Bool {
 
 // It includes its edges, which may lie beyond the last coordinate.
 pub data Rectangle { west: Int, south: Int, east: Int, north: Int }
+
+pub fn Run.bounds(self) -> Rectangle {
+  Rectangle { west: @start().x, south: @start().y, east: @end().x, north: @end().y }
+}
 
 pub spec fn Rectangle.has(self, point: Point) -> Bool {
   @west <= point.x <= @east and @south <= point.y <= @north

@@ -5,7 +5,14 @@ import ./refusal { Refusal }
 // A few thousand long walls can cross millions of times.
 const max_segments = 100_000
 
-pub data Segment { wall: Size, run: Run }  // `wall` is a position in the list that was cut.
+// Which part of a wall's body a segment is on.
+pub type Face = side | end | loose_end
+
+// Which of a segment's sides no body hides. The low one is to the west or the south.
+pub type Exposure = both | low | high
+
+// `wall` is a position among the floor's walls.
+pub data Segment { wall: Size, run: Run, face: Face = :side, exposure: Exposure = :both }
 
 pub spec fn spans_of(segments: [Segment], wall: Int) -> [Span] {
   segments.filter(segment => segment.wall == wall).map(segment => segment.run.span)
