@@ -92,6 +92,9 @@ pub fn Run.start(self) -> Point { @point_at(@span.start) }
 
 pub fn Run.end(self) -> Point { @point_at(@span.end) }
 
+// It's rounded to the west or the south.
+pub fn Run.middle(self) -> Point { @point_at(@span.start + @span.length() / 2) }
+
 pub spec fn Run.has(self, point: Point) -> Bool {
   (line, along) = if @is_vertical { (point.x, point.y) } else { (point.y, point.x) }
   @line == line and @span.start <= along <= @span.end

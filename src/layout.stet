@@ -4,12 +4,18 @@
 // as far left as you can at each junction, brings you back to where you began. A walk that goes
 // counterclockwise is a room's outline. Any other goes around the outside of a group of walls,
 // which stands either in a room or in the open.
+//
+// Where walls are thick, the segments are their faces, and a walk along hidden sides is inside
+// them.
 part layout_walks
 
-import ./geometry { Point, Run, none_overlap }
+import ./bodies { Body }
+import ./body_tree { BodyTree }
+import ./faces
+import ./geometry { Point, Rectangle, Run, none_overlap }
 import ./segments { Segment }
 
-pub type Space = outside | room(Size)
+pub type Space = outside | room(Size)  // A hidden side is in no room, so it counts as outside.
 pub type Location = on_wall(Size) | within(Space)
 
 // One side of a segment. It's walked from the segment's end to its start if `is_backward` is set.
@@ -29,6 +35,7 @@ pub type Layout {
   pub readonly rooms: List<Room> = [],  // in the order of their corners
   pub readonly loose_ends: List<LooseEnd> = [],
   spaces: List<Space?>,  // what each side faces, by `Side.index`, or none until it's been walked
+  bodies: BodyTree?,     // none if no wall is thick, since the segments are then the bodies
 }
   claim @spaces.size == 2 * @segments.size
   claim every space in @spaces {
@@ -60,6 +67,14 @@ pub spec fn Layout.has_closed_rooms(self) -> Bool {
     every side in room.sides {
       any next in room.sides { leads_to(side, next, @segments) }
     }
+  }
+}
+
+fn Side.is_exposed(self, segment: Segment) -> Bool {
+  match segment.exposure {
+    :both => true
+    :low => @is_backward != segment.run.is_vertical
+    :high => @is_backward == segment.run.is_vertical
   }
 }
 
@@ -112,10 +127,25 @@ pub fn Layout.new(walls: [Run]) -> Layout {
       and result.has_closed_rooms()
   }
 
-  pieces = segments.cut(walls)
+  Layout.around(segments.cut(walls), none)
+}
+
+// The same, for walls of which some are thick.
+pub fn Layout.of_bodies(all: [Body]) -> Layout {
+  claim result.has_every_side() and result.has_closed_rooms()
+
+  tree = BodyTree(all)
+  Layout.around(faces.exposed(all, tree), tree)
+}
+
+fn Layout.around(take pieces: List<Segment>, take tree: BodyTree?) -> Layout {
+  proved require segments.are_apart(pieces)
+
+  claim result.segments == old pieces and result.has_every_side() and result.has_closed_rooms()
+
   junctions = junctions_of(pieces)
   spec cut = pieces
-  var layout = Layout { spaces: List.filled(2 * pieces.size, none), segments: pieces }
+  var layout = Layout { spaces: List.filled(2 * pieces.size, none), segments: pieces, bodies: tree }
 
   // Going from west to east meets each walk at its corner, and after all that lie west of that.
   points = junctions.keys().sorted()
@@ -195,9 +225,13 @@ fn Layout.walk_from(edit self, point: Point, junctions: Junctions) {
     }
   }
 
-  if exits is [only] {
-    wall = @segments[only.segment].wall
-    @loose_ends.push(LooseEnd { wall, at: point, space: @space_of(only) })
+  for side in exits {
+    segment = @segments[side.segment]
+    is_thick_end = segment.face is :loose_end and side.is_exposed(segment)
+    if is_thick_end or exits.size == 1 {
+      at = if is_thick_end { segment.run.middle() } else { point }
+      @loose_ends.push(LooseEnd { wall: segment.wall, at, space: @space_of(side) })
+    }
   }
 }
 
@@ -235,8 +269,14 @@ fn Layout.add_walk(edit self, corner: Point, sides: [Side]) {
 
   // This is the shoelace formula, so it's negative for a walk that goes clockwise.
   area = sides.sum(side => @start_of(side).x * (@end_of(side).y - @start_of(side).y))
-  if area > 0 { @rooms.push(Room { corner, area: 0, sides: [] }) }
-  space: Space = if area > 0 { :room(@rooms.size - 1) } else { @space_west_of(corner) }
+  space: Space = if not sides.all(side => side.is_exposed(@segments[side.segment])) {
+    :outside
+  } else if area > 0 {
+    @rooms.push(Room { corner, area: 0, sides: [] })
+    :room(@rooms.size - 1)
+  } else {
+    @space_west_of(corner)
+  }
 
   for side in sides { @spaces[side.index()] = space }
   if space is :room(room) {
@@ -250,8 +290,16 @@ fn Layout.add_walk(edit self, corner: Point, sides: [Side]) {
 pub fn Layout.locate(self, point: Point) -> Location {
   claim if result is :within(:room(room)) { room < @rooms.size }
 
-  segment = @segment_at(false, point.y, point.x) else @segment_at(true, point.x, point.y)
-  if segment is some(found) { :on_wall(found.wall) } else { :within(@space_west_of(point)) }
+  if @wall_at(point) is some(wall) { :on_wall(wall) } else { :within(@space_west_of(point)) }
+}
+
+fn Layout.wall_at(self, point: Point) -> Size? {
+  tree = @bodies
+    else return (@segment_at(false, point.y, point.x)
+      else @segment_at(true, point.x, point.y))?.wall
+
+  found = tree.meeting(Rectangle { west: point.x, south: point.y, east: point.x, north: point.y })
+  found.max_by(body => (not body.run.is_vertical, body.wall))?.wall
 }
 
 fn Layout.segment_at(self, is_vertical: Bool, line: Int, along: Int) -> Segment? {

@@ -614,6 +614,8 @@ test "a gap is measured ahead to another wall's face, and sideways from the end'
   with_thick_box(() => {
     draw([thick(partition_to(2551), 100)])
     expect unclosed() == ["gap p [2000,2551]"]
+    draw([thick(partition_to(2849), 100)])
+    expect unclosed() == ["gap p [2000,2849]"] and measured_rooms("room") == []
     draw([thick(partition_to(2550), 100)])
     expect unclosed() == []
 
@@ -631,10 +633,135 @@ test "no edit leaves a wall along the face of another" {
       refused("bad_drawing", "walls q and south overlap or touch side by side", ["q", "south"])
     expect put([thick(wall("q", 1000, 200, 3000, 200), 100)]) == twice
 
-    draw([thick(wall("q", 1000, 700, 3000, 700), 100)])
+    draw(corner_room() + [thick(wall("q", 1000, 700, 3000, 700), 100)])
+    expect measured_rooms(figures)[0] == "[150,150] 13.480000 52.500000 21.000"
     before = totals()
     expect ask("set_floor", ground + `,"height":2500,"wall_thickness":1300`) == twice
     expect totals() == before
+  })
+}
+
+const figures = "corner floor_area finish_area baseboard"
+
+fn tall_door(offset: Int) -> Text { door("d", "p", offset).replace(":2000", ":2100") }
+
+const two_clear_rooms: List<Text> = [
+  "[150,150] 4.860000 20.610000 8.100",
+  "[2050,150] 10.260000 30.610000 12.100",
+]
+
+test "rooms are measured to their walls' faces, and a point in a body is on that wall" {
+  with_thick_box(() => {
+    draw([thick(partition_to(3000), 100), tall_door(1000)])
+    expect measured_rooms(figures) == two_clear_rooms
+    expect members(building_total(), "complete framing_length framing_area")
+      == "true 21.000 50.610000"
+    expect materials(building_total()) == ["tile 15.120000 11"]
+    expect members(point_at(1950, 500), "found wall") == "wall p"
+    expect members(point_at(1949, 500), "found room") == "room 1"
+    expect traced(point_at(1949, 500), "side", "wall facing from to openings finish_area") == [
+      "south north [150,150] [1950,150] [] 4.500000",
+      "p west [1950,150] [1950,2850] [d] 4.860000",
+      "north south [1950,2850] [150,2850] [] 4.500000",
+      "west east [150,2850] [150,150] [] 6.750000",
+    ]
+  })
+}
+
+test "a partition from face to face closes both rooms, and is framed as it's drawn" {
+  with_thick_box(() => {
+    draw([thick(wall("p", 2000, 150, 2000, 2850), 100), tall_door(1000)])
+    expect measured_rooms(figures) == two_clear_rooms
+    expect measured_rooms("loose_ends") == ["[]", "[]"]
+    expect members(building_total(), "complete framing_length") == "true 20.700"
+  })
+}
+
+test "a wall's exposed end is finished, and has no openings" {
+  with_thick_box(() => {
+    draw([thick(wall("p", 2000, 150, 2000, 2550), 100), tall_door(each(1000, 1500))])
+    expect members(building_total(), "complete") == "true"
+    expect measured_rooms("{figures} loose_ends")
+      == ["[150,150] 15.150000 50.220000 19.800 " + `[{wall:p,at:[2000,2550]}]`]
+    expect traced(building_total(), "side", "wall facing from to openings finish_area")
+      .has("p north [1950,2550] [2050,2550] [] 0.250000")
+  })
+}
+
+test "the hidden part of a door comes off the framing, but not off the finishes" {
+  with_thick_box(() => {
+    draw([thick(partition_to(3000), 115), tall_door(0)])
+    expect measured_rooms(figures)
+      == ["[150,150] 4.841100 20.890000 8.236", "[2058,150] 10.238400 30.885000 12.234"]
+    expect members(building_total(), "framing_area") == "50.610000"
+  })
+}
+
+fn corner_room() -> List<Text> {
+  [thick(wall("a", 4000, 3000, 4000, 2000), 100), thick(wall("b", 4000, 2000, 6000, 2000), 100)]
+}
+
+test "a corner is filled, and a label in it is on a wall" {
+  with_thick_box(() => {
+    draw(corner_room())
+    expect measured_rooms(figures)
+      == ["[150,150] 13.680000 42.000000 16.800", "[4050,2050] 1.440000 13.000000 5.200"]
+    draw([label("lost", 3960, 1960)])
+    expect unclosed() == ["label_on_wall b [3960,1960]"]
+  })
+}
+
+test "a new thickness changes the rooms, but not the framing or an earlier handle" {
+  with_thick_box(() => {
+    draw(corner_room())
+    before = building_total()
+    lines = trace_of(before)
+    set_tiled_floor()
+    expect measured_rooms(figures)
+      == ["[0,0] 15.847500 45.000000 18.000", "[4050,2050] 1.852500 14.500000 5.800"]
+    expect materials(building_total()) == ["tile 17.700000 13"]
+    for total in [before, building_total()] {
+      expect members(total, "framing_length framing_area") == "21.000 52.500000"
+    }
+
+    expect trace_of(before) == lines
+    expect traced(before, "room", "floor_area")[0] == "13.680000"
+    expect traced(before, "wall", "wall thickness")[0] == "south 300"
+  })
+}
+
+test "walls that butt enclose a room, and a step between two in a row is finished" {
+  with_thick_box(() => {
+    expect members(ask("draw", ground + `,"clear":true`), "type") == "done"
+    draw([
+      wall("s", -150, 0, 6150, 0),
+      wall("w", 0, 150, 0, 2850),
+      wall("e", 6000, 150, 6000, 2850),
+      wall("n", -150, 3000, 3000, 3000),
+      thick(wall("m", 3000, 3000, 6150, 3000), 500),
+    ])
+    expect members(building_total(), "complete framing_length") == "true 18.000"
+    expect measured_rooms(figures) == ["[150,150] 15.105000 42.000000 16.800"]
+    sides = traced(building_total(), "side", "wall facing finish_area")
+    expect sides.filter(side => side.starts_with("m")) == ["m south 7.125000", "m west 0.250000"]
+  })
+}
+
+test "bodies may reach beyond the site, though requests may not" {
+  with_box(() => {
+    set_tiled_floor(`,"wall_thickness":2000`)
+    (low, high) = (-10_000_000, 10_000_000)
+    draw([
+      wall("south", low, low, high, low),
+      wall("east", high, low, high, high),
+      wall("north", high, high, low, high),
+      wall("west", low, high, low, low),
+    ])
+    expect measured_rooms("corner floor_area") == ["[-9999000,-9999000] 399920004.000000"]
+    expect members(point_at(high + 1, 0), "code") == "bad_request"
+
+    draw([wall("east", high, low, high, 0)])
+    expect unclosed() == ["loose_end east [10000000,0]", "loose_end north [10000000,10000000]"]
   })
 }
 

@@ -6,6 +6,7 @@ import ./bodies { Body }
 import ./drawing { Drawing, Label, Settings }
 import ./findings { Findings, Problem, labels_within }
 import ./gaps
+import ./geometry
 import ./layout { Layout, LooseEnd, Room, Side }
 import ./measures { Basis, Measures, Takeoff }
 import ./names { Name }
@@ -54,6 +55,9 @@ spec fn side_measure(all_walls: [Wall], layout: Layout, at: Int, basis: Basis) -
 spec fn piece_measure(all_walls: [Wall], piece: Segment, basis: Basis) -> Int {
   if piece.wall >= all_walls.size { return 0 }
   match basis {
+    :finish_area if piece.face is not :side =>
+      piece.run.span.length() * all_walls[piece.wall].height
+    :baseboard if piece.face is not :side => piece.run.span.length()
     :finish_area => all_walls[piece.wall].area_in(piece.run.span)
     :baseboard => all_walls[piece.wall].baseboard_in(piece.run.span)
     :floor_area | :framing_length | :framing_area => 0
@@ -131,9 +135,7 @@ pub fn Survey.new(drawing: Drawing) -> Survey {
   }
 
   sorted_walls = walls.of(drawing)
-  runs = sorted_walls.map(wall => wall.run)
-  layout = Layout(runs)
-  all_bodies = bodies.of(sorted_walls)
+  (layout, all_bodies) = lay_out(sorted_walls)
   labels = drawing.labels()
   gap_ends = gaps.among(layout.loose_ends, all_bodies, drawing.settings.min_passage)
   found = Findings(layout, labels, gap_ends)
@@ -161,6 +163,17 @@ pub fn Survey.new(drawing: Drawing) -> Survey {
 
   proof problems_show_lack(survey, labels, gap_ends, drawing.settings)
   survey
+}
+
+fn lay_out(all_walls: [Wall]) -> (Layout, List<Body>) {
+  proved require geometry.none_overlap(all_walls.map(wall => wall.run))
+
+  runs = all_walls.map(wall => wall.run)
+  if bodies.are_lines(all_walls) { return (Layout(runs), bodies.of(all_walls)) }
+
+  _ = segments.cut(runs)  // The limit on pieces goes by where the lines meet.
+  all_bodies = bodies.of(all_walls)
+  (Layout.of_bodies(all_bodies), all_bodies)
 }
 
 proof fn problems_show_lack(
@@ -236,7 +249,7 @@ fn measure(
   var measures = Measures { floor_area: layout.rooms[room].area }
   for side in layout.rooms[room].sides {
     segment = layout.segments[side.segment]
-    measures.add(all_walls[segment.wall].finishes(segment.run.span))
+    measures.add(all_walls[segment.wall].finishes_of(segment))
   }
 
   label = found.labels_in(:room(room)).first()

@@ -112,8 +112,8 @@ fn Trace.side_line(self, floor: Size, room: Size, at: Size) -> json.Writer {
     .text("facing", survey.layout.facing(side).name)
     .put("from", survey.layout.start_of(side))
     .put("to", survey.layout.end_of(side))
-    .put("openings", openings_in(wall, segment.run.span))
-  replies.with_measures(placed, wall.finishes(segment.run.span), [:finish_area, :baseboard])
+    .put("openings", if segment.face is :side { openings_in(wall, segment.run.span) } else { [] })
+  replies.with_measures(placed, wall.finishes_of(segment), [:finish_area, :baseboard])
 }
 
 fn Trace.wall_line(self, floor: Size, at: Size) -> json.Writer? {

@@ -6,6 +6,7 @@ import ./geometry { Run, Span }
 import ./measures { Basis, Measures }
 import ./names { Name }
 import ./refusal { Refusal }
+import ./segments { Segment }
 
 const max_openings_in_a_wall = 1_000
 
@@ -55,6 +56,13 @@ pub fn Wall.finishes(self, span: Span) -> Measures {
 
   gaps = @openings.sum(each => if each.rise.start == 0 { each.span.overlap(span) } else { 0 })
   Measures { finish_area: @solid_area(span), baseboard: span.length() - gaps }
+}
+
+// Measures a stretch of one of the wall's faces. An end has no openings.
+pub fn Wall.finishes_of(self, segment: Segment) -> Measures {
+  span = segment.run.span
+  if segment.face is :side { return @finishes(span) }
+  Measures { finish_area: span.length() * @height, baseboard: span.length() }
 }
 
 fn Wall.solid_area(self, span: Span) -> Int {
