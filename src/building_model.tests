@@ -1,10 +1,9 @@
-// A slow, obvious way to measure a building, written from README.md. It adds up the squares and
-// edges of a grid whose lines are unevenly spaced, and uses none of the code.
-import ./grid_model { Edge, Square, Stroke }
+// A slow, obvious way to measure a building, written from README.md. Its walls are drawn on a grid
+// whose lines are unevenly spaced, and it uses none of the code.
+import ./body_model { Body, Patch, Room, Side, Spot }
+import ./grid_model { Edge, Stroke }
 
-pub type Spot = (Int, Int)  // a point, in millimeters
-
-pub data Wall { id: Text, stroke: Stroke, recipe: Text? }
+pub data Wall { id: Text, stroke: Stroke, recipe: Text?, thickness: Int? }
 pub data Opening { id: Text, wall: Text, offset: Int, width: Int, sill: Int, height: Int }
 pub data Label { id: Text, at: Spot, recipe: Text? }
 
@@ -14,6 +13,7 @@ pub data Floor {
   room_recipe: Text?,
   wall_recipe: Text?,
   min_passage: Int?,
+  wall_thickness: Int?,
   xs: List<Int>,  // where the grid's lines are
   ys: List<Int>,
   walls: List<Wall> = [],
@@ -50,22 +50,49 @@ pub fn Floor.offset_of(self, wall: Wall, along: Int) -> Int {
   (lines[along] - lines[wall.stroke.from]).abs()
 }
 
-pub fn Floor.walls_at(self, spot: Spot) -> List<Wall> {
-  @walls.filter(wall => {
-    ends = @ends_of(wall)
-    ends[0].0 <= spot.0 <= ends[1].0 and ends[0].1 <= spot.1 <= ends[1].1
-  })
+pub fn Floor.line_of(self, wall: Wall) -> Patch {
+  (from, to) = (@spot_on(wall, wall.stroke.from), @spot_on(wall, wall.stroke.to))
+  if from < to { Patch { low: from, high: to } } else { Patch { low: to, high: from } }
 }
 
-pub fn Floor.square_at(self, spot: Spot) -> Square {
-  (@xs.count(x => x <= spot.0) - 1, @ys.count(y => y <= spot.1) - 1)
+pub fn Floor.thickness_of(self, wall: Wall) -> Int { wall.thickness else @wall_thickness else 0 }
+
+// Moves an end of the wall out to a corner of its body. `half` splits a thickness.
+fn Floor.corner_at(self, wall: Wall, end: Spot, half: fn(Int) -> Int) -> Spot {
+  var thickest = 0
+  for other in @walls {
+    if other.stroke.is_vertical != wall.stroke.is_vertical and @line_of(other).has(end) {
+      thickest = max(thickest, @thickness_of(other))
+    }
+  }
+
+  (onward, aside) = (half(thickest), half(@thickness_of(wall)))
+  if wall.stroke.is_vertical {
+    (end.0 + aside, end.1 + onward)
+  } else {
+    (end.0 + onward, end.1 + aside)
+  }
+}
+
+pub fn Floor.body_of(self, wall: Wall) -> Body {
+  line = @line_of(wall)
+  low = @corner_at(wall, line.low, thickness => -(thickness / 2))
+  high = @corner_at(wall, line.high, thickness => thickness - thickness / 2)
+  Body { wall: wall.id, line, whole: Patch { low, high } }
+}
+
+pub fn Floor.bodies(self) -> List<Body> { @walls.map(wall => @body_of(wall)) }
+
+pub fn Floor.walls_at(self, spot: Spot) -> List<Wall> {
+  @walls.filter(wall => @body_of(wall).whole.has(spot))
 }
 
 // Returns the wall's edges, in the pieces that other walls cut it into.
 pub fn Floor.pieces_of(self, wall: Wall) -> List<List<Edge>> {
   var pieces = List<List<Edge>>()
   for at, edge in wall.stroke.edges() {
-    if at == 0 or @walls_at(@spot_on(wall, edge.along)).size > 1 { pieces.push([]) }
+    start = @spot_on(wall, edge.along)
+    if at == 0 or @walls.count(each => @line_of(each).has(start)) > 1 { pieces.push([]) }
     pieces[pieces.size - 1].push(edge)
   }
 
@@ -77,26 +104,32 @@ pub fn Floor.pieces_of(self, wall: Wall) -> List<List<Edge>> {
 pub data LooseEnd { wall: Text, at: Spot, is_gap: Bool }
 
 // Turns the floor about the end so that it points along the first axis, and looks at each other
-// wall's nearest point that isn't behind it.
-fn Floor.has_wall_just_ahead(self, wall: Wall, end: Spot) -> Bool {
-  base = @ends_of(wall).filter(each => each != end)[0]
-  (dx, dy) = ((end.0 - base.0).sign(), (end.1 - base.1).sign())
-  @walls.any(other => {
-    turned = @ends_of(other)
-      .map(((x, y)) => (x - end.0, y - end.1))
-      .map(((x, y)) => (x * dx + y * dy, y * dx - x * dy))
-      .sorted()
-    (low, high) = (turned[0], turned[1])
+// body's nearest point that isn't behind it.
+fn Floor.has_wall_just_ahead(self, own: Body, end: Spot, others: [Body]) -> Bool {
+  base = if end == own.line.low { own.line.high } else { own.line.low }
+  tip = turned(own.end_at(end), base, end)
+  others.any(other => {
+    Patch { low, high } = turned(other.whole, base, end)
     beyond = Int(0).clamp(low.0, high.0)
-    aside = Int(0).clamp(low.1, high.1)
-    other.id != wall.id and beyond >= 0 and max(beyond, aside.abs()) < (@min_passage else 300)
+    aside = max(low.1 - tip.high.1, tip.low.1 - high.1)
+    beyond >= 0 and max(beyond, aside) < (@min_passage else 300)
   })
 }
 
-// The outside has the number 0, and no squares.
+fn turned(patch: Patch, base: Spot, end: Spot) -> Patch {
+  (dx, dy) = ((end.0 - base.0).sign(), (end.1 - base.1).sign())
+  Patch { low, high } = patch
+  corners = [low, high, (low.0, high.1), (high.0, low.1)]
+    .map(((x, y)) => (x - end.0, y - end.1))
+    .map(((x, y)) => (x * dx + y * dy, y * dx - x * dy))
+    .sorted()
+  Patch { low: corners[0], high: corners[3] }
+}
+
+// The outside has the number 0, and no tiles or sides.
 pub data Space {
   number: Int,
-  squares: Set<Square>,
+  clear: Room,
   labels: List<Label> = [],
   loose_ends: List<LooseEnd> = [],
 }
@@ -105,27 +138,32 @@ pub fn Space.gaps(self) -> List<LooseEnd> { @loose_ends.filter(end => end.is_gap
 
 pub fn Space.is_measured(self) -> Bool { @number > 0 and @labels.size < 2 and @gaps().is_empty() }
 
-pub fn space_of(spaces: [Space], square: Square) -> Size {
-  spaces.find_where(space => space.squares.has(square)) else 0
+// Returns the space of the square millimeter that's northeast of the spot.
+pub fn space_of(spaces: [Space], spot: Spot) -> Size {
+  square = Patch { low: spot, high: (spot.0 + 1, spot.1 + 1) }
+  spaces.find_where(space => space.clear.tiles.any(tile => tile.contains(square))) else 0
 }
 
 pub fn Floor.spaces(self) -> List<Space> {
-  var spaces: List<Space> = [Space { number: 0, squares: Set() }]
-  for squares in grid_model.rooms_of(@walls.map(wall => wall.stroke)) {
-    spaces.push(Space { number: spaces.size, squares })
+  bodies = @bodies()
+  var spaces: List<Space> = [Space { number: 0, clear: Room {} }]
+  for clear in body_model.rooms_between(bodies) {
+    spaces.push(Space { number: spaces.size, clear })
   }
 
   for label in @labels.sorted_by(label => label.id[..]) {
-    if not @walls_at(label.at).is_empty() { continue }
-    at = space_of(spaces, @square_at(label.at))
+    if bodies.any(body => body.whole.has(label.at)) { continue }
+    at = space_of(spaces, label.at)
     spaces[at].labels.push(label)
   }
 
-  for wall in @walls {
-    for end in @ends_of(wall).filter(end => @walls_at(end).size == 1) {
-      at = space_of(spaces, @square_at(end))
-      is_gap = at > 0 and @has_wall_just_ahead(wall, end)
-      spaces[at].loose_ends.push(LooseEnd { wall: wall.id, at: end, is_gap })
+  for body in bodies {
+    others = bodies.filter(other => other.wall != body.wall)
+    for end in [body.line.low, body.line.high] {
+      if others.any(other => other.whole.touches(body.end_at(end))) { continue }
+      at = space_of(spaces, if end == body.line.low { (end.0 - 1, end.1 - 1) } else { end })
+      is_gap = at > 0 and @has_wall_just_ahead(body, end, others)
+      spaces[at].loose_ends.push(LooseEnd { wall: body.wall, at: end, is_gap })
     }
   }
 
@@ -134,7 +172,7 @@ pub fn Floor.spaces(self) -> List<Space> {
 
 // ## Measures
 
-// What one square or edge adds to one measure, in millionths of a meter or of a square meter.
+// What one tile, side or edge adds to one measure, in millionths of a meter or of a square meter.
 pub data Share { of: Text, size: Int, recipe: Text? = none }
 
 pub fn Floor.width_in(self, wall: Wall, edge: Edge, opening: Opening) -> Int {
@@ -153,11 +191,25 @@ fn Floor.solid_area(self, wall: Wall, edge: Edge) -> Int {
     - @openings.sum(each => @width_in(wall, edge, each) * each.height)
 }
 
-pub fn Floor.finishes(self, wall: Wall, edge: Edge) -> List<Share> {
-  gaps = @openings.sum(each => if each.sill == 0 { @width_in(wall, edge, each) } else { 0 })
+pub fn Floor.width_on(self, side: Side, opening: Opening) -> Int {
+  if side.is_end or opening.wall != side.wall { return 0 }
+  wall = @walls.first_where(each => each.id == side.wall) else panic("a side has a wall")
+  (from, to) = (@spot_on(wall, wall.stroke.from), @spot_on(wall, wall.stroke.to))
+  offsets = [side.stretch.low, side.stretch.high].map(((x, y)) => {
+    offset = (x - from.0) * (to.0 - from.0).sign() + (y - from.1) * (to.1 - from.1).sign()
+    offset.clamp(opening.offset, opening.offset + opening.width)
+  })
+
+  (offsets[0] - offsets[1]).abs()
+}
+
+pub fn Floor.finishes(self, side: Side) -> List<Share> {
+  length = side.stretch.length()
+  holes = @openings.sum(each => @width_on(side, each) * each.height)
+  gaps = @openings.sum(each => if each.sill == 0 { @width_on(side, each) } else { 0 })
   [
-    Share { of: "finish_area", size: @solid_area(wall, edge) },
-    Share { of: "baseboard", size: 1000 * (@length_of(wall, edge) - gaps) },
+    Share { of: "finish_area", size: length * @height - holes },
+    Share { of: "baseboard", size: 1000 * (length - gaps) },
   ]
 }
 
@@ -168,19 +220,12 @@ pub fn Floor.recipe_of_room(self, room: Space) -> Text? {
 pub fn Floor.recipe_of_wall(self, wall: Wall) -> Text? { wall.recipe else @wall_recipe }
 
 pub fn Floor.room_shares(self, room: Space) -> List<Share> {
-  var shares = room.squares.keys().map(((x, y)) => Share {
+  var shares = room.clear.tiles.map(tile => Share {
     of: "floor_area",
-    size: (@xs[x + 1] - @xs[x]) * (@ys[y + 1] - @ys[y]),
+    size: (tile.high.0 - tile.low.0) * (tile.high.1 - tile.low.1),
   })
 
-  for wall in @walls {
-    for edge in wall.stroke.edges() {
-      for square in edge.squares() {
-        if room.squares.has(square) { shares.append(@finishes(wall, edge)) }
-      }
-    }
-  }
-
+  for side in room.clear.sides { shares.append(@finishes(side)) }
   shares.map(share => Share { ..share, recipe: @recipe_of_room(room) })
 }
 

@@ -62,12 +62,16 @@ fn strokes_of(shape: Shape) -> List<Stroke> {
 
 // Returns each room's squares, with the rooms in the order of their first squares.
 pub fn rooms_of(walls: [Stroke]) -> List<Set<Square>> {
-  edges = Set.of(walls.flat_map(wall => wall.edges()))
-  var painted = flood((-1, -1), edges), rooms = List<Set<Square>>()
-  for x in 0..grid_size {
-    for y in 0..grid_size {
+  enclosed_by(Set.of(walls.flat_map(wall => wall.edges())), grid_size)
+}
+
+// The same, for a grid of any size.
+pub fn enclosed_by(edges: Set<Edge>, size: Int) -> List<Set<Square>> {
+  var painted = flood((-1, -1), edges, size), rooms = List<Set<Square>>()
+  for x in 0..size {
+    for y in 0..size {
       if painted.has((x, y)) { continue }
-      room = flood((x, y), edges)
+      room = flood((x, y), edges, size)
       painted.add_all(room)
       rooms.push(room)
     }
@@ -76,10 +80,10 @@ pub fn rooms_of(walls: [Stroke]) -> List<Set<Square>> {
   rooms
 }
 
-fn flood(start: Square, walls: Set<Edge>) -> Set<Square> {
+fn flood(start: Square, walls: Set<Edge>, size: Int) -> Set<Square> {
   var patch = Set<Square>(), waiting: List<Square> = [start]
   while waiting.pop() is some((x, y)) {
-    if not (-1 <= x <= grid_size and -1 <= y <= grid_size) or not patch.add((x, y)) { continue }
+    if not (-1 <= x <= size and -1 <= y <= size) or not patch.add((x, y)) { continue }
     for edge in [
       Edge { is_vertical: true, line: x, along: y },
       Edge { is_vertical: true, line: x + 1, along: y },

@@ -1,7 +1,8 @@
 // The lines that the server should send about a building of the model, apart from their handles.
 import json
+import ./body_model { Patch, Side, Spot }
 import ./building_model {
-  Building, Catalog, Floor, LooseEnd, Share, Space, Spot, Wall, parts_in_a_millionth, room_measures,
+  Building, Catalog, Floor, LooseEnd, Share, Space, Wall, parts_in_a_millionth, room_measures,
   wall_measures,
 }
 import ./grid_model { Edge }
@@ -43,8 +44,7 @@ fn with_materials(take line: json.Writer, catalog: Catalog, shares: [Share]) -> 
 // ## Spaces
 
 fn with_room(take line: json.Writer, catalog: Catalog, floor: Floor, room: Space) -> json.Writer {
-  (x, y) = room.squares.keys().sorted()[0]
-  corner = (floor.xs[x], floor.ys[y])
+  corner = room.clear.tiles[0].low
   named =
     line.put("room", room.number).put("label", copy room.labels.first()?.id).put("corner", corner)
   shares = floor.room_shares(room)
@@ -76,7 +76,9 @@ fn with_loose_ends(take line: json.Writer, ends: [LooseEnd], near: Spot) -> json
 // NOTES.md says which wall is named where several meet.
 fn wall_at(floor: Floor, spot: Spot) -> Text? {
   walls = floor.walls_at(spot)
-  copy walls.max_by(wall => (not wall.stroke.is_vertical, floor.ends_of(wall)[0]))?.id
+  copy walls.max_by(
+    wall => (not wall.stroke.is_vertical, wall.stroke.line, floor.ends_of(wall)[0])
+  )?.id
 }
 
 pub fn pointing(building: Building, floor: Floor, at: Spot) -> Text {
@@ -86,7 +88,7 @@ pub fn pointing(building: Building, floor: Floor, at: Spot) -> Text {
   }
 
   spaces = floor.spaces()
-  space = spaces[building_model.space_of(spaces, floor.square_at(at))]
+  space = spaces[building_model.space_of(spaces, at)]
   if space.is_measured() {
     with_room(line.text("found", "room"), building.catalog, floor, space).finish()
   } else {
@@ -107,7 +109,7 @@ fn unclosed_lines(floor: Floor, spaces: [Space]) -> List<Text> {
 
   for label in floor.labels {
     line = on_floor("unclosed", floor).text("label", label.id).put("at", label.at)
-    space = spaces[building_model.space_of(spaces, floor.square_at(label.at))]
+    space = spaces[building_model.space_of(spaces, label.at)]
     if wall_at(floor, label.at) is some(wall) {
       lines.push(line.text("reason", "label_on_wall").text("wall", wall).finish())
     } else if space.number == 0 or space.labels.size >= 2 {
@@ -155,30 +157,18 @@ fn openings_in(floor: Floor, wall: Wall, edges: [Edge]) -> List<Text> {
   within.map(each => copy each.id).sorted()
 }
 
-// `side` is a position in `Edge.squares`.
-fn side_line(floor: Floor, room: Space, wall: Wall, piece: [Edge], side: Size) -> Text {
-  facing = if wall.stroke.is_vertical { ["west", "east"][side] } else { ["south", "north"][side] }
-  low = floor.spot_on(wall, piece[0].along)
-  high = floor.spot_on(wall, piece[0].along + piece.size)
-  (from, to) = if facing is "west" | "north" { (low, high) } else { (high, low) }
-  named =
-    on_floor("side", floor).put("room", room.number).text("wall", wall.id).text("facing", facing)
-  placed = named.put("from", from).put("to", to).put("openings", openings_in(floor, wall, piece))
-  shares = piece.flat_map(edge => floor.finishes(wall, edge))
-  with_measures(placed, shares, ["finish_area", "baseboard"]).finish()
-}
-
-fn side_lines(floor: Floor, room: Space) -> List<Text> {
-  var lines = List<Text>()
-  for wall in floor.walls {
-    for piece in floor.pieces_of(wall) {
-      for side, square in piece[0].squares() {
-        if room.squares.has(square) { lines.push(side_line(floor, room, wall, piece, side)) }
-      }
-    }
-  }
-
-  lines
+fn side_line(floor: Floor, room: Space, side: Side) -> Text {
+  Patch { low, high } = side.stretch
+  (from, to) = if side.facing is "west" | "north" { (low, high) } else { (high, low) }
+  openings = floor.openings.filter(each => floor.width_on(side, each) > 0)
+  placed = on_floor("side", floor)
+    .put("room", room.number)
+    .text("wall", side.wall)
+    .text("facing", side.facing)
+    .put("from", from)
+    .put("to", to)
+    .put("openings", openings.map(each => copy each.id).sorted())
+  with_measures(placed, floor.finishes(side), ["finish_area", "baseboard"]).finish()
 }
 
 fn wall_line(catalog: Catalog, floor: Floor, wall: Wall) -> Text {
@@ -188,7 +178,7 @@ fn wall_line(catalog: Catalog, floor: Floor, wall: Wall) -> Text {
     .text("wall", wall.id)
     .put("from", ends[0])
     .put("to", ends[1])
-    .put("thickness", 0)
+    .put("thickness", floor.thickness_of(wall))
     .put("openings", openings_in(floor, wall, wall.stroke.edges()))
     .put("recipe", floor.recipe_of_wall(wall))
   with_materials(with_measures(placed, shares, wall_measures), catalog, shares).finish()
@@ -208,7 +198,7 @@ pub fn behind(building: Building, total: Total, material: Text?) -> List<Text> {
     for room in floor.spaces().filter(room => total.room is none or total.room == room.number) {
       if room.is_measured() and is_traced(catalog, floor.recipe_of_room(room), material) {
         lines.push(with_room(on_floor("room", floor), catalog, floor, room).finish())
-        lines.append(side_lines(floor, room))
+        lines.append(room.clear.sides.map(side => side_line(floor, room, side)))
       }
     }
 

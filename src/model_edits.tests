@@ -1,5 +1,6 @@
 // Edits of a building, as the model makes them and as they're sent to the server.
 import json
+import ./body_model { Body }
 import ./building_model {
   Building, Catalog, Floor, Label, Material, Opening, Recipe, Wall, room_measures, wall_measures,
 }
@@ -48,7 +49,14 @@ pub fn put(edit floor: Floor, item: Item) {
 
 pub fn can_be_built(floor: Floor) -> Bool {
   edges = floor.walls.flat_map(wall => wall.stroke.edges())
-  Set.of(edges).size == edges.size and floor.openings.all(opening => has_room_for(floor, opening))
+  bodies = floor.bodies()
+  Set.of(edges).size == edges.size
+    and not bodies.any(a => bodies.any(b => are_one_wall(a, b)))
+    and floor.openings.all(opening => has_room_for(floor, opening))
+}
+
+fn are_one_wall(a: Body, b: Body) -> Bool {
+  body_model.was_drawn_along(a.line, b.line) and a.whole.touches(b.whole) and a.wall != b.wall
 }
 
 fn has_room_for(floor: Floor, opening: Opening) -> Bool {
@@ -105,9 +113,13 @@ pub fn after(building: Building, change: Edit) -> Building {
 
 // ## As requests
 
+fn with_any(take members: json.Writer, name: Str, value: Int?) -> json.Writer {
+  if value is some(given) { members.put(name, given) } else { members }
+}
+
 fn item_json(floor: Floor, item: Item) -> Text {
   match item {
-    :wall(wall) => json.object()
+    :wall(wall) => with_any(json.object(), "thickness", wall.thickness)
       .text("type", "wall")
       .text("id", wall.id)
       .put("from", floor.spot_on(wall, wall.stroke.from))
@@ -163,9 +175,8 @@ pub fn send(building: Building, change: Edit) -> List<Text> {
     :set_floor(floor) => {
       recipes =
         about(floor).put("room_recipe", floor.room_recipe).put("wall_recipe", floor.wall_recipe)
-      var settings = recipes.put("height", floor.height)
-      if floor.min_passage is some(width) { settings = settings.put("min_passage", width) }
-      ask("set_floor", settings)
+      settings = with_any(recipes.put("height", floor.height), "min_passage", floor.min_passage)
+      ask("set_floor", with_any(settings, "wall_thickness", floor.wall_thickness))
     }
     :set_recipes(Catalog { materials, recipes }) => {
       listed = json.object().raw_list("materials", materials.map(material_json))

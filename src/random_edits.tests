@@ -1,8 +1,9 @@
 // Draws and edits random buildings. Generated values would seldom make an opening fit or a label
 // land on a wall, so these are chosen from what's already drawn.
 import random { Rng }
+import ./body_model { Spot }
 import ./building_model {
-  Building, Catalog, Floor, Label, Material, Opening, Recipe, Spot, Use, Wall, room_measures,
+  Building, Catalog, Floor, Label, Material, Opening, Recipe, Use, Wall, room_measures,
   wall_measures,
 }
 import ./grid_model { Shape, Stroke, grid_size }
@@ -75,6 +76,7 @@ fn empty_floor(edit rng: Rng, name: Str) -> Floor {
     room_recipe: maybe_one_of(edit rng, room_recipes),
     wall_recipe: maybe_one_of(edit rng, wall_recipes),
     min_passage: passage(edit rng),
+    wall_thickness: none,
     xs: grid_lines(edit rng),
     ys: grid_lines(edit rng),
   }
@@ -130,7 +132,13 @@ fn label(edit rng: Rng, floor: Floor, id: Str) -> Item {
 fn drawing(edit rng: Rng, empty: Floor) -> List<Item> {
   var floor = copy empty, items = List<Item>()
   for at, each in grid_model.walls_of(List.filled_by(rng.between(1, 7), _ => shape(edit rng))) {
-    wall = Wall { id: "wall {at}", stroke: each, recipe: maybe_one_of(edit rng, wall_recipes) }
+    wall = Wall {
+      id: "wall {at}",
+      stroke: each,
+      recipe: maybe_one_of(edit rng, wall_recipes),
+      thickness: none,
+    }
+
     add_if_it_fits(edit floor, edit items, :wall(wall))
   }
 
@@ -175,7 +183,12 @@ fn any_item(edit rng: Rng, floor: Floor) -> Item {
   drawn = stroke(edit rng)
   match rng.below(3) {
     0 if drawn.from != drawn.to => {
-      :wall(Wall { id, stroke: drawn, recipe: maybe_one_of(edit rng, wall_recipes + ["wet"]) })
+      :wall(Wall {
+        id,
+        stroke: drawn,
+        recipe: maybe_one_of(edit rng, wall_recipes + ["wet"]),
+        thickness: none,
+      })
     }
     1 if not floor.walls.is_empty() => opening(edit rng, floor, id)
     else => label(edit rng, floor, id)
