@@ -54,13 +54,29 @@ pub fn material_to_trace(edit rng: Rng) -> Text? { maybe_one_of(edit rng, materi
 
 // ## Floors
 
-fn grid_lines(edit rng: Rng) -> List<Int> {
+// On a cramped floor, bodies often cover several lines of the grid, and their faces often line up.
+fn grid_lines(edit rng: Rng, is_cramped: Bool) -> List<Int> {
   var lines: List<Int> = [one_of(edit rng, [0, -4321, -9_999_700, 9_969_700])]
   for at in 0..grid_size {
-    lines.push(lines[at] + if rng.chance(0.3) { 1200 } else { between(edit rng, 1, 5000) })
+    roomy = if rng.chance(0.3) { 1200 } else { between(edit rng, 1, 5000) }
+    lines.push(lines[at] + if is_cramped { one_of(edit rng, [1, 1, 2, 3, 5, 9]) } else { roomy })
   }
 
   lines
+}
+
+// It often brings a face to the next line of the grid, or to the face of a wall there, or nearly.
+fn thickness(edit rng: Rng, floor: Floor) -> Int {
+  if rng.chance(0.2) { return 0 }
+  lines = one_of(edit rng, [floor.xs, floor.ys])
+  at = rng.below(grid_size)
+  wanted = (lines[at + 1] - lines[at]) * rng.between(1, 2) + one_of(edit rng, [-1, 0, 0, 1])
+  if wanted <= 2000 { wanted } else { between(edit rng, 1, 2000) }
+}
+
+// A floor with no default is left to walls that have no thickness.
+fn own_thickness(edit rng: Rng, floor: Floor) -> Int? {
+  if floor.wall_thickness is none or rng.chance(0.3) { none } else { thickness(edit rng, floor) }
 }
 
 // Lines of the grid are often 1 mm or 1,200 mm apart, so it's often just that or just more.
@@ -70,15 +86,23 @@ fn passage(edit rng: Rng) -> Int? {
 }
 
 fn empty_floor(edit rng: Rng, name: Str) -> Floor {
-  Floor {
+  is_thick = rng.chance(0.6)
+  is_cramped = is_thick and rng.chance(0.6)
+  floor = Floor {
     name,
     height: between(edit rng, 2000, 4000),
     room_recipe: maybe_one_of(edit rng, room_recipes),
     wall_recipe: maybe_one_of(edit rng, wall_recipes),
     min_passage: passage(edit rng),
     wall_thickness: none,
-    xs: grid_lines(edit rng),
-    ys: grid_lines(edit rng),
+    xs: grid_lines(edit rng, is_cramped),
+    ys: grid_lines(edit rng, is_cramped),
+  }
+
+  if is_thick {
+    Floor { ..floor, wall_thickness: thickness(edit rng, floor) }
+  } else {
+    floor
   }
 }
 
@@ -99,8 +123,23 @@ fn shape(edit rng: Rng) -> Shape {
   :box(grid_line(edit rng), grid_line(edit rng), grid_line(edit rng), grid_line(edit rng))
 }
 
-// Returns a point that's on a line of the grid, or close to one.
+// A box of short walls, whose bodies often touch where their lines don't.
+fn clutter(edit rng: Rng) -> List<Shape> {
+  [Shape.box(0, 0, grid_size, grid_size)] + List.filled_by(12, _ => {
+    from = rng.below(grid_size)
+    Shape.stroke(Stroke { ..stroke(edit rng), from, to: from + 1 })
+  })
+}
+
+// Returns a point that's on a line of the grid or at a body's corner, or close to one.
 pub fn spot(edit rng: Rng, floor: Floor) -> Spot {
+  if floor.wall_thickness is not none and not floor.walls.is_empty() and rng.chance(0.6) {
+    whole = floor.body_of(one_of(edit rng, floor.walls)).whole
+    x = one_of(edit rng, [whole.low.0, whole.high.0]) + rng.between(-1, 1)
+    y = one_of(edit rng, [whole.low.1, whole.high.1]) + rng.between(-1, 1)
+    if max(x.abs(), y.abs()) <= 10_000_000 { return (x, y) }
+  }
+
   nudges = [-300, -1, 0, 1, 300]
   (
     one_of(edit rng, floor.xs) + one_of(edit rng, nudges),
@@ -125,18 +164,27 @@ fn opening(edit rng: Rng, floor: Floor, id: Str) -> Item {
 }
 
 fn label(edit rng: Rng, floor: Floor, id: Str) -> Item {
-  :label(Label { id, at: spot(edit rng, floor), recipe: maybe_one_of(edit rng, room_recipes) })
+  (x, y) = (rng.below(grid_size), rng.below(grid_size))
+  middle = ((floor.xs[x] + floor.xs[x + 1]) / 2, (floor.ys[y] + floor.ys[y + 1]) / 2)
+  at = if rng.chance(0.3) { middle } else { spot(edit rng, floor) }
+  :label(Label { id, at, recipe: maybe_one_of(edit rng, room_recipes) })
 }
 
 // Returns items that can all be drawn on an empty floor.
 fn drawing(edit rng: Rng, empty: Floor) -> List<Item> {
   var floor = copy empty, items = List<Item>()
-  for at, each in grid_model.walls_of(List.filled_by(rng.between(1, 7), _ => shape(edit rng))) {
+  shapes = if floor.wall_thickness is not none and rng.chance(0.4) {
+    clutter(edit rng)
+  } else {
+    List.filled_by(rng.between(1, 7), _ => shape(edit rng))
+  }
+
+  for at, each in grid_model.walls_of(shapes) {
     wall = Wall {
       id: "wall {at}",
       stroke: each,
       recipe: maybe_one_of(edit rng, wall_recipes),
-      thickness: none,
+      thickness: own_thickness(edit rng, floor),
     }
 
     add_if_it_fits(edit floor, edit items, :wall(wall))
@@ -187,7 +235,7 @@ fn any_item(edit rng: Rng, floor: Floor) -> Item {
         id,
         stroke: drawn,
         recipe: maybe_one_of(edit rng, wall_recipes + ["wet"]),
-        thickness: none,
+        thickness: own_thickness(edit rng, floor),
       })
     }
     1 if not floor.walls.is_empty() => opening(edit rng, floor, id)
@@ -210,12 +258,16 @@ fn dragged(edit rng: Rng, wall: Wall) -> Item {
 fn redrawing(edit rng: Rng, floor: Floor) -> Redrawing {
   ids = model_edits.ids_on(floor)
   remove = rng.sample(ids, min(ids.size, one_of(edit rng, [0, 0, 1, 2])))
-  match rng.below(8) {
+  match rng.below(9) {
     0 => Redrawing {
       clear: true,
       put: drawing(edit rng, Floor { ..floor, walls: [], openings: [], labels: [] }),
     }
     1 => Redrawing { remove }
+    8 if not floor.walls.is_empty() => {
+      wall = one_of(edit rng, floor.walls)
+      Redrawing { put: [:wall(Wall { ..wall, thickness: thickness(edit rng, floor) })] }
+    }
     2..=4 if not floor.walls.is_empty() => Redrawing {
       put: [dragged(edit rng, one_of(edit rng, floor.walls))],
     }
@@ -234,9 +286,17 @@ pub fn next(edit rng: Rng, building: Building) -> Edit {
   match rng.below(12) {
     0 => :remove_floor(at)
     1 | 2 => {
-      Floor { height, room_recipe, wall_recipe, min_passage, .. } =
+      Floor { height, room_recipe, wall_recipe, min_passage, wall_thickness, .. } =
         empty_floor(edit rng, floor.name)
-      :set_floor(Floor { ..floor, height, room_recipe, wall_recipe, min_passage })
+      suited: Int? = if wall_thickness is none { none } else { thickness(edit rng, floor) }
+      :set_floor(Floor {
+        ..floor,
+        height,
+        room_recipe,
+        wall_recipe,
+        min_passage,
+        wall_thickness: suited,
+      })
     }
     3 | 4 => {
       var other = catalog(edit rng)
@@ -293,12 +353,47 @@ fn hard_cases_in(floor: Floor) -> List<(Text, Bool)> {
   ]
 }
 
+fn hard_bodies_in(floor: Floor) -> List<(Text, Bool)> {
+  bodies = floor.bodies()
+  spaces = floor.spaces()
+  sides = spaces.filter(space => space.is_measured()).flat_map(room => copy room.clear.sides)
+  thin = floor.walls.filter(wall => floor.thickness_of(wall) == 0).map(wall => copy wall.id)
+  runs_on = sides.any(side => bodies.any(body => {
+    body.wall == side.wall and not side.is_end and side.stretch.length() > body.line.length()
+  }))
+
+  [
+    ("only walls with no thickness", thin.size == bodies.size and not sides.is_empty()),
+    (
+      "walls with and without one",
+      thin.size < bodies.size and sides.any(side => thin.has(side.wall)),
+    ),
+    ("an exposed end", sides.any(side => side.is_end)),
+    ("a face that's longer than its wall", runs_on),
+    ("a thick wall's gap", spaces.any(space => space.gaps().any(end => not thin.has(end.wall)))),
+    (
+      "bodies that touch, though their lines don't",
+      bodies.any(a => bodies.any(b => a.whole.touches(b.whole) and not a.line.touches(b.line))),
+    ),
+    (
+      "thick bodies that touch at one corner",
+      bodies.any(
+        a => bodies.any(
+          b => a.whole.high == b.whole.low and not thin.has(a.wall) and not thin.has(b.wall)
+        )
+      ),
+    ),
+  ]
+}
+
 test "the random buildings have each of the hard cases" {
   var times = Map<Text, Int>()
   for seed in 0..100 {
     var rng = random.new(seed), building = Building {}
     for change in new_building(edit rng) { building = model_edits.after(building, change) }
-    for (name, is_there) in building.floors.flat_map(hard_cases_in) {
+    for (name, is_there) in building.floors.flat_map(
+      floor => hard_cases_in(floor) + hard_bodies_in(floor)
+    ) {
       times.get_or_insert(name, 0) += Int(is_there)
     }
   }
