@@ -1,6 +1,10 @@
+import random
+import ./body_model { Patch, Spot }
+import ./drawing { Item }
 import ./geometry { Span }
 import ./grid_model { Shape, Square, Stroke, grid_size }
 import ./refusal { Refusal }
+import ./sketches
 
 // Each square is 2 mm wide, so that it has a middle, and the origin is inside the grid.
 fn to_mm(line: Int) -> Int { 2 * line - 4 }
@@ -92,4 +96,117 @@ test "walls that cross too often are refused" {
   span = Span { start: 0, end: 300 }
   runs = List.filled_by(600, i => Run { is_vertical: i >= 300, line: i % 300, span })
   expect Layout(runs) fails Refusal { code: :over_limit, .. }
+}
+
+// ## Thick walls
+
+fn spot_of(point: Point) -> Spot { (point.x, point.y) }
+
+fn patch_of(area: Rectangle) -> Patch {
+  Patch { low: (area.west, area.south), high: (area.east, area.north) }
+}
+
+fn side_as_modeled(layout: Layout, side: Side) -> body_model.Side {
+  Segment { wall, run, face, .. } = layout.segments[side.segment]
+  facing = layout.facing(side).name
+  body_model.Side {
+    wall: "{wall}",
+    is_end: face is not :side,
+    facing,
+    stretch: patch_of(run.bounds()),
+  }
+}
+
+// The space of the square millimeter that's northeast of a point.
+fn space_among(rooms: [body_model.Room], x: Int, y: Int) -> Space {
+  square = Patch { low: (x, y), high: (x + 1, y + 1) }
+  :room(
+    rooms.find_where(room => room.tiles.any(tile => tile.contains(square))) else return :outside
+  )
+}
+
+const site_size = 16
+
+fn check_bodies(items: [Item]) -> Layout {
+  all = bodies.of(sketches.walls_of(items))
+  layout = Layout.of_bodies(all)
+  modeled = all.map(body => {
+    body_model.Body {
+      wall: "{body.wall}",
+      line: patch_of(body.run.bounds()),
+      whole: patch_of(body.bounds()),
+    }
+  })
+
+  rooms = body_model.rooms_between(modeled)
+  expect layout.rooms.map(room => spot_of(room.corner)) == rooms.map(room => room.tiles[0].low)
+  for at, room in layout.rooms {
+    expect room.area
+      == rooms[at].tiles.sum(tile => (tile.high.0 - tile.low.0) * (tile.high.1 - tile.low.1))
+    expect Set.of(room.sides.map(side => side_as_modeled(layout, side))) == Set.of(rooms[at].sides)
+    expect room.sides.size == rooms[at].sides.size
+  }
+
+  var loose_ends = List<LooseEnd>()
+  for x in -4..=site_size + 4 {
+    for y in -4..=site_size + 4 {
+      match layout.locate(Point { x, y }) {
+        :on_wall(wall) => expect modeled[wall].whole.has((x, y))
+        :within(space) => {
+          expect space == space_among(rooms, x, y)
+            and not modeled.any(body => body.whole.has((x, y)))
+        }
+      }
+    }
+  }
+
+  for wall, body in modeled {
+    for ((x, y), back) in [(body.line.low, 1), (body.line.high, 0)] {
+      if modeled.count(each => each.whole.touches(body.end_at((x, y)))) > 1 { continue }
+      loose_ends.push(LooseEnd {
+        wall,
+        at: Point { x, y },
+        space: space_among(rooms, x - back, y - back),
+      })
+    }
+  }
+
+  expect layout.loose_ends.sorted_by(end => end.at) == loose_ends.sorted_by(end => end.at)
+  layout
+}
+
+test "among crowded bodies, rooms, sides, points and loose ends are those that flooding finds" (
+  seed: u64,
+) {
+  var rng = random.new(seed), items = List<Item>()
+  (longest, thickest) = (rng.between(2, site_size), rng.below(8))
+  for id in 0..rng.between(1, 60) {
+    length = rng.between(1, longest)
+    (line, from) = (rng.between(0, site_size), rng.between(0, site_size - length))
+    thickness = rng.between(0, thickest)
+    items.push(
+      if rng.chance(0.5) {
+        sketches.wall("{id}", line, from, line, from + length, thickness)
+      } else {
+        sketches.wall("{id}", from, line, from + length, line, thickness)
+      }
+    )
+
+    _ = bodies.of(sketches.walls_of(items)) catch _ { _ = items.pop() }  // It was drawn twice.
+  }
+
+  _ = check_bodies(items)
+}
+
+test "bodies that touch only at their corners enclose a room" {
+  three: List<Item> = [
+    sketches.wall("south", 2, 1, 8, 1, 2),
+    sketches.wall("north", 2, 9, 8, 9, 2),
+    sketches.wall("west", 1, 2, 1, 8, 2),
+  ]
+  closed = check_bodies(three + [sketches.wall("east", 9, 2, 9, 8, 2)])
+  expect closed.rooms.map(room => room.area) == [36] and closed.loose_ends == []
+
+  open = check_bodies(three + [sketches.wall("east", 9, 2, 9, 7, 2)])
+  expect open.rooms == [] and open.loose_ends.size == 2
 }
