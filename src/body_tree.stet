@@ -5,7 +5,7 @@
 // long and short ones are crowded together.
 import sorted
 import ./bodies { Body }
-import ./geometry { Rectangle }
+import ./geometry { Point, Rectangle }
 
 type Contents = one(Body) | halves(BodyTree, BodyTree)
 
@@ -86,5 +86,16 @@ fn BodyTree.gather(self, area: Rectangle, edit found: List<Body>) {
       low.gather(area, edit found)
       high.gather(area, edit found)
     }
+  }
+}
+
+// Looks west from a hair north of the point, and returns the x of the first east face that it comes
+// to. If there's none nearer than `limit`, it returns that.
+pub fn BodyTree.face_west_of(self, point: Point, limit: Int = Int.min_value()) -> Int {
+  Rectangle { west, south, east, north } = @bounds
+  if west >= point.x or east <= limit or not south <= point.y < north { return limit }
+  match @contents {
+    :one(_) => if east < point.x { east } else { limit }
+    :halves(low, high) => low.face_west_of(point, high.face_west_of(point, limit))
   }
 }

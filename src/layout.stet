@@ -135,7 +135,8 @@ pub fn Layout.of_bodies(all: [Body]) -> Layout {
   claim result.has_every_side() and result.has_closed_rooms()
 
   tree = BodyTree(all)
-  Layout.around(faces.exposed(all, tree), tree)
+  pieces = faces.exposed(all, tree)
+  Layout.around(pieces, tree)
 }
 
 fn Layout.around(take pieces: List<Segment>, take tree: BodyTree?) -> Layout {
@@ -316,7 +317,9 @@ fn Layout.segment_at(self, is_vertical: Bool, line: Int, along: Int) -> Segment?
 // Looks west for the nearest wall. It looks from a hair north of the point, so that it can't graze
 // a corner or run along a wall.
 fn Layout.space_west_of(self, point: Point) -> Space {
-  west = @segments.partition_point(each => not each.run.is_vertical or each.run.line < point.x)
+  // Bodies can have far more faces than the limit on pieces, so the tree says where to begin.
+  line = if @bodies is some(tree) { tree.face_west_of(point) } else { point.x - 1 }
+  west = @segments.partition_point(each => each.run.order() <= (true, line, point.y))
   for segment in reverse 0..west {
     run = @segments[segment].run
     if not run.is_vertical { break }
