@@ -91,7 +91,8 @@ fn joined(sides: [Side], face_ends: Set<(Spot, Bool)>) -> List<Side> {
 }
 
 pub fn rooms_between(bodies: [Body]) -> List<Room> {
-  corners = bodies.flat_map(body => [body.whole.low, body.whole.high])
+  corners =
+    bodies.flat_map(body => [body.whole.low, body.whole.high, body.line.low, body.line.high])
   xs = Set.of(corners.map(spot => spot.0)).keys().sorted()
   ys = Set.of(corners.map(spot => spot.1)).keys().sorted()
   var solid = Set<(Int, Int)>(), edges = Map<Edge, Patch>()

@@ -84,7 +84,7 @@ fn loss_to(other: Body, body: Body, edge: Run, exposure: Exposure) -> Band? {
     (true, true) => loss_in_a_row(other, body)
     (true, false) => along
     (false, true) => none
-    (false, false) => if other.wall < body.wall { along } else { none }
+    (false, false) => if other.wall < body.wall and along.low < along.high { along } else { none }
   }
 }
 

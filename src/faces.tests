@@ -66,3 +66,11 @@ test "an end that's touched at one corner isn't loose" {
   expect faces_at(50, [first, wall("q", 11, 50, 11, 90, 10)])
     == ["p loose_end high -5 5", "q loose_end low 6 16"]
 }
+
+test "an end isn't cut by a wall with no thickness that only comes up to it from inside" {
+  expect faces_at(10, [
+    wall("a", 49, 0, 100, 0, 20),
+    wall("p", 50, -70, 50, 0, 20),
+    wall("buried", 45, 5, 45, 10, 0),
+  ]) == ["p end high 40 49", "a side high 49 100"]
+}

@@ -210,3 +210,17 @@ test "bodies that touch only at their corners enclose a room" {
   open = check_bodies(three + [sketches.wall("east", 9, 2, 9, 7, 2)])
   expect open.rooms == [] and open.loose_ends.size == 2
 }
+
+test "a face passes from one wall to the next where they're drawn to meet" {
+  layout = check_bodies([
+    sketches.wall("first", 0, 6, 6, 6, 0),
+    sketches.wall("second", 6, 6, 12, 6, 0),
+    sketches.wall("behind", 6, 1, 6, 6, 2),
+    sketches.wall("west", 0, 6, 0, 9, 0),
+    sketches.wall("east", 12, 6, 12, 9, 0),
+    sketches.wall("north", 0, 9, 12, 9, 0),
+  ])
+  expect layout.rooms[0].sides[..4].map(
+    side => (layout.segments[side.segment].wall, layout.end_of(side).x)
+  ) == [(0, 5), (0, 6), (1, 7), (1, 12)]
+}
