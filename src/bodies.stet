@@ -71,9 +71,14 @@ spec fn Body.is_of(self, wall: Wall, all_walls: [Wall]) -> Bool {
       or any other in all_walls { ends_on(run, other.run) and @along.high == high_face(other) })
 }
 
+pub spec fn are_numbered(all: [Body]) -> Bool {
+  every at, body in all { body.wall == at }
+}
+
 pub spec fn are_bodies_of(all: [Body], all_walls: [Wall]) -> Bool {
   all.size == all_walls.size
-    and every at, body in all { body.wall == at and body.is_of(all_walls[at], all_walls) }
+    and are_numbered(all)
+    and every at, body in all { body.is_of(all_walls[at], all_walls) }
 }
 
 // They're parallel, and their bodies overlap or touch along a stretch that both were drawn on.

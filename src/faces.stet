@@ -1,19 +1,55 @@
 // Finds the stretches of the bodies' faces that aren't hidden, and the wall that each belongs to.
+part face_rules
+
 import ./bodies { Body }
 import ./body_tree { BodyTree }
-import ./geometry { Band, Run, Span }
+import ./geometry { Band, Millimeter, Run, Span }
 import ./segments { Exposure, Face, Segment }
 
 // The segments are sorted by `Run.order`, and meet only at their ends.
 pub fn exposed(all: [Body], tree: BodyTree) -> List<Segment> {
+  proved require bodies.are_numbered(all) and every body: Body { tree.has(body) == all.has(body) }
+
+  claim are_faces_of(result, all)
+
   var found = List<Segment>()
-  for body in all { add_faces(edit found, body, tree.meeting(body.bounds())) }
+  for at, body in all {
+    invariant every segment in found {
+      segment.wall < all.size and is_face_of(segment, all[segment.wall], all)
+    }
+
+    invariant every piece: Millimeter {
+      times_in(found, piece) == all[..at].count(each => shows(each, piece, all))
+    }
+
+    neighbors = tree.meeting(body.bounds())
+    proof neighbors_are_enough(body, neighbors, all)
+    add_faces(edit found, body, neighbors)
+  }
+
+  prove every piece: Millimeter {
+    times_in(found, piece)
+      == Int(exposure_at(piece, all) is not none and any body in all { has_face_at(body, piece) })
+  } by {
+    has_one_owner(piece, all)
+  }
+
   found.sort_by(segment => segment.run.order())
   found
 }
 
 // `neighbors` has every body that touches this one, and this one too.
 fn add_faces(edit found: List<Segment>, body: Body, neighbors: [Body]) {
+  proved require neighbors.has(body)
+
+  claim every piece: Millimeter {
+    times_in(found, piece) == times_in(old found, piece) + Int(shows(body, piece, neighbors))
+  }
+
+  claim every segment in found {
+    (old found).has(segment) or is_face_of(segment, body, neighbors)
+  }
+
   Body { run, along, across, .. } = body
   side = Run { is_vertical: run.is_vertical, line: across.low, span: along.span() }
   if across.low == across.high { return add_line(edit found, body, side, neighbors) }
@@ -32,12 +68,34 @@ fn add_face(
   exposure: Exposure,
   neighbors: [Body],
 ) {
+  proved require neighbors.has(body) and is_outer_edge(edge, exposure, body)
+
+  claim every piece: Millimeter {
+    times_in(found, piece)
+      == times_in(old found, piece) + Int(edge.includes(piece) and shows(body, piece, neighbors))
+  }
+
+  claim every segment in found {
+    (old found).has(segment) or is_face_of(segment, body, neighbors)
+  }
+
   whole = Segment { wall: body.wall, run: edge, face: face_of(body, edge, neighbors), exposure }
   add_parts(edit found, whole, edge.span.without(losses(body, edge, exposure, neighbors)))
 }
 
 // A wall with no thickness may be exposed on both sides, and then one segment stands for both.
 fn add_line(edit found: List<Segment>, body: Body, edge: Run, neighbors: [Body]) {
+  proved require is_edge(edge, body) and edge.is_vertical == body.run.is_vertical
+
+  claim every piece: Millimeter {
+    times_in(found, piece)
+      == times_in(old found, piece) + Int(edge.includes(piece) and shows(body, piece, neighbors))
+  }
+
+  claim every segment in found {
+    (old found).has(segment) or is_face_of(segment, body, neighbors)
+  }
+
   both = edge.span.without(losses(body, edge, :both, neighbors))
   done = both.map(span => span.band())
   only_low = edge.span.without(losses(body, edge, :low, neighbors) + done)
@@ -49,6 +107,22 @@ fn add_line(edit found: List<Segment>, body: Body, edge: Run, neighbors: [Body])
 }
 
 fn add_parts(edit found: List<Segment>, whole: Segment, spans: [Span]) {
+  claim every piece: Millimeter {
+    times_in(found, piece)
+      == times_in(old found, piece)
+        + if whole.run.is_vertical == piece.is_vertical and whole.run.line == piece.line {
+          spans.count(span => span.includes(piece.start))
+        } else {
+          0
+        }
+  }
+
+  claim every segment in found {
+    (old found).has(segment)
+      or (spans.has(segment.run.span)
+        and segment == Segment { ..whole, run: Run { ..whole.run, span: segment.run.span } })
+  }
+
   for span in spans {
     found.push(Segment { ..whole, run: Run { ..whole.run, span } })
   }
@@ -63,10 +137,23 @@ fn face_of(body: Body, edge: Run, neighbors: [Body]) -> Face {
 // Returns where the body's edge doesn't have this exposure, or belongs to another wall. A wall with
 // no thickness hides just a point, which still cuts the edge in two.
 fn losses(body: Body, edge: Run, exposure: Exposure, neighbors: [Body]) -> List<Band> {
+  claim every piece: Millimeter {
+    if edge.includes(piece) {
+      (any lost in result { lost.includes(piece.start) })
+        == any other in neighbors { takes(other, body, piece, exposure) }
+    }
+  }
+
   neighbors.filter_map(other => loss_to(other, body, edge, exposure))
 }
 
 fn loss_to(other: Body, body: Body, edge: Run, exposure: Exposure) -> Band? {
+  claim every piece: Millimeter {
+    if edge.includes(piece) {
+      (result is some(lost) and lost.includes(piece.start)) == takes(other, body, piece, exposure)
+    }
+  }
+
   (across, along) = if edge.is_vertical {
     (other.xs(), other.ys())
   } else {

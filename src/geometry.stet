@@ -29,6 +29,9 @@ pub data Span { start: Coordinate, end: Coordinate } where start < end
 
 pub fn Span.length(self) -> Int { @end - @start }
 
+// It has the millimeter that starts there.
+pub spec fn Span.includes(self, at: Int) -> Bool { @start <= at < @end }
+
 pub fn Span.touches(self, at: Int) -> Bool { @start <= at <= @end }
 
 // Returns the length that the two have in common.
@@ -49,13 +52,26 @@ pub data Band { low: Coordinate, high: Coordinate } where low <= high
 
 pub fn Span.band(self) -> Band { Band { low: @start, high: @end } }
 
+pub spec fn Band.includes(self, at: Int) -> Bool { @low <= at < @high }
+
 pub fn Band.span(self) -> Span { Span { start: @low, end: @high } }
 
 // Returns what's left between the holes. A hole that's a single point just makes a cut.
 pub fn Span.without(self, take holes: List<Band>) -> List<Span> {
+  claim every at: Int {
+    result.count(span => span.includes(at))
+      == Int(@includes(at) and not any hole in holes { hole.includes(at) })
+  }
+
   holes.sort_by(hole => hole.low)
   var left = List<Span>(), start = @start
-  for hole in holes {
+  for done, hole in holes {
+    invariant start >= @start and every each in holes[..done] { each.high <= start }
+    invariant every at: Int {
+      left.count(span => span.includes(at))
+        == Int(@includes(at) and at < start and not any each in holes { each.includes(at) })
+    }
+
     end = min(hole.low, @end)
     if start < end { left.push(Span { start, end }) }
     start = max(start, hole.high)
@@ -107,6 +123,13 @@ pub fn Run.order(self) -> (Bool, Int, Int) { (@is_vertical, @line, @span.start) 
 spec fn Run.covers(self, point: Point, is_vertical: Bool) -> Bool {
   (line, along) = if is_vertical { (point.x, point.y) } else { (point.y, point.x) }
   @is_vertical == is_vertical and @line == line and @span.start <= along < @span.end
+}
+
+// One millimeter of a line, which runs east or north from `start`.
+pub data Millimeter { is_vertical: Bool, line: Int, start: Int }
+
+pub spec fn Run.includes(self, piece: Millimeter) -> Bool {
+  @is_vertical == piece.is_vertical and @line == piece.line and @span.includes(piece.start)
 }
 
 pub fn Run.overlaps(self, other: Run) -> Bool {

@@ -132,10 +132,15 @@ pub fn Layout.new(walls: [Run]) -> Layout {
 
 // The same, for walls of which some are thick.
 pub fn Layout.of_bodies(all: [Body]) -> Layout {
-  claim result.has_every_side() and result.has_closed_rooms()
+  proved require bodies.are_numbered(all)
+
+  claim faces.are_faces_of(result.segments, all)
+    and result.has_every_side()
+    and result.has_closed_rooms()
 
   tree = BodyTree(all)
   pieces = faces.exposed(all, tree)
+  proof faces.faces_are_apart(pieces, all)
   Layout.around(pieces, tree)
 }
 
