@@ -113,14 +113,42 @@ pub fn of(all_walls: [Wall]) -> List<Body> {
   if are_lines(all_walls) { return drawn }
 
   tree = BodyTree(drawn)
-  drawn.map(body => {
-    neighbors = tree.meeting(body.bounds())
-    if neighbors.first_where(other => body.is_beside(other)) is some(other) {
-      fail drawn_twice(all_walls[body.wall], all_walls[other.wall])
-    }
+  List.filled_by(drawn.size, wall => body_of(wall, all_walls, drawn, tree))
+}
 
-    body.with_corners(neighbors)
-  })
+spec fn are_as_drawn(drawn: [Body], all_walls: [Wall]) -> Bool {
+  drawn.size == all_walls.size and every at, body in drawn {
+    body.wall == at
+      and body.run == all_walls[at].run
+      and body.along == body.run.span.band()
+      and body.across.low == low_face(all_walls[at])
+      and body.across.high == high_face(all_walls[at])
+  }
+}
+
+fn body_of(wall: Size, all_walls: [Wall], drawn: [Body], tree: BodyTree) -> Body {
+  proved require are_as_drawn(drawn, all_walls) and wall < drawn.size
+  proved require every body: Body { tree.has(body) == drawn.has(body) }
+
+  spec own = all_walls[wall]
+
+  claim succeeds == every at, other in all_walls { at == wall or not are_one_wall(own, other) }
+  claim if succeeds { result.wall == wall and result.is_of(own, all_walls) }
+
+  body = drawn[wall]
+  neighbors = tree.meeting(body.bounds())
+  prove every at, other in all_walls {
+    if are_one_wall(own, other) or starts_on(own.run, other.run) or ends_on(own.run, other.run) {
+      neighbors.has(drawn[at])
+    }
+  }
+
+  prove every other in neighbors { drawn.get(other.wall) == other }
+  if neighbors.first_where(other => body.is_beside(other)) is some(other) {
+    fail drawn_twice(all_walls[wall], all_walls[other.wall])
+  }
+
+  body.with_corners(neighbors)
 }
 
 fn Body.is_beside(self, other: Body) -> Bool {
@@ -135,6 +163,20 @@ fn drawn_twice(a: Wall, b: Wall) -> Refusal {
 }
 
 fn Body.with_corners(self, neighbors: [Body]) -> Body {
+  claim result.wall == @wall and result.run == @run and result.across == @across
+  claim every other in neighbors {
+    (if starts_on(@run, other.run) { result.along.low <= other.across.low })
+      and (if ends_on(@run, other.run) { result.along.high >= other.across.high })
+  }
+
+  claim result.along.low == @along.low or any other in neighbors {
+    starts_on(@run, other.run) and result.along.low == other.across.low
+  }
+
+  claim result.along.high == @along.high or any other in neighbors {
+    ends_on(@run, other.run) and result.along.high == other.across.high
+  }
+
   var along = @along
   for other in neighbors {
     if other.run.is_vertical == @run.is_vertical or not other.run.span.touches(@run.line) {

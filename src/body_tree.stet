@@ -3,7 +3,6 @@
 // This is a k-d tree, which halves the bodies by each of their four edges in turn. A search of n
 // bodies then visits on the order of √n nodes at worst, besides those that it finds, even where
 // long and short ones are crowded together.
-import sorted
 import ./bodies { Body }
 import ./geometry { Point, Rectangle }
 
@@ -42,7 +41,7 @@ fn build(edit all: [Body], depth: Size) -> BodyTree {
   }
 
   half = all.size / 2
-  sorted.select_nth(edit all, half, (a, b) => edge(a, depth) < edge(b, depth))
+  all.sort_by_int(body => edge(body, depth))
 
   // allow(deep-input): Each level halves the bodies.
   low = build(edit all[..half], depth + 1)

@@ -90,6 +90,15 @@ pub spec fn are_faces_of(found: [Segment], all: [Body]) -> Bool {
     }
 }
 
+// A shared face goes to the wall that was drawn along it, and so has that wall's openings.
+pub proof fn drawn_wall_owns(body: Body, piece: Millimeter, all: [Body], all_walls: [Wall]) {
+  require bodies.are_bodies_of(all, all_walls) and bodies.none_is_drawn_twice(all_walls)
+  require all.has(body) and has_face_at(body, piece)
+  require body.run.is_vertical == piece.is_vertical and body.run.span.includes(piece.start)
+
+  claim owns(body, piece, all)
+}
+
 // ## One edge of one body
 
 spec fn is_edge(edge: Run, body: Body) -> Bool {

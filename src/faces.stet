@@ -5,6 +5,7 @@ import ./bodies { Body }
 import ./body_tree { BodyTree }
 import ./geometry { Band, Millimeter, Run, Span }
 import ./segments { Exposure, Face, Segment }
+import ./walls { Wall }
 
 // The segments are sorted by `Run.order`, and meet only at their ends.
 pub fn exposed(all: [Body], tree: BodyTree) -> List<Segment> {

@@ -45,6 +45,11 @@ pub type Layout {
     if end.space is :room(room) { room < @rooms.size }
   }
   claim every room in @rooms { room.sides.size > 0 }
+  claim every room in @rooms {
+    every side in room.sides {
+      @segments.get(side.segment) is some(segment) and side.is_exposed(segment)
+    }
+  }
   // A room lists each side that faces it once, and no other side.
   claim every at, room in @rooms {
     every side: Side {
@@ -53,6 +58,10 @@ pub type Layout {
   }
 
 pub spec fn Layout.faced_by(self, side: Side) -> Space? { faced(@spaces, side) }
+
+pub spec fn Layout.has_bodies(self, all: [Body]) -> Bool {
+  @bodies is some(tree) and every body: Body { tree.has(body) == all.has(body) }
+}
 
 // With Layout's own claims, this says that each side of each segment goes to exactly one space.
 pub spec fn Layout.has_every_side(self) -> Bool {
@@ -135,6 +144,7 @@ pub fn Layout.of_bodies(all: [Body]) -> Layout {
   proved require bodies.are_numbered(all)
 
   claim faces.are_faces_of(result.segments, all)
+    and result.has_bodies(all)
     and result.has_every_side()
     and result.has_closed_rooms()
 
@@ -148,6 +158,7 @@ fn Layout.around(take pieces: List<Segment>, take tree: BodyTree?) -> Layout {
   proved require segments.are_apart(pieces)
 
   claim result.segments == old pieces and result.has_every_side() and result.has_closed_rooms()
+  claim identical(result.bodies, old tree)
 
   junctions = junctions_of(pieces)
   spec cut = pieces
@@ -157,6 +168,7 @@ fn Layout.around(take pieces: List<Segment>, take tree: BodyTree?) -> Layout {
   points = junctions.keys().sorted()
   for at, point in points {
     // No walk is left half made, and each side that starts at an earlier point has been walked.
+    invariant identical(layout.bodies, old tree)
     invariant layout.segments == cut and has_whole_walks(layout.spaces, cut, junctions)
     invariant every side: Side {
       if side.segment < cut.size and points[..at].has(side.start(cut[side.segment].run)) {
@@ -295,6 +307,14 @@ fn Layout.add_walk(edit self, corner: Point, sides: [Side]) {
 
 pub fn Layout.locate(self, point: Point) -> Location {
   claim if result is :within(:room(room)) { room < @rooms.size }
+  claim if @bodies is some(tree) {
+    match result {
+      :on_wall(wall) => any body: Body {
+        tree.has(body) and body.wall == wall and body.bounds().has(point)
+      }
+      :within(_) => not any body: Body { tree.has(body) and body.bounds().has(point) }
+    }
+  }
 
   if @wall_at(point) is some(wall) { :on_wall(wall) } else { :within(@space_west_of(point)) }
 }

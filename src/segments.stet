@@ -21,7 +21,7 @@ pub spec fn spans_of(segments: [Segment], wall: Int) -> [Span] {
 // Each segment lies on its wall, and each wall's segments cover it with no gap and no overlap.
 pub spec fn make_up(segments: [Segment], walls: [Run]) -> Bool {
   (every each in segments {
-    each.wall < walls.size and each.run.is_part_of(walls[each.wall])
+    each.wall < walls.size and each.run.is_part_of(walls[each.wall]) and each.face is :side
   }) and every wall, run in walls { run.span.is_tiled_by(spans_of(segments, wall)) }
 }
 

@@ -30,19 +30,24 @@ pub proof fn framed_once_and_finished_per_side(survey: Survey) {
   spec total = survey.takeoff.total
   spec pieces = range_list(0, survey.layout.segments.size)
 
-  claim total.framing_area == pieces.sum(at => survey.side_of(at, :finish_area))
+  claim if bodies.are_lines(survey.walls) {
+    total.framing_area == pieces.sum(at => survey.side_of(at, :finish_area))
+  }
+
   claim total.finish_area
     == pieces.sum(at => survey.finished_sides(at) * survey.side_of(at, :finish_area))
   claim total.baseboard
     == pieces.sum(at => survey.finished_sides(at) * survey.side_of(at, :baseboard))
 
-  framing_by_segment(survey)
+  if bodies.are_lines(survey.walls) { framing_by_segment(survey) }
   finishes_by_segment(survey, :finish_area)
   finishes_by_segment(survey, :baseboard)
 }
 
-// I never pay to finish more than both sides of my walls.
+// I never pay to finish more than both sides of my walls, unless they have ends and corners too.
 pub proof fn finishes_fit_on_walls(survey: Survey) {
+  require bodies.are_lines(survey.walls)
+
   claim survey.takeoff.total.finish_area <= 2 * survey.takeoff.total.framing_area
 
   framed_once_and_finished_per_side(survey)
@@ -51,9 +56,38 @@ pub proof fn finishes_fit_on_walls(survey: Survey) {
   }
 }
 
+// I never pay to finish a face that another wall stands against.
+pub proof fn no_hidden_face_counts(survey: Survey, room: Room, side: Side, along: Int) {
+  require survey.layout.rooms.has(room) and room.sides.has(side)
+
+  spec run = survey.layout.segments[side.segment].run
+
+  require run.span.includes(along)
+
+  // The square millimeter on the side's left, by its southwest corner.
+  spec across = if side.is_backward == run.is_vertical { run.line } else { run.line - 1 }
+  spec x = if run.is_vertical { across } else { along }
+  spec y = if run.is_vertical { along } else { across }
+
+  claim not any body in survey.bodies { body.xs().includes(x) and body.ys().includes(y) }
+
+  prove run.includes(Millimeter { is_vertical: run.is_vertical, line: run.line, start: along })
+}
+
+// A point in a thick floor's wall is never said to be in a room.
+pub proof fn no_room_is_under_a_wall(survey: Survey, point: Point) {
+  require not bodies.are_lines(survey.walls)
+
+  claim if survey.layout.locate(point) returns found {
+    (found is :on_wall(_)) == any body in survey.bodies { body.bounds().has(point) }
+  }
+}
+
 // ## Framing
 
 proof fn framing_by_segment(survey: Survey) {
+  require bodies.are_lines(survey.walls)
+
   spec pieces = survey.layout.segments
 
   claim survey.takeoff.total.framing_area
@@ -75,7 +109,7 @@ proof fn framing_by_segment(survey: Survey) {
 
 // The first `count` walls have the area of their segments.
 proof fn area_by_wall(all_walls: [Wall], pieces: [Segment], count: Int) {
-  require 0 <= count <= all_walls.size
+  require 0 <= count <= all_walls.size, pieces.all(piece => piece.face is :side)
   require every at, wall in all_walls {
     segments.spans_of(pieces, at).sum(span => wall.area_in(span)) == wall.framing_of(:framing_area)
   }

@@ -4,9 +4,10 @@ part shared_walls
 
 import ./bodies { Body }
 import ./drawing { Drawing, Label, Settings }
+import ./faces
 import ./findings { Findings, Problem, labels_within }
 import ./gaps
-import ./geometry
+import ./geometry { Millimeter, Point }
 import ./layout { Layout, LooseEnd, Room, Side }
 import ./measures { Basis, Measures, Takeoff }
 import ./names { Name }
@@ -23,8 +24,8 @@ pub type Survey {
   pub readonly rooms: List<MeasuredRoom?>,  // in the layout's order, and none if unclosed
   pub readonly takeoff: Takeoff,            // the closed rooms, and every wall's framing
 }
-  claim segments.make_up(@layout.segments, @walls.map(wall => wall.run))
-  claim bodies.are_bodies_of(@bodies, @walls)
+  claim has_the_faces(@layout, @walls, @bodies)
+  claim bodies.are_bodies_of(@bodies, @walls) and bodies.none_is_drawn_twice(@walls)
   claim @layout.has_every_side() and @rooms.size == @layout.rooms.size
   claim every at, room in @rooms {
     if room is some(measured) {
@@ -32,6 +33,15 @@ pub type Survey {
     }
   }
   claim counts_each_once(@takeoff, @rooms, @walls)
+
+// Where no wall is thick, the faces are just the two sides of each wall's line.
+spec fn has_the_faces(layout: Layout, all_walls: [Wall], all_bodies: [Body]) -> Bool {
+  if bodies.are_lines(all_walls) {
+    segments.make_up(layout.segments, all_walls.map(wall => wall.run))
+  } else {
+    faces.are_faces_of(layout.segments, all_bodies) and layout.has_bodies(all_bodies)
+  }
+}
 
 // A room has its own floor, the finishes of each side that it faces, and no framing.
 spec fn are_measures_of(measures: Measures, all_walls: [Wall], layout: Layout, room: Room) -> Bool {
@@ -122,6 +132,15 @@ pub fn Survey.new(drawing: Drawing) -> Survey {
     }
   }
 
+  // Framing goes by the drawn lines and openings, so no thickness can change it.
+  claim if succeeds {
+    every basis: Basis {
+      if basis.is_framing {
+        result.takeoff.total.of(basis) == walls.framing_as_drawn(drawing, basis)
+      }
+    }
+  }
+
   // Every gap is reported, and nothing else is called one.
   claim if succeeds {
     every end: LooseEnd {
@@ -167,6 +186,13 @@ pub fn Survey.new(drawing: Drawing) -> Survey {
 
 fn lay_out(all_walls: [Wall]) -> (Layout, List<Body>) {
   proved require geometry.none_overlap(all_walls.map(wall => wall.run))
+
+  claim if succeeds {
+    bodies.are_bodies_of(result.1, all_walls)
+      and bodies.none_is_drawn_twice(all_walls)
+      and has_the_faces(result.0, all_walls, result.1)
+      and result.0.has_every_side()
+  }
 
   runs = all_walls.map(wall => wall.run)
   if bodies.are_lines(all_walls) { return (Layout(runs), bodies.of(all_walls)) }

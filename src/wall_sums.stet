@@ -12,6 +12,70 @@ pub spec fn Wall.framing_of(self, basis: Basis) -> Int {
   }
 }
 
+// The same, straight from the drawing. It reads no thickness.
+pub spec fn framing_as_drawn(drawing: Drawing, basis: Basis) -> Int {
+  drawing.walls()
+    .sum(drawn => framing_of_line(drawn, drawing.openings(), drawing.settings.height, basis))
+}
+
+spec fn framing_of_line(
+  drawn: DrawnWall,
+  openings: [DrawnOpening],
+  height: Int,
+  basis: Basis,
+) -> Int {
+  length = (drawn.to.x - drawn.from.x).abs() + (drawn.to.y - drawn.from.y).abs()
+  own = openings.filter(each => each.wall == drawn.id)
+  match basis {
+    :framing_length => length
+    :framing_area => length * height - own.sum(each => each.width * each.height)
+    :floor_area | :finish_area | :baseboard => 0
+  }
+}
+
+pub spec fn are_framed_as_drawn(walls: [Wall], drawing: Drawing) -> Bool {
+  every basis: Basis {
+    walls.sum(wall => wall.framing_of(basis)) == framing_as_drawn(drawing, basis)
+  }
+}
+
+proof fn all_are_framed_as_drawn(walls: [Wall], unsorted: [Wall], drawing: Drawing) {
+  require drawing.walls() returns _ and drawing.openings() returns _
+
+  spec drawn = drawing.walls()
+  spec openings = drawing.openings()
+
+  require is_permutation(walls, unsorted) and unsorted.size == drawn.size
+  require every at, wall in unsorted { wall.is_as_drawn(drawn[at], openings, drawing.settings) }
+
+  claim are_framed_as_drawn(walls, drawing)
+
+  prove every basis: Basis {
+    walls.sum(wall => wall.framing_of(basis)) == framing_as_drawn(drawing, basis)
+  } by {
+    prove every at, wall in unsorted {
+      wall.framing_of(basis) == framing_of_line(drawn[at], openings, drawing.settings.height, basis)
+    } by {
+      is_framed_as_drawn(wall, drawn[at], openings, drawing.settings)
+    }
+
+    permutation_sum(walls, unsorted, wall => wall.framing_of(basis))
+  }
+}
+
+proof fn is_framed_as_drawn(
+  wall: Wall,
+  drawn: DrawnWall,
+  openings: [DrawnOpening],
+  settings: Settings,
+) {
+  require wall.is_as_drawn(drawn, openings, settings)
+
+  claim every basis: Basis {
+    wall.framing_of(basis) == framing_of_line(drawn, openings, settings.height, basis)
+  }
+}
+
 // The length of a stretch that the opening takes up.
 spec fn Opening.width_in(self, start: Int, end: Int) -> Int {
   max(min(@span.end, end) - max(@span.start, start), 0)

@@ -120,6 +120,7 @@ pub fn of(drawing: Drawing) -> List<Wall> {
   }
 
   claim if succeeds { are_walls_of(result, drawing) }
+  claim if succeeds { are_framed_as_drawn(result, drawing) }
 
   openings = openings_by_wall(drawing)
   var walls = drawing.walls().map(drawn => {
@@ -132,7 +133,9 @@ pub fn of(drawing: Drawing) -> List<Wall> {
   })
 
   prove are_walls_of(walls, drawing)  // Sorting keeps this true.
+  spec unsorted = walls
   walls.sort_by(wall => wall.run.order())
+  proof all_are_framed_as_drawn(walls, unsorted, drawing)
   refuse_overlaps(walls)
   walls
 }
