@@ -46,3 +46,26 @@ test "no wall that stops a little short merges two rooms, or loses one in silenc
     expect measured == meant or not survey.is_complete()
   }
 }
+
+// A corner that's no longer filled changes an area, so this counts the rooms.
+test "no thick wall that stops a little short of a face loses a room in silence" (
+  shapes: List<Shape>,
+  slip: Slip,
+  thickness: Slip,
+) {
+  strokes = grid_model.walls_of(shapes)
+  var floor = Drawing(Settings { height: 2500, wall_thickness: thickness })
+  for at, stroke in strokes {
+    floor.apply(Edit { put: [:wall(drawn_wall(at, stroke, 0))] })
+  }
+
+  meant = grid_model.rooms_of(strokes).size
+  expect measured_floors(Survey(floor)).size == meant
+
+  for at, stroke in strokes {
+    var slipped = copy floor
+    slipped.apply(Edit { put: [:wall(drawn_wall(at, stroke, thickness / 2 + slip))] })
+    survey = Survey(slipped)
+    expect measured_floors(survey).size == meant or not survey.is_complete()
+  }
+}
