@@ -96,16 +96,19 @@ def many_clients_edit_one_plan():
     assert sorted(client.read()["revision"] for client in clients) == list(range(1, 101))
 
 
-def build_a_tower():
-    """Each floor has 70 by 70 labeled rooms of 3 m by 3 m, and 9,940 walls that each have a door."""
-    items = [label(f"{a},{b}", [3000 * a + 1, 3000 * b + 1]) for a in range(70) for b in range(70)]
+def tower_floor(inset=1):
+    """It has 70 by 70 labeled rooms of 3 m by 3 m, and 9,940 walls that each have a door."""
+    items = [label(f"{a},{b}", [3000 * a + inset, 3000 * b + inset]) for a in range(70) for b in range(70)]
     for a in range(71):
         for b in range(70):
             items += [wall(f"x{a},{b}", [3000 * a, 3000 * b], [3000 * a, 3000 * b + 3000]),
                       wall(f"y{a},{b}", [3000 * b, 3000 * a], [3000 * b + 3000, 3000 * a]),
                       door(f"dx{a},{b}", f"x{a},{b}", 100), door(f"dy{a},{b}", f"y{a},{b}", 100)]
+    return items
 
-    client = Client()
+
+def build_a_tower():
+    client, items = Client(), tower_floor()
     paint = {"material": "paint", "amount": 2, "per": 11, "of": "finish_area"}
     client.ask("set_recipes", plan="tower", materials=[{"id": "paint", "unit": "L", "pack": 5}],
                recipes=[{"id": "painted", "uses": [paint]}])
