@@ -29,7 +29,7 @@ An edit is made whole or not at all. All but `remove_plan` answer with the plan'
 
 | `op` | Members | What it does |
 |-|-|-|
-| `set_floor` | `plan`, `floor`, `height`, `room_recipe`?, `wall_recipe`?, `min_passage`? | Adds a floor, or replaces its settings. The recipes are its defaults. It creates the plan if that's new. |
+| `set_floor` | `plan`, `floor`, `height`, `room_recipe`?, `wall_recipe`?, `min_passage`?, `wall_thickness`? | Adds a floor, or replaces its settings. The recipes and the thickness are its defaults. It creates the plan if that's new. |
 | `draw` | `plan`, `floor`, `clear`?, `remove`?, `put`? | Empties the floor if `clear` is true, removes a list of ids, and then adds or replaces a list of items. |
 | `set_recipes` | `plan`, `materials`, `recipes` | Replaces all of them. It creates the plan if that's new. |
 | `remove_floor` | `plan`, `floor` | |
@@ -39,7 +39,7 @@ An item has an `id`, which no other item on its floor has, and a `type`:
 
 | `type` | Members | |
 |-|-|-|
-| `wall` | `from`, `to`, `recipe`? | Walls may meet and cross anywhere, but not overlap. Draw a shared wall once. |
+| `wall` | `from`, `to`, `recipe`?, `thickness`? | Walls may meet and cross anywhere, but parallel ones may not overlap, or touch side by side. Draw a shared wall once. |
 | `door` | `wall`, `offset`, `width`, `height` | `offset` is from the wall's `from` to the nearer edge. |
 | `window` | `wall`, `offset`, `width`, `height`, `sill` | An opening has to fit in its wall, and not overlap another. |
 | `label` | `at`, `recipe`? | Names the room around it. Rooms are found with or without one. |
@@ -53,10 +53,10 @@ is 1 if it's left out:
 
 | `of` | In a recipe for | The measure |
 |-|-|-|
-| `floor_area` | rooms | Less any rooms that stand inside this one |
-| `finish_area` | rooms | Each side of a wall that faces the room, less openings |
+| `floor_area` | rooms | The clear floor, less any walls and rooms that stand inside this one |
+| `finish_area` | rooms | Each exposed side or end of a wall that faces the room, less openings |
 | `baseboard` | rooms | The length of those sides, less openings that reach the floor |
-| `framing_length` | walls | The wall's whole length |
+| `framing_length` | walls | The whole length of the wall's drawn line |
 | `framing_area` | walls | The wall's area, less openings |
 
 ### Questions
@@ -64,7 +64,7 @@ is 1 if it's left out:
 |-|-|-|
 | `room` | `plan`, `floor`, `at` | One line, whose `found` is `room`, `unclosed` or `wall`. |
 | `totals` | `plan` | `start`. Then for each floor, its `unclosed` lines, its `room` lines and a `floor` line. The `done` line is the building's total. |
-| `trace` | `handle`, `material`? | `start`. Then each `room` behind that total with a `side` line for each piece of wall that it faces, and a `wall` line for each wall's framing. With `material`, just those whose recipe uses it. |
+| `trace` | `handle`, `material`? | `start`. Then each `room` behind that total with a `side` line for each stretch of face that bounds it, and a `wall` line for each wall's framing and `thickness`. With `material`, just those whose recipe uses it. |
 | `cancel` | `request` | Ends each `totals` or `trace` that has that id with the error `canceled`, if it's still going. |
 
 A room, a floor and a building each have their measures, a `handle`, and `materials` such as
@@ -74,7 +74,7 @@ that line's own exact total, so **order by the building's packs**, and don't add
 A floor or a building has `"complete":false` if it has any `unclosed` line. The `reason` is:
 - `open_to_outside`: no walls enclose the point or the label.
 - `open_to_another_room`: its space has several `labels`, so none of that space is measured.
-- `loose_end`: a wall ends outside without meeting another, as those of an unclosed room do.
+- `loose_end`: a wall ends outside without touching another, as those of an unclosed room do.
 - `gap`: a wall ends inside a space, too close to another wall, so none of that space is measured.
 - `label_on_wall`: the label is in no room.
 
@@ -83,12 +83,32 @@ The first two list the nearest `loose_ends`, where the way through is likely to 
 A handle leads to the revision that it was given for, whatever has changed since. It lasts until 32
 later revisions have been asked the same question (`totals` or `room`), or the plan is removed.
 
+### Thickness
+A wall's `thickness` is from 0 to 2,000 mm. If it has none, it takes its floor's `wall_thickness`,
+which is 0 whenever `set_floor` leaves it out. Neither may be null.
+
+A wall's **body** is a rectangle centered on its line, edges included, with an odd millimeter on the
+east or north side. An end that lies on the line of any walls across it runs on to the far face of the
+thickest, so corners are filled. Other ends stop where they're drawn. So draw a partition to another
+wall's line or just to its face, as you like.
+- A room is a space that bodies enclose, even if they touch at just one corner. Its `floor_area`,
+  `corner` and number go by that clear space. A point in a body is on that wall.
+- Finishes go on every face that bounds a room, including a wall's exposed end. A face that several
+  bodies share counts once, for the wall that was drawn along it.
+- An opening comes off each side of its wall, as far as that side is exposed there. **Reveals and the
+  floor inside a doorway aren't measured.**
+- Framing goes by the drawn line, and so do an opening's `offset` and fit.
+- Parallel walls whose bodies overlap or touch along a stretch that both were drawn on are one wall
+  drawn twice. Any edit that would leave them so is a `bad_drawing`, even a `set_floor`.
+
 ### Gaps
+An end is loose if no other body touches it anywhere across its thickness. Its `at` is the drawn point.
+
 A floor's `min_passage` is the narrowest way through that you'd draw on purpose, from 0 to 2,000 mm.
 It's 300 whenever `set_floor` leaves it out, and with 0 nothing is a gap. A loose end inside an
-enclosed space is a gap if any other wall has a point that's both:
+enclosed space is a gap if any other wall's body has a point that's both:
 - level with the end or beyond it, by less than `min_passage`, in the direction that the end points
-- less than `min_passage` to either side of the line of the end's own wall
+- less than `min_passage` to either side of the faces of the end's own wall, or between them
 
 What lies behind the end doesn't count, so the wall that a short nib stands on doesn't make it a gap,
 though a wall close beside it does.
@@ -112,7 +132,7 @@ connection, with an error that has no `id`, once the requests before it have bee
 | A connection | 4 MiB in a line, and 256 streamed answers at once |
 | The server | 10,000 plans, while memory lasts |
 | A plan | 200 floors, 1,000 materials, and 200 recipes of 20 uses |
-| A floor | 30,000 items, of which 10,000 walls, which junctions cut into 100,000 pieces |
+| A floor | 30,000 items, of which 10,000 walls, which are cut into 100,000 pieces where their lines meet |
 | A wall | 1,000 openings, 50 m high, and 10 km from the origin along each axis |
 | A name | 100 bytes |
 | `amount`, `per`, `pack` | 1,000,000, with six decimal places |
@@ -122,18 +142,24 @@ These are numbered as the rules in NOTES.md are. They hold for any edit that's a
 the values that the server works out, before those are written as lines. That a good edit is accepted
 is only tested.
 
-1. **Rooms.** Junctions cut each wall into pieces that cover it exactly. Each side of each piece goes
-   to just one room, which lists it once, or to the outside. Where one of a room's sides ends, another
+1. **Rooms.** Each wall has the body that the rule above gives. If no wall is thick, junctions cut each
+   wall into pieces that cover it exactly. Otherwise the pieces are stretches of face: each exposed
+   millimeter is in exactly one, and a point is on a wall exactly when it's in a body. Each side of
+   each piece goes to at most one room, which lists it once. Where one of a room's sides ends, another
    begins, and the walk around them always ends. *Only tested:* that the cuts are in the right places,
-   that a side goes to the right space, and so that every room is found; and each room's floor area.
-2. **Shared walls.** No stretch of wall is there twice. A floor's framing counts each wall once, and
-   its finishes and baseboards count each piece once for each side that faces a measured room. Each
-   measured room and each wall counts once in its floor's measures, and once under its own recipe, or
-   else the floor's default. Each floor counts once in the building, in both ways, after any edit.
+   that an exposed side goes to the right space, and so that every room is found; and each room's floor
+   area, and so that none of it is under a wall.
+2. **Shared walls.** No stretch of wall is there twice, or touches a parallel one side by side. A
+   floor's framing counts each wall once, and its finishes and baseboards count each piece once for each
+   side that faces a measured room. No room has a side that a body hides, and a shared face goes to any
+   wall that was drawn along it. Each measured room and each wall counts once in its floor's measures,
+   and once under its own recipe, or else the floor's default. Each floor counts once in the building,
+   in both ways, after any edit.
 3. **Openings.** The walls and openings that are measured are those in the drawing, at the same places
-   and sizes. Each opening lies inside its wall and clear of that wall's others. However a wall is
-   cut, the pieces of one side add up to the wall less each opening once, and none has a negative area
-   or baseboard. *Only tested:* applying a `draw` to the drawing, and listing the drawing's items.
+   and sizes. Each opening lies inside its wall and clear of that wall's others. A piece of a side
+   loses just the parts of openings that lie along it, an end loses none, and no piece has a negative
+   area or baseboard. However a wall's line is cut, its pieces add up to the wall less each opening
+   once. *Only tested:* applying a `draw` to the drawing, and listing the drawing's items.
 4. **Unclosed rooms.** An enclosed space goes unmeasured exactly when a gap, or two or more labels,
    were found in it. Of the loose ends that were found, the gaps are exactly those that the rule above
    gives. Each of those gaps and labels is reported. So is a label that was found outside or on a
@@ -149,23 +175,26 @@ is only tested.
    Looking up a handle's revision gives that revision or nothing, and a streamed answer keeps to the
    revision that it began with. *Only tested:* that an edit does what it asks, that edits take turns,
    which handle a line has, how long it lasts, and which walls its trace names.
+7. **Pointing.** That it doesn't wait is only tested.
+8. **Thickness.** A floor's total framing is that of its drawn lines, its height and its openings,
+   whatever the thicknesses. A new thickness is an edit like any other, so 6 covers earlier handles.
 
-Nothing is proved of rule 7, that pointing doesn't wait. Nor is the server proved never to panic:
-indexes, overflow, and that a room's floor area isn't negative are checked at run time.
+The server isn't proved never to panic: indexes, overflow, and that a room's floor area isn't negative
+are checked at run time.
 
 ## How the rest is tested
 - Random drawings' rooms, sides and loose ends, and the space of every point, are compared with a
-  flood fill. Stopping any one of their walls a little short must never merge two rooms, or lose one
-  from a complete total.
+  flood fill, for thin walls and for crowded thick ones. Stopping any one wall a little short must never
+  merge two rooms, or lose one from a complete total.
 - Random buildings are drawn and then edited through the server. They have uneven sizes in
-  millimeters, gaps, windows, doors across junctions, several materials, and rooms and walls with
-  their own recipes. A model that shares none of the code says which edits are accepted, and what each
-  line of `totals`, `room` and `trace` is, even for a handle from before an edit. A floor there is at
-  most six squares by six.
+  millimeters, thick and thin walls, gaps, windows, doors across junctions, several materials, and rooms
+  and walls with their own recipes. A model that shares none of the code says which edits are accepted,
+  and what each line of `totals`, `room` and `trace` is, even for a handle from before an edit. A floor
+  there is at most six squares by six.
 - That pointing overtakes totals and traces, that edits from several clients are all kept, how long
   handles last, and shutting down are tried on a simulated network. test/run.py tries large plans on a
   real one, times finding gaps, times pointing while 20 other clients stream, and fills a server's
-  memory in several ways.
+  memory in several ways. test/thick_walls.py times edits and pointing with large floors of thick walls.
 
 With 200 floors of 4,900 rooms each, the server used 1.8 GB and streamed the totals in 2 s, and
 pointing took about 1 ms meanwhile. An edit of one such floor took 15 ms. With 200 clients' totals
@@ -177,14 +206,20 @@ plan wait for too. Removing a plan of 3 GB holds up every connection for 0.2 s.
 An edit of a floor with 10,000 free-standing walls in one room takes 10 to 20 ms, and took 50 ms for the
 layout that we found slowest to search for gaps.
 
+With walls of 300 mm, those 200 floors took 2.4 GB, pointing was as quick, and an edit of one took 45 ms.
+Bodies can cross where no lines meet, so a few thousand walls that are far thicker than they're long can
+enclose millions of tiny rooms. Only memory limits those, and such an edit took about 1 s to make or
+refuse.
+
 ## The code
 | In src/ | |
 |-|-|
-| geometry, segments, layout | From walls to rooms. layout_walks has proofs. |
-| gaps, run_tree | Which loose ends are gaps |
+| bodies, body_tree, faces | From walls to their exposed faces. face_rules has proofs. |
+| geometry, segments, layout | From lines or faces to rooms. layout_walks has proofs. |
+| gaps | Which loose ends are gaps |
 | drawing, walls, findings, survey, measures | From a floor's items to its measures. wall_sums and shared_walls have proofs. |
 | recipes, exact | From measures to packs. recipe_sums has proofs. |
 | plan, history, state, handles | Revisions, which never change once they're made |
 | pointing, totals, tracing, replies | The answers |
 | protocol, streams, memory, talk, main | Connections |
-| grid_model, building_model, model_edits, model_answers, random_edits | The tests' model, and its random buildings |
+| grid_model, body_model, building_model, model_edits, model_answers, random_edits | The tests' model, and its random buildings |
