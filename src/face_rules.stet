@@ -131,26 +131,12 @@ spec fn are_neighbors(neighbors: [Body], body: Body, all: [Body]) -> Bool {
   }
 }
 
-proof fn only_neighbors_matter(body: Body, piece: Millimeter, neighbors: [Body], all: [Body]) {
-  require are_neighbors(neighbors, body, all)
-
-  claim owns(body, piece, neighbors) == owns(body, piece, all)
-  claim if has_face_at(body, piece) { exposure_at(piece, neighbors) == exposure_at(piece, all) }
-}
-
 proof fn neighbors_are_enough(body: Body, neighbors: [Body], all: [Body]) {
   require are_neighbors(neighbors, body, all)
 
   claim every piece: Millimeter { shows(body, piece, neighbors) == shows(body, piece, all) }
   claim every segment: Segment {
     if is_face_of(segment, body, neighbors) { is_face_of(segment, body, all) }
-  }
-
-  prove every piece: Millimeter {
-    owns(body, piece, neighbors) == owns(body, piece, all)
-      and if has_face_at(body, piece) { exposure_at(piece, neighbors) == exposure_at(piece, all) }
-  } by {
-    only_neighbors_matter(body, piece, neighbors, all)
   }
 }
 
@@ -164,11 +150,6 @@ proof fn has_an_owner(piece: Millimeter, all: [Body]) {
   if all.last() is some(last) {
     others = all[..all.size - 1]
     has_an_owner(piece, others)
-    if others.first_where(body => owns(body, piece, others)) is some(best) {
-      prove owns(best, piece, all) or owns(last, piece, all)
-    } else {
-      prove if has_face_at(last, piece) { owns(last, piece, all) }
-    }
   }
 }
 
@@ -179,10 +160,6 @@ proof fn has_one_owner(piece: Millimeter, all: [Body]) {
     == Int(exposure_at(piece, all) is not none and any body in all { has_face_at(body, piece) })
 
   has_an_owner(piece, all)
-  if all.find_where(body => shows(body, piece, all)) is some(owner) {
-    prove every at, body in all { at == owner or not shows(body, piece, all) }
-    count_differs_at(all, owner, body => shows(body, piece, all), _ => false)
-  }
 }
 
 pub proof fn faces_are_apart(found: [Segment], all: [Body]) {

@@ -167,8 +167,9 @@ fn Layout.around(take pieces: List<Segment>, take tree: BodyTree?) -> Layout {
   // Going from west to east meets each walk at its corner, and after all that lie west of that.
   points = junctions.keys().sorted()
   for at, point in points {
-    // No walk is left half made, and each side that starts at an earlier point has been walked.
     invariant identical(layout.bodies, old tree)
+
+    // No walk is left half made, and each side that starts at an earlier point has been walked.
     invariant layout.segments == cut and has_whole_walks(layout.spaces, cut, junctions)
     invariant every side: Side {
       if side.segment < cut.size and points[..at].has(side.start(cut[side.segment].run)) {
@@ -227,6 +228,7 @@ fn Layout.walk_from(edit self, point: Point, junctions: Junctions) {
 
   exits = junctions[point].filter_map(exit => exit)
   for at, first in exits {
+    // Each walk is finished before the next begins.
     invariant @segments == old @segments and has_whole_walks(@spaces, @segments, junctions)
     invariant every side: Side {
       if exits[..at].has(side) or (old self).faced_by(side) is not none {

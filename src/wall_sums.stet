@@ -58,8 +58,6 @@ proof fn all_are_framed_as_drawn(walls: [Wall], unsorted: [Wall], drawing: Drawi
     } by {
       is_framed_as_drawn(wall, drawn[at], openings, drawing.settings)
     }
-
-    permutation_sum(walls, unsorted, wall => wall.framing_of(basis))
   }
 }
 
