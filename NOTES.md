@@ -23,11 +23,11 @@
 - Rooms are measured to the faces of walls' bodies. The body of a wall with no thickness is a line,
   which runs on at its ends as any other does.
 - A face that several bodies share, and that no wall was drawn along, goes to a wall that runs on
-  along it, before one that ends there. Of several that run on, it goes to the nearest that was drawn
-  west or south of it, or else to the nearest. Of several ends, it goes to the wall whose line is
-  furthest west or south, and of two in a row, to the western or southern one.
-- A face is cut into `side` lines only where it passes to another wall, or another exposed face meets
-  it. So a junction on a wall's far side cuts it only if that wall has no thickness.
+  along it, before one that ends there. Of several that run on, it goes to the nearest that was
+  drawn west or south of it, or else to the nearest. Of several ends, it goes to the wall whose line
+  is furthest west or south, and of two in a row, to the western or southern one.
+- A face is cut into `side` lines only where it passes to another wall, or another exposed face
+  meets it. So a junction on a wall's far side cuts it only if that wall has no thickness.
 - An end that another body touches at just one corner isn't loose.
 - Any wall that ends loose outside is reported, even a garden wall.
 - A room is closed only if its walls' bodies touch. Stopping 1 mm short leaves it open, and a door
@@ -50,9 +50,9 @@
   south to north, afresh in each revision, so follow a room by its label.
 - A line lists at most eight labels, in the order of their ids, and the eight nearest loose ends.
   For a measured room, those are the nearest to its corner.
-- A point in several bodies is said to be on a wall that runs along x, if any does. Of parallel walls,
-  it's on the one whose line is furthest east or north, and of two in a row, on the one to the east
-  or the north.
+- A point in several bodies is said to be on a wall that runs along x, if any does. Of parallel
+  walls, it's on the one whose line is furthest east or north, and of two in a row, on the one to
+  the east or the north.
 - A trace's `side` runs `from` and `to` with its room on the left. Its `wall` runs east or north,
   whichever way it was drawn.
 - An edit is refused if it would leave memory short, apart from removing a floor or a plan. A removed

@@ -88,21 +88,22 @@ A wall's `thickness` is from 0 to 2,000 mm. If it has none, it takes its floor's
 which is 0 whenever `set_floor` leaves it out. Neither may be null.
 
 A wall's **body** is a rectangle centered on its line, edges included, with an odd millimeter on the
-east or north side. An end that lies on the line of any walls across it runs on to the far face of the
-thickest, so corners are filled. Other ends stop where they're drawn. So draw a partition to another
-wall's line or just to its face, as you like.
+east or north side. An end that lies on the line of any walls across it runs on to the far face of
+the thickest, so corners are filled. Other ends stop where they're drawn. So draw a partition to
+another wall's line or just to its face, as you like.
 - A room is a space that bodies enclose, even if they touch at just one corner. Its `floor_area`,
   `corner` and number go by that clear space. A point in a body is on that wall.
 - Finishes go on every face that bounds a room, including a wall's exposed end. A face that several
   bodies share counts once, for the wall that was drawn along it.
-- An opening comes off each side of its wall, as far as that side is exposed there. **Reveals and the
-  floor inside a doorway aren't measured.**
+- An opening comes off each side of its wall, as far as that side is exposed there. **Reveals and
+  the floor inside a doorway aren't measured.**
 - Framing goes by the drawn line, and so do an opening's `offset` and fit.
 - Parallel walls whose bodies overlap or touch along a stretch that both were drawn on are one wall
   drawn twice. Any edit that would leave them so is a `bad_drawing`, even a `set_floor`.
 
 ### Gaps
-An end is loose if no other body touches it anywhere across its thickness. Its `at` is the drawn point.
+An end is loose if no other body touches it anywhere across its thickness. Its `at` is the drawn
+point.
 
 A floor's `min_passage` is the narrowest way through that you'd draw on purpose, from 0 to 2,000 mm.
 It's 300 whenever `set_floor` leaves it out, and with 0 nothing is a gap. A loose end inside an
@@ -142,24 +143,24 @@ These are numbered as the rules in NOTES.md are. They hold for any edit that's a
 the values that the server works out, before those are written as lines. That a good edit is accepted
 is only tested.
 
-1. **Rooms.** Each wall has the body that the rule above gives. If no wall is thick, junctions cut each
-   wall into pieces that cover it exactly. Otherwise the pieces are stretches of face: each exposed
-   millimeter is in exactly one, and a point is on a wall exactly when it's in a body. Each side of
-   each piece goes to at most one room, which lists it once. Where one of a room's sides ends, another
-   begins, and the walk around them always ends. *Only tested:* that the cuts are in the right places,
-   that an exposed side goes to the right space, and so that every room is found; and each room's floor
-   area, and so that none of it is under a wall.
+1. **Rooms.** Each wall has the body that the rule above gives. If no wall is thick, junctions cut
+   each wall into pieces that cover it exactly. Otherwise the pieces are stretches of face: each
+   exposed millimeter is in exactly one, and a point is on a wall exactly when it's in a body. Each
+   side of each piece goes to at most one room, which lists it once. Where one of a room's sides
+   ends, another begins, and the walk around them always ends. *Only tested:* that the cuts are in
+   the right places, that an exposed side goes to the right space, and so that every room is found;
+   and each room's floor area, and so that none of it is under a wall.
 2. **Shared walls.** No stretch of wall is there twice, or touches a parallel one side by side. A
-   floor's framing counts each wall once, and its finishes and baseboards count each piece once for each
-   side that faces a measured room. No room has a side that a body hides, and a shared face goes to any
-   wall that was drawn along it. Each measured room and each wall counts once in its floor's measures,
-   and once under its own recipe, or else the floor's default. Each floor counts once in the building,
-   in both ways, after any edit.
-3. **Openings.** The walls and openings that are measured are those in the drawing, at the same places
-   and sizes. Each opening lies inside its wall and clear of that wall's others. A piece of a side
-   loses just the parts of openings that lie along it, an end loses none, and no piece has a negative
-   area or baseboard. However a wall's line is cut, its pieces add up to the wall less each opening
-   once. *Only tested:* applying a `draw` to the drawing, and listing the drawing's items.
+   floor's framing counts each wall once, and its finishes and baseboards count each piece once for
+   each side that faces a measured room. No room has a side that a body hides, and a shared face
+   goes to any wall that was drawn along it. Each measured room and each wall counts once in its
+   floor's measures, and once under its own recipe, or else the floor's default. Each floor counts
+   once in the building, in both ways, after any edit.
+3. **Openings.** The walls and openings that are measured are those in the drawing, at the same
+   places and sizes. Each opening lies inside its wall and clear of that wall's others. A piece of a
+   side loses just the parts of openings that lie along it, an end loses none, and no piece has a
+   negative area or baseboard. However a wall's line is cut, its pieces add up to the wall less each
+   opening once. *Only tested:* applying a `draw` to the drawing, and listing the drawing's items.
 4. **Unclosed rooms.** An enclosed space goes unmeasured exactly when a gap, or two or more labels,
    were found in it. Of the loose ends that were found, the gaps are exactly those that the rule above
    gives. Each of those gaps and labels is reported. So is a label that was found outside or on a
@@ -179,22 +180,23 @@ is only tested.
 8. **Thickness.** A floor's total framing is that of its drawn lines, its height and its openings,
    whatever the thicknesses. A new thickness is an edit like any other, so 6 covers earlier handles.
 
-The server isn't proved never to panic: indexes, overflow, and that a room's floor area isn't negative
-are checked at run time.
+The server isn't proved never to panic: indexes, overflow, and that a room's floor area isn't
+negative are checked at run time.
 
 ## How the rest is tested
 - Random drawings' rooms, sides and loose ends, and the space of every point, are compared with a
-  flood fill, for thin walls and for crowded thick ones. Stopping any one wall a little short must never
-  merge two rooms, or lose one from a complete total.
+  flood fill, for thin walls and for crowded thick ones. Stopping any one wall a little short must
+  never merge two rooms, or lose one from a complete total.
 - Random buildings are drawn and then edited through the server. They have uneven sizes in
-  millimeters, thick and thin walls, gaps, windows, doors across junctions, several materials, and rooms
-  and walls with their own recipes. A model that shares none of the code says which edits are accepted,
-  and what each line of `totals`, `room` and `trace` is, even for a handle from before an edit. A floor
-  there is at most six squares by six.
+  millimeters, thick and thin walls, gaps, windows, doors across junctions, several materials, and
+  rooms and walls with their own recipes. A model that shares none of the code says which edits are
+  accepted, and what each line of `totals`, `room` and `trace` is, even for a handle from before an
+  edit. A floor there is at most six squares by six.
 - That pointing overtakes totals and traces, that edits from several clients are all kept, how long
-  handles last, and shutting down are tried on a simulated network. test/run.py tries large plans on a
-  real one, times finding gaps, times pointing while 20 other clients stream, and fills a server's
-  memory in several ways. test/thick_walls.py times edits and pointing with large floors of thick walls.
+  handles last, and shutting down are tried on a simulated network. test/run.py tries large plans on
+  a real one, times finding gaps, times pointing while 20 other clients stream, and fills a server's
+  memory in several ways. test/thick_walls.py times edits and pointing with large floors of thick
+  walls.
 
 With 200 floors of 4,900 rooms each, the server used 1.8 GB and streamed the totals in 2 s, and
 pointing took about 1 ms meanwhile. An edit of one such floor took 15 ms. With 200 clients' totals
@@ -206,10 +208,10 @@ plan wait for too. Removing a plan of 3 GB holds up every connection for 0.2 s.
 An edit of a floor with 10,000 free-standing walls in one room takes 10 to 20 ms, and took 50 ms for the
 layout that we found slowest to search for gaps.
 
-With walls of 300 mm, those 200 floors took 2.4 GB, pointing was as quick, and an edit of one took 45 ms.
-Bodies can cross where no lines meet, so a few thousand walls that are far thicker than they're long can
-enclose millions of tiny rooms. Only memory limits those, and such an edit took about 1 s to make or
-refuse.
+With walls of 300 mm, those 200 floors took 2.4 GB, pointing was as quick, and an edit of one took
+45 ms. Bodies can cross where no lines meet, so a few thousand walls that are far thicker than
+they're long can enclose millions of tiny rooms. Only memory limits those, and such an edit took
+about 1 s to make or refuse.
 
 ## The code
 | In src/ | |
