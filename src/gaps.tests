@@ -47,6 +47,18 @@ test "no wall that stops a little short merges two rooms, or loses one in silenc
   }
 }
 
+// How far the stroke's end is past the near face of any wall across it.
+fn depth_of_end(stroke: Stroke, strokes: [Stroke], thickness: Int) -> Int {
+  is_on_a_wall = strokes.any(other => {
+    other.is_vertical != stroke.is_vertical
+      and other.line == stroke.to
+      and min(other.from, other.to) <= stroke.line <= max(other.from, other.to)
+  })
+
+  if not is_on_a_wall { return 0 }
+  if stroke.from < stroke.to { thickness / 2 } else { thickness - thickness / 2 }
+}
+
 // A corner that's no longer filled changes an area, so this counts the rooms.
 test "no thick wall that stops a little short of a face loses a room in silence" (
   shapes: List<Shape>,
@@ -64,7 +76,8 @@ test "no thick wall that stops a little short of a face loses a room in silence"
 
   for at, stroke in strokes {
     var slipped = copy floor
-    slipped.apply(Edit { put: [:wall(drawn_wall(at, stroke, thickness / 2 + slip))] })
+    short_by = depth_of_end(stroke, strokes, thickness) + slip
+    slipped.apply(Edit { put: [:wall(drawn_wall(at, stroke, short_by))] })
     survey = Survey(slipped)
     expect measured_floors(survey).size == meant or not survey.is_complete()
   }
