@@ -1,9 +1,15 @@
 # Notes
 
+## Open questions
+- **Should one room count the floor where two of its doorways cross just once?** They cross where two
+  walls both run past their lines' meeting, and each has a doorway out to that corner. The ticket
+  gives a room each doorway's whole width, so today it gains that patch twice: 0.0225 m² in walls of
+  300 mm. If the doorways lead to two rooms, rule 1 outranks the ticket, and only one gains it.
+
 ## Rules that must always hold
 1. **Every room that my walls enclose is found,** and no floor is counted in two rooms. No floor
-   under a wall is ever measured, and all the clear floor that walls enclose is in exactly one room,
-   or in a space that's reported as unclosed.
+   under a wall is ever measured, apart from doorways on a floor with `through_doorways`. All the
+   clear floor that walls enclose is in exactly one room, or in a space that's reported as unclosed.
 2. **A shared wall counts once for framing, and once per side for finishes.** Each stretch of face
    that bounds a measured room counts exactly once, and no hidden stretch counts.
 3. **A door or a window is subtracted once from each side of its wall,** as far as that side is
@@ -18,6 +24,10 @@
    revision,** however the plan changes meanwhile.
 7. **Pointing at a room doesn't wait for a building's totals.**
 8. **Changing only a thickness never changes framing,** or what an earlier handle leads to.
+9. **A room's `floor_area` is what it would be without `through_doorways`,** plus the `doorway_area`
+   of its sides.
+10. **`through_doorways` never changes which rooms are measured,** or any finish, baseboard or
+    framing.
 
 ## Other rules
 - Rooms are measured to the faces of walls' bodies. The body of a wall with no thickness is a line,
@@ -28,6 +38,11 @@
   is furthest west or south, and of two in a row, to the western or southern one.
 - A face is cut into `side` lines only where it passes to another wall, or another exposed face
   meets it. So a junction on a wall's far side cuts it only if that wall has no thickness.
+- A room gains a doorway's floor only as far as that side of the wall is exposed to it. So the part of
+  a door that another wall stands against adds nothing on that side, and a door across a junction is
+  split between the rooms that it opens on.
+- Where doorways into two measured rooms cross, the floor that's in both goes to the doorway whose
+  wall runs along x.
 - An end that another body touches at just one corner isn't loose.
 - Any wall that ends loose outside is reported, even a garden wall.
 - A room is closed only if its walls' bodies touch. Stopping 1 mm short leaves it open, and a door
