@@ -14,10 +14,11 @@ pub type Thickness = Int where 0 <= it <= 2_000
 
 pub data Settings {
   height: Height,
-  room_recipe: Name? = none,      // for a room whose label gives none, or that has no label
-  wall_recipe: Name? = none,      // for a wall that gives none
-  min_passage: Passage = 300,     // the narrowest way through that would be drawn on purpose
-  wall_thickness: Thickness = 0,  // for a wall that gives none
+  room_recipe: Name? = none,       // for a room whose label gives none, or that has no label
+  wall_recipe: Name? = none,       // for a wall that gives none
+  min_passage: Passage = 300,      // the narrowest way through that would be drawn on purpose
+  wall_thickness: Thickness = 0,   // for a wall that gives none
+  through_doorways: Bool = false,  // whether rooms' flooring runs on to the lines of their walls
 }
 
 pub type Item = wall(DrawnWall) | door(Door) | window(Window) | label(Label)

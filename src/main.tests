@@ -765,6 +765,142 @@ test "bodies may reach beyond the site, though requests may not" {
   })
 }
 
+// ## Flooring through doorways
+
+const tile_and_carpet = house
+  + `,"materials":[{"id":"tile","unit":"m2","pack":1.44},{"id":"carpet","unit":"m2","pack":1}],`
+  + `"recipes":[{"id":"tiled","uses":[{"material":"tile","amount":1,"of":"floor_area"}]},`
+  + `{"id":"carpeted","uses":[{"material":"carpet","amount":1,"of":"floor_area"}]}]`
+
+fn set_through_doorways(value: Str) {
+  set_tiled_floor(`,"wall_thickness":300,"through_doorways":` + value)
+}
+
+// The thick box, with a door in a partition of 100 mm, and flooring that runs through it.
+fn with_doorway(scenario: fn()) {
+  with_thick_box(() => {
+    expect members(ask("set_recipes", tile_and_carpet), "type") == "done"
+    draw([thick(partition_to(3000), 100), tall_door(1000)])
+    set_through_doorways("true")
+    scenario()
+  })
+}
+
+fn opening(id: Str, wall_id: Str, offset: Int, width: Int, height: Int, sill: Int? = none) -> Text {
+  placed = json.object().text("id", id).text("wall", wall_id).put("offset", offset)
+  sized = placed.put("width", width).put("height", height)
+  above = sill else return sized.text("type", "door").finish()
+  sized.text("type", "window").put("sill", above).finish()
+}
+
+// These are all in the eastern room, and only the last doesn't reach the floor.
+fn outer_openings() -> List<Text> {
+  [
+    opening("f", "south", 3000, 2000, 2100),
+    opening("v", "east", 300, 2400, 2100, sill: 0),
+    opening("u", "north", 1000, 1500, 1200, sill: 900),
+  ]
+}
+
+// Lists the sides that gain anything.
+fn doorway_areas(total: Str) -> List<Text> {
+  traced(total, "side", "room wall doorway_area").filter(side => not side.ends_with(" 0.000000"))
+}
+
+test "each room gains its side of a doorway, and a point there is still on the wall" {
+  with_doorway(() => {
+    expect measured_rooms(figures)
+      == ["[150,150] 4.905000 20.610000 8.100", "[2050,150] 10.305000 30.610000 12.100"]
+    expect members(building_total(), "floor_area") == "15.210000"
+    expect traced(point_at(1000, 1000), "side", "wall doorway_area")
+      == ["south 0.000000", "p 0.045000", "north 0.000000", "west 0.000000"]
+    expect members(point_at(1975, 1500), "found wall") == "wall p"
+    expect area_at(1000, 1000) == "4.905000"
+  })
+}
+
+test "flooring stops at the faces unless the floor says otherwise" {
+  with_doorway(() => {
+    set_tiled_floor(`,"wall_thickness":300` + each("", `,"through_doorways":false`))
+    expect measured_rooms(figures) == two_clear_rooms
+    expect not trace_of(building_total()).any(line => line.contains("doorway_area"))
+  })
+}
+
+test "a doorway's odd millimeter is on the east, and a wall with no thickness adds nothing" {
+  with_doorway(() => {
+    draw([thick(partition_to(3000), 115)])
+    expect measured_rooms("floor_area") == ["4.892400", "10.290600"]
+    draw([thick(partition_to(3000), 0)])
+    expect measured_rooms("floor_area") == ["4.995000", "10.395000"]
+    expect traced(building_total(), "side", "doorway_area") == List.filled(8, "0.000000")
+  })
+}
+
+test "a window is a doorway if it reaches the floor, and the outside gains nothing" {
+  with_doorway(() => {
+    draw(outer_openings())
+    expect area_at(3000, 1000) == "10.965000"
+    expect traced(point_at(3000, 1000), "side", "wall doorway_area")
+      == ["south 0.300000", "east 0.360000", "north 0.000000", "p 0.045000"]
+    expect members(building_total(), "floor_area") == "15.870000"
+    expect materials(building_total()) == ["tile 15.870000 12"]
+    set_through_doorways("false")
+    expect materials(building_total()) == ["tile 15.120000 11"]
+  })
+}
+
+test "each side of a doorway takes its room's recipe, and an unclosed space gains nothing" {
+  with_doorway(() => {
+    draw(outer_openings() + [with_recipe(label("a", 1000, 1000), "carpeted")])
+    expect materials(building_total()) == ["carpet 4.905000 5", "tile 10.965000 8"]
+
+    draw([label("b", 3000, 1000), label("c", 4000, 1000)])
+    expect measured_rooms("room floor_area") == ["1 4.905000"]
+    expect members(building_total(), "complete floor_area") == "false 4.905000"
+    expect materials(building_total()) == ["carpet 4.905000 5"]
+  })
+}
+
+test "a room that's on both sides of a doorway gains both parts" {
+  with_doorway(() => {
+    draw(outer_openings() + [thick(partition_to(2550), 100)])
+    expect measured_rooms("floor_area") == ["15.900000"]
+    expect doorway_areas(building_total()).sorted()
+      == ["1 east 0.360000", "1 p 0.045000", "1 p 0.045000", "1 south 0.300000"]
+  })
+}
+
+test "through_doorways is true or false, and a handle keeps to the setting that it had" {
+  with_doorway(() => {
+    draw(outer_openings())
+    earlier = building_total()
+    draw([thick(partition_to(2550), 100)])
+    before = totals()
+    for wrong in ["null", "1", `"yes"`, "0", `"true"`, "[true]"] {
+      settings = ground + `,"height":2500,"through_doorways":` + wrong
+      expect members(ask("set_floor", settings), "code") == "bad_request"
+    }
+
+    expect totals() == before
+
+    set_tiled_floor(`,"wall_thickness":300`)
+    expect measured_rooms("floor_area") == ["15.150000"]
+    expect materials(building_total()) == ["tile 15.150000 11"]
+    expect traced(earlier, "room", "floor_area") == ["4.905000", "10.965000"]
+    expect doorway_areas(earlier).has("2 east 0.360000")
+  })
+}
+
+test "the part of a doorway that another wall stands against adds no floor" {
+  with_doorway(() => {
+    draw([tall_door(0), opening("across", "south", 1500, 900, 2100)])
+    expect doorway_areas(building_total())
+      == ["1 south 0.067500", "1 p 0.037500", "2 south 0.052500", "2 p 0.037500"]
+    expect measured_rooms("floor_area") == ["4.965000", "10.350000"]
+  })
+}
+
 // ## Many questions at once
 
 // Its totals are several times what a connection's buffers hold.

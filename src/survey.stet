@@ -21,6 +21,7 @@ pub type Survey {
   bodies: ProofOnly<List<Body>>,
   pub readonly layout: Layout,
   pub readonly findings: Findings,
+  pub readonly through_doorways: Bool,
   pub readonly rooms: List<MeasuredRoom?>,  // in the layout's order, and none if unclosed
   pub readonly takeoff: Takeoff,            // the closed rooms, and every wall's framing
 }
@@ -159,7 +160,7 @@ pub fn Survey.new(drawing: Drawing) -> Survey {
   gap_ends = gaps.among(layout.loose_ends, all_bodies, drawing.settings.min_passage)
   found = Findings(layout, labels, gap_ends)
   rooms = List.filled_by(layout.rooms.size, room => {
-    measure(sorted_walls, layout, room, found, drawing.settings.room_recipe)
+    measure(sorted_walls, layout, room, found, drawing.settings)
   })
 
   takeoff = add_up(rooms, sorted_walls)
@@ -168,6 +169,7 @@ pub fn Survey.new(drawing: Drawing) -> Survey {
     bodies: proof_only(all_bodies),
     layout,
     findings: found,
+    through_doorways: drawing.settings.through_doorways,
     rooms,
     takeoff,
   }
@@ -258,7 +260,7 @@ fn measure(
   layout: Layout,
   room: Size,
   found: Findings,
-  default_recipe: Name?,
+  settings: Settings,
 ) -> MeasuredRoom? {
   spec labels = found.labels_in(:room(room))
 
@@ -267,7 +269,7 @@ fn measure(
   claim if result is some(measured) {
     are_measures_of(measured.measures, all_walls, layout, layout.rooms[room])
       and measured.label == labels.first()?.id
-      and measured.recipe == (labels.first()?.recipe else default_recipe)
+      and measured.recipe == (labels.first()?.recipe else settings.room_recipe)
   }
 
   if not found.is_closed(:room(room)) { return none }
@@ -276,8 +278,11 @@ fn measure(
   for side in layout.rooms[room].sides {
     segment = layout.segments[side.segment]
     measures.add(all_walls[segment.wall].finishes_of(segment))
+    if settings.through_doorways {
+      measures.floor_area += all_walls[segment.wall].doorway_area(segment)
+    }
   }
 
   label = found.labels_in(:room(room)).first()
-  MeasuredRoom { label: label?.id, recipe: label?.recipe else default_recipe, measures }
+  MeasuredRoom { label: label?.id, recipe: label?.recipe else settings.room_recipe, measures }
 }

@@ -3,7 +3,7 @@
 import json
 import ./geometry { Span }
 import ./handles { Scope }
-import ./measures { Takeoff }
+import ./measures { Basis, Takeoff }
 import ./names { Name }
 import ./plan { Plan }
 import ./refusal { Refusal }
@@ -113,7 +113,9 @@ fn Trace.side_line(self, floor: Size, room: Size, at: Size) -> json.Writer {
     .put("from", survey.layout.start_of(side))
     .put("to", survey.layout.end_of(side))
     .put("openings", if segment.face is :side { openings_in(wall, segment.run.span) } else { [] })
-  replies.with_measures(placed, wall.finishes_of(segment), [:finish_area, :baseboard])
+  measured = replies.with_measures(placed, wall.finishes_of(segment), [:finish_area, :baseboard])
+  if not survey.through_doorways { return measured }
+  measured.decimal("doorway_area", wall.doorway_area(segment), Basis.floor_area.places)
 }
 
 fn Trace.wall_line(self, floor: Size, at: Size) -> json.Writer? {

@@ -54,8 +54,7 @@ pub fn Wall.finishes(self, span: Span) -> Measures {
   claim result.finish_area == @area_in(span) and result.baseboard == @baseboard_in(span)
   claim result.floor_area == 0 and result.framing_length == 0 and result.framing_area == 0
 
-  gaps = @openings.sum(each => if each.rise.start == 0 { each.span.overlap(span) } else { 0 })
-  Measures { finish_area: @solid_area(span), baseboard: span.length() - gaps }
+  Measures { finish_area: @solid_area(span), baseboard: span.length() - @doorway_width(span) }
 }
 
 // Measures a stretch of one of the wall's faces. An end has no openings.
@@ -64,6 +63,18 @@ pub fn Wall.finishes_of(self, segment: Segment) -> Measures {
   if segment.face is :side { return @finishes(span) }
   Measures { finish_area: span.length() * @height, baseboard: span.length() }
 }
+
+// Measures the floor in the doorways along a stretch of face, from there back to the wall's line.
+pub fn Wall.doorway_area(self, segment: Segment) -> Int {
+  if segment.face is not :side { return 0 }
+  @doorway_width(segment.run.span) * (segment.run.line - @run.line).abs()
+}
+
+fn Wall.doorway_width(self, span: Span) -> Int {
+  @openings.sum(each => if each.is_doorway() { each.span.overlap(span) } else { 0 })
+}
+
+fn Opening.is_doorway(self) -> Bool { @rise.start == 0 }
 
 fn Wall.solid_area(self, span: Span) -> Int {
   span.length() * @height - @openings.sum(each => each.span.overlap(span) * each.rise.length())
