@@ -23,6 +23,22 @@ pub fn Patch.is_vertical(self) -> Bool { @low.0 == @high.0 }
 
 pub fn Patch.length(self) -> Int { @high.0 - @low.0 + @high.1 - @low.1 }
 
+pub fn Patch.area(self) -> Int { (@high.0 - @low.0) * (@high.1 - @low.1) }
+
+pub fn Patch.shared_with(self, other: Patch) -> Patch? {
+  if not @touches(other) { return none }
+  Patch {
+    low: (max(@low.0, other.low.0), max(@low.1, other.low.1)),
+    high: (min(@high.0, other.high.0), min(@high.1, other.high.1)),
+  }
+}
+
+// Sweeps a line sideways until it's level with a parallel one.
+pub fn Patch.reaching(self, other: Patch) -> Patch {
+  (x, y) = if @is_vertical() { (other.low.0, @low.1) } else { (@low.0, other.low.1) }
+  Patch { low: (min(@low.0, x), min(@low.1, y)), high: (max(@high.0, x), max(@high.1, y)) }
+}
+
 // ## Bodies
 
 pub data Body { wall: Text, line: Patch, whole: Patch }

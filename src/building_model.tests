@@ -14,6 +14,7 @@ pub data Floor {
   wall_recipe: Text?,
   min_passage: Int?,
   wall_thickness: Int?,
+  through_doorways: Bool?,
   xs: List<Int>,  // where the grid's lines are
   ys: List<Int>,
   walls: List<Wall> = [],
@@ -213,6 +214,25 @@ pub fn Floor.finishes(self, side: Side) -> List<Share> {
   ]
 }
 
+// Returns the floor in each doorway along a side, from there back to its wall's line.
+pub fn Floor.thresholds(self, side: Side) -> List<Patch> {
+  if @through_doorways != true { return [] }
+  wall = @walls.first_where(each => each.id == side.wall) else panic("a side has a wall")
+  (from, to) = (@spot_on(wall, wall.stroke.from), @spot_on(wall, wall.stroke.to))
+  strip = side.stretch.reaching(@line_of(wall))
+  @openings.filter(each => each.sill == 0 and @width_on(side, each) > 0).map(doorway => {
+    jambs = [doorway.offset, doorway.offset + doorway.width]
+      .map(offset => {
+        (from.0 + offset * (to.0 - from.0).sign(), from.1 + offset * (to.1 - from.1).sign())
+      })
+      .sorted()
+    Patch { low: jambs[0], high: jambs[1] }.reaching(side.stretch).shared_with(strip)
+      else panic("the doorway is along the side")
+  })
+}
+
+pub fn Floor.doorway_area(self, side: Side) -> Int { @thresholds(side).sum(patch => patch.area()) }
+
 pub fn Floor.recipe_of_room(self, room: Space) -> Text? {
   room.labels.first()?.recipe else @room_recipe
 }
@@ -220,12 +240,12 @@ pub fn Floor.recipe_of_room(self, room: Space) -> Text? {
 pub fn Floor.recipe_of_wall(self, wall: Wall) -> Text? { wall.recipe else @wall_recipe }
 
 pub fn Floor.room_shares(self, room: Space) -> List<Share> {
-  var shares = room.clear.tiles.map(tile => Share {
-    of: "floor_area",
-    size: (tile.high.0 - tile.low.0) * (tile.high.1 - tile.low.1),
-  })
+  var shares = room.clear.tiles.map(tile => Share { of: "floor_area", size: tile.area() })
+  for side in room.clear.sides {
+    shares.append(@finishes(side))
+    shares.push(Share { of: "floor_area", size: @doorway_area(side) })
+  }
 
-  for side in room.clear.sides { shares.append(@finishes(side)) }
   shares.map(share => Share { ..share, recipe: @recipe_of_room(room) })
 }
 

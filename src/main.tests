@@ -4,7 +4,7 @@ import json
 import random { Rng }
 import tasks
 import server/scenarios { checkpoint, send_sigterm, wait, write_bytes, write_bytes_until }
-import ./building_model { Building }
+import ./building_model { Building, Floor }
 import ./client {
   add_ground_floor, ask, catalog, default_recipes, door, edited, grid, ground, label, materials,
   member, point_at, put, putting, refused, remove, request, send, thick, two_rooms, wall, window,
@@ -1114,6 +1114,44 @@ test "every line about a random building is the model's" (seed: u64) {
       check_trace(given, random_edits.material_to_trace(edit rng))
     }
   })
+}
+
+// This asks the server both ways, and doesn't use the model's answers.
+test "flooring through doorways adds each side's doorway_area, and changes nothing else" (
+  seed: u64,
+) {
+  with_server(() => {
+    var rng = random.new(seed)
+    var building = draw_building(edit rng)
+    plain = trace_with_doorways(edit building, false)
+    through = trace_with_doorways(edit building, true)
+    expect through.map(line => members(line, apart_from_flooring))
+      == plain.map(line => members(line, apart_from_flooring))
+
+    for at, room in through {
+      if members(room, "type") != "room" { continue }
+      sides = of_type(through, "side")
+        .filter(side => members(side, "floor room") == members(room, "floor room"))
+      expect square_millimeters(room, "floor_area")
+        == square_millimeters(plain[at], "floor_area")
+          + sides.sum(side => square_millimeters(side, "doorway_area"))
+    }
+  })
+}
+
+const apart_from_flooring = "type floor room corner label recipe loose_ends wall from to openings "
+  + "finish_area baseboard framing_length framing_area"
+
+fn trace_with_doorways(edit building: Building, through_doorways: Bool) -> List<Text> {
+  for floor in copy building.floors {
+    edit_both(edit building, :set_floor(Floor { ..floor, through_doorways }))
+  }
+
+  trace_of(building_total())
+}
+
+fn square_millimeters(line: Str, name: Str) -> Int {
+  member(line, name).replace(".", "").to_int() else panic("an area has six decimal places")
 }
 
 test "answers follow each edit, while handles still lead to the walls as they were" (seed: u64) {

@@ -168,7 +168,9 @@ fn side_line(floor: Floor, room: Space, side: Side) -> Text {
     .put("from", from)
     .put("to", to)
     .put("openings", openings.map(each => copy each.id).sorted())
-  with_measures(placed, floor.finishes(side), ["finish_area", "baseboard"]).finish()
+  finished = with_measures(placed, floor.finishes(side), ["finish_area", "baseboard"])
+  if floor.through_doorways != true { return finished.finish() }
+  finished.decimal("doorway_area", floor.doorway_area(side), 6).finish()
 }
 
 fn wall_line(catalog: Catalog, floor: Floor, wall: Wall) -> Text {

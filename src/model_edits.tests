@@ -113,7 +113,7 @@ pub fn after(building: Building, change: Edit) -> Building {
 
 // ## As requests
 
-fn with_any(take members: json.Writer, name: Str, value: Int?) -> json.Writer {
+fn with_any<T: json.Json>(take members: json.Writer, name: Str, value: T?) -> json.Writer {
   if value is some(given) { members.put(name, given) } else { members }
 }
 
@@ -176,7 +176,8 @@ pub fn send(building: Building, change: Edit) -> List<Text> {
       recipes =
         about(floor).put("room_recipe", floor.room_recipe).put("wall_recipe", floor.wall_recipe)
       settings = with_any(recipes.put("height", floor.height), "min_passage", floor.min_passage)
-      ask("set_floor", with_any(settings, "wall_thickness", floor.wall_thickness))
+      thick = with_any(settings, "wall_thickness", floor.wall_thickness)
+      ask("set_floor", with_any(thick, "through_doorways", floor.through_doorways))
     }
     :set_recipes(Catalog { materials, recipes }) => {
       listed = json.object().raw_list("materials", materials.map(material_json))

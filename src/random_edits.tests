@@ -88,13 +88,19 @@ fn passage(edit rng: Rng) -> Int? {
 fn empty_floor(edit rng: Rng, name: Str) -> Floor {
   is_thick = rng.chance(0.6)
   is_cramped = is_thick and rng.chance(0.6)
+  height = between(edit rng, 2000, 4000)
   floor = Floor {
     name,
-    height: between(edit rng, 2000, 4000),
+    height,
     room_recipe: maybe_one_of(edit rng, room_recipes),
     wall_recipe: maybe_one_of(edit rng, wall_recipes),
     min_passage: passage(edit rng),
     wall_thickness: none,
+    through_doorways: match height % 7 {
+      0 => none
+      1 => false
+      else => true
+    },
     xs: grid_lines(edit rng, is_cramped),
     ys: grid_lines(edit rng, is_cramped),
   }
@@ -200,7 +206,17 @@ fn drawing(edit rng: Rng, empty: Floor) -> List<Item> {
   }
 
   rng.shuffle(edit items)
+  if floor.through_doorways == true and floor.height % 2 == 1 { add_arches(edit floor, edit items) }
   items
+}
+
+// Opens each wall from end to end, if its other openings allow, so that doorways meet at corners.
+fn add_arches(edit floor: Floor, edit items: List<Item>) {
+  for wall in copy floor.walls {
+    width = floor.offset_of(wall, wall.stroke.to)
+    arch = Opening { id: "arch in {wall.id}", wall: wall.id, offset: 0, width, sill: 0, height: 1 }
+    add_if_it_fits(edit floor, edit items, :opening(arch))
+  }
 }
 
 fn add_if_it_fits(edit floor: Floor, edit items: List<Item>, item: Item) {
@@ -286,8 +302,16 @@ pub fn next(edit rng: Rng, building: Building) -> Edit {
   match rng.below(12) {
     0 => :remove_floor(at)
     1 | 2 => {
-      Floor { height, room_recipe, wall_recipe, min_passage, wall_thickness, .. } =
-        empty_floor(edit rng, floor.name)
+      Floor {
+        height,
+        room_recipe,
+        wall_recipe,
+        min_passage,
+        wall_thickness,
+        through_doorways,
+        ..,
+      } = empty_floor(edit rng, floor.name)
+
       suited: Int? = if wall_thickness is none { none } else { thickness(edit rng, floor) }
       :set_floor(Floor {
         ..floor,
@@ -296,6 +320,7 @@ pub fn next(edit rng: Rng, building: Building) -> Edit {
         wall_recipe,
         min_passage,
         wall_thickness: suited,
+        through_doorways,
       })
     }
     3 | 4 => {
@@ -386,13 +411,37 @@ fn hard_bodies_in(floor: Floor) -> List<(Text, Bool)> {
   ]
 }
 
+fn hard_doorways_in(floor: Floor) -> List<(Text, Bool)> {
+  spaces = floor.spaces()
+  (rooms, unclosed) =
+    (spaces.filter(each => each.is_measured()), spaces.filter(each => not each.is_measured()))
+  gaining = rooms.flat_map(room => room.clear.sides.filter(side => floor.doorway_area(side) > 0))
+  doorways = floor.openings.filter(each => each.sill == 0)
+  is_on_both_sides = rooms.any(room => doorways.any(door => {
+    sides = room.clear.sides.filter(side => gaining.has(side) and floor.width_on(side, door) > 0)
+    sides.any(side => side.facing != sides[0].facing)
+  }))
+
+  [
+    ("a doorway with one room on both sides", is_on_both_sides),
+    (
+      "a doorway that a room gains only part of",
+      gaining.any(side => doorways.any(door => 0 < floor.width_on(side, door) < door.width)),
+    ),
+    (
+      "a doorway into an unclosed space",
+      unclosed.any(space => space.clear.sides.any(side => floor.doorway_area(side) > 0)),
+    ),
+  ]
+}
+
 test "the random buildings have each of the hard cases" {
   var times = Map<Text, Int>()
   for seed in 0..100 {
     var rng = random.new(seed), building = Building {}
     for change in new_building(edit rng) { building = model_edits.after(building, change) }
     for (name, is_there) in building.floors.flat_map(
-      floor => hard_cases_in(floor) + hard_bodies_in(floor)
+      floor => hard_cases_in(floor) + hard_bodies_in(floor) + hard_doorways_in(floor)
     ) {
       times.get_or_insert(name, 0) += Int(is_there)
     }
