@@ -38,9 +38,9 @@
   is furthest west or south, and of two in a row, to the western or southern one.
 - A face is cut into `side` lines only where it passes to another wall, or another exposed face
   meets it. So a junction on a wall's far side cuts it only if that wall has no thickness.
-- A room gains a doorway's floor only as far as that side of the wall is exposed to it. So the part of
-  a door that another wall stands against adds nothing on that side, and a door across a junction is
-  split between the rooms that it opens on.
+- A room gains a doorway's floor only as far as that side of the wall is exposed to it. So the part
+  of a door that another wall stands against adds nothing on that side, and a door across a junction
+  is split between the rooms that it opens on.
 - Where doorways into two measured rooms cross, the floor that's in both goes to the doorway whose
   wall runs along x.
 - An end that another body touches at just one corner isn't loose.

@@ -231,7 +231,17 @@ pub fn Floor.thresholds(self, side: Side) -> List<Patch> {
   })
 }
 
-pub fn Floor.doorway_area(self, side: Side) -> Int { @thresholds(side).sum(patch => patch.area()) }
+// NOTES.md says who gains the floor where two rooms' doorways cross.
+pub fn Floor.doorway_area(self, spaces: [Space], room: Space, side: Side) -> Int {
+  @thresholds(side).sum(own => {
+    if not side.stretch.is_vertical() { return own.area() }
+    others = spaces.filter(other => other.is_measured() and other.number != room.number)
+    own.area()
+      - others
+        .flat_map(other => other.clear.sides.flat_map(each => @thresholds(each)))
+        .sum(other => own.shared_with(other)?.area() else 0)
+  })
+}
 
 pub fn Floor.recipe_of_room(self, room: Space) -> Text? {
   room.labels.first()?.recipe else @room_recipe
@@ -239,11 +249,11 @@ pub fn Floor.recipe_of_room(self, room: Space) -> Text? {
 
 pub fn Floor.recipe_of_wall(self, wall: Wall) -> Text? { wall.recipe else @wall_recipe }
 
-pub fn Floor.room_shares(self, room: Space) -> List<Share> {
+pub fn Floor.room_shares(self, spaces: [Space], room: Space) -> List<Share> {
   var shares = room.clear.tiles.map(tile => Share { of: "floor_area", size: tile.area() })
   for side in room.clear.sides {
     shares.append(@finishes(side))
-    shares.push(Share { of: "floor_area", size: @doorway_area(side) })
+    shares.push(Share { of: "floor_area", size: @doorway_area(spaces, room, side) })
   }
 
   shares.map(share => Share { ..share, recipe: @recipe_of_room(room) })
@@ -258,7 +268,7 @@ pub fn Floor.wall_shares(self, wall: Wall) -> List<Share> {
 }
 
 pub fn Floor.shares(self, spaces: [Space]) -> List<Share> {
-  spaces.filter(space => space.is_measured()).flat_map(room => @room_shares(room))
+  spaces.filter(space => space.is_measured()).flat_map(room => @room_shares(spaces, room))
     + @walls.flat_map(wall => @wall_shares(wall))
 }
 

@@ -39,6 +39,12 @@ pub fn Span.overlap(self, other: Span) -> Int {
   max(min(@end, other.end) - max(@start, other.start), 0)
 }
 
+// Returns the stretch that the two have in common.
+pub fn Span.within(self, other: Span) -> Span? {
+  (start, end) = (max(@start, other.start), min(@end, other.end))
+  if start < end { Span { start, end } } else { none }
+}
+
 // The pieces follow one another from its start to its end, with no gap and no overlap.
 pub spec fn Span.is_tiled_by(self, pieces: [Span]) -> Bool {
   pieces.size > 0

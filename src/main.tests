@@ -901,6 +901,35 @@ test "the part of a doorway that another wall stands against adds no floor" {
   })
 }
 
+// Two walls are drawn out to each other's far faces, and so are their doors, which share 0.0225 m².
+fn crossing_doorways() -> List<Text> {
+  [
+    wall("a", 2000, 1500, 4150, 1500),
+    wall("b", 4000, 0, 4000, 1650),
+    opening("in a", "a", 1250, 900, 2100),
+    opening("in b", "b", 750, 900, 2100),
+  ]
+}
+
+test "the floor where two rooms' doorways cross is counted in just one of them" {
+  with_doorway(() => {
+    draw(crossing_doorways() + [tall_door(1700)])
+    expect measured_rooms("corner") == ["[150,150]", "[2050,150]", "[2050,1650]"]
+    expect doorway_areas(point_at(5000, 1000)).sorted()
+      == ["3 a 0.135000", "3 b 0.135000", "3 p 0.045000"]
+
+    // This wall's corner touches theirs, and parts the room that's around it.
+    draw([wall("c", 4150, 1800, 6000, 1800)])
+    expect doorway_areas(point_at(3000, 2000)).sorted() == ["3 a 0.135000", "3 p 0.045000"]
+    expect doorway_areas(point_at(5000, 1000)) == ["4 b 0.112500"]
+    expect area_at(5000, 1000) == "2.662500"
+
+    // A space that isn't measured takes nothing from the other.
+    draw([label("one", 3000, 2000), label("two", 3500, 2000)])
+    expect doorway_areas(point_at(5000, 1000)) == ["4 b 0.135000"]
+  })
+}
+
 // ## Many questions at once
 
 // Its totals are several times what a connection's buffers hold.
@@ -1113,6 +1142,26 @@ test "every line about a random building is the model's" (seed: u64) {
     for given in check_answers(edit rng, building) {
       check_trace(given, random_edits.material_to_trace(edit rng))
     }
+  })
+}
+
+test "where two rooms' doorways cross, each square millimeter is bought once" (seed: u64) {
+  with_server(() => {
+    var rng = random.new(seed), building = Building {}
+    for change in random_edits.crossing_doorways(edit rng) { edit_both(edit building, change) }
+    for given in check_answers(edit rng, building) { check_trace(given, none) }
+
+    floor = building.floors[0]
+    var laid = Set<(Int, Int)>()
+    for room in floor.spaces().filter(space => space.is_measured()) {
+      for patch in room.clear.tiles + room.clear.sides.flat_map(side => floor.thresholds(side)) {
+        for x in patch.low.0..patch.high.0 {
+          for y in patch.low.1..patch.high.1 { laid.add((x, y)) }
+        }
+      }
+    }
+
+    expect square_millimeters(building_total(), "floor_area") == laid.size
   })
 }
 

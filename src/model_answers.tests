@@ -43,11 +43,17 @@ fn with_materials(take line: json.Writer, catalog: Catalog, shares: [Share]) -> 
 
 // ## Spaces
 
-fn with_room(take line: json.Writer, catalog: Catalog, floor: Floor, room: Space) -> json.Writer {
+fn with_room(
+  take line: json.Writer,
+  catalog: Catalog,
+  floor: Floor,
+  spaces: [Space],
+  room: Space,
+) -> json.Writer {
   corner = room.clear.tiles[0].low
   named =
     line.put("room", room.number).put("label", copy room.labels.first()?.id).put("corner", corner)
-  shares = floor.room_shares(room)
+  shares = floor.room_shares(spaces, room)
   measured = with_measures(named.put("recipe", floor.recipe_of_room(room)), shares, room_measures)
   with_loose_ends(with_materials(measured, catalog, shares), room.loose_ends, corner)
 }
@@ -90,7 +96,7 @@ pub fn pointing(building: Building, floor: Floor, at: Spot) -> Text {
   spaces = floor.spaces()
   space = spaces[building_model.space_of(spaces, at)]
   if space.is_measured() {
-    with_room(line.text("found", "room"), building.catalog, floor, space).finish()
+    with_room(line.text("found", "room"), building.catalog, floor, spaces, space).finish()
   } else {
     with_unclosed(line.text("found", "unclosed"), space, at).finish()
   }
@@ -133,7 +139,7 @@ pub fn totals(building: Building) -> List<Text> {
     unclosed = unclosed_lines(floor, spaces)
     lines.extend(unclosed)
     for room in spaces.filter(space => space.is_measured()) {
-      lines.push(with_room(on_floor("room", floor), building.catalog, floor, room).finish())
+      lines.push(with_room(on_floor("room", floor), building.catalog, floor, spaces, room).finish())
     }
 
     shares = floor.shares(spaces)
@@ -157,7 +163,7 @@ fn openings_in(floor: Floor, wall: Wall, edges: [Edge]) -> List<Text> {
   within.map(each => copy each.id).sorted()
 }
 
-fn side_line(floor: Floor, room: Space, side: Side) -> Text {
+fn side_line(floor: Floor, spaces: [Space], room: Space, side: Side) -> Text {
   Patch { low, high } = side.stretch
   (from, to) = if side.facing is "west" | "north" { (low, high) } else { (high, low) }
   openings = floor.openings.filter(each => floor.width_on(side, each) > 0)
@@ -170,7 +176,7 @@ fn side_line(floor: Floor, room: Space, side: Side) -> Text {
     .put("openings", openings.map(each => copy each.id).sorted())
   finished = with_measures(placed, floor.finishes(side), ["finish_area", "baseboard"])
   if floor.through_doorways != true { return finished.finish() }
-  finished.decimal("doorway_area", floor.doorway_area(side), 6).finish()
+  finished.decimal("doorway_area", floor.doorway_area(spaces, room, side), 6).finish()
 }
 
 fn wall_line(catalog: Catalog, floor: Floor, wall: Wall) -> Text {
@@ -197,10 +203,11 @@ pub fn behind(building: Building, total: Total, material: Text?) -> List<Text> {
   catalog = building.catalog
   var lines: List<Text> = [begin("start").put("revision", building.revision).finish()]
   for floor in building.floors.filter(floor => total.floor is none or total.floor == floor.name) {
-    for room in floor.spaces().filter(room => total.room is none or total.room == room.number) {
+    spaces = floor.spaces()
+    for room in spaces.filter(room => total.room is none or total.room == room.number) {
       if room.is_measured() and is_traced(catalog, floor.recipe_of_room(room), material) {
-        lines.push(with_room(on_floor("room", floor), catalog, floor, room).finish())
-        lines.append(room.clear.sides.map(side => side_line(floor, room, side)))
+        lines.push(with_room(on_floor("room", floor), catalog, floor, spaces, room).finish())
+        lines.append(room.clear.sides.map(side => side_line(floor, spaces, room, side)))
       }
     }
 

@@ -1,7 +1,7 @@
 // Draws and edits random buildings. Generated values would seldom make an opening fit or a label
 // land on a wall, so these are chosen from what's already drawn.
 import random { Rng }
-import ./body_model { Spot }
+import ./body_model { Side, Spot }
 import ./building_model {
   Building, Catalog, Floor, Label, Material, Opening, Recipe, Use, Wall, room_measures,
   wall_measures,
@@ -241,6 +241,54 @@ pub fn new_building(edit rng: Rng) -> List<Edit> {
   edits
 }
 
+// Returns the edits that draw a tiny box, in which two walls run just past each other. Their
+// doorways often cross, and a third wall parts the room around that corner.
+pub fn crossing_doorways(edit rng: Rng) -> List<Edit> {
+  var floor = Floor {
+    name: "crossing",
+    height: 2000,
+    room_recipe: none,
+    wall_recipe: none,
+    min_passage: 0,
+    wall_thickness: 0,
+    through_doorways: true,
+    xs: lines_around_zero(edit rng),
+    ys: lines_around_zero(edit rng),
+  }
+
+  empty = copy floor
+  (x, y) = (one_of(edit rng, [0, 6]), one_of(edit rng, [0, 6]))
+  (past_x, past_y) = (4 - x / 3, 4 - y / 3)
+  strokes = [
+    Stroke { is_vertical: false, line: 3, from: x, to: past_x },
+    Stroke { is_vertical: true, line: 3, from: y, to: past_y },
+    Stroke { is_vertical: true, line: past_x, from: past_y, to: 6 - y },
+  ] + grid_model.walls_of([:box(0, 0, grid_size, grid_size)])
+
+  var items = List<Item>()
+  for at, each in strokes {
+    own: Int? = if at < 2 { rng.between(1, 9) } else { none }
+    wall = Wall { id: "wall {at}", stroke: each, recipe: none, thickness: own }
+    add_if_it_fits(edit floor, edit items, :wall(wall))
+  }
+
+  for at in 0..rng.below(4) {
+    item = opening(edit rng, floor, "opening {at}")
+    add_if_it_fits(edit floor, edit items, item)
+  }
+
+  add_arches(edit floor, edit items)
+  for at in 0..rng.below(4) {
+    items.push(:label(Label { id: "{at}", at: (x * 4 - 12, at + 9), recipe: none }))
+  }
+
+  [:set_floor(empty), :draw(0, Redrawing { put: items })]
+}
+
+fn lines_around_zero(edit rng: Rng) -> List<Int> {
+  [-20, -10, -rng.between(1, 3), 0, rng.between(1, 3), 10, 20]
+}
+
 // It may take the id of an item of any type, and needn't fit.
 fn any_item(edit rng: Rng, floor: Floor) -> Item {
   id = maybe_one_of(edit rng, model_edits.ids_on(floor) + ["new"]) else "new {rng.below(100)}"
@@ -411,11 +459,15 @@ fn hard_bodies_in(floor: Floor) -> List<(Text, Bool)> {
   ]
 }
 
+fn has_doorway(floor: Floor, side: Side) -> Bool {
+  floor.thresholds(side).any(patch => patch.area() > 0)
+}
+
 fn hard_doorways_in(floor: Floor) -> List<(Text, Bool)> {
   spaces = floor.spaces()
   (rooms, unclosed) =
     (spaces.filter(each => each.is_measured()), spaces.filter(each => not each.is_measured()))
-  gaining = rooms.flat_map(room => room.clear.sides.filter(side => floor.doorway_area(side) > 0))
+  gaining = rooms.flat_map(room => room.clear.sides.filter(side => has_doorway(floor, side)))
   doorways = floor.openings.filter(each => each.sill == 0)
   is_on_both_sides = rooms.any(room => doorways.any(door => {
     sides = room.clear.sides.filter(side => gaining.has(side) and floor.width_on(side, door) > 0)
@@ -430,9 +482,28 @@ fn hard_doorways_in(floor: Floor) -> List<(Text, Bool)> {
     ),
     (
       "a doorway into an unclosed space",
-      unclosed.any(space => space.clear.sides.any(side => floor.doorway_area(side) > 0)),
+      unclosed.any(space => space.clear.sides.any(side => has_doorway(floor, side))),
     ),
   ]
+}
+
+test "the crossing doorways often make a room give way" {
+  var times = 0
+  for seed in 0..100 {
+    var rng = random.new(seed), building = Building {}
+    for change in crossing_doorways(edit rng) { building = model_edits.after(building, change) }
+    floor = building.floors[0]
+    spaces = floor.spaces()
+    times += Int(
+      spaces.any(
+        room => room.is_measured() and room.clear.sides.any(side => {
+          floor.doorway_area(spaces, room, side) < floor.thresholds(side).sum(patch => patch.area())
+        })
+      )
+    )
+  }
+
+  expect times >= 10
 }
 
 test "the random buildings have each of the hard cases" {

@@ -3,6 +3,7 @@
 part shared_walls
 
 import ./bodies { Body }
+import ./doorways { Doorways }
 import ./drawing { Drawing, Label, Settings }
 import ./faces
 import ./findings { Findings, Problem, labels_within }
@@ -21,7 +22,7 @@ pub type Survey {
   bodies: ProofOnly<List<Body>>,
   pub readonly layout: Layout,
   pub readonly findings: Findings,
-  pub readonly through_doorways: Bool,
+  pub readonly doorways: Doorways?,         // none if the flooring stops at the faces
   pub readonly rooms: List<MeasuredRoom?>,  // in the layout's order, and none if unclosed
   pub readonly takeoff: Takeoff,            // the closed rooms, and every wall's framing
 }
@@ -159,8 +160,14 @@ pub fn Survey.new(drawing: Drawing) -> Survey {
   labels = drawing.labels()
   gap_ends = gaps.among(layout.loose_ends, all_bodies, drawing.settings.min_passage)
   found = Findings(layout, labels, gap_ends)
+  doorways: Doorways? = if drawing.settings.through_doorways {
+    Doorways(sorted_walls, layout, found)
+  } else {
+    none
+  }
+
   rooms = List.filled_by(layout.rooms.size, room => {
-    measure(sorted_walls, layout, room, found, drawing.settings)
+    measure(sorted_walls, layout, room, found, doorways, drawing.settings.room_recipe)
   })
 
   takeoff = add_up(rooms, sorted_walls)
@@ -169,7 +176,7 @@ pub fn Survey.new(drawing: Drawing) -> Survey {
     bodies: proof_only(all_bodies),
     layout,
     findings: found,
-    through_doorways: drawing.settings.through_doorways,
+    doorways,
     rooms,
     takeoff,
   }
@@ -260,7 +267,8 @@ fn measure(
   layout: Layout,
   room: Size,
   found: Findings,
-  settings: Settings,
+  doorways: Doorways?,
+  default_recipe: Name?,
 ) -> MeasuredRoom? {
   spec labels = found.labels_in(:room(room))
 
@@ -269,7 +277,7 @@ fn measure(
   claim if result is some(measured) {
     are_measures_of(measured.measures, all_walls, layout, layout.rooms[room])
       and measured.label == labels.first()?.id
-      and measured.recipe == (labels.first()?.recipe else settings.room_recipe)
+      and measured.recipe == (labels.first()?.recipe else default_recipe)
   }
 
   if not found.is_closed(:room(room)) { return none }
@@ -278,11 +286,11 @@ fn measure(
   for side in layout.rooms[room].sides {
     segment = layout.segments[side.segment]
     measures.add(all_walls[segment.wall].finishes_of(segment))
-    if settings.through_doorways {
-      measures.floor_area += all_walls[segment.wall].doorway_area(segment)
+    if doorways is some(gains) {
+      measures.floor_area += gains.area_along(side, all_walls, layout)
     }
   }
 
   label = found.labels_in(:room(room)).first()
-  MeasuredRoom { label: label?.id, recipe: label?.recipe else settings.room_recipe, measures }
+  MeasuredRoom { label: label?.id, recipe: label?.recipe else default_recipe, measures }
 }

@@ -114,8 +114,9 @@ fn Trace.side_line(self, floor: Size, room: Size, at: Size) -> json.Writer {
     .put("to", survey.layout.end_of(side))
     .put("openings", if segment.face is :side { openings_in(wall, segment.run.span) } else { [] })
   measured = replies.with_measures(placed, wall.finishes_of(segment), [:finish_area, :baseboard])
-  if not survey.through_doorways { return measured }
-  measured.decimal("doorway_area", wall.doorway_area(segment), Basis.floor_area.places)
+  doorways = survey.doorways else return measured
+  gained = doorways.area_along(side, survey.walls, survey.layout)
+  measured.decimal("doorway_area", gained, Basis.floor_area.places)
 }
 
 fn Trace.wall_line(self, floor: Size, at: Size) -> json.Writer? {

@@ -70,6 +70,11 @@ pub fn Wall.doorway_area(self, segment: Segment) -> Int {
   @doorway_width(segment.run.span) * (segment.run.line - @run.line).abs()
 }
 
+// Returns the part of each doorway that lies in the stretch.
+pub fn Wall.doorways_in(self, span: Span) -> List<Span> {
+  @openings.filter_map(each => if each.is_doorway() { each.span.within(span) } else { none })
+}
+
 fn Wall.doorway_width(self, span: Span) -> Int {
   @openings.sum(each => if each.is_doorway() { each.span.overlap(span) } else { 0 })
 }
