@@ -3,8 +3,14 @@
 import time
 from fractions import Fraction
 
-from run import (MAX_POINTING_TIME, Client, expect_faster, final_totals, grid, pointing_times_during, run,
-                 running_server, tower_floor, wall)
+from run import (MAX_POINTING_TIME, Client, door, expect_faster, final_totals, grid, pointing_times_during,
+                 run, running_server, tower_floor, wall)
+
+
+def time_edit(client, plan, item):
+    began = time.monotonic()
+    client.ask("draw", plan=plan, floor="0", put=[item])
+    return time.monotonic() - began
 
 
 def thick_walls_keep_edits_quick():
@@ -14,16 +20,45 @@ def thick_walls_keep_edits_quick():
         client.ask("set_floor", plan=plan, floor="0", height=2500, wall_thickness=thickness)
         client.ask("draw", plan=plan, floor="0", put=items)
 
-    def time_edit(plan):
-        began = time.monotonic()
-        client.ask("draw", plan=plan, floor="0", put=items[-1:])
-        return time.monotonic() - began
-
-    expect_faster(10 * time_edit("tower"), lambda: time_edit("thick"))
+    expect_faster(10 * time_edit(client, "tower", items[-1]), lambda: time_edit(client, "thick", items[-1]))
     total = final_totals("thick")[-1]
     assert total["complete"] and total["floor_area"] == 4900 * Fraction("2.7") ** 2, total
     assert total["baseboard"] == 4900 * 4 * (Fraction("2.7") - Fraction("0.85")), total
     assert total["framing_area"] == final_totals("tower")[-1]["framing_area"]
+
+
+def doorways_keep_edits_quick():
+    """Runs that floor's flooring through its doors, of which each room has four."""
+    client, items = Client(), tower_floor(inset=151)
+    client.ask("set_floor", plan="through", floor="0", height=2500, wall_thickness=300, through_doorways=True)
+    client.ask("draw", plan="through", floor="0", put=items)
+
+    expect_faster(3 * time_edit(client, "thick", items[-1]), lambda: time_edit(client, "through", items[-1]))
+    total, gained = client.ask("totals", plan="through")[-1], 4900 * 4 * Fraction("0.85") * Fraction("0.15")
+    assert total["floor_area"] == final_totals("thick")[-1]["floor_area"] + gained, total
+    assert sum(line.get("doorway_area", 0) for line in client.ask("trace", handle=total["handle"])) == gained
+    client.ask("remove_plan", plan="through")
+
+
+def the_most_doorways_that_cross():
+    """At each of 14 corners, 1,000 doors of 1 mm cross 1,000 that lead to another room."""
+    def corner(x):
+        return ([wall(f"a{x}", [x - 5000, 5000], [x + 1000, 5000], thickness=2000),
+                 wall(f"b{x}", [x, 0], [x, 6000], thickness=2000),
+                 wall(f"c{x}", [x + 1000, 6000], [x + 1000, 10_000]),
+                 wall(f"d{x}", [x - 5000, 0], [x - 5000, 10_000])]
+                + [door(f"{name}{x},{at}", f"{name}{x}", at, 1) for name in "ab" for at in range(5000, 6000)])
+
+    client = Client()
+    corners = {"plan": "corners", "floor": "0"}
+    box = [wall("s", [0, 0], [140_000, 0]), wall("n", [0, 10_000], [140_000, 10_000]),
+           wall("e", [140_000, 0], [140_000, 10_000])]
+    client.ask("set_floor", **corners, height=2500)
+    client.ask("draw", **corners, put=box + sum((corner(5000 + 10_000 * i) for i in range(14)), []))
+    plain = client.ask("totals", plan="corners")[-1]
+    client.ask("set_floor", **corners, height=2500, through_doorways=True)
+    assert client.ask("totals", plan="corners")[-1]["floor_area"] == plain["floor_area"] + 14
+    client.ask("remove_plan", plan="corners")
 
 
 def thick_walls_do_not_hold_up_pointing():
@@ -64,5 +99,6 @@ def bodies_cross_where_no_lines_meet():
 
 if __name__ == "__main__":
     with running_server():
-        run([thick_walls_keep_edits_quick, thick_walls_do_not_hold_up_pointing,
-             the_most_rooms_in_the_thickest_walls, bodies_cross_where_no_lines_meet])
+        run([thick_walls_keep_edits_quick, doorways_keep_edits_quick, the_most_doorways_that_cross,
+             thick_walls_do_not_hold_up_pointing, the_most_rooms_in_the_thickest_walls,
+             bodies_cross_where_no_lines_meet])
