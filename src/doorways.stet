@@ -2,7 +2,7 @@
 import ./bodies { Body }
 import ./body_tree { BodyTree }
 import ./findings { Findings }
-import ./geometry { Band, Run }
+import ./geometry { Band, Point, Run }
 import ./layout { Layout, Side }
 import ./segments { Segment }
 import ./walls { Wall }
@@ -11,8 +11,59 @@ import ./walls { Wall }
 // counted in two rooms, so there the doorway whose wall runs along y gives way.
 pub type Doorways { given_up: Map<Side, Int> = Map() }
 
+// ## The rule
+
+pub spec fn whole_gain(side: Side, all_walls: [Wall], layout: Layout) -> Int {
+  segment = layout.segments.get(side.segment) else return 0
+  if all_walls.get(segment.wall) is some(wall) { wall.floor_behind(segment) } else { 0 }
+}
+
+pub spec fn Doorways.gain(self, side: Side, all_walls: [Wall], layout: Layout) -> Int {
+  whole_gain(side, all_walls, layout) - (@given_up.get(side) else 0)
+}
+
+// The square millimeter that's northeast of the point is in a doorway, behind this side.
+spec fn is_behind(point: Point, side: Side, all_walls: [Wall], layout: Layout) -> Bool {
+  layout.segments.get(side.segment) is some(segment)
+    and all_walls.get(segment.wall) is some(wall)
+    and is_in_doorway(point, segment, wall)
+}
+
+spec fn is_in_doorway(point: Point, segment: Segment, wall: Wall) -> Bool {
+  (along, across) = if wall.run.is_vertical { (point.y, point.x) } else { (point.x, point.y) }
+  segment.face is :side
+    and segment.run.span.includes(along)
+    and wall.has_doorway_at(along)
+    and min(segment.run.line, wall.run.line) <= across < max(segment.run.line, wall.run.line)
+}
+
+spec fn is_of_closed_room(side: Side, layout: Layout, found: Findings) -> Bool {
+  layout.faced_by(side) is some(space) and found.is_closed(space)
+}
+
+// Some of the floor in its doorways is also in a doorway of another measured room.
+pub spec fn is_crossed(side: Side, all_walls: [Wall], layout: Layout, found: Findings) -> Bool {
+  any other: Side, point: Point {
+    is_of_closed_room(other, layout, found)
+      and layout.faced_by(other) != layout.faced_by(side)
+      and is_behind(point, side, all_walls, layout)
+      and is_behind(point, other, all_walls, layout)
+  }
+}
+
+// No side gains more than the whole of its doorways, and only one that's crossed gains less.
+pub spec fn Doorways.are_of(self, all_walls: [Wall], layout: Layout, found: Findings) -> Bool {
+  every side: Side {
+    if @given_up.get(side) is some(area) { area > 0 and is_crossed(side, all_walls, layout, found) }
+  }
+}
+
+// ## Working it out
+
 // Returns what a measured room gains along one of its sides.
 pub fn Doorways.area_along(self, side: Side, all_walls: [Wall], layout: Layout) -> Int {
+  claim result == @gain(side, all_walls, layout)
+
   segment = layout.segments[side.segment]
   all_walls[segment.wall].doorway_area(segment) - (@given_up.get(side) else 0)
 }
@@ -20,7 +71,21 @@ pub fn Doorways.area_along(self, side: Side, all_walls: [Wall], layout: Layout) 
 // The part of a wall's body that's in one doorway, between the wall's line and one side of a room.
 data Threshold { room: Size, side: Side, body: Body }
 
+spec fn Threshold.is_real(self, all_walls: [Wall], layout: Layout, found: Findings) -> Bool {
+  layout.faced_by(@side) == :room(@room)
+    and is_of_closed_room(@side, layout, found)
+    and every point: Point {
+      if stands_on(@body, point) { is_behind(point, @side, all_walls, layout) }
+    }
+}
+
+spec fn stands_on(body: Body, point: Point) -> Bool {
+  body.xs().includes(point.x) and body.ys().includes(point.y)
+}
+
 pub fn Doorways.new(all_walls: [Wall], layout: Layout, found: Findings) -> Doorways {
+  claim result.are_of(all_walls, layout, found)
+
   all = thresholds(all_walls, layout, found)
   along_x = all.filter(each => not each.body.run.is_vertical)
   var doorways = Doorways {}
@@ -29,8 +94,12 @@ pub fn Doorways.new(all_walls: [Wall], layout: Layout, found: Findings) -> Doorw
   room_of = Map.of(along_x, each => (each.body, each.room))
   tree = BodyTree(room_of.keys())
   for own in all {
+    invariant doorways.are_of(all_walls, layout, found)
+
     if not own.body.run.is_vertical { continue }
     for other in tree.meeting(own.body.bounds()) {
+      invariant doorways.are_of(all_walls, layout, found)
+
       area = shared_area(own.body, other)
       if area > 0 and room_of[other] != own.room {
         doorways.given_up.get_or_insert(own.side, 0) += area
@@ -42,6 +111,8 @@ pub fn Doorways.new(all_walls: [Wall], layout: Layout, found: Findings) -> Doorw
 }
 
 fn thresholds(all_walls: [Wall], layout: Layout, found: Findings) -> List<Threshold> {
+  claim every each in result { each.is_real(all_walls, layout, found) }
+
   var all = List<Threshold>()
   for at, room in layout.rooms {
     if not found.is_closed(:room(at)) { continue }
@@ -57,6 +128,12 @@ fn thresholds(all_walls: [Wall], layout: Layout, found: Findings) -> List<Thresh
 }
 
 fn behind(segment: Segment, wall: Wall) -> List<Body> {
+  claim every body in result {
+    every point: Point {
+      if stands_on(body, point) { is_in_doorway(point, segment, wall) }
+    }
+  }
+
   (face, line) = (segment.run.line, wall.run.line)
   if segment.face is not :side or face == line { return [] }
 
@@ -67,5 +144,12 @@ fn behind(segment: Segment, wall: Wall) -> List<Body> {
 }
 
 fn shared_area(a: Body, b: Body) -> Int {
-  a.xs().span().overlap(b.xs().span()) * a.ys().span().overlap(b.ys().span())
+  claim if result > 0 {
+    any point: Point { stands_on(a, point) and stands_on(b, point) }
+  }
+
+  spec corner = Point { x: max(a.xs().low, b.xs().low), y: max(a.ys().low, b.ys().low) }
+  area = a.xs().span().overlap(b.xs().span()) * a.ys().span().overlap(b.ys().span())
+  prove if area > 0 { stands_on(a, corner) and stands_on(b, corner) }
+  area
 }

@@ -31,9 +31,10 @@ pub type Survey {
   claim @layout.has_every_side() and @rooms.size == @layout.rooms.size
   claim every at, room in @rooms {
     if room is some(measured) {
-      are_measures_of(measured.measures, @walls, @layout, @layout.rooms[at])
+      are_measures_of(measured.measures, @walls, @layout, @doorways, @layout.rooms[at])
     }
   }
+  claim if @doorways is some(gains) { gains.are_of(@walls, @layout, @findings) }
   claim counts_each_once(@takeoff, @rooms, @walls)
 
 // Where no wall is thick, the faces are just the two sides of each wall's line.
@@ -45,15 +46,27 @@ spec fn has_the_faces(layout: Layout, all_walls: [Wall], all_bodies: [Body]) -> 
   }
 }
 
-// A room has its own floor, the finishes of each side that it faces, and no framing.
-spec fn are_measures_of(measures: Measures, all_walls: [Wall], layout: Layout, room: Room) -> Bool {
-  measures.floor_area == room.area
+// A room has its own floor and what it gains in doorways, the finishes of each side that it faces,
+// and no framing.
+spec fn are_measures_of(
+  measures: Measures,
+  all_walls: [Wall],
+  layout: Layout,
+  doorways: Doorways?,
+  room: Room,
+) -> Bool {
+  measures.floor_area
+      == room.area + room.sides.sum(side => gain_along(side, all_walls, layout, doorways))
     and measures.finish_area
       == room.sides.sum(side => side_measure(all_walls, layout, side.segment, :finish_area))
     and measures.baseboard
       == room.sides.sum(side => side_measure(all_walls, layout, side.segment, :baseboard))
     and measures.framing_length == 0
     and measures.framing_area == 0
+}
+
+spec fn gain_along(side: Side, all_walls: [Wall], layout: Layout, doorways: Doorways?) -> Int {
+  if doorways is some(gains) { gains.gain(side, all_walls, layout) } else { 0 }
 }
 
 spec fn side_measure(all_walls: [Wall], layout: Layout, at: Int, basis: Basis) -> Int {
@@ -132,6 +145,10 @@ pub fn Survey.new(drawing: Drawing) -> Survey {
     every at in 0..result.layout.rooms.size {
       result.measures_if_closed(at, drawing.labels(), drawing.settings)
     }
+  }
+
+  claim if succeeds {
+    (result.doorways is not none) == drawing.settings.through_doorways
   }
 
   // Framing goes by the drawn lines and openings, so no thickness can change it.
@@ -275,7 +292,7 @@ fn measure(
   // Rooms that are open to each other are never measured as one, and any other room is measured.
   claim (result is none) == (labels.size >= 2 or found.gaps_in(:room(room)).size > 0)
   claim if result is some(measured) {
-    are_measures_of(measured.measures, all_walls, layout, layout.rooms[room])
+    are_measures_of(measured.measures, all_walls, layout, doorways, layout.rooms[room])
       and measured.label == labels.first()?.id
       and measured.recipe == (labels.first()?.recipe else default_recipe)
   }

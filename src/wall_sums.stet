@@ -95,6 +95,17 @@ pub spec fn Wall.baseboard_in(self, span: Span) -> Int {
   span.length() - cut_out(@openings, span.start, span.end, 1)
 }
 
+// The width of the openings that reach the floor, times the way from the face to the wall's line.
+pub spec fn Wall.floor_behind(self, segment: Segment) -> Int {
+  Run { line, span, .. } = segment.run
+  depth = if line < @run.line { @run.line - line } else { line - @run.line }
+  if segment.face is :side { cut_out(@openings, span.start, span.end, 1) * depth } else { 0 }
+}
+
+pub spec fn Wall.has_doorway_at(self, along: Int) -> Bool {
+  any each in @openings { each.covers(along, 0) }
+}
+
 // However junctions cut a wall, the pieces of one side add up to the wall less each opening once.
 pub proof fn sides_add_up(wall: Wall, pieces: [Span]) {
   require wall.run.span.is_tiled_by(pieces)

@@ -66,16 +66,26 @@ pub fn Wall.finishes_of(self, segment: Segment) -> Measures {
 
 // Measures the floor in the doorways along a stretch of face, from there back to the wall's line.
 pub fn Wall.doorway_area(self, segment: Segment) -> Int {
+  claim result == @floor_behind(segment)
+
   if segment.face is not :side { return 0 }
   @doorway_width(segment.run.span) * (segment.run.line - @run.line).abs()
 }
 
 // Returns the part of each doorway that lies in the stretch.
 pub fn Wall.doorways_in(self, span: Span) -> List<Span> {
+  claim every part in result {
+    every along: Int {
+      if part.includes(along) { span.includes(along) and @has_doorway_at(along) }
+    }
+  }
+
   @openings.filter_map(each => if each.is_doorway() { each.span.within(span) } else { none })
 }
 
 fn Wall.doorway_width(self, span: Span) -> Int {
+  claim result == cut_out(@openings, span.start, span.end, 1)
+
   @openings.sum(each => if each.is_doorway() { each.span.overlap(span) } else { 0 })
 }
 
