@@ -67,6 +67,10 @@ pub type Drawing { pub settings: Settings, items: Map<Name, Item> = Map() }
 
 pub fn Drawing.new(take settings: Settings) -> Drawing { Drawing { settings } }
 
+pub spec fn Drawing.with_doorways(self, through_doorways: Bool) -> Drawing {
+  Drawing { ..self, settings: Settings { ..@settings, through_doorways } }
+}
+
 // If this fails, discard the drawing, since part of the edit may have been made.
 pub fn Drawing.apply(edit self, change: Edit) {
   if change.clear { @items.clear() }

@@ -1,6 +1,6 @@
 // All that's worked out from one floor's drawing. It's made anew at each edit of the floor, so a
 // question only has to look things up.
-part shared_walls
+part shared_walls, doorway_sums
 
 import ./bodies { Body }
 import ./doorways { Doorways }
