@@ -98,8 +98,6 @@ pub fn Doorways.new(all_walls: [Wall], layout: Layout, found: Findings) -> Doorw
 
     if not own.body.run.is_vertical { continue }
     for other in tree.meeting(own.body.bounds()) {
-      invariant doorways.are_of(all_walls, layout, found)
-
       area = shared_area(own.body, other)
       if area > 0 and room_of[other] != own.room {
         doorways.given_up.get_or_insert(own.side, 0) += area

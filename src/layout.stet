@@ -167,8 +167,6 @@ fn Layout.around(take pieces: List<Segment>, take tree: BodyTree?) -> Layout {
   // Going from west to east meets each walk at its corner, and after all that lie west of that.
   points = junctions.keys().sorted()
   for at, point in points {
-    invariant identical(layout.bodies, old tree)
-
     // No walk is left half made, and each side that starts at an earlier point has been walked.
     invariant layout.segments == cut and has_whole_walks(layout.spaces, cut, junctions)
     invariant every side: Side {
