@@ -29,7 +29,7 @@ An edit is made whole or not at all. All but `remove_plan` answer with the plan'
 
 | `op` | Members | What it does |
 |-|-|-|
-| `set_floor` | `plan`, `floor`, `height`, `room_recipe`?, `wall_recipe`?, `min_passage`?, `wall_thickness`? | Adds a floor, or replaces its settings. The recipes and the thickness are its defaults. It creates the plan if that's new. |
+| `set_floor` | `plan`, `floor`, `height`, `room_recipe`?, `wall_recipe`?, `min_passage`?, `wall_thickness`?, `through_doorways`? | Adds a floor, or replaces its settings. The recipes and the thickness are its defaults. It creates the plan if that's new. |
 | `draw` | `plan`, `floor`, `clear`?, `remove`?, `put`? | Empties the floor if `clear` is true, removes a list of ids, and then adds or replaces a list of items. |
 | `set_recipes` | `plan`, `materials`, `recipes` | Replaces all of them. It creates the plan if that's new. |
 | `remove_floor` | `plan`, `floor` | |
@@ -53,7 +53,7 @@ is 1 if it's left out:
 
 | `of` | In a recipe for | The measure |
 |-|-|-|
-| `floor_area` | rooms | The clear floor, less any walls and rooms that stand inside this one |
+| `floor_area` | rooms | The clear floor, less any walls and rooms that stand inside this one, plus its side of any doorways if the floor has `through_doorways` |
 | `finish_area` | rooms | Each exposed side or end of a wall that faces the room, less openings |
 | `baseboard` | rooms | The length of those sides, less openings that reach the floor |
 | `framing_length` | walls | The whole length of the wall's drawn line |
@@ -95,11 +95,25 @@ another wall's line or just to its face, as you like.
   `corner` and number go by that clear space. A point in a body is on that wall.
 - Finishes go on every face that bounds a room, including a wall's exposed end. A face that several
   bodies share counts once, for the wall that was drawn along it.
-- An opening comes off each side of its wall, as far as that side is exposed there. **Reveals and
-  the floor inside a doorway aren't measured.**
+- An opening comes off each side of its wall, as far as that side is exposed there. **Reveals
+  aren't measured,** and nor is the floor inside a doorway, unless you ask for that.
 - Framing goes by the drawn line, and so do an opening's `offset` and fit.
 - Parallel walls whose bodies overlap or touch along a stretch that both were drawn on are one wall
   drawn twice. Any edit that would leave them so is a `bad_drawing`, even a `set_floor`.
+
+### Flooring through doorways
+A floor's `through_doorways` is true or false, and false whenever `set_floor` leaves it out. It may
+not be null. Where it's true, the flooring runs on through each **doorway**, which is a door or a
+window whose `sill` is 0, and changes on the wall's drawn line.
+- The room on each side gains the doorway's width, as far as that side is exposed, times the distance
+  from the line to that face. A room that's on both sides gains both parts. The outside and unclosed
+  spaces gain nothing.
+- That's part of the room's `floor_area`, and so takes the room's recipe.
+- Each `side` line of a trace also has `doorway_area`: what its room gains along that stretch, or 0.
+- If doorways into two rooms cross at a corner, only one gains the floor that's in both. NOTES.md says
+  which.
+
+Rooms keep their numbers and corners, and a point in a doorway is still on the wall.
 
 ### Gaps
 An end is loose if no other body touches it anywhere across its thickness. Its `at` is the drawn
@@ -149,7 +163,7 @@ is only tested.
    side of each piece goes to at most one room, which lists it once. Where one of a room's sides
    ends, another begins, and the walk around them always ends. *Only tested:* that the cuts are in
    the right places, that an exposed side goes to the right space, and so that every room is found;
-   and each room's floor area, and so that none of it is under a wall.
+   and each room's clear floor area, and so that none of it is under a wall.
 2. **Shared walls.** No stretch of wall is there twice, or touches a parallel one side by side. A
    floor's framing counts each wall once, and its finishes and baseboards count each piece once for
    each side that faces a measured room. No room has a side that a body hides, and a shared face
@@ -179,6 +193,14 @@ is only tested.
 7. **Pointing.** That it doesn't wait is only tested.
 8. **Thickness.** A floor's total framing is that of its drawn lines, its height and its openings,
    whatever the thicknesses. A new thickness is an edit like any other, so 6 covers earlier handles.
+9. **Doorways.** A room's floor area is what it is without `through_doorways`, plus what each of its
+   sides gains. A side gains the width of the doorways along it times its distance from the wall's
+   line, and an end gains nothing. It never gains more, and gains less only if some of that floor is
+   in another measured room's doorway too. *Only tested:* how much less, and so that such floor is
+   counted exactly once.
+10. **Nothing else changes.** With and without `through_doorways`, a drawing has the same walls, rooms
+    and reports. The same rooms are measured, with the same recipes, finishes and baseboards, and 8
+    covers the framing. *Only tested:* that the same drawings are accepted.
 
 The server isn't proved never to panic: indexes, overflow, and that a room's floor area isn't
 negative are checked at run time.
@@ -191,12 +213,13 @@ negative are checked at run time.
   millimeters, thick and thin walls, gaps, windows, doors across junctions, several materials, and
   rooms and walls with their own recipes. A model that shares none of the code says which edits are
   accepted, and what each line of `totals`, `room` and `trace` is, even for a handle from before an
-  edit. A floor there is at most six squares by six.
+  edit. A floor there is at most six squares by six. Many have `through_doorways`, and tiny floors
+  whose doorways cross are also checked by counting square millimeters.
 - That pointing overtakes totals and traces, that edits from several clients are all kept, how long
   handles last, and shutting down are tried on a simulated network. test/run.py tries large plans on
   a real one, times finding gaps, times pointing while 20 other clients stream, and fills a server's
   memory in several ways. test/thick_walls.py times edits and pointing with large floors of thick
-  walls.
+  walls, and edits with flooring through their doorways.
 
 With 200 floors of 4,900 rooms each, the server used 1.8 GB and streamed the totals in 2 s, and
 pointing took about 1 ms meanwhile. An edit of one such floor took 15 ms. With 200 clients' totals
@@ -213,13 +236,18 @@ With walls of 300 mm, those 200 floors took 2.4 GB, pointing was as quick, and a
 they're long can enclose millions of tiny rooms. Only memory limits those, and such an edit took
 about 1 s to make or refuse.
 
+With `through_doorways`, an edit of 4,900 rooms in walls of 300 mm, with four doors to each, took a
+fifth to a third longer than without. With 28,000 doors that cross in 14 million places, it took less
+than 1 s.
+
 ## The code
 | In src/ | |
 |-|-|
 | bodies, body_tree, faces | From walls to their exposed faces. face_rules has proofs. |
 | geometry, segments, layout | From lines or faces to rooms. layout_walks has proofs. |
 | gaps | Which loose ends are gaps |
-| drawing, walls, findings, survey, measures | From a floor's items to its measures. wall_sums and shared_walls have proofs. |
+| doorways | The floor that rooms gain in doorways |
+| drawing, walls, findings, survey, measures | From a floor's items to its measures. wall_sums, shared_walls and doorway_sums have proofs. |
 | recipes, exact | From measures to packs. recipe_sums has proofs. |
 | plan, history, state, handles | Revisions, which never change once they're made |
 | pointing, totals, tracing, replies | The answers |
