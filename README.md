@@ -153,53 +153,58 @@ connection, with an error that has no `id`, once the requests before it have bee
 | `amount`, `per`, `pack` | 1,000,000, with six decimal places |
 
 ## What's proved
-These are numbered as the rules in NOTES.md are. They hold for any edit that's accepted, and stop at
-the values that the server works out, before those are written as lines. That a good edit is accepted
-is only tested.
+These are numbered as the rules in NOTES.md are, and hold for any edit that's accepted. They start
+from a floor's lists of walls, openings and labels, and stop at the values that the server works out.
+So for every rule, these are *only tested*:
+- **The way in:** that a good edit is accepted and does what it asks, and that those lists have every
+  item that was drawn.
+- **The way out:** that an answer has each line that it should, once, with the right figures, `reason`
+  and handle. That includes every `unclosed` line, and a trace's walls and `doorway_area`.
 
-1. **Rooms.** Each wall has the body that the rule above gives. If no wall is thick, junctions cut
-   each wall into pieces that cover it exactly. Otherwise the pieces are stretches of face: each
-   exposed millimeter is in exactly one, and a point is on a wall exactly when it's in a body. Each
-   side of each piece goes to at most one room, which lists it once. Where one of a room's sides
-   ends, another begins, and the walk around them always ends. *Only tested:* that the cuts are in
-   the right places, that an exposed side goes to the right space, and so that every room is found;
-   and each room's clear floor area, and so that none of it is under a wall.
+A **piece** is a stretch of a wall's line, or of one of its faces if the floor has any thick wall.
+
+1. **Rooms.** Each wall has the body that "Thickness" describes. If no wall is thick, a wall's pieces
+   cover it exactly. Otherwise each exposed millimeter of face is in exactly one piece, and a point is
+   on a wall exactly when it's in a body. Each side of a piece goes to at most one room, which lists it
+   once. Where one of a room's sides ends, another begins. *Only tested:* that every room is found,
+   with the right sides and the right clear floor area, and so that no floor is counted in two rooms
+   or under a wall.
 2. **Shared walls.** No stretch of wall is there twice, or touches a parallel one side by side. A
    floor's framing counts each wall once, and its finishes and baseboards count each piece once for
    each side that faces a measured room. No room has a side that a body hides, and a shared face
    goes to any wall that was drawn along it. Each measured room and each wall counts once in its
-   floor's measures, and once under its own recipe, or else the floor's default. Each floor counts
-   once in the building, in both ways, after any edit.
+   floor's measures, and once under its own recipe, or else the floor's default. A building's measures
+   are the sum of its floors', both in all and under each recipe.
 3. **Openings.** The walls and openings that are measured are those in the drawing, at the same
    places and sizes. Each opening lies inside its wall and clear of that wall's others. A piece of a
-   side loses just the parts of openings that lie along it, an end loses none, and no piece has a
-   negative area or baseboard. However a wall's line is cut, its pieces add up to the wall less each
-   opening once. *Only tested:* applying a `draw` to the drawing, and listing the drawing's items.
+   wall's side loses just the parts of openings that lie along it, a wall's end loses none, and no
+   piece has a negative area or baseboard. However a wall's line is cut, its pieces add up to the wall
+   less each opening once.
 4. **Unclosed rooms.** An enclosed space goes unmeasured exactly when a gap, or two or more labels,
-   were found in it. Of the loose ends that were found, the gaps are exactly those that the rule above
-   gives. Each of those gaps and labels is reported. So is a label that was found outside or on a
-   wall, and a loose end that was found outside, and nothing else is. A floor or a building is
-   `complete` exactly when it has none of these. *Only tested:* finding the loose ends, the space that
-   one or a point is in, that nothing is reported twice, and what pointing says.
+   were found in it. Of the loose ends that were found, the gaps are exactly those that "Gaps"
+   describes. Each of those gaps and labels is listed as a problem. So is a label that was found
+   outside or on a wall, and a loose end that was found outside, and nothing else is. A floor or a
+   building is `complete` exactly when it has no problem. *Only tested:* finding the loose ends, and
+   which space a loose end, a label or a point is in.
 5. **Packs.** Given the measures under each recipe, each material that's needed is listed once, and no
    other is. Its quantity and its packs are the least that hold the exact sum of what the recipes ask
-   for. *Only tested:* that each line asks about its own measures, and that an edit is refused if it
-   leaves a recipe that can't be applied.
+   for. *Only tested:* that an edit is refused if it leaves a recipe that can't be applied.
 6. **Revisions.** An edit makes the next revision, in which no floor's measures are out of date. It
    keeps every floor that it doesn't name as it was, and only `set_recipes` changes the recipes.
    Looking up a handle's revision gives that revision or nothing, and a streamed answer keeps to the
-   revision that it began with. *Only tested:* that an edit does what it asks, that edits take turns,
-   which handle a line has, how long it lasts, and which walls its trace names.
+   revision that it began with. *Only tested:* that no edit leaves a floor in the plan twice, that
+   edits take turns, that questions get the latest revision, and how long a handle lasts.
 7. **Pointing.** That it doesn't wait is only tested.
 8. **Thickness.** A floor's total framing is that of its drawn lines, its height and its openings,
    whatever the thicknesses. A new thickness is an edit like any other, so 6 covers earlier handles.
 9. **Doorways.** A room's floor area is what it is without `through_doorways`, plus what each of its
-   sides gains. A side gains the width of the doorways along it times its distance from the wall's
-   line, and an end gains nothing. It never gains more, and gains less only if some of that floor is
-   in another measured room's doorway too. *Only tested:* how much less, and so that such floor is
-   counted exactly once.
+   sides gains. A wall's end gains nothing. Any other side gains at most the width of its doorways
+   times its distance from the wall's line. It gains exactly that, unless a doorway of another
+   measured room crosses one of them. *Only tested:* that where two rooms' doorways cross, just one
+   room gives up the floor that's in both, and gives up no more. Where two doorways of the *same* room
+   cross, it gains that floor twice, which is the open question in NOTES.md.
 10. **Nothing else changes.** With and without `through_doorways`, a drawing has the same walls, rooms
-    and reports. The same rooms are measured, with the same recipes, finishes and baseboards, and 8
+    and problems. The same rooms are measured, with the same recipes, finishes and baseboards, and 8
     covers the framing. *Only tested:* that the same drawings are accepted.
 
 The server isn't proved never to panic: indexes, overflow, and that a room's floor area isn't
