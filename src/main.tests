@@ -930,6 +930,22 @@ test "the floor where two rooms' doorways cross is counted in just one of them" 
   })
 }
 
+test "the floor where one room's doorways cross is counted once" {
+  with_box(() => {
+    set_through_doorways("true")
+    draw([
+      wall("a", 1850, 1000, 4000, 1000),
+      wall("b", 2000, 850, 2000, 2200),
+      opening("in a", "a", 0, 900, 2100),
+      opening("in b", "b", 0, 900, 2100),
+    ])
+    expect measured_rooms("floor_area") == ["14.857500"]
+    sides = traced(point_at(1000, 1000), "side", "wall facing doorway_area")
+    expect sides.filter(side => not side.ends_with(" 0.000000")).sorted()
+      == ["a north 0.090000", "a south 0.135000", "b east 0.090000", "b west 0.112500"]
+  })
+}
+
 // ## Many questions at once
 
 // Its totals are several times what a connection's buffers hold.
