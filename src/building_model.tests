@@ -231,14 +231,15 @@ pub fn Floor.thresholds(self, side: Side) -> List<Patch> {
   })
 }
 
-// NOTES.md says who gains the floor where two rooms' doorways cross.
-pub fn Floor.doorway_area(self, spaces: [Space], room: Space, side: Side) -> Int {
+// Where doorways cross, the one whose wall runs along x keeps the floor that's in both.
+pub fn Floor.doorway_area(self, spaces: [Space], side: Side) -> Int {
   @thresholds(side).sum(own => {
     if not side.stretch.is_vertical() { return own.area() }
-    others = spaces.filter(other => other.is_measured() and other.number != room.number)
     own.area()
-      - others
-        .flat_map(other => other.clear.sides.flat_map(each => @thresholds(each)))
+      - spaces
+        .filter(room => room.is_measured())
+        .flat_map(room => room.clear.sides.filter(each => not each.stretch.is_vertical()))
+        .flat_map(each => @thresholds(each))
         .sum(other => own.shared_with(other)?.area() else 0)
   })
 }
@@ -253,7 +254,7 @@ pub fn Floor.room_shares(self, spaces: [Space], room: Space) -> List<Share> {
   var shares = room.clear.tiles.map(tile => Share { of: "floor_area", size: tile.area() })
   for side in room.clear.sides {
     shares.append(@finishes(side))
-    shares.push(Share { of: "floor_area", size: @doorway_area(spaces, room, side) })
+    shares.push(Share { of: "floor_area", size: @doorway_area(spaces, side) })
   }
 
   shares.map(share => Share { ..share, recipe: @recipe_of_room(room) })

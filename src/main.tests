@@ -1161,11 +1161,10 @@ test "every line about a random building is the model's" (seed: u64) {
   })
 }
 
-test "where two rooms' doorways cross, each square millimeter is bought once" (seed: u64) {
+test "wherever doorways cross, each square millimeter is bought once" (seed: u64) {
   with_server(() => {
     var rng = random.new(seed), building = Building {}
     for change in random_edits.crossing_doorways(edit rng) { edit_both(edit building, change) }
-    for given in check_answers(edit rng, building) { check_trace(given, none) }
 
     floor = building.floors[0]
     var laid = Set<(Int, Int)>()
@@ -1178,6 +1177,7 @@ test "where two rooms' doorways cross, each square millimeter is bought once" (s
     }
 
     expect square_millimeters(building_total(), "floor_area") == laid.size
+    for given in check_answers(edit rng, building) { check_trace(given, none) }
   })
 }
 

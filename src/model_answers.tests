@@ -176,7 +176,7 @@ fn side_line(floor: Floor, spaces: [Space], room: Space, side: Side) -> Text {
     .put("openings", openings.map(each => copy each.id).sorted())
   finished = with_measures(placed, floor.finishes(side), ["finish_area", "baseboard"])
   if floor.through_doorways != true { return finished.finish() }
-  finished.decimal("doorway_area", floor.doorway_area(spaces, room, side), 6).finish()
+  finished.decimal("doorway_area", floor.doorway_area(spaces, side), 6).finish()
 }
 
 fn wall_line(catalog: Catalog, floor: Floor, wall: Wall) -> Text {

@@ -3,7 +3,7 @@
 import random { Rng }
 import ./body_model { Side, Spot }
 import ./building_model {
-  Building, Catalog, Floor, Label, Material, Opening, Recipe, Use, Wall, room_measures,
+  Building, Catalog, Floor, Label, Material, Opening, Recipe, Space, Use, Wall, room_measures,
   wall_measures,
 }
 import ./grid_model { Shape, Stroke, grid_size }
@@ -242,7 +242,7 @@ pub fn new_building(edit rng: Rng) -> List<Edit> {
 }
 
 // Returns the edits that draw a tiny box, in which two walls run just past each other. Their
-// doorways often cross, and a third wall parts the room around that corner.
+// doorways often cross, and a third wall may part the room around that corner.
 pub fn crossing_doorways(edit rng: Rng) -> List<Edit> {
   var floor = Floor {
     name: "crossing",
@@ -259,11 +259,14 @@ pub fn crossing_doorways(edit rng: Rng) -> List<Edit> {
   empty = copy floor
   (x, y) = (one_of(edit rng, [0, 6]), one_of(edit rng, [0, 6]))
   (past_x, past_y) = (4 - x / 3, 4 - y / 3)
-  strokes = [
+  inner = [
     Stroke { is_vertical: false, line: 3, from: x, to: past_x },
     Stroke { is_vertical: true, line: 3, from: y, to: past_y },
     Stroke { is_vertical: true, line: past_x, from: past_y, to: 6 - y },
-  ] + grid_model.walls_of([:box(0, 0, grid_size, grid_size)])
+  ]
+
+  strokes = inner.first_items(if rng.chance(0.3) { 2 } else { 3 })
+    + grid_model.walls_of([:box(0, 0, grid_size, grid_size)])
 
   var items = List<Item>()
   for at, each in strokes {
@@ -487,23 +490,24 @@ fn hard_doorways_in(floor: Floor) -> List<(Text, Bool)> {
   ]
 }
 
-test "the crossing doorways often make a room give way" {
-  var times = 0
+fn gives_way(floor: Floor, room: Space, to: [Space]) -> Bool {
+  room.clear.sides.any(side => {
+    floor.doorway_area(to, side) < floor.thresholds(side).sum(patch => patch.area())
+  })
+}
+
+test "the crossing doorways are often of two rooms, and often of one" {
+  var of_one_room = List<Bool>()
   for seed in 0..100 {
     var rng = random.new(seed), building = Building {}
     for change in crossing_doorways(edit rng) { building = model_edits.after(building, change) }
     floor = building.floors[0]
-    spaces = floor.spaces()
-    times += Int(
-      spaces.any(
-        room => room.is_measured() and room.clear.sides.any(side => {
-          floor.doorway_area(spaces, room, side) < floor.thresholds(side).sum(patch => patch.area())
-        })
-      )
-    )
+    rooms = floor.spaces().filter(space => space.is_measured())
+    crossed = rooms.first_where(room => gives_way(floor, room, rooms)) else continue
+    of_one_room.push(gives_way(floor, crossed, [crossed]))
   }
 
-  expect times >= 10
+  expect of_one_room.count(each => each) >= 10 and of_one_room.count(each => not each) >= 10
 }
 
 test "the random buildings have each of the hard cases" {
