@@ -1,15 +1,13 @@
 # Notes
 
 ## Open questions
-- **Should one room count the floor where two of its doorways cross just once?** They cross where two
-  walls both run past their lines' meeting, and each has a doorway out to that corner. The ticket
-  gives a room each doorway's whole width, so today it gains that patch twice: 0.0225 m² in walls of
-  300 mm. If the doorways lead to two rooms, rule 1 outranks the ticket, and only one gains it.
+None.
 
 ## Rules that must always hold
-1. **Every room that my walls enclose is found,** and no floor is counted in two rooms. No floor
-   under a wall is ever measured, apart from doorways on a floor with `through_doorways`. All the
-   clear floor that walls enclose is in exactly one room, or in a space that's reported as unclosed.
+1. **Every room that my walls enclose is found,** and no floor is counted twice, even in one room.
+   No floor under a wall is ever measured, apart from doorways on a floor with `through_doorways`.
+   All the clear floor that walls enclose is in exactly one room, or in a space that's reported as
+   unclosed.
 2. **A shared wall counts once for framing, and once per side for finishes.** Each stretch of face
    that bounds a measured room counts exactly once, and no hidden stretch counts.
 3. **A door or a window is subtracted once from each side of its wall,** as far as that side is
@@ -41,8 +39,6 @@
 - A room gains a doorway's floor only as far as that side of the wall is exposed to it. So the part
   of a door that another wall stands against adds nothing on that side, and a door across a junction
   is split between the rooms that it opens on.
-- Where doorways into two measured rooms cross, the floor that's in both goes to the doorway whose
-  wall runs along x.
 - An end that another body touches at just one corner isn't loose.
 - Any wall that ends loose outside is reported, even a garden wall.
 - A room is closed only if its walls' bodies touch. Stopping 1 mm short leaves it open, and a door

@@ -110,8 +110,8 @@ window whose `sill` is 0, and changes on the wall's drawn line.
   spaces gain nothing.
 - That's part of the room's `floor_area`, and so takes the room's recipe.
 - Each `side` line of a trace also has `doorway_area`: what its room gains along that stretch, or 0.
-- If doorways into two rooms cross at a corner, only one gains the floor that's in both. NOTES.md says
-  which.
+- If two doorways into measured rooms cross at a corner, the floor that's in both goes to the one whose
+  wall runs along x, even if they lead into the same room.
 
 Rooms keep their numbers and corners, and a point in a doorway is still on the wall.
 
@@ -167,8 +167,8 @@ A **piece** is a stretch of a wall's line, or of one of its faces if the floor h
    cover it exactly. Otherwise each exposed millimeter of face is in exactly one piece, and a point is
    on a wall exactly when it's in a body. Each side of a piece goes to at most one room, which lists it
    once. Where one of a room's sides ends, another begins. *Only tested:* that every room is found,
-   with the right sides and the right clear floor area, and so that no floor is counted in two rooms
-   or under a wall.
+   with the right sides and the right clear floor area, and so that no floor is counted twice or
+   under a wall.
 2. **Shared walls.** No stretch of wall is there twice, or touches a parallel one side by side. A
    floor's framing counts each wall once, and its finishes and baseboards count each piece once for
    each side that faces a measured room. No room has a side that a body hides, and a shared face
@@ -199,10 +199,9 @@ A **piece** is a stretch of a wall's line, or of one of its faces if the floor h
    whatever the thicknesses. A new thickness is an edit like any other, so 6 covers earlier handles.
 9. **Doorways.** A room's floor area is what it is without `through_doorways`, plus what each of its
    sides gains. A wall's end gains nothing. Any other side gains at most the width of its doorways
-   times its distance from the wall's line. It gains exactly that, unless a doorway of another
-   measured room crosses one of them. *Only tested:* that where two rooms' doorways cross, just one
-   room gives up the floor that's in both, and gives up no more. Where two doorways of the *same* room
-   cross, it gains that floor twice, which is the open question in NOTES.md.
+   times its distance from the wall's line. It gains exactly that, unless its wall runs along y and
+   a measured room's doorway along x crosses one of them. *Only tested:* that it then gives up the
+   floor that's in both, and no more.
 10. **Nothing else changes.** With and without `through_doorways`, a drawing has the same walls, rooms
     and problems. The same rooms are measured, with the same recipes, finishes and baseboards, and 8
     covers the framing. *Only tested:* that the same drawings are accepted.

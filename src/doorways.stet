@@ -8,7 +8,7 @@ import ./segments { Segment }
 import ./walls { Wall }
 
 // Doorways can cross at an outer corner that both of their walls were drawn out to. No floor may be
-// counted in two rooms, so there the doorway whose wall runs along y gives way.
+// counted twice, so there the doorway whose wall runs along y gives way.
 pub type Doorways { given_up: Map<Side, Int> = Map() }
 
 // ## The rule
@@ -41,11 +41,18 @@ spec fn is_of_closed_room(side: Side, layout: Layout, found: Findings) -> Bool {
   layout.faced_by(side) is some(space) and found.is_closed(space)
 }
 
-// Some of the floor in its doorways is also in a doorway of another measured room.
+spec fn is_along_y(side: Side, all_walls: [Wall], layout: Layout) -> Bool {
+  layout.segments.get(side.segment) is some(segment)
+    and all_walls.get(segment.wall) is some(wall)
+    and wall.run.is_vertical
+}
+
+// Its wall runs along y, and some of the floor in its doorways is also in a measured room's doorway
+// along x. That may be its own room.
 pub spec fn is_crossed(side: Side, all_walls: [Wall], layout: Layout, found: Findings) -> Bool {
-  any other: Side, point: Point {
+  is_along_y(side, all_walls, layout) and any other: Side, point: Point {
     is_of_closed_room(other, layout, found)
-      and layout.faced_by(other) != layout.faced_by(side)
+      and not is_along_y(other, all_walls, layout)
       and is_behind(point, side, all_walls, layout)
       and is_behind(point, other, all_walls, layout)
   }
@@ -69,10 +76,10 @@ pub fn Doorways.area_along(self, side: Side, all_walls: [Wall], layout: Layout) 
 }
 
 // The part of a wall's body that's in one doorway, between the wall's line and one side of a room.
-data Threshold { room: Size, side: Side, body: Body }
+data Threshold { side: Side, body: Body }
 
 spec fn Threshold.is_real(self, all_walls: [Wall], layout: Layout, found: Findings) -> Bool {
-  layout.faced_by(@side) == :room(@room)
+  @body.run.is_vertical == is_along_y(@side, all_walls, layout)
     and is_of_closed_room(@side, layout, found)
     and every point: Point {
       if stands_on(@body, point) { is_behind(point, @side, all_walls, layout) }
@@ -87,21 +94,18 @@ pub fn Doorways.new(all_walls: [Wall], layout: Layout, found: Findings) -> Doorw
   claim result.are_of(all_walls, layout, found)
 
   all = thresholds(all_walls, layout, found)
-  along_x = all.filter(each => not each.body.run.is_vertical)
+  along_x = all.map(each => each.body).filter(body => not body.run.is_vertical)
   var doorways = Doorways {}
   if along_x.is_empty() { return doorways }
 
-  room_of = Map.of(along_x, each => (each.body, each.room))
-  tree = BodyTree(room_of.keys())
+  tree = BodyTree(along_x)
   for own in all {
     invariant doorways.are_of(all_walls, layout, found)
 
     if not own.body.run.is_vertical { continue }
     for other in tree.meeting(own.body.bounds()) {
       area = shared_area(own.body, other)
-      if area > 0 and room_of[other] != own.room {
-        doorways.given_up.get_or_insert(own.side, 0) += area
-      }
+      if area > 0 { doorways.given_up.get_or_insert(own.side, 0) += area }
     }
   }
 
@@ -116,9 +120,7 @@ fn thresholds(all_walls: [Wall], layout: Layout, found: Findings) -> List<Thresh
     if not found.is_closed(:room(at)) { continue }
     for side in room.sides {
       segment = layout.segments[side.segment]
-      for body in behind(segment, all_walls[segment.wall]) {
-        all.push(Threshold { room: at, side, body })
-      }
+      for body in behind(segment, all_walls[segment.wall]) { all.push(Threshold { side, body }) }
     }
   }
 
@@ -127,7 +129,7 @@ fn thresholds(all_walls: [Wall], layout: Layout, found: Findings) -> List<Thresh
 
 fn behind(segment: Segment, wall: Wall) -> List<Body> {
   claim every body in result {
-    every point: Point {
+    body.run.is_vertical == wall.run.is_vertical and every point: Point {
       if stands_on(body, point) { is_in_doorway(point, segment, wall) }
     }
   }

@@ -916,7 +916,7 @@ test "the floor where two rooms' doorways cross is counted in just one of them" 
     draw(crossing_doorways() + [tall_door(1700)])
     expect measured_rooms("corner") == ["[150,150]", "[2050,150]", "[2050,1650]"]
     expect doorway_areas(point_at(5000, 1000)).sorted()
-      == ["3 a 0.135000", "3 b 0.135000", "3 p 0.045000"]
+      == ["3 a 0.135000", "3 b 0.112500", "3 p 0.045000"]
 
     // This wall's corner touches theirs, and parts the room that's around it.
     draw([wall("c", 4150, 1800, 6000, 1800)])
