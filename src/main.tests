@@ -946,6 +946,105 @@ test "the floor where one room's doorways cross is counted once" {
   })
 }
 
+// ## Slivers
+
+fn partitions_at(west: Int, east: Int, thickness: Int = 0) -> List<Text> {
+  [
+    thick(wall("p", west, 0, west, 3000), thickness),
+    thick(wall("q", east, 0, east, 3000), thickness),
+  ]
+}
+
+test "the slit in a partition that was drawn twice is reported, and isn't measured" {
+  with_box(() => {
+    draw(partitions_at(2000, 2001))
+    expect of_type(totals(), "unclosed")
+      == [`{"id":1,"type":"unclosed","floor":"ground","at":[2000,0],"reason":"sliver"}`]
+    expect measured_rooms("room floor_area") == ["1 6.000000", "3 11.997000"]
+    expect members(building_total(), "complete finish_area framing_length")
+      == "false 59.995000 24.000"
+
+    set_tiled_floor(`,"min_passage":0`)
+    expect measured_rooms("room") == ["1", "2", "3"]
+    expect members(building_total(), "complete finish_area") == "true 75.000000"
+  })
+}
+
+test "a slit of 157 mm across the box is a sliver, and one of 158 mm is a room" {
+  with_box(() => {
+    draw(partitions_at(2000, 2157))
+    expect members(building_total(), "complete floor_area") == "false 17.529000"
+    draw(partitions_at(2000, 2158))
+    expect measured_rooms("room floor_area")[1] == "2 0.474000"
+  })
+}
+
+fn shaft_to(north: Int) -> List<Text> {
+  [
+    wall("s", 1000, 1000, 1300, 1000),
+    wall("e", 1300, 1000, 1300, north),
+    wall("n", 1300, north, 1000, north),
+    wall("w", 1000, north, 1000, 1000),
+  ]
+}
+
+test "a shaft of 300 mm square is a room, and a smaller one is a sliver" {
+  with_box(() => {
+    draw(shaft_to(1300))
+    expect measured_rooms("floor_area") == ["17.910000", "0.090000"]
+    draw(shaft_to(1299))
+    expect unclosed("reason at") == ["sliver [1000,1000]"]
+    expect measured_rooms("floor_area") == ["17.910300"]
+  })
+}
+
+const tiled_and_bare = house
+  + `,"materials":[{"id":"tile","unit":"m2","pack":1}],"recipes":[{"id":"bare","uses":[]},`
+  + `{"id":"tiled","uses":[{"material":"tile","amount":1,"of":"floor_area"}]}]`
+
+test "a wall's cavity is a sliver unless it has a label, whatever doors it has" {
+  with_box(() => {
+    expect members(ask("set_recipes", tiled_and_bare), "type") == "done"
+    draw(partitions_at(2000, 2150, thickness: 100))
+    expect unclosed("reason at") == ["sliver [2050,0]"]
+    expect members(point_at(2075, 1000), "found reason labels loose_ends")
+      == "unclosed sliver [] []"
+    expect members(building_total(), "finish_area") == "58.750000"
+
+    draw([with_recipe(label("cavity", 2075, 1000), "bare")])
+    expect members(building_total(), "complete floor_area") == "true 17.400000"
+    expect materials(building_total()) == ["tile 17.250000 18"]
+
+    expect members(remove("cavity"), "type") == "done"
+    set_tiled_floor(`,"through_doorways":true`)
+    draw(["p", "q"].map(id => opening("in {id}", id, 1000, 900, 2100)))
+    expect unclosed("reason at") == ["sliver [2050,0]"]
+    expect measured_rooms("room floor_area") == ["1 5.895000", "3 11.445000"]
+  })
+}
+
+test "a sliver's faces include a nib's, and pointing lists its loose end unless that's a gap" {
+  with_box(() => {
+    // A tail of 1 mm by 9 m brings the box to 18.009 m2, within 36 m of faces.
+    set_tiled_floor(`,"min_passage":2000`)
+    draw([
+      wall("south", 0, 0, 15_000, 0),
+      wall("tip", 15_000, 0, 15_000, 1),
+      wall("tail", 15_000, 1, 6000, 1),
+      wall("east", 6000, 1, 6000, 3000),
+      wall("nib", 3000, 0, 3000, 9),
+    ])
+    expect measured_rooms("floor_area baseboard") == ["18.009000 36.018"]
+
+    draw([wall("nib", 3000, 0, 3000, 10)])
+    expect members(point_at(1, 1), "reason labels loose_ends")
+      == `sliver [] [{wall:nib,at:[3000,10]}]`
+
+    draw([wall("nib", 3000, 0, 3000, 1001)])
+    expect unclosed() == ["gap nib [3000,1001]"]
+  })
+}
+
 // ## Many questions at once
 
 // Its totals are several times what a connection's buffers hold.
