@@ -133,11 +133,16 @@ pub data Space {
   clear: Room,
   labels: List<Label> = [],
   loose_ends: List<LooseEnd> = [],
+  is_narrow: Bool = false,
 }
 
 pub fn Space.gaps(self) -> List<LooseEnd> { @loose_ends.filter(end => end.is_gap) }
 
-pub fn Space.is_measured(self) -> Bool { @number > 0 and @labels.size < 2 and @gaps().is_empty() }
+pub fn Space.is_sliver(self) -> Bool { @is_narrow and @labels.is_empty() and @gaps().is_empty() }
+
+pub fn Space.is_measured(self) -> Bool {
+  @number > 0 and @labels.size < 2 and @gaps().is_empty() and not @is_sliver()
+}
 
 // Returns the space of the square millimeter that's northeast of the spot.
 pub fn space_of(spaces: [Space], spot: Spot) -> Size {
@@ -149,7 +154,10 @@ pub fn Floor.spaces(self) -> List<Space> {
   bodies = @bodies()
   var spaces: List<Space> = [Space { number: 0, clear: Room {} }]
   for clear in body_model.rooms_between(bodies) {
-    spaces.push(Space { number: spaces.size, clear })
+    area = clear.tiles.sum(tile => tile.area())
+    faces = clear.sides.sum(side => side.stretch.length())
+    is_narrow = 4 * area < (@min_passage else 300) * faces
+    spaces.push(Space { number: spaces.size, clear, is_narrow })
   }
 
   for label in @labels.sorted_by(label => label.id[..]) {

@@ -79,6 +79,13 @@ pub spec fn Layout.has_closed_rooms(self) -> Bool {
   }
 }
 
+// Four times the room's clear floor is less than the passage times the length of its faces.
+pub spec fn Layout.is_narrow(self, at: Size, min_passage: Int) -> Bool {
+  @rooms.get(at) is some(room)
+    and 4 * room.area
+      < min_passage * room.sides.sum(side => @segments.get(side.segment)?.run.span.length() else 0)
+}
+
 fn Side.is_exposed(self, segment: Segment) -> Bool {
   match segment.exposure {
     :both => true

@@ -970,6 +970,23 @@ test "the slit in a partition that was drawn twice is reported, and isn't measur
   })
 }
 
+type Slit = Int where 1 <= it <= 140
+type PartitionThickness = Int where 0 <= it <= 1000
+
+test "drawing a partition again beside itself never adds finishes, or goes unnoticed" (
+  slit: Slit,
+  thickness: PartitionThickness,
+) {
+  with_box(() => {
+    twice = partitions_at(2000, 2000 + thickness + slit, thickness)
+    draw(twice[..1])
+    once = square_millimeters(building_total(), "finish_area")
+    draw(twice)
+    expect square_millimeters(building_total(), "finish_area") <= once
+    expect members(building_total(), "complete") == "false"
+  })
+}
+
 test "a slit of 157 mm across the box is a sliver, and one of 158 mm is a room" {
   with_box(() => {
     draw(partitions_at(2000, 2157))
@@ -1256,6 +1273,22 @@ test "every line about a random building is the model's" (seed: u64) {
     building = draw_building(edit rng)
     for given in check_answers(edit rng, building) {
       check_trace(given, random_edits.material_to_trace(edit rng))
+    }
+  })
+}
+
+test "each space turns narrow at just the passage that the model says" (seed: u64) {
+  with_server(() => {
+    var rng = random.new(seed)
+    var building = draw_building(edit rng)
+    floor = building.floors[0]
+    for space in floor.spaces()[1..] {
+      area = space.clear.tiles.sum(tile => tile.area())
+      widest = 4 * area / space.clear.sides.sum(side => side.stretch.length())
+      for min_passage in [widest, widest + 1].filter(each => each <= 2000) {
+        edit_both(edit building, :set_floor(Floor { ..floor, min_passage }))
+        _ = check_answers(edit rng, building)
+      }
     }
   })
 }

@@ -64,6 +64,14 @@ fn with_unclosed(take line: json.Writer, space: Space, at: Spot) -> json.Writer 
   }
 
   labels = space.labels.first_items(8).map(label => copy label.id)
+  if space.is_sliver() {
+    return with_loose_ends(
+      line.text("reason", "sliver").put("labels", labels),
+      space.loose_ends,
+      at,
+    )
+  }
+
   if labels.size < 2 {
     return with_loose_ends(line.text("reason", "gap").put("labels", labels), space.gaps(), at)
   }
@@ -112,6 +120,11 @@ fn unclosed_lines(floor: Floor, spaces: [Space]) -> List<Text> {
       .text("wall", end.wall)
       .finish()
   })
+
+  for space in spaces.filter(space => space.is_sliver()) {
+    placed = on_floor("unclosed", floor).put("at", space.clear.tiles[0].low)
+    lines.push(placed.text("reason", "sliver").finish())
+  }
 
   for label in floor.labels {
     line = on_floor("unclosed", floor).text("label", label.id).put("at", label.at)

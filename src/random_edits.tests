@@ -79,8 +79,10 @@ fn own_thickness(edit rng: Rng, floor: Floor) -> Int? {
   if floor.wall_thickness is none or rng.chance(0.3) { none } else { thickness(edit rng, floor) }
 }
 
-// Lines of the grid are often 1 mm or 1,200 mm apart, so it's often just that or just more.
-fn passage(edit rng: Rng) -> Int? {
+// Lines of the grid are often 1 mm or 1,200 mm apart, so it's often just that or just more. On a
+// cramped floor it's often small, so that not every room there is a sliver.
+fn passage(edit rng: Rng, is_cramped: Bool) -> Int? {
+  if is_cramped and rng.chance(0.4) { return one_of(edit rng, [0, 1, 2, 5, 10]) }
   if rng.chance(0.2) { return none }
   if rng.chance(0.6) { one_of(edit rng, [1, 2, 1200, 1201]) } else { between(edit rng, 0, 2000) }
 }
@@ -94,7 +96,7 @@ fn empty_floor(edit rng: Rng, name: Str) -> Floor {
     height,
     room_recipe: maybe_one_of(edit rng, room_recipes),
     wall_recipe: maybe_one_of(edit rng, wall_recipes),
-    min_passage: passage(edit rng),
+    min_passage: passage(edit rng, is_cramped),
     wall_thickness: none,
     through_doorways: match height % 7 {
       0 => none
@@ -401,6 +403,7 @@ fn hard_cases_in(floor: Floor) -> List<(Text, Bool)> {
     not spaces[0].labels.is_empty(),
     not spaces[0].loose_ends.is_empty(),
     not with_gaps.is_empty(),
+    rooms.any(room => room.is_sliver()),
   ]
 
   [
@@ -418,11 +421,13 @@ fn hard_cases_in(floor: Floor) -> List<(Text, Bool)> {
       "a complete floor with a loose end",
       not faults.has(true) and rooms.any(room => not room.loose_ends.is_empty()),
     ),
-    ("only a label on a wall", faults == [true, false, false, false, false]),
-    ("only rooms that are open to each other", faults == [false, true, false, false, false]),
-    ("only a label outside", faults == [false, false, true, false, false]),
-    ("only a loose end outside", faults == [false, false, false, true, false]),
-    ("only a gap", faults == [false, false, false, false, true]),
+    ("only a label on a wall", faults == [true, false, false, false, false, false]),
+    ("only rooms that are open to each other", faults == [false, true, false, false, false, false]),
+    ("only a label outside", faults == [false, false, true, false, false, false]),
+    ("only a loose end outside", faults == [false, false, false, true, false, false]),
+    ("only a gap", faults == [false, false, false, false, true, false]),
+    ("a sliver", rooms.any(room => room.is_sliver())),
+    ("a narrow space with a gap", with_gaps.any(room => room.is_narrow and room.labels.is_empty())),
     ("a gap and one label", with_gaps.any(room => room.labels.size == 1)),
     ("a gap and several labels", with_gaps.any(room => room.labels.size >= 2)),
     ("a gap and another loose end", with_gaps.any(room => room.gaps() != room.loose_ends)),

@@ -119,20 +119,22 @@ spec fn Survey.is_gap(self, end: LooseEnd, settings: Settings) -> Bool {
   gaps.is_gap(end, @bodies, settings.min_passage)
 }
 
-// A space with several labels or a gap isn't measured, and several labels are each reported. Any
-// other is measured, and takes its label's recipe or else the default.
+// A sliver, or a space with several labels or a gap, isn't measured, and several labels are each
+// reported. Any other is measured, and takes its label's recipe or else the default.
 spec fn Survey.measures_if_closed(self, at: Size, labels: [Label], settings: Settings) -> Bool {
   within = labels_within(:room(at), @layout, labels)
   has_gap = any end in @layout.loose_ends { end.space == :room(at) and @is_gap(end, settings) }
+  is_sliver = within.size == 0 and not has_gap and @layout.is_narrow(at, settings.min_passage)
   if @rooms.get(at) is some(some(room)) {
     within.size <= 1
       and not has_gap
+      and not is_sliver
       and room.label == within.first()?.id
       and room.recipe == (within.first()?.recipe else settings.room_recipe)
   } else if within.size >= 2 {
     within.all(label => @findings.problems.has(:unclosed(label, :room(at))))
   } else {
-    has_gap
+    has_gap or is_sliver
   }
 }
 
