@@ -13,9 +13,9 @@ None.
 3. **A door or a window is subtracted once from each side of its wall,** as far as that side is
    exposed there, and never makes a quantity negative.
 4. **An unclosed room is reported and never measured,** and a total that lacks it says so. A space
-   with a gap is unclosed whatever labels it has, and every gap is reported. An enclosed space with
-   no gap and at most one label is measured. The other rules name two kinds of unclosed room that
-   can't be told from a sound drawing.
+   with a gap is unclosed whatever labels it has, and every gap is reported. A sliver is unclosed
+   too, and each is reported. Any other enclosed space with no gap and at most one label is measured.
+   The other rules name three kinds of unclosed room that can't be told from a sound drawing.
 5. **Quantities are added exactly and only then rounded up,** so I'm never short and never buy a
    pack that I don't need.
 6. **A total describes one revision of my plan, and its handle leads to the walls of that
@@ -48,8 +48,9 @@ None.
 - Any wall can make a loose end a gap, even one that's behind a third wall or has a door just there.
 - An unclosed room that has no label and leaves no loose end looks like a recess in the outer wall,
   so totals don't report it. Pointing at it does.
-- Any enclosed space is a room, even a shaft or a courtyard. To buy nothing for one, label it with a
-  recipe that has no uses.
+- A room that opens on an unlabeled yard, by a way that isn't a gap, is measured with the yard.
+- Any enclosed space but a sliver is a room, even a shaft or a courtyard. To buy nothing for one,
+  label it with a recipe that has no uses.
 - The sides of walls that face outside get no finishes. An unclosed room's walls are still framed.
 - Framing belongs to floors and buildings, and never to a room.
 - Every wall is as high as its floor.

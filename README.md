@@ -76,6 +76,7 @@ A floor or a building has `"complete":false` if it has any `unclosed` line. The 
 - `open_to_another_room`: its space has several `labels`, so none of that space is measured.
 - `loose_end`: a wall ends outside without touching another, as those of an unclosed room do.
 - `gap`: a wall ends inside a space, too close to another wall, so none of that space is measured.
+- `sliver`: an unlabeled space is too narrow to be a room, so it isn't measured.
 - `label_on_wall`: the label is in no room.
 
 The first two list the nearest `loose_ends`, where the way through is likely to be.
@@ -134,7 +135,19 @@ framed. `totals` has a line for each gap, with its `at` and its `wall`, as well 
 eight nearest gaps as `loose_ends`. With several labels, pointing gives `open_to_another_room`.
 
 Rooms with a wider way between them, or one with no loose end, are still measured as one unless both
-have labels. So **label every room** to be sure of hearing about those.
+have labels. So **label every room** to be sure of hearing about those. **Label yards too,** or a
+room that lacks an outer wall is measured with the walled yard around it.
+
+### Slivers
+A sliver is an enclosed space with no label and no gap, where four times its clear floor area is less
+than `min_passage` times the length of all the faces that bound it. Openings and doorways change
+neither figure. So by default a square under 300 mm is one, and so is a long slit under about 150 mm,
+such as a wall's cavity or the space in a partition that was drawn twice. **A wider slit is still a
+room,** and gets its finishes.
+
+A sliver is unclosed. It keeps its number, and its walls are still framed. `totals` has a line for
+each, with its corner as `at`. Pointing into one gives the reason `sliver`, empty `labels` and the
+space's own `loose_ends`. Label it to have it measured. With `min_passage` 0 there are none.
 
 ### Errors and limits
 An error has a `code`, a `message`, and the ids of any drawn `items` that are at fault. The codes are
@@ -181,11 +194,12 @@ A **piece** is a stretch of a wall's line, or of one of its faces if the floor h
    piece has a negative area or baseboard. However a wall's line is cut, its pieces add up to the wall
    less each opening once.
 4. **Unclosed rooms.** An enclosed space goes unmeasured exactly when a gap, or two or more labels,
-   were found in it. Of the loose ends that were found, the gaps are exactly those that "Gaps"
-   describes. Each of those gaps and labels is listed as a problem. So is a label that was found
-   outside or on a wall, and a loose end that was found outside, and nothing else is. A floor or a
-   building is `complete` exactly when it has no problem. *Only tested:* finding the loose ends, and
-   which space a loose end, a label or a point is in.
+   were found in it, or when the area and sides that were found make it a sliver. Of the loose ends
+   that were found, the gaps are exactly those that "Gaps" describes. Each of those gaps, labels and
+   slivers is listed as a problem. So is a label that was found outside or on a wall, and a loose end
+   that was found outside, and nothing else is. A floor or a building is `complete` exactly when it
+   has no problem. *Only tested:* finding the loose ends, and which space a loose end, a label or a
+   point is in.
 5. **Packs.** Given the measures under each recipe, each material that's needed is listed once, and no
    other is. Its quantity and its packs are the least that hold the exact sum of what the recipes ask
    for. *Only tested:* that an edit is refused if it leaves a recipe that can't be applied.
@@ -214,7 +228,7 @@ negative are checked at run time.
   flood fill, for thin walls and for crowded thick ones. Stopping any one wall a little short must
   never merge two rooms, or lose one from a complete total.
 - Random buildings are drawn and then edited through the server. They have uneven sizes in
-  millimeters, thick and thin walls, gaps, windows, doors across junctions, several materials, and
+  millimeters, thick and thin walls, gaps, slivers, windows, doors across junctions, several materials, and
   rooms and walls with their own recipes. A model that shares none of the code says which edits are
   accepted, and what each line of `totals`, `room` and `trace` is, even for a handle from before an
   edit. A floor there is at most six squares by six. Many have `through_doorways`, and tiny floors

@@ -26,4 +26,13 @@ pub proof fn only_flooring_changes(drawing: Drawing) {
       and identical(plain.findings, through.findings)
       and every at in 0..plain.rooms.size { gains_only_floor(plain, through, at) }
   }
+
+  if Survey(drawing.with_doorways(false)) returns plain
+      and Survey(drawing.with_doorways(true)) returns through {
+    prove plain.walls == through.walls and identical(plain.layout, through.layout)
+    prove plain.doorways is none
+    prove every at, room in plain.rooms {
+      if room is some(measured) { measured.measures.floor_area == plain.layout.rooms[at].area }
+    }
+  }
 }

@@ -1,5 +1,5 @@
 // What lies in each of a floor's spaces, and the signs that this gives of unclosed rooms.
-import ./drawing { Label }
+import ./drawing { Label, Passage }
 import ./layout { Layout, LooseEnd, Space }
 
 // A reason to think that the floor's totals lack a room.
@@ -8,24 +8,35 @@ pub type Problem =
   | label_on_wall(Label, wall: Size)
   | loose_end(LooseEnd)  // It's outside, so it may belong to an unclosed room that has no label.
   | gap(LooseEnd)        // It's inside, and too close to another wall for that to be meant.
+  | sliver(room: Size)   // It has no label or gap, and is too narrow to be meant as a room.
 
 pub type Findings {
   pub readonly problems: List<Problem> = [],
   labels: Map<Space, List<Label>> = Map(),
   loose_ends: Map<Space, List<LooseEnd>> = Map(),
   gaps: Map<Space, List<LooseEnd>> = Map(),
+  slivers: Set<Size> = Set(),
 }
 
 pub spec fn labels_within(space: Space, layout: Layout, labels: [Label]) -> [Label] {
   labels.filter(label => layout.locate(label.at) == :within(space))
 }
 
-pub spec fn Problem.is_real(self, layout: Layout, labels: [Label], gaps: [LooseEnd]) -> Bool {
+pub spec fn Problem.is_real(
+  self,
+  layout: Layout,
+  labels: [Label],
+  gaps: [LooseEnd],
+  min_passage: Int,
+) -> Bool {
   match self {
     :unclosed(label, space) => is_unclosed(label, space, labels_within(space, layout, labels))
     :label_on_wall(label, wall) => labels.has(label) and layout.locate(label.at) == :on_wall(wall)
     :loose_end(end) => layout.loose_ends.has(end) and end.space is :outside
     :gap(end) => gaps.has(end)
+    :sliver(room) => labels_within(:room(room), layout, labels).size == 0
+      and not gaps.any(end => end.space == :room(room))
+      and layout.is_narrow(room, min_passage)
   }
 }
 
@@ -33,7 +44,12 @@ spec fn is_unclosed(label: Label, space: Space, within: [Label]) -> Bool {
   within.has(label) and (space is :outside or within.size >= 2)
 }
 
-pub fn Findings.new(layout: Layout, labels: [Label], gaps: [LooseEnd]) -> Findings {
+pub fn Findings.new(
+  layout: Layout,
+  labels: [Label],
+  gaps: [LooseEnd],
+  min_passage: Passage,
+) -> Findings {
   claim every label in labels { layout.locate(label.at) returns _ }
   claim every space: Space {
     result.labels_in(space) == labels_within(space, layout, labels)
@@ -45,13 +61,18 @@ pub fn Findings.new(layout: Layout, labels: [Label], gaps: [LooseEnd]) -> Findin
 
   // Every sign of an unclosed room is reported, and nothing else is.
   claim every problem: Problem {
-    result.problems.has(problem) == problem.is_real(layout, labels, gaps)
+    result.problems.has(problem) == problem.is_real(layout, labels, gaps, min_passage)
+  }
+
+  claim every room: Size {
+    result.is_sliver(:room(room)) == result.problems.has(:sliver(room))
   }
 
   var findings = Findings.of_labels(layout, labels)
   findings.report_unclosed()
   findings.add_loose_ends(layout.loose_ends)
   findings.add_gaps(gaps)
+  findings.add_slivers(layout, min_passage)
   findings
 }
 
@@ -63,10 +84,10 @@ fn Findings.of_labels(layout: Layout, labels: [Label]) -> Findings {
 
   claim every problem: Problem {
     result.problems.has(problem)
-      == (problem is :label_on_wall(_, _) and problem.is_real(layout, labels, []))
+      == (problem is :label_on_wall(_, _) and problem.is_real(layout, labels, [], 0))
   }
 
-  claim result.gaps.is_empty()
+  claim result.gaps.is_empty() and result.slivers.is_empty()
 
   var findings = Findings {}
   for label in labels {
@@ -132,11 +153,46 @@ fn Findings.add_gaps(edit self, gaps: [LooseEnd]) {
   }
 }
 
+fn Findings.add_slivers(edit self, layout: Layout, min_passage: Passage) {
+  claim identical(@labels, old @labels) and identical(@gaps, old @gaps)
+  claim every room: Size {
+    @slivers.has(room)
+      == ((old @slivers).has(room)
+        or (@is_bare(:room(room)) and layout.is_narrow(room, min_passage)))
+  }
+
+  claim every problem: Problem {
+    @problems.has(problem)
+      == ((old @problems).has(problem)
+        or (problem is :sliver(room)
+          and @is_bare(:room(room))
+          and layout.is_narrow(room, min_passage)))
+  }
+
+  for at, room in layout.rooms {
+    faces = room.sides.sum(side => layout.segments[side.segment].run.span.length())
+    if 4 * room.area < min_passage * faces and @is_bare(:room(at)) {
+      @slivers.add(at)
+      @problems.push(:sliver(at))
+    }
+  }
+}
+
+fn Findings.is_bare(self, space: Space) -> Bool {
+  @labels_in(space).is_empty() and @gaps_in(space).is_empty()
+}
+
 // Two labels in one space mean that two rooms are open to each other.
 fn suits_labels(space: Space, label_count: Size) -> Bool { space is :room(_) and label_count <= 1 }
 
 pub fn Findings.is_closed(self, space: Space) -> Bool {
-  suits_labels(space, @labels_in(space).size) and @gaps_in(space).is_empty()
+  suits_labels(space, @labels_in(space).size)
+    and @gaps_in(space).is_empty()
+    and not @is_sliver(space)
+}
+
+pub fn Findings.is_sliver(self, space: Space) -> Bool {
+  space is :room(room) and @slivers.has(room)
 }
 
 pub fn Findings.labels_in(self, space: Space) -> [Label] {

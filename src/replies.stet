@@ -71,6 +71,9 @@ pub fn with_unclosed(
         found.loose_ends_in(space),
       )
     }
+    :room(_) if found.is_sliver(space) => {
+      (writer.text("reason", "sliver").put("labels", labels), found.loose_ends_in(space))
+    }
     :room(_) => (writer.text("reason", "gap").put("labels", labels), found.gaps_in(space))
   }
 

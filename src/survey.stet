@@ -119,12 +119,22 @@ spec fn Survey.is_gap(self, end: LooseEnd, settings: Settings) -> Bool {
   gaps.is_gap(end, @bodies, settings.min_passage)
 }
 
+spec fn Survey.has_gap(self, at: Size, settings: Settings) -> Bool {
+  any end in @layout.loose_ends { end.space == :room(at) and @is_gap(end, settings) }
+}
+
+spec fn Survey.is_sliver(self, at: Size, labels: [Label], settings: Settings) -> Bool {
+  labels_within(:room(at), @layout, labels).size == 0
+    and not @has_gap(at, settings)
+    and @layout.is_narrow(at, settings.min_passage)
+}
+
 // A sliver, or a space with several labels or a gap, isn't measured, and several labels are each
 // reported. Any other is measured, and takes its label's recipe or else the default.
 spec fn Survey.measures_if_closed(self, at: Size, labels: [Label], settings: Settings) -> Bool {
   within = labels_within(:room(at), @layout, labels)
-  has_gap = any end in @layout.loose_ends { end.space == :room(at) and @is_gap(end, settings) }
-  is_sliver = within.size == 0 and not has_gap and @layout.is_narrow(at, settings.min_passage)
+  has_gap = @has_gap(at, settings)
+  is_sliver = @is_sliver(at, labels, settings)
   if @rooms.get(at) is some(some(room)) {
     within.size <= 1
       and not has_gap
@@ -170,6 +180,14 @@ pub fn Survey.new(drawing: Drawing) -> Survey {
     }
   }
 
+  // So is every sliver.
+  claim if succeeds {
+    every at: Size {
+      result.findings.problems.has(:sliver(at))
+        == result.is_sliver(at, drawing.labels(), drawing.settings)
+    }
+  }
+
   claim if succeeds {
     result.is_complete() == result.lacks_nothing(drawing.labels())
   }
@@ -178,7 +196,7 @@ pub fn Survey.new(drawing: Drawing) -> Survey {
   (layout, all_bodies) = lay_out(sorted_walls)
   labels = drawing.labels()
   gap_ends = gaps.among(layout.loose_ends, all_bodies, drawing.settings.min_passage)
-  found = Findings(layout, labels, gap_ends)
+  found = Findings(layout, labels, gap_ends, drawing.settings.min_passage)
   doorways: Doorways? = if drawing.settings.through_doorways {
     Doorways(sorted_walls, layout, found)
   } else {
@@ -244,26 +262,36 @@ proof fn problems_show_lack(
   require survey.rooms.size == survey.layout.rooms.size
   require every at in 0..survey.rooms.size { survey.measures_if_closed(at, labels, settings) }
   require every problem: Problem {
-    survey.findings.problems.has(problem) == problem.is_real(survey.layout, labels, gap_ends)
+    survey.findings.problems.has(problem)
+      == problem.is_real(survey.layout, labels, gap_ends, settings.min_passage)
   }
 
   claim survey.is_complete() == survey.lacks_nothing(labels)
 
   layout = survey.layout
   if survey.findings.problems.first() is some(problem) {
-    if problem is :unclosed(_, :room(at)) | :gap(LooseEnd { space: :room(at), .. }) {
+    if problem is :unclosed(_, :room(at)) | :gap(LooseEnd { space: :room(at), .. }) | :sliver(at) {
       prove survey.measures_if_closed(at, labels, settings)
     }
   } else {
     prove every end in layout.loose_ends {
-      not Problem.loose_end(end).is_real(layout, labels, gap_ends)
+      not Problem.loose_end(end).is_real(layout, labels, gap_ends, settings.min_passage)
     }
 
-    prove every end in gap_ends { not Problem.gap(end).is_real(layout, labels, gap_ends) }
+    prove every end in gap_ends {
+      not Problem.gap(end).is_real(layout, labels, gap_ends, settings.min_passage)
+    }
+
+    prove every at in 0..survey.rooms.size {
+      not Problem.sliver(at).is_real(layout, labels, gap_ends, settings.min_passage)
+    }
+
     prove every label in labels {
       match layout.locate(label.at) {
-        :on_wall(wall) => not Problem.label_on_wall(label, wall).is_real(layout, labels, gap_ends)
-        :within(space) => not Problem.unclosed(label, space).is_real(layout, labels, gap_ends)
+        :on_wall(wall) => not Problem.label_on_wall(label, wall)
+          .is_real(layout, labels, gap_ends, settings.min_passage)
+        :within(space) =>
+          not Problem.unclosed(label, space).is_real(layout, labels, gap_ends, settings.min_passage)
       }
     }
   }
@@ -291,8 +319,10 @@ fn measure(
 ) -> MeasuredRoom? {
   spec labels = found.labels_in(:room(room))
 
-  // Rooms that are open to each other are never measured as one, and any other room is measured.
-  claim (result is none) == (labels.size >= 2 or found.gaps_in(:room(room)).size > 0)
+  // Rooms that are open to each other are never measured as one, and nor is a sliver. Any other
+  // room is measured.
+  claim (result is none)
+    == (labels.size >= 2 or found.gaps_in(:room(room)).size > 0 or found.is_sliver(:room(room)))
   claim if result is some(measured) {
     are_measures_of(measured.measures, all_walls, layout, doorways, layout.rooms[room])
       and measured.label == labels.first()?.id

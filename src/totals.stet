@@ -109,5 +109,6 @@ fn with_problem(take writer: json.Writer, survey: Survey, problem: Problem) -> j
     }
     :gap(end) =>
       writer.put("at", end.at).text("reason", "gap").put("wall", survey.walls[end.wall].id)
+    :sliver(room) => writer.put("at", survey.layout.rooms[room].corner).text("reason", "sliver")
   }
 }

@@ -185,7 +185,7 @@ def the_most_openings():
     walls = [wall(f"y{y}", [0, y], [10_000, y]) for y in range(20)]
     walls += [wall(f"x{x}", [x, 0], [x, 19]) for x in range(0, 10_001, 4)]
     doors = [door(f"d{y},{i}", f"y{y}", 10 * i, 9) for y in range(20) for i in range(1000)]
-    client.ask("set_floor", **arcade, height=2500)
+    client.ask("set_floor", **arcade, height=2500, min_passage=0)
     client.ask("draw", **arcade, put=walls + doors)
     assert client.refusal("draw", **arcade, put=[door("more", "y0", 9, 1)]) == "over_limit"
     assert final_totals("arcade")[-1]["baseboard"] == 38 * 1 + Fraction(2 * 2500 * 19, 1000)

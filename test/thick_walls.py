@@ -93,6 +93,8 @@ def bodies_cross_where_no_lines_meet():
     client.ask("set_floor", **sieve, height=2500, wall_thickness=2000)
     client.ask("draw", **sieve, put=mesh(101, 0))
     assert not client.try_edit("draw", **sieve, put=sum((mesh(1000, 5000 * i) for i in range(5)), []))
+    assert sum(line.get("reason") == "sliver" for line in client.ask("totals", plan="sieve")) == 100 * 100
+    client.ask("set_floor", **sieve, height=2500, wall_thickness=2000, min_passage=0)
     assert client.ask("totals", plan="sieve")[-1]["floor_area"] == Fraction(100 * 100, 10**6)
     client.ask("remove_plan", plan="sieve")
 
