@@ -1062,6 +1062,44 @@ test "a sliver's faces include a nib's, and pointing lists its loose end unless 
   })
 }
 
+// ## Rooms and walls with no recipe
+
+// Each floor's, and then the building's.
+fn without_recipe() -> List<Text> {
+  lines = totals()
+  (of_type(lines, "floor") + of_type(lines, "done")).map(
+    line => members(line, "complete rooms_without_recipe walls_without_recipe")
+  )
+}
+
+test "totals count the measured rooms and the walls that have no recipe" {
+  with_box(() => {
+    expect members(ask("set_recipes", tiled_and_bare), "type") == "done"
+    add_ground_floor()
+    draw([partition_to(3000), with_recipe(label("bath", 1000, 1000), "tiled")])
+    expect without_recipe() == ["true 1 5", "true 1 5"]
+    expect materials(building_total()) == ["tile 6.000000 6"]
+
+    _ = ask("set_floor", ground.replace("ground", "upper") + `,"height":2500`)
+    _ = ask("draw", putting(two_rooms()[..4]).replace("ground", "upper"))
+    expect without_recipe() == ["true 1 5", "true 1 4", "true 2 9"]
+
+    _ = ask("draw", putting([label("a", 1, 1), label("b", 2, 2)]).replace("ground", "upper"))
+    expect without_recipe() == ["true 1 5", "false 0 4", "false 1 9"]
+  })
+}
+
+test "a default is a recipe, and so is one with no uses" {
+  with_box(() => {
+    expect members(ask("set_recipes", tiled_and_bare), "type") == "done"
+    draw(partitions_at(2000, 2150, thickness: 100))
+    draw([with_recipe(label("cavity", 2075, 1000), "bare"), with_recipe(two_rooms()[0], "bare")])
+    expect without_recipe() == ["true 0 5", "true 0 5"]
+    set_tiled_floor(`,"wall_recipe":"bare"`)
+    expect without_recipe() == ["true 0 0", "true 0 0"]
+  })
+}
+
 // ## Many questions at once
 
 // Its totals are several times what a connection's buffers hold.
