@@ -1331,6 +1331,27 @@ test "each space turns narrow at just the passage that the model says" (seed: u6
   })
 }
 
+test "a total buys for all of its floor and framing exactly when nothing lacks a recipe" (
+  seed: u64,
+) {
+  with_server(() => {
+    var rng = random.new(seed)
+    var building = draw_building(edit rng)
+    edit_both(edit building, :set_recipes(random_edits.one_for_one()))
+    lines = totals()
+    for total in of_type(lines, "floor") + of_type(lines, "done") {
+      for (count, measure) in [
+        ("rooms_without_recipe", "floor_area"),
+        ("walls_without_recipe", "framing_length"),
+      ] {
+        buys_all = member(total, measure).to_float() == 0.0
+          or materials(total).any(each => each.starts_with("{measure} {member(total, measure)}"))
+        expect (member(total, count) == "0") == buys_all
+      }
+    }
+  })
+}
+
 test "wherever doorways cross, each square millimeter is bought once" (seed: u64) {
   with_server(() => {
     var rng = random.new(seed), building = Building {}

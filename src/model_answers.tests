@@ -144,6 +144,15 @@ fn total_line(take line: json.Writer, catalog: Catalog, shares: [Share]) -> Text
   with_materials(measured, catalog, shares).finish()
 }
 
+fn with_missing_recipes(take line: json.Writer, floors: [Floor]) -> json.Writer {
+  rooms = floors.sum(floor => {
+    floor.spaces().count(space => space.is_measured() and floor.recipe_of_room(space) is none)
+  })
+
+  walls = floors.sum(floor => floor.walls.count(wall => floor.recipe_of_wall(wall) is none))
+  line.put("rooms_without_recipe", rooms).put("walls_without_recipe", walls)
+}
+
 pub fn totals(building: Building) -> List<Text> {
   var lines: List<Text> = [begin("start").put("revision", building.revision).finish()]
   var all_shares = List<Share>(), is_complete = true
@@ -157,13 +166,13 @@ pub fn totals(building: Building) -> List<Text> {
 
     shares = floor.shares(spaces)
     total = on_floor("floor", floor).put("complete", unclosed.is_empty())
-    lines.push(total_line(total, building.catalog, shares))
+    lines.push(total_line(with_missing_recipes(total, [floor]), building.catalog, shares))
     all_shares.extend(shares)
     is_complete = is_complete and unclosed.is_empty()
   }
 
   done = begin("done").put("revision", building.revision).put("complete", is_complete)
-  lines + [total_line(done, building.catalog, all_shares)]
+  lines + [total_line(with_missing_recipes(done, building.floors), building.catalog, all_shares)]
 }
 
 // ## Traces

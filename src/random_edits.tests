@@ -46,6 +46,18 @@ fn catalog(edit rng: Rng) -> Catalog {
   }
 }
 
+// Each material is named after a measure, and is bought one for one with it.
+pub fn one_for_one() -> Catalog {
+  taking = [("floor_area", room_recipes), ("framing_length", wall_recipes)]
+  Catalog {
+    materials: taking.map(((of, _)) => Material { id: of, unit: "unit", pack: 1_000_000 }),
+    recipes: taking.flat_map(((of, ids)) => ids.map(id => Recipe {
+      id,
+      uses: [Use { material: of, amount: 1_000_000, per: 1_000_000, of }],
+    })),
+  }
+}
+
 fn maybe_one_of(edit rng: Rng, ids: [Text]) -> Text? {
   if rng.chance(0.4) { none } else { one_of(edit rng, ids) }
 }
