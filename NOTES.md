@@ -54,7 +54,6 @@ None.
 - The sides of walls that face outside get no finishes. An unclosed room's walls are still framed.
 - Framing belongs to floors and buildings, and never to a room.
 - Every wall is as high as its floor.
-- Whatever has no recipe is measured, and takes no materials.
 - An edit is refused if it would leave an opening without its wall, or a recipe that's missing or
   that goes by a measure which its room or wall doesn't have.
 - A request with an unknown member is refused, and so is removing an id that isn't there.

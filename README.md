@@ -71,6 +71,11 @@ A room, a floor and a building each have their measures, a `handle`, and `materi
 `{"material":"paint","unit":"L","quantity":3.866667,"packs":1}`. Both numbers are rounded up from
 that line's own exact total, so **order by the building's packs**, and don't add up the rooms'.
 
+Whatever has no recipe is measured, and takes no materials. So a floor's line and a building's also
+have `rooms_without_recipe` and `walls_without_recipe`, even when they're 0. They count the measured
+rooms, and the walls, that have neither a recipe of their own nor a default. A recipe with no uses is a
+recipe. **Check them before you order,** since they don't affect `complete`.
+
 A floor or a building has `"complete":false` if it has any `unclosed` line. The `reason` is:
 - `open_to_outside`: no walls enclose the point or the label.
 - `open_to_another_room`: its space has several `labels`, so none of that space is measured.
@@ -202,7 +207,8 @@ A **piece** is a stretch of a wall's line, or of one of its faces if the floor h
    point is in.
 5. **Packs.** Given the measures under each recipe, each material that's needed is listed once, and no
    other is. Its quantity and its packs are the least that hold the exact sum of what the recipes ask
-   for. *Only tested:* that an edit is refused if it leaves a recipe that can't be applied.
+   for. A floor counts just those of its measured rooms and walls that have no recipe. *Only tested:*
+   the building's counts, and that an edit is refused if it leaves a recipe that can't be applied.
 6. **Revisions.** An edit makes the next revision, in which no floor's measures are out of date. It
    keeps every floor that it doesn't name as it was, and only `set_recipes` changes the recipes.
    Looking up a handle's revision gives that revision or nothing, and a streamed answer keeps to the

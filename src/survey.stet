@@ -25,6 +25,8 @@ pub type Survey {
   pub readonly doorways: Doorways?,         // none if the flooring stops at the faces
   pub readonly rooms: List<MeasuredRoom?>,  // in the layout's order, and none if unclosed
   pub readonly takeoff: Takeoff,            // the closed rooms, and every wall's framing
+  pub readonly rooms_without_recipe: Size,
+  pub readonly walls_without_recipe: Size,
 }
   claim has_the_faces(@layout, @walls, @bodies)
   claim bodies.are_bodies_of(@bodies, @walls) and bodies.none_is_drawn_twice(@walls)
@@ -36,6 +38,8 @@ pub type Survey {
   }
   claim if @doorways is some(gains) { gains.are_of(@walls, @layout, @findings) }
   claim counts_each_once(@takeoff, @rooms, @walls)
+  claim @rooms_without_recipe == @rooms.count(room => room is some(each) and each.recipe is none)
+  claim @walls_without_recipe == @walls.count(wall => wall.recipe is none)
 
 // Where no wall is thick, the faces are just the two sides of each wall's line.
 spec fn has_the_faces(layout: Layout, all_walls: [Wall], all_bodies: [Body]) -> Bool {
@@ -209,6 +213,8 @@ pub fn Survey.new(drawing: Drawing) -> Survey {
 
   takeoff = add_up(rooms, sorted_walls)
   survey = Survey {
+    rooms_without_recipe: rooms.count(room => room is some(each) and each.recipe is none),
+    walls_without_recipe: sorted_walls.count(wall => wall.recipe is none),
     walls: sorted_walls,
     bodies: proof_only(all_bodies),
     layout,

@@ -6,7 +6,7 @@ import tasks
 import ./findings { Problem }
 import ./handles { Handle, Scope }
 import ./measures { Basis, Takeoff }
-import ./plan { Plan }
+import ./plan { Floor, Plan }
 import ./recipes { Catalog, Quantity }
 import ./replies
 import ./survey { Survey }
@@ -49,12 +49,18 @@ pub fn Totals.advance(edit self) -> json.Writer? uses tasks {
       @step = @first_step_of(floor + 1)
       survey = @plan.floors[floor].survey
       reply = @begin("floor", floor).put("complete", survey.is_complete())
-      @with_total(reply, survey.takeoff, :floor(floor))
+      @with_total(
+        with_missing_recipes(reply, @plan.floors[floor..=floor]),
+        survey.takeoff,
+        :floor(floor),
+      )
     }
     :building => {
       @step = :ended
-      reply = replies.begin(@id, "done").put("revision", @plan.revision)
-      @with_total(reply.put("complete", @plan.is_complete()), @plan.takeoff, :building)
+      reply = replies.begin(@id, "done")
+        .put("revision", @plan.revision)
+        .put("complete", @plan.is_complete())
+      @with_total(with_missing_recipes(reply, @plan.floors), @plan.takeoff, :building)
     }
     :ended => none
   }
@@ -77,6 +83,12 @@ fn Totals.with_total(
   measured = replies.with_measures(writer, takeoff.total, Basis.all)
   replies.with_materials(measured, quantities(@plan.catalog, takeoff))
     .put("handle", Handle.to(@plan, scope))
+}
+
+fn with_missing_recipes(take writer: json.Writer, floors: [Frozen<Floor>]) -> json.Writer {
+  writer
+    .put("rooms_without_recipe", floors.sum(floor => floor.survey.rooms_without_recipe))
+    .put("walls_without_recipe", floors.sum(floor => floor.survey.walls_without_recipe))
 }
 
 // Thousands of rates take tens of milliseconds to add exactly, which other clients shouldn't wait
