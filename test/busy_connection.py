@@ -1,10 +1,12 @@
 #!/usr/bin/env python3
 """Checks that a connection's streamed answers and its other requests don't hold each other up."""
 import json
+import socket
 import time
 from itertools import count
+from statistics import median
 
-from run import Client, door, expect_faster, run, running_server, tower_floor
+from run import Client, door, expect_faster, grid, label, run, running_server, tower_floor, wall
 
 MAX_STREAMING_TIME = 2  # for 49,012 lines
 STREAMED = b'{"id":0,'
@@ -76,6 +78,67 @@ def a_short_trace_overtakes_the_edits_behind_it():
     assert edits == [(number, room["revision"] + number) for number in range(1, 61)], edits
 
 
+def slow_floor():
+    """Each edit of it takes seconds, since every label has to look past all of its walls."""
+    return ([wall(f"x{i}", [100 * i, 0], [100 * i, 1000]) for i in range(4700)]
+            + [wall(f"y{i}", [0, 100 * i], [469_900, 100 * i]) for i in range(11)]
+            + [label(str(i), [600_000 + i, 5000]) for i in range(25_000)])
+
+
+def build_other_plans():
+    client = Client()
+    for plan, items in ("small", grid(1, 1000)), ("medium", grid(30, 1000)), ("slow", slow_floor()):
+        client.ask("set_floor", plan=plan, floor="0", height=2500)
+        client.ask("draw", plan=plan, floor="0", put=items)
+
+
+def edit_of(plan):
+    return lambda number: request(number, "draw", plan=plan, floor="0")
+
+
+def every_stream_keeps_moving_whatever_else_is_asked():
+    """Tries floods of quick requests, and long lines, each of which keeps a connection busy."""
+    floor = next(line for line in streamed_lines(request(0, "totals", plan="tower"))[0] if b'"type":"floor"' in line)
+    long_line = request(1, "draw", plan="tower", floor="none", put=tower_floor())
+    others = [(drag, 3), (edit_of("medium"), 100), (edit_of("small"), 200), (lambda _: long_line, 2),
+              (lambda number: request(number, "set_recipes", plan="tower", materials=[], recipes=[]), 200),
+              (lambda number: request(number, "room", plan="slow", floor="0", at=[600_000, 5000]), 200)]
+    for question in request(0, "totals", plan="tower"), request(0, "trace", handle=json.loads(floor)["handle"]):
+        for next_request, under_way in others:
+            expect_to_keep_moving(question, next_request, under_way)
+
+
+def no_stream_waits_for_a_slow_request():
+    """The first client's edit is slow, and the others' requests have to wait their turns behind it."""
+    asked = [edit_of("slow")(1), request(1, "set_floor", plan="slow", floor="1", height=2500),
+             request(1, "remove_plan", plan="slow")]
+    clients = [Client() for _ in asked]
+    for client, slow in zip(clients, asked):
+        client.socket.sendall(request(0, "totals", plan="medium") + slow)
+        assert [client.read()["id"] for _ in range(903)] == [0] * 903
+    assert [client.read()["type"] for client in clients] == ["done"] * 3
+
+
+def edits_take_at_most_twice_as_long_meanwhile():
+    """Times bursts of edits, with and without totals under way whose every line is parsed."""
+    def time_bursts(next_request, size, totals):
+        client, times = Client(), []
+        burst = b"".join(map(next_request, range(1, size + 1)))
+        for ahead in [request(0, "totals", plan="tower") * totals] + [b""] * 8:
+            began, left = time.monotonic(), size
+            client.socket.sendall(ahead + burst)
+            while left:
+                left -= json.loads(client.lines.readline())["id"] != 0
+            times.append(time.monotonic() - began)
+        client.socket.shutdown(socket.SHUT_RDWR)
+        return median(times)
+
+    for edits in (drag, 1), (edit_of("medium"), 50), (edit_of("small"), 1000):
+        expect_faster(2, lambda: time_bursts(*edits, totals=20) / time_bursts(*edits, totals=0))
+
+
 if __name__ == "__main__":
     with running_server():
-        run([build_a_tower, a_short_trace_overtakes_the_edits_behind_it, totals_keep_moving_during_a_drag])
+        run([build_a_tower, a_short_trace_overtakes_the_edits_behind_it, totals_keep_moving_during_a_drag,
+             build_other_plans, every_stream_keeps_moving_whatever_else_is_asked,
+             edits_take_at_most_twice_as_long_meanwhile, no_stream_waits_for_a_slow_request])
