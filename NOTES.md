@@ -20,7 +20,9 @@ None.
    pack that I don't need.
 6. **A total describes one revision of my plan, and its handle leads to the walls of that
    revision,** however the plan changes meanwhile.
-7. **Pointing at a room doesn't wait for a building's totals.**
+7. **Pointing at a room never waits for totals, and edits never stop them.** Totals and traces keep
+   moving whatever else their connection asks, and its edits meanwhile take at most twice as long.
+   Requests still take effect in order.
 8. **Changing only a thickness never changes framing,** or what an earlier handle leads to.
 9. **A room's `floor_area` is what it would be without `through_doorways`,** plus the `doorway_area`
    of its sides.
@@ -72,4 +74,7 @@ None.
 - A client that closes its sending side still gets its answers. One that's idle for an hour is
   disconnected, and so is one that stops for 30 s partway through a line, or reads nothing for 60 s
   while answers wait. The server reads at most 16 MiB of requests ahead of those answers.
+- While a connection's requests keep it busy, its totals and traces together get about 16 KB each
+  millisecond. Any answer comes behind the lines that were already sent, so a client that reads more
+  slowly than that sees its edits and pointing lag.
 - A shutdown gives streamed answers a few seconds to finish. One with no `done` line is incomplete.

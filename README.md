@@ -214,7 +214,7 @@ A **piece** is a stretch of a wall's line, or of one of its faces if the floor h
    Looking up a handle's revision gives that revision or nothing, and a streamed answer keeps to the
    revision that it began with. *Only tested:* that no edit leaves a floor in the plan twice, that
    edits take turns, that questions get the latest revision, and how long a handle lasts.
-7. **Pointing.** That it doesn't wait is only tested.
+7. **Pointing.** That it doesn't wait, and that totals keep moving, are only tested.
 8. **Thickness.** A floor's total framing is that of its drawn lines, its height and its openings,
    whatever the thicknesses. A new thickness is an edit like any other, so 6 covers earlier handles.
 9. **Doorways.** A room's floor area is what it is without `through_doorways`, plus what each of its
@@ -243,7 +243,8 @@ negative are checked at run time.
   handles last, and shutting down are tried on a simulated network. test/run.py tries large plans on
   a real one, times finding gaps, times pointing while 20 other clients stream, and fills a server's
   memory in several ways. test/thick_walls.py times edits and pointing with large floors of thick
-  walls, and edits with flooring through their doorways.
+  walls, and edits with flooring through their doorways. test/busy_connection.py times totals and
+  traces during each kind of request on their own connection, and edits during totals.
 
 With 200 floors of 4,900 rooms each, the server used 1.8 GB and streamed the totals in 2 s, and
 pointing took about 1 ms meanwhile. An edit of one such floor took 15 ms. With 200 clients' totals
@@ -264,6 +265,9 @@ With `through_doorways`, an edit of 4,900 rooms in walls of 300 mm, with four do
 fifth to a third longer than without. With 28,000 doors that cross in 14 million places, it took less
 than 1 s.
 
+While their own connection dragged a door, the totals of ten such floors took 0.7 s, against 0.06 s
+alone, and the edits took about a tenth longer.
+
 ## The code
 | In src/ | |
 |-|-|
@@ -275,5 +279,5 @@ than 1 s.
 | recipes, exact | From measures to packs. recipe_sums has proofs. |
 | plan, history, state, handles | Revisions, which never change once they're made |
 | pointing, totals, tracing, replies | The answers |
-| protocol, streams, memory, talk, main | Connections |
+| protocol, streams, sending, memory, talk, main | Connections |
 | grid_model, body_model, building_model, model_edits, model_answers, random_edits | The tests' model, and its random buildings |

@@ -21,6 +21,9 @@ pub type Request =
 
 pub Request is Json { tag = :member("op") }
 
+// A question never has to wait before its answer can begin.
+pub fn Request.is_question(self) -> Bool { self is :room(_) | :totals(_) | :trace(_) | :cancel(_) }
+
 pub data SetFloor { plan: Name, floor: Name, settings: format.Flat<Settings> }
 pub data Draw { plan: Name, floor: Name, change: format.Flat<Edit> }
 pub data RemoveFloor { plan: Name, floor: Name }

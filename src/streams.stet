@@ -10,6 +10,10 @@ const max_streams = 256
 const batch_size = 16 << 10  // in bytes. A batch ends with the line that reaches this.
 const batch_time = 1ms  // A trace of one material may pass over a great deal and write nothing.
 
+// Batches keep this pace while their connection is busy with requests. Any faster, and an edit's
+// answer would wait at the client, behind all the lines that it has yet to parse.
+pub const time_between_batches = 1ms
+
 pub type Source = totals(Totals) | trace(Trace)
 
 fn Source.has_ended(self) -> Bool {
@@ -28,17 +32,26 @@ fn Source.advance(edit self) -> json.Writer? {
 
 data Stream { id: Int, source: Source }
 
-pub type Streams { running: Deque<Stream> = Deque() }
+pub type Streams {
+  running: Deque<Stream> = Deque(),
+  pub readonly due: MonotonicTime,  // when the next batch goes ahead of any more requests
+}
 
-pub fn Streams.new() -> Streams { Streams {} }
+pub fn Streams.new() -> Streams { Streams { due: Clock.monotonic() } }
 
 pub fn Streams.is_empty(self) -> Bool { @running.is_empty() }
+
+pub fn Streams.is_due(self) -> Bool { not @is_empty() and Clock.monotonic() >= @due }
+
+// Lets requests go first for a while.
+pub fn Streams.give_way(edit self) { @due = Clock.monotonic() + time_between_batches }
 
 pub fn Streams.start(edit self, id: Int, take source: Source) {
   if @running.size >= max_streams {
     fail Refusal(:busy, "a connection may have {max_streams} answers under way")
   }
 
+  if @is_empty() { @give_way() }
   @running.push_back(Stream { id, source })
 }
 

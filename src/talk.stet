@@ -10,14 +10,14 @@ import ./pointing
 import ./protocol { Parsed, Request }
 import ./refusal { Refusal }
 import ./replies
+import ./sending { send, send_batch, while_streaming }
 import ./state
-import ./streams { Streams }
+import ./streams { Source, Streams }
 import ./totals { Totals }
 import ./tracing { Trace }
 
 const max_line_size = 4 << 20
 const max_size_to_parse_inline = 64 << 10
-const max_read_ahead = 4 * max_line_size
 const max_unsent_size = 16 << 10
 const max_requests_between_batches = 64  // so that a flood of questions can't starve the totals
 const never_woken = tasks.Notify.new()
@@ -53,9 +53,10 @@ fn answer_requests(edit connection: listener.Connection, edit streams: Streams) 
         }
       }
 
-      reply = respond(line else break, edit streams)
+      reply = respond(line else break, edit connection, edit streams)
         else return Refusal(:bad_request, "a request is a JSON object with an integer id")
       send(edit connection, reply)
+      if streams.is_due() { break }
     }
 
     send_batch(edit connection, edit streams)
@@ -83,21 +84,17 @@ fn finish_streams(edit connection: listener.Connection, edit streams: Streams) {
   while not streams.is_empty() { send_batch(edit connection, edit streams) }
 }
 
-fn send_batch(edit connection: listener.Connection, edit streams: Streams) {
-  send(edit connection, streams.next_batch())
-  if not tasks.yield_now() { fail listener.EndReason.aborted }
-}
+// What's left to do for a request, once any edit has been made.
+type Response = reply(Text) | stream(Source) | cancel(request: Int)
 
-// A client may send a whole plan before it reads anything, so this mustn't stop reading.
-fn send(edit connection: listener.Connection, text: Str) {
-  if not text.is_empty() { connection.send_while_reading(text, max_read_ahead) }
-}
-
-// Returns none if the line isn't a request at all.
-fn respond(line: [u8], edit streams: Streams) -> Text? {
-  match parse(line) {
-    :request(id, request) => answer(id, request, edit streams) catch refusal {
-      replies.refused(id, refusal)
+// Returns what to send at once, or none if the line isn't a request at all.
+fn respond(line: [u8], edit connection: listener.Connection, edit streams: Streams) -> Text? {
+  match parse(line, edit connection, edit streams) {
+    :request(id, request) if request.is_question() =>
+      finish(id, carry_out(id, request), edit streams)
+    :request(id, request) => {
+      response = while_streaming(edit connection, edit streams, () => carry_out(id, request))
+      finish(id, response, edit streams)
     }
     :refused(id, refusal) => replies.refused(id, refusal)
     :foreign => none
@@ -105,17 +102,20 @@ fn respond(line: [u8], edit streams: Streams) -> Text? {
 }
 
 // A whole floor takes tens of milliseconds to parse, which other clients shouldn't wait for.
-fn parse(line: [u8]) -> Parsed {
+fn parse(line: [u8], edit connection: listener.Connection, edit streams: Streams) -> Parsed {
   if line.size <= max_size_to_parse_inline { return protocol.parse(line) }
-  parsed = memory.compute(() => protocol.parse(line)) catch refusal {
-    return protocol.refuse(line, refusal)
-  }
+  parsed = while_streaming(edit connection, edit streams, () => {
+    memory.compute(() => protocol.parse(line)) catch refusal { protocol.refuse(line, refusal) }
+  })
 
   parsed else fail listener.EndReason.aborted
 }
 
-// Returns what to send at once, which is nothing if the answer is streamed.
-fn answer(id: Int, request: Request, edit streams: Streams) -> Text {
+fn carry_out(id: Int, request: Request) -> Response {
+  answer(id, request) catch refusal { :reply(replies.refused(id, refusal)) }
+}
+
+fn answer(id: Int, request: Request) -> Response {
   match request {
     :set_floor(set) => change_plan(id, set.plan, :set_floor(set.floor, set.settings.value))
     :draw(draw) => change_plan(id, draw.plan, :draw(draw.floor, draw.change.value))
@@ -123,27 +123,35 @@ fn answer(id: Int, request: Request, edit streams: Streams) -> Text {
     :remove_floor(remove) => change_plan(id, remove.plan, :remove_floor(remove.floor))
     :remove_plan(remove) => {
       state.remove_plan(remove.plan)
-      replies.done(id)
+      :reply(replies.done(id))
     }
-    :room(ask) => pointing.answer(id, state.latest(ask.plan, :pointing), ask.floor, ask.at)
-    :totals(ask) => {
-      streams.start(id, :totals(Totals(id, state.latest(ask.plan, :totals))))
-      ""
-    }
+    :room(ask) => :reply(pointing.answer(id, state.latest(ask.plan, :pointing), ask.floor, ask.at))
+    :totals(ask) => :stream(:totals(Totals(id, state.latest(ask.plan, :totals))))
     :trace(ask) => {
       plan = state.revision_of(ask.handle)
-      streams.start(id, :trace(Trace(id, plan, ask.handle.scope, ask.material)))
-      ""
+      :stream(:trace(Trace(id, plan, ask.handle.scope, ask.material)))
     }
-    :cancel(cancel) => {
-      last_line = replies.refused(cancel.request, Refusal(:canceled, "it was canceled"))
-      last_line.repeat(streams.cancel(cancel.request)) + replies.done(id)
-    }
+    :cancel(cancel) => :cancel(cancel.request)
   }
 }
 
-fn change_plan(id: Int, plan: Name, change: Change) -> Text {
-  replies.edited(id, state.change_plan(plan, change))
+fn change_plan(id: Int, plan: Name, change: Change) -> Response {
+  :reply(replies.edited(id, state.change_plan(plan, change)))
+}
+
+// Returns what to send at once, which is nothing if the answer is streamed.
+fn finish(id: Int, take response: Response, edit streams: Streams) -> Text {
+  match take response {
+    :reply(text) => text
+    :stream(source) => {
+      streams.start(id, source) catch refusal { return replies.refused(id, refusal) }
+      ""
+    }
+    :cancel(request) => {
+      last_line = replies.refused(request, Refusal(:canceled, "it was canceled"))
+      last_line.repeat(streams.cancel(request)) + replies.done(id)
+    }
+  }
 }
 
 pub fn send_goodbye(socket: net.Conn, reason: listener.EndReason) {
