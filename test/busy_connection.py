@@ -6,7 +6,7 @@ import time
 from itertools import count
 from statistics import median
 
-from run import Client, door, expect_faster, grid, label, run, running_server, tower_floor, wall
+from run import Client, door, expect_faster, grid, label, run, running_server, the_most_recipes, tower_floor, wall
 
 MAX_STREAMING_TIME = 2  # for 49,012 lines
 STREAMED = b'{"id":0,'
@@ -137,8 +137,24 @@ def edits_take_at_most_twice_as_long_meanwhile():
         expect_faster(2, lambda: time_bursts(*edits, totals=20) / time_bursts(*edits, totals=0))
 
 
+def pointing_does_not_wait_for_its_own_long_sums():
+    def measure():
+        client, waits, is_done = Client(), [], False
+        totals = client.send("totals", plan="rates")
+        while not is_done:
+            began, question = time.monotonic(), client.send("room", plan="tower", floor="0", at=[1000, 1000])
+            while (line := client.read())["id"] != question:
+                is_done = line["id"] == totals and line["type"] == "done"
+            waits.append(time.monotonic() - began)
+        return sorted(waits)[-5]  # There are 11 sums, so this allows for a few hiccups.
+
+    one_sum = streamed_lines(request(0, "totals", plan="rates"))[1] / 11
+    expect_faster(one_sum / 2, measure)
+
+
 if __name__ == "__main__":
     with running_server():
         run([build_a_tower, a_short_trace_overtakes_the_edits_behind_it, totals_keep_moving_during_a_drag,
              build_other_plans, every_stream_keeps_moving_whatever_else_is_asked,
-             edits_take_at_most_twice_as_long_meanwhile, no_stream_waits_for_a_slow_request])
+             edits_take_at_most_twice_as_long_meanwhile, no_stream_waits_for_a_slow_request,
+             the_most_recipes, pointing_does_not_wait_for_its_own_long_sums])
