@@ -85,6 +85,7 @@ def main():
     print(f"{len(runs)} totals took at most {totals:.3f} s, "
           f"and pointing {pointing:.3f} s, against {alone.result():.3f} s with no totals")
     assert pointing <= alone.result() + 0.1
+    assert totals < 2  # Nor may the edits stop the totals.
 
 
 if __name__ == "__main__":

@@ -63,6 +63,9 @@ pub fn Streams.cancel(edit self, id: Int) -> Size {
 }
 
 pub fn Streams.next_batch(edit self) -> Text {
+  // Its connection answers nothing meanwhile, so it never waits, for another thread or otherwise.
+  claim never uses tasks
+
   var stream = @running.pop_front() else return ""
   var batch = ""
   deadline = Clock.monotonic() + batch_time
