@@ -214,7 +214,8 @@ A **piece** is a stretch of a wall's line, or of one of its faces if the floor h
    Looking up a handle's revision gives that revision or nothing, and a streamed answer keeps to the
    revision that it began with. *Only tested:* that no edit leaves a floor in the plan twice, that
    edits take turns, that questions get the latest revision, and how long a handle lasts.
-7. **Pointing.** That it doesn't wait, and that totals keep moving, are only tested.
+7. **Pointing.** Making a batch of a streamed answer's lines never waits for other work. *Only tested:*
+   that a batch is short, that pointing doesn't wait, and that totals and traces keep moving.
 8. **Thickness.** A floor's total framing is that of its drawn lines, its height and its openings,
    whatever the thicknesses. A new thickness is an edit like any other, so 6 covers earlier handles.
 9. **Doorways.** A room's floor area is what it is without `through_doorways`, plus what each of its
@@ -244,14 +245,20 @@ negative are checked at run time.
   a real one, times finding gaps, times pointing while 20 other clients stream, and fills a server's
   memory in several ways. test/thick_walls.py times edits and pointing with large floors of thick
   walls, and edits with flooring through their doorways. test/busy_connection.py times totals and
-  traces during each kind of request on their own connection, and edits during totals.
+  traces during each kind of request on their own connection, edits during totals, and pointing during
+  totals of many rates. Such totals are also mixed at random with cancels, edits and questions.
+- slow/busy_server.py times pointing and those totals while 40 other clients make the slowest kind of
+  edit. It takes two minutes, so run it by hand.
 
 With 200 floors of 4,900 rooms each, the server used 1.8 GB and streamed the totals in 2 s, and
 pointing took about 1 ms meanwhile. An edit of one such floor took 15 ms. With 200 clients' totals
-under way, pointing took 50 ms. The slowest cases that we found hold up only their own connection's
-answers: a floor's total of one material at 4,000 different rates takes about 30 ms, and any edit of a
-floor with 100,000 pieces of wall and 29,000 labels outside them takes 2 s, which other edits of that
-plan wait for too. Removing a plan of 3 GB holds up every connection for 0.2 s.
+under way, pointing took 50 ms. Removing a plan of 3 GB holds up every connection for 0.2 s.
+
+The slowest edit that we found takes 2 s, on a floor with 100,000 pieces of wall and 29,000 labels
+outside them. Its connection's later requests wait for it, and so do other edits of that plan. The
+slowest total is of one material at 4,000 different rates, and takes about 30 ms for each floor. While
+40 clients kept making such edits, it took about 0.15 s a floor, and pointing on the same connection
+took at most 50 ms.
 
 An edit of a floor with 10,000 free-standing walls in one room takes 10 to 20 ms, and took 50 ms for the
 layout that we found slowest to search for gaps.
@@ -279,5 +286,5 @@ alone, and the edits took about a tenth longer.
 | recipes, exact | From measures to packs. recipe_sums has proofs. |
 | plan, history, state, handles | Revisions, which never change once they're made |
 | pointing, totals, tracing, replies | The answers |
-| protocol, streams, sending, memory, talk, main | Connections |
+| protocol, streams, sending, long_sums, memory, talk, main | Connections |
 | grid_model, body_model, building_model, model_edits, model_answers, random_edits | The tests' model, and its random buildings |

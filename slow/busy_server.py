@@ -10,7 +10,7 @@ from pathlib import Path
 from threading import Event
 
 sys.path.insert(0, str(Path(__file__).parent.parent / "test"))
-from busy_connection import slow_floor
+from busy_connection import request, slow_floor
 from run import Client, grid, label, running_server
 
 EDITORS = 40
@@ -28,11 +28,12 @@ def build_a_plan_of_many_rates():
         client.ask("draw", plan="rates", floor=floor, put=grid(15, 3000) + labels)
 
 
-def keep_editing(plan, items, has_drawn, is_over):
+def keep_editing(plan, drawing, has_drawn, is_over):
     client = Client()
     client.socket.settimeout(600)
     client.ask("set_floor", plan=plan, floor="0", height=2500)
-    client.ask("draw", plan=plan, floor="0", put=items)
+    client.socket.sendall(drawing)
+    assert client.read()["type"] == "done"
     has_drawn.set()
     while not is_over.is_set():
         client.ask("draw", plan=plan, floor="0", put=[label("0", [600_000, 5000 + client.last_id])])
@@ -64,11 +65,13 @@ def totals_while_pointing(client):
 
 def main():
     build_a_plan_of_many_rates()
-    client, items, has_drawn, is_over, runs = Client(), slow_floor(), Event(), Event(), []
+    # These are encoded now, since that would hold up the threads that time pointing.
+    drawings = {str(i): request(1, "draw", plan=str(i), floor="0", put=slow_floor()) for i in range(EDITORS)}
+    client, has_drawn, is_over, runs = Client(), Event(), Event(), []
     client.socket.settimeout(600)
     expected, _, _ = totals_while_pointing(client)
     with ThreadPoolExecutor(EDITORS + 1) as pool:
-        editors = [pool.submit(keep_editing, f"slow {i}", items, has_drawn, is_over) for i in range(EDITORS)]
+        editors = [pool.submit(keep_editing, plan, drawing, has_drawn, is_over) for plan, drawing in drawings.items()]
         try:
             assert has_drawn.wait(300)
             alone, end = pool.submit(slowest_pointing_alone, is_over), time.monotonic() + 60

@@ -34,7 +34,10 @@ pub spec fn Fraction.is_sum_of(self, terms: [Term]) -> Bool {
   }
 }
 
-pub fn sum(terms: [Term]) -> Fraction {
+pub fn no_pause() {}
+
+// `pause` is called between terms, since thousands of them take a while.
+pub fn sum(terms: [Term], pause: fn() = no_pause) -> Fraction {
   claim result.is_sum_of(terms)
 
   var total = Fraction { numerator: Nat.zero(), denominator: nat(1) }
@@ -42,6 +45,7 @@ pub fn sum(terms: [Term]) -> Fraction {
     invariant total.is_sum_of(terms[..at])
 
     total = total.plus(term)
+    pause()
   }
 
   total

@@ -1256,6 +1256,67 @@ test "totals that are asked for during others' edits each describe one revision"
   })
 }
 
+// ## Long sums
+
+// Two floors have 25 rooms each. Every room has a recipe of its own, which takes this much per m2.
+fn draw_many_recipes(plan: Str, amount: Int) {
+  use = "\{\"material\":\"m\",\"amount\":{amount},\"of\":\"floor_area\"}"
+  recipes = List.filled_by(25, at => "\{\"id\":\"{at}\",\"uses\":[{use}]}")
+  materials = `"materials":[{"id":"m","unit":"kg","pack":1}]`
+  _ = ask("set_recipes", "\"plan\":\"{plan}\",{materials},\"recipes\":[{recipes.join(",")}]")
+
+  labels = List.filled_by(
+    25,
+    at => with_recipe(label("{at}", at / 5 * 1000 + 1, at % 5 * 1000 + 1), "{at}"),
+  )
+  for floor in ["lower", "upper"] {
+    place = "\"plan\":\"{plan}\",\"floor\":\"{floor}\""
+    _ = ask("set_floor", place + `,"height":2500`)
+    expect members(ask("draw", putting(grid(5) + labels).replace(ground, place)), "type") == "done"
+  }
+}
+
+type DuringSums = totals(SmallId) | cancel(SmallId) | flood | draw
+
+test "each long sum goes to its own totals, whatever is canceled or asked around it" (
+  requests: [DuringSums; 8],
+) {
+  with_server(() => {
+    for id in 1..=3 { draw_many_recipes("{id}", id) }
+    lower = `"plan":"1","floor":"lower"`
+
+    // A flood of questions lets a batch through, so that what follows it finds a sum under way.
+    flood = request(9, "room", lower + `,"at":[1,1]`).repeat(64)
+    sent = requests.map(asked => match asked {
+      :totals(id) => request(id, "totals", "\"plan\":\"{id}\"")
+      :cancel(id) => request(9, "cancel", "\"request\":{id}")
+      :flood => flood
+      :draw => request(9, "draw", lower)
+    })
+
+    lines = simulate(only: [], () => send("tool", sent.join("")))
+    for id in 1..=3 {
+      own = with_id(lines, id)
+      (floors, buildings) = (of_type(own, "floor"), of_type(own, "done"))
+      expect floors.all(line => materials(line) == ["m {25 * id}.000000 {25 * id}"])
+      expect buildings.all(line => materials(line) == ["m {50 * id}.000000 {50 * id}"])
+      expect buildings.size + of_type(own, "error").size
+        == requests.count(each => each == :totals(id))
+      expect floors.size >= 2 * buildings.size
+    }
+  })
+}
+
+test "totals that wait for long sums are sent before the connection closes" {
+  with_server(() => {
+    draw_many_recipes("house", 1)
+    lines = send("tool", request(1, "totals", house).repeat(3) + "\n")
+    expect of_type(with_id(lines, 1), "done").map(line => materials(line))
+      == List.filled(3, ["m 50.000000 50"])
+    expect members(lines[lines.size - 1], "type code") == "error bad_request"
+  })
+}
+
 // ## Random buildings, against a model
 
 fn edit_both(edit building: Building, change: Edit) {

@@ -99,8 +99,8 @@ type Terms = Map<Name, List<Term>>  // by material
 // Both numbers are rounded up from the exact quantity.
 pub data Quantity { material: Name, unit: Name, millionths: Nat, packs: Nat }
 
-// Returns the materials that are needed, in the order of their ids.
-pub fn Catalog.quantities(self, takeoff: Takeoff) -> List<Quantity> {
+// Returns the materials that are needed, in the order of their ids. It calls `pause` often.
+pub fn Catalog.quantities(self, takeoff: Takeoff, pause: fn() = exact.no_pause) -> List<Quantity> {
   // Each material that's needed is listed once, and no other is.
   claim every id: Name {
     result.any(each => each.material == id) == @needs(id, takeoff.by_recipe.entry_list())
@@ -114,17 +114,17 @@ pub fn Catalog.quantities(self, takeoff: Takeoff) -> List<Quantity> {
   claim every quantity in result { @is_just_enough(quantity, takeoff) }
 
   terms = @terms_by_material(takeoff)
-  terms.keys().sorted().map(id => @round_up(id, terms[id]))
+  terms.keys().sorted().map(id => @round_up(id, terms[id], pause))
 }
 
-fn Catalog.round_up(self, id: Name, terms: [Term]) -> Quantity {
+fn Catalog.round_up(self, id: Name, terms: [Term], pause: fn()) -> Quantity {
   claim result.material == id and hold_sum(result.millionths, 1, terms)
   claim @materials.get(id) is some(sold)
     and result.unit == sold.unit
     and hold_sum(result.packs, sold.pack.units, terms)
 
   material = @materials[id]
-  total = exact.sum(terms)
+  total = exact.sum(terms, pause)
   (millionths, packs) = (total.packs_of(1), total.packs_of(material.pack.units))
 
   // The quantity that's shown is rounded as if it were sold in packs of a millionth.

@@ -1,6 +1,7 @@
 // The long answers that one connection has under way. They take turns to send a small batch each,
 // so no answer holds up another, and none is ever built whole.
 import json
+import ./recipes { Quantity }
 import ./refusal { Refusal }
 import ./replies
 import ./totals { Totals }
@@ -34,12 +35,18 @@ data Stream { id: Int, source: Source }
 
 pub type Streams {
   running: Deque<Stream> = Deque(),
-  pub readonly due: MonotonicTime,  // when the next batch goes ahead of any more requests
+  waiting: Deque<Totals> = Deque(),  // for their turn to have a long sum made
+  summing: Totals? = none,           // whose long sum is being made
+  pub readonly due: MonotonicTime,   // when the next batch goes ahead of any more requests
 }
 
 pub fn Streams.new() -> Streams { Streams { due: Clock.monotonic() } }
 
-pub fn Streams.is_empty(self) -> Bool { @running.is_empty() }
+fn Streams.size(self) -> Size { @running.size + @waiting.size + Int(@summing is not none) }
+
+pub fn Streams.is_empty(self) -> Bool { @size() == 0 }
+
+pub fn Streams.has_batch(self) -> Bool { not @running.is_empty() }
 
 pub fn Streams.is_due(self) -> Bool { not @is_empty() and Clock.monotonic() >= @due }
 
@@ -47,7 +54,7 @@ pub fn Streams.is_due(self) -> Bool { not @is_empty() and Clock.monotonic() >= @
 pub fn Streams.give_way(edit self) { @due = Clock.monotonic() + time_between_batches }
 
 pub fn Streams.start(edit self, id: Int, take source: Source) {
-  if @running.size >= max_streams {
+  if @size() >= max_streams {
     fail Refusal(:busy, "a connection may have {max_streams} answers under way")
   }
 
@@ -57,9 +64,11 @@ pub fn Streams.start(edit self, id: Int, take source: Source) {
 
 // Returns how many answers it ended, since a client may give several requests one id.
 pub fn Streams.cancel(edit self, id: Int) -> Size {
-  size_before = @running.size
+  size_before = @size()
   @running.retain(stream => stream.id != id)
-  size_before - @running.size
+  @waiting.retain(totals => totals.id != id)
+  if @summing?.id == id { @summing = none }
+  size_before - @size()
 }
 
 pub fn Streams.next_batch(edit self) -> Text {
@@ -70,10 +79,34 @@ pub fn Streams.next_batch(edit self) -> Text {
   var batch = ""
   deadline = Clock.monotonic() + batch_time
   while not stream.source.has_ended() {
+    if stream.source is :totals(totals) and totals.needs_long_sum() {
+      @waiting.push_back(totals)
+      return batch
+    }
+
     if stream.source.advance() is some(line) { batch.add(replies.line(line)) }
     if batch.size >= batch_size or Clock.monotonic() >= deadline { break }
   }
 
   if not stream.source.has_ended() { @running.push_back(stream) }
   batch
+}
+
+// Returns the totals whose long sum should be made next. Any earlier sum has to have been finished.
+pub fn Streams.begin_sum(edit self) -> Totals? {
+  require @summing is none
+
+  @summing = @waiting.pop_front()
+  @summing
+}
+
+// Returns the line that the sum was for, or nothing if those totals have been canceled.
+pub fn Streams.finish_sum(edit self, take sum: List<Quantity>) -> Text {
+  var totals = @summing.take() else return ""
+  line = totals.advance(sum) else panic("a sum is for a line")
+  if not totals.has_ended() {
+    @running.push_back(Stream { id: totals.id, source: :totals(totals) })
+  }
+
+  replies.line(line)
 }

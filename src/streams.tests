@@ -1,5 +1,6 @@
 // Draws random buildings, and checks the lines that are sent against counting squares and edges.
 import ./drawing { Door, DrawnWall, Edit, Item, Label, Settings }
+import ./exact
 import ./geometry { Point }
 import ./grid_model { Edge, Shape, Square, Stroke }
 import ./handles { Handle }
@@ -179,4 +180,43 @@ test "every total, and what its handle leads to, agrees with counting" (
   building = of_type(lines, "done")[0]
   check_total(plan, building, sum_of([lower.counts(), upper.counts()]))
   expect building.at("complete").bool() == of_type(lines, "unclosed").is_empty()
+}
+
+// A floor with just enough recipes for its sum to be a long one.
+fn totals_of_many_recipes(id: Int) -> Totals {
+  ids = List.filled_by(21, at => "{at}")
+  recipes = ids.map(name => Recipe {
+    id: name,
+    uses: [Use { material: "glue", amount: 1, of: :framing_length }],
+  })
+
+  put = List.filled_by(21, y => Item.wall(DrawnWall {
+    id: ids[y],
+    from: Point { x: 0, y },
+    to: Point { x: 1000, y },
+    recipe: ids[y],
+  }))
+
+  plan = Plan("test", "0")
+    .after(:set_recipes([Material { id: "glue", unit: "kg", pack: 1 }], recipes))
+    .after(:set_floor("0", Settings { height: 3000 }))
+    .after(:draw("0", Edit { put }))
+  Totals(id, Frozen.of(plan))
+}
+
+test "totals that wait for a sum hold up no other stream, and a canceled one's sum is dropped" {
+  var streams = Streams()
+  for id in 1..=3 { streams.start(id, :totals(totals_of_many_recipes(id))) }
+  streams.start(4, :totals(Totals(4, plan_of([]))))
+  var text = ""
+  while streams.has_batch() { text.add(streams.next_batch()) }
+  expect text.count(`"type":"done"`) == 1 and text.count(`"type":"floor"`) == 0
+
+  first = streams.begin_sum() else panic("three are waiting")
+  expect (streams.cancel(1), streams.cancel(2)) == (1, 1)
+  expect streams.finish_sum(first.next_sum(exact.no_pause)) == ""
+
+  third = streams.begin_sum() else panic("one is waiting")
+  expect not streams.is_empty()
+  expect streams.finish_sum(third.next_sum(exact.no_pause)).starts_with(`{"id":3,"type":"floor"`)
 }

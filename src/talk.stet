@@ -3,6 +3,7 @@ import net
 import sockets { Sockets }
 import tasks
 import server/listener
+import ./long_sums { Sums }
 import ./memory
 import ./names { Name }
 import ./plan { Change }
@@ -10,7 +11,7 @@ import ./pointing
 import ./protocol { Parsed, Request }
 import ./refusal { Refusal }
 import ./replies
-import ./sending { send, send_batch, while_streaming }
+import ./sending { has_batch, send, send_batch, while_streaming }
 import ./state
 import ./streams { Source, Streams }
 import ./totals { Totals }
@@ -20,7 +21,6 @@ const max_line_size = 4 << 20
 const max_size_to_parse_inline = 64 << 10
 const max_unsent_size = 16 << 10
 const max_requests_between_batches = 64  // so that a flood of questions can't starve the totals
-const never_woken = tasks.Notify.new()
 
 pub const options: listener.Options = listener.Options {
   idle_timeout: 1h,
@@ -34,6 +34,12 @@ pub const options: listener.Options = listener.Options {
 
 pub fn handle_connection(edit connection: listener.Connection) {
   limit_unsent_output(connection)
+  with Sums = long_sums.Desk() {
+    tasks.cancel_when(() => converse(edit connection), () => long_sums.make_each())
+  }
+}
+
+fn converse(edit connection: listener.Connection) {
   var streams = Streams()
   complaint = answer_requests(edit connection, edit streams)
   finish_streams(edit connection, edit streams)
@@ -72,7 +78,7 @@ fn limit_unsent_output(connection: listener.Connection) {
 // Waits for a line only if there's nothing else to do.
 fn next_line(edit connection: listener.Connection, streams: Streams) -> List<u8>? {
   if not streams.is_empty() {
-    return connection.read_line_or(max_line_size, never_woken, () => true)
+    return connection.read_line_or(max_line_size, Sums.wait_key(), () => has_batch(streams))
   }
 
   connection.mark_idle()  // A shutdown doesn't wait for a connection that is between requests.
@@ -81,7 +87,10 @@ fn next_line(edit connection: listener.Connection, streams: Streams) -> List<u8>
 
 // However its input ended, a client may still be reading what it asked for before.
 fn finish_streams(edit connection: listener.Connection, edit streams: Streams) {
-  while not streams.is_empty() { send_batch(edit connection, edit streams) }
+  while not streams.is_empty() {
+    _ = Sums.wait_key().wait_until(forever, () => has_batch(streams))
+    send_batch(edit connection, edit streams)
+  }
 }
 
 // What's left to do for a request, once any edit has been made.

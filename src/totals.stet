@@ -1,13 +1,11 @@
 // A building's totals, a line at a time. Each floor gives its problems, its rooms and then its own
 // total, and the building's comes last.
-import cores
 import json
-import tasks
 import ./findings { Problem }
 import ./handles { Handle, Scope }
 import ./measures { Basis, Takeoff }
 import ./plan { Floor, Plan }
-import ./recipes { Catalog, Quantity }
+import ./recipes { Quantity }
 import ./replies
 import ./survey { Survey }
 
@@ -15,7 +13,7 @@ const max_recipes_to_sum_inline = 20
 
 type Step = start | problem(floor: Size, at: Size) | room(floor: Size, at: Size) | building | ended
 
-pub type Totals { id: Int, plan: Frozen<Plan>, step: Step = :start }
+pub type Totals { pub readonly id: Int, plan: Frozen<Plan>, step: Step = :start }
   // It keeps to the revision that it began with.
   claim every method { identical(@plan, old @plan) }
 
@@ -23,8 +21,27 @@ pub fn Totals.new(id: Int, plan: Frozen<Plan>) -> Totals { Totals { id, plan } }
 
 pub fn Totals.has_ended(self) -> Bool { @step is :ended }
 
-// Does a small amount of work, and returns the line that it makes, if any.
-pub fn Totals.advance(edit self) -> json.Writer? uses tasks {
+// If the next line is a floor's total or the building's, returns what it adds up.
+fn Totals.next_takeoff(self) -> read Takeoff? {
+  match @step {
+    :room(floor, at) if at >= @plan.floors[floor].survey.rooms.size =>
+      @plan.floors[floor].survey.takeoff
+    :building => @plan.takeoff
+    else => none
+  }
+}
+
+pub fn Totals.needs_long_sum(self) -> Bool {
+  @next_takeoff() is some(takeoff) and takeoff.by_recipe.size > max_recipes_to_sum_inline
+}
+
+pub fn Totals.next_sum(self, pause: fn()) -> List<Quantity> {
+  @plan.catalog.quantities(@next_takeoff() else panic("the next line is a total"), pause)
+}
+
+// Returns the line that it makes, if any. That's a small amount of work, unless it needs a long sum
+// and isn't given it.
+pub fn Totals.advance(edit self, take sum: List<Quantity>? = none) -> json.Writer? uses nothing {
   match @step {
     :start => {
       @step = @first_step_of(0)
@@ -53,6 +70,7 @@ pub fn Totals.advance(edit self) -> json.Writer? uses tasks {
         with_missing_recipes(reply, @plan.floors[floor..=floor]),
         survey.takeoff,
         :floor(floor),
+        sum,
       )
     }
     :building => {
@@ -60,7 +78,7 @@ pub fn Totals.advance(edit self) -> json.Writer? uses tasks {
       reply = replies.begin(@id, "done")
         .put("revision", @plan.revision)
         .put("complete", @plan.is_complete())
-      @with_total(with_missing_recipes(reply, @plan.floors), @plan.takeoff, :building)
+      @with_total(with_missing_recipes(reply, @plan.floors), @plan.takeoff, :building, sum)
     }
     :ended => none
   }
@@ -79,9 +97,10 @@ fn Totals.with_total(
   take writer: json.Writer,
   takeoff: Takeoff,
   scope: Scope,
+  take sum: List<Quantity>?,
 ) -> json.Writer {
   measured = replies.with_measures(writer, takeoff.total, Basis.all)
-  replies.with_materials(measured, quantities(@plan.catalog, takeoff))
+  replies.with_materials(measured, sum else @plan.catalog.quantities(takeoff))
     .put("handle", Handle.to(@plan, scope))
 }
 
@@ -89,17 +108,6 @@ fn with_missing_recipes(take writer: json.Writer, floors: [Frozen<Floor>]) -> js
   writer
     .put("rooms_without_recipe", floors.sum(floor => floor.survey.rooms_without_recipe))
     .put("walls_without_recipe", floors.sum(floor => floor.survey.walls_without_recipe))
-}
-
-// Thousands of rates take tens of milliseconds to add exactly, which other clients shouldn't wait
-// for.
-fn quantities(catalog: Catalog, takeoff: Takeoff) -> List<Quantity> {
-  if takeoff.by_recipe.size > max_recipes_to_sum_inline
-      and cores.compute(() => catalog.quantities(takeoff)) is some(computed) {
-    return computed
-  }
-
-  catalog.quantities(takeoff)  // It's short, or the connection is ending after this line.
 }
 
 fn with_problem(take writer: json.Writer, survey: Survey, problem: Problem) -> json.Writer {
