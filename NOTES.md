@@ -40,7 +40,8 @@ None.
   meets it. So a junction on a wall's far side cuts it only if that wall has no thickness.
 - A room gains a doorway's floor only as far as that side of the wall is exposed to it. So the part
   of a door that another wall stands against adds nothing on that side, and a door across a junction
-  is split between the rooms that it opens on.
+  is split between the rooms that it opens on. Where two doorways meet at a corner and leave it open,
+  some of the corner's square may go to no room.
 - An end that another body touches at just one corner isn't loose.
 - Any wall that ends loose outside is reported, even a garden wall.
 - A room is closed only if its walls' bodies touch. Stopping 1 mm short leaves it open, and a door

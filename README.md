@@ -89,6 +89,10 @@ The first two list the nearest `loose_ends`, where the way through is likely to 
 A handle leads to the revision that it was given for, whatever has changed since. It lasts until 32
 later revisions have been asked the same question (`totals` or `room`), or the plan is removed.
 
+**The revisions that are kept for handles may fill memory,** if large floors keep changing between
+questions. Edits are then refused as `over_limit`, even small ones. To cure that, remove the plan and
+send it again.
+
 ### Thickness
 A wall's `thickness` is from 0 to 2,000 mm. If it has none, it takes its floor's `wall_thickness`,
 which is 0 whenever `set_floor` leaves it out. Neither may be null.

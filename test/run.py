@@ -329,6 +329,19 @@ def an_edit_that_does_not_fit_is_refused():
     client.ask("remove_plan", plan="full")
 
 
+def removing_a_plan_frees_its_kept_revisions():
+    client, floor, items = Client(), {"plan": "kept", "floor": "0"}, grid(223, 1000)
+
+    def send_and_keep():
+        client.ask("room", **floor, at=[1, 1])
+        return client.try_edit("draw", **floor, clear=True, put=items)
+
+    for _ in range(2):
+        client.ask("set_floor", **floor, height=2500)
+        assert send_and_keep() and not all(send_and_keep() for _ in range(32))
+        client.ask("remove_plan", plan="kept")
+
+
 def fill_memory(client, name, items):
     """Draws the items in one plan after another until that's refused, and returns the plans."""
     plans = []
@@ -372,7 +385,8 @@ CHECKS = [
     no_streamed_answer_holds_up_pointing, nothing_is_dropped_in_silence_however_the_input_ends,
 ]
 CHECKS_IN_LITTLE_MEMORY = [
-    the_most_plans, an_edit_that_does_not_fit_is_refused, every_request_is_answered_however_memory_fills,
+    the_most_plans, an_edit_that_does_not_fit_is_refused, removing_a_plan_frees_its_kept_revisions,
+    every_request_is_answered_however_memory_fills,
 ]
 
 
