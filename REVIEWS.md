@@ -1,5 +1,8 @@
 # Reviews
 
+The bugs below have been fixed, and the owner has settled the questions. README.md and NOTES.md say
+what holds today.
+
 ## 2027-01-08, of 8aca8fb
 I found one bug, which is about speed. I found no wrong quantity, lost edit that had been answered, or
 panic.
