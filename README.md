@@ -79,7 +79,8 @@ recipe. **Check them before you order,** since they don't affect `complete`.
 A floor or a building has `"complete":false` if it has any `unclosed` line. The `reason` is:
 - `open_to_outside`: no walls enclose the point or the label.
 - `open_to_another_room`: its space has several `labels`, so none of that space is measured.
-- `loose_end`: a wall ends outside without touching another, as those of an unclosed room do.
+- `loose_end`: a wall ends outside without touching another, as those of an unclosed room do. Even a
+  garden wall is reported.
 - `gap`: a wall ends inside a space, too close to another wall, so none of that space is measured.
 - `sliver`: an unlabeled space is too narrow to be a room, so it isn't measured.
 - `label_on_wall`: the label is in no room.
@@ -143,9 +144,13 @@ framed. `totals` has a line for each gap, with its `at` and its `wall`, as well 
 `open_to_another_room` lines. Pointing into the space gives the reason `gap`, its `labels`, and its
 eight nearest gaps as `loose_ends`. With several labels, pointing gives `open_to_another_room`.
 
-Rooms with a wider way between them, or one with no loose end, are still measured as one unless both
-have labels. So **label every room** to be sure of hearing about those. **Label yards too,** or a
-room that lacks an outer wall is measured with the walled yard around it.
+Three kinds of unclosed room can't be told from a sound drawing, so **label every room and every
+yard** to be sure of hearing about them:
+- Two rooms with a way between them that's `min_passage` or wider, or that has no loose end, are
+  measured as one unless both have labels.
+- A room that opens on an unlabeled walled yard, by a way that isn't a gap, is measured with the yard.
+- A room that's open to the outside, and has no label and leaves no loose end, looks like a recess in
+  the outer wall. Totals leave it out and don't report it, though pointing at it does.
 
 ### Slivers
 A sliver is an enclosed space with no label and no gap, where four times its clear floor area is less
@@ -196,7 +201,8 @@ A **piece** is a stretch of a wall's line, or of one of its faces if the floor h
    each side that faces a measured room. No room has a side that a body hides, and a shared face
    goes to any wall that was drawn along it. Each measured room and each wall counts once in its
    floor's measures, and once under its own recipe, or else the floor's default. A building's measures
-   are the sum of its floors', both in all and under each recipe.
+   are the sum of its floors', both in all and under each recipe. A floor's total framing is that of
+   its drawn lines, its height and its openings, whatever the thicknesses.
 3. **Openings.** The walls and openings that are measured are those in the drawing, at the same
    places and sizes. Each opening lies inside its wall and clear of that wall's others. A piece of a
    wall's side loses just the parts of openings that lie along it, a wall's end loses none, and no
@@ -220,16 +226,13 @@ A **piece** is a stretch of a wall's line, or of one of its faces if the floor h
    edits take turns, that questions get the latest revision, and how long a handle lasts.
 7. **Pointing.** Making a batch of a streamed answer's lines never waits for other work. *Only tested:*
    that a batch is short, that pointing doesn't wait, and that totals and traces keep moving.
-8. **Thickness.** A floor's total framing is that of its drawn lines, its height and its openings,
-   whatever the thicknesses. A new thickness is an edit like any other, so 6 covers earlier handles.
-9. **Doorways.** A room's floor area is what it is without `through_doorways`, plus what each of its
-   sides gains. A wall's end gains nothing. Any other side gains at most the width of its doorways
-   times its distance from the wall's line. It gains exactly that, unless its wall runs along y and
-   a measured room's doorway along x crosses one of them. *Only tested:* that it then gives up the
-   floor that's in both, and no more.
-10. **Nothing else changes.** With and without `through_doorways`, a drawing has the same walls, rooms
-    and problems. The same rooms are measured, with the same recipes, finishes and baseboards, and 8
-    covers the framing. *Only tested:* that the same drawings are accepted.
+8. **Doorways.** With and without `through_doorways`, a drawing has the same walls, rooms and
+   problems. The same rooms are measured, with the same recipes, finishes and baseboards, and 2 covers
+   the framing. A room's floor area is what it is without the setting, plus what each of its sides
+   gains. A wall's end gains nothing. Any other side gains at most the width of its doorways times its
+   distance from the wall's line. It gains exactly that, unless its wall runs along y and a measured
+   room's doorway along x crosses one of them. *Only tested:* that it then gives up the floor that's
+   in both, and no more, and that the same drawings are accepted either way.
 
 The server isn't proved never to panic: indexes, overflow, and that a room's floor area isn't
 negative are checked at run time.
