@@ -1062,6 +1062,66 @@ test "a sliver's faces include a nib's, and pointing lists its loose end unless 
   })
 }
 
+// Its spaces are open to each other, a sliver, a room and one with a gap, from west to east.
+fn draw_every_problem() {
+  add_ground_floor()
+  draw([1000, 1100, 3000].map(x => wall("{x}", x, 0, x, 3000)))
+  draw([wall("short", 4500, 0, 4500, 2900), wall("garden", 6000, 0, 7000, 0)])
+  draw([label("a", 500, 500), label("b", 500, 2000), label("c", 7000, 500), label("d", 3000, 500)])
+}
+
+test "a floor with every kind of problem has a line for each, and only its closed room is measured" {
+  with_box(() => {
+    draw_every_problem()
+    lines = of_type(totals(), "unclosed")
+    expect lines.map(line => members(line, "reason at")) == [
+      "label_on_wall [3000,500]",
+      "open_to_another_room [500,500]",
+      "open_to_another_room [500,2000]",
+      "open_to_outside [7000,500]",
+      "loose_end [7000,0]",
+      "gap [4500,2900]",
+      "sliver [1000,0]",
+    ]
+    expect lines[..4].map(line => members(line, "label")) == ["d", "a", "b", "c"]
+    expect measured_rooms("room floor_area") == ["3 5.700000"]
+    expect members(building_total(), "framing_length") == "30.900"
+    expect without_recipe() == ["false 1 9", "false 1 9"]
+  })
+}
+
+test "no handle leads to an unclosed space" {
+  with_box(() => {
+    draw_every_problem()
+    floor = members(of_type(totals(), "floor")[0], "handle")
+    whole = send("tool", request(1, "trace", "\"handle\":\"{floor}\""))
+    expect whole.map(line => members(line, "type")).join(" ")
+      == "start room {"side ".repeat(4)}{"wall ".repeat(9)}done"
+    expect members(whole[1], "room") == "3"
+    expect send("tool", request(1, "trace", "\"handle\":\"{floor}/3\"")) == whole[..6] + whole[15..]
+    for room in [1, 2, 4] {
+      expect members(ask("trace", "\"handle\":\"{floor}/{room}\""), "code") == "not_found"
+    }
+  })
+}
+
+test "a label makes a sliver a room, a gap outranks that, and several labels outrank the gap" {
+  with_box(() => {
+    draw(partitions_at(1000, 1100))
+    expect members(point_at(1050, 2000), "reason") == "sliver"
+    draw([label("a", 1050, 2000)])
+    expect area_at(1050, 2000) == "0.300000"
+    draw([wall("nib", 1050, 0, 1050, 100)])
+    expect members(point_at(1050, 2000), "reason labels loose_ends")
+      == `gap [a] [{wall:nib,at:[1050,100]}]`
+
+    draw("B C D E F G H I J".words().map(id => label(id, 1050, 2100)))
+    expect members(point_at(1050, 2000), "reason labels")
+      == "open_to_another_room [B,C,D,E,F,G,H,I]"
+    expect unclosed("reason") == ["gap"] + List<Text>.filled(10, "open_to_another_room")
+  })
+}
+
 // ## Rooms and walls with no recipe
 
 // Each floor's, and then the building's.
@@ -1314,6 +1374,37 @@ test "totals that wait for long sums are sent before the connection closes" {
     expect of_type(with_id(lines, 1), "done").map(line => materials(line))
       == List.filled(3, ["m 50.000000 50"])
     expect members(lines[lines.size - 1], "type code") == "error bad_request"
+  })
+}
+
+// The wall is 1 m long, and stands by itself.
+fn lone_wall(at: Int) -> Text { wall("{at}", 0, 1000 * at, 1000, 1000 * at) }
+
+// Each floor's, and then the building's.
+fn bought() -> List<Text> {
+  lines = totals()
+  (of_type(lines, "floor") + of_type(lines, "done")).map(
+    line => "{materials(line)[0]} {members(line, "complete walls_without_recipe")}"
+  )
+}
+
+// The sum of 20 recipes is made at once, and that of 21 is a long one.
+test "a sum is as exact when it's long as when it's short" {
+  with_server(() => {
+    use = `{"material":"m","amount":1,"per":21,"of":"framing_length"}`
+    recipes = List.filled_by(21, at => "\{\"id\":\"{at}\",\"uses\":[{use}]}")
+    sold = `"materials":[{"id":"m","unit":"kg","pack":1}]`
+    _ = ask("set_recipes", "{house},{sold},\"recipes\":[{recipes.join(",")}]")
+    walls = List.filled_by(21, at => with_recipe(lone_wall(at), "{at}"))
+    upper = house + `,"floor":"upper"`
+    add_ground_floor()
+    draw(walls[..20])
+    _ = ask("set_floor", upper + `,"height":2500`)
+    _ = ask("draw", "{upper},\"put\":[{walls[20]}]")
+    expect bought() == ["m 0.952381 1 false 0", "m 0.047620 1 false 0", "m 1.000000 1 false 0"]
+
+    draw([walls[20], lone_wall(21)])
+    expect bought() == ["m 1.000000 1 false 1", "m 0.047620 1 false 0", "m 1.047620 2 false 1"]
   })
 }
 

@@ -119,6 +119,22 @@ def no_stream_waits_for_a_slow_request():
     assert [client.read()["type"] for client in clients] == ["done"] * 3
 
 
+def a_connection_with_the_most_streams_still_points_edits_and_cancels():
+    client, floor = Client(), {"plan": "crowded", "floor": "0"}
+    client.ask("set_floor", **floor, height=2500)
+    client.ask("draw", **floor, put=grid(40, 1000))
+    asked = [request(number, "totals", plan="crowded") for number in range(1, 258)]
+    asked += [request(258, "room", **floor, at=[500, 500]), request(259, "draw", **floor, remove=["x0"]),
+              request(260, "cancel", request=1), request(261, "totals", plan="crowded")]
+    client.socket.sendall(b"".join(asked))
+    client.socket.shutdown(socket.SHUT_WR)
+    ended = [json.loads(line) for line in client.lines if b'"type":"done"' in line or b'"type":"error"' in line]
+    assert sorted(line["id"] for line in ended) == list(range(1, 262))
+    last = {line["id"]: line for line in ended}
+    assert (last[1]["code"], last[257]["code"], last[259]["revision"]) == ("canceled", "busy", 3)
+    assert [last[number]["floor_area"] for number in [*range(2, 257), 258, 261]] == [1600] * 255 + [1, 1560]
+
+
 def edits_take_at_most_twice_as_long_meanwhile():
     """Times bursts of edits, with and without totals under way whose every line is parsed."""
     def time_bursts(next_request, size, totals):
@@ -157,4 +173,5 @@ if __name__ == "__main__":
         run([build_a_tower, a_short_trace_overtakes_the_edits_behind_it, totals_keep_moving_during_a_drag,
              build_other_plans, every_stream_keeps_moving_whatever_else_is_asked,
              edits_take_at_most_twice_as_long_meanwhile, no_stream_waits_for_a_slow_request,
+             a_connection_with_the_most_streams_still_points_edits_and_cancels,
              the_most_recipes, pointing_does_not_wait_for_its_own_long_sums])

@@ -81,6 +81,19 @@ def the_most_rooms_in_the_thickest_walls():
     client.ask("remove_plan", plan="thick site")
 
 
+def too_many_pieces_outrank_walls_that_overlap():
+    """Walls of 2 m overlap on a grid of 1 m, and one of 224 by 224 rooms has too many pieces."""
+    client = Client()
+    cells = {"plan": "cells", "floor": "0"}
+    client.ask("set_floor", **cells, height=2500, wall_thickness=2000)
+    assert client.refusal("draw", **cells, put=grid(224, 1000)) == "over_limit"
+    assert client.refusal("draw", **cells, put=grid(223, 1000)) == "bad_drawing"
+    client.ask("set_floor", **cells, height=2500, wall_thickness=999)
+    assert client.refusal("draw", **cells, put=grid(224, 1000)) == "over_limit"
+    client.ask("draw", **cells, put=grid(223, 1000))
+    client.ask("remove_plan", plan="cells")
+
+
 def bodies_cross_where_no_lines_meet():
     """Walls that are 1 mm long and 2 m thick make a mesh of 1 mm rooms, which only memory limits."""
     def mesh(size, x):
@@ -103,4 +116,4 @@ if __name__ == "__main__":
     with running_server():
         run([thick_walls_keep_edits_quick, doorways_keep_edits_quick, the_most_doorways_that_cross,
              thick_walls_do_not_hold_up_pointing, the_most_rooms_in_the_thickest_walls,
-             bodies_cross_where_no_lines_meet])
+             too_many_pieces_outrank_walls_that_overlap, bodies_cross_where_no_lines_meet])
