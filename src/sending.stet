@@ -1,7 +1,6 @@
 // Writes to a connection, and keeps its streams moving while a request is being worked on.
 import tasks
 import server/listener
-import ./long_sums { Sums }
 import ./streams { Streams, time_between_batches }
 
 const max_read_ahead = 16 << 20
@@ -11,14 +10,8 @@ pub fn send(edit connection: listener.Connection, text: Str) {
   if not text.is_empty() { connection.send_while_reading(text, max_read_ahead) }
 }
 
-// It's false while every stream waits for a long sum. `Sums.wait_key` is woken when that changes.
-pub fn has_batch(streams: Streams) -> Bool { streams.has_batch() or Sums.has_answer() }
-
 pub fn send_batch(edit connection: listener.Connection, edit streams: Streams) {
-  if Sums.collect() is some(sum) { send(edit connection, streams.finish_sum(sum)) }
-  batch = streams.next_batch()
-  if Sums.is_free() and streams.begin_sum() is some(totals) { Sums.ask(totals) }
-  send(edit connection, batch)
+  send(edit connection, streams.next_batch())
   if not tasks.yield_now() { fail listener.EndReason.aborted }
   streams.give_way()
 }

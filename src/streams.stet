@@ -1,7 +1,8 @@
 // The long answers that one connection has under way. They take turns to send a small batch each,
 // so no answer holds up another, and none is ever built whole.
 import json
-import ./recipes { Quantity }
+import tasks
+import ./long_sums { Summed, Sums }
 import ./refusal { Refusal }
 import ./replies
 import ./totals { Totals }
@@ -31,22 +32,37 @@ fn Source.advance(edit self) -> json.Writer? {
   }
 }
 
+fn Source.needs_long_sum(self) -> Bool { self is :totals(totals) and totals.needs_long_sum() }
+
+// It stops short at a long sum.
+fn Source.next_lines(edit self) -> Text {
+  claim never uses tasks
+
+  var lines = ""
+  deadline = Clock.monotonic() + batch_time
+  while not @has_ended() and not @needs_long_sum() {
+    if @advance() is some(line) { lines.add(replies.line(line)) }
+    if lines.size >= batch_size or Clock.monotonic() >= deadline { break }
+  }
+
+  lines
+}
+
 data Stream { id: Int, source: Source }
 
 pub type Streams {
-  running: Deque<Stream> = Deque(),
-  waiting: Deque<Totals> = Deque(),  // for their turn to have a long sum made
-  summing: Totals? = none,           // whose long sum is being made
+  running: Deque<Stream> = Deque(),  // all but the totals that are at `Sums`, for a long sum
   pub readonly due: MonotonicTime,   // when the next batch goes ahead of any more requests
 }
 
 pub fn Streams.new() -> Streams { Streams { due: Clock.monotonic() } }
 
-fn Streams.size(self) -> Size { @running.size + @waiting.size + Int(@summing is not none) }
+fn Streams.size(self) -> Size { @running.size + Sums.size() }
 
 pub fn Streams.is_empty(self) -> Bool { @size() == 0 }
 
-pub fn Streams.has_batch(self) -> Bool { not @running.is_empty() }
+// It's false while every stream waits for a long sum. `Sums.wait_key` is woken when that changes.
+pub fn Streams.has_batch(self) -> Bool { not @running.is_empty() or Sums.has_finished() }
 
 pub fn Streams.is_due(self) -> Bool { not @is_empty() and Clock.monotonic() >= @due }
 
@@ -66,47 +82,31 @@ pub fn Streams.start(edit self, id: Int, take source: Source) {
 pub fn Streams.cancel(edit self, id: Int) -> Size {
   size_before = @size()
   @running.retain(stream => stream.id != id)
-  @waiting.retain(totals => totals.id != id)
-  if @summing?.id == id { @summing = none }
+  Sums.cancel(id)
   size_before - @size()
 }
 
+// Returns the line of any long sum that has been made, and then some of the next stream's.
 pub fn Streams.next_batch(edit self) -> Text {
   // Its connection answers nothing meanwhile, so it never waits, for another thread or otherwise.
-  claim never uses tasks
+  claim never uses tasks except [tasks.Notify.wake_all]
 
+  Summed { line, rest } = Sums.collect() else return @take_turn()
+  @put_back(Stream { id: rest.id, source: :totals(rest) })
+  line + @take_turn()
+}
+
+fn Streams.take_turn(edit self) -> Text {
   var stream = @running.pop_front() else return ""
-  var batch = ""
-  deadline = Clock.monotonic() + batch_time
-  while not stream.source.has_ended() {
-    if stream.source is :totals(totals) and totals.needs_long_sum() {
-      @waiting.push_back(totals)
-      return batch
-    }
-
-    if stream.source.advance() is some(line) { batch.add(replies.line(line)) }
-    if batch.size >= batch_size or Clock.monotonic() >= deadline { break }
-  }
-
-  if not stream.source.has_ended() { @running.push_back(stream) }
-  batch
+  lines = stream.source.next_lines()
+  @put_back(stream)
+  lines
 }
 
-// Returns the totals whose long sum should be made next. Any earlier sum has to have been finished.
-pub fn Streams.begin_sum(edit self) -> Totals? {
-  require @summing is none
-
-  @summing = @waiting.pop_front()
-  @summing
-}
-
-// Returns the line that the sum was for, or nothing if those totals have been canceled.
-pub fn Streams.finish_sum(edit self, take sum: List<Quantity>) -> Text {
-  var totals = @summing.take() else return ""
-  line = totals.advance(sum) else panic("a sum is for a line")
-  if not totals.has_ended() {
-    @running.push_back(Stream { id: totals.id, source: :totals(totals) })
+fn Streams.put_back(edit self, take stream: Stream) {
+  if stream.source is :totals(totals) and totals.needs_long_sum() {
+    Sums.add(totals)
+  } else if not stream.source.has_ended() {
+    @running.push_back(stream)
   }
-
-  replies.line(line)
 }

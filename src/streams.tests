@@ -7,6 +7,8 @@ import ./handles { Handle }
 import ./plan { Plan }
 import ./recipes { Material, Recipe, Use }
 
+with Sums = long_sums.Desk()
+
 // A square is 1 m wide, a wall is 3 m high, and a door is 2 m high and fills one edge.
 type Cell = Int where 0 <= it < grid_model.grid_size
 data Sketch { shapes: List<Shape>, doors: List<Size>, labels: List<(Cell, Cell)> }
@@ -212,11 +214,24 @@ test "totals that wait for a sum hold up no other stream, and a canceled one's s
   while streams.has_batch() { text.add(streams.next_batch()) }
   expect text.count(`"type":"done"`) == 1 and text.count(`"type":"floor"`) == 0
 
-  first = streams.begin_sum() else panic("three are waiting")
+  first = Sums.begin() else panic("three are waiting")
   expect (streams.cancel(1), streams.cancel(2)) == (1, 1)
-  expect streams.finish_sum(first.next_sum(exact.no_pause)) == ""
+  Sums.finish(long_sums.make(first, exact.no_pause))
+  expect streams.next_batch() == ""
 
-  third = streams.begin_sum() else panic("one is waiting")
+  third = Sums.begin() else panic("one is waiting")
   expect not streams.is_empty()
-  expect streams.finish_sum(third.next_sum(exact.no_pause)).starts_with(`{"id":3,"type":"floor"`)
+  Sums.finish(long_sums.make(third, exact.no_pause))
+  expect streams.next_batch().starts_with(`{"id":3,"type":"floor"`)
+}
+
+test "totals that are canceled just after their sum is made send no more, and the next go on" {
+  var streams = Streams()
+  for id in 1..=2 { streams.start(id, :totals(totals_of_many_recipes(id))) }
+  while streams.has_batch() { _ = streams.next_batch() }
+  Sums.finish(long_sums.make(Sums.begin() else panic("two are waiting"), exact.no_pause))
+  expect streams.has_batch() and Sums.begin() is none
+
+  expect streams.cancel(1) == 1
+  expect streams.next_batch() == "" and Sums.begin()?.id == 2
 }

@@ -11,7 +11,7 @@ import ./pointing
 import ./protocol { Parsed, Request }
 import ./refusal { Refusal }
 import ./replies
-import ./sending { has_batch, send, send_batch, while_streaming }
+import ./sending { send, send_batch, while_streaming }
 import ./state
 import ./streams { Source, Streams }
 import ./totals { Totals }
@@ -78,7 +78,7 @@ fn limit_unsent_output(connection: listener.Connection) {
 // Waits for a line only if there's nothing else to do.
 fn next_line(edit connection: listener.Connection, streams: Streams) -> List<u8>? {
   if not streams.is_empty() {
-    return connection.read_line_or(max_line_size, Sums.wait_key(), () => has_batch(streams))
+    return connection.read_line_or(max_line_size, Sums.wait_key(), () => streams.has_batch())
   }
 
   connection.mark_idle()  // A shutdown doesn't wait for a connection that is between requests.
@@ -88,7 +88,7 @@ fn next_line(edit connection: listener.Connection, streams: Streams) -> List<u8>
 // However its input ended, a client may still be reading what it asked for before.
 fn finish_streams(edit connection: listener.Connection, edit streams: Streams) {
   while not streams.is_empty() {
-    _ = Sums.wait_key().wait_until(forever, () => has_batch(streams))
+    _ = Sums.wait_key().wait_until(forever, () => streams.has_batch())
     send_batch(edit connection, edit streams)
   }
 }

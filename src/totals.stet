@@ -1,11 +1,11 @@
 // A building's totals, a line at a time. Each floor gives its problems, its rooms and then its own
 // total, and the building's comes last.
 import json
+import ./exact
 import ./findings { Problem }
 import ./handles { Handle, Scope }
 import ./measures { Basis, Takeoff }
 import ./plan { Floor, Plan }
-import ./recipes { Quantity }
 import ./replies
 import ./survey { Survey }
 
@@ -21,27 +21,21 @@ pub fn Totals.new(id: Int, plan: Frozen<Plan>) -> Totals { Totals { id, plan } }
 
 pub fn Totals.has_ended(self) -> Bool { @step is :ended }
 
-// If the next line is a floor's total or the building's, returns what it adds up.
-fn Totals.next_takeoff(self) -> read Takeoff? {
-  match @step {
-    :room(floor, at) if at >= @plan.floors[floor].survey.rooms.size =>
-      @plan.floors[floor].survey.takeoff
-    :building => @plan.takeoff
-    else => none
-  }
-}
-
+// Its next line is a floor's total or the building's, which has many recipes to add up.
 pub fn Totals.needs_long_sum(self) -> Bool {
-  @next_takeoff() is some(takeoff) and takeoff.by_recipe.size > max_recipes_to_sum_inline
+  recipe_count = match @step {
+    :room(floor, at) if at >= @plan.floors[floor].survey.rooms.size =>
+      @plan.floors[floor].survey.takeoff.by_recipe.size
+    :building => @plan.takeoff.by_recipe.size
+    else => 0
+  }
+
+  recipe_count > max_recipes_to_sum_inline
 }
 
-pub fn Totals.next_sum(self, pause: fn()) -> List<Quantity> {
-  @plan.catalog.quantities(@next_takeoff() else panic("the next line is a total"), pause)
-}
-
-// Returns the line that it makes, if any. That's a small amount of work, unless it needs a long sum
-// and isn't given it.
-pub fn Totals.advance(edit self, take sum: List<Quantity>? = none) -> json.Writer? uses nothing {
+// Returns the line that it makes, if any. That's a small amount of work, unless it needs a long
+// sum, during which it calls `pause` often.
+pub fn Totals.advance(edit self, pause: fn() = exact.no_pause) -> json.Writer? uses nothing {
   match @step {
     :start => {
       @step = @first_step_of(0)
@@ -70,7 +64,7 @@ pub fn Totals.advance(edit self, take sum: List<Quantity>? = none) -> json.Write
         with_missing_recipes(reply, @plan.floors[floor..=floor]),
         survey.takeoff,
         :floor(floor),
-        sum,
+        pause,
       )
     }
     :building => {
@@ -78,7 +72,7 @@ pub fn Totals.advance(edit self, take sum: List<Quantity>? = none) -> json.Write
       reply = replies.begin(@id, "done")
         .put("revision", @plan.revision)
         .put("complete", @plan.is_complete())
-      @with_total(with_missing_recipes(reply, @plan.floors), @plan.takeoff, :building, sum)
+      @with_total(with_missing_recipes(reply, @plan.floors), @plan.takeoff, :building, pause)
     }
     :ended => none
   }
@@ -97,10 +91,10 @@ fn Totals.with_total(
   take writer: json.Writer,
   takeoff: Takeoff,
   scope: Scope,
-  take sum: List<Quantity>?,
+  pause: fn(),
 ) -> json.Writer {
   measured = replies.with_measures(writer, takeoff.total, Basis.all)
-  replies.with_materials(measured, sum else @plan.catalog.quantities(takeoff))
+  replies.with_materials(measured, @plan.catalog.quantities(takeoff, pause))
     .put("handle", Handle.to(@plan, scope))
 }
 
