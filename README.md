@@ -293,5 +293,5 @@ alone, and the edits took about a tenth longer.
 | recipes, exact | From measures to packs. recipe_sums has proofs. |
 | plan, history, state, handles | Revisions, which never change once they're made |
 | pointing, totals, tracing, replies | The answers |
-| protocol, streams, sending, long_sums, memory, talk, main | Connections |
+| protocol, streams, pacing, long_sums, memory, talk, main | Connections |
 | grid_model, body_model, building_model, model_edits, model_answers, random_edits | The tests' model, and its random buildings |

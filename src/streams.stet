@@ -1,5 +1,5 @@
 // The long answers that one connection has under way. They take turns to send a small batch each,
-// so no answer holds up another, and none is ever built whole.
+// so no answer holds up another, and none is ever built whole. pacing.stet says when.
 import json
 import tasks
 import ./long_sums { Summed, Sums }
@@ -11,10 +11,6 @@ import ./tracing { Trace }
 const max_streams = 256
 const batch_size = 16 << 10  // in bytes. A batch ends with the line that reaches this.
 const batch_time = 1ms  // A trace of one material may pass over a great deal and write nothing.
-
-// Batches keep this pace while their connection is busy with requests. Any faster, and an edit's
-// answer would wait at the client, behind all the lines that it has yet to parse.
-pub const time_between_batches = 1ms
 
 pub type Source = totals(Totals) | trace(Trace)
 
@@ -50,12 +46,10 @@ fn Source.next_lines(edit self) -> Text {
 
 data Stream { id: Int, source: Source }
 
-pub type Streams {
-  running: Deque<Stream> = Deque(),  // all but the totals that are at `Sums`, for a long sum
-  pub readonly due: MonotonicTime,   // when the next batch goes ahead of any more requests
-}
+// Totals that wait for a long sum aren't `running`. They're at `Sums`, and count as streams too.
+pub type Streams { running: Deque<Stream> = Deque() }
 
-pub fn Streams.new() -> Streams { Streams { due: Clock.monotonic() } }
+pub fn Streams.new() -> Streams { Streams {} }
 
 fn Streams.size(self) -> Size { @running.size + Sums.size() }
 
@@ -64,17 +58,11 @@ pub fn Streams.is_empty(self) -> Bool { @size() == 0 }
 // It's false while every stream waits for a long sum. `Sums.wait_key` is woken when that changes.
 pub fn Streams.has_batch(self) -> Bool { not @running.is_empty() or Sums.has_finished() }
 
-pub fn Streams.is_due(self) -> Bool { not @is_empty() and Clock.monotonic() >= @due }
-
-// Lets requests go first for a while.
-pub fn Streams.give_way(edit self) { @due = Clock.monotonic() + time_between_batches }
-
 pub fn Streams.start(edit self, id: Int, take source: Source) {
   if @size() >= max_streams {
     fail Refusal(:busy, "a connection may have {max_streams} answers under way")
   }
 
-  if @is_empty() { @give_way() }
   @running.push_back(Stream { id, source })
 }
 

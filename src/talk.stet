@@ -11,16 +11,15 @@ import ./pointing
 import ./protocol { Parsed, Request }
 import ./refusal { Refusal }
 import ./replies
-import ./sending { send, send_batch, while_streaming }
+import ./pacing { Pacer, send }
 import ./state
-import ./streams { Source, Streams }
+import ./streams { Source }
 import ./totals { Totals }
 import ./tracing { Trace }
 
 const max_line_size = 4 << 20
 const max_size_to_parse_inline = 64 << 10
 const max_unsent_size = 16 << 10
-const max_requests_between_batches = 64  // so that a flood of questions can't starve the totals
 
 pub const options: listener.Options = listener.Options {
   idle_timeout: 1h,
@@ -40,32 +39,33 @@ pub fn handle_connection(edit connection: listener.Connection) {
 }
 
 fn converse(edit connection: listener.Connection) {
-  var streams = Streams()
-  complaint = answer_requests(edit connection, edit streams)
-  finish_streams(edit connection, edit streams)
+  var pacer = Pacer()
+  complaint = answer_requests(edit connection, edit pacer)
+  pacer.finish_streams(edit connection)
   if complaint is some(refusal) { send(edit connection, replies.goodbye(refusal)) }
 }
 
 // Goes on until there are no more requests, and returns what was wrong with the rest of the input.
-fn answer_requests(edit connection: listener.Connection, edit streams: Streams) -> Refusal? {
+fn answer_requests(edit connection: listener.Connection, edit pacer: Pacer) -> Refusal? {
   loop {
-    for _ in 0..max_requests_between_batches {
-      line = next_line(edit connection, streams) catch reason {
-        return match reason {
-          :closed if connection.buffered().trim().is_empty() => none
-          :closed => Refusal(:bad_request, "a request ends with a newline")
-          :too_long => Refusal(:over_limit, "a line may have {max_line_size} bytes")
-          :full | :idle | :draining | :stopped(_) | :aborted => fail reason
-        }
-      }
-
-      reply = respond(line else break, edit connection, edit streams)
-        else return Refusal(:bad_request, "a request is a JSON object with an integer id")
-      send(edit connection, reply)
-      if streams.is_due() { break }
+    line = match take pacer.next_input(edit connection, max_line_size) {
+      :line(line) => line
+      :ended(reason) => return complaint_about(reason, connection)
     }
 
-    send_batch(edit connection, edit streams)
+    reply = reply_to_line(line, edit connection, edit pacer)
+      else return Refusal(:bad_request, "a request is a JSON object with an integer id")
+    send(edit connection, reply)
+  }
+}
+
+// It fails if the connection can't go on for long enough to finish its streams.
+fn complaint_about(reason: listener.EndReason, connection: listener.Connection) -> Refusal? {
+  match reason {
+    :closed if connection.buffered().trim().is_empty() => none
+    :closed => Refusal(:bad_request, "a request ends with a newline")
+    :too_long => Refusal(:over_limit, "a line may have {max_line_size} bytes")
+    :full | :idle | :draining | :stopped(_) | :aborted => fail reason
   }
 }
 
@@ -75,35 +75,20 @@ fn limit_unsent_output(connection: listener.Connection) {
   _ = Sockets.set_option(connection.socket, :unsent_limit, :number(max_unsent_size))
 }
 
-// Waits for a line only if there's nothing else to do.
-fn next_line(edit connection: listener.Connection, streams: Streams) -> List<u8>? {
-  if not streams.is_empty() {
-    return connection.read_line_or(max_line_size, Sums.wait_key(), () => streams.has_batch())
-  }
-
-  connection.mark_idle()  // A shutdown doesn't wait for a connection that is between requests.
-  connection.read_line(max_line_size)
-}
-
-// However its input ended, a client may still be reading what it asked for before.
-fn finish_streams(edit connection: listener.Connection, edit streams: Streams) {
-  while not streams.is_empty() {
-    _ = Sums.wait_key().wait_until(forever, () => streams.has_batch())
-    send_batch(edit connection, edit streams)
-  }
-}
-
-// What's left to do for a request, once any edit has been made.
-type Response = reply(Text) | stream(Source) | cancel(request: Int)
+// What's left to do for a request, once the plans have been read or changed.
+type Outcome = reply(Text) | start_stream(Source) | cancel_streams(id: Int)
 
 // Returns what to send at once, or none if the line isn't a request at all.
-fn respond(line: [u8], edit connection: listener.Connection, edit streams: Streams) -> Text? {
-  match parse(line, edit connection, edit streams) {
-    :request(id, request) if request.is_question() =>
-      finish(id, carry_out(id, request), edit streams)
+fn reply_to_line(line: [u8], edit connection: listener.Connection, edit pacer: Pacer) -> Text? {
+  match parse(line, edit connection, edit pacer) {
     :request(id, request) => {
-      response = while_streaming(edit connection, edit streams, () => carry_out(id, request))
-      finish(id, response, edit streams)
+      outcome = if request.is_question() {
+        apply_to_plans(id, request)
+      } else {
+        pacer.stream_during(edit connection, () => apply_to_plans(id, request))
+      }
+
+      apply_to_streams(id, outcome, edit pacer)
     }
     :refused(id, refusal) => replies.refused(id, refusal)
     :foreign => none
@@ -111,20 +96,16 @@ fn respond(line: [u8], edit connection: listener.Connection, edit streams: Strea
 }
 
 // A whole floor takes tens of milliseconds to parse, which other clients shouldn't wait for.
-fn parse(line: [u8], edit connection: listener.Connection, edit streams: Streams) -> Parsed {
+fn parse(line: [u8], edit connection: listener.Connection, edit pacer: Pacer) -> Parsed {
   if line.size <= max_size_to_parse_inline { return protocol.parse(line) }
-  parsed = while_streaming(edit connection, edit streams, () => {
+  parsed = pacer.stream_during(edit connection, () => {
     memory.compute(() => protocol.parse(line)) catch refusal { protocol.refuse(line, refusal) }
   })
 
   parsed else fail listener.EndReason.aborted
 }
 
-fn carry_out(id: Int, request: Request) -> Response {
-  answer(id, request) catch refusal { :reply(replies.refused(id, refusal)) }
-}
-
-fn answer(id: Int, request: Request) -> Response {
+fn apply_to_plans(id: Int, request: Request) -> Outcome {
   match request {
     :set_floor(set) => change_plan(id, set.plan, :set_floor(set.floor, set.settings.value))
     :draw(draw) => change_plan(id, draw.plan, :draw(draw.floor, draw.change.value))
@@ -135,30 +116,32 @@ fn answer(id: Int, request: Request) -> Response {
       :reply(replies.done(id))
     }
     :room(ask) => :reply(pointing.answer(id, state.latest(ask.plan, :pointing), ask.floor, ask.at))
-    :totals(ask) => :stream(:totals(Totals(id, state.latest(ask.plan, :totals))))
+    :totals(ask) => :start_stream(:totals(Totals(id, state.latest(ask.plan, :totals))))
     :trace(ask) => {
       plan = state.revision_of(ask.handle)
-      :stream(:trace(Trace(id, plan, ask.handle.scope, ask.material)))
+      :start_stream(:trace(Trace(id, plan, ask.handle.scope, ask.material)))
     }
-    :cancel(cancel) => :cancel(cancel.request)
+    :cancel(cancel) => :cancel_streams(cancel.request)
+  } catch refusal {
+    :reply(replies.refused(id, refusal))
   }
 }
 
-fn change_plan(id: Int, plan: Name, change: Change) -> Response {
+fn change_plan(id: Int, plan: Name, change: Change) -> Outcome {
   :reply(replies.edited(id, state.change_plan(plan, change)))
 }
 
 // Returns what to send at once, which is nothing if the answer is streamed.
-fn finish(id: Int, take response: Response, edit streams: Streams) -> Text {
-  match take response {
+fn apply_to_streams(id: Int, take outcome: Outcome, edit pacer: Pacer) -> Text {
+  match take outcome {
     :reply(text) => text
-    :stream(source) => {
-      streams.start(id, source) catch refusal { return replies.refused(id, refusal) }
+    :start_stream(source) => {
+      pacer.start_stream(id, source) catch refusal { return replies.refused(id, refusal) }
       ""
     }
-    :cancel(request) => {
+    :cancel_streams(request) => {
       last_line = replies.refused(request, Refusal(:canceled, "it was canceled"))
-      last_line.repeat(streams.cancel(request)) + replies.done(id)
+      last_line.repeat(pacer.cancel_streams(request)) + replies.done(id)
     }
   }
 }
