@@ -38,7 +38,7 @@ spec fn is_in_doorway(point: Point, segment: Segment, wall: Wall) -> Bool {
 }
 
 spec fn is_of_closed_room(side: Side, layout: Layout, found: Findings) -> Bool {
-  layout.faced_by(side) is some(space) and found.is_closed(space)
+  layout.faced_by(side) is some(space) and found.is_closed(space, layout)
 }
 
 spec fn is_along_y(side: Side, all_walls: [Wall], layout: Layout) -> Bool {
@@ -117,7 +117,7 @@ fn thresholds(all_walls: [Wall], layout: Layout, found: Findings) -> List<Thresh
 
   var all = List<Threshold>()
   for at, room in layout.rooms {
-    if not found.is_closed(:room(at)) { continue }
+    if found.why_unclosed(:room(at), layout) is not none { continue }
     for side in room.sides {
       segment = layout.segments[side.segment]
       for body in behind(segment, all_walls[segment.wall]) { all.push(Threshold { side, body }) }

@@ -2,9 +2,12 @@
 import ./drawing { Label, Passage }
 import ./layout { Layout, LooseEnd, Space }
 
-// A reason to think that the floor's totals lack a room.
+// Why a space isn't measured. Answers give these names, and the first that applies.
+pub type Reason = open_to_outside | open_to_another_room | gap | sliver
+
+// A sign that the floor's totals lack a room. Each has an `unclosed` line.
 pub type Problem =
-  | unclosed(Label, Space)  // The label is outside, or shares its space with another.
+  | label_in_open_space(Label, Space)  // The label is outside, or shares its space with another.
   | label_on_wall(Label, wall: Size)
   | loose_end(LooseEnd)  // It's outside, so it may belong to an unclosed room that has no label.
   | gap(LooseEnd)        // It's inside, and too close to another wall for that to be meant.
@@ -15,8 +18,10 @@ pub type Findings {
   labels: Map<Space, List<Label>> = Map(),
   loose_ends: Map<Space, List<LooseEnd>> = Map(),
   gaps: Map<Space, List<LooseEnd>> = Map(),
-  slivers: Set<Size> = Set(),
+  min_passage: Passage,
 }
+
+// ## The rule
 
 pub spec fn labels_within(space: Space, layout: Layout, labels: [Label]) -> [Label] {
   labels.filter(label => layout.locate(label.at) == :within(space))
@@ -30,8 +35,9 @@ pub spec fn Problem.is_real(
   min_passage: Int,
 ) -> Bool {
   match self {
-    :unclosed(label, space) => is_unclosed(label, space, labels_within(space, layout, labels))
-    :label_on_wall(label, wall) => labels.has(label) and layout.locate(label.at) == :on_wall(wall)
+    :label_in_open_space(label, space) =>
+      is_in_open_space(label, space, labels_within(space, layout, labels))
+    :label_on_wall(label, wall) => is_on_wall(label, wall, layout, labels)
     :loose_end(end) => layout.loose_ends.has(end) and end.space is :outside
     :gap(end) => gaps.has(end)
     :sliver(room) => labels_within(:room(room), layout, labels).size == 0
@@ -40,9 +46,51 @@ pub spec fn Problem.is_real(
   }
 }
 
-spec fn is_unclosed(label: Label, space: Space, within: [Label]) -> Bool {
+spec fn is_in_open_space(label: Label, space: Space, within: [Label]) -> Bool {
   within.has(label) and (space is :outside or within.size >= 2)
 }
+
+spec fn is_on_wall(label: Label, wall: Size, layout: Layout, labels: [Label]) -> Bool {
+  labels.has(label) and layout.locate(label.at) == :on_wall(wall)
+}
+
+pub spec fn Findings.is_sliver(self, space: Space, layout: Layout) -> Bool {
+  space is :room(room)
+    and @labels_in(space).is_empty()
+    and @gaps_in(space).is_empty()
+    and layout.is_narrow(room, @min_passage)
+}
+
+pub spec fn Findings.is_closed(self, space: Space, layout: Layout) -> Bool {
+  space is :room(_)
+    and @labels_in(space).size <= 1
+    and @gaps_in(space).is_empty()
+    and not @is_sliver(space, layout)
+}
+
+// ## Judging a space
+
+// Returns none for a room that's measured.
+pub fn Findings.why_unclosed(self, space: Space, layout: Layout) -> Reason? {
+  claim (result is none) == @is_closed(space, layout)
+  claim (result == :sliver) == @is_sliver(space, layout)
+
+  :room(room) = space else return :open_to_outside
+  label_count = @labels_in(space).size
+  if label_count >= 2 { return :open_to_another_room }
+  if not @gaps_in(space).is_empty() { return :gap }
+  if label_count == 0 and is_too_narrow(room, layout, @min_passage) { :sliver } else { none }
+}
+
+fn is_too_narrow(at: Size, layout: Layout, min_passage: Passage) -> Bool {
+  claim result == layout.is_narrow(at, min_passage)
+
+  room = layout.rooms[at]
+  faces = room.sides.sum(side => layout.segments[side.segment].run.span.length())
+  4 * room.area < min_passage * faces
+}
+
+// ## Gathering them
 
 pub fn Findings.new(
   layout: Layout,
@@ -65,18 +113,18 @@ pub fn Findings.new(
   }
 
   claim every room: Size {
-    result.is_sliver(:room(room)) == result.problems.has(:sliver(room))
+    result.is_sliver(:room(room), layout) == result.problems.has(:sliver(room))
   }
 
-  var findings = Findings.of_labels(layout, labels)
-  findings.report_unclosed()
+  var findings = Findings.of_labels(layout, labels, min_passage)
+  findings.report_open_labels(layout)
   findings.add_loose_ends(layout.loose_ends)
   findings.add_gaps(gaps)
-  findings.add_slivers(layout, min_passage)
+  findings.report_slivers(layout)
   findings
 }
 
-fn Findings.of_labels(layout: Layout, labels: [Label]) -> Findings {
+fn Findings.of_labels(layout: Layout, labels: [Label], min_passage: Passage) -> Findings {
   claim every label in labels { layout.locate(label.at) returns _ }
   claim every space: Space {
     result.labels_in(space) == labels_within(space, layout, labels)
@@ -84,12 +132,12 @@ fn Findings.of_labels(layout: Layout, labels: [Label]) -> Findings {
 
   claim every problem: Problem {
     result.problems.has(problem)
-      == (problem is :label_on_wall(_, _) and problem.is_real(layout, labels, [], 0))
+      == (problem is :label_on_wall(label, wall) and is_on_wall(label, wall, layout, labels))
   }
 
-  claim result.gaps.is_empty() and result.slivers.is_empty()
+  claim result.gaps.is_empty() and result.min_passage == min_passage
 
-  var findings = Findings {}
+  var findings = Findings { min_passage }
   for label in labels {
     match layout.locate(label.at) {
       :within(space) => findings.labels.get_or_insert(space, []).push(label)
@@ -100,25 +148,29 @@ fn Findings.of_labels(layout: Layout, labels: [Label]) -> Findings {
   findings
 }
 
-fn Findings.report_unclosed(edit self) {
+fn Findings.report_open_labels(edit self, layout: Layout) {
   claim identical(@labels, old @labels)
   claim every problem: Problem {
     @problems.has(problem)
       == ((old @problems).has(problem)
-        or (problem is :unclosed(label, space) and is_unclosed(label, space, @labels_in(space))))
+        or (problem is :label_in_open_space(label, space)
+          and is_in_open_space(label, space, @labels_in(space))))
   }
 
   for space, labels in @labels {
     invariant every problem: Problem {
       @problems.has(problem)
         == ((old @problems).has(problem)
-          or (problem is :unclosed(label, done)
+          or (problem is :label_in_open_space(label, done)
             and not _rest.has(done)
-            and is_unclosed(label, done, @labels_in(done))))
+            and is_in_open_space(label, done, @labels_in(done))))
     }
 
-    if suits_labels(space, labels.size) { continue }
-    for label in labels { @problems.push(:unclosed(label, space)) }
+    if @why_unclosed(space, layout) is not some(:open_to_outside | :open_to_another_room) {
+      continue
+    }
+
+    for label in labels { @problems.push(:label_in_open_space(label, space)) }
   }
 }
 
@@ -153,47 +205,28 @@ fn Findings.add_gaps(edit self, gaps: [LooseEnd]) {
   }
 }
 
-fn Findings.add_slivers(edit self, layout: Layout, min_passage: Passage) {
+// The labels and the gaps have to be known by now.
+fn Findings.report_slivers(edit self, layout: Layout) {
   claim identical(@labels, old @labels) and identical(@gaps, old @gaps)
-  claim every room: Size {
-    @slivers.has(room)
-      == ((old @slivers).has(room)
-        or (@is_bare(:room(room)) and layout.is_narrow(room, min_passage)))
-  }
-
   claim every problem: Problem {
     @problems.has(problem)
       == ((old @problems).has(problem)
-        or (problem is :sliver(room)
-          and @is_bare(:room(room))
-          and layout.is_narrow(room, min_passage)))
+        or (problem is :sliver(room) and @is_sliver(:room(room), layout)))
   }
 
-  for at, room in layout.rooms {
-    faces = room.sides.sum(side => layout.segments[side.segment].run.span.length())
-    if 4 * room.area < min_passage * faces and @is_bare(:room(at)) {
-      @slivers.add(at)
-      @problems.push(:sliver(at))
+  for room in 0..layout.rooms.size {
+    invariant identical(self, Findings { ..old self, problems: @problems })
+    invariant every problem: Problem {
+      @problems.has(problem)
+        == ((old @problems).has(problem)
+          or (problem is :sliver(done) and done < room and @is_sliver(:room(done), layout)))
     }
+
+    if @why_unclosed(:room(room), layout) == :sliver { @problems.push(:sliver(room)) }
   }
 }
 
-fn Findings.is_bare(self, space: Space) -> Bool {
-  @labels_in(space).is_empty() and @gaps_in(space).is_empty()
-}
-
-// Two labels in one space mean that two rooms are open to each other.
-fn suits_labels(space: Space, label_count: Size) -> Bool { space is :room(_) and label_count <= 1 }
-
-pub fn Findings.is_closed(self, space: Space) -> Bool {
-  suits_labels(space, @labels_in(space).size)
-    and @gaps_in(space).is_empty()
-    and not @is_sliver(space)
-}
-
-pub fn Findings.is_sliver(self, space: Space) -> Bool {
-  space is :room(room) and @slivers.has(room)
-}
+// ## What's in a space
 
 pub fn Findings.labels_in(self, space: Space) -> [Label] {
   if @labels.get(space) is some(labels) { labels } else { [] }

@@ -54,7 +54,7 @@ pub fn with_room(take writer: json.Writer, plan: Plan, floor: Size, room: Size) 
     .put("handle", Handle.to(plan, :room(floor, room)))
 }
 
-// Says why the space around a point isn't measured, and where to look for the gap.
+// Says why the space around a point isn't measured, and where the way through is likely to be.
 pub fn with_unclosed(
   take writer: json.Writer,
   survey: Survey,
@@ -62,22 +62,17 @@ pub fn with_unclosed(
   at: Point,
 ) -> json.Writer {
   found = survey.findings
-  labels = found.labels_in(space).first_items(max_hints).map(label => copy label.id)
-  (explained, ends) = match space {
-    :outside => (writer.text("reason", "open_to_outside"), found.loose_ends_in(space))
-    :room(_) if labels.size >= 2 => {
-      (
-        writer.text("reason", "open_to_another_room").put("labels", labels),
-        found.loose_ends_in(space),
-      )
-    }
-    :room(_) if found.is_sliver(space) => {
-      (writer.text("reason", "sliver").put("labels", labels), found.loose_ends_in(space))
-    }
-    :room(_) => (writer.text("reason", "gap").put("labels", labels), found.gaps_in(space))
+  reason = found.why_unclosed(space, survey.layout) else panic("a closed room is measured")
+  var out = writer.text("reason", reason.name)
+  if space is :room(_) {
+    out = out.put(
+      "labels",
+      found.labels_in(space).first_items(max_hints).map(label => copy label.id),
+    )
   }
 
-  with_loose_ends(explained, survey, ends, at)
+  ends = if reason is :gap { found.gaps_in(space) } else { found.loose_ends_in(space) }
+  with_loose_ends(out, survey, ends, at)
 }
 
 data NamedEnd is json.Json { wall: Text, at: Point }

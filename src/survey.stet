@@ -146,7 +146,7 @@ spec fn Survey.measures_if_closed(self, at: Size, labels: [Label], settings: Set
       and room.label == within.first()?.id
       and room.recipe == (within.first()?.recipe else settings.room_recipe)
   } else if within.size >= 2 {
-    within.all(label => @findings.problems.has(:unclosed(label, :room(at))))
+    within.all(label => @findings.problems.has(:label_in_open_space(label, :room(at))))
   } else {
     has_gap or is_sliver
   }
@@ -276,7 +276,9 @@ proof fn problems_show_lack(
 
   layout = survey.layout
   if survey.findings.problems.first() is some(problem) {
-    if problem is :unclosed(_, :room(at)) | :gap(LooseEnd { space: :room(at), .. }) | :sliver(at) {
+    if problem is :label_in_open_space(_, :room(at))
+        | :gap(LooseEnd { space: :room(at), .. })
+        | :sliver(at) {
       prove survey.measures_if_closed(at, labels, settings)
     }
   } else {
@@ -296,8 +298,8 @@ proof fn problems_show_lack(
       match layout.locate(label.at) {
         :on_wall(wall) => not Problem.label_on_wall(label, wall)
           .is_real(layout, labels, gap_ends, settings.min_passage)
-        :within(space) =>
-          not Problem.unclosed(label, space).is_real(layout, labels, gap_ends, settings.min_passage)
+        :within(space) => not Problem.label_in_open_space(label, space)
+          .is_real(layout, labels, gap_ends, settings.min_passage)
       }
     }
   }
@@ -328,14 +330,16 @@ fn measure(
   // Rooms that are open to each other are never measured as one, and nor is a sliver. Any other
   // room is measured.
   claim (result is none)
-    == (labels.size >= 2 or found.gaps_in(:room(room)).size > 0 or found.is_sliver(:room(room)))
+    == (labels.size >= 2
+      or found.gaps_in(:room(room)).size > 0
+      or found.is_sliver(:room(room), layout))
   claim if result is some(measured) {
     are_measures_of(measured.measures, all_walls, layout, doorways, layout.rooms[room])
       and measured.label == labels.first()?.id
       and measured.recipe == (labels.first()?.recipe else default_recipe)
   }
 
-  if not found.is_closed(:room(room)) { return none }
+  if found.why_unclosed(:room(room), layout) is not none { return none }
 
   var measures = Measures { floor_area: layout.rooms[room].area }
   for side in layout.rooms[room].sides {

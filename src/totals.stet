@@ -106,7 +106,7 @@ fn with_missing_recipes(take writer: json.Writer, floors: [Frozen<Floor>]) -> js
 
 fn with_problem(take writer: json.Writer, survey: Survey, problem: Problem) -> json.Writer {
   match problem {
-    :unclosed(label, space) => {
+    :label_in_open_space(label, space) => {
       replies.with_unclosed(
         writer.put("label", label.id).put("at", label.at),
         survey,
