@@ -75,26 +75,31 @@ pub fn Doorways.area_along(self, side: Side, all_walls: [Wall], layout: Layout) 
   all_walls[segment.wall].doorway_area(segment) - (@given_up.get(side) else 0)
 }
 
-// The part of a wall's body that's in one doorway, between the wall's line and one side of a room.
-data Threshold { side: Side, body: Body }
+// A rectangle of floor. It's kept as a Body so that a BodyTree can find those that cross, since a
+// floor may have tens of thousands. It is part of its wall's body, and its `run` is the doorway's
+// stretch of the wall's line.
+type Patch = Body
+
+// The floor in one doorway, between the wall's line and one side of a room.
+data Threshold { side: Side, patch: Patch }
 
 spec fn Threshold.is_real(self, all_walls: [Wall], layout: Layout, found: Findings) -> Bool {
-  @body.run.is_vertical == is_along_y(@side, all_walls, layout)
+  @patch.run.is_vertical == is_along_y(@side, all_walls, layout)
     and is_of_closed_room(@side, layout, found)
     and every point: Point {
-      if stands_on(@body, point) { is_behind(point, @side, all_walls, layout) }
+      if covers(@patch, point) { is_behind(point, @side, all_walls, layout) }
     }
 }
 
-spec fn stands_on(body: Body, point: Point) -> Bool {
-  body.xs().includes(point.x) and body.ys().includes(point.y)
+spec fn covers(patch: Patch, point: Point) -> Bool {
+  patch.xs().includes(point.x) and patch.ys().includes(point.y)
 }
 
 pub fn Doorways.new(all_walls: [Wall], layout: Layout, found: Findings) -> Doorways {
   claim result.are_of(all_walls, layout, found)
 
   all = thresholds(all_walls, layout, found)
-  along_x = all.map(each => each.body).filter(body => not body.run.is_vertical)
+  along_x = all.map(each => each.patch).filter(patch => not patch.run.is_vertical)
   var doorways = Doorways {}
   if along_x.is_empty() { return doorways }
 
@@ -102,9 +107,9 @@ pub fn Doorways.new(all_walls: [Wall], layout: Layout, found: Findings) -> Doorw
   for own in all {
     invariant doorways.are_of(all_walls, layout, found)
 
-    if not own.body.run.is_vertical { continue }
-    for other in tree.meeting(own.body.bounds()) {
-      area = shared_area(own.body, other)
+    if not own.patch.run.is_vertical { continue }
+    for other in tree.meeting(own.patch.bounds()) {
+      area = shared_area(own.patch, other)
       if area > 0 { doorways.given_up.get_or_insert(own.side, 0) += area }
     }
   }
@@ -120,17 +125,17 @@ fn thresholds(all_walls: [Wall], layout: Layout, found: Findings) -> List<Thresh
     if found.why_unclosed(:room(at), layout) is not none { continue }
     for side in room.sides {
       segment = layout.segments[side.segment]
-      for body in behind(segment, all_walls[segment.wall]) { all.push(Threshold { side, body }) }
+      for patch in behind(segment, all_walls[segment.wall]) { all.push(Threshold { side, patch }) }
     }
   }
 
   all
 }
 
-fn behind(segment: Segment, wall: Wall) -> List<Body> {
-  claim every body in result {
-    body.run.is_vertical == wall.run.is_vertical and every point: Point {
-      if stands_on(body, point) { is_in_doorway(point, segment, wall) }
+fn behind(segment: Segment, wall: Wall) -> List<Patch> {
+  claim every patch in result {
+    patch.run.is_vertical == wall.run.is_vertical and every point: Point {
+      if covers(patch, point) { is_in_doorway(point, segment, wall) }
     }
   }
 
@@ -139,17 +144,17 @@ fn behind(segment: Segment, wall: Wall) -> List<Body> {
 
   across = Band { low: min(face, line), high: max(face, line) }
   wall.doorways_in(segment.run.span).map(span => {
-    Body { wall: segment.wall, run: Run { ..wall.run, span }, along: span.band(), across }
+    Patch { wall: segment.wall, run: Run { ..wall.run, span }, along: span.band(), across }
   })
 }
 
-fn shared_area(a: Body, b: Body) -> Int {
+fn shared_area(a: Patch, b: Patch) -> Int {
   claim if result > 0 {
-    any point: Point { stands_on(a, point) and stands_on(b, point) }
+    any point: Point { covers(a, point) and covers(b, point) }
   }
 
   spec corner = Point { x: max(a.xs().low, b.xs().low), y: max(a.ys().low, b.ys().low) }
   area = a.xs().span().overlap(b.xs().span()) * a.ys().span().overlap(b.ys().span())
-  prove if area > 0 { stands_on(a, corner) and stands_on(b, corner) }
+  prove if area > 0 { covers(a, corner) and covers(b, corner) }
   area
 }

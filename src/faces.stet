@@ -19,8 +19,8 @@ pub fn exposed(all: [Body], tree: BodyTree) -> List<Segment> {
       segment.wall < all.size and is_face_of(segment, all[segment.wall], all)
     }
 
-    invariant every piece: Millimeter {
-      times_in(found, piece) == all[..at].count(each => shows(each, piece, all))
+    invariant every mm: Millimeter {
+      times_in(found, mm) == all[..at].count(each => shows(each, mm, all))
     }
 
     neighbors = tree.meeting(body.bounds())
@@ -28,11 +28,11 @@ pub fn exposed(all: [Body], tree: BodyTree) -> List<Segment> {
     add_faces(edit found, body, neighbors)
   }
 
-  prove every piece: Millimeter {
-    times_in(found, piece)
-      == Int(exposure_at(piece, all) is not none and any body in all { has_face_at(body, piece) })
+  prove every mm: Millimeter {
+    times_in(found, mm)
+      == Int(exposure_at(mm, all) is not none and any body in all { has_face_at(body, mm) })
   } by {
-    has_one_owner(piece, all)
+    has_one_owner(mm, all)
   }
 
   found.sort_by(segment => segment.run.order())
@@ -43,8 +43,8 @@ pub fn exposed(all: [Body], tree: BodyTree) -> List<Segment> {
 fn add_faces(edit found: List<Segment>, body: Body, neighbors: [Body]) {
   proved require neighbors.has(body)
 
-  claim every piece: Millimeter {
-    times_in(found, piece) == times_in(old found, piece) + Int(shows(body, piece, neighbors))
+  claim every mm: Millimeter {
+    times_in(found, mm) == times_in(old found, mm) + Int(shows(body, mm, neighbors))
   }
 
   claim every segment in found {
@@ -71,9 +71,9 @@ fn add_face(
 ) {
   proved require neighbors.has(body) and is_outer_edge(edge, exposure, body)
 
-  claim every piece: Millimeter {
-    times_in(found, piece)
-      == times_in(old found, piece) + Int(edge.includes(piece) and shows(body, piece, neighbors))
+  claim every mm: Millimeter {
+    times_in(found, mm)
+      == times_in(old found, mm) + Int(edge.includes(mm) and shows(body, mm, neighbors))
   }
 
   claim every segment in found {
@@ -88,9 +88,9 @@ fn add_face(
 fn add_line(edit found: List<Segment>, body: Body, edge: Run, neighbors: [Body]) {
   proved require is_edge(edge, body) and edge.is_vertical == body.run.is_vertical
 
-  claim every piece: Millimeter {
-    times_in(found, piece)
-      == times_in(old found, piece) + Int(edge.includes(piece) and shows(body, piece, neighbors))
+  claim every mm: Millimeter {
+    times_in(found, mm)
+      == times_in(old found, mm) + Int(edge.includes(mm) and shows(body, mm, neighbors))
   }
 
   claim every segment in found {
@@ -108,11 +108,11 @@ fn add_line(edit found: List<Segment>, body: Body, edge: Run, neighbors: [Body])
 }
 
 fn add_parts(edit found: List<Segment>, whole: Segment, spans: [Span]) {
-  claim every piece: Millimeter {
-    times_in(found, piece)
-      == times_in(old found, piece)
-        + if whole.run.is_vertical == piece.is_vertical and whole.run.line == piece.line {
-          spans.count(span => span.includes(piece.start))
+  claim every mm: Millimeter {
+    times_in(found, mm)
+      == times_in(old found, mm)
+        + if whole.run.is_vertical == mm.is_vertical and whole.run.line == mm.line {
+          spans.count(span => span.includes(mm.start))
         } else {
           0
         }
@@ -138,10 +138,10 @@ fn face_of(body: Body, edge: Run, neighbors: [Body]) -> Face {
 // Returns where the body's edge doesn't have this exposure, or belongs to another wall. A wall with
 // no thickness hides just a point, which still cuts the edge in two.
 fn losses(body: Body, edge: Run, exposure: Exposure, neighbors: [Body]) -> List<Band> {
-  claim every piece: Millimeter {
-    if edge.includes(piece) {
-      (any lost in result { lost.includes(piece.start) })
-        == any other in neighbors { takes(other, body, piece, exposure) }
+  claim every mm: Millimeter {
+    if edge.includes(mm) {
+      (any lost in result { lost.includes(mm.start) })
+        == any other in neighbors { takes(other, body, mm, exposure) }
     }
   }
 
@@ -149,9 +149,9 @@ fn losses(body: Body, edge: Run, exposure: Exposure, neighbors: [Body]) -> List<
 }
 
 fn loss_to(other: Body, body: Body, edge: Run, exposure: Exposure) -> Band? {
-  claim every piece: Millimeter {
-    if edge.includes(piece) {
-      (result is some(lost) and lost.includes(piece.start)) == takes(other, body, piece, exposure)
+  claim every mm: Millimeter {
+    if edge.includes(mm) {
+      (result is some(lost) and lost.includes(mm.start)) == takes(other, body, mm, exposure)
     }
   }
 

@@ -87,7 +87,7 @@ pub fn Span.without(self, take holes: List<Band>) -> List<Span> {
   left
 }
 
-// A straight piece of wall. `line` is its x if it's vertical, and otherwise its y.
+// A straight stretch of wall. `line` is its x if it's vertical, and otherwise its y.
 pub data Run { is_vertical: Bool, line: Coordinate, span: Span }
 
 // Returns none unless the points differ in exactly one coordinate.
@@ -134,8 +134,8 @@ spec fn Run.covers(self, point: Point, is_vertical: Bool) -> Bool {
 // One millimeter of a line, which runs east or north from `start`.
 pub data Millimeter { is_vertical: Bool, line: Int, start: Int }
 
-pub spec fn Run.includes(self, piece: Millimeter) -> Bool {
-  @is_vertical == piece.is_vertical and @line == piece.line and @span.includes(piece.start)
+pub spec fn Run.includes(self, mm: Millimeter) -> Bool {
+  @is_vertical == mm.is_vertical and @line == mm.line and @span.includes(mm.start)
 }
 
 pub fn Run.overlaps(self, other: Run) -> Bool {

@@ -11,7 +11,8 @@ pub type Face = side | end | loose_end
 // Which of a segment's sides no body hides. The low one is to the west or the south.
 pub type Exposure = both | low | high
 
-// `wall` is a position among the floor's walls.
+// What README.md calls a piece: a stretch of a wall's line, or of one of its faces if the floor has
+// any thick wall. `wall` is a position among the floor's walls.
 pub data Segment { wall: Size, run: Run, face: Face = :side, exposure: Exposure = :both }
 
 pub spec fn spans_of(segments: [Segment], wall: Int) -> [Span] {

@@ -344,7 +344,7 @@ fn measure(
   var measures = Measures { floor_area: layout.rooms[room].area }
   for side in layout.rooms[room].sides {
     segment = layout.segments[side.segment]
-    measures.add(all_walls[segment.wall].finishes_of(segment))
+    measures.add(all_walls[segment.wall].finishes_of_segment(segment))
     if doorways is some(gains) {
       measures.floor_area += gains.area_along(side, all_walls, layout)
     }

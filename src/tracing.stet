@@ -113,7 +113,8 @@ fn Trace.side_line(self, floor: Size, room: Size, at: Size) -> json.Writer {
     .put("from", survey.layout.start_of(side))
     .put("to", survey.layout.end_of(side))
     .put("openings", if segment.face is :side { openings_in(wall, segment.run.span) } else { [] })
-  measured = replies.with_measures(placed, wall.finishes_of(segment), [:finish_area, :baseboard])
+  measured =
+    replies.with_measures(placed, wall.finishes_of_segment(segment), [:finish_area, :baseboard])
   doorways = survey.doorways else return measured
   gained = doorways.area_along(side, survey.walls, survey.layout)
   measured.decimal("doorway_area", gained, Basis.floor_area.places)

@@ -50,17 +50,17 @@ pub fn Wall.framing(self) -> Measures {
 }
 
 // Measures one side of a stretch of the wall. An opening may lie only partly in that stretch.
-pub fn Wall.finishes(self, span: Span) -> Measures {
+pub fn Wall.finishes_along_side(self, span: Span) -> Measures {
   claim result.finish_area == @area_in(span) and result.baseboard == @baseboard_in(span)
   claim result.floor_area == 0 and result.framing_length == 0 and result.framing_area == 0
 
   Measures { finish_area: @solid_area(span), baseboard: span.length() - @doorway_width(span) }
 }
 
-// Measures a stretch of one of the wall's faces. An end has no openings.
-pub fn Wall.finishes_of(self, segment: Segment) -> Measures {
+// The segment may be on a side of the wall, or on an end, which has no openings.
+pub fn Wall.finishes_of_segment(self, segment: Segment) -> Measures {
   span = segment.run.span
-  if segment.face is :side { return @finishes(span) }
+  if segment.face is :side { return @finishes_along_side(span) }
   Measures { finish_area: span.length() * @height, baseboard: span.length() }
 }
 

@@ -56,7 +56,7 @@ test "a wall measures as many squares as are left once its openings are cut out"
   expect wall.framing() == Measures { framing_length: length, framing_area: solid.size }
   for start in -3..length - 3 {
     for end in start + 1..=length - 3 {
-      expect wall.finishes(Span { start, end }) == Measures {
+      expect wall.finishes_along_side(Span { start, end }) == Measures {
         finish_area: solid.count(((y, _)) => start <= y < end),
         baseboard: solid.count(((y, up)) => start <= y < end and up == 0),
       }
