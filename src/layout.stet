@@ -133,8 +133,8 @@ pub fn Layout.facing(self, side: Side) -> Heading {
 type Exits = [Side?; 4]
 type Junctions = Map<Point, Exits>
 
-// `walls` are sorted by `Run.order`, and don't overlap.
-pub fn Layout.new(walls: [Run]) -> Layout {
+// For a floor with no thick wall. `walls` are sorted by `Run.order`, and don't overlap.
+pub fn Layout.of_lines(walls: [Run]) -> Layout {
   proved require none_overlap(walls)
 
   claim if succeeds {
@@ -146,7 +146,7 @@ pub fn Layout.new(walls: [Run]) -> Layout {
   Layout.around(segments.cut(walls), none)
 }
 
-// The same, for walls of which some are thick.
+// For a floor with any thick wall.
 pub fn Layout.of_bodies(all: [Body]) -> Layout {
   proved require bodies.are_numbered(all)
 
@@ -182,7 +182,9 @@ fn Layout.around(take pieces: List<Segment>, take tree: BodyTree?) -> Layout {
       }
     }
 
-    layout.walk_from(point, junctions)
+    exits = junctions[point].filter_map(exit => exit)
+    layout.walk_from(point, exits, junctions)
+    layout.add_loose_ends(point, exits)
   }
 
   proof rooms_are_closed(layout, junctions)
@@ -219,19 +221,17 @@ fn add_exit(edit junctions: Junctions, side: Side, run: Run) {
   exits[Int(side.heading(run))] = side
 }
 
-// Makes each walk through the point that hasn't been made yet.
-fn Layout.walk_from(edit self, point: Point, junctions: Junctions) {
+// Makes each walk through the point that hasn't been made yet. `exits` are the sides that start
+// there.
+fn Layout.walk_from(edit self, point: Point, exits: [Side], junctions: Junctions) {
   proved require are_junctions_of(junctions, @segments)
   proved require has_whole_walks(@spaces, @segments, junctions)
 
   claim @segments == old @segments and has_whole_walks(@spaces, @segments, junctions)
   claim every side: Side {
-    if junctions[point].has(side) or (old self).faced_by(side) is not none {
-      @faced_by(side) is not none
-    }
+    if exits.has(side) or (old self).faced_by(side) is not none { @faced_by(side) is not none }
   }
 
-  exits = junctions[point].filter_map(exit => exit)
   for at, first in exits {
     // Each walk is finished before the next begins.
     invariant @segments == old @segments and has_whole_walks(@spaces, @segments, junctions)
@@ -249,15 +249,24 @@ fn Layout.walk_from(edit self, point: Point, junctions: Junctions) {
       proof walk_is_whole(sides, before, @spaces, @segments, junctions)
     }
   }
+}
 
+// The exits have to have been walked, since that's what finds the space of an end.
+fn Layout.add_loose_ends(edit self, point: Point, exits: [Side]) {
   for side in exits {
     segment = @segments[side.segment]
-    is_thick_end = segment.face is :loose_end and side.is_exposed(segment)
-    if is_thick_end or exits.size == 1 {
-      at = if is_thick_end { segment.run.middle() } else { point }
-      @loose_ends.push(LooseEnd { wall: segment.wall, at, space: @space_of(side) })
-    }
+    at = loose_end_at(point, side, segment, exits.size) else continue
+    @loose_ends.push(LooseEnd { wall: segment.wall, at, space: @space_of(side) })
   }
+}
+
+// If the side leaves the point at a loose end, returns where that end was drawn.
+fn loose_end_at(point: Point, side: Side, segment: Segment, exit_count: Size) -> Point? {
+  // A thick wall's end is a face, which faces.stet has marked if nothing touches it.
+  if segment.face is :loose_end and side.is_exposed(segment) { return segment.run.middle() }
+
+  // A wall with no thickness ends in a point, which is loose if no other segment meets it there.
+  if exit_count == 1 { point } else { none }
 }
 
 fn walk(first: Side, pieces: [Segment], junctions: Junctions) -> List<Side> {

@@ -33,7 +33,7 @@ fn check_against_flooding(shapes: [Shape]) -> Layout {
   walls = grid_model.walls_of(shapes)
   runs = runs_of(walls)
   rooms = grid_model.rooms_of(walls)
-  layout = Layout(runs)
+  layout = Layout.of_lines(runs)
   expect layout.rooms.map(room => room.area) == rooms.map(room => 4 * room.size)
 
   beside_walls = walls.flat_map(wall => wall.edges()).flat_map(edge => copy edge.squares()[..])
@@ -95,7 +95,7 @@ test "walls that cross enclose a room, and a gap doesn't" {
 test "walls that cross too often are refused" {
   span = Span { start: 0, end: 300 }
   runs = List.filled_by(600, i => Run { is_vertical: i >= 300, line: i % 300, span })
-  expect Layout(runs) fails Refusal { code: :over_limit, .. }
+  expect Layout.of_lines(runs) fails Refusal { code: :over_limit, .. }
 }
 
 // ## Thick walls

@@ -247,7 +247,7 @@ fn lay_out(all_walls: [Wall]) -> (Layout, List<Body>) {
   }
 
   runs = all_walls.map(wall => wall.run)
-  if bodies.are_lines(all_walls) { return (Layout(runs), bodies.of(all_walls)) }
+  if bodies.are_lines(all_walls) { return (Layout.of_lines(runs), bodies.of(all_walls)) }
 
   _ = segments.cut(runs)  // The limit on pieces goes by where the lines meet.
   all_bodies = bodies.of(all_walls)
