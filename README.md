@@ -289,7 +289,7 @@ alone, and the edits took about a tenth longer.
 | geometry, segments, layout | From lines or faces to rooms. layout_walks has proofs. |
 | gaps | Which loose ends are gaps |
 | doorways | The floor that rooms gain in doorways |
-| drawing, walls, findings, survey, measures | From a floor's items to its measures. wall_sums, shared_walls and doorway_sums have proofs. |
+| drawing, walls, findings, survey, measures | From a floor's items to its measures. wall_sums, survey_rules, shared_walls and doorway_sums have proofs. |
 | recipes, exact | From measures to packs. recipe_sums has proofs. |
 | plan, history, state, handles | Revisions, which never change once they're made |
 | pointing, totals, tracing, replies | The answers |

@@ -74,15 +74,6 @@ pub proof fn no_hidden_face_counts(survey: Survey, room: Room, side: Side, along
   prove run.includes(Millimeter { is_vertical: run.is_vertical, line: run.line, start: along })
 }
 
-// A point in a thick floor's wall is never said to be in a room.
-pub proof fn no_room_is_under_a_wall(survey: Survey, point: Point) {
-  require not bodies.are_lines(survey.walls)
-
-  claim if survey.layout.locate(point) returns found {
-    (found is :on_wall(_)) == any body in survey.bodies { body.bounds().has(point) }
-  }
-}
-
 // ## Framing
 
 proof fn framing_by_segment(survey: Survey) {
