@@ -6,19 +6,24 @@ import tasks
 import server/scenarios { checkpoint, send_sigterm, wait, write_bytes, write_bytes_until }
 import ./building_model { Building, Floor }
 import ./client {
-  add_ground_floor, ask, catalog, default_recipes, door, edited, grid, ground, label, materials,
-  member, point_at, put, putting, refused, remove, request, send, thick, two_rooms, wall, window,
-  with_recipe,
+  ask, edited, materials, member, members, of_type, refused, request, send, square_millimeters,
+  with_id,
 }
 import ./model_answers { Total, expect_same }
 import ./model_edits { Edit }
 import ./random_edits
+import ./requests {
+  catalog, corner_room, default_recipes, door, grid, ground, house, label, opening, partition_to,
+  partitions_at, pointing, putting, tall_door, thick, tile_and_carpet, tiled_and_bare, two_rooms,
+  wall, window, with_recipe,
+}
+import ./scenes {
+  add_ground_floor, area_at, building_total, draw, figures, measured_rooms, point_at, put, remove,
+  set_tiled_floor, totals, trace_of, traced, two_clear_rooms, unclosed, with_box, with_recipes,
+  with_server, with_thick_box, with_two_rooms, without_recipe,
+}
 
 with scenarios
-
-fn with_server(scenario: fn()) {
-  scenarios.run(main, settings: ["--listen", "127.0.0.1:8090"], scenario)
-}
 
 // ## Connections
 
@@ -109,16 +114,6 @@ test "clients that edit at once each get a revision of their own" {
 }
 
 // ## Walls and rooms
-
-fn with_two_rooms(scenario: fn()) {
-  with_server(() => {
-    add_ground_floor()
-    expect put(two_rooms()) == edited(2)
-    scenario()
-  })
-}
-
-fn area_at(x: Int, y: Int) -> Text { member(point_at(x, y), "floor_area") }
 
 test "pointing finds a room, a wall or the outside, as the plan changes" {
   with_two_rooms(() => {
@@ -230,14 +225,6 @@ test "a wall that stops partway across one room is finished on both sides" {
 
 // ## Recipes
 
-fn with_recipes(scenario: fn()) {
-  with_two_rooms(() => {
-    expect ask("set_recipes", catalog) == edited(3)
-    expect ask("set_floor", ground + default_recipes) == edited(4)
-    scenario()
-  })
-}
-
 test "a room takes its label's recipe, or else its floor's" {
   with_recipes(() => {
     expect put([label("den", 1, 1), with_recipe(label("bath", 5000, 1), "tiled")]) == edited(5)
@@ -270,14 +257,6 @@ test "no edit leaves a room or a wall with a recipe that can't be applied" {
 }
 
 // ## Totals
-
-const house = `"plan":"house"`
-
-fn totals() -> List<Text> { send("tool", request(1, "totals", house)) }
-
-fn members(line: Str, names: Str) -> Text {
-  names.words().map(name => member(line, name).replace("\"", "")).join(" ")
-}
 
 const measures = "floor_area finish_area baseboard framing_length framing_area"
 
@@ -338,14 +317,6 @@ test "a plan with no floors has totals of nothing" {
 }
 
 // ## Handles
-
-fn trace_of(line: Str, more: Str = "") -> List<Text> {
-  send("auditor", request(1, "trace", "\"handle\":{member(line, "handle")}{more}"))
-}
-
-fn of_type(lines: [Text], type_name: Str) -> List<Text> {
-  lines.filter(line => members(line, "type") == type_name)
-}
 
 test "a room's handle leads to its walls as they were, even once they're gone" {
   with_recipes(() => {
@@ -440,27 +411,6 @@ test "a total's handle lasts through 31 more revisions' totals, however often th
 
 // ## Gaps
 
-// A tiled box of 6 m by 3 m.
-fn with_box(scenario: fn()) {
-  with_server(() => {
-    expect ask("set_recipes", catalog.replace("1.1", "1")) == edited(1)
-    set_tiled_floor()
-    draw(two_rooms()[..4])
-    scenario()
-  })
-}
-
-fn set_tiled_floor(more: Str = "") {
-  answer = ask("set_floor", ground + `,"height":2500,"room_recipe":"tiled"` + more)
-  expect members(answer, "type") == "done"
-}
-
-fn draw(items: [Text]) { expect members(put(items), "type") == "done" }
-
-fn partition_to(y: Int) -> Text { wall("p", 2000, 0, 2000, y) }
-
-fn building_total() -> Text { of_type(totals(), "done")[0] }
-
 test "a bath with a slit to an unlabeled hall is reported, and neither is measured" {
   with_box(() => {
     draw([partition_to(2999), label("bath", 1000, 1000)])
@@ -473,14 +423,6 @@ test "a bath with a slit to an unlabeled hall is reported, and neither is measur
       == `{"id":1,"type":"done","revision":4,"found":"unclosed","reason":"gap",`
         + `"labels":["bath"],"loose_ends":[{"wall":"p","at":[2000,2999]}]}`
   })
-}
-
-fn unclosed(names: Str = "reason wall at") -> List<Text> {
-  of_type(totals(), "unclosed").map(line => members(line, names)).sorted()
-}
-
-fn measured_rooms(names: Str) -> List<Text> {
-  of_type(totals(), "room").map(line => members(line, names))
 }
 
 test "a gap is reported with two labels or with none" {
@@ -571,18 +513,6 @@ test "totals have every gap, and pointing has the eight nearest and no other loo
 
 // ## Thick walls
 
-// The tiled box, with walls of 300 mm.
-fn with_thick_box(scenario: fn()) {
-  with_box(() => {
-    set_tiled_floor(`,"wall_thickness":300`)
-    scenario()
-  })
-}
-
-fn traced(total: Str, type_name: Str, names: Str) -> List<Text> {
-  of_type(trace_of(total), type_name).map(line => members(line, names))
-}
-
 test "a thickness is whole millimeters from 0 to 2,000" {
   with_box(() => {
     for wrong in ["2001", "-1", "null", "99.5", `"100"`, "true", "[100]"] {
@@ -641,15 +571,6 @@ test "no edit leaves a wall along the face of another" {
   })
 }
 
-const figures = "corner floor_area finish_area baseboard"
-
-fn tall_door(offset: Int) -> Text { door("d", "p", offset).replace(":2000", ":2100") }
-
-const two_clear_rooms: List<Text> = [
-  "[150,150] 4.860000 20.610000 8.100",
-  "[2050,150] 10.260000 30.610000 12.100",
-]
-
 test "rooms are measured to their walls' faces, and a point in a body is on that wall" {
   with_thick_box(() => {
     draw([thick(partition_to(3000), 100), tall_door(1000)])
@@ -695,10 +616,6 @@ test "the hidden part of a door comes off the framing, but not off the finishes"
       == ["[150,150] 4.841100 20.890000 8.236", "[2058,150] 10.238400 30.885000 12.234"]
     expect members(building_total(), "framing_area") == "50.610000"
   })
-}
-
-fn corner_room() -> List<Text> {
-  [thick(wall("a", 4000, 3000, 4000, 2000), 100), thick(wall("b", 4000, 2000, 6000, 2000), 100)]
 }
 
 test "a corner is filled, and a label in it is on a wall" {
@@ -767,11 +684,6 @@ test "bodies may reach beyond the site, though requests may not" {
 
 // ## Flooring through doorways
 
-const tile_and_carpet = house
-  + `,"materials":[{"id":"tile","unit":"m2","pack":1.44},{"id":"carpet","unit":"m2","pack":1}],`
-  + `"recipes":[{"id":"tiled","uses":[{"material":"tile","amount":1,"of":"floor_area"}]},`
-  + `{"id":"carpeted","uses":[{"material":"carpet","amount":1,"of":"floor_area"}]}]`
-
 fn set_through_doorways(value: Str) {
   set_tiled_floor(`,"wall_thickness":300,"through_doorways":` + value)
 }
@@ -784,13 +696,6 @@ fn with_doorway(scenario: fn()) {
     set_through_doorways("true")
     scenario()
   })
-}
-
-fn opening(id: Str, wall_id: Str, offset: Int, width: Int, height: Int, sill: Int? = none) -> Text {
-  placed = json.object().text("id", id).text("wall", wall_id).put("offset", offset)
-  sized = placed.put("width", width).put("height", height)
-  above = sill else return sized.text("type", "door").finish()
-  sized.text("type", "window").put("sill", above).finish()
 }
 
 // These are all in the eastern room, and only the last doesn't reach the floor.
@@ -948,13 +853,6 @@ test "the floor where one room's doorways cross is counted once" {
 
 // ## Slivers
 
-fn partitions_at(west: Int, east: Int, thickness: Int = 0) -> List<Text> {
-  [
-    thick(wall("p", west, 0, west, 3000), thickness),
-    thick(wall("q", east, 0, east, 3000), thickness),
-  ]
-}
-
 test "the slit in a partition that was drawn twice is reported, and isn't measured" {
   with_box(() => {
     draw(partitions_at(2000, 2001))
@@ -1014,10 +912,6 @@ test "a shaft of 300 mm square is a room, and a smaller one is a sliver" {
     expect measured_rooms("floor_area") == ["17.910300"]
   })
 }
-
-const tiled_and_bare = house
-  + `,"materials":[{"id":"tile","unit":"m2","pack":1}],"recipes":[{"id":"bare","uses":[]},`
-  + `{"id":"tiled","uses":[{"material":"tile","amount":1,"of":"floor_area"}]}]`
 
 test "a wall's cavity is a sliver unless it has a label, whatever doors it has" {
   with_box(() => {
@@ -1124,14 +1018,6 @@ test "a label makes a sliver a room, a gap outranks that, and several labels out
 
 // ## Rooms and walls with no recipe
 
-// Each floor's, and then the building's.
-fn without_recipe() -> List<Text> {
-  lines = totals()
-  (of_type(lines, "floor") + of_type(lines, "done")).map(
-    line => members(line, "complete rooms_without_recipe walls_without_recipe")
-  )
-}
-
 test "totals count the measured rooms and the walls that have no recipe" {
   with_box(() => {
     expect members(ask("set_recipes", tiled_and_bare), "type") == "done"
@@ -1169,12 +1055,6 @@ fn with_many_rooms(scenario: fn()) {
     expect put(grid(40)) == edited(2)
     scenario()
   })
-}
-
-const pointing = ground + `,"at":[1,1]`
-
-fn with_id(lines: [Text], id: Int) -> List<Text> {
-  lines.filter(line => line.starts_with("\{\"id\":{id},"))
 }
 
 test "edits and questions overtake totals, which keep to their own revision" {
@@ -1556,10 +1436,6 @@ fn trace_with_doorways(edit building: Building, through_doorways: Bool) -> List<
   }
 
   trace_of(building_total())
-}
-
-fn square_millimeters(line: Str, name: Str) -> Int {
-  member(line, name).replace(".", "").to_int() else panic("an area has six decimal places")
 }
 
 test "answers follow each edit, while handles still lead to the walls as they were" (seed: u64) {
