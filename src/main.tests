@@ -13,9 +13,9 @@ import ./model_answers { Total, expect_same }
 import ./model_edits { Edit }
 import ./random_edits
 import ./requests {
-  catalog, corner_room, default_recipes, door, grid, ground, house, label, opening, partition_to,
-  partitions_at, pointing, putting, tall_door, thick, tile_and_carpet, tiled_and_bare, two_rooms,
-  wall, window, with_recipe,
+  Item, box, catalog, corner_room, default_recipes, grid, ground, house, label, north_window,
+  opening, partition_to, partitions_at, pointing, putting, shared_wall, thick, tile_and_carpet,
+  tiled_and_bare, two_rooms, wall, with_recipe,
 }
 import ./scenes {
   add_ground_floor, area_at, building_total, draw, figures, measured_rooms, point_at, put, remove,
@@ -141,7 +141,7 @@ test "an edit with one bad item changes nothing" {
       == refused("bad_drawing", "wall bad has to have a length, and run along x or y", ["bad"])
     expect put([good, good]) == refused("bad_request", "two items have the id good", ["good"])
     expect member(put([good, wall("far", 0, 0, -10_000_001, 0)]), "code") == `"bad_request"`
-    misspelled = with_recipe(good, "studs").replace("recipe", "recipie")
+    misspelled = good.text("recipie", "studs")
     expect member(put([misspelled]), "code") == `"bad_request"`
     expect remove("good") == refused("not_found", "there is no item good", ["good"])
     expect area_at(1, 1) == "12.000000"
@@ -170,24 +170,24 @@ fn finishes_at(x: Int, y: Int) -> Text {
 test "a door comes off both rooms, and a window across a junction is split between them" {
   with_two_rooms(() => {
     expect (finishes_at(1, 1), finishes_at(5000, 1)) == ("35.000000 14.000", "25.000000 10.000")
-    expect put([door("between", "shared", 100)]) == edited(3)
+    expect put([opening("between", "shared", 100, height: 2000)]) == edited(3)
     expect (finishes_at(1, 1), finishes_at(5000, 1)) == ("33.200000 13.100", "23.200000 9.100")
-    expect put([window]) == edited(4)
+    expect put([north_window()]) == edited(4)
     expect (finishes_at(1, 1), finishes_at(5000, 1)) == ("31.700000 13.100", "22.700000 9.100")
   })
 }
 
 test "no edit leaves an opening without a wall around it" {
   with_two_rooms(() => {
-    expect put([door("way", "shared", 2100)]) == edited(3)
+    expect put([opening("way", "shared", 2100, height: 2000)]) == edited(3)
     misfit = refused("bad_drawing", "way doesn't fit in wall shared", ["way", "shared"])
     expect put([wall("shared", 4000, 0, 4000, 2999)]) == misfit
     expect ask("set_floor", ground + `,"height":1999`) == misfit
     expect remove("shared")
       == refused("bad_drawing", "way is in wall shared, which isn't there", ["way"])
-    expect put([door("other", "shared", 1201)])
+    expect put([opening("other", "shared", 1201, height: 2000)])
       == refused("bad_drawing", "openings way and other overlap", ["way", "other"])
-    expect put([door("other", "shared", 1200)]) == edited(4)
+    expect put([opening("other", "shared", 1200, height: 2000)]) == edited(4)
   })
 }
 
@@ -246,7 +246,7 @@ test "no edit leaves a room or a wall with a recipe that can't be applied" {
       "bad_recipe",
       "floor ground gives recipe studs to a room, which has no framing_length",
     )
-    expect put([with_recipe(two_rooms()[0], "tiled")])
+    expect put([with_recipe(box()[0], "tiled")])
       == refused("bad_recipe", "floor ground gives recipe tiled to a wall, which has no floor_area")
     expect ask("set_recipes", catalog.replace("painted", "papered"))
       == refused("bad_recipe", "floor ground needs recipe painted, which isn't there")
@@ -264,7 +264,7 @@ test "a shared wall is framed once and finished twice, and each total is rounded
   with_recipes(() => {
     expect ask("set_floor", ground.replace("ground", "upper") + default_recipes) == edited(5)
     expect ask("draw", putting(two_rooms()).replace("ground", "upper")) == edited(6)
-    expect put([door("between", "shared", 100)]) == edited(7)
+    expect put([opening("between", "shared", 100, height: 2000)]) == edited(7)
 
     lines = totals()
     expect lines.map(line => members(line, "type")).join(" ")
@@ -320,7 +320,7 @@ test "a plan with no floors has totals of nothing" {
 
 test "a room's handle leads to its walls as they were, even once they're gone" {
   with_recipes(() => {
-    expect put([door("between", "shared", 100), window]) == edited(5)
+    expect put([opening("between", "shared", 100, height: 2000), north_window()]) == edited(5)
     room = point_at(5000, 1)
     expect ask("remove_floor", ground) == edited(6)
 
@@ -516,7 +516,7 @@ test "totals have every gap, and pointing has the eight nearest and no other loo
 test "a thickness is whole millimeters from 0 to 2,000" {
   with_box(() => {
     for wrong in ["2001", "-1", "null", "99.5", `"100"`, "true", "[100]"] {
-      own = thick(partition_to(3000), 7).replace(":7", ":{wrong}")
+      own = partition_to(3000).raw("thickness", wrong)
       expect members(put([own]), "code") == "bad_request"
       settings = ground + `,"height":2500,"wall_thickness":` + wrong
       expect members(ask("set_floor", settings), "code") == "bad_request"
@@ -531,7 +531,7 @@ test "a thickness is whole millimeters from 0 to 2,000" {
 
 test "a wall has its own thickness, even 0, or else its floor's" {
   with_thick_box(() => {
-    draw([thick(partition_to(3000), 115), thick(two_rooms()[4], 0)])
+    draw([thick(partition_to(3000), 115), thick(shared_wall(), 0)])
     expect traced(building_total(), "wall", "wall thickness")
       == ["south 300", "north 300", "west 300", "p 115", "shared 0", "east 300"]
 
@@ -573,7 +573,7 @@ test "no edit leaves a wall along the face of another" {
 
 test "rooms are measured to their walls' faces, and a point in a body is on that wall" {
   with_thick_box(() => {
-    draw([thick(partition_to(3000), 100), tall_door(1000)])
+    draw([thick(partition_to(3000), 100), opening("d", "p", 1000)])
     expect measured_rooms(figures) == two_clear_rooms
     expect members(building_total(), "complete framing_length framing_area")
       == "true 21.000 50.610000"
@@ -591,7 +591,7 @@ test "rooms are measured to their walls' faces, and a point in a body is on that
 
 test "a partition from face to face closes both rooms, and is framed as it's drawn" {
   with_thick_box(() => {
-    draw([thick(wall("p", 2000, 150, 2000, 2850), 100), tall_door(1000)])
+    draw([thick(wall("p", 2000, 150, 2000, 2850), 100), opening("d", "p", 1000)])
     expect measured_rooms(figures) == two_clear_rooms
     expect measured_rooms("loose_ends") == ["[]", "[]"]
     expect members(building_total(), "complete framing_length") == "true 20.700"
@@ -600,7 +600,7 @@ test "a partition from face to face closes both rooms, and is framed as it's dra
 
 test "a wall's exposed end is finished, and has no openings" {
   with_thick_box(() => {
-    draw([thick(wall("p", 2000, 150, 2000, 2550), 100), tall_door(each(1000, 1500))])
+    draw([thick(wall("p", 2000, 150, 2000, 2550), 100), opening("d", "p", each(1000, 1500))])
     expect members(building_total(), "complete") == "true"
     expect measured_rooms("{figures} loose_ends")
       == ["[150,150] 15.150000 50.220000 19.800 " + `[{wall:p,at:[2000,2550]}]`]
@@ -611,7 +611,7 @@ test "a wall's exposed end is finished, and has no openings" {
 
 test "the hidden part of a door comes off the framing, but not off the finishes" {
   with_thick_box(() => {
-    draw([thick(partition_to(3000), 115), tall_door(0)])
+    draw([thick(partition_to(3000), 115), opening("d", "p", 0)])
     expect measured_rooms(figures)
       == ["[150,150] 4.841100 20.890000 8.236", "[2058,150] 10.238400 30.885000 12.234"]
     expect members(building_total(), "framing_area") == "50.610000"
@@ -692,18 +692,18 @@ fn set_through_doorways(value: Str) {
 fn with_doorway(scenario: fn()) {
   with_thick_box(() => {
     expect members(ask("set_recipes", tile_and_carpet), "type") == "done"
-    draw([thick(partition_to(3000), 100), tall_door(1000)])
+    draw([thick(partition_to(3000), 100), opening("d", "p", 1000)])
     set_through_doorways("true")
     scenario()
   })
 }
 
 // These are all in the eastern room, and only the last doesn't reach the floor.
-fn outer_openings() -> List<Text> {
+fn outer_openings() -> List<Item> {
   [
-    opening("f", "south", 3000, 2000, 2100),
-    opening("v", "east", 300, 2400, 2100, sill: 0),
-    opening("u", "north", 1000, 1500, 1200, sill: 900),
+    opening("f", "south", 3000, width: 2000),
+    opening("v", "east", 300, width: 2400, sill: 0),
+    opening("u", "north", 1000, width: 1500, height: 1200, sill: 900),
   ]
 }
 
@@ -799,7 +799,7 @@ test "through_doorways is true or false, and a handle keeps to the setting that 
 
 test "the part of a doorway that another wall stands against adds no floor" {
   with_doorway(() => {
-    draw([tall_door(0), opening("across", "south", 1500, 900, 2100)])
+    draw([opening("d", "p", 0), opening("across", "south", 1500)])
     expect doorway_areas(building_total())
       == ["1 south 0.067500", "1 p 0.037500", "2 south 0.052500", "2 p 0.037500"]
     expect measured_rooms("floor_area") == ["4.965000", "10.350000"]
@@ -807,18 +807,18 @@ test "the part of a doorway that another wall stands against adds no floor" {
 }
 
 // Two walls are drawn out to each other's far faces, and so are their doors, which share 0.0225 m².
-fn crossing_doorways() -> List<Text> {
+fn crossing_doorways() -> List<Item> {
   [
     wall("a", 2000, 1500, 4150, 1500),
     wall("b", 4000, 0, 4000, 1650),
-    opening("in a", "a", 1250, 900, 2100),
-    opening("in b", "b", 750, 900, 2100),
+    opening("in a", "a", 1250),
+    opening("in b", "b", 750),
   ]
 }
 
 test "the floor where two rooms' doorways cross is counted in just one of them" {
   with_doorway(() => {
-    draw(crossing_doorways() + [tall_door(1700)])
+    draw(crossing_doorways() + [opening("d", "p", 1700)])
     expect measured_rooms("corner") == ["[150,150]", "[2050,150]", "[2050,1650]"]
     expect doorway_areas(point_at(5000, 1000)).sorted()
       == ["3 a 0.135000", "3 b 0.112500", "3 p 0.045000"]
@@ -841,8 +841,8 @@ test "the floor where one room's doorways cross is counted once" {
     draw([
       wall("a", 1850, 1000, 4000, 1000),
       wall("b", 2000, 850, 2000, 2200),
-      opening("in a", "a", 0, 900, 2100),
-      opening("in b", "b", 0, 900, 2100),
+      opening("in a", "a", 0),
+      opening("in b", "b", 0),
     ])
     expect measured_rooms("floor_area") == ["14.857500"]
     sides = traced(point_at(1000, 1000), "side", "wall facing doorway_area")
@@ -894,7 +894,7 @@ test "a slit of 157 mm across the box is a sliver, and one of 158 mm is a room" 
   })
 }
 
-fn shaft_to(north: Int) -> List<Text> {
+fn shaft_to(north: Int) -> List<Item> {
   [
     wall("s", 1000, 1000, 1300, 1000),
     wall("e", 1300, 1000, 1300, north),
@@ -928,7 +928,7 @@ test "a wall's cavity is a sliver unless it has a label, whatever doors it has" 
 
     expect members(remove("cavity"), "type") == "done"
     set_tiled_floor(`,"through_doorways":true`)
-    draw(["p", "q"].map(id => opening("in {id}", id, 1000, 900, 2100)))
+    draw(["p", "q"].map(id => opening("in {id}", id, 1000)))
     expect unclosed("reason at") == ["sliver [2050,0]"]
     expect measured_rooms("room floor_area") == ["1 5.895000", "3 11.445000"]
   })
@@ -1027,7 +1027,7 @@ test "totals count the measured rooms and the walls that have no recipe" {
     expect materials(building_total()) == ["tile 6.000000 6"]
 
     _ = ask("set_floor", ground.replace("ground", "upper") + `,"height":2500`)
-    _ = ask("draw", putting(two_rooms()[..4]).replace("ground", "upper"))
+    _ = ask("draw", putting(box()).replace("ground", "upper"))
     expect without_recipe() == ["true 1 5", "true 1 4", "true 2 9"]
 
     _ = ask("draw", putting([label("a", 1, 1), label("b", 2, 2)]).replace("ground", "upper"))
@@ -1039,7 +1039,7 @@ test "a default is a recipe, and so is one with no uses" {
   with_box(() => {
     expect members(ask("set_recipes", tiled_and_bare), "type") == "done"
     draw(partitions_at(2000, 2150, thickness: 100))
-    draw([with_recipe(label("cavity", 2075, 1000), "bare"), with_recipe(two_rooms()[0], "bare")])
+    draw([with_recipe(label("cavity", 2075, 1000), "bare"), with_recipe(box()[0], "bare")])
     expect without_recipe() == ["true 0 5", "true 0 5"]
     set_tiled_floor(`,"wall_recipe":"bare"`)
     expect without_recipe() == ["true 0 0", "true 0 0"]
@@ -1258,7 +1258,7 @@ test "totals that wait for long sums are sent before the connection closes" {
 }
 
 // The wall is 1 m long, and stands by itself.
-fn lone_wall(at: Int) -> Text { wall("{at}", 0, 1000 * at, 1000, 1000 * at) }
+fn lone_wall(at: Int) -> Item { wall("{at}", 0, 1000 * at, 1000, 1000 * at) }
 
 // Each floor's, and then the building's.
 fn bought() -> List<Text> {
@@ -1280,7 +1280,7 @@ test "a sum is as exact when it's long as when it's short" {
     add_ground_floor()
     draw(walls[..20])
     _ = ask("set_floor", upper + `,"height":2500`)
-    _ = ask("draw", "{upper},\"put\":[{walls[20]}]")
+    _ = ask("draw", "{upper},\"put\":[{walls[20].finish()}]")
     expect bought() == ["m 0.952381 1 false 0", "m 0.047620 1 false 0", "m 1.000000 1 false 0"]
 
     draw([walls[20], lone_wall(21)])

@@ -9,73 +9,77 @@ pub const pointing = ground + `,"at":[1,1]`
 
 // ## Items
 
-pub fn wall(id: Str, x1: Int, y1: Int, x2: Int, y2: Int) -> Text {
-  "\{\"type\":\"wall\",\"id\":\"{id}\",\"from\":[{x1},{y1}],\"to\":[{x2},{y2}]}"
+pub type Item = json.Writer
+
+fn item(type_name: Str, id: Str) -> Item { json.object().text("type", type_name).text("id", id) }
+
+pub fn wall(id: Str, x1: Int, y1: Int, x2: Int, y2: Int) -> Item {
+  item("wall", id).put("from", (x1, y1)).put("to", (x2, y2))
 }
 
-pub fn thick(item: Str, thickness: Int) -> Text {
-  "{item.trim_suffix("}")},\"thickness\":{thickness}}"
-}
-
-pub fn door(id: Str, wall_id: Str, offset: Int) -> Text {
-  begun = json.object().text("type", "door").text("id", id).text("wall", wall_id)
-  begun.put("offset", offset).put("width", 900).put("height", 2000).finish()
-}
-
+// It's a window if it's given a sill, and otherwise a door.
 pub fn opening(
   id: Str,
   wall_id: Str,
   offset: Int,
-  width: Int,
-  height: Int,
+  width: Int = 900,
+  height: Int = 2100,
   sill: Int? = none,
-) -> Text {
-  placed = json.object().text("id", id).text("wall", wall_id).put("offset", offset)
-  sized = placed.put("width", width).put("height", height)
-  above = sill else return sized.text("type", "door").finish()
-  sized.text("type", "window").put("sill", above).finish()
+) -> Item {
+  begun = if sill is some(above) { item("window", id).put("sill", above) } else { item("door", id) }
+  begun.text("wall", wall_id).put("offset", offset).put("width", width).put("height", height)
 }
 
-pub fn tall_door(offset: Int) -> Text { door("d", "p", offset).replace(":2000", ":2100") }
+pub fn label(id: Str, x: Int, y: Int) -> Item { item("label", id).put("at", (x, y)) }
 
-pub fn label(id: Str, x: Int, y: Int) -> Text {
-  "\{\"type\":\"label\",\"id\":\"{id}\",\"at\":[{x},{y}]}"
-}
+pub fn thick(take drawn: Item, thickness: Int) -> Item { drawn.put("thickness", thickness) }
 
-pub const window =
-  `{"type":"window","id":"view","wall":"north","offset":1500,"width":2000,"height":1000,"sill":900}`
+pub fn with_recipe(take drawn: Item, recipe: Str) -> Item { drawn.text("recipe", recipe) }
 
-// A room of 4 m by 3 m, and east of it one of 2 m by 3 m.
-pub fn two_rooms() -> List<Text> {
+// ## Drawings
+
+// The outer walls of 6 m by 3 m. The southern one comes first.
+pub fn box() -> List<Item> {
   [
     wall("south", 0, 0, 6000, 0),
     wall("east", 6000, 0, 6000, 3000),
     wall("north", 6000, 3000, 0, 3000),
     wall("west", 0, 3000, 0, 0),
-    wall("shared", 4000, 0, 4000, 3000),
   ]
 }
 
-pub fn partition_to(y: Int) -> Text { wall("p", 2000, 0, 2000, y) }
+pub fn shared_wall() -> Item { wall("shared", 4000, 0, 4000, 3000) }
 
-pub fn partitions_at(west: Int, east: Int, thickness: Int = 0) -> List<Text> {
+// A room of 4 m by 3 m, and east of it one of 2 m by 3 m.
+pub fn two_rooms() -> List<Item> { box() + [shared_wall()] }
+
+// It lies across the end of the shared wall.
+pub fn north_window() -> Item {
+  opening("view", "north", 1500, width: 2000, height: 1000, sill: 900)
+}
+
+pub fn partition_to(y: Int) -> Item { wall("p", 2000, 0, 2000, y) }
+
+pub fn partitions_at(west: Int, east: Int, thickness: Int = 0) -> List<Item> {
   [
     thick(wall("p", west, 0, west, 3000), thickness),
     thick(wall("q", east, 0, east, 3000), thickness),
   ]
 }
 
-pub fn corner_room() -> List<Text> {
+pub fn corner_room() -> List<Item> {
   [thick(wall("a", 4000, 3000, 4000, 2000), 100), thick(wall("b", 4000, 2000, 6000, 2000), 100)]
 }
 
 // The walls of `size` by `size` rooms, each 1 m square.
-pub fn grid(size: Int) -> List<Text> {
+pub fn grid(size: Int) -> List<Item> {
   List.filled_by(size + 1, i => wall("x{i}", 1000 * i, 0, 1000 * i, 1000 * size))
     + List.filled_by(size + 1, i => wall("y{i}", 0, 1000 * i, 1000 * size, 1000 * i))
 }
 
-pub fn putting(items: [Text]) -> Text { "{ground},\"put\":[{items.join(",")}]" }
+pub fn putting(items: [Item]) -> Text {
+  "{ground},\"put\":[{items.map(each => each.finish()).join(",")}]"
+}
 
 // ## Recipes
 
@@ -95,7 +99,3 @@ pub const tiled_and_bare = house
   + `{"id":"tiled","uses":[{"material":"tile","amount":1,"of":"floor_area"}]}]`
 
 pub const default_recipes = `,"height":2500,"room_recipe":"painted","wall_recipe":"studs"`
-
-pub fn with_recipe(item: Str, recipe: Str) -> Text {
-  "{item.trim_suffix("}")},\"recipe\":\"{recipe}\"}"
-}

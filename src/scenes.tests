@@ -2,7 +2,7 @@
 import server/scenarios
 import ./client { ask, edited, member, members, of_type, request, send }
 import ./main
-import ./requests { catalog, default_recipes, ground, house, putting, two_rooms }
+import ./requests { Item, box, catalog, default_recipes, ground, house, putting, two_rooms }
 
 // ## Starting a scene
 
@@ -31,7 +31,7 @@ pub fn with_box(scenario: fn()) {
   with_server(() => {
     expect ask("set_recipes", catalog.replace("1.1", "1")) == edited(1)
     set_tiled_floor()
-    draw(two_rooms()[..4])
+    draw(box())
     scenario()
   })
 }
@@ -55,9 +55,9 @@ pub fn set_tiled_floor(more: Str = "") {
   expect members(answer, "type") == "done"
 }
 
-pub fn put(items: [Text]) -> Text { ask("draw", putting(items)) }
+pub fn put(items: [Item]) -> Text { ask("draw", putting(items)) }
 
-pub fn draw(items: [Text]) { expect members(put(items), "type") == "done" }
+pub fn draw(items: [Item]) { expect members(put(items), "type") == "done" }
 
 pub fn remove(id: Str) -> Text { ask("draw", "{ground},\"remove\":[\"{id}\"]") }
 
