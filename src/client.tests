@@ -8,12 +8,14 @@ pub fn send(connection: Str, text: Str) -> List<Text> {
 }
 
 // Returns a request's line, given its members other than the id and the op.
-pub fn request(id: Int, op: Str, members: Str) -> Text {
-  "\{\"id\":{id},\"op\":\"{op}\",{members}}\n"
+pub fn request(id: Int, op: Str, take body: json.Writer) -> Text {
+  body.put("id", id).text("op", op).finish() + "\n"
 }
 
 // Sends a request with the id 1, and returns its answer.
-pub fn ask(op: Str, members: Str) -> Text { send("tool", request(1, op, members)).join("\n") }
+pub fn ask(op: Str, take body: json.Writer) -> Text {
+  send("tool", request(1, op, body)).join("\n")
+}
 
 pub fn edited(revision: Int) -> Text { "\{\"id\":1,\"type\":\"done\",\"revision\":{revision}}" }
 

@@ -13,14 +13,15 @@ import ./model_answers { Total, expect_same }
 import ./model_edits { Edit }
 import ./random_edits
 import ./requests {
-  Item, box, catalog, corner_room, default_recipes, grid, ground, house, label, north_window,
-  opening, partition_to, partitions_at, pointing, putting, shared_wall, thick, tile_and_carpet,
-  tiled_and_bare, two_rooms, wall, with_recipe,
+  Item, box, canceling, catalog, catalog_of, corner_room, grid, ground, house, label, material,
+  north_window, on_floor, opening, painted_on_studs, partition_to, partitions_at, plan, pointing,
+  putting, recipe, removing, settings, shared_wall, thick, tiled, tracing, two_rooms, wall,
+  with_recipe,
 }
 import ./scenes {
-  add_ground_floor, area_at, building_total, draw, figures, measured_rooms, point_at, put, remove,
-  set_tiled_floor, totals, trace_of, traced, two_clear_rooms, unclosed, with_box, with_recipes,
-  with_server, with_thick_box, with_two_rooms, without_recipe,
+  area_at, building_total, draw, figures, measured_rooms, point_at, put, remove, set_floor, totals,
+  trace_handle, trace_of, traced, two_clear_rooms, unclosed, with_box, with_recipes, with_server,
+  with_thick_box, with_two_rooms, without_recipe,
 }
 
 with scenarios
@@ -29,27 +30,27 @@ with scenarios
 
 test "a bad request is refused by its id, and the connection goes on" {
   with_server(() => {
-    expect ask("set_floor", ground + `,"height":0`)
+    expect ask("set_floor", settings(height: 0))
       == refused("bad_request", `"height": must be 1 to 50000`)
-    expect ask("set_floor", ground + `,"height":2500,"hieght":1`).contains("bad_request")
-    expect ask("demolish", ground).contains("bad_request")
-    expect ask("set_floor", ground + `,"height":2500`) == edited(1)
+    expect ask("set_floor", settings().put("hieght", 1)).contains("bad_request")
+    expect ask("demolish", ground()).contains("bad_request")
+    expect ask("set_floor", settings()) == edited(1)
   })
 }
 
 test "a line that isn't a request closes the connection, and the lines after it aren't run" {
   with_server(() => {
-    later = request(1, "set_floor", ground + `,"height":2500`)
+    later = request(1, "set_floor", settings())
     reply = write_bytes("stranger", each("hello\n", "\{}\n", "[1]\n") + later, 1s)
     expect reply.bytes().starts_with(`{"type":"error","code":"bad_request"`)
     expect reply.is_closed()
-    expect ask("remove_plan", `"plan":"house"`) == refused("not_found", "there is no plan house")
+    expect ask("remove_plan", house()) == refused("not_found", "there is no plan house")
   })
 }
 
 test "a shutdown doesn't wait for an idle client" {
   with_server(() => {
-    expect ask("set_floor", ground + `,"height":2500`) == edited(1)
+    expect ask("set_floor", settings()) == edited(1)
     since = checkpoint()
     send_sigterm()
     expect since.exit_codes() == [0]
@@ -59,8 +60,8 @@ test "a shutdown doesn't wait for an idle client" {
 
 test "a long line is answered in its turn, like a short one" {
   with_server(() => {
-    long = request(1, "set_floor", ground + `,"height":2500` + " ".repeat(70_000))
-    expect send("tool", long + request(1, "remove_floor", ground)) == [edited(1), edited(2)]
+    long = " ".repeat(70_000) + request(1, "set_floor", settings())
+    expect send("tool", long + request(1, "remove_floor", ground())) == [edited(1), edited(2)]
   })
 }
 
@@ -68,32 +69,30 @@ test "a long line is answered in its turn, like a short one" {
 
 test "each edit makes a revision, and a refused one doesn't" {
   with_server(() => {
-    expect ask("set_floor", ground + `,"height":2500`) == edited(1)
-    expect ask("remove_floor", ground) == edited(2)
-    expect ask("remove_floor", ground) == refused("not_found", "there is no floor ground")
-    expect ask("set_floor", ground + `,"height":2500`) == edited(3)
-    expect ask("remove_plan", `"plan":"house"`) == `{"id":1,"type":"done"}`
-    expect ask("set_floor", ground + `,"height":2500`) == edited(1)
+    expect ask("set_floor", settings()) == edited(1)
+    expect ask("remove_floor", ground()) == edited(2)
+    expect ask("remove_floor", ground()) == refused("not_found", "there is no floor ground")
+    expect ask("set_floor", settings()) == edited(3)
+    expect ask("remove_plan", house()) == `{"id":1,"type":"done"}`
+    expect ask("set_floor", settings()) == edited(1)
   })
 }
 
 test "a floor's narrowest passage is whole millimeters from 0 to 2,000" {
   with_server(() => {
-    settings = ground + `,"height":2500,"min_passage":`
     for wrong in ["2001", "-1", "299.5", `"300"`, "null", "true"] {
-      expect member(ask("set_floor", settings + wrong), "code") == `"bad_request"`
+      expect member(ask("set_floor", settings().raw("min_passage", wrong)), "code")
+        == `"bad_request"`
     }
 
-    expect ask("set_floor", settings + "0") == edited(1)
-    expect ask("set_floor", settings + "2000") == edited(2)
+    expect ask("set_floor", settings().put("min_passage", 0)) == edited(1)
+    expect ask("set_floor", settings().put("min_passage", 2000)) == edited(2)
   })
 }
 
 test "a plan has only so many floors, and a full one can still be edited" {
   with_server(() => {
-    adds = List.filled_by(201, at => {
-      request(1, "set_floor", ground.replace("ground", "{at}") + `,"height":2500`)
-    })
+    adds = List.filled_by(201, at => { request(1, "set_floor", settings(on_floor("{at}"))) })
 
     expect send("tool", adds.join("") + adds[0])[199..]
       == [edited(200), refused("over_limit", "a plan may have 200 floors"), edited(201)]
@@ -103,10 +102,7 @@ test "a plan has only so many floors, and a full one can still be edited" {
 test "clients that edit at once each get a revision of their own" {
   with_server(() => {
     replies = simulate(only: [], () => tasks.map_index(3, i => {
-      send(
-        "client-{i}",
-        request(1, "set_floor", `"plan":"house","height":2500,"floor":` + "\"{i}\""),
-      )[0]
+      send("client-{i}", request(1, "set_floor", settings(on_floor("{i}"))))[0]
     }))
 
     expect replies.sorted() == [edited(1), edited(2), edited(3)]
@@ -127,7 +123,7 @@ test "pointing finds a room, a wall or the outside, as the plan changes" {
     expect area_at(1, 1) == "3.000000"
     expect remove("shared") == edited(4)
     expect area_at(1, 1) == "18.000000"
-    expect ask("draw", ground + `,"clear":true`) == edited(5)
+    expect ask("draw", ground().put("clear", true)) == edited(5)
     expect member(point_at(1, 1), "found") == `"unclosed"`
   })
 }
@@ -182,7 +178,7 @@ test "no edit leaves an opening without a wall around it" {
     expect put([opening("way", "shared", 2100, height: 2000)]) == edited(3)
     misfit = refused("bad_drawing", "way doesn't fit in wall shared", ["way", "shared"])
     expect put([wall("shared", 4000, 0, 4000, 2999)]) == misfit
-    expect ask("set_floor", ground + `,"height":1999`) == misfit
+    expect ask("set_floor", settings(height: 1999)) == misfit
     expect remove("shared")
       == refused("bad_drawing", "way is in wall shared, which isn't there", ["way"])
     expect put([opening("other", "shared", 1201, height: 2000)])
@@ -231,9 +227,9 @@ test "a room takes its label's recipe, or else its floor's" {
     expect materials(point_at(1, 1)) == ["paint 5.833334 2"]
     expect materials(point_at(5000, 1)) == ["tile 6.600000 5"]
 
-    expect ask("set_recipes", catalog.replace("1.1", "0.01")) == edited(6)
+    expect ask("set_recipes", catalog(tile_amount: "0.01")) == edited(6)
     expect materials(point_at(5000, 1)) == ["tile 0.060000 1"]
-    expect ask("set_floor", ground + `,"height":2500`) == edited(7)
+    expect ask("set_floor", settings()) == edited(7)
     expect materials(point_at(1, 1)) == []
   })
 }
@@ -248,9 +244,9 @@ test "no edit leaves a room or a wall with a recipe that can't be applied" {
     )
     expect put([with_recipe(box()[0], "tiled")])
       == refused("bad_recipe", "floor ground gives recipe tiled to a wall, which has no floor_area")
-    expect ask("set_recipes", catalog.replace("painted", "papered"))
+    expect ask("set_recipes", catalog(has_painted: false))
       == refused("bad_recipe", "floor ground needs recipe painted, which isn't there")
-    expect member(ask("set_recipes", catalog.replace("1.1", each("0", "-1", "1.0000001"))), "code")
+    expect member(ask("set_recipes", catalog(tile_amount: each("0", "-1", "1.0000001"))), "code")
       == `"bad_request"`
     expect materials(point_at(1, 1)) == ["paint 5.833334 2"]
   })
@@ -262,8 +258,8 @@ const measures = "floor_area finish_area baseboard framing_length framing_area"
 
 test "a shared wall is framed once and finished twice, and each total is rounded by itself" {
   with_recipes(() => {
-    expect ask("set_floor", ground.replace("ground", "upper") + default_recipes) == edited(5)
-    expect ask("draw", putting(two_rooms()).replace("ground", "upper")) == edited(6)
+    expect ask("set_floor", painted_on_studs(on_floor("upper"))) == edited(5)
+    expect ask("draw", putting(two_rooms(), on_floor("upper"))) == edited(6)
     expect put([opening("between", "shared", 100, height: 2000)]) == edited(7)
 
     lines = totals()
@@ -311,7 +307,7 @@ test "totals report an unclosed room, leave it out, and say that they're incompl
 test "a plan with no floors has totals of nothing" {
   with_server(() => {
     expect totals() == [refused("not_found", "there is no plan house")]
-    expect ask("set_recipes", catalog) == edited(1)
+    expect ask("set_recipes", catalog()) == edited(1)
     expect members(totals()[1], "type complete floor_area materials") == "done true 0.000000 []"
   })
 }
@@ -322,7 +318,7 @@ test "a room's handle leads to its walls as they were, even once they're gone" {
   with_recipes(() => {
     expect put([opening("between", "shared", 100, height: 2000), north_window()]) == edited(5)
     room = point_at(5000, 1)
-    expect ask("remove_floor", ground) == edited(6)
+    expect ask("remove_floor", ground()) == edited(6)
 
     lines = trace_of(room)
     expect lines.size == 7 and members(lines[6], "type revision") == "done 5"
@@ -339,32 +335,32 @@ test "a room's handle leads to its walls as they were, even once they're gone" {
 test "a material leads to just the rooms and walls that use it" {
   with_recipes(() => {
     expect put([with_recipe(label("bath", 5000, 1), "tiled")]) == edited(5)
-    expect ask("set_floor", ground.replace("ground", "empty") + default_recipes) == edited(6)
+    expect ask("set_floor", painted_on_studs(on_floor("empty"))) == edited(6)
     lines = totals()
     total = lines[each(3, 5)]  // the ground floor's, and the building's
 
-    tile = trace_of(total, `,"material":"tile"`)
+    tile = trace_of(total, "tile")
     expect of_type(tile, "room") == [lines[2]]
       and of_type(tile, "side").size == 4
       and tile.size == 7
 
-    studs = trace_of(total, `,"material":"stud"`)
+    studs = trace_of(total, "stud")
     expect studs[1..6].map(line => members(line, "wall"))
       == ["south", "north", "west", "shared", "east"]
     expect materials(studs[4]) == ["stud 5.000000 1"] and studs.size == 7
 
     expect trace_of(lines[4]).size == 2
-    expect trace_of(total, `,"material":"gold"`)
-      == [refused("not_found", "there is no material gold")]
+    expect trace_of(total, "gold") == [refused("not_found", "there is no material gold")]
   })
 }
 
 test "a handle that leads nowhere is refused" {
   with_recipes(() => {
-    room = point_at(1, 1)
-    expect members(trace_of(room.replace("/4/1/1", each("/4/1/3", "/4/2/1", "/4/2")))[0], "code")
-      == "not_found"
-    expect members(trace_of(room.replace("/4/1/1", "/x"))[0], "code") == "bad_request"
+    building = members(building_total(), "handle")
+    nowhere = building + each("/1/3", "/2/1", "/2")
+    expect members(trace_handle(tracing(nowhere))[0], "code") == "not_found"
+    (series, _) = building.cut_last('/')
+    expect members(trace_handle(tracing("{series}/x"))[0], "code") == "bad_request"
   })
 }
 
@@ -373,8 +369,8 @@ const expired = "that revision is no longer kept, so ask for new totals"
 test "a handle never leads into a later plan of the same name" {
   with_two_rooms(() => {
     room = point_at(1, 1)
-    expect ask("remove_plan", house) == `{"id":1,"type":"done"}`
-    add_ground_floor()
+    expect ask("remove_plan", house()) == `{"id":1,"type":"done"}`
+    set_floor(settings())
     expect put(two_rooms()) == edited(2)
     expect area_at(1, 1) == "12.000000"
     expect trace_of(room) == [refused("expired", expired)]
@@ -384,7 +380,7 @@ test "a handle never leads into a later plan of the same name" {
 test "a handle lasts through 31 more revisions that are asked the same question" {
   with_two_rooms(() => {
     total = totals()[4]
-    edit_and_point = request(1, "draw", ground) + request(1, "room", pointing)
+    edit_and_point = request(1, "draw", ground()) + request(1, "room", pointing())
     room = send("tool", edit_and_point.repeat(32))[1]
     expect members(trace_of(room)[0], "type revision") == "start 3"
 
@@ -397,9 +393,9 @@ test "a handle lasts through 31 more revisions that are asked the same question"
 test "a total's handle lasts through 31 more revisions' totals, however often they're asked for" {
   with_two_rooms(() => {
     room = point_at(1, 1)
-    expect ask("draw", ground) == edited(3)
+    expect ask("draw", ground()) == edited(3)
     later = totals()[4]
-    edit_and_total = request(1, "draw", ground) + request(1, "totals", house).repeat(2)
+    edit_and_total = request(1, "draw", ground()) + request(1, "totals", house()).repeat(2)
     _ = send("tool", edit_and_total.repeat(31))
     expect members(trace_of(later)[0], "type revision") == "start 3"
 
@@ -455,18 +451,18 @@ test "gaps follow the floor's narrowest passage, while a handle keeps to its rev
   with_box(() => {
     draw([partition_to(2700)])
     before = building_total()
-    set_tiled_floor(`,"min_passage":301`)
+    set_floor(tiled().put("min_passage", 301))
     expect unclosed() == ["gap p [2000,2700]"]
     expect members(trace_of(before)[1], "type floor_area") == "room 18.000000"
     expect trace_of(building_total()).map(line => members(line, "type")).join(" ")
       == "start wall wall wall wall wall done"
 
-    set_tiled_floor(`,"min_passage":0`)
+    set_floor(tiled().put("min_passage", 0))
     draw([partition_to(2999)])
     expect members(building_total(), "complete floor_area finish_area")
       == "true 18.000000 59.995000"
 
-    set_tiled_floor()
+    set_floor(tiled())
     expect unclosed() == ["gap p [2000,2999]"]
   })
 }
@@ -518,13 +514,13 @@ test "a thickness is whole millimeters from 0 to 2,000" {
     for wrong in ["2001", "-1", "null", "99.5", `"100"`, "true", "[100]"] {
       own = partition_to(3000).raw("thickness", wrong)
       expect members(put([own]), "code") == "bad_request"
-      settings = ground + `,"height":2500,"wall_thickness":` + wrong
-      expect members(ask("set_floor", settings), "code") == "bad_request"
+      expect members(ask("set_floor", settings().raw("wall_thickness", wrong)), "code")
+        == "bad_request"
     }
 
     for right in [0, 2000] {
       draw([thick(wall("p", 3000, 0, 3000, 3000), right)])
-      set_tiled_floor(",\"wall_thickness\":{right}")
+      set_floor(tiled().put("wall_thickness", right))
     }
   })
 }
@@ -535,7 +531,7 @@ test "a wall has its own thickness, even 0, or else its floor's" {
     expect traced(building_total(), "wall", "wall thickness")
       == ["south 300", "north 300", "west 300", "p 115", "shared 0", "east 300"]
 
-    set_tiled_floor()
+    set_floor(tiled())
     expect traced(building_total(), "wall", "thickness") == ["0", "0", "0", "115", "0", "0"]
   })
 }
@@ -566,7 +562,7 @@ test "no edit leaves a wall along the face of another" {
     draw(corner_room() + [thick(wall("q", 1000, 700, 3000, 700), 100)])
     expect measured_rooms(figures)[0] == "[150,150] 13.480000 52.500000 21.000"
     before = totals()
-    expect ask("set_floor", ground + `,"height":2500,"wall_thickness":1300`) == twice
+    expect ask("set_floor", settings().put("wall_thickness", 1300)) == twice
     expect totals() == before
   })
 }
@@ -633,7 +629,7 @@ test "a new thickness changes the rooms, but not the framing or an earlier handl
     draw(corner_room())
     before = building_total()
     lines = trace_of(before)
-    set_tiled_floor()
+    set_floor(tiled())
     expect measured_rooms(figures)
       == ["[0,0] 15.847500 45.000000 18.000", "[4050,2050] 1.852500 14.500000 5.800"]
     expect materials(building_total()) == ["tile 17.700000 13"]
@@ -649,7 +645,7 @@ test "a new thickness changes the rooms, but not the framing or an earlier handl
 
 test "walls that butt enclose a room, and a step between two in a row is finished" {
   with_thick_box(() => {
-    expect members(ask("draw", ground + `,"clear":true`), "type") == "done"
+    expect members(ask("draw", ground().put("clear", true)), "type") == "done"
     draw([
       wall("s", -150, 0, 6150, 0),
       wall("w", 0, 150, 0, 2850),
@@ -666,7 +662,7 @@ test "walls that butt enclose a room, and a step between two in a row is finishe
 
 test "bodies may reach beyond the site, though requests may not" {
   with_box(() => {
-    set_tiled_floor(`,"wall_thickness":2000`)
+    set_floor(tiled().put("wall_thickness", 2000))
     (low, high) = (-10_000_000, 10_000_000)
     draw([
       wall("south", low, low, high, low),
@@ -684,16 +680,16 @@ test "bodies may reach beyond the site, though requests may not" {
 
 // ## Flooring through doorways
 
-fn set_through_doorways(value: Str) {
-  set_tiled_floor(`,"wall_thickness":300,"through_doorways":` + value)
+fn set_through_doorways(value: Bool?) {
+  body = tiled().put("wall_thickness", 300)
+  set_floor(if value is some(given) { body.put("through_doorways", given) } else { body })
 }
 
 // The thick box, with a door in a partition of 100 mm, and flooring that runs through it.
 fn with_doorway(scenario: fn()) {
   with_thick_box(() => {
-    expect members(ask("set_recipes", tile_and_carpet), "type") == "done"
     draw([thick(partition_to(3000), 100), opening("d", "p", 1000)])
-    set_through_doorways("true")
+    set_through_doorways(true)
     scenario()
   })
 }
@@ -726,7 +722,7 @@ test "each room gains its side of a doorway, and a point there is still on the w
 
 test "flooring stops at the faces unless the floor says otherwise" {
   with_doorway(() => {
-    set_tiled_floor(`,"wall_thickness":300` + each("", `,"through_doorways":false`))
+    set_through_doorways(each(none, some(false)))
     expect measured_rooms(figures) == two_clear_rooms
     expect not trace_of(building_total()).any(line => line.contains("doorway_area"))
   })
@@ -750,7 +746,7 @@ test "a window is a doorway if it reaches the floor, and the outside gains nothi
       == ["south 0.300000", "east 0.360000", "north 0.000000", "p 0.045000"]
     expect members(building_total(), "floor_area") == "15.870000"
     expect materials(building_total()) == ["tile 15.870000 12"]
-    set_through_doorways("false")
+    set_through_doorways(false)
     expect materials(building_total()) == ["tile 15.120000 11"]
   })
 }
@@ -783,13 +779,13 @@ test "through_doorways is true or false, and a handle keeps to the setting that 
     draw([thick(partition_to(2550), 100)])
     before = totals()
     for wrong in ["null", "1", `"yes"`, "0", `"true"`, "[true]"] {
-      settings = ground + `,"height":2500,"through_doorways":` + wrong
-      expect members(ask("set_floor", settings), "code") == "bad_request"
+      expect members(ask("set_floor", settings().raw("through_doorways", wrong)), "code")
+        == "bad_request"
     }
 
     expect totals() == before
 
-    set_tiled_floor(`,"wall_thickness":300`)
+    set_floor(tiled().put("wall_thickness", 300))
     expect measured_rooms("floor_area") == ["15.150000"]
     expect materials(building_total()) == ["tile 15.150000 11"]
     expect traced(earlier, "room", "floor_area") == ["4.905000", "10.965000"]
@@ -837,7 +833,7 @@ test "the floor where two rooms' doorways cross is counted in just one of them" 
 
 test "the floor where one room's doorways cross is counted once" {
   with_box(() => {
-    set_through_doorways("true")
+    set_through_doorways(true)
     draw([
       wall("a", 1850, 1000, 4000, 1000),
       wall("b", 2000, 850, 2000, 2200),
@@ -862,7 +858,7 @@ test "the slit in a partition that was drawn twice is reported, and isn't measur
     expect members(building_total(), "complete finish_area framing_length")
       == "false 59.995000 24.000"
 
-    set_tiled_floor(`,"min_passage":0`)
+    set_floor(tiled().put("min_passage", 0))
     expect measured_rooms("room") == ["1", "2", "3"]
     expect members(building_total(), "complete finish_area") == "true 75.000000"
   })
@@ -915,7 +911,7 @@ test "a shaft of 300 mm square is a room, and a smaller one is a sliver" {
 
 test "a wall's cavity is a sliver unless it has a label, whatever doors it has" {
   with_box(() => {
-    expect members(ask("set_recipes", tiled_and_bare), "type") == "done"
+    expect members(ask("set_recipes", catalog(tile_pack: "1")), "type") == "done"
     draw(partitions_at(2000, 2150, thickness: 100))
     expect unclosed("reason at") == ["sliver [2050,0]"]
     expect members(point_at(2075, 1000), "found reason labels loose_ends")
@@ -927,7 +923,7 @@ test "a wall's cavity is a sliver unless it has a label, whatever doors it has" 
     expect materials(building_total()) == ["tile 17.250000 18"]
 
     expect members(remove("cavity"), "type") == "done"
-    set_tiled_floor(`,"through_doorways":true`)
+    set_floor(tiled().put("through_doorways", true))
     draw(["p", "q"].map(id => opening("in {id}", id, 1000)))
     expect unclosed("reason at") == ["sliver [2050,0]"]
     expect measured_rooms("room floor_area") == ["1 5.895000", "3 11.445000"]
@@ -937,7 +933,7 @@ test "a wall's cavity is a sliver unless it has a label, whatever doors it has" 
 test "a sliver's faces include a nib's, and pointing lists its loose end unless that's a gap" {
   with_box(() => {
     // A tail of 1 mm by 9 m brings the box to 18.009 m2, within 36 m of faces.
-    set_tiled_floor(`,"min_passage":2000`)
+    set_floor(tiled().put("min_passage", 2000))
     draw([
       wall("south", 0, 0, 15_000, 0),
       wall("tip", 15_000, 0, 15_000, 1),
@@ -958,7 +954,7 @@ test "a sliver's faces include a nib's, and pointing lists its loose end unless 
 
 // Its spaces are open to each other, a sliver, a room and one with a gap, from west to east.
 fn draw_every_problem() {
-  add_ground_floor()
+  set_floor(settings())
   draw([1000, 1100, 3000].map(x => wall("{x}", x, 0, x, 3000)))
   draw([wall("short", 4500, 0, 4500, 2900), wall("garden", 6000, 0, 7000, 0)])
   draw([label("a", 500, 500), label("b", 500, 2000), label("c", 7000, 500), label("d", 3000, 500)])
@@ -988,13 +984,13 @@ test "no handle leads to an unclosed space" {
   with_box(() => {
     draw_every_problem()
     floor = members(of_type(totals(), "floor")[0], "handle")
-    whole = send("tool", request(1, "trace", "\"handle\":\"{floor}\""))
+    whole = trace_handle(tracing(floor))
     expect whole.map(line => members(line, "type")).join(" ")
       == "start room {"side ".repeat(4)}{"wall ".repeat(9)}done"
     expect members(whole[1], "room") == "3"
-    expect send("tool", request(1, "trace", "\"handle\":\"{floor}/3\"")) == whole[..6] + whole[15..]
+    expect trace_handle(tracing("{floor}/3")) == whole[..6] + whole[15..]
     for room in [1, 2, 4] {
-      expect members(ask("trace", "\"handle\":\"{floor}/{room}\""), "code") == "not_found"
+      expect members(ask("trace", tracing("{floor}/{room}")), "code") == "not_found"
     }
   })
 }
@@ -1020,28 +1016,27 @@ test "a label makes a sliver a room, a gap outranks that, and several labels out
 
 test "totals count the measured rooms and the walls that have no recipe" {
   with_box(() => {
-    expect members(ask("set_recipes", tiled_and_bare), "type") == "done"
-    add_ground_floor()
+    expect members(ask("set_recipes", catalog(tile_pack: "1")), "type") == "done"
+    set_floor(settings())
     draw([partition_to(3000), with_recipe(label("bath", 1000, 1000), "tiled")])
     expect without_recipe() == ["true 1 5", "true 1 5"]
     expect materials(building_total()) == ["tile 6.000000 6"]
 
-    _ = ask("set_floor", ground.replace("ground", "upper") + `,"height":2500`)
-    _ = ask("draw", putting(box()).replace("ground", "upper"))
+    set_floor(settings(on_floor("upper")))
+    _ = ask("draw", putting(box(), on_floor("upper")))
     expect without_recipe() == ["true 1 5", "true 1 4", "true 2 9"]
 
-    _ = ask("draw", putting([label("a", 1, 1), label("b", 2, 2)]).replace("ground", "upper"))
+    _ = ask("draw", putting([label("a", 1, 1), label("b", 2, 2)], on_floor("upper")))
     expect without_recipe() == ["true 1 5", "false 0 4", "false 1 9"]
   })
 }
 
 test "a default is a recipe, and so is one with no uses" {
   with_box(() => {
-    expect members(ask("set_recipes", tiled_and_bare), "type") == "done"
     draw(partitions_at(2000, 2150, thickness: 100))
     draw([with_recipe(label("cavity", 2075, 1000), "bare"), with_recipe(box()[0], "bare")])
     expect without_recipe() == ["true 0 5", "true 0 5"]
-    set_tiled_floor(`,"wall_recipe":"bare"`)
+    set_floor(tiled().text("wall_recipe", "bare"))
     expect without_recipe() == ["true 0 0", "true 0 0"]
   })
 }
@@ -1051,7 +1046,7 @@ test "a default is a recipe, and so is one with no uses" {
 // Its totals are several times what a connection's buffers hold.
 fn with_many_rooms(scenario: fn()) {
   with_server(() => {
-    add_ground_floor()
+    set_floor(settings())
     expect put(grid(40)) == edited(2)
     scenario()
   })
@@ -1061,10 +1056,10 @@ test "edits and questions overtake totals, which keep to their own revision" {
   with_many_rooms(() => {
     lines = send(
       "tool",
-      request(1, "totals", house)
-        + request(2, "draw", ground + `,"remove":["x0"]`)
-        + request(3, "room", pointing)
-        + request(4, "totals", house),
+      request(1, "totals", house())
+        + request(2, "draw", removing("x0"))
+        + request(3, "room", pointing())
+        + request(4, "totals", house()),
     )
     expect members(lines[1], "id revision found") == "3 3 unclosed"
     (before, after) = (with_id(lines, 1), with_id(lines, 4))
@@ -1078,11 +1073,11 @@ test "edits and questions overtake totals, which keep to their own revision" {
 
 test "a question that comes while totals are being sent is answered before they end" {
   with_many_rooms(() => {
-    first = write_bytes_until("tool", request(1, "totals", house), 0s, _ => true)
+    first = write_bytes_until("tool", request(1, "totals", house()), 0s, _ => true)
     wait(1s)  // The server sends what fits, and then has to wait for this client to read.
-    expect members(send("other", request(1, "room", pointing))[0], "found") == "room"
+    expect members(send("other", request(1, "room", pointing()))[0], "found") == "room"
 
-    rest = write_bytes("tool", request(2, "room", pointing), 1s)
+    rest = write_bytes("tool", request(2, "room", pointing()), 1s)
     lines = concat([first.bytes(), rest.bytes()]).utf8_lossy().lines().map(line => copy line)
     expect lines.size == 1604
     expect lines.find(with_id(lines, 2)[0]) is some(at) and at < 1200
@@ -1094,9 +1089,9 @@ test "edits and questions overtake a trace, which keeps to its own revision" {
     total = totals()[1602]
     lines = send(
       "tool",
-      request(1, "trace", "\"handle\":{member(total, "handle")}")
-        + request(2, "room", pointing)
-        + request(3, "remove_plan", house),
+      request(1, "trace", tracing(members(total, "handle")))
+        + request(2, "room", pointing())
+        + request(3, "remove_plan", house()),
     )
     expect lines[..2].map(line => members(line, "id type")) == ["2 done", "3 done"]
     traced = with_id(lines, 1)
@@ -1109,8 +1104,8 @@ test "edits and questions overtake a trace, which keeps to its own revision" {
 
 test "canceled totals end with an error, and a connection has only so many" {
   with_many_rooms(() => {
-    starts = List.filled_by(257, id => request(id, "totals", house))
-    cancels = List.filled_by(257, id => request(1000, "cancel", "\"request\":{id}"))
+    starts = List.filled_by(257, id => request(id, "totals", house()))
+    cancels = List.filled_by(257, id => request(1000, "cancel", canceling(id)))
     lines = send("tool", (starts + cancels).join(""))
     for id in 0..257 {
       last = with_id(lines, id).last() else panic("every request is answered")
@@ -1123,7 +1118,7 @@ test "canceled totals end with an error, and a connection has only so many" {
 
 test "totals that were asked for before a blank line are sent before the connection closes" {
   with_two_rooms(() => {
-    lines = send("tool", request(1, "totals", house) + "\n")
+    lines = send("tool", request(1, "totals", house()) + "\n")
     expect lines.map(line => members(line, "type")).join(" ") == "start room room floor done error"
   })
 }
@@ -1131,7 +1126,7 @@ test "totals that were asked for before a blank line are sent before the connect
 test "canceling an id that two totals share ends each with an error" {
   with_many_rooms(() => {
     lines =
-      send("tool", request(1, "totals", house).repeat(2) + request(2, "cancel", `"request":1`))
+      send("tool", request(1, "totals", house()).repeat(2) + request(2, "cancel", canceling(1)))
     expect of_type(lines, "error") == List.filled(2, refused("canceled", "it was canceled"))
   })
 }
@@ -1144,14 +1139,14 @@ test "each request gets one last line, whatever is sent around it" (
   ends_with_nonsense: Bool,
 ) {
   with_two_rooms(() => {
-    handle = member(totals()[4], "handle")
+    handle = members(totals()[4], "handle")
     sent = requests.map(((id, asked)) => match asked {
-      :totals => request(id, "totals", house)
-      :trace => request(id, "trace", "\"handle\":{handle}")
-      :room => request(id, "room", pointing)
-      :draw => request(id, "draw", ground)
-      :unknown => request(id, "demolish", ground)
-      :cancel(other) => request(id, "cancel", "\"request\":{other}")
+      :totals => request(id, "totals", house())
+      :trace => request(id, "trace", tracing(handle))
+      :room => request(id, "room", pointing())
+      :draw => request(id, "draw", ground())
+      :unknown => request(id, "demolish", ground())
+      :cancel(other) => request(id, "cancel", canceling(other))
     })
 
     lines = send("tool", sent.join("") + if ends_with_nonsense { "hello\n" } else { "" })
@@ -1164,7 +1159,7 @@ test "each request gets one last line, whatever is sent around it" (
 
 test "a shutdown lets totals that are under way finish" {
   with_many_rooms(() => {
-    first = write_bytes_until("tool", request(1, "totals", house), 0s, _ => true)
+    first = write_bytes_until("tool", request(1, "totals", house()), 0s, _ => true)
     wait(1s)
     (_, rest) = tasks.all(
       () => send_sigterm(),
@@ -1183,7 +1178,7 @@ test "totals that are asked for during others' edits each describe one revision"
     answers = simulate(only: [], () => tasks.map_index(3, i => {
       x = 1000 * (i + 1)
       drawn = request(2, "draw", putting([wall("{i}", x, 0, x, 3000)]))
-      with_id(send("client-{i}", drawn + request(1, "totals", house)), 1)
+      with_id(send("client-{i}", drawn + request(1, "totals", house())), 1)
     }))
 
     for lines in answers {
@@ -1199,20 +1194,17 @@ test "totals that are asked for during others' edits each describe one revision"
 // ## Long sums
 
 // Two floors have 25 rooms each. Every room has a recipe of its own, which takes this much per m2.
-fn draw_many_recipes(plan: Str, amount: Int) {
-  use = "\{\"material\":\"m\",\"amount\":{amount},\"of\":\"floor_area\"}"
-  recipes = List.filled_by(25, at => "\{\"id\":\"{at}\",\"uses\":[{use}]}")
-  materials = `"materials":[{"id":"m","unit":"kg","pack":1}]`
-  _ = ask("set_recipes", "\"plan\":\"{plan}\",{materials},\"recipes\":[{recipes.join(",")}]")
+fn draw_many_recipes(name: Str, amount: Int) {
+  recipes = List.filled_by(25, at => recipe("{at}", "m", "{amount}", "floor_area"))
+  _ = ask("set_recipes", catalog_of([material("m", "kg", "1")], recipes, plan(name)))
 
   labels = List.filled_by(
     25,
     at => with_recipe(label("{at}", at / 5 * 1000 + 1, at % 5 * 1000 + 1), "{at}"),
   )
   for floor in ["lower", "upper"] {
-    place = "\"plan\":\"{plan}\",\"floor\":\"{floor}\""
-    _ = ask("set_floor", place + `,"height":2500`)
-    expect members(ask("draw", putting(grid(5) + labels).replace(ground, place)), "type") == "done"
+    set_floor(settings(on_floor(floor, name)))
+    expect members(ask("draw", putting(grid(5) + labels, on_floor(floor, name))), "type") == "done"
   }
 }
 
@@ -1223,13 +1215,13 @@ test "each long sum goes to its own totals, whatever is canceled or asked around
 ) {
   with_server(() => {
     for id in 1..=3 { draw_many_recipes("{id}", id) }
-    lower = `"plan":"1","floor":"lower"`
+    lower = on_floor("lower", "1")
 
     // A flood of questions lets a batch through, so that what follows it finds a sum under way.
-    flood = request(9, "room", lower + `,"at":[1,1]`).repeat(64)
+    flood = request(9, "room", pointing(place: lower)).repeat(64)
     sent = requests.map(asked => match asked {
-      :totals(id) => request(id, "totals", "\"plan\":\"{id}\"")
-      :cancel(id) => request(9, "cancel", "\"request\":{id}")
+      :totals(id) => request(id, "totals", plan("{id}"))
+      :cancel(id) => request(9, "cancel", canceling(id))
       :flood => flood
       :draw => request(9, "draw", lower)
     })
@@ -1250,7 +1242,7 @@ test "each long sum goes to its own totals, whatever is canceled or asked around
 test "totals that wait for long sums are sent before the connection closes" {
   with_server(() => {
     draw_many_recipes("house", 1)
-    lines = send("tool", request(1, "totals", house).repeat(3) + "\n")
+    lines = send("tool", request(1, "totals", house()).repeat(3) + "\n")
     expect of_type(with_id(lines, 1), "done").map(line => materials(line))
       == List.filled(3, ["m 50.000000 50"])
     expect members(lines[lines.size - 1], "type code") == "error bad_request"
@@ -1271,16 +1263,13 @@ fn bought() -> List<Text> {
 // The sum of 20 recipes is made at once, and that of 21 is a long one.
 test "a sum is as exact when it's long as when it's short" {
   with_server(() => {
-    use = `{"material":"m","amount":1,"per":21,"of":"framing_length"}`
-    recipes = List.filled_by(21, at => "\{\"id\":\"{at}\",\"uses\":[{use}]}")
-    sold = `"materials":[{"id":"m","unit":"kg","pack":1}]`
-    _ = ask("set_recipes", "{house},{sold},\"recipes\":[{recipes.join(",")}]")
+    recipes = List.filled_by(21, at => recipe("{at}", "m", "1", "framing_length", per: "21"))
+    _ = ask("set_recipes", catalog_of([material("m", "kg", "1")], recipes))
     walls = List.filled_by(21, at => with_recipe(lone_wall(at), "{at}"))
-    upper = house + `,"floor":"upper"`
-    add_ground_floor()
+    set_floor(settings())
     draw(walls[..20])
-    _ = ask("set_floor", upper + `,"height":2500`)
-    _ = ask("draw", "{upper},\"put\":[{walls[20].finish()}]")
+    set_floor(settings(on_floor("upper")))
+    _ = ask("draw", putting(walls[20..], on_floor("upper")))
     expect bought() == ["m 0.952381 1 false 0", "m 0.047620 1 false 0", "m 1.000000 1 false 0"]
 
     draw([walls[20], lone_wall(21)])
@@ -1315,7 +1304,7 @@ fn check_answers(edit rng: Rng, building: Building) -> List<Given> {
   lines = totals()
   expect_same(lines, model_answers.totals(building))
   var given = lines.filter(line => line.contains(`"handle"`)).map(line => {
-    Given { handle: member(line, "handle"), total: json.decode<Total>(line), building: then }
+    Given { handle: members(line, "handle"), total: json.decode<Total>(line), building: then }
   })
 
   for floor in building.floors {
@@ -1325,7 +1314,7 @@ fn check_answers(edit rng: Rng, building: Building) -> List<Given> {
       expect_same(answer, [model_answers.pointing(building, floor, at)])
       room = json.decode<Total>(answer[0]).room else continue
       total = Total { floor: floor.name, room }
-      given.push(Given { handle: member(answer[0], "handle"), total, building: then })
+      given.push(Given { handle: members(answer[0], "handle"), total, building: then })
     }
   }
 
@@ -1333,8 +1322,8 @@ fn check_answers(edit rng: Rng, building: Building) -> List<Given> {
 }
 
 fn check_trace(given: Given, material: Text?) {
-  asked = request(1, "trace", "\"handle\":{given.handle},\"material\":{json.encode(material)}")
-  expect_same(send("auditor", asked), model_answers.behind(given.building, given.total, material))
+  lines = trace_handle(tracing(given.handle).put("material", material))
+  expect_same(lines, model_answers.behind(given.building, given.total, material))
 }
 
 test "every line about a random building is the model's" (seed: u64) {

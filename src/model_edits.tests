@@ -165,7 +165,7 @@ fn recipe_json(recipe: Recipe) -> Text {
 
 // Sends a request about the house, and returns the lines of its answer.
 pub fn ask(op: Str, take members: json.Writer) -> List<Text> {
-  client.send("tool", members.put("id", 1).text("op", op).text("plan", "house").finish() + "\n")
+  client.send("tool", client.request(1, op, members.text("plan", "house")))
 }
 
 pub fn about(floor: Floor) -> json.Writer { json.object().text("floor", floor.name) }

@@ -1,11 +1,45 @@
 // The parts of the requests that scenes send. Most are about the ground floor of a house.
 import json
 
-pub const house = `"plan":"house"`
+// Any member can be added to one, as in `settings().put("min_passage", 0)`, but none can be
+// replaced.
+pub type Body = json.Writer
 
-pub const ground = `"plan":"house","floor":"ground"`
+pub fn plan(name: Str) -> Body { json.object().text("plan", name) }
 
-pub const pointing = ground + `,"at":[1,1]`
+pub fn house() -> Body { plan("house") }
+
+pub fn on_floor(name: Str, plan_name: Str = "house") -> Body { plan(plan_name).text("floor", name) }
+
+pub fn ground() -> Body { on_floor("ground") }
+
+pub fn settings(take place: Body = ground(), height: Int = 2500) -> Body {
+  place.put("height", height)
+}
+
+pub fn tiled() -> Body { settings().text("room_recipe", "tiled") }
+
+pub fn painted_on_studs(take place: Body = ground()) -> Body {
+  settings(place).text("room_recipe", "painted").text("wall_recipe", "studs")
+}
+
+pub fn putting(items: [Item], take place: Body = ground()) -> Body {
+  with_list(place, "put", items)
+}
+
+pub fn removing(id: Str) -> Body { ground().texts("remove", [id]) }
+
+pub fn pointing(x: Int = 1, y: Int = 1, take place: Body = ground()) -> Body {
+  place.put("at", (x, y))
+}
+
+pub fn tracing(handle: Str) -> Body { json.object().text("handle", handle) }
+
+pub fn canceling(id: Int) -> Body { json.object().put("request", id) }
+
+fn with_list(take body: Body, name: Str, objects: [json.Writer]) -> Body {
+  body.raw_list(name, objects.map(each => each.finish()))
+}
 
 // ## Items
 
@@ -77,25 +111,45 @@ pub fn grid(size: Int) -> List<Item> {
     + List.filled_by(size + 1, i => wall("y{i}", 0, 1000 * i, 1000 * size, 1000 * i))
 }
 
-pub fn putting(items: [Item]) -> Text {
-  "{ground},\"put\":[{items.map(each => each.finish()).join(",")}]"
-}
-
 // ## Recipes
 
-pub const catalog = `"plan":"house","materials":[{"id":"paint","unit":"L","pack":5},`
-  + `{"id":"tile","unit":"m2","pack":1.44},{"id":"stud","unit":"piece","pack":10}],"recipes":[`
-  + `{"id":"painted","uses":[{"material":"paint","amount":2,"per":12,"of":"finish_area"}]},`
-  + `{"id":"tiled","uses":[{"material":"tile","amount":1.1,"of":"floor_area"}]},`
-  + `{"id":"studs","uses":[{"material":"stud","amount":1,"per":0.6,"of":"framing_length"}]}]`
+// Their numbers are given as text, so that they're sent just as they're written.
+pub fn material(id: Str, unit: Str, pack: Str) -> json.Writer {
+  json.object().text("id", id).text("unit", unit).raw("pack", pack)
+}
 
-pub const tile_and_carpet = house
-  + `,"materials":[{"id":"tile","unit":"m2","pack":1.44},{"id":"carpet","unit":"m2","pack":1}],`
-  + `"recipes":[{"id":"tiled","uses":[{"material":"tile","amount":1,"of":"floor_area"}]},`
-  + `{"id":"carpeted","uses":[{"material":"carpet","amount":1,"of":"floor_area"}]}]`
+pub fn recipe(id: Str, material_id: Str, amount: Str, of: Str, per: Str? = none) -> json.Writer {
+  use = json.object().text("material", material_id).raw("amount", amount).text("of", of)
+  rated = if per is some(given) { use.raw("per", given) } else { use }
+  with_list(json.object().text("id", id), "uses", [rated])
+}
 
-pub const tiled_and_bare = house
-  + `,"materials":[{"id":"tile","unit":"m2","pack":1}],"recipes":[{"id":"bare","uses":[]},`
-  + `{"id":"tiled","uses":[{"material":"tile","amount":1,"of":"floor_area"}]}]`
+pub fn catalog_of(
+  materials: [json.Writer],
+  recipes: [json.Writer],
+  take place: Body = house(),
+) -> Body {
+  with_list(with_list(place, "materials", materials), "recipes", recipes)
+}
 
-pub const default_recipes = `,"height":2500,"room_recipe":"painted","wall_recipe":"studs"`
+pub fn catalog(tile_amount: Str = "1", tile_pack: Str = "1.44", has_painted: Bool = true) -> Body {
+  materials = [
+    material("paint", "L", "5"),
+    material("tile", "m2", tile_pack),
+    material("carpet", "m2", "1"),
+    material("stud", "piece", "10"),
+  ]
+
+  var recipes: List<json.Writer> = [
+    recipe("tiled", "tile", tile_amount, "floor_area"),
+    recipe("carpeted", "carpet", "1", "floor_area"),
+    recipe("studs", "stud", "1", "framing_length", per: "0.6"),
+    json.object().text("id", "bare").raw_list("uses", []),
+  ]
+
+  if has_painted {
+    recipes.push(recipe("painted", "paint", "2", "finish_area", per: "12"))
+  }
+
+  catalog_of(materials, recipes)
+}

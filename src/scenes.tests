@@ -2,7 +2,10 @@
 import server/scenarios
 import ./client { ask, edited, member, members, of_type, request, send }
 import ./main
-import ./requests { Item, box, catalog, default_recipes, ground, house, putting, two_rooms }
+import ./requests {
+  Body, Item, box, catalog, house, painted_on_studs, pointing, putting, removing, settings, tiled,
+  tracing, two_rooms,
+}
 
 // ## Starting a scene
 
@@ -12,7 +15,7 @@ pub fn with_server(scenario: fn()) {
 
 pub fn with_two_rooms(scenario: fn()) {
   with_server(() => {
-    add_ground_floor()
+    set_floor(settings())
     expect put(two_rooms()) == edited(2)
     scenario()
   })
@@ -20,8 +23,8 @@ pub fn with_two_rooms(scenario: fn()) {
 
 pub fn with_recipes(scenario: fn()) {
   with_two_rooms(() => {
-    expect ask("set_recipes", catalog) == edited(3)
-    expect ask("set_floor", ground + default_recipes) == edited(4)
+    expect ask("set_recipes", catalog(tile_amount: "1.1")) == edited(3)
+    expect ask("set_floor", painted_on_studs()) == edited(4)
     scenario()
   })
 }
@@ -29,8 +32,8 @@ pub fn with_recipes(scenario: fn()) {
 // A tiled box of 6 m by 3 m.
 pub fn with_box(scenario: fn()) {
   with_server(() => {
-    expect ask("set_recipes", catalog.replace("1.1", "1")) == edited(1)
-    set_tiled_floor()
+    expect ask("set_recipes", catalog()) == edited(1)
+    set_floor(tiled())
     draw(box())
     scenario()
   })
@@ -39,35 +42,28 @@ pub fn with_box(scenario: fn()) {
 // The tiled box, with walls of 300 mm.
 pub fn with_thick_box(scenario: fn()) {
   with_box(() => {
-    set_tiled_floor(`,"wall_thickness":300`)
+    set_floor(tiled().put("wall_thickness", 300))
     scenario()
   })
 }
 
 // ## Editing
 
-pub fn add_ground_floor() {
-  expect ask("set_floor", ground + `,"height":2500`).contains("done")
-}
-
-pub fn set_tiled_floor(more: Str = "") {
-  answer = ask("set_floor", ground + `,"height":2500,"room_recipe":"tiled"` + more)
-  expect members(answer, "type") == "done"
-}
+pub fn set_floor(take body: Body) { expect members(ask("set_floor", body), "type") == "done" }
 
 pub fn put(items: [Item]) -> Text { ask("draw", putting(items)) }
 
 pub fn draw(items: [Item]) { expect members(put(items), "type") == "done" }
 
-pub fn remove(id: Str) -> Text { ask("draw", "{ground},\"remove\":[\"{id}\"]") }
+pub fn remove(id: Str) -> Text { ask("draw", removing(id)) }
 
 // ## Asking
 
-pub fn point_at(x: Int, y: Int) -> Text { ask("room", "{ground},\"at\":[{x},{y}]") }
+pub fn point_at(x: Int, y: Int) -> Text { ask("room", pointing(x, y)) }
 
 pub fn area_at(x: Int, y: Int) -> Text { member(point_at(x, y), "floor_area") }
 
-pub fn totals() -> List<Text> { send("tool", request(1, "totals", house)) }
+pub fn totals() -> List<Text> { send("tool", request(1, "totals", house())) }
 
 pub fn building_total() -> Text { of_type(totals(), "done")[0] }
 
@@ -94,8 +90,11 @@ pub fn without_recipe() -> List<Text> {
   )
 }
 
-pub fn trace_of(line: Str, more: Str = "") -> List<Text> {
-  send("auditor", request(1, "trace", "\"handle\":{member(line, "handle")}{more}"))
+pub fn trace_handle(take body: Body) -> List<Text> { send("auditor", request(1, "trace", body)) }
+
+pub fn trace_of(line: Str, material_id: Str? = none) -> List<Text> {
+  body = tracing(members(line, "handle"))
+  trace_handle(if material_id is some(id) { body.text("material", id) } else { body })
 }
 
 pub fn traced(total: Str, type_name: Str, names: Str) -> List<Text> {
