@@ -1,5 +1,6 @@
 // These tests run the real main on a simulated network and clock, so a wait takes no time and a
-// race can be repeated.
+// race can be repeated. Each such test is a scene. Those here are about the connection itself, and
+// each other subject has a file whose name ends in _scenes.
 import json
 import random { Rng }
 import tasks
@@ -13,15 +14,14 @@ import ./model_answers { Total, expect_same }
 import ./model_edits { Edit }
 import ./random_edits
 import ./requests {
-  Item, box, canceling, catalog, catalog_of, corner_room, grid, ground, house, label, material,
-  north_window, on_floor, opening, painted_on_studs, partition_to, partitions_at, plan, pointing,
-  putting, recipe, removing, settings, shared_wall, thick, tiled, tracing, two_rooms, wall,
-  with_recipe,
+  Item, box, canceling, catalog, catalog_of, grid, ground, house, label, material, north_window,
+  on_floor, opening, painted_on_studs, partition_to, partitions_at, plan, pointing, putting, recipe,
+  removing, settings, thick, tiled, tracing, two_rooms, wall, with_recipe,
 }
 import ./scenes {
-  area_at, building_total, draw, figures, measured_rooms, point_at, put, remove, set_floor, totals,
-  trace_handle, trace_of, traced, two_clear_rooms, unclosed, with_box, with_recipes, with_server,
-  with_thick_box, with_two_rooms, without_recipe,
+  area_at, building_total, draw, measured_rooms, measures, point_at, put, remove, set_floor, totals,
+  trace_handle, trace_of, unclosed, with_box, with_recipes, with_server, with_thick_box,
+  with_two_rooms, without_recipe,
 }
 
 with scenarios
@@ -65,128 +65,6 @@ test "a long line is answered in its turn, like a short one" {
   })
 }
 
-// ## Plans and floors
-
-test "each edit makes a revision, and a refused one doesn't" {
-  with_server(() => {
-    expect ask("set_floor", settings()) == edited(1)
-    expect ask("remove_floor", ground()) == edited(2)
-    expect ask("remove_floor", ground()) == refused("not_found", "there is no floor ground")
-    expect ask("set_floor", settings()) == edited(3)
-    expect ask("remove_plan", house()) == `{"id":1,"type":"done"}`
-    expect ask("set_floor", settings()) == edited(1)
-  })
-}
-
-test "a floor's narrowest passage is whole millimeters from 0 to 2,000" {
-  with_server(() => {
-    for wrong in ["2001", "-1", "299.5", `"300"`, "null", "true"] {
-      expect member(ask("set_floor", settings().raw("min_passage", wrong)), "code")
-        == `"bad_request"`
-    }
-
-    expect ask("set_floor", settings().put("min_passage", 0)) == edited(1)
-    expect ask("set_floor", settings().put("min_passage", 2000)) == edited(2)
-  })
-}
-
-test "a plan has only so many floors, and a full one can still be edited" {
-  with_server(() => {
-    adds = List.filled_by(201, at => { request(1, "set_floor", settings(on_floor("{at}"))) })
-
-    expect send("tool", adds.join("") + adds[0])[199..]
-      == [edited(200), refused("over_limit", "a plan may have 200 floors"), edited(201)]
-  })
-}
-
-test "clients that edit at once each get a revision of their own" {
-  with_server(() => {
-    replies = simulate(only: [], () => tasks.map_index(3, i => {
-      send("client-{i}", request(1, "set_floor", settings(on_floor("{i}"))))[0]
-    }))
-
-    expect replies.sorted() == [edited(1), edited(2), edited(3)]
-  })
-}
-
-// ## Walls and rooms
-
-test "pointing finds a room, a wall or the outside, as the plan changes" {
-  with_two_rooms(() => {
-    expect area_at(1, 1) == "12.000000"
-    expect area_at(5000, 2999) == "6.000000"
-    expect point_at(4000, 10)
-      == `{"id":1,"type":"done","revision":2,"found":"wall","wall":"shared"}`
-    expect member(point_at(-1, 10), "found") == `"unclosed"`
-
-    expect put([wall("shared", 1000, 0, 1000, 3000)]) == edited(3)
-    expect area_at(1, 1) == "3.000000"
-    expect remove("shared") == edited(4)
-    expect area_at(1, 1) == "18.000000"
-    expect ask("draw", ground().put("clear", true)) == edited(5)
-    expect member(point_at(1, 1), "found") == `"unclosed"`
-  })
-}
-
-test "an edit with one bad item changes nothing" {
-  with_two_rooms(() => {
-    good = wall("good", 1000, 0, 1000, 3000)
-    expect put([good, wall("again", 4000, 2999, 4000, 5000)])
-      == refused("bad_drawing", "walls shared and again overlap", ["shared", "again"])
-    expect put([good, each(wall("bad", 7, 7, 7, 7), wall("bad", 0, 0, 5, 5))])
-      == refused("bad_drawing", "wall bad has to have a length, and run along x or y", ["bad"])
-    expect put([good, good]) == refused("bad_request", "two items have the id good", ["good"])
-    expect member(put([good, wall("far", 0, 0, -10_000_001, 0)]), "code") == `"bad_request"`
-    misspelled = good.text("recipie", "studs")
-    expect member(put([misspelled]), "code") == `"bad_request"`
-    expect remove("good") == refused("not_found", "there is no item good", ["good"])
-    expect area_at(1, 1) == "12.000000"
-    expect put([good]) == edited(3)
-  })
-}
-
-test "when clients draw on one floor at once, every wall is kept" {
-  with_two_rooms(() => {
-    _ = simulate(only: [], () => tasks.map_index(3, i => {
-      x = 1000 * (i + 1)
-      send("client-{i}", request(1, "draw", putting([wall("{i}", x, 0, x, 3000)])))
-    }))
-
-    for x in [500, 1500, 2500, 3500] { expect area_at(x, 1) == "3.000000" }
-  })
-}
-
-// ## Doors and windows
-
-fn finishes_at(x: Int, y: Int) -> Text {
-  line = point_at(x, y)
-  "{member(line, "finish_area")} {member(line, "baseboard")}"
-}
-
-test "a door comes off both rooms, and a window across a junction is split between them" {
-  with_two_rooms(() => {
-    expect (finishes_at(1, 1), finishes_at(5000, 1)) == ("35.000000 14.000", "25.000000 10.000")
-    expect put([opening("between", "shared", 100, height: 2000)]) == edited(3)
-    expect (finishes_at(1, 1), finishes_at(5000, 1)) == ("33.200000 13.100", "23.200000 9.100")
-    expect put([north_window()]) == edited(4)
-    expect (finishes_at(1, 1), finishes_at(5000, 1)) == ("31.700000 13.100", "22.700000 9.100")
-  })
-}
-
-test "no edit leaves an opening without a wall around it" {
-  with_two_rooms(() => {
-    expect put([opening("way", "shared", 2100, height: 2000)]) == edited(3)
-    misfit = refused("bad_drawing", "way doesn't fit in wall shared", ["way", "shared"])
-    expect put([wall("shared", 4000, 0, 4000, 2999)]) == misfit
-    expect ask("set_floor", settings(height: 1999)) == misfit
-    expect remove("shared")
-      == refused("bad_drawing", "way is in wall shared, which isn't there", ["way"])
-    expect put([opening("other", "shared", 1201, height: 2000)])
-      == refused("bad_drawing", "openings way and other overlap", ["way", "other"])
-    expect put([opening("other", "shared", 1200, height: 2000)]) == edited(4)
-  })
-}
-
 // ## Labels and unclosed rooms
 
 test "a gap of a millimeter to the outside leaves a room unmeasured, and shows where it is" {
@@ -211,14 +89,6 @@ test "two labeled rooms with a gap between them are both unmeasured" {
   })
 }
 
-test "a wall that stops partway across one room is finished on both sides" {
-  with_two_rooms(() => {
-    expect put([wall("shared", 4000, 0, 4000, 2000)]) == edited(3)
-    expect finishes_at(1, 1) == "55.000000 22.000"
-    expect member(point_at(1, 1), "loose_ends") == `[{"wall":"shared","at":[4000,2000]}]`
-  })
-}
-
 // ## Recipes
 
 test "a room takes its label's recipe, or else its floor's" {
@@ -234,27 +104,7 @@ test "a room takes its label's recipe, or else its floor's" {
   })
 }
 
-test "no edit leaves a room or a wall with a recipe that can't be applied" {
-  with_recipes(() => {
-    expect put([with_recipe(label("shed", -5, -5), "gilded")])
-      == refused("bad_recipe", "floor ground needs recipe gilded, which isn't there")
-    expect put([with_recipe(label("den", 1, 1), "studs")]) == refused(
-      "bad_recipe",
-      "floor ground gives recipe studs to a room, which has no framing_length",
-    )
-    expect put([with_recipe(box()[0], "tiled")])
-      == refused("bad_recipe", "floor ground gives recipe tiled to a wall, which has no floor_area")
-    expect ask("set_recipes", catalog(has_painted: false))
-      == refused("bad_recipe", "floor ground needs recipe painted, which isn't there")
-    expect member(ask("set_recipes", catalog(tile_amount: each("0", "-1", "1.0000001"))), "code")
-      == `"bad_request"`
-    expect materials(point_at(1, 1)) == ["paint 5.833334 2"]
-  })
-}
-
 // ## Totals
-
-const measures = "floor_area finish_area baseboard framing_length framing_area"
 
 test "a shared wall is framed once and finished twice, and each total is rounded by itself" {
   with_recipes(() => {
@@ -509,33 +359,6 @@ test "totals have every gap, and pointing has the eight nearest and no other loo
 
 // ## Thick walls
 
-test "a thickness is whole millimeters from 0 to 2,000" {
-  with_box(() => {
-    for wrong in ["2001", "-1", "null", "99.5", `"100"`, "true", "[100]"] {
-      own = partition_to(3000).raw("thickness", wrong)
-      expect members(put([own]), "code") == "bad_request"
-      expect members(ask("set_floor", settings().raw("wall_thickness", wrong)), "code")
-        == "bad_request"
-    }
-
-    for right in [0, 2000] {
-      draw([thick(wall("p", 3000, 0, 3000, 3000), right)])
-      set_floor(tiled().put("wall_thickness", right))
-    }
-  })
-}
-
-test "a wall has its own thickness, even 0, or else its floor's" {
-  with_thick_box(() => {
-    draw([thick(partition_to(3000), 115), thick(shared_wall(), 0)])
-    expect traced(building_total(), "wall", "wall thickness")
-      == ["south 300", "north 300", "west 300", "p 115", "shared 0", "east 300"]
-
-    set_floor(tiled())
-    expect traced(building_total(), "wall", "thickness") == ["0", "0", "0", "115", "0", "0"]
-  })
-}
-
 test "a gap is measured ahead to another wall's face, and sideways from the end's own faces" {
   with_thick_box(() => {
     draw([thick(partition_to(2551), 100)])
@@ -550,300 +373,6 @@ test "a gap is measured ahead to another wall's face, and sideways from the end'
     expect unclosed() == ["gap p [499,400]"]
     draw([thick(wall("p", 500, 0, 500, 400), 100)])
     expect unclosed() == []
-  })
-}
-
-test "no edit leaves a wall along the face of another" {
-  with_thick_box(() => {
-    twice =
-      refused("bad_drawing", "walls q and south overlap or touch side by side", ["q", "south"])
-    expect put([thick(wall("q", 1000, 200, 3000, 200), 100)]) == twice
-
-    draw(corner_room() + [thick(wall("q", 1000, 700, 3000, 700), 100)])
-    expect measured_rooms(figures)[0] == "[150,150] 13.480000 52.500000 21.000"
-    before = totals()
-    expect ask("set_floor", settings().put("wall_thickness", 1300)) == twice
-    expect totals() == before
-  })
-}
-
-test "rooms are measured to their walls' faces, and a point in a body is on that wall" {
-  with_thick_box(() => {
-    draw([thick(partition_to(3000), 100), opening("d", "p", 1000)])
-    expect measured_rooms(figures) == two_clear_rooms
-    expect members(building_total(), "complete framing_length framing_area")
-      == "true 21.000 50.610000"
-    expect materials(building_total()) == ["tile 15.120000 11"]
-    expect members(point_at(1950, 500), "found wall") == "wall p"
-    expect members(point_at(1949, 500), "found room") == "room 1"
-    expect traced(point_at(1949, 500), "side", "wall facing from to openings finish_area") == [
-      "south north [150,150] [1950,150] [] 4.500000",
-      "p west [1950,150] [1950,2850] [d] 4.860000",
-      "north south [1950,2850] [150,2850] [] 4.500000",
-      "west east [150,2850] [150,150] [] 6.750000",
-    ]
-  })
-}
-
-test "a partition from face to face closes both rooms, and is framed as it's drawn" {
-  with_thick_box(() => {
-    draw([thick(wall("p", 2000, 150, 2000, 2850), 100), opening("d", "p", 1000)])
-    expect measured_rooms(figures) == two_clear_rooms
-    expect measured_rooms("loose_ends") == ["[]", "[]"]
-    expect members(building_total(), "complete framing_length") == "true 20.700"
-  })
-}
-
-test "a wall's exposed end is finished, and has no openings" {
-  with_thick_box(() => {
-    draw([thick(wall("p", 2000, 150, 2000, 2550), 100), opening("d", "p", each(1000, 1500))])
-    expect members(building_total(), "complete") == "true"
-    expect measured_rooms("{figures} loose_ends")
-      == ["[150,150] 15.150000 50.220000 19.800 " + `[{wall:p,at:[2000,2550]}]`]
-    expect traced(building_total(), "side", "wall facing from to openings finish_area")
-      .has("p north [1950,2550] [2050,2550] [] 0.250000")
-  })
-}
-
-test "the hidden part of a door comes off the framing, but not off the finishes" {
-  with_thick_box(() => {
-    draw([thick(partition_to(3000), 115), opening("d", "p", 0)])
-    expect measured_rooms(figures)
-      == ["[150,150] 4.841100 20.890000 8.236", "[2058,150] 10.238400 30.885000 12.234"]
-    expect members(building_total(), "framing_area") == "50.610000"
-  })
-}
-
-test "a corner is filled, and a label in it is on a wall" {
-  with_thick_box(() => {
-    draw(corner_room())
-    expect measured_rooms(figures)
-      == ["[150,150] 13.680000 42.000000 16.800", "[4050,2050] 1.440000 13.000000 5.200"]
-    draw([label("lost", 3960, 1960)])
-    expect unclosed() == ["label_on_wall b [3960,1960]"]
-  })
-}
-
-test "a new thickness changes the rooms, but not the framing or an earlier handle" {
-  with_thick_box(() => {
-    draw(corner_room())
-    before = building_total()
-    lines = trace_of(before)
-    set_floor(tiled())
-    expect measured_rooms(figures)
-      == ["[0,0] 15.847500 45.000000 18.000", "[4050,2050] 1.852500 14.500000 5.800"]
-    expect materials(building_total()) == ["tile 17.700000 13"]
-    for total in [before, building_total()] {
-      expect members(total, "framing_length framing_area") == "21.000 52.500000"
-    }
-
-    expect trace_of(before) == lines
-    expect traced(before, "room", "floor_area")[0] == "13.680000"
-    expect traced(before, "wall", "wall thickness")[0] == "south 300"
-  })
-}
-
-test "walls that butt enclose a room, and a step between two in a row is finished" {
-  with_thick_box(() => {
-    expect members(ask("draw", ground().put("clear", true)), "type") == "done"
-    draw([
-      wall("s", -150, 0, 6150, 0),
-      wall("w", 0, 150, 0, 2850),
-      wall("e", 6000, 150, 6000, 2850),
-      wall("n", -150, 3000, 3000, 3000),
-      thick(wall("m", 3000, 3000, 6150, 3000), 500),
-    ])
-    expect members(building_total(), "complete framing_length") == "true 18.000"
-    expect measured_rooms(figures) == ["[150,150] 15.105000 42.000000 16.800"]
-    sides = traced(building_total(), "side", "wall facing finish_area")
-    expect sides.filter(side => side.starts_with("m")) == ["m south 7.125000", "m west 0.250000"]
-  })
-}
-
-test "bodies may reach beyond the site, though requests may not" {
-  with_box(() => {
-    set_floor(tiled().put("wall_thickness", 2000))
-    (low, high) = (-10_000_000, 10_000_000)
-    draw([
-      wall("south", low, low, high, low),
-      wall("east", high, low, high, high),
-      wall("north", high, high, low, high),
-      wall("west", low, high, low, low),
-    ])
-    expect measured_rooms("corner floor_area") == ["[-9999000,-9999000] 399920004.000000"]
-    expect members(point_at(high + 1, 0), "code") == "bad_request"
-
-    draw([wall("east", high, low, high, 0)])
-    expect unclosed() == ["loose_end east [10000000,0]", "loose_end north [10000000,10000000]"]
-  })
-}
-
-// ## Flooring through doorways
-
-fn set_through_doorways(value: Bool?) {
-  body = tiled().put("wall_thickness", 300)
-  set_floor(if value is some(given) { body.put("through_doorways", given) } else { body })
-}
-
-// The thick box, with a door in a partition of 100 mm, and flooring that runs through it.
-fn with_doorway(scenario: fn()) {
-  with_thick_box(() => {
-    draw([thick(partition_to(3000), 100), opening("d", "p", 1000)])
-    set_through_doorways(true)
-    scenario()
-  })
-}
-
-// These are all in the eastern room, and only the last doesn't reach the floor.
-fn outer_openings() -> List<Item> {
-  [
-    opening("f", "south", 3000, width: 2000),
-    opening("v", "east", 300, width: 2400, sill: 0),
-    opening("u", "north", 1000, width: 1500, height: 1200, sill: 900),
-  ]
-}
-
-// Lists the sides that gain anything.
-fn doorway_areas(total: Str) -> List<Text> {
-  traced(total, "side", "room wall doorway_area").filter(side => not side.ends_with(" 0.000000"))
-}
-
-test "each room gains its side of a doorway, and a point there is still on the wall" {
-  with_doorway(() => {
-    expect measured_rooms(figures)
-      == ["[150,150] 4.905000 20.610000 8.100", "[2050,150] 10.305000 30.610000 12.100"]
-    expect members(building_total(), "floor_area") == "15.210000"
-    expect traced(point_at(1000, 1000), "side", "wall doorway_area")
-      == ["south 0.000000", "p 0.045000", "north 0.000000", "west 0.000000"]
-    expect members(point_at(1975, 1500), "found wall") == "wall p"
-    expect area_at(1000, 1000) == "4.905000"
-  })
-}
-
-test "flooring stops at the faces unless the floor says otherwise" {
-  with_doorway(() => {
-    set_through_doorways(each(none, some(false)))
-    expect measured_rooms(figures) == two_clear_rooms
-    expect not trace_of(building_total()).any(line => line.contains("doorway_area"))
-  })
-}
-
-test "a doorway's odd millimeter is on the east, and a wall with no thickness adds nothing" {
-  with_doorway(() => {
-    draw([thick(partition_to(3000), 115)])
-    expect measured_rooms("floor_area") == ["4.892400", "10.290600"]
-    draw([thick(partition_to(3000), 0)])
-    expect measured_rooms("floor_area") == ["4.995000", "10.395000"]
-    expect traced(building_total(), "side", "doorway_area") == List.filled(8, "0.000000")
-  })
-}
-
-test "a window is a doorway if it reaches the floor, and the outside gains nothing" {
-  with_doorway(() => {
-    draw(outer_openings())
-    expect area_at(3000, 1000) == "10.965000"
-    expect traced(point_at(3000, 1000), "side", "wall doorway_area")
-      == ["south 0.300000", "east 0.360000", "north 0.000000", "p 0.045000"]
-    expect members(building_total(), "floor_area") == "15.870000"
-    expect materials(building_total()) == ["tile 15.870000 12"]
-    set_through_doorways(false)
-    expect materials(building_total()) == ["tile 15.120000 11"]
-  })
-}
-
-test "each side of a doorway takes its room's recipe, and an unclosed space gains nothing" {
-  with_doorway(() => {
-    draw(outer_openings() + [with_recipe(label("a", 1000, 1000), "carpeted")])
-    expect materials(building_total()) == ["carpet 4.905000 5", "tile 10.965000 8"]
-
-    draw([label("b", 3000, 1000), label("c", 4000, 1000)])
-    expect measured_rooms("room floor_area") == ["1 4.905000"]
-    expect members(building_total(), "complete floor_area") == "false 4.905000"
-    expect materials(building_total()) == ["carpet 4.905000 5"]
-  })
-}
-
-test "a room that's on both sides of a doorway gains both parts" {
-  with_doorway(() => {
-    draw(outer_openings() + [thick(partition_to(2550), 100)])
-    expect measured_rooms("floor_area") == ["15.900000"]
-    expect doorway_areas(building_total()).sorted()
-      == ["1 east 0.360000", "1 p 0.045000", "1 p 0.045000", "1 south 0.300000"]
-  })
-}
-
-test "through_doorways is true or false, and a handle keeps to the setting that it had" {
-  with_doorway(() => {
-    draw(outer_openings())
-    earlier = building_total()
-    draw([thick(partition_to(2550), 100)])
-    before = totals()
-    for wrong in ["null", "1", `"yes"`, "0", `"true"`, "[true]"] {
-      expect members(ask("set_floor", settings().raw("through_doorways", wrong)), "code")
-        == "bad_request"
-    }
-
-    expect totals() == before
-
-    set_floor(tiled().put("wall_thickness", 300))
-    expect measured_rooms("floor_area") == ["15.150000"]
-    expect materials(building_total()) == ["tile 15.150000 11"]
-    expect traced(earlier, "room", "floor_area") == ["4.905000", "10.965000"]
-    expect doorway_areas(earlier).has("2 east 0.360000")
-  })
-}
-
-test "the part of a doorway that another wall stands against adds no floor" {
-  with_doorway(() => {
-    draw([opening("d", "p", 0), opening("across", "south", 1500)])
-    expect doorway_areas(building_total())
-      == ["1 south 0.067500", "1 p 0.037500", "2 south 0.052500", "2 p 0.037500"]
-    expect measured_rooms("floor_area") == ["4.965000", "10.350000"]
-  })
-}
-
-// Two walls are drawn out to each other's far faces, and so are their doors, which share 0.0225 m².
-fn crossing_doorways() -> List<Item> {
-  [
-    wall("a", 2000, 1500, 4150, 1500),
-    wall("b", 4000, 0, 4000, 1650),
-    opening("in a", "a", 1250),
-    opening("in b", "b", 750),
-  ]
-}
-
-test "the floor where two rooms' doorways cross is counted in just one of them" {
-  with_doorway(() => {
-    draw(crossing_doorways() + [opening("d", "p", 1700)])
-    expect measured_rooms("corner") == ["[150,150]", "[2050,150]", "[2050,1650]"]
-    expect doorway_areas(point_at(5000, 1000)).sorted()
-      == ["3 a 0.135000", "3 b 0.112500", "3 p 0.045000"]
-
-    // This wall's corner touches theirs, and parts the room that's around it.
-    draw([wall("c", 4150, 1800, 6000, 1800)])
-    expect doorway_areas(point_at(3000, 2000)).sorted() == ["3 a 0.135000", "3 p 0.045000"]
-    expect doorway_areas(point_at(5000, 1000)) == ["4 b 0.112500"]
-    expect area_at(5000, 1000) == "2.662500"
-
-    // A space that isn't measured takes nothing from the other.
-    draw([label("one", 3000, 2000), label("two", 3500, 2000)])
-    expect doorway_areas(point_at(5000, 1000)) == ["4 b 0.135000"]
-  })
-}
-
-test "the floor where one room's doorways cross is counted once" {
-  with_box(() => {
-    set_through_doorways(true)
-    draw([
-      wall("a", 1850, 1000, 4000, 1000),
-      wall("b", 2000, 850, 2000, 2200),
-      opening("in a", "a", 0),
-      opening("in b", "b", 0),
-    ])
-    expect measured_rooms("floor_area") == ["14.857500"]
-    sides = traced(point_at(1000, 1000), "side", "wall facing doorway_area")
-    expect sides.filter(side => not side.ends_with(" 0.000000")).sorted()
-      == ["a north 0.090000", "a south 0.135000", "b east 0.090000", "b west 0.112500"]
   })
 }
 

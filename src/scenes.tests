@@ -71,6 +71,7 @@ pub fn measured_rooms(names: Str) -> List<Text> {
   of_type(totals(), "room").map(line => members(line, names))
 }
 
+pub const measures = "floor_area finish_area baseboard framing_length framing_area"
 pub const figures = "corner floor_area finish_area baseboard"
 
 pub const two_clear_rooms: List<Text> = [
