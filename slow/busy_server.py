@@ -10,8 +10,8 @@ from pathlib import Path
 from threading import Event
 
 sys.path.insert(0, str(Path(__file__).parent.parent / "test"))
-from busy_connection import request, slow_floor
-from run import Client, grid, label, running_server
+from support.drawings import grid, label, slow_floor
+from support.server import Client, request, running_server
 
 EDITORS = 40
 POINTING = {"plan": "rates", "floor": "0", "at": [1, 1]}

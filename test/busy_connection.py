@@ -6,19 +6,18 @@ import time
 from itertools import count
 from statistics import median
 
-from run import Client, door, expect_faster, grid, label, run, running_server, the_most_recipes, tower_floor, wall
+from support.drawings import door, grid, slow_floor, tower_floor
+from support.plans import build_many_rates
+from support.server import Client, request, run, running_server
+from support.timing import expect_faster
 
 MAX_STREAMING_TIME = 2  # for 49,012 lines
 STREAMED = b'{"id":0,'
 
 
-def request(number, op, **members):
-    return json.dumps({"id": number, "op": op, **members}).encode() + b"\n"
-
-
 def build_a_tower():
     client = Client()
-    items = [item | {"offset": 500} if item["type"] == "door" else item for item in tower_floor(inset=151)]
+    items = tower_floor(inset=151, door_offset=500)
     for floor in range(10):
         client.ask("set_floor", plan="tower", floor=str(floor), height=2500, wall_thickness=300, through_doorways=True)
         client.ask("draw", plan="tower", floor=str(floor), put=items)
@@ -76,13 +75,6 @@ def a_short_trace_overtakes_the_edits_behind_it():
     assert [line["id"] for line in ended].index(0) < 5, ended
     edits = [(line["id"], line["revision"]) for line in ended if line["id"] != 0]
     assert edits == [(number, room["revision"] + number) for number in range(1, 61)], edits
-
-
-def slow_floor():
-    """Each edit of it takes seconds, since every label has to look past all of its walls."""
-    return ([wall(f"x{i}", [100 * i, 0], [100 * i, 1000]) for i in range(4700)]
-            + [wall(f"y{i}", [0, 100 * i], [469_900, 100 * i]) for i in range(11)]
-            + [label(str(i), [600_000 + i, 5000]) for i in range(25_000)])
 
 
 def build_other_plans():
@@ -164,6 +156,7 @@ def pointing_does_not_wait_for_its_own_long_sums():
             waits.append(time.monotonic() - began)
         return sorted(waits)[-5]  # There are 11 sums, so this allows for a few hiccups.
 
+    build_many_rates(floors=10)
     one_sum = streamed_lines(request(0, "totals", plan="rates"))[1] / 11
     expect_faster(one_sum / 2, measure)
 
@@ -174,4 +167,4 @@ if __name__ == "__main__":
              build_other_plans, every_stream_keeps_moving_whatever_else_is_asked,
              edits_take_at_most_twice_as_long_meanwhile, no_stream_waits_for_a_slow_request,
              a_connection_with_the_most_streams_still_points_edits_and_cancels,
-             the_most_recipes, pointing_does_not_wait_for_its_own_long_sums])
+             pointing_does_not_wait_for_its_own_long_sums])

@@ -6,87 +6,19 @@ The test runner sets PROGRAM and PORT. Set FLOORS=200 for the tallest tower, whi
 import json
 import os
 import socket
-import subprocess
 import time
 from concurrent.futures import ThreadPoolExecutor
-from contextlib import contextmanager, suppress
 from fractions import Fraction
-from functools import cache
 from math import ceil
 from statistics import median
 
-PORT = int(os.environ["PORT"])
+from support.drawings import door, grid, label, tower_floor, wall
+from support.plans import PERS, build_many_rates, final_totals
+from support.server import Client, parse_exactly, run, running_server
+from support.timing import MAX_POINTING_TIME, expect_faster, point_at_tower, pointing_times_during, time_edit
+
 FLOORS = int(os.environ.get("FLOORS", 10))
 MAX_LINE = 4 << 20
-OTHER_CLIENTS = 20
-MAX_POINTING_TIME = OTHER_CLIENTS * 0.008  # Each of them may have a few turns of 1 ms first.
-SHORT_OF_MEMORY = {"type": "error", "code": "over_limit", "message": "the server is short of memory"}
-
-parse_exactly = cache(Fraction)  # It's slow, and the same few numbers come in most lines.
-
-
-class Client:
-    def __init__(self):
-        self.socket = socket.create_connection(("127.0.0.1", PORT), timeout=60)
-        self.socket.setsockopt(socket.IPPROTO_TCP, socket.TCP_NODELAY, 1)
-        self.lines = self.socket.makefile("rb")
-        self.last_id = 0
-
-    def send(self, op, **members):
-        self.last_id += 1
-        self.socket.sendall(json.dumps({"id": self.last_id, "op": op, **members}).encode() + b"\n")
-        return self.last_id
-
-    def read(self):
-        return json.loads(self.lines.readline(), parse_float=parse_exactly)
-
-    def read_answer(self):
-        lines = [self.read()]
-        while lines[-1]["type"] not in ("done", "error"):
-            lines.append(self.read())
-        return lines
-
-    def ask(self, op, **members):
-        self.send(op, **members)
-        lines = self.read_answer()
-        assert lines[-1]["type"] == "done", lines[-1]
-        return lines
-
-    def refusal(self, op, **members):
-        self.send(op, **members)
-        return self.read()["code"]
-
-    def try_edit(self, op, **members):
-        """Returns whether the edit was made. It may only be refused for want of memory."""
-        request = self.send(op, **members)
-        line = self.read()
-        assert line["type"] == "done" or line == {"id": request, **SHORT_OF_MEMORY}, line
-        return line["type"] == "done"
-
-
-def wall(name, start, end, **more):
-    return {"type": "wall", "id": name, "from": start, "to": end, **more}
-
-
-def door(name, wall_id, offset, width=900):
-    return {"type": "door", "id": name, "wall": wall_id, "offset": offset, "width": width, "height": 2000}
-
-
-def label(name, at, **more):
-    return {"type": "label", "id": name, "at": at, **more}
-
-
-def grid(size, step, origin=0):
-    """Returns the long walls of size by size rooms."""
-    low, high = origin, origin + size * step
-    lines = range(low, high + 1, step)
-    return [wall(f"x{x}", [x, low], [x, high]) for x in lines] + [wall(f"y{y}", [low, y], [high, y]) for y in lines]
-
-
-@cache
-def final_totals(plan):
-    """Returns the totals of a plan that no check will change again."""
-    return Client().ask("totals", plan=plan)
 
 
 def many_clients_edit_one_plan():
@@ -94,17 +26,6 @@ def many_clients_edit_one_plan():
     for number, client in enumerate(clients):
         client.send("set_floor", plan="shared", floor=str(number), height=2500)
     assert sorted(client.read()["revision"] for client in clients) == list(range(1, 101))
-
-
-def tower_floor(inset=1):
-    """It has 70 by 70 labeled rooms of 3 m by 3 m, and 9,940 walls that each have a door."""
-    items = [label(f"{a},{b}", [3000 * a + inset, 3000 * b + inset]) for a in range(70) for b in range(70)]
-    for a in range(71):
-        for b in range(70):
-            items += [wall(f"x{a},{b}", [3000 * a, 3000 * b], [3000 * a, 3000 * b + 3000]),
-                      wall(f"y{a},{b}", [3000 * b, 3000 * a], [3000 * b + 3000, 3000 * a]),
-                      door(f"dx{a},{b}", f"x{a},{b}", 100), door(f"dy{a},{b}", f"y{a},{b}", 100)]
-    return items
 
 
 def build_a_tower():
@@ -115,10 +36,6 @@ def build_a_tower():
     for floor in range(FLOORS):
         client.ask("set_floor", plan="tower", floor=str(floor), height=2500, room_recipe="painted")
         client.ask("draw", plan="tower", floor=str(floor), put=items)
-
-
-def point_at_tower(client):
-    return client.send("room", plan="tower", floor="0", at=[100_000, 100_000])
 
 
 def check_tower_total(line):
@@ -134,7 +51,7 @@ def pointing_overtakes_totals():
     totals = client.send("totals", plan="tower")
     time.sleep(0.3)
     for _ in range(10):
-        question, lines_ahead = point_at_tower(client), 0
+        question, lines_ahead = point_at_tower(client, "tower"), 0
         while (line := client.read())["id"] != question:
             lines_ahead += 1
         assert line["floor_area"] == 9 and lines_ahead < 2000, (line, lines_ahead)
@@ -147,7 +64,7 @@ def a_client_may_send_everything_before_it_reads():
     client = Client()
     totals = client.send("totals", plan="tower")
     for _ in range(50_000):
-        point_at_tower(client)
+        point_at_tower(client, "tower")
     client.send("draw", plan="tower", floor="0", put=[label("x" * 100, [-1, -1])] * 20_000)
     client.socket.shutdown(socket.SHUT_WR)
     last_lines = {line["id"]: line for line in (json.loads(text, parse_float=parse_exactly) for text in client.lines)}
@@ -192,63 +109,20 @@ def the_most_openings():
 
 
 def the_most_recipes():
-    """One material has 4,000 different rates, whose exact sum has tens of thousands of digits."""
-    client = Client()
-    pers = [[Fraction(10**12 - 20 * r - u, 10**6) for u in range(20)] for r in range(200)]
-    recipes = [{"id": str(r), "uses": [{"material": "0", "amount": 10**6, "per": float(per), "of": "framing_length"}
-                                       for per in pers[r]]} for r in range(200)]
-    materials = [{"id": str(m), "unit": "kg", "pack": 0.000001} for m in range(1000)]
-    client.ask("set_recipes", plan="rates", materials=materials, recipes=recipes)
-    for floor in range(FLOORS):
-        client.ask("set_floor", plan="rates", floor=str(floor), height=2500)
-        client.ask("draw", plan="rates", floor=str(floor),
-                   put=[wall(str(r), [-10**7, r], [10**7, r], recipe=str(r)) for r in range(200)])
-    exact = sum(FLOORS * 20_000 * 10**6 / per for row in pers for per in row)
+    build_many_rates(FLOORS)
+    exact = sum(FLOORS * 20_000 * 10**6 / per for row in PERS for per in row)
     assert final_totals("rates")[-1]["materials"][0]["packs"] == ceil(exact * 10**6)
 
 
-def discard_input(connection):
-    with connection, suppress(ConnectionResetError):
-        while connection.recv(1 << 20):
-            pass
-
-
-def pointing_times_during(op, **members):
-    """Times a few new clients, which each point at a room, just after others have asked this."""
-    others, times = [Client() for _ in range(OTHER_CLIENTS)], []
-    with ThreadPoolExecutor(len(others)) as pool:
-        for other in others:
-            for _ in range(20):
-                other.send(op, **members)
-            pool.submit(discard_input, other.socket)
-        for _ in range(9):
-            time.sleep(0.025)
-            began = time.monotonic()
-            point_at_tower(client := Client())
-            assert client.read()["floor_area"] == 9
-            times.append(time.monotonic() - began)
-        for other in others:
-            other.socket.shutdown(socket.SHUT_RDWR)
-    return times
-
-
-def expect_faster(limit, measure):
-    """A busy machine can hold up any one try, so this goes by the best of three."""
-    times = []
-    while (took := measure()) >= limit:
-        times.append(round(took, 3))
-        assert len(times) < 3, f"it took {times} s, and may take {limit:.3f} s"
-
-
 def a_new_client_does_not_wait_for_totals():
-    expect_faster(MAX_POINTING_TIME, lambda: max(pointing_times_during("totals", plan="tower")))
+    expect_faster(MAX_POINTING_TIME, lambda: max(pointing_times_during("tower", "totals", plan="tower")))
 
 
 def pointing_does_not_wait_for_even_one_long_sum():
     began = time.monotonic()
     Client().ask("totals", plan="rates")
     one_sum = (time.monotonic() - began) / (FLOORS + 1)
-    expect_faster(one_sum / 2, lambda: median(pointing_times_during("totals", plan="rates")))
+    expect_faster(one_sum / 2, lambda: median(pointing_times_during("tower", "totals", plan="rates")))
 
 
 def no_streamed_answer_holds_up_pointing():
@@ -257,7 +131,7 @@ def no_streamed_answer_holds_up_pointing():
         handle = final_totals(plan)[-1]["handle"]
         questions = [{"op": "trace", "handle": handle, "material": each} for each in {None, material}]
         for question in [{"op": "totals", "plan": plan}, *questions]:
-            expect_faster(MAX_POINTING_TIME, lambda: max(pointing_times_during(**question)))
+            expect_faster(MAX_POINTING_TIME, lambda: max(pointing_times_during("tower", **question)))
 
 
 def finding_gaps_keeps_edits_quick():
@@ -265,11 +139,6 @@ def finding_gaps_keeps_edits_quick():
     client = Client()
     hall = {"plan": "hall", "floor": "0"}
     last_wall, *outline = grid(1, 20_000_000, -10_000_000)
-
-    def time_edit(item):
-        began = time.monotonic()
-        client.ask("draw", **hall, put=[item])
-        return time.monotonic() - began
 
     scattered = [(i % 100 * 5000, i // 100 * 5000, 1000) for i in range(9996)]
     crowded = [(i % 100 * 2, i // 100, 1) for i in range(9996)]
@@ -280,7 +149,7 @@ def finding_gaps_keeps_edits_quick():
         walls = [wall(str(i), [x, y], [x + length, y]) for i, (x, y, length) in enumerate(runs)]
         client.ask("set_floor", **hall, height=2500, min_passage=2000)
         client.ask("draw", **hall, put=outline + walls)
-        expect_faster(10 * time_edit(walls[0]), lambda: time_edit(last_wall))
+        expect_faster(10 * time_edit(client, "hall", walls[0]), lambda: time_edit(client, "hall", last_wall))
         lines = client.ask("totals", plan="hall")
         assert sum(line.get("reason") == "gap" for line in lines) == gaps
         assert lines[-1]["complete"] == (gaps == 0)
@@ -388,24 +257,6 @@ CHECKS_IN_LITTLE_MEMORY = [
     the_most_plans, an_edit_that_does_not_fit_is_refused, removing_a_plan_frees_its_kept_revisions,
     every_request_is_answered_however_memory_fills,
 ]
-
-
-@contextmanager
-def running_server(**settings):
-    command = [os.environ["PROGRAM"], "--listen", f"127.0.0.1:{PORT}"]
-    with subprocess.Popen(command, stdout=subprocess.PIPE, env=os.environ | settings) as server:
-        try:
-            assert server.stdout.readline().startswith(b"listening")
-            yield server
-        finally:
-            server.kill()
-
-
-def run(checks):
-    for check in checks:
-        began = time.monotonic()
-        check()
-        print(f"{check.__name__}: {time.monotonic() - began:.2f} s", flush=True)
 
 
 def main():

@@ -1,16 +1,11 @@
 #!/usr/bin/env python3
 """Checks the built server with the largest floors of thick walls, as run.py does with thin ones."""
-import time
 from fractions import Fraction
 
-from run import (MAX_POINTING_TIME, Client, door, expect_faster, final_totals, grid, pointing_times_during,
-                 run, running_server, tower_floor, wall)
-
-
-def time_edit(client, plan, item):
-    began = time.monotonic()
-    client.ask("draw", plan=plan, floor="0", put=[item])
-    return time.monotonic() - began
+from support.drawings import door, grid, tower_floor, wall
+from support.plans import final_totals
+from support.server import Client, run, running_server
+from support.timing import MAX_POINTING_TIME, expect_faster, pointing_times_during, time_edit
 
 
 def thick_walls_keep_edits_quick():
@@ -64,7 +59,7 @@ def the_most_doorways_that_cross():
 def thick_walls_do_not_hold_up_pointing():
     handle = final_totals("thick")[-1]["handle"]
     for question in {"op": "totals", "plan": "thick"}, {"op": "trace", "handle": handle}:
-        expect_faster(MAX_POINTING_TIME, lambda: max(pointing_times_during(**question)))
+        expect_faster(MAX_POINTING_TIME, lambda: max(pointing_times_during("tower", **question)))
 
 
 def the_most_rooms_in_the_thickest_walls():
