@@ -11,6 +11,7 @@ from threading import Event
 
 sys.path.insert(0, str(Path(__file__).parent.parent / "test"))
 from support.drawings import grid, label, slow_floor
+from support.plans import draw_plan
 from support.server import Client, request, running_server
 
 EDITORS = 40
@@ -23,9 +24,7 @@ def build_a_plan_of_many_rates():
                                        for u in range(20)]} for r in range(200)]
     client.ask("set_recipes", plan="rates", materials=[{"id": "m", "unit": "kg", "pack": 1}], recipes=recipes)
     labels = [label(str(i), [i // 15 * 3000 + 1, i % 15 * 3000 + 1], recipe=str(i % 200)) for i in range(225)]
-    for floor in "012":
-        client.ask("set_floor", plan="rates", floor=floor, height=2500)
-        client.ask("draw", plan="rates", floor=floor, put=grid(15, 3000) + labels)
+    draw_plan("rates", grid(15, 3000) + labels, floors=3)
 
 
 def keep_editing(plan, drawing, has_drawn, is_over):

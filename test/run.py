@@ -2,6 +2,7 @@
 """Checks the built server on real sockets, at the largest sizes that it allows.
 
 The test runner sets PROGRAM and PORT. Set FLOORS=200 for the tallest tower, which is slower.
+To run just some checks, give their names.
 """
 import json
 import os
@@ -13,12 +14,44 @@ from math import ceil
 from statistics import median
 
 from support.drawings import door, grid, label, tower_floor, wall
-from support.plans import PERS, build_many_rates, final_totals
-from support.server import Client, parse_exactly, run, running_server
+from support.plans import PERS, draw_plan, final_totals, many_rates
+from support.server import Client, once_per_server, parse_exactly, request, run, running_server
 from support.timing import MAX_POINTING_TIME, expect_faster, point_at_tower, pointing_times_during, time_edit
 
 FLOORS = int(os.environ.get("FLOORS", 10))
 MAX_LINE = 4 << 20
+
+
+@once_per_server
+def tower():
+    paint = {"material": "paint", "amount": 2, "per": 11, "of": "finish_area"}
+    Client().ask("set_recipes", plan="tower", materials=[{"id": "paint", "unit": "L", "pack": 5}],
+                 recipes=[{"id": "painted", "uses": [paint]}])
+    return draw_plan("tower", tower_floor(), FLOORS, room_recipe="painted")
+
+
+def check_tower_total(line):
+    finish_area = 4900 * FLOORS * 4 * (Fraction("7.5") - Fraction("1.8"))
+    assert line["finish_area"] == finish_area and line["framing_length"] == 9940 * 3 * FLOORS, line
+    assert line["materials"][0]["packs"] == ceil(finish_area * 2 / 11 / 5), line
+
+
+def ruined_walls():
+    return [wall(f"w{i}", [i, 2 * i], [i, 2 * i + 1]) for i in range(10_000)]
+
+
+@once_per_server
+def ruin():
+    """No wall touches another, and each label has to look past all of them."""
+    return draw_plan("ruin", ruined_walls() + [label(f"l{i}", [20_000 + i, -1]) for i in range(20_000)])
+
+
+@once_per_server
+def arcade():
+    walls = [wall(f"y{y}", [0, y], [10_000, y]) for y in range(20)]
+    walls += [wall(f"x{x}", [x, 0], [x, 19]) for x in range(0, 10_001, 4)]
+    doors = [door(f"d{y},{i}", f"y{y}", 10 * i, 9) for y in range(20) for i in range(1000)]
+    return draw_plan("arcade", walls + doors, min_passage=0)
 
 
 def many_clients_edit_one_plan():
@@ -28,30 +61,14 @@ def many_clients_edit_one_plan():
     assert sorted(client.read()["revision"] for client in clients) == list(range(1, 101))
 
 
-def build_a_tower():
-    client, items = Client(), tower_floor()
-    paint = {"material": "paint", "amount": 2, "per": 11, "of": "finish_area"}
-    client.ask("set_recipes", plan="tower", materials=[{"id": "paint", "unit": "L", "pack": 5}],
-               recipes=[{"id": "painted", "uses": [paint]}])
-    for floor in range(FLOORS):
-        client.ask("set_floor", plan="tower", floor=str(floor), height=2500, room_recipe="painted")
-        client.ask("draw", plan="tower", floor=str(floor), put=items)
-
-
-def check_tower_total(line):
-    finish_area = 4900 * FLOORS * 4 * (Fraction("7.5") - Fraction("1.8"))
-    assert line["finish_area"] == finish_area and line["framing_length"] == 9940 * 3 * FLOORS, line
-    assert line["materials"][0]["packs"] == ceil(finish_area * 2 / 11 / 5), line
-
-
 def pointing_overtakes_totals():
     """However slowly they're read, few lines of the totals come between a question and its answer."""
     client = Client()
     client.socket.setsockopt(socket.SOL_SOCKET, socket.SO_RCVBUF, 64 << 10)
-    totals = client.send("totals", plan="tower")
+    totals = client.send("totals", plan=tower())
     time.sleep(0.3)
     for _ in range(10):
-        question, lines_ahead = point_at_tower(client, "tower"), 0
+        question, lines_ahead = point_at_tower(client, tower()), 0
         while (line := client.read())["id"] != question:
             lines_ahead += 1
         assert line["floor_area"] == 9 and lines_ahead < 2000, (line, lines_ahead)
@@ -62,10 +79,10 @@ def pointing_overtakes_totals():
 
 def a_client_may_send_everything_before_it_reads():
     client = Client()
-    totals = client.send("totals", plan="tower")
+    totals = client.send("totals", plan=tower())
     for _ in range(50_000):
-        point_at_tower(client, "tower")
-    client.send("draw", plan="tower", floor="0", put=[label("x" * 100, [-1, -1])] * 20_000)
+        point_at_tower(client, tower())
+    client.send("draw", plan=tower(), floor="0", put=[label("x" * 100, [-1, -1])] * 20_000)
     client.socket.shutdown(socket.SHUT_WR)
     last_lines = {line["id"]: line for line in (json.loads(text, parse_float=parse_exactly) for text in client.lines)}
     assert len(last_lines) == 50_002
@@ -85,53 +102,41 @@ def the_most_rooms_over_the_widest_site():
 
 
 def the_most_problems():
-    """No wall touches another, and each label has to look past all of them."""
-    client = Client()
-    ruin = {"plan": "ruin", "floor": "0"}
-    client.ask("set_floor", **ruin, height=2500)
-    client.ask("draw", **ruin, put=[wall(f"w{i}", [i, 2 * i], [i, 2 * i + 1]) for i in range(10_000)])
-    assert client.refusal("draw", **ruin, put=[wall("more", [-1, 0], [-2, 0])]) == "over_limit"
-    client.ask("draw", **ruin, put=[label(f"l{i}", [20_000 + i, -1]) for i in range(20_000)])
-    assert client.refusal("draw", **ruin, put=[label("more", [-1, -1])]) == "over_limit"
-    assert sum(line["type"] == "unclosed" for line in final_totals("ruin")) == 40_000
+    client, only_walls = Client(), draw_plan("only walls", ruined_walls())
+    assert client.refusal("draw", plan=only_walls, floor="0", put=[wall("more", [-1, 0], [-2, 0])]) == "over_limit"
+    assert client.refusal("draw", plan=ruin(), floor="0", put=[label("more", [-1, -1])]) == "over_limit"
+    assert sum(line["type"] == "unclosed" for line in final_totals(ruin())) == 40_000
 
 
 def the_most_openings():
-    client = Client()
-    arcade = {"plan": "arcade", "floor": "0"}
-    walls = [wall(f"y{y}", [0, y], [10_000, y]) for y in range(20)]
-    walls += [wall(f"x{x}", [x, 0], [x, 19]) for x in range(0, 10_001, 4)]
-    doors = [door(f"d{y},{i}", f"y{y}", 10 * i, 9) for y in range(20) for i in range(1000)]
-    client.ask("set_floor", **arcade, height=2500, min_passage=0)
-    client.ask("draw", **arcade, put=walls + doors)
-    assert client.refusal("draw", **arcade, put=[door("more", "y0", 9, 1)]) == "over_limit"
-    assert final_totals("arcade")[-1]["baseboard"] == 38 * 1 + Fraction(2 * 2500 * 19, 1000)
+    assert Client().refusal("draw", plan=arcade(), floor="0", put=[door("more", "y0", 9, 1)]) == "over_limit"
+    assert final_totals(arcade())[-1]["baseboard"] == 38 * 1 + Fraction(2 * 2500 * 19, 1000)
 
 
 def the_most_recipes():
-    build_many_rates(FLOORS)
     exact = sum(FLOORS * 20_000 * 10**6 / per for row in PERS for per in row)
-    assert final_totals("rates")[-1]["materials"][0]["packs"] == ceil(exact * 10**6)
+    assert final_totals(many_rates(FLOORS))[-1]["materials"][0]["packs"] == ceil(exact * 10**6)
 
 
 def a_new_client_does_not_wait_for_totals():
-    expect_faster(MAX_POINTING_TIME, lambda: max(pointing_times_during("tower", "totals", plan="tower")))
+    expect_faster(MAX_POINTING_TIME, lambda: max(pointing_times_during(tower(), "totals", plan=tower())))
 
 
 def pointing_does_not_wait_for_even_one_long_sum():
+    rates = many_rates(FLOORS)
     began = time.monotonic()
-    Client().ask("totals", plan="rates")
+    Client().ask("totals", plan=rates)
     one_sum = (time.monotonic() - began) / (FLOORS + 1)
-    expect_faster(one_sum / 2, lambda: median(pointing_times_during("tower", "totals", plan="rates")))
+    expect_faster(one_sum / 2, lambda: median(pointing_times_during(tower(), "totals", plan=rates)))
 
 
 def no_streamed_answer_holds_up_pointing():
     """Tries each kind of answer about the plans with the most floors, problems, openings and rates."""
-    for plan, material in ("tower", "paint"), ("ruin", None), ("arcade", None), ("rates", "999"):
+    for plan, material in (tower(), "paint"), (ruin(), None), (arcade(), None), (many_rates(FLOORS), "999"):
         handle = final_totals(plan)[-1]["handle"]
         questions = [{"op": "trace", "handle": handle, "material": each} for each in {None, material}]
         for question in [{"op": "totals", "plan": plan}, *questions]:
-            expect_faster(MAX_POINTING_TIME, lambda: max(pointing_times_during("tower", **question)))
+            expect_faster(MAX_POINTING_TIME, lambda: max(pointing_times_during(tower(), **question)))
 
 
 def finding_gaps_keeps_edits_quick():
@@ -158,19 +163,19 @@ def finding_gaps_keeps_edits_quick():
 
 def the_longest_line():
     client = Client()
-    request = b'{"id":1,"op":"cancel","request":0}'
-    client.socket.sendall(request.ljust(MAX_LINE) + b"\n" + request.ljust(MAX_LINE + 1) + b"\n")
+    line = request(1, "cancel", request=0).rstrip()
+    client.socket.sendall(line.ljust(MAX_LINE) + b"\n" + line.ljust(MAX_LINE + 1) + b"\n")
     assert client.read() == {"id": 1, "type": "done"}
     assert client.read()["code"] == "over_limit" and client.lines.read() == b""
 
 
 def nothing_is_dropped_in_silence_however_the_input_ends():
-    unended = b'{"id":2,"op":"remove_plan","plan":"tower"}'
+    unended = request(2, "remove_plan", plan=tower()).rstrip()
     for ending, codes in [(b"", []), (b"\n", ["bad_request"]), (b"\xff\n" * 100_000, ["bad_request"]),
                           (unended, ["bad_request"]), (unended[:9], ["bad_request"]),
                           (unended.ljust(MAX_LINE + 1) + b"\n", ["over_limit"])]:
         client = Client()
-        client.send("totals", plan="tower")
+        client.send("totals", plan=tower())
         client.socket.sendall(ending)
         client.socket.shutdown(socket.SHUT_WR)
         total = next(line for line in client.lines if b'"type":"done"' in line)
@@ -247,7 +252,7 @@ def every_request_is_answered_however_memory_fills():
 
 
 CHECKS = [
-    many_clients_edit_one_plan, build_a_tower, pointing_overtakes_totals,
+    many_clients_edit_one_plan, pointing_overtakes_totals,
     a_client_may_send_everything_before_it_reads, the_most_rooms_over_the_widest_site,
     the_most_problems, the_most_openings, the_most_recipes, finding_gaps_keeps_edits_quick, the_longest_line,
     a_new_client_does_not_wait_for_totals, pointing_does_not_wait_for_even_one_long_sum,
@@ -265,7 +270,7 @@ def main():
 
         # A client that has stopped reading doesn't keep the server from stopping.
         stalled = Client()
-        stalled.send("totals", plan="tower")
+        stalled.send("totals", plan=tower())
         stalled.read()
         server.terminate()
         assert server.wait(20) == 0

@@ -3,34 +3,41 @@
 from fractions import Fraction
 
 from support.drawings import door, grid, tower_floor, wall
-from support.plans import final_totals
-from support.server import Client, run, running_server
+from support.plans import draw_plan, final_totals
+from support.server import Client, once_per_server, run, running_server
 from support.timing import MAX_POINTING_TIME, expect_faster, pointing_times_during, time_edit
+
+TOWER_FLOOR = tower_floor(inset=151)  # so that walls of 300 mm don't cover the labels
+A_DOOR = TOWER_FLOOR[-1]
+
+
+@once_per_server
+def thin():
+    return draw_plan("thin", TOWER_FLOOR, wall_thickness=0)
+
+
+@once_per_server
+def thick():
+    return draw_plan("thick", TOWER_FLOOR, wall_thickness=300)
 
 
 def thick_walls_keep_edits_quick():
     """Compares a floor of the tower with the same floor in walls of 300 mm, which hide 50 mm of each door."""
-    client, items = Client(), tower_floor(inset=151)
-    for plan, thickness in ("tower", 0), ("thick", 300):
-        client.ask("set_floor", plan=plan, floor="0", height=2500, wall_thickness=thickness)
-        client.ask("draw", plan=plan, floor="0", put=items)
-
-    expect_faster(10 * time_edit(client, "tower", items[-1]), lambda: time_edit(client, "thick", items[-1]))
-    total = final_totals("thick")[-1]
+    client = Client()
+    expect_faster(10 * time_edit(client, thin(), A_DOOR), lambda: time_edit(client, thick(), A_DOOR))
+    total = final_totals(thick())[-1]
     assert total["complete"] and total["floor_area"] == 4900 * Fraction("2.7") ** 2, total
     assert total["baseboard"] == 4900 * 4 * (Fraction("2.7") - Fraction("0.85")), total
-    assert total["framing_area"] == final_totals("tower")[-1]["framing_area"]
+    assert total["framing_area"] == final_totals(thin())[-1]["framing_area"]
 
 
 def doorways_keep_edits_quick():
     """Runs that floor's flooring through its doors, of which each room has four."""
-    client, items = Client(), tower_floor(inset=151)
-    client.ask("set_floor", plan="through", floor="0", height=2500, wall_thickness=300, through_doorways=True)
-    client.ask("draw", plan="through", floor="0", put=items)
-
-    expect_faster(3 * time_edit(client, "thick", items[-1]), lambda: time_edit(client, "through", items[-1]))
+    client = Client()
+    draw_plan("through", TOWER_FLOOR, wall_thickness=300, through_doorways=True)
+    expect_faster(3 * time_edit(client, thick(), A_DOOR), lambda: time_edit(client, "through", A_DOOR))
     total, gained = client.ask("totals", plan="through")[-1], 4900 * 4 * Fraction("0.85") * Fraction("0.15")
-    assert total["floor_area"] == final_totals("thick")[-1]["floor_area"] + gained, total
+    assert total["floor_area"] == final_totals(thick())[-1]["floor_area"] + gained, total
     assert sum(line.get("doorway_area", 0) for line in client.ask("trace", handle=total["handle"])) == gained
     client.ask("remove_plan", plan="through")
 
@@ -48,8 +55,7 @@ def the_most_doorways_that_cross():
     corners = {"plan": "corners", "floor": "0"}
     box = [wall("s", [0, 0], [140_000, 0]), wall("n", [0, 10_000], [140_000, 10_000]),
            wall("e", [140_000, 0], [140_000, 10_000])]
-    client.ask("set_floor", **corners, height=2500)
-    client.ask("draw", **corners, put=box + sum((corner(5000 + 10_000 * i) for i in range(14)), []))
+    draw_plan("corners", box + sum((corner(5000 + 10_000 * i) for i in range(14)), []))
     plain = client.ask("totals", plan="corners")[-1]
     client.ask("set_floor", **corners, height=2500, through_doorways=True)
     assert client.ask("totals", plan="corners")[-1]["floor_area"] == plain["floor_area"] + 14
@@ -57,9 +63,9 @@ def the_most_doorways_that_cross():
 
 
 def thick_walls_do_not_hold_up_pointing():
-    handle = final_totals("thick")[-1]["handle"]
-    for question in {"op": "totals", "plan": "thick"}, {"op": "trace", "handle": handle}:
-        expect_faster(MAX_POINTING_TIME, lambda: max(pointing_times_during("tower", **question)))
+    handle = final_totals(thick())[-1]["handle"]
+    for question in {"op": "totals", "plan": thick()}, {"op": "trace", "handle": handle}:
+        expect_faster(MAX_POINTING_TIME, lambda: max(pointing_times_during(thin(), **question)))
 
 
 def the_most_rooms_in_the_thickest_walls():

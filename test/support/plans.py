@@ -1,9 +1,8 @@
 """Draws plans on the server."""
 from fractions import Fraction
-from functools import cache
 
 from .drawings import wall
-from .server import Client
+from .server import Client, once_per_server
 
 PERS = [[Fraction(10**12 - 20 * r - u, 10**6) for u in range(20)] for r in range(200)]  # by recipe and use
 
@@ -17,7 +16,8 @@ def draw_plan(plan, items, floors=1, **settings):
     return plan
 
 
-def build_many_rates(floors):
+@once_per_server
+def many_rates(floors):
     """One material has 4,000 different rates, whose exact sum has tens of thousands of digits."""
     recipes = [{"id": str(r), "uses": [{"material": "0", "amount": 10**6, "per": float(per), "of": "framing_length"}
                                        for per in PERS[r]]} for r in range(200)]
@@ -26,7 +26,7 @@ def build_many_rates(floors):
     return draw_plan("rates", [wall(str(r), [-10**7, r], [10**7, r], recipe=str(r)) for r in range(200)], floors)
 
 
-@cache
+@once_per_server
 def final_totals(plan):
     """Returns the totals of a plan that no check will change again."""
     return Client().ask("totals", plan=plan)

@@ -3,6 +3,7 @@ import json
 import os
 import socket
 import subprocess
+import sys
 import time
 from contextlib import contextmanager
 from fractions import Fraction
@@ -12,6 +13,7 @@ PORT = int(os.environ["PORT"])
 SHORT_OF_MEMORY = {"type": "error", "code": "over_limit", "message": "the server is short of memory"}
 
 parse_exactly = cache(Fraction)  # It's slow, and the same few numbers come in most lines.
+server_caches = []
 
 
 def request(number, op, **members):
@@ -57,8 +59,20 @@ class Client:
         return line["type"] == "done"
 
 
+def once_per_server(function):
+    """Remembers each result until the next server starts.
+
+    A plan that several checks use is drawn by such a function, which returns its name. So whichever
+    check needs it first draws it, and any check can run alone.
+    """
+    server_caches.append(cache(function))
+    return server_caches[-1]
+
+
 @contextmanager
 def running_server(**settings):
+    for results in server_caches:
+        results.cache_clear()
     command = [os.environ["PROGRAM"], "--listen", f"127.0.0.1:{PORT}"]
     with subprocess.Popen(command, stdout=subprocess.PIPE, env=os.environ | settings) as server:
         try:
@@ -69,7 +83,10 @@ def running_server(**settings):
 
 
 def run(checks):
+    """Runs the checks that the command line names, or else all of them."""
     for check in checks:
+        if sys.argv[1:] and check.__name__ not in sys.argv[1:]:
+            continue
         began = time.monotonic()
         check()
         print(f"{check.__name__}: {time.monotonic() - began:.2f} s", flush=True)

@@ -25,6 +25,7 @@ def time_edit(client, plan, item):
 
 
 def point_at_tower(client, tower):
+    """`tower` is a plan whose first floor is a tower_floor of thin walls, so the room has 9 m2."""
     return client.send("room", plan=tower, floor="0", at=[100_000, 100_000])
 
 
@@ -35,7 +36,7 @@ def discard_input(connection):
 
 
 def pointing_times_during(tower, op, **members):
-    """Times a few new clients, which each point at a room of a tower of thin walls, just after others have asked this."""
+    """Times a few new clients, which each point at a room, just after others have asked this."""
     others, times = [Client() for _ in range(OTHER_CLIENTS)], []
     with ThreadPoolExecutor(len(others)) as pool:
         for other in others:
