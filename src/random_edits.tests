@@ -99,22 +99,23 @@ fn passage(edit rng: Rng, is_cramped: Bool) -> Int? {
   if rng.chance(0.6) { one_of(edit rng, [1, 2, 1200, 1201]) } else { between(edit rng, 0, 2000) }
 }
 
+// It's mostly true, and is left out as often as it's false.
+fn doorway_setting(edit rng: Rng) -> Bool? {
+  if rng.chance(0.8) { return true }
+  if rng.chance(0.5) { false } else { none }
+}
+
 fn empty_floor(edit rng: Rng, name: Str) -> Floor {
   is_thick = rng.chance(0.6)
   is_cramped = is_thick and rng.chance(0.6)
-  height = between(edit rng, 2000, 4000)
   floor = Floor {
     name,
-    height,
+    height: between(edit rng, 2000, 4000),
     room_recipe: maybe_one_of(edit rng, room_recipes),
     wall_recipe: maybe_one_of(edit rng, wall_recipes),
     min_passage: passage(edit rng, is_cramped),
     wall_thickness: none,
-    through_doorways: match height % 7 {
-      0 => none
-      1 => false
-      else => true
-    },
+    through_doorways: none,
     xs: grid_lines(edit rng, is_cramped),
     ys: grid_lines(edit rng, is_cramped),
   }
@@ -220,8 +221,16 @@ fn drawing(edit rng: Rng, empty: Floor) -> List<Item> {
   }
 
   rng.shuffle(edit items)
-  if floor.through_doorways == true and floor.height % 2 == 1 { add_arches(edit floor, edit items) }
   items
+}
+
+// Adds arches to some of the floors whose flooring would run through them.
+fn maybe_with_arches(edit rng: Rng, empty: Floor, take items: List<Item>) -> List<Item> {
+  if empty.through_doorways != true or not rng.chance(0.3) { return items }
+  var floor = copy empty, all = items
+  for item in all { model_edits.put(edit floor, item) }
+  add_arches(edit floor, edit all)
+  all
 }
 
 // Opens each wall from end to end, if its other openings allow, so that doorways meet at corners.
@@ -247,13 +256,30 @@ fn add_if_it_fits(edit floor: Floor, edit items: List<Item>, item: Item) {
 // Returns the edits that draw a new building.
 pub fn new_building(edit rng: Rng) -> List<Edit> {
   var edits: List<Edit> = [:set_recipes(catalog(edit rng))]
-  for at in 0..rng.between(1, 3) {
+  drawn = List.filled_by(rng.between(1, 3), at => {
     floor = empty_floor(edit rng, "floor {at}")
-    edits.extend([:set_floor(floor), :draw(at, Redrawing { put: drawing(edit rng, floor) })])
+    (floor, drawing(edit rng, floor))
+  })
+
+  // Doorways are chosen last, so that changing how they're chosen leaves each seed's walls alone.
+  for at, (plain, items) in drawn {
+    floor = Floor { ..plain, through_doorways: doorway_setting(edit rng) }
+    put = maybe_with_arches(edit rng, floor, items)
+    edits.extend([:set_floor(floor), :draw(at, Redrawing { put })])
   }
 
   edits
 }
+
+const middle_line = grid_size / 2
+
+// The lines of the grid that matter to a wall which comes from one edge, and crosses the middle.
+data Approach { near_edge: Int, past_middle: Int, far_edge: Int }
+
+const approaches: List<Approach> = [
+  Approach { near_edge: 0, past_middle: middle_line + 1, far_edge: grid_size },
+  Approach { near_edge: grid_size, past_middle: middle_line - 1, far_edge: 0 },
+]
 
 // Returns the edits that draw a tiny box, in which two walls run just past each other. Their
 // doorways often cross, and a third wall may part the room around that corner.
@@ -271,12 +297,11 @@ pub fn crossing_doorways(edit rng: Rng) -> List<Edit> {
   }
 
   empty = copy floor
-  (x, y) = (one_of(edit rng, [0, 6]), one_of(edit rng, [0, 6]))
-  (past_x, past_y) = (4 - x / 3, 4 - y / 3)
+  (x, y) = (one_of(edit rng, approaches), one_of(edit rng, approaches))
   inner = [
-    Stroke { is_vertical: false, line: 3, from: x, to: past_x },
-    Stroke { is_vertical: true, line: 3, from: y, to: past_y },
-    Stroke { is_vertical: true, line: past_x, from: past_y, to: 6 - y },
+    Stroke { is_vertical: false, line: middle_line, from: x.near_edge, to: x.past_middle },
+    Stroke { is_vertical: true, line: middle_line, from: y.near_edge, to: y.past_middle },
+    Stroke { is_vertical: true, line: x.past_middle, from: y.past_middle, to: y.far_edge },
   ]
 
   strokes = inner.first_items(if rng.chance(0.3) { 2 } else { 3 })
@@ -284,7 +309,7 @@ pub fn crossing_doorways(edit rng: Rng) -> List<Edit> {
 
   var items = List<Item>()
   for at, each in strokes {
-    own: Int? = if at < 2 { rng.between(1, 9) } else { none }
+    own: Int? = if at < 2 { rng.between(1, 9) } else { none }  // Only the two that cross are thick.
     wall = Wall { id: "wall {at}", stroke: each, recipe: none, thickness: own }
     add_if_it_fits(edit floor, edit items, :wall(wall))
   }
@@ -295,13 +320,17 @@ pub fn crossing_doorways(edit rng: Rng) -> List<Edit> {
   }
 
   add_arches(edit floor, edit items)
+
+  // These go north of the first wall, near its start. Two or more leave that space unmeasured.
+  label_x = if x.near_edge == 0 { -12 } else { 12 }
   for at in 0..rng.below(4) {
-    items.push(:label(Label { id: "{at}", at: (x * 4 - 12, at + 9), recipe: none }))
+    items.push(:label(Label { id: "{at}", at: (label_x, 9 + at), recipe: none }))
   }
 
   [:set_floor(empty), :draw(0, Redrawing { put: items })]
 }
 
+// The middle line is at 0. Those beside it are so near that they often lie within a wall on it.
 fn lines_around_zero(edit rng: Rng) -> List<Int> {
   [-20, -10, -rng.between(1, 3), 0, rng.between(1, 3), 10, 20]
 }
@@ -340,17 +369,18 @@ fn redrawing(edit rng: Rng, floor: Floor) -> Redrawing {
   ids = model_edits.ids_on(floor)
   remove = rng.sample(ids, min(ids.size, one_of(edit rng, [0, 0, 1, 2])))
   match rng.below(9) {
-    0 => Redrawing {
-      clear: true,
-      put: drawing(edit rng, Floor { ..floor, walls: [], openings: [], labels: [] }),
+    0 => {
+      empty = Floor { ..floor, walls: [], openings: [], labels: [] }
+      items = drawing(edit rng, empty)
+      Redrawing { clear: true, put: maybe_with_arches(edit rng, empty, items) }
     }
     1 => Redrawing { remove }
-    8 if not floor.walls.is_empty() => {
-      wall = one_of(edit rng, floor.walls)
-      Redrawing { put: [:wall(Wall { ..wall, thickness: thickness(edit rng, floor) })] }
-    }
     2..=4 if not floor.walls.is_empty() => Redrawing {
       put: [dragged(edit rng, one_of(edit rng, floor.walls))],
+    }
+    5 if not floor.walls.is_empty() => {
+      wall = one_of(edit rng, floor.walls)
+      Redrawing { put: [:wall(Wall { ..wall, thickness: thickness(edit rng, floor) })] }
     }
     else => Redrawing { remove, put: [any_item(edit rng, floor)] }
   }
@@ -359,7 +389,8 @@ fn redrawing(edit rng: Rng, floor: Floor) -> Redrawing {
 // Returns an edit that may have to be refused.
 pub fn next(edit rng: Rng, building: Building) -> Edit {
   if building.floors.is_empty() or rng.chance(0.05) {
-    return :set_floor(empty_floor(edit rng, "added {building.revision}"))
+    added = empty_floor(edit rng, "added {building.revision}")
+    return :set_floor(Floor { ..added, through_doorways: doorway_setting(edit rng) })
   }
 
   at = rng.below(building.floors.size)
@@ -367,15 +398,8 @@ pub fn next(edit rng: Rng, building: Building) -> Edit {
   match rng.below(12) {
     0 => :remove_floor(at)
     1 | 2 => {
-      Floor {
-        height,
-        room_recipe,
-        wall_recipe,
-        min_passage,
-        wall_thickness,
-        through_doorways,
-        ..,
-      } = empty_floor(edit rng, floor.name)
+      Floor { height, room_recipe, wall_recipe, min_passage, wall_thickness, .. } =
+        empty_floor(edit rng, floor.name)
 
       suited: Int? = if wall_thickness is none { none } else { thickness(edit rng, floor) }
       :set_floor(Floor {
@@ -385,7 +409,7 @@ pub fn next(edit rng: Rng, building: Building) -> Edit {
         wall_recipe,
         min_passage,
         wall_thickness: suited,
-        through_doorways,
+        through_doorways: doorway_setting(edit rng),
       })
     }
     3 | 4 => {
@@ -399,6 +423,26 @@ pub fn next(edit rng: Rng, building: Building) -> Edit {
 
 // ## What gets tried
 
+type Fault =
+  | label_on_wall
+  | rooms_open_to_each_other
+  | label_outside
+  | loose_end_outside
+  | gap
+  | sliver
+
+fn faults_in(floor: Floor, spaces: [Space]) -> List<Fault> {
+  (outside, rooms) = (spaces[0], spaces[1..])
+  Fault.all.filter(fault => match fault {
+    :label_on_wall => floor.labels.any(each => not floor.walls_at(each.at).is_empty())
+    :rooms_open_to_each_other => rooms.any(room => room.labels.size >= 2)
+    :label_outside => not outside.labels.is_empty()
+    :loose_end_outside => not outside.loose_ends.is_empty()
+    :gap => rooms.any(room => not room.gaps().is_empty())
+    :sliver => rooms.any(room => room.is_sliver())
+  })
+}
+
 fn hard_cases_in(floor: Floor) -> List<(Text, Bool)> {
   spaces = floor.spaces()
   rooms = spaces[1..]
@@ -409,15 +453,7 @@ fn hard_cases_in(floor: Floor) -> List<(Text, Bool)> {
       and pieces.count(piece => piece.any(edge => floor.width_in(wall, edge, door) > 0)) > 1
   }))
 
-  faults = [
-    floor.labels.any(each => not floor.walls_at(each.at).is_empty()),
-    rooms.any(room => room.labels.size >= 2),
-    not spaces[0].labels.is_empty(),
-    not spaces[0].loose_ends.is_empty(),
-    not with_gaps.is_empty(),
-    rooms.any(room => room.is_sliver()),
-  ]
-
+  faults = faults_in(floor, spaces)
   [
     ("a window", floor.openings.any(each => each.sill > 0)),
     ("a door across a junction", is_split),
@@ -431,14 +467,14 @@ fn hard_cases_in(floor: Floor) -> List<(Text, Bool)> {
     ),
     (
       "a complete floor with a loose end",
-      not faults.has(true) and rooms.any(room => not room.loose_ends.is_empty()),
+      faults.is_empty() and rooms.any(room => not room.loose_ends.is_empty()),
     ),
-    ("only a label on a wall", faults == [true, false, false, false, false, false]),
-    ("only rooms that are open to each other", faults == [false, true, false, false, false, false]),
-    ("only a label outside", faults == [false, false, true, false, false, false]),
-    ("only a loose end outside", faults == [false, false, false, true, false, false]),
-    ("only a gap", faults == [false, false, false, false, true, false]),
-    ("a sliver", rooms.any(room => room.is_sliver())),
+    ("only a label on a wall", faults == [:label_on_wall]),
+    ("only rooms that are open to each other", faults == [:rooms_open_to_each_other]),
+    ("only a label outside", faults == [:label_outside]),
+    ("only a loose end outside", faults == [:loose_end_outside]),
+    ("only a gap", faults == [:gap]),
+    ("a sliver", faults.has(:sliver)),
     ("a narrow space with a gap", with_gaps.any(room => room.is_narrow and room.labels.is_empty())),
     ("a gap and one label", with_gaps.any(room => room.labels.size == 1)),
     ("a gap and several labels", with_gaps.any(room => room.labels.size >= 2)),
@@ -527,6 +563,8 @@ test "the crossing doorways are often of two rooms, and often of one" {
   expect of_one_room.count(each => each) >= 10 and of_one_room.count(each => not each) >= 10
 }
 
+// The rarest, thick bodies that touch at one corner, is in only about two buildings of a hundred.
+// So a change to how walls are drawn may fail this by chance. Compare the counts over more seeds.
 test "the random buildings have each of the hard cases" {
   var times = Map<Text, Int>()
   for seed in 0..100 {
