@@ -91,13 +91,14 @@ def edit_of(plan):
 
 def every_stream_keeps_moving_whatever_else_is_asked():
     """Tries floods of quick requests, and long lines, each of which keeps a connection busy."""
-    floor = next(line for line in streamed_lines(request(0, "totals", plan=thick_tower()))[0] if b'"type":"floor"' in line)
+    totals = request(0, "totals", plan=thick_tower())
+    floor = next(line for line in streamed_lines(totals)[0] if b'"type":"floor"' in line)
     slow = draw_plan("slow", slow_floor())
     long_line = request(1, "draw", plan=thick_tower(), floor="none", put=tower_floor())
     others = [(drag, 3), (edit_of(medium()), 100), (edit_of(small()), 200), (lambda _: long_line, 2),
               (lambda number: request(number, "set_recipes", plan=thick_tower(), materials=[], recipes=[]), 200),
               (lambda number: request(number, "room", plan=slow, floor="0", at=[600_000, 5000]), 200)]
-    for question in request(0, "totals", plan=thick_tower()), request(0, "trace", handle=json.loads(floor)["handle"]):
+    for question in totals, request(0, "trace", handle=json.loads(floor)["handle"]):
         for next_request, under_way in others:
             expect_to_keep_moving(question, next_request, under_way)
 
