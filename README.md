@@ -1,25 +1,79 @@
 # Quantities from floor plans
 
-A TCP server for cost estimators. A drawing tool sends it right-angled walls, doors and windows, and
-it finds the rooms, measures them and turns the measures into packs of material. It says what's at a
-point at once, while totals stream behind that, and every total has a handle that leads back to its
-walls.
+This is a TCP server that tells a cost estimator how much material a building needs. A drawing tool
+sends it right-angled walls, doors and windows. The server finds the rooms, measures their floors,
+wall finishes, baseboards and framing, and turns those measures into whole packs of material. It says
+at once which room is at a point, even while a building's totals are being sent. Every total has a
+handle that leads back to the walls behind it.
+
+Plans are kept only in memory, so they're lost when the server stops. There's no sign-in, so anyone
+who can connect can read or change any plan.
+
+## An example
+Build the server and start it:
 
     stet build
     tmp/main --listen 127.0.0.1:7000
 
-Then, in another bash, draw two rooms and ask about them:
+In another terminal, use bash to connect and draw a house. It's 6 m by 3 m, and a wall with a door
+parts it into a den and a bath. The rooms take 2 L of paint for every 12 m² of wall, and the walls take
+a stud for every 0.6 m. Each block of commands is followed by what it prints.
 
-    exec 3<>/dev/tcp/127.0.0.1/7000; cat examples/house.jsonl >&3; head -n 11 <&3
+```bash
+exec 3<>/dev/tcp/127.0.0.1/7000
+cat >&3 <<'END'
+{"id":1,"op":"set_recipes","plan":"house","materials":[{"id":"paint","unit":"L","pack":5},{"id":"stud","unit":"piece","pack":10}],"recipes":[{"id":"painted","uses":[{"material":"paint","amount":2,"per":12,"of":"finish_area"}]},{"id":"studs","uses":[{"material":"stud","amount":1,"per":0.6,"of":"framing_length"}]}]}
+{"id":2,"op":"set_floor","plan":"house","floor":"ground","height":2500,"room_recipe":"painted","wall_recipe":"studs"}
+{"id":3,"op":"draw","plan":"house","floor":"ground","put":[{"type":"wall","id":"south","from":[0,0],"to":[6000,0]},{"type":"wall","id":"east","from":[6000,0],"to":[6000,3000]},{"type":"wall","id":"north","from":[6000,3000],"to":[0,3000]},{"type":"wall","id":"west","from":[0,3000],"to":[0,0]},{"type":"wall","id":"shared","from":[4000,0],"to":[4000,3000]}]}
+{"id":4,"op":"draw","plan":"house","floor":"ground","put":[{"type":"door","id":"way","wall":"shared","offset":100,"width":900,"height":2000},{"type":"label","id":"den","at":[1000,1000]},{"type":"label","id":"bath","at":[5000,1000]}]}
+END
+head -n 4 <&3
+```
+```json
+{"id":1,"type":"done","revision":1}
+{"id":2,"type":"done","revision":2}
+{"id":3,"type":"done","revision":3}
+{"id":4,"type":"done","revision":4}
+```
 
-Plans are kept only in memory. There's no sign-in, so anyone who can connect can read or change any
-plan.
+Point into the bath. The letters and digits in the middle of a `handle` are random, so yours will differ.
+
+```bash
+echo '{"id":5,"op":"room","plan":"house","floor":"ground","at":[5000,2000]}' >&3
+head -n 1 <&3
+```
+```json
+{"id":5,"type":"done","revision":4,"found":"room","room":2,"label":"bath","corner":[4000,0],"recipe":"painted","floor_area":6.000000,"finish_area":23.200000,"baseboard":9.100,"materials":[{"material":"paint","unit":"L","quantity":3.866667,"packs":1}],"loose_ends":[],"handle":"house/db96a79b9e60926b/4/1/2"}
+```
+
+Then ask for the totals. There's a line for each room, one for the floor, and then one for the building.
+
+```bash
+echo '{"id":6,"op":"totals","plan":"house"}' >&3
+head -n 5 <&3
+```
+```json
+{"id":6,"type":"start","revision":4}
+{"id":6,"type":"room","floor":"ground","room":1,"label":"den","corner":[0,0],"recipe":"painted","floor_area":12.000000,"finish_area":33.200000,"baseboard":13.100,"materials":[{"material":"paint","unit":"L","quantity":5.533334,"packs":2}],"loose_ends":[],"handle":"house/db96a79b9e60926b/4/1/1"}
+{"id":6,"type":"room","floor":"ground","room":2,"label":"bath","corner":[4000,0],"recipe":"painted","floor_area":6.000000,"finish_area":23.200000,"baseboard":9.100,"materials":[{"material":"paint","unit":"L","quantity":3.866667,"packs":1}],"loose_ends":[],"handle":"house/db96a79b9e60926b/4/1/2"}
+{"id":6,"type":"floor","floor":"ground","complete":true,"rooms_without_recipe":0,"walls_without_recipe":0,"floor_area":18.000000,"finish_area":56.400000,"baseboard":22.200,"framing_length":21.000,"framing_area":50.700000,"materials":[{"material":"paint","unit":"L","quantity":9.400000,"packs":2},{"material":"stud","unit":"piece","quantity":35.000000,"packs":4}],"handle":"house/db96a79b9e60926b/4/1"}
+{"id":6,"type":"done","revision":4,"complete":true,"rooms_without_recipe":0,"walls_without_recipe":0,"floor_area":18.000000,"finish_area":56.400000,"baseboard":22.200,"framing_length":21.000,"framing_area":50.700000,"materials":[{"material":"paint","unit":"L","quantity":9.400000,"packs":2},{"material":"stud","unit":"piece","quantity":35.000000,"packs":4}],"handle":"house/db96a79b9e60926b/4"}
+```
+
+**Order by the `packs` in the last line,** which are 2 packs of paint and 4 of studs. Each line is
+rounded up by itself, so adding the rooms' packs would buy 3 of paint for the 9.4 L that you need.
+
+Before you order, check that the last line has `"complete":true`, and that `rooms_without_recipe` and
+`walls_without_recipe` are 0. If a room isn't closed, it's left out of the total, `complete` is false,
+and an `unclosed` line says why. Label every room, or the three kinds that "Gaps" warns of can go
+unnoticed. To see the walls behind a total, send its `handle` in a `trace`.
 
 ## The protocol
 Each request is one line of JSON, with an integer `id` and an `op`. Every line of its answer has that
-`id`, and the last has the `type` `done` or `error`. Send as many requests as you like without
-waiting. They take effect in order, but the lines of `totals` and `trace` are mixed in with later
-answers, and keep to the revision that they began with.
+`id`, and the last has the `type` `done` or `error`. You can send requests without waiting for their
+answers, and they take effect in order. The answers to `totals` and `trace` are streamed: their lines
+are mixed in with later answers, and keep to the revision that they began with. A connection may have
+256 streamed answers under way, and one more is refused as `busy`.
 
 Requests give lengths in whole millimeters, and a point as `[x, y]`, with x east and y north. Answers
 give points the same way, and measures in meters and square meters. A `?` below marks what's optional.
@@ -32,8 +86,8 @@ An edit is made whole or not at all. All but `remove_plan` answer with the plan'
 | `set_floor` | `plan`, `floor`, `height`, `room_recipe`?, `wall_recipe`?, `min_passage`?, `wall_thickness`?, `through_doorways`? | Adds a floor, or replaces its settings. The recipes and the thickness are its defaults. It creates the plan if that's new. |
 | `draw` | `plan`, `floor`, `clear`?, `remove`?, `put`? | Empties the floor if `clear` is true, removes a list of ids, and then adds or replaces a list of items. |
 | `set_recipes` | `plan`, `materials`, `recipes` | Replaces all of them. It creates the plan if that's new. |
-| `remove_floor` | `plan`, `floor` | |
-| `remove_plan` | `plan` | |
+| `remove_floor` | `plan`, `floor` | Removes the floor and its items. |
+| `remove_plan` | `plan` | Removes the plan, and ends its handles. |
 
 An item has an `id`, which no other item on its floor has, and a `type`:
 
@@ -62,10 +116,10 @@ is 1 if it's left out:
 ### Questions
 | `op` | Members | The answer |
 |-|-|-|
-| `room` | `plan`, `floor`, `at` | One line, whose `found` is `room`, `unclosed` or `wall`. |
-| `totals` | `plan` | `start`. Then for each floor, its `unclosed` lines, its `room` lines and a `floor` line. The `done` line is the building's total. |
-| `trace` | `handle`, `material`? | `start`. Then each `room` behind that total with a `side` line for each stretch of face that bounds it, and a `wall` line for each wall's framing and `thickness`. With `material`, just those whose recipe uses it. |
-| `cancel` | `request` | Ends each `totals` or `trace` that has that id with the error `canceled`, if it's still going. |
+| `room` | `plan`, `floor`, `at` | It's one line, whose `found` is `room`, `unclosed` or `wall`. |
+| `totals` | `plan` | After a `start` line, each floor has its `unclosed` lines, its `room` lines and a `floor` line. The `done` line is the building's total. |
+| `trace` | `handle`, `material`? | After a `start` line, each `room` behind that total has a line, and a `side` line for each stretch of face that bounds it. A `wall` line gives each wall's framing and `thickness`. With `material`, it has just the rooms and walls whose recipe uses that. |
+| `cancel` | `request` | It ends each `totals` or `trace` that has that id with the error `canceled`, if it's still going. |
 
 A room, a floor and a building each have their measures, a `handle`, and `materials` such as
 `{"material":"paint","unit":"L","quantity":3.866667,"packs":1}`. Both numbers are rounded up from
@@ -179,9 +233,31 @@ connection, with an error that has no `id`, once the requests before it have bee
 | A name | 100 bytes |
 | `amount`, `per`, `pack` | 1,000,000, with six decimal places |
 
+## What to expect of speed and memory
+These were measured on four cores. A large floor here has 4,900 rooms, and a tower has 200 of those.
+
+| The job | What it took |
+|-|-|
+| Editing a large floor | 15 ms, or 45 ms with walls of 300 mm, and up to a third more with `through_doorways` |
+| The slowest edit that we found | 2 s, for 100,000 pieces of wall with 29,000 labels outside them |
+| Holding a tower | 1.8 GB, or 2.4 GB with walls of 300 mm |
+| A tower's totals | 2 s |
+| Ten large floors' totals | 0.06 s, or 0.7 s while their own connection keeps editing |
+| Totals of one material at 4,000 rates | 30 ms a floor, or 0.15 s while 40 clients make the slowest edits |
+| Pointing during totals | About 1 ms, and up to 50 ms with 200 clients' totals or those 40 clients' edits |
+
+A connection's later requests wait for its edit, and so do other edits of that plan. Removing a plan
+of 3 GB holds up every connection for 0.2 s. A few thousand walls that are far thicker than they're
+long can enclose millions of tiny rooms. Only memory limits those, and such an edit takes about 1 s to
+make or refuse.
+
 ## What's proved
-These are numbered as the rules in NOTES.md are, and hold for any edit that's accepted. They start
-from a floor's lists of walls, openings and labels, and stop at the values that the server works out.
+The compiler proves that, for the rooms that were found, each wall, face and opening counts as often as
+it should, and that packs are rounded up once from the exact sum. Finding the rooms, reading requests,
+writing answers and speed are only tested. The rest of this section says just where the proofs stop.
+
+The list is numbered as the rules in NOTES.md are, and holds for any edit that's accepted. It starts
+from a floor's lists of walls, openings and labels, and stops at the values that the server works out.
 So for every rule, these are *only tested*:
 - **The way in:** that a good edit is accepted and does what it asks, and that those lists have every
   item that was drawn.
@@ -247,40 +323,17 @@ negative are checked at run time.
   accepted, and what each line of `totals`, `room` and `trace` is, even for a handle from before an
   edit. A floor there is at most six squares by six. Many have `through_doorways`, and tiny floors
   whose doorways cross are also checked by counting square millimeters.
-- That pointing overtakes totals and traces, that edits from several clients are all kept, how long
-  handles last, and shutting down are tried on a simulated network. test/run.py tries large plans on
-  a real one, times finding gaps, times pointing while 20 other clients stream, and fills a server's
-  memory in several ways. test/thick_walls.py times edits and pointing with large floors of thick
-  walls, and edits with flooring through their doorways. test/busy_connection.py times totals and
-  traces during each kind of request on their own connection, edits during totals, and pointing during
-  totals of many rates. Such totals are also mixed at random with cancels, edits and questions.
-- slow/busy_server.py times pointing and those totals while 40 other clients make the slowest kind of
-  edit. It takes two minutes, so run it by hand.
+- A simulated network is used to check that pointing overtakes totals and traces, that edits from
+  several clients are all kept, how long handles last, and shutting down. Totals of many rates are
+  mixed there at random with cancels, edits and questions.
+- The scripts in test/ run the built server. run.py tries the largest plans, times pointing while 20
+  other clients stream, and fills the server's memory. thick_walls.py tries the largest floors of thick
+  walls and doorways. busy_connection.py times a connection's streams and its other requests against
+  each other. readme_example.py runs the example above.
+- slow/busy_server.py times pointing and totals while 40 other clients make the slowest kind of edit.
+  It takes two minutes, so run it by hand.
 
-With 200 floors of 4,900 rooms each, the server used 1.8 GB and streamed the totals in 2 s, and
-pointing took about 1 ms meanwhile. An edit of one such floor took 15 ms. With 200 clients' totals
-under way, pointing took 50 ms. Removing a plan of 3 GB holds up every connection for 0.2 s.
-
-The slowest edit that we found takes 2 s, on a floor with 100,000 pieces of wall and 29,000 labels
-outside them. Its connection's later requests wait for it, and so do other edits of that plan. The
-slowest total is of one material at 4,000 different rates, and takes about 30 ms for each floor. While
-40 clients kept making such edits, it took about 0.15 s a floor, and pointing on the same connection
-took at most 50 ms.
-
-An edit of a floor with 10,000 free-standing walls in one room takes 10 to 20 ms, and took 50 ms for the
-layout that we found slowest to search for gaps.
-
-With walls of 300 mm, those 200 floors took 2.4 GB, pointing was as quick, and an edit of one took
-45 ms. Bodies can cross where no lines meet, so a few thousand walls that are far thicker than
-they're long can enclose millions of tiny rooms. Only memory limits those, and such an edit took
-about 1 s to make or refuse.
-
-With `through_doorways`, an edit of 4,900 rooms in walls of 300 mm, with four doors to each, took a
-fifth to a third longer than without. With 28,000 doors that cross in 14 million places, it took less
-than 1 s.
-
-While their own connection dragged a door, the totals of ten such floors took 0.7 s, against 0.06 s
-alone, and the edits took about a tenth longer.
+To check everything else, run `stet prove --thorough` and then `stet test --thorough --scripts`.
 
 ## The code
 | In src/ | |
@@ -293,5 +346,8 @@ alone, and the edits took about a tenth longer.
 | recipes, exact | From measures to packs. recipe_sums has proofs. |
 | plan, history, state, handles | Revisions, which never change once they're made |
 | pointing, totals, tracing, replies | The answers |
-| protocol, streams, pacing, long_sums, memory, talk, main | Connections |
+| protocol, streams, pacing, long_sums, memory, talk, main | Connections. pacing says when each batch of streamed lines goes. |
+| main.tests, and the files that end in _scenes | Tests of the whole server, by subject. They share the helpers in client, requests and scenes. |
 | grid_model, body_model, building_model, model_edits, model_answers, random_edits | The tests' model, and its random buildings |
+
+The Python scripts share the helpers in test/support.
