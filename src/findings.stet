@@ -215,7 +215,6 @@ fn Findings.report_slivers(edit self, layout: Layout) {
   }
 
   for room in 0..layout.rooms.size {
-    invariant identical(self, Findings { ..old self, problems: @problems })
     invariant every problem: Problem {
       @problems.has(problem)
         == ((old @problems).has(problem)

@@ -232,14 +232,9 @@ fn Layout.walk_from(edit self, point: Point, exits: [Side], junctions: Junctions
     if exits.has(side) or (old self).faced_by(side) is not none { @faced_by(side) is not none }
   }
 
-  for at, first in exits {
+  for first in exits {
     // Each walk is finished before the next begins.
     invariant @segments == old @segments and has_whole_walks(@spaces, @segments, junctions)
-    invariant every side: Side {
-      if exits[..at].has(side) or (old self).faced_by(side) is not none {
-        @faced_by(side) is not none
-      }
-    }
 
     if @spaces[first.index()] is none {
       sides = walk(first, @segments, junctions)
