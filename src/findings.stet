@@ -86,8 +86,7 @@ fn is_too_narrow(at: Size, layout: Layout, min_passage: Passage) -> Bool {
   claim result == layout.is_narrow(at, min_passage)
 
   room = layout.rooms[at]
-  faces = room.sides.sum(side => layout.segments[side.segment].run.span.length())
-  4 * room.area < min_passage * faces
+  4 * room.area < min_passage * room.face_length
 }
 
 // ## Gathering them

@@ -25,6 +25,7 @@ pub data Room {
   corner: Point,      // the southernmost of its westernmost corners
   area: Int,          // in square millimeters, without the rooms that stand inside it
   sides: List<Side>,  // its outline, and then the walls that stand inside it
+  face_length: Int,   // of all those sides
 }
 
 // An end of a wall that touches no other wall.
@@ -45,6 +46,7 @@ pub type Layout {
     if end.space is :room(room) { room < @rooms.size }
   }
   claim every room in @rooms { room.sides.size > 0 }
+  claim every room in @rooms { room.face_length == length_of(room.sides, @segments) }
   claim every room in @rooms {
     every side in room.sides {
       @segments.get(side.segment) is some(segment) and side.is_exposed(segment)
@@ -81,9 +83,11 @@ pub spec fn Layout.has_closed_rooms(self) -> Bool {
 
 // Four times the room's clear floor is less than the passage times the length of its faces.
 pub spec fn Layout.is_narrow(self, at: Size, min_passage: Int) -> Bool {
-  @rooms.get(at) is some(room)
-    and 4 * room.area
-      < min_passage * room.sides.sum(side => @segments.get(side.segment)?.run.span.length() else 0)
+  @rooms.get(at) is some(room) and 4 * room.area < min_passage * length_of(room.sides, @segments)
+}
+
+spec fn length_of(sides: [Side], pieces: [Segment]) -> Int {
+  sides.sum(side => pieces.get(side.segment)?.run.span.length() else 0)
 }
 
 fn Side.is_exposed(self, segment: Segment) -> Bool {
@@ -301,7 +305,7 @@ fn Layout.add_walk(edit self, corner: Point, sides: [Side]) {
   space: Space = if not sides.all(side => side.is_exposed(@segments[side.segment])) {
     :outside
   } else if area > 0 {
-    @rooms.push(Room { corner, area: 0, sides: [] })
+    @rooms.push(Room { corner, area: 0, sides: [], face_length: 0 })
     :room(@rooms.size - 1)
   } else {
     @space_west_of(corner)
@@ -310,6 +314,7 @@ fn Layout.add_walk(edit self, corner: Point, sides: [Side]) {
   for side in sides { @spaces[side.index()] = space }
   if space is :room(room) {
     @rooms[room].area += area
+    @rooms[room].face_length += sides.sum(side => @segments[side.segment].run.span.length())
     @rooms[room].sides.extend(sides)
   }
 }
