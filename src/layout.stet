@@ -311,12 +311,22 @@ fn Layout.add_walk(edit self, corner: Point, sides: [Side]) {
     @space_west_of(corner)
   }
 
-  for side in sides { @spaces[side.index()] = space }
+  give_space(edit @spaces, sides, space)
   if space is :room(room) {
     @rooms[room].area += area
     @rooms[room].face_length += sides.sum(side => @segments[side.segment].run.span.length())
     @rooms[room].sides.extend(sides)
   }
+}
+
+fn give_space(edit spaces: [Space?], sides: [Side], space: Space) {
+  claim every side: Side {
+    faced(spaces, side) == if sides.has(side) { some(space) } else { faced(old spaces, side) }
+  }
+
+  claim every at, each in spaces { each == space or each == (old spaces)[at] }
+
+  for side in sides { spaces[side.index()] = space }
 }
 
 // ## Finding a point
